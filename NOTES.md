@@ -1,0 +1,42 @@
+# Notes
+
+## Open questions
+- **Should a very wide plan be allowed?** Someone who registers every region and month of a subject overlaps all of each plan on it, and so sees those plans' regions and months, though no name or title. The brief sets no limit, and a global study is a real paper, so it's allowed. It can't be done quietly: there's no preview, and each author is mailed about a new overlap.
+- **Does "never the other's name, title or remaining plan" end when both agree to meet?** We read it so. Each then gets the other's plan as it stood at that moment.
+- **What should happen to the plans of someone who has left?** They stay, and go on overlapping, so a request to meet can go unanswered. If they vanished, a lead could learn whose an overlap is by disabling accounts one at a time.
+
+## Rules that always hold
+### Who may see and do what
+- A **visitor** can sign in or reset a password, and nothing else. Nobody joins without an invitation.
+- A **researcher** reads the team's lists, keeps their own plans, and sees and answers those plans' overlaps.
+- A **team lead** is a researcher who also keeps the lists and the accounts. Nobody else can change those. A lead sees no more of other people's plans than anyone else, not even how many there are.
+
+### Plans
+- Only its author can register, open, change or withdraw a plan.
+- A plan has one subject, at least one region and at least one month, all chosen from the lead's lists.
+- Nothing on the lists is ever deleted, so no plan loses its subject or a region.
+
+### Overlaps
+- Two people's plans overlap exactly when they share a subject, a region and at least one month.
+- Each overlap is shown once to each of its two authors, and to nobody else.
+- Until both agree to meet, each sees only the shared subject, regions and months, and never the other's name, title or remaining plan.
+
+### Meeting and deciding
+- Nobody can agree to meet, or decline, for someone else.
+- An introduction is never undone or rewritten.
+- A decision is recorded only when one author proposes it and the other confirms that same proposal.
+
+## Other rules that you'd notice
+- A span includes its first and last months, and counts every calendar month between, even one with no data.
+- Your own plans don't overlap each other.
+- A request to meet carries no message, since that could give its writer away. It can be taken back until it's accepted, and stands through edits for as long as the plans overlap.
+- If both authors ask, they have both agreed.
+- Someone who declines isn't asked again about that overlap, but can change their mind. The asker sees that they declined.
+- An introduction covers one pair of plans. Another overlap with the same person is anonymous again.
+- An introduction hands over a name, an email address and the whole plan. Later edits aren't passed on, but the shared part is kept up to date.
+- If an edit or a withdrawal ends an overlap, it disappears with its answers, unless the authors have been introduced. Then both keep its record, and can still decide.
+- Either author can propose a new decision. The old one stands until the other confirms the new.
+- Joining forces doesn't merge the two plans.
+- A retired subject or region, or a month that the lead has taken off the list, stays in the plans that have it and still overlaps. It can't be added to a plan. A renamed one changes its name everywhere.
+- No two subjects, or two regions, have the same name, whatever its capitals.
+- An author is mailed about a new overlap, a request, an introduction, a proposal and a decision, when the other author caused it. The mail has a link, and nothing about either plan or person.
