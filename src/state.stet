@@ -28,19 +28,19 @@ pub const store_options: saved_state.Options = saved_state.Options {
   members: members.Options {
     token_transport: :cookie,
     names: :confirmed_emails,
-    top_role: Role.admin.rank(),  // This lets one lead remove another who has left.
+    top_role: Role.lead.rank(),  // This lets one lead remove another who has left.
   },
 }
 
 pub State is saved_state.Stored {
   keeps_members = true
   keeps_jobs = true
-  staff_role = Role.staff.rank()  // An export that takes `Staff` is only for leads.
+  staff_role = Role.lead.rank()  // An export that takes `Staff` is only for leads.
 
   // This runs after every change. If a rule is broken, nothing is saved.
   fn rules(before: State, after: State, edit tx: saved_state.Tx) {
     State { names, terms } = after
-    is_lead = tx.role >= Role.staff.rank()
+    is_lead = tx.role >= Role.lead.rank()
 
     only_own_name = names.all_changes(before.names, (member_id, _, _) => member_id == tx.user_id)
     tx.guard_rule("only a lead can set someone else's name", only_own_name or is_lead)

@@ -12,7 +12,7 @@ fn sample_state() -> State {
 // Returns the name of the rule that stops this person's edit, if any does. Lee is the team lead.
 fn broken_by(user_id: Str, make_edit: fn(edit State)) -> Text? {
   before = sample_state()
-  role = if user_id == "lee" { Role.staff } else { Role.member }
+  role = if user_id == "lee" { Role.lead } else { Role.researcher }
   var after = copy before, tx = saved_state.fake_tx(user_id, Moment.epoch(), role.rank())
   make_edit(edit after)
   saved_state.run_rules(before, after, edit tx)

@@ -26,7 +26,7 @@ pub view Layout(children: view()) {
 // Goes around the screens that need an account.
 pub view Shell(children: view()) in Layout {
   live name = await Server.account.my_name()
-  live is_lead = await Server.account.is_staff()
+  live is_lead = await Server.account.is_lead()
   live section: Text = router.segments().first() else "plans"
 
   task live { await Server.follow_changes() }
