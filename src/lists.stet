@@ -1,13 +1,38 @@
-// The lists that plans are made from. The whole team reads them, and a lead keeps them.
-import server/backend { User }
+// The lists that plans are made from. The whole team reads them, and a lead keeps them. Nothing
+// here looks at a plan, so no answer or refusal tells a lead what's in use.
+import calls { Edit }
+import unicode
+import server/backend { Staff, Tx, User }
 import ./state { State }
-import ./term { Kind, Pin }
+import ./suggestions
+import ./term { Kind, Pin, Term, TermName }
 
-pub data Entry { key id: Text, name: Text, pin: Pin?, is_retired: Bool }
+pub data Details { name: TermName, pin: Pin? = none, is_retired: Bool = false }
+pub data Entry { key id: Text, details: Details }
 pub data Lists { subjects: List<Entry>, regions: List<Entry> }
 
 export query all(_: User, db: State) -> Lists {
   Lists { subjects: entries(db, :subject), regions: entries(db, :region) }
+}
+
+export mutation add(_: Staff, edit db: State, edit tx: Tx, kind: Kind, details: Details) {
+  id = tx.new_id()
+  db.terms.insert(id, checked_term(db, id, kind, details))
+}
+
+export mutation update(_: Staff, edit db: State, id: Text, change: Edit<Details>) -> Details {
+  saved = db.terms.get(id) else fail calls.not_found("That isn't on the team's lists.")
+  edited = checked_term(db, id, saved.kind, change.over(details_of(saved)))
+  db.terms.put(id, edited)
+  details_of(edited)
+}
+
+export mutation add_suggestions(_: Staff, edit db: State, edit tx: Tx) {
+  for suggested in suggestions.terms {
+    if db.terms.find(it => it.name, suggested.name_key()) is none {
+      db.terms.insert(tx.new_id(), suggested)
+    }
+  }
 }
 
 // The index puts them in the order of their names.
@@ -15,14 +40,26 @@ fn entries(db: State, kind: Kind) -> List<Entry> {
   var found = List<Entry>()
   for row in db.terms.all_by(it => it.name) {
     saved = row.value()
-    if saved.kind != kind { continue }
-    found.push(Entry {
-      id: row.key(),
-      name: saved.name,
-      pin: saved.pin,
-      is_retired: saved.is_retired,
-    })
+    if saved.kind == kind {
+      found.push(Entry { id: row.key(), details: details_of(saved) })
+    }
   }
 
   found
+}
+
+fn details_of(saved: Term) -> Details {
+  Details { name: saved.name, pin: saved.pin, is_retired: saved.is_retired }
+}
+
+fn checked_term(db: State, id: Str, kind: Kind, details: Details) -> Term {
+  name =
+    TermName.of(unicode.trim(details.name)) else fail calls.invalid("Enter a name.", field: "name")
+  pin = if kind is :region { details.pin } else { none }
+  wanted = Term { kind, name, pin, is_retired: details.is_retired }
+  if db.terms.find(it => it.name, wanted.name_key()) is some((other_id, other)) and other_id != id {
+    fail calls.invalid("“{other.name}” is already on the list.", field: "name")
+  }
+
+  wanted
 }

@@ -1,6 +1,6 @@
 import test_tabs { css }
-import server/scenarios { anonymous }
-import ./account { joined }
+import server/scenarios { anonymous, becomes_true }
+import ./account { joined, signed_in }
 import ./main { play }
 
 with scenarios
@@ -10,5 +10,69 @@ test "a new team's lists are empty, and a visitor can't read them" with test_tab
     tab = joined("ann").open_tab("/lists")
     expect tab.texts(css(".empty")) == ["There are no subjects yet.", "There are no regions yet."]
     expect anonymous().send(Server.lists.all()) fails e and e.kind is :signed_out
+  })
+}
+
+test "a lead adds, renames and retires a region, and a researcher sees each change" with test_tabs {
+  play(() => {
+    (lead, ann) = (signed_in("lead").open_tab("/lists"), joined("ann").open_tab("/lists"))
+    lead.click("Add a region")
+    lead.type("Name", " Amazon ")
+    lead.click("Pin it on the map")
+    lead.type("Latitude (°N)", "-95")
+    lead.type("Longitude (°E)", "-62")
+    lead.click("Add")
+    expect lead.is_visible("Enter whole degrees from -90 to 90.")
+    lead.type("Latitude (°N)", "-5")
+    lead.click("Add")
+    expect becomes_true(2s, () => ann.texts(css(".regions .entry")) == ["Amazon"])
+    expect ann.is_visible("5°S 62°W") and ann.count(css(".subjects .entry")) == 0
+
+    lead.click("Edit Amazon")
+    lead.type("Name", "Amazon Basin")
+    lead.click("Retire it from new plans")
+    lead.click("Save")
+    expect becomes_true(2s, () => ann.is_visible("Amazon Basin") and ann.is_visible("Retired"))
+  })
+}
+
+test "a name is on a list only once, however it's typed" {
+  play(() => {
+    lead = signed_in("lead")
+    lead.send(Server.lists.add(:region, Details { name: "Greenland" }))
+    lead.send(Server.lists.add(:region, Details { name: "Alaska" }))
+    again = Details { name: " GREENLAND" }
+    refusal = "“Greenland” is already on the list."
+    expect lead.send(Server.lists.add(:region, again)) fails e and e.message == refusal
+
+    alaska = copy lead.send(Server.lists.all()).regions[0]
+    expect lead.send(Server.lists.update(alaska.id, Edit.of(alaska.details, again))) fails e
+      and e.message == refusal
+  })
+}
+
+test "the suggested lists leave alone what's already there" with test_tabs {
+  play(() => {
+    lead = signed_in("lead")
+    lead.send(Server.lists.add(:region, Details { name: "alaska" }))
+    tab = lead.open_tab("/lists")
+    tab.click("Start from suggested lists")
+    expect tab.texts(css(".regions .entry"))[..2] == ["alaska", "Amazon Basin"]
+    expect tab.count(css(".subjects .entry")) == 9 and tab.count(css(".regions .entry")) == 17
+  })
+}
+
+test "a researcher has no buttons to change the lists, and the server refuses them too"
+    with test_tabs {
+  play(() => {
+    signed_in("lead").send(Server.lists.add(:region, Details { name: "Alaska" }))
+    ann = joined("ann")
+    expect ann.open_tab("/lists").count(css("main button")) == 0
+
+    (alaska, mars) = (copy ann.send(Server.lists.all()).regions[0], Details { name: "Mars" })
+    expect ann.send(Server.lists.add(:region, mars)) fails e and e.kind is :forbidden
+    expect ann.send(Server.lists.add_suggestions()) fails e and e.kind is :forbidden
+    expect ann.send(Server.lists.update(alaska.id, Edit.of(alaska.details, mars))) fails e
+      and e.kind is :forbidden
   })
 }

@@ -1,0 +1,68 @@
+// The dialogs in which a lead changes the team's lists.
+import editing { Draft }
+import widgets/dialog { Dialog }
+import ../../src/lists { Details, Entry }
+import ../../src/term { Kind }
+import ./layout { Field }
+
+pub view NewEntry(kind: Kind, on.close) {
+  var draft = Draft<Details>.blank()
+
+  <Dialog aria-label="New {kind.name}" on.close={on.close()}>
+    <form
+      edits={edit @draft}
+      key={kind}
+      on.submit={
+        await Server.lists.add(kind, form)
+        on.close()
+      }
+    >
+      <h2>"New {kind.name}"</h2>
+      <EntryFields kind={kind} details={edit @draft}/>
+      <Buttons label="Add" on.cancel={on.close()}/>
+    </form>
+  </Dialog>
+}
+
+pub view EntryEditor(kind: Kind, entry: Entry, on.close) {
+  var draft = Draft.of(entry.details)
+
+  <Dialog aria-label="Edit {kind.name}" on.close={on.close()}>
+    <form
+      edits={edit @draft}
+      key={entry.id}
+      on.submit={
+        await Server.lists.update(entry.id, form)
+        on.close()
+      }
+    >
+      <h2>"Edit {kind.name}"</h2>
+      <p class="muted">"A new name shows in every plan that uses it, so keep its meaning."</p>
+      <EntryFields kind={kind} details={edit @draft}/>
+      <label>
+        <input type="checkbox" checked={edit @draft.is_retired}/>"Retire it from new plans"
+      </label>
+      <Buttons label="Save" on.cancel={on.close()}/>
+    </form>
+  </Dialog>
+}
+
+view EntryFields(kind: Kind, edit details: Draft<Details>) {
+  <Field label="Name" value={edit @details.name} required autofocus/>
+  if kind is :region {
+    <label><input type="checkbox" checked={edit @details.pin}/>"Pin it on the map"</label>
+    if @details.pin.is_on() {
+      <div class="fields">
+        <Field label="Latitude (°N)" type="number" value={edit @details.pin.latitude}/>
+        <Field label="Longitude (°E)" type="number" value={edit @details.pin.longitude}/>
+      </div>
+    }
+  }
+}
+
+view Buttons(label: Str, on.cancel) {
+  <footer>
+    <button type="button" on.click={on.cancel()}>"Cancel"</button>
+    <button class="primary">{label}</button>
+  </footer>
+}
