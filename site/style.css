@@ -11,6 +11,7 @@
 
 /* Fields that sit side by side where there's room. */
 .fields { display: grid; gap: 1rem; grid-template-columns: repeat(auto-fit, minmax(11rem, 1fr)); align-items: start }
+.month-field { display: grid; gap: .4rem; grid-template-columns: 1fr 1fr; align-items: end }
 
 .whoami { flex-wrap: nowrap; min-width: 0 }
 .whoami a { flex: 1; overflow: hidden; color: inherit; text-decoration: none; text-overflow: ellipsis; white-space: nowrap }

@@ -3,16 +3,21 @@
 import calls { Edit }
 import unicode
 import server/backend { Staff, Tx, User }
+import ../share/months { Span }
 import ./state { State }
 import ./suggestions
 import ./term { Kind, Pin, Term, TermName }
 
 pub data Details { name: TermName, pin: Pin? = none, is_retired: Bool = false }
 pub data Entry { key id: Text, details: Details }
-pub data Lists { subjects: List<Entry>, regions: List<Entry> }
+pub data Lists { subjects: List<Entry>, regions: List<Entry>, data_months: Span }
 
 export query all(_: User, db: State) -> Lists {
-  Lists { subjects: entries(db, :subject), regions: entries(db, :region) }
+  Lists {
+    subjects: entries(db, :subject),
+    regions: entries(db, :region),
+    data_months: db.data_months,
+  }
 }
 
 export mutation add(_: Staff, edit db: State, edit tx: Tx, kind: Kind, details: Details) {
@@ -33,6 +38,12 @@ export mutation add_suggestions(_: Staff, edit db: State, edit tx: Tx) {
       db.terms.insert(tx.new_id(), suggested)
     }
   }
+}
+
+// allow(mass-assignment): A span is just its two ends, and the lead chooses both.
+export mutation set_data_months(_: Staff, edit db: State, change: Edit<Span>) -> Span {
+  db.data_months = change.over(db.data_months)
+  db.data_months
 }
 
 // The index puts them in the order of their names.

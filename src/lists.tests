@@ -71,8 +71,25 @@ test "a researcher has no buttons to change the lists, and the server refuses th
 
     (alaska, mars) = (copy ann.send(Server.lists.all()).regions[0], Details { name: "Mars" })
     expect ann.send(Server.lists.add(:region, mars)) fails e and e.kind is :forbidden
+    longer = Edit.of(ann.send(Server.lists.all()).data_months, months.calendar)
+    expect ann.send(Server.lists.set_data_months(longer)) fails e and e.kind is :forbidden
     expect ann.send(Server.lists.add_suggestions()) fails e and e.kind is :forbidden
     expect ann.send(Server.lists.update(alaska.id, Edit.of(alaska.details, mars))) fails e
       and e.kind is :forbidden
+  })
+}
+
+test "a lead extends the data months, but can't end them before they begin" with test_tabs {
+  play(() => {
+    tab = signed_in("lead").open_tab("/lists")
+    expect tab.is_visible("Apr 2002 – Dec 2026 · 297 months")
+    tab.click("Change months")
+    tab.type("Last year", "2001")
+    tab.click("Save")
+    expect tab.is_visible("The last month can't be before the first.")
+    tab.type("Last year", "2027")
+    tab.type("Last month", "Feb")
+    tab.click("Save")
+    expect tab.is_visible("Apr 2002 – Feb 2027 · 299 months")
   })
 }

@@ -2,6 +2,7 @@
 import server/members
 import server/saved_state
 import server/store
+import ../share/months { Span, month }
 import ./roles { Role }
 import ./term { Term }
 
@@ -11,6 +12,9 @@ pub type UserName = Text
 pub type State {
   pub names: store.Table<Text, UserName> = store.Table(),  // by account id
   pub terms: store.Table<Text, Term, store.InMemory, TermIndexes> = store.Table(),
+
+  // The months that a plan may use. GRACE's first monthly solution is for April 2002.
+  pub data_months: Span = Span { first: month(2002, 4), last: month(2026, 12) },
 }
 
 pub State is store.Tables
@@ -39,13 +43,14 @@ pub State is saved_state.Stored {
 
   // This runs after every change. If a rule is broken, nothing is saved.
   fn rules(before: State, after: State, edit tx: saved_state.Tx) {
-    State { names, terms } = after
+    State { names, terms, data_months } = after
     is_lead = tx.role >= Role.lead.rank()
 
     only_own_name = names.all_changes(before.names, (member_id, _, _) => member_id == tx.user_id)
     tx.guard_rule("only a lead can set someone else's name", only_own_name or is_lead)
 
-    same_lists = terms.all_changes(before.terms, (_, _, _) => false)
+    same_lists =
+      terms.all_changes(before.terms, (_, _, _) => false) and data_months == before.data_months
     kept_lists = tx.keeps_rule("only a lead can change the lists", same_lists or is_lead)
     proved require kept_lists
 

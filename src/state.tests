@@ -26,6 +26,9 @@ test "only a lead can set someone else's name" {
 }
 
 test "only a lead can change the lists" {
+  expect broken_by("ann", db => db.data_months = months.calendar)
+    == "only a lead can change the lists"
+
   retired = Term { ..greenland, is_retired: true }
   expect broken_by("lee", db => db.terms.put("greenland", retired)) is none
   expect broken_by("ann", db => db.terms.put("greenland", retired))

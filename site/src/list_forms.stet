@@ -1,9 +1,11 @@
 // The dialogs in which a lead changes the team's lists.
 import editing { Draft }
 import widgets/dialog { Dialog }
+import ../../share/months { Span }
 import ../../src/lists { Details, Entry }
 import ../../src/term { Kind }
 import ./layout { Field }
+import ./span_fields { SpanFields }
 
 pub view NewEntry(kind: Kind, on.close) {
   var draft = Draft<Details>.blank()
@@ -58,6 +60,28 @@ view EntryFields(kind: Kind, edit details: Draft<Details>) {
       </div>
     }
   }
+}
+
+pub view DataMonthsEditor(saved: Span, on.close) {
+  var draft = Draft.of(saved)
+
+  <Dialog aria-label="Data months" on.close={on.close()}>
+    <form
+      edits={edit @draft}
+      key={1}
+      on.submit={
+        await Server.lists.set_data_months(form)
+        on.close()
+      }
+    >
+      <h2>"Data months"</h2>
+      <p class="muted">
+        "Extend these as new solutions come out. Plans keep the months that they have."
+      </p>
+      <SpanFields span={edit @draft} within={months.calendar}/>
+      <Buttons label="Save" on.cancel={on.close()}/>
+    </form>
+  </Dialog>
 }
 
 view Buttons(label: Str, on.cancel) {

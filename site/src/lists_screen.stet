@@ -1,10 +1,11 @@
 // The team's lists. Everyone can read them, and a lead also gets the buttons that change them.
 import icons { Icon }
+import ../../share/months { Span }
 import ../../src/account
 import ../../src/lists { Entry }
 import ../../src/term { Kind, Pin }
 import ./layout { Shell }
-import ./list_forms { EntryEditor, NewEntry }
+import ./list_forms { DataMonthsEditor, EntryEditor, NewEntry }
 
 view ListsScreen() at "/lists" in Shell {
   live team = await Server.lists.all()
@@ -24,10 +25,28 @@ view ListsScreen() at "/lists" in Shell {
       </button>
     }
   </header>
+  <DataMonths span={@team.data_months} is_lead={@is_lead}/>
   <div class="columns">
     <Entries title="Subjects" kind={:subject} entries={@team.subjects} is_lead={@is_lead}/>
     <Entries title="Regions" kind={:region} entries={@team.regions} is_lead={@is_lead}/>
   </div>
+}
+
+view DataMonths(span: Span, is_lead: Bool) {
+  var is_editing = false
+
+  <section class="card row data-months">
+    <hgroup>
+      <h2>"Data months"</h2>
+      <p>"{span.label()} · {span.length_label()}"</p>
+    </hgroup>
+    if is_lead {
+      <button class="small end" on.click={@is_editing = true}>"Change months"</button>
+    }
+    if @is_editing {
+      <DataMonthsEditor saved={span} on.close={@is_editing = false}/>
+    }
+  </section>
 }
 
 view Entries(title: Str, kind: Kind, entries: [Entry], is_lead: Bool) {
