@@ -34,7 +34,7 @@ pub const calendar = Span { first: month(first_year, 1), last: month(last_year, 
 
 pub fn Span.count(self) -> Int { @last - @first + 1 }
 
-pub fn Span.covers(self, inner: Span) -> Bool { @first <= inner.first and inner.last <= @last }
+pub fn Span.has(self, at: Int) -> Bool { @first <= at <= @last }
 
 // The shortest span that covers both.
 pub fn Span.stretched_over(self, other: Span) -> Span {

@@ -1,15 +1,17 @@
 import server/access_test { Customer }
 import server/scenarios { anonymous }
 import server/two_worlds
+import ../share/months { years }
 import ./account { joined, signed_in }
-import ./main { play }
+import ./main { play_with_lists }
 import ./people { invited }
+import ./plans { registered }
 
 // This finds each export by itself, and fails if one lets a researcher see or change what's
 // another's, or use what's only for leads. What's meant for the whole team is listed.
 test "each route keeps users apart" with scenarios {
   set_time_limit(5m)
-  access_test.run(play, set_up_users, [
+  access_test.run(play_with_lists, set_up_users, [
     :shared("/_calls/reset/*"),
     :shared("/_calls/lists/all"),
   ])
@@ -19,7 +21,7 @@ test "each route keeps users apart" with scenarios {
 // something different.
 test "only a lead can tell what a researcher's email address is" with scenarios {
   set_time_limit(5m)
-  two_worlds.run(play, worlds => {
+  two_worlds.run(play_with_lists, worlds => {
     (lead, (bo, _)) = (signed_in("lead"), invited("bo"))
     _ = worlds.secretly_either(
       owner: lead,
@@ -27,6 +29,7 @@ test "only a lead can tell what a researcher's email address is" with scenarios 
       () => lead.post_call(Server.people.invite("Ann", "ann@example.com", :researcher)),
       () => lead.post_call(Server.people.invite("Ann", "amy@example.com", :researcher)),
     )
+    _ = registered(bo, "Firn", ["Greenland"], years(2005, 2015))
   })
 }
 
@@ -36,6 +39,7 @@ fn set_up_users(name: Str) -> Customer {
   (user, signed_out, lead) = (joined(name), joined("old-{name}"), signed_in("lead"))
   expect signed_out.post("/_calls/sign_out", "").status() == 204
   (leaver, leaver_id) = invited("left-{name}", :lead)
+  _ = registered(user, "A plan of {name}'s", ["Greenland"], years(2005, 2015))
   Customer {
     people: [user],
     staff: [copy lead],

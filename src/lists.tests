@@ -5,6 +5,12 @@ import ./main { play }
 
 with scenarios
 
+pub fn entry_named(team: Lists, name: Str) -> Entry {
+  (team.subjects + team.regions).first_where(it => it.details.name == name) else panic("not listed")
+}
+
+pub fn id_named(team: Lists, name: Str) -> Text { entry_named(team, name).id }
+
 test "a new team's lists are empty, and a visitor can't read them" with test_tabs {
   play(() => {
     tab = joined("ann").open_tab("/lists")

@@ -1,8 +1,9 @@
 // Scenes run the real main on a simulated network, disk and clock.
 import server/scenarios
-import ./account { joined }  // so that stet eval has it
+import ./account { signed_in }
+import ./lists
 
-// Starts the server and runs a scene. Put any settings that the server needs here, as in "LIMIT=5".
+// Starts the server and runs a scene.
 pub fn play(scene: fn()) {
   settings: [Str] = [
     "ADMIN_EMAIL=lead@example.com",
@@ -13,4 +14,12 @@ pub fn play(scene: fn()) {
   ]
 
   scenarios.run(main, settings: settings, scene)
+}
+
+// The same, once the lead has added the suggested subjects and regions.
+pub fn play_with_lists(scene: fn()) {
+  play(() => {
+    signed_in("lead").send(Server.lists.add_suggestions())
+    scene()
+  })
 }

@@ -1,8 +1,14 @@
 // What the server saves, and the rules that every change has to follow.
+part access
+
+import calls
+import server/backend { User }
 import server/members
+import server/private_rows { Private }
 import server/saved_state
 import server/store
 import ../share/months { Span, month }
+import ./plan { Plan }
 import ./roles { Role }
 import ./term { Term }
 
@@ -11,7 +17,8 @@ pub type UserName = Text
 
 pub type State {
   pub names: store.Table<Text, UserName> = store.Table(),  // by account id
-  pub terms: store.Table<Text, Term, store.InMemory, TermIndexes> = store.Table(),
+  pub terms: Terms = store.Table(),
+  pub plans: store.Table<Text, Private<Plan>, store.InMemory, PlanIndexes> = store.Table(),
 
   // The months that a plan may use. GRACE's first monthly solution is for April 2002.
   pub data_months: Span = Span { first: month(2002, 4), last: month(2026, 12) },
@@ -19,10 +26,18 @@ pub type State {
 
 pub State is store.Tables
 
+pub type Terms = store.Table<Text, Term, store.InMemory, TermIndexes>
+
 pub data TermIndexes { name: store.Index<(Text, Text)> }
 
 pub TermIndexes is store.Indexes<Text, Term> {
   fn add_keys(edit self, _id: Text, term: Term) { @name.add_unique(term.name_key()) }
+}
+
+pub data PlanIndexes { author: store.Index<Text> }
+
+pub PlanIndexes is store.Indexes<Text, Private<Plan>> {
+  fn add_keys(edit self, _id: Text, stored: Private<Plan>) { @author.add(stored.owner) }
 }
 
 pub const database = saved_state.Database<State>.new()
@@ -43,7 +58,7 @@ pub State is saved_state.Stored {
 
   // This runs after every change. If a rule is broken, nothing is saved.
   fn rules(before: State, after: State, edit tx: saved_state.Tx) {
-    State { names, terms, data_months } = after
+    State { names, terms, plans, data_months } = after
     is_lead = tx.role >= Role.lead.rank()
 
     only_own_name = names.all_changes(before.names, (member_id, _, _) => member_id == tx.user_id)
@@ -58,5 +73,10 @@ pub State is saved_state.Stored {
       terms.all_changes(before.terms, (_, was, now) => { was is none or now?.kind == was?.kind })
     kept_terms = tx.keeps_rule("a subject or a region stays on its list", terms_stay)
     proved require kept_terms
+
+    only_own_plans = plans.all_old_rows(before.plans, stored => stored.owner == tx.user_id)
+      and plans.all_new_values(before.plans, stored => stored.owner, id => id == tx.user_id)
+    kept_plans = tx.keeps_rule("only its author can add, change or withdraw a plan", only_own_plans)
+    proved require kept_plans
   }
 }

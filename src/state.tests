@@ -1,11 +1,20 @@
 // These tests break each rule on purpose. The mutations never do, so nothing else would notice if
 // a rule were weakened or removed.
+import ../share/months { years }
+import ./plan { Scope }
 
 const greenland = Term { kind: :region, name: "Greenland" }
+
+const melt = Plan {
+  title: "Melt seasons",
+  summary: "",
+  scope: Scope { subject: "ice", regions: ["greenland"], months: years(2005, 2015) },
+}
 
 fn sample_state() -> State {
   var sample = State {}
   sample.terms.insert("greenland", greenland)
+  sample.plans.insert("anns", Private("ann", melt))
   sample
 }
 
@@ -40,4 +49,13 @@ test "a subject or a region stays on its list" {
   expect broken_by("lee", db => db.terms.remove("greenland")) == rule
   expect broken_by("lee", db => db.terms.put("greenland", Term { ..greenland, kind: :subject }))
     == rule
+}
+
+test "only its author can add, change or withdraw a plan" {
+  rule = "only its author can add, change or withdraw a plan"
+  (renamed, other) = (Plan { ..melt, title: "Melt" }, each("bo", "lee"))
+  expect broken_by("ann", db => db.plans.put("anns", Private("ann", renamed))) is none
+  expect broken_by(other, db => db.plans.put(each("anns", "new"), Private("ann", renamed))) == rule
+  expect broken_by(other, db => db.plans.put("anns", Private(other, melt))) == rule
+  expect broken_by(other, db => db.plans.remove("anns")) == rule
 }

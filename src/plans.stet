@@ -1,0 +1,98 @@
+// A researcher's own plans.
+import calls { Edit, Seen }
+import server/backend { Tx, User }
+import server/private_rows { Private }
+import ../share/months { Span }
+import ./named_scope { NamedScope }
+import ./plan { Plan, Scope, Summary, Title }
+import ./state { State }
+import ./term { Kind }
+
+pub type SubjectId = Text where not it.is_empty(), "Choose a subject."
+pub type RegionIds = List<Text> where not it.is_empty(), "Choose at least one region."
+
+// A plan as its form has it.
+pub data Outline {
+  title: Title,
+  summary: Summary = "",
+  subject: SubjectId,
+  regions: RegionIds,
+  months: Span,
+}
+
+pub data OwnPlan { key id: Text, outline: Outline, scope: NamedScope }
+
+// The newest comes first.
+export query mine(user: User, db: State) -> List<OwnPlan> {
+  db.own_plan_ids(user).reversed().map(id => shown(db, user, id))
+}
+
+export query one(user: User, db: State, id: Text) -> OwnPlan { shown(db, user, id) }
+
+// allow(mass-assignment): The author chooses both ends of the span.
+export mutation register(edit db: State, edit tx: Tx, outline: Outline) -> Text {
+  check_choices(db, outline, none)
+  id = tx.new_id()
+  db.plans.insert(id, Private(tx.user_id, plan_from(outline)))
+  id
+}
+
+// allow(mass-assignment): The author chooses both ends of the span.
+export mutation revise(user: User, edit db: State, id: Text, change: Edit<Outline>) -> Outline {
+  saved = db.own_plan(user, id)
+  outline = change.over(outline_of(saved))
+  check_choices(db, outline, saved.scope)
+  db.plans.put(id, Private(user.id, plan_from(outline)))
+  outline
+}
+
+// allow(mass-assignment): The span is only compared.
+export mutation withdraw(user: User, edit db: State, id: Text, seen: Seen<Outline>) {
+  seen.check_unchanged(outline_of(db.own_plan(user, id)))
+  db.plans.remove(id)
+}
+
+fn shown(db: State, user: User, id: Str) -> OwnPlan {
+  saved = db.own_plan(user, id)
+  OwnPlan { id, outline: outline_of(saved), scope: NamedScope(db.terms, saved.scope) }
+}
+
+fn outline_of(saved: Plan) -> Outline {
+  Scope { subject, regions, months: span } = saved.scope
+  Outline { title: saved.title, summary: saved.summary, subject, regions, months: span }
+}
+
+fn plan_from(outline: Outline) -> Plan {
+  Outline { title, summary, subject, regions, months: span } = outline
+  Plan { title, summary, scope: Scope { subject, regions, months: span } }
+}
+
+// A plan may keep what it `had`, even if the lead has since taken that off the lists.
+fn check_choices(db: State, outline: Outline, had: Scope?) {
+  if had?.subject != outline.subject { check_offered(db, outline.subject, :subject, "subject") }
+
+  for id in outline.regions {
+    if had?.regions.has(id) != true { check_offered(db, id, :region, "regions") }
+  }
+
+  if Set.of(outline.regions).size < outline.regions.size {
+    fail calls.invalid("Choose each region only once.", field: "regions")
+  }
+
+  for at in outline.months.first..=outline.months.last {
+    if not db.data_months.has(at) and had?.months.has(at) != true {
+      fail calls.invalid("Choose from the team's data months, {db.data_months.label()}.")
+    }
+  }
+}
+
+fn check_offered(db: State, id: Str, kind: Kind, field: Str) {
+  match db.terms.get(id) {
+    some(listed) if listed.kind == kind => {
+      if listed.is_retired {
+        fail calls.invalid("The team lead has retired “{listed.name}”.", field: field)
+      }
+    }
+    else => fail calls.invalid("Choose a {kind.name} from the team's list.", field: field)
+  }
+}

@@ -1,0 +1,134 @@
+import server/scenarios { TestClient, anonymous, kill, start }
+import ../share/months { years }
+import ./account { joined, signed_in }
+import ./lists { Details, entry_named, id_named }
+import ./main { play_with_lists }
+
+with scenarios
+
+pub const ice = "Ice sheet mass balance"
+
+// An outline whose subject and regions are given by their names on the suggested lists.
+pub fn outline_for(
+  author: TestClient,
+  title: Title,
+  regions: [Str],
+  span: Span,
+  subject: Str = ice,
+) -> Outline {
+  team = author.send(Server.lists.all())
+  ids = regions.map(name => id_named(team, name))
+  Outline { title, subject: id_named(team, subject), regions: ids, months: span }
+}
+
+pub fn registered(
+  author: TestClient,
+  title: Title,
+  regions: [Str],
+  span: Span,
+  subject: Str = ice,
+) -> Text {
+  author.send(Server.plans.register(outline_for(author, title, regions, span, subject)))
+}
+
+pub fn revise_plan(author: TestClient, id: Str, change: fn(edit Outline)) {
+  was = author.send(Server.plans.one(id)).outline
+  var now = copy was
+  change(edit now)
+  _ = author.send(Server.plans.revise(id, Edit.of(was, now)))
+}
+
+pub fn withdraw_plan(author: TestClient, id: Str) {
+  author.send(Server.plans.withdraw(id, Seen.of(author.send(Server.plans.one(id)).outline)))
+}
+
+test "nobody else can open, change or withdraw a plan, not even the lead" {
+  play_with_lists(() => {
+    ann = joined("ann")
+    id = registered(ann, "Melt seasons", ["Greenland"], years(2005, 2015))
+    outline = ann.send(Server.plans.one(id)).outline
+    for other in [joined("bo"), signed_in("lead")] {
+      expect other.send(Server.plans.mine()).is_empty()
+      expect other.send(Server.plans.one(id)) fails e and e.kind is :not_found
+      expect other.send(Server.plans.revise(id, Edit.of(outline, outline))) fails e
+        and e.kind is :not_found
+      expect other.send(Server.plans.withdraw(id, Seen.of(outline))) fails e
+        and e.kind is :not_found
+    }
+
+    expect anonymous().send(Server.plans.one(id)) fails e and e.kind is :signed_out
+  })
+}
+
+test "a plan is made only from the team's lists" {
+  play_with_lists(() => {
+    ann = joined("ann")
+    good = outline_for(ann, "Melt seasons", ["Greenland"], ann.send(Server.lists.all()).data_months)
+    out_of_range = "Choose from the team's data months, Apr 2002 – Dec 2026."
+    mistakes: List<(Outline, Text)> = [
+      (Outline { ..good, subject: "made-up" }, "Choose a subject from the team's list."),
+      (Outline { ..good, subject: good.regions[0] }, "Choose a subject from the team's list."),
+      (Outline { ..good, regions: [good.subject] }, "Choose a region from the team's list."),
+      (Outline { ..good, regions: good.regions + good.regions }, "Choose each region only once."),
+      (Outline { ..good, months: years(2002, 2010) }, out_of_range),
+      (Outline { ..good, months: years(2020, 2027) }, out_of_range),
+    ]
+
+    for (bad, message) in mistakes {
+      expect ann.send(Server.plans.register(bad)) fails e and e.message == message
+    }
+
+    _ = ann.send(Server.plans.register(good))
+  })
+}
+
+test "a plan keeps what the lead takes off the lists, but can't add it" {
+  play_with_lists(() => {
+    (ann, lead) = (joined("ann"), signed_in("lead"))
+    melt = registered(ann, "Melt seasons", ["Greenland"], years(2005, 2015))
+    surges = registered(ann, "Surges", ["Alaska"], years(2012, 2015))
+    team = lead.send(Server.lists.all())
+    greenland = entry_named(team, "Greenland")
+    retiring = Edit.of(greenland.details, Details { ..greenland.details, is_retired: true })
+    _ = lead.send(Server.lists.update(greenland.id, retiring))
+    _ = lead.send(Server.lists.set_data_months(Edit.of(team.data_months, years(2010, 2020))))
+
+    revise_plan(ann, melt, outline => outline.months = years(2005, 2020))
+    expect revise_plan(ann, melt, outline => outline.months = years(2004, 2020)) fails e
+      and e.message == "Choose from the team's data months, Jan 2010 – Dec 2020."
+    expect revise_plan(ann, surges, outline => outline.regions = [greenland.id]) fails e
+      and e.message == "The team lead has retired “Greenland”."
+
+    // The months between the plan's own and the list's are on neither.
+    _ = lead.send(Server.lists.set_data_months(Edit.of(years(2010, 2020), years(2018, 2020))))
+    expect revise_plan(ann, surges, outline => outline.months = years(2012, 2020)) fails e
+      and e.message == "Choose from the team's data months, Jan 2018 – Dec 2020."
+  })
+}
+
+test "a plan that has changed isn't overwritten or withdrawn from a screen that's behind" {
+  play_with_lists(() => {
+    ann = joined("ann")
+    id = registered(ann, "Melt seasons", ["Greenland"], years(2005, 2015))
+    stale = ann.send(Server.plans.one(id)).outline
+    revise_plan(ann, id, outline => outline.title = "Extreme melt seasons")
+    late_edit = Edit.of(stale, Outline { ..stale, title: "Melt" })
+    expect ann.send(Server.plans.revise(id, late_edit)) fails e and e.code == "changed_elsewhere"
+    expect ann.send(Server.plans.withdraw(id, Seen.of(stale))) fails e
+      and e.code == "changed_elsewhere"
+    withdraw_plan(ann, id)
+    expect ann.send(Server.plans.mine()).is_empty()
+  })
+}
+
+test "a plan is registered once, even if it's sent again after the server is killed" {
+  play_with_lists(() => {
+    ann = joined("ann")
+    call = Server.plans.register(outline_for(ann, "Melt seasons", ["Greenland"], years(2005, 2015)))
+    retrying = ann.with_header("idempotency-key", "k1")
+    id = retrying.send(call)
+    kill()
+    start([])
+    expect retrying.send(call) == id and ann.send(Server.plans.mine()).size == 1
+  })
+}
