@@ -16,3 +16,22 @@
 .whoami { flex-wrap: nowrap; min-width: 0 }
 .whoami a { flex: 1; overflow: hidden; color: inherit; text-decoration: none; text-overflow: ellipsis; white-space: nowrap }
 .signed-out { visibility: hidden }
+
+h1, h2, h3, dd { overflow-wrap: anywhere }
+.prose { max-width: 65ch; white-space: pre-line; overflow-wrap: anywhere }
+.regions-field { display: grid; gap: .4rem }
+
+.facts { display: grid; gap: .3rem 1rem; grid-template-columns: 4rem 1fr; align-content: start }
+.facts dt { color: var(--muted-foreground); font-weight: 400 }
+.facts dd { margin: 0 }
+.facts .muted { white-space: nowrap }
+
+.cards { display: grid; gap: 1.25rem; grid-template-columns: repeat(auto-fill, minmax(min(24rem, 100%), 1fr)) }
+.card:has(.covers-card) { position: relative }
+.card:has(.covers-card:hover) { border-color: var(--mine) }
+.covers-card { color: inherit; text-decoration: none }
+.covers-card::after { content: ""; position: absolute; inset: 0 }
+
+.how-it-works { --column-width: 14rem; align-items: stretch }
+.how-it-works svg { width: 1.75rem; height: 1.75rem; color: var(--primary-text) }
+.how-it-works p { color: var(--muted-foreground) }

@@ -1,8 +1,9 @@
-import server/scenarios { TestClient, anonymous, kill, start }
+import test_tabs { BrowserTab, css }
+import server/scenarios { TestClient, anonymous, kill, start, wait }
 import ../share/months { years }
 import ./account { joined, signed_in }
 import ./lists { Details, entry_named, id_named }
-import ./main { play_with_lists }
+import ./main { play, play_with_lists }
 
 with scenarios
 
@@ -130,5 +131,75 @@ test "a plan is registered once, even if it's sent again after the server is kil
     kill()
     start([])
     expect retrying.send(call) == id and ann.send(Server.plans.mine()).size == 1
+  })
+}
+
+// ## Through the page
+
+fn add_region(tab: BrowserTab, search: Str) {
+  tab.type("Regions", search)
+  tab.press("enter")
+}
+
+test "a researcher registers a plan, edits it and withdraws it" with test_tabs {
+  play_with_lists(() => {
+    tab = joined("ann").open_tab("/")
+    tab.click("Register a plan")
+    tab.type("Working title", "Melt seasons")
+    tab.type("Subject", ice)
+    add_region(tab, "green")
+    add_region(tab, "alas")
+    tab.type("First year", "2010")
+    tab.type("Last month", "Feb")
+    tab.type("Last year", "2012")
+    tab.click("Register plan")
+    expect tab.texts(css(".facts dd"))
+      == [ice, "Alaska, Greenland", "Apr 2010 – Feb 2012 (23 months)"]
+
+    tab.click("Edit")
+    tab.type("Summary (optional)", "The summer of 2010.")
+    tab.press_in("Regions", "backspace")
+    tab.click("Save plan")
+    expect tab.is_visible("The summer of 2010.") and tab.texts(css(".facts dd"))[1] == "Greenland"
+
+    tab.click("Withdraw")
+    tab.click("Withdraw plan")
+    expect tab.is_visible("You haven't registered a plan yet.")
+  })
+}
+
+test "each mistake in a plan is explained, and what was typed stays" with test_tabs {
+  play_with_lists(() => {
+    tab = joined("ann").open_tab("/plans/new")
+    tab.type("Working title", "Melt seasons")
+    tab.click("Register plan")
+    expect tab.is_visible("Choose a subject.") and tab.is_visible("Choose at least one region.")
+    tab.type("Subject", ice)
+    add_region(tab, "green")
+    tab.type("First month", "Mar")
+    tab.click("Register plan")
+    expect tab.is_visible("Choose from the team's data months, Apr 2002 – Dec 2026.")
+    expect tab.value("Working title") == "Melt seasons"
+  })
+}
+
+test "a plan is registered once, whatever the network does" with test_tabs {
+  play_with_lists(() => {
+    ann = joined("ann")
+    tab = ann.open_tab("/plans/new")
+    tab.type("Working title", "Melt seasons")
+    tab.type("Subject", ice)
+    add_region(tab, "green")
+    tab.set_network(each(:lost_request(1), :lost_reply(1), :repeat(5s)))
+    tab.click("Register plan")
+    wait(45s)
+    expect ann.send(Server.plans.mine()).size == 1 and tab.texts(css("h1")) == ["Melt seasons"]
+  })
+}
+
+test "before there are lists, a researcher is told why they can't register" with test_tabs {
+  play(() => {
+    tab = joined("ann").open_tab("/plans/new")
+    expect tab.has_text(css(".empty"), "The team lead hasn't listed the subjects and regions yet.")
   })
 }

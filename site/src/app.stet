@@ -7,6 +7,8 @@ import ./account_screen
 import ./home_screen
 import ./lists_screen
 import ./people_screen
+import ./plan_form
+import ./plan_screen
 import ./reset_screens
 import ./sign_in { Welcome }
 

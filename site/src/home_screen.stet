@@ -1,7 +1,56 @@
-// The first screen.
+// The first screen, with all of a researcher's plans.
+import icons { Icon }
+import ../../src/plans { OwnPlan }
 import ./layout { Shell }
+import ./scope_views { ScopeFacts }
 
 view HomeScreen() at "/" in Shell {
+  live own_plans = await Server.plans.mine()
+
   <title>"Your plans"</title>
-  <h1>"Your plans"</h1>
+  <header>
+    <hgroup>
+      <h1>"Your plans"</h1>
+      <p>"Only you can see this list."</p>
+    </hgroup>
+    <a class="button primary" href="/plans/new"><Icon name={icons.plus}/>"Register a plan"</a>
+  </header>
+  if @own_plans.is_empty() { <HowItWorks/> }
+  <div class="cards">
+    for own in @own_plans { <PlanCard own={own}/> }
+  </div>
+}
+
+view PlanCard(own: OwnPlan) {
+  <article class="card stack plan-card">
+    <h2><a class="covers-card" href="/plans/{own.id}">{own.outline.title}</a></h2>
+    <ScopeFacts scope={own.scope}/>
+  </article>
+}
+
+view HowItWorks() {
+  <p class="empty">"You haven't registered a plan yet."</p>
+  <div class="columns how-it-works">
+    <div class="card stack">
+      <Icon name={icons.notebook_pen}/>
+      <h2>"1. Register early"</h2>
+      <p>
+        "Give a paper's subject, regions and data months while it's still an idea. Not even the team lead can open it."
+      </p>
+    </div>
+    <div class="card stack">
+      <Icon name={icons.blend}/>
+      <h2>"2. See what overlaps"</h2>
+      <p>
+        "If another plan shares its subject, a region and a month, you each see that part, with no name or title."
+      </p>
+    </div>
+    <div class="card stack">
+      <Icon name={icons.handshake}/>
+      <h2>"3. Meet, if you both want to"</h2>
+      <p>
+        "Either of you can ask. Once you both agree, you're introduced, and decide whether to join forces."
+      </p>
+    </div>
+  </div>
 }

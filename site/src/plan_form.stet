@@ -1,0 +1,135 @@
+// The screens that register a plan and edit one.
+import editing { Draft }
+import router
+import text_search
+import widgets/combobox { MultiSelect, Option }
+import ../../src/lists { Entry, Lists }
+import ../../src/plans { Outline, RegionIds }
+import ./layout { Field, Shell }
+import ./span_fields { SpanFields }
+
+view NewPlanScreen() at "/plans/new" in Shell {
+  live team = await Server.lists.all()
+  var draft = Draft<Outline>.blank().preset((edit new) => new.months.set(@team.data_months))
+
+  <title>"Register a plan"</title>
+  <hgroup>
+    <h1>"Register a plan"</h1>
+    <p>"Say what you mean to write, and you'll hear if anyone has the same idea."</p>
+  </hgroup>
+  if @team.subjects.is_empty() or @team.regions.is_empty() {
+    <p class="empty">
+      "The team lead hasn't listed the subjects and regions yet."
+      <a href="/lists">"See the team lists"</a>
+    </p>
+    return
+  }
+  <form
+    edits={edit @draft}
+    key={1}
+    on.submit={
+      id = await Server.plans.register(form)
+      router.push("/plans/{id}")
+    }
+  >
+    <PlanFields outline={edit @draft} team={@team} saved={none}/>
+    <footer>
+      <button type="button" on.click={router.push("/")}>"Cancel"</button>
+      <button class="primary">"Register plan"</button>
+    </footer>
+  </form>
+}
+
+view EditPlanScreen(id: Text) at "/plans/{id}/edit" in Shell {
+  live team = await Server.lists.all()
+  live own = await Server.plans.one(id)
+  var draft = Draft.of(@own.outline)
+
+  <title>"Edit your plan"</title>
+  <hgroup>
+    <h1>"Edit your plan"</h1>
+    <p>"If a change ends an overlap, any request to meet about it ends too."</p>
+  </hgroup>
+  <form
+    edits={edit @draft}
+    key={id}
+    on.submit={
+      await Server.plans.revise(id, form)
+      router.push("/plans/{id}")
+    }
+  >
+    <PlanFields outline={edit @draft} team={@team} saved={@own.outline}/>
+    <footer>
+      <button type="button" on.click={router.push("/plans/{id}")}>"Cancel"</button>
+      <button class="primary">"Save plan"</button>
+    </footer>
+  </form>
+}
+
+// What's `saved` stays on offer, even if the lead has taken it off the lists.
+view PlanFields(edit outline: Draft<Outline>, team: Lists, saved: Outline?) {
+  live subjects = team.subjects.filter(it => not it.details.is_retired or saved?.subject == it.id)
+  live regions =
+    team.regions.filter(it => not it.details.is_retired or saved?.regions.has(it.id) == true)
+  live within = team.data_months.stretched_over(saved?.months else team.data_months)
+
+  <div class="card stack">
+    <hgroup>
+      <h2>"The paper"</h2>
+      <p>"Nobody sees this until you both agree to meet."</p>
+    </hgroup>
+    <Field label="Working title" value={edit @outline.title} required autofocus/>
+    <label>"Summary (optional)" <textarea value={edit @outline.summary}></textarea></label>
+  </div>
+  <div class="card stack">
+    <hgroup>
+      <h2>"What it covers"</h2>
+      <p>"Another author sees just the part of this that their own plan shares."</p>
+    </hgroup>
+    <div class="columns">
+      <div class="stack">
+        <label>
+          "Subject"
+          <select value={edit @outline.subject}>
+            <option value="">"Choose…"</option>
+            for subject in @subjects {
+              <option value={subject.id}>{subject.details.name}</option>
+            }
+          </select>
+        </label>
+        <RegionsField ids={edit @outline.regions} listed={team.regions} offered={@regions}/>
+        <SpanFields span={edit @outline.months} within={@within}/>
+      </div>
+    </div>
+  </div>
+}
+
+view RegionsField(edit ids: Draft<RegionIds>, listed: [Entry], offered: [Entry]) {
+  var search = ""
+  live matches = offered.filter(it => text_search.contains(it.details.name, @search))
+
+  fn choose(options: [Option]) {
+    @ids.clear()
+    for option in options { @ids.add().set(option.value) }
+  }
+
+  <div class="regions-field">
+    <label for="regions">"Regions"</label>
+    <div form-part={edit @ids} tabindex="-1">
+      <MultiSelect
+        id="regions"
+        placeholder="Add a region"
+        chosen={chosen_from(listed, @ids).map(as_option)}
+        options={@matches.map(as_option)}
+        on.search={@search = value}
+        on.change={choose(value)}
+      />
+    </div>
+  </div>
+}
+
+fn chosen_from(listed: [Entry], ids: Draft<RegionIds>) -> List<Entry> {
+  ids.filter_map(id => listed.first_where(it => it.id == id.text()))
+}
+
+fn as_option(entry: Entry) -> Option { Option { value: entry.id, label: entry.details.name } }
