@@ -35,3 +35,7 @@ h1, h2, h3, dd { overflow-wrap: anywhere }
 .how-it-works { --column-width: 14rem; align-items: stretch }
 .how-it-works svg { width: 1.75rem; height: 1.75rem; color: var(--primary-text) }
 .how-it-works p { color: var(--muted-foreground) }
+
+.drawing { display: grid; gap: .5rem; align-content: start }
+.plan-card { display: flex; flex-direction: column }
+.plan-card .drawing { margin-top: auto }

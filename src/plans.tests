@@ -203,3 +203,18 @@ test "before there are lists, a researcher is told why they can't register" with
     expect tab.has_text(css(".empty"), "The team lead hasn't listed the subjects and regions yet.")
   })
 }
+
+test "the map and the timeline put a plan where it is" with test_tabs {
+  play_with_lists(() => {
+    ann = joined("ann")
+    _ = registered(ann, "Melt seasons", ["Greenland"], years(2007, 2016))
+    tab = ann.open_tab("/")
+
+    // The scale is the 25 years from 2002, and the plan has 10 of them after the first 5.
+    expect tab.attribute(css(".bar"), "style") == "left: 20%; width: 40%;"
+    expect tab.attribute(css(".axis span", text: "2010"), "style") == "left: 32%;"
+
+    tab.click("Melt seasons")
+    expect tab.attribute(css(".pin"), "cx") == "-41" and tab.attribute(css(".pin"), "cy") == "72"
+  })
+}

@@ -1,11 +1,15 @@
 // The first screen, with all of a researcher's plans.
 import icons { Icon }
+import ../../share/months { Span }
+import ../../src/lists
 import ../../src/plans { OwnPlan }
 import ./layout { Shell }
 import ./scope_views { ScopeFacts }
+import ./timeline { Axis, Track }
 
 view HomeScreen() at "/" in Shell {
   live own_plans = await Server.plans.mine()
+  live team = await Server.lists.all()
 
   <title>"Your plans"</title>
   <header>
@@ -17,14 +21,20 @@ view HomeScreen() at "/" in Shell {
   </header>
   if @own_plans.is_empty() { <HowItWorks/> }
   <div class="cards">
-    for own in @own_plans { <PlanCard own={own}/> }
+    for own in @own_plans { <PlanCard own={own} data_months={@team.data_months}/> }
   </div>
 }
 
-view PlanCard(own: OwnPlan) {
+view PlanCard(own: OwnPlan, data_months: Span) {
+  live scale = timeline.scale_for(data_months.stretched_over(own.scope.months))
+
   <article class="card stack plan-card">
     <h2><a class="covers-card" href="/plans/{own.id}">{own.outline.title}</a></h2>
     <ScopeFacts scope={own.scope}/>
+    <div class="drawing">
+      <Track scale={@scale} own={own.scope.months}/>
+      <Axis scale={@scale}/>
+    </div>
   </article>
 }
 

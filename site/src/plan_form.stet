@@ -3,10 +3,14 @@ import editing { Draft }
 import router
 import text_search
 import widgets/combobox { MultiSelect, Option }
+import ../../share/months { Span }
 import ../../src/lists { Entry, Lists }
+import ../../src/named_scope { Region }
 import ../../src/plans { Outline, RegionIds }
 import ./layout { Field, Shell }
 import ./span_fields { SpanFields }
+import ./timeline { Axis, Track }
+import ./world_map { WorldMap }
 
 view NewPlanScreen() at "/plans/new" in Shell {
   live team = await Server.lists.all()
@@ -100,7 +104,23 @@ view PlanFields(edit outline: Draft<Outline>, team: Lists, saved: Outline?) {
         <RegionsField ids={edit @outline.regions} listed={team.regions} offered={@regions}/>
         <SpanFields span={edit @outline.months} within={@within}/>
       </div>
+      <Preview
+        regions={chosen_from(team.regions, @outline.regions)}
+        span={@outline.months.value()}
+        within={@within}
+      />
     </div>
+  </div>
+}
+
+view Preview(regions: [Entry], span: Span?, within: Span) {
+  <div class="drawing">
+    <WorldMap regions={regions.map(it => Region { name: it.details.name, pin: it.details.pin })}/>
+    if span is some(own) {
+      scale = timeline.scale_for(within.stretched_over(own))
+      <Track scale={scale} own={own}/>
+      <Axis scale={scale}/>
+    }
   </div>
 }
 

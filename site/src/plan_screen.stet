@@ -7,6 +7,7 @@ import widgets/toasts
 import ../../src/plans { OwnPlan }
 import ./layout { Shell }
 import ./scope_views { ScopeFacts }
+import ./world_map { WorldMap }
 
 view PlanScreen(id: Text) at "/plans/{id}" in Shell {
   live own = await Server.plans.one(id)
@@ -22,6 +23,7 @@ view PlanScreen(id: Text) at "/plans/{id}" in Shell {
       <ScopeFacts scope={@own.scope}/>
       if not @own.outline.summary.is_blank() { <p class="prose">{@own.outline.summary}</p> }
     </div>
+    <div><WorldMap regions={@own.scope.regions}/></div>
   </div>
 }
 
