@@ -34,7 +34,12 @@ pub const calendar = Span { first: month(first_year, 1), last: month(last_year, 
 
 pub fn Span.count(self) -> Int { @last - @first + 1 }
 
-pub fn Span.has(self, at: Int) -> Bool { @first <= at <= @last }
+pub fn Span.has(self, at: Int) -> Bool {
+  // The claims about overlaps rest on this, so they wouldn't notice a mistake in it.
+  claim result != (at < @first or at > @last)
+
+  @first <= at <= @last
+}
 
 // The shortest span that covers both.
 pub fn Span.stretched_over(self, other: Span) -> Span {
