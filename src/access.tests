@@ -14,6 +14,7 @@ test "each route keeps users apart" with scenarios {
   access_test.run(play_with_lists, set_up_users, [
     :shared("/_calls/reset/*"),
     :shared("/_calls/lists/all"),
+    :shared_table("overlaps"),  // Each row belongs to two authors.
   ])
 }
 

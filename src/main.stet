@@ -16,8 +16,8 @@ import ./people
 import ./routes
 import ./state { database }
 
-// Only this function can look inside a saved plan.
-claim never uses private_rows.read_as except [state.open_own]
+// Only these functions can look inside a saved plan.
+claim never uses private_rows.read_as except [state.open_own, state.compare_sealed]
 
 fn main() {
   system.private_file_modes()  // so that this machine's other users can't read what it saves

@@ -34,22 +34,31 @@ export mutation register(edit db: State, edit tx: Tx, outline: Outline) -> Text 
   check_choices(db, outline, none)
   id = tx.new_id()
   db.plans.insert(id, Private(tx.user_id, plan_from(outline)))
+  db.match_plan(edit tx, id)
   id
 }
 
 // allow(mass-assignment): The author chooses both ends of the span.
-export mutation revise(user: User, edit db: State, id: Text, change: Edit<Outline>) -> Outline {
+export mutation revise(
+  user: User,
+  edit db: State,
+  edit tx: Tx,
+  id: Text,
+  change: Edit<Outline>,
+) -> Outline {
   saved = db.own_plan(user, id)
   outline = change.over(outline_of(saved))
   check_choices(db, outline, saved.scope)
   db.plans.put(id, Private(user.id, plan_from(outline)))
+  db.match_plan(edit tx, id)
   outline
 }
 
 // allow(mass-assignment): The span is only compared.
-export mutation withdraw(user: User, edit db: State, id: Text, seen: Seen<Outline>) {
+export mutation withdraw(user: User, edit db: State, edit tx: Tx, id: Text, seen: Seen<Outline>) {
   seen.check_unchanged(outline_of(db.own_plan(user, id)))
   db.plans.remove(id)
+  db.match_plan(edit tx, id)
 }
 
 fn shown(db: State, user: User, id: Str) -> OwnPlan {

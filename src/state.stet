@@ -1,5 +1,6 @@
 // What the server saves, and the rules that every change has to follow.
 part access
+part matching
 
 import calls
 import server/backend { User }
@@ -8,7 +9,8 @@ import server/private_rows { Private }
 import server/saved_state
 import server/store
 import ../share/months { Span, month }
-import ./plan { Plan }
+import ./overlap { Overlap, Side }
+import ./plan { Plan, Scope }
 import ./roles { Role }
 import ./term { Term }
 
@@ -19,6 +21,9 @@ pub type State {
   pub names: store.Table<Text, UserName> = store.Table(),  // by account id
   pub terms: Terms = store.Table(),
   pub plans: store.Table<Text, Private<Plan>, store.InMemory, PlanIndexes> = store.Table(),
+
+  // This isn't `pub`, so a query can learn only what access.stet tells it.
+  overlaps: store.Table<Text, Overlap, store.InMemory, OverlapIndexes> = store.Table(),
 
   // The months that a plan may use. GRACE's first monthly solution is for April 2002.
   pub data_months: Span = Span { first: month(2002, 4), last: month(2026, 12) },
@@ -40,6 +45,26 @@ pub PlanIndexes is store.Indexes<Text, Private<Plan>> {
   fn add_keys(edit self, _id: Text, stored: Private<Plan>) { @author.add(stored.owner) }
 }
 
+pub data OverlapIndexes {
+  author: store.Index<Text>,
+  plan: store.Index<Text>,
+  pair: store.Index<(Text, Text)>,
+}
+
+pub OverlapIndexes is store.Indexes<Text, Overlap> {
+  fn add_keys(edit self, _id: Text, saved: Overlap) {
+    @author.add(saved.first.author_id)
+    @author.add(saved.second.author_id)
+    @plan.add(saved.first.plan_id)
+    @plan.add(saved.second.plan_id)
+    @pair.add_unique(pair_key(saved.first.plan_id, saved.second.plan_id))
+  }
+}
+
+fn pair_key(a: Str, b: Str) -> (Text, Text) {
+  if a < b { (a, b) } else { (b, a) }
+}
+
 pub const database = saved_state.Database<State>.new()
 
 // Users sign in with an email address that they've shown is theirs. Their session is in a cookie.
@@ -58,7 +83,7 @@ pub State is saved_state.Stored {
 
   // This runs after every change. If a rule is broken, nothing is saved.
   fn rules(before: State, after: State, edit tx: saved_state.Tx) {
-    State { names, terms, plans, data_months } = after
+    State { names, terms, plans, overlaps: _, data_months } = after
     is_lead = tx.role >= Role.lead.rank()
 
     only_own_name = names.all_changes(before.names, (member_id, _, _) => member_id == tx.user_id)
@@ -78,5 +103,29 @@ pub State is saved_state.Stored {
       and plans.all_new_values(before.plans, stored => stored.owner, id => id == tx.user_id)
     kept_plans = tx.keeps_rule("only its author can add, change or withdraw a plan", only_own_plans)
     proved require kept_plans
+  }
+
+  fn invariants(before: State, after: State, edit checks: saved_state.Checks) {
+    State { plans, overlaps, .. } = after
+
+    are_current = overlaps.all_changes(before.overlaps, (_, _, now) => {
+      saved = now else return true
+      saved.shared == after.shared_now(saved)
+    })
+
+    follow_plans = plans.all_changes(before.plans, (id, _, _) => {
+      overlaps.all_with_key(it => it.plan, id).values().all(it => it.shared == after.shared_now(it))
+    })
+
+    checks.guard_rule("an overlap is just what its plans share", are_current and follow_plans)
+
+    none_missed =
+      plans.all_changes(before.plans, (id, _, _) => after.unrecorded_overlaps(id).is_empty())
+    none_dropped = overlaps.all_changes(before.overlaps, (_, was, now) => {
+      saved = was else return true
+      now is not none or after.shared_now(saved) is none
+    })
+
+    checks.guard_rule("no overlap is missed", none_missed and none_dropped)
   }
 }

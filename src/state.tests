@@ -11,10 +11,19 @@ const melt = Plan {
   scope: Scope { subject: "ice", regions: ["greenland"], months: years(2005, 2015) },
 }
 
+const unanswered = Overlap {
+  first: Side { author_id: "ann", plan_id: "anns" },
+  second: Side { author_id: "bo", plan_id: "bos" },
+  shared: melt.scope,
+}
+
+// Ann and Bo have the same plan.
 fn sample_state() -> State {
   var sample = State {}
   sample.terms.insert("greenland", greenland)
   sample.plans.insert("anns", Private("ann", melt))
+  sample.plans.insert("bos", Private("bo", melt))
+  sample.overlaps.insert("ours", unanswered)
   sample
 }
 
@@ -58,4 +67,22 @@ test "only its author can add, change or withdraw a plan" {
   expect broken_by(other, db => db.plans.put(each("anns", "new"), Private("ann", renamed))) == rule
   expect broken_by(other, db => db.plans.put("anns", Private(other, melt))) == rule
   expect broken_by(other, db => db.plans.remove("anns")) == rule
+}
+
+test "an overlap is just what its plans share" {
+  rule = "an overlap is just what its plans share"
+  shorter = Scope { ..melt.scope, months: years(2005, 2006) }
+  expect broken_by("ann", db => db.overlaps.put("ours", Overlap { ..unanswered, shared: shorter }))
+    == rule
+  expect broken_by("ann", db => db.plans.put("anns", Private("ann", Plan {
+    ..melt,
+    scope: shorter,
+  }))) == rule
+
+  expect broken_by("ann", db => db.plans.remove("anns")) == rule
+}
+
+test "no overlap is missed" {
+  expect broken_by("cy", db => db.plans.put("cys", Private("cy", melt))) == "no overlap is missed"
+  expect broken_by("ann", db => db.overlaps.remove("ours")) == "no overlap is missed"
 }

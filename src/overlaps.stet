@@ -1,0 +1,30 @@
+// The overlaps of a researcher's plans, as their page shows them.
+import server/backend { User }
+import ./named_scope { NamedScope }
+import ./plan { Plan }
+import ./state { State, Terms }
+
+pub data Paper { title: Text, summary: Text, scope: NamedScope }
+
+pub data ShownOverlap { key id: Text, plan_id: Text, own: Paper?, shared: NamedScope? }
+
+// The newest comes first.
+export query mine(user: User, db: State) -> List<ShownOverlap> {
+  db.own_overlap_ids(user).reversed().map(id => shown(db, user, id))
+}
+
+export query one(user: User, db: State, id: Text) -> ShownOverlap { shown(db, user, id) }
+
+fn shown(db: State, user: User, id: Str) -> ShownOverlap {
+  seen = db.sighting(user, id)
+  ShownOverlap {
+    id,
+    plan_id: seen.own_plan_id,
+    own: db.find_own_plan(user, seen.own_plan_id).map(own => paper(db.terms, own)),
+    shared: seen.shared.map(scope => NamedScope(db.terms, scope)),
+  }
+}
+
+fn paper(terms: Terms, planned: Plan) -> Paper {
+  Paper { title: planned.title, summary: planned.summary, scope: NamedScope(terms, planned.scope) }
+}
