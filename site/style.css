@@ -27,6 +27,7 @@ h1, h2, h3, dd { overflow-wrap: anywhere }
 .facts .muted { white-space: nowrap }
 
 .cards { display: grid; gap: 1.25rem; grid-template-columns: repeat(auto-fill, minmax(min(24rem, 100%), 1fr)) }
+.card-title { display: grid; gap: .75rem; grid-template-columns: 1fr auto; align-items: start }
 .card:has(.covers-card) { position: relative }
 .card:has(.covers-card:hover) { border-color: var(--mine) }
 .covers-card { color: inherit; text-decoration: none }
@@ -39,3 +40,21 @@ h1, h2, h3, dd { overflow-wrap: anywhere }
 .drawing { display: grid; gap: .5rem; align-content: start }
 .plan-card { display: flex; flex-direction: column }
 .plan-card .drawing { margin-top: auto }
+
+.coverage { align-items: center }
+.lanes { display: grid; gap: .7rem 1rem; grid-template-columns: fit-content(35%) 1fr; align-items: center; font-size: .875rem }
+.lane { display: contents }
+.key { color: var(--muted-foreground); font-size: .8rem }
+.key::before { content: ""; display: inline-block; width: .65rem; height: .65rem; margin-inline-end: .35rem; border-radius: .15rem; background: var(--mine) }
+.key.shared::before { background: var(--shared) }
+
+.overlap-list { display: grid; gap: .6rem; margin: 0; padding: 0; list-style: none }
+.overlap-list li { display: flex; flex-wrap: wrap; align-items: center; gap: .5rem .9rem; margin: 0; padding: .8rem 1.1rem }
+.overlap-list li > svg { width: 1.4rem; height: 1.4rem; color: var(--shared) }
+.overlap-list li > div { display: grid; flex: 1 1 14rem }
+.overlap-list a { font-weight: 600 }
+
+.pair { grid-template-columns: repeat(auto-fit, minmax(min(20rem, 100%), 1fr)) }
+.pair > * { align-content: start }
+.eyebrow { color: var(--muted-foreground); font: 600 .72rem var(--font-sans); letter-spacing: .07em; text-transform: uppercase }
+.sealed { border-style: dashed; background: repeating-linear-gradient(135deg, var(--card) 0 9px, var(--muted) 9px 10px) }

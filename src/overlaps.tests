@@ -1,5 +1,7 @@
+import calls { Edit }
 import tasks
-import server/scenarios { TestClient }
+import test_tabs { css }
+import server/scenarios { TestClient, becomes_true }
 import ../share/months { years }
 import ./account { joined, signed_in }
 import ./main { play_with_lists }
@@ -73,5 +75,62 @@ test "three people register the same idea at once, and each gets two overlaps" {
       _ = tasks.map_index(3, i => authors[i].post_call(Server.plans.register(outline)))
       expect authors.map(author => shared_parts(author).size) == [2, 2, 2]
     })
+  })
+}
+
+// ## Through the page
+
+test "a new overlap appears on the open page, on the plan that has it" with test_tabs {
+  play_with_lists(() => {
+    (ann, bo) = (joined("ann"), joined("bo"))
+    _ = registered(ann, "Melt seasons", ["Greenland"], years(2005, 2016))
+    _ = registered(ann, "Surges", ["Alaska"], years(2005, 2016))
+    tab = ann.open_tab("/")
+    expect tab.texts(css(".plan-card h2")) == ["Surges", "Melt seasons"]
+    _ = registered(bo, "Firn and runoff", ["Greenland"], years(2012, 2020))
+    expect becomes_true(
+      2s,
+      () => tab.texts(css(".plan-card .badge")) == ["No overlaps", "1 overlap"],
+    )
+
+    // That's 5 of the scale's 25 years, after the first 10.
+    expect tab.attribute(css(".bar.shared"), "style") == "left: 40%; width: 20%;"
+  })
+}
+
+test "a plan's screen draws each overlap in its own region and months" with test_tabs {
+  play_with_lists(() => {
+    ann = joined("ann")
+    id = registered(ann, "Melt seasons", ["Greenland", "Alaska", "Patagonia"], years(2005, 2014))
+    _ = registered(ann, "Thwaites", ["West Antarctica"], years(2005, 2014))
+    _ = registered(joined("bo"), "Firn", ["Greenland", "West Antarctica"], years(2012, 2020))
+    _ = registered(joined("cy"), "Surges", ["Alaska"], years(2003, 2005))
+    tab = ann.open_tab("/plans/{id}")
+    expect tab.texts(css(".overlap-list a")) == ["Alaska", "Greenland"]
+    expect tab.texts(css(".overlap-list small"))
+      == ["Jan 2005 – Dec 2005 · 12 months", "Jan 2012 – Dec 2014 · 36 months"]
+
+    expect tab.texts(css(".lane:has(.track)")) == ["Alaska", "Greenland", "Patagonia"]
+    expect tab.attribute(css(".lane:nth-child(1) .shared"), "style") == "left: 0%; width: 10%;"
+    expect tab.attribute(css(".lane:nth-child(2) .shared"), "style") == "left: 70%; width: 30%;"
+    expect tab.count(css(".lane:nth-child(3) .shared")) == 0
+    expect tab.count(css(".pin.shared")) == 2
+      and tab.attribute(css(".pin:not(.shared)"), "data-tip") == "Patagonia"
+  })
+}
+
+test "an overlap's screen has the shared part, and the browser gets no name or title"
+    with test_tabs {
+  play_with_lists(() => {
+    Pair { ann, bo, bos_plan, id, .. } = overlapping_pair()
+    _ = bo.send(Server.account.rename(Edit.of("bo", "Bo Lindqvist")))
+    tab = ann.open_tab("/overlaps/{id}")
+    expect tab.texts(css(".shared-part > *"))
+      == ["An overlap in Greenland", "Ice sheet mass balance · Jan 2010 – Dec 2015 · 72 months"]
+    expect tab.is_visible("Sealed until you both agree to meet")
+
+    received = tab.received_text()
+    expect received.contains("Melt seasons") and not received.contains(bos_plan)
+    for secret in ["Lindqvist", "bo@", "Firn", "Patagonia"] { expect not received.contains(secret) }
   })
 }

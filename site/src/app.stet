@@ -6,6 +6,7 @@ import ./layout { Layout }
 import ./account_screen
 import ./home_screen
 import ./lists_screen
+import ./overlap_screen
 import ./people_screen
 import ./plan_form
 import ./plan_screen

@@ -2,6 +2,7 @@
 import icons { Icon }
 import ../../share/months { Span }
 import ../../src/lists
+import ../../src/overlaps { ShownOverlap }
 import ../../src/plans { OwnPlan }
 import ./layout { Shell }
 import ./scope_views { ScopeFacts }
@@ -9,6 +10,7 @@ import ./timeline { Axis, Track }
 
 view HomeScreen() at "/" in Shell {
   live own_plans = await Server.plans.mine()
+  live all_overlaps = await Server.overlaps.mine()
   live team = await Server.lists.all()
 
   <title>"Your plans"</title>
@@ -21,18 +23,32 @@ view HomeScreen() at "/" in Shell {
   </header>
   if @own_plans.is_empty() { <HowItWorks/> }
   <div class="cards">
-    for own in @own_plans { <PlanCard own={own} data_months={@team.data_months}/> }
+    for own in @own_plans {
+      <PlanCard
+        own={own}
+        listed={@all_overlaps.filter(it => it.plan_id == own.id)}
+        data_months={@team.data_months}
+      />
+    }
   </div>
 }
 
-view PlanCard(own: OwnPlan, data_months: Span) {
+view PlanCard(own: OwnPlan, listed: [ShownOverlap], data_months: Span) {
+  live shared = listed.filter_map(it => it.shared?.months)
   live scale = timeline.scale_for(data_months.stretched_over(own.scope.months))
 
   <article class="card stack plan-card">
-    <h2><a class="covers-card" href="/plans/{own.id}">{own.outline.title}</a></h2>
+    <div class="card-title">
+      <h2><a class="covers-card" href="/plans/{own.id}">{own.outline.title}</a></h2>
+      if @shared.is_empty() {
+        <span class="badge">"No overlaps"</span>
+      } else {
+        <span class="badge warning">{@shared.size.with_noun("overlap", "overlaps")}</span>
+      }
+    </div>
     <ScopeFacts scope={own.scope}/>
     <div class="drawing">
-      <Track scale={@scale} own={own.scope.months}/>
+      <Track scale={@scale} own={own.scope.months} shared={@shared}/>
       <Axis scale={@scale}/>
     </div>
   </article>

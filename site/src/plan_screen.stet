@@ -4,13 +4,16 @@ import icons { Icon }
 import router
 import widgets/dialog
 import widgets/toasts
+import ../../src/overlaps
 import ../../src/plans { OwnPlan }
 import ./layout { Shell }
+import ./overlap_views { Coverage, OverlapList }
 import ./scope_views { ScopeFacts }
-import ./world_map { WorldMap }
 
 view PlanScreen(id: Text) at "/plans/{id}" in Shell {
   live own = await Server.plans.one(id)
+  live all_overlaps = await Server.overlaps.mine()
+  live listed = @all_overlaps.filter(it => it.plan_id == id)
 
   <title>{@own.outline.title}</title>
   <header>
@@ -18,12 +21,15 @@ view PlanScreen(id: Text) at "/plans/{id}" in Shell {
     <a class="button" href="/plans/{id}/edit"><Icon name={icons.pencil}/>"Edit"</a>
     <WithdrawButton own={@own}/>
   </header>
-  <div class="card columns">
-    <div class="stack">
-      <ScopeFacts scope={@own.scope}/>
-      if not @own.outline.summary.is_blank() { <p class="prose">{@own.outline.summary}</p> }
-    </div>
-    <div><WorldMap regions={@own.scope.regions}/></div>
+  <ScopeFacts scope={@own.scope}/>
+  if not @own.outline.summary.is_blank() { <p class="prose">{@own.outline.summary}</p> }
+  <Coverage own={@own.scope} shared={@listed.filter_map(it => it.shared)}/>
+  <div class="stack">
+    <h2>"Overlaps"</h2>
+    if @listed.is_empty() {
+      <p class="empty">"No other plan overlaps this one. If one does later, it will show here."</p>
+    }
+    <OverlapList listed={@listed}/>
   </div>
 }
 

@@ -1,0 +1,53 @@
+// The ways that several screens show overlaps.
+import icons { Icon }
+import ../../src/named_scope { NamedScope }
+import ../../src/overlaps { ShownOverlap }
+import ./scope_views { region_names }
+import ./timeline { Axis, Track }
+import ./world_map { WorldMap }
+
+// One plan on a map and a timeline, with the parts that it has `shared` picked out.
+pub view Coverage(own: NamedScope, shared: [NamedScope]) {
+  live scale = timeline.scale_for(own.months)
+
+  <div class="card columns coverage">
+    <div class="stack wide">
+      <div class="row">
+        <h2>"Where and when"</h2>
+        <span class="key end">"Your plan"</span>
+        <span class="key shared">"Overlap"</span>
+      </div>
+      <div class="lanes">
+        for region in own.regions {
+          here = shared.filter(it => it.regions.has(region)).map(it => it.months)
+          <div class="lane">
+            <span>{region.name}</span>
+            <Track scale={@scale} own={own.months} shared={here}/>
+          </div>
+        }
+        <div class="lane"><span></span><Axis scale={@scale}/></div>
+      </div>
+    </div>
+    <div><WorldMap regions={own.regions} shared={shared.flat_map(it => it.regions)}/></div>
+  </div>
+}
+
+pub view OverlapList(listed: [ShownOverlap]) {
+  <ul class="overlap-list">
+    for overlap in listed {
+      <li class="card">
+        <Icon name={icons.blend}/>
+        <div>
+          <a class="covers-card" href="/overlaps/{overlap.id}">{place_of(overlap)}</a>
+          if overlap.shared is some(shared) {
+            <small class="muted">"{shared.months.label()} · {shared.months.length_label()}"</small>
+          }
+        </div>
+      </li>
+    }
+  </ul>
+}
+
+pub fn place_of(overlap: ShownOverlap) -> Text {
+  overlap.shared.map(region_names) else "No longer overlapping"
+}
