@@ -28,11 +28,36 @@ pub fn State.own_plan_ids(self, user: User) -> List<Text> {
 // ## Overlaps
 
 // All that one author may know of an overlap.
-pub data Sighting { own_plan_id: Text, shared: Scope? }
+pub data Sighting {
+  own_plan_id: Text,
+  own_answer: Answer,
+  shared: Scope?,
+  stage: Stage,
+  other: Card?,
+  introduced_at: Moment?,
+}
 
 pub fn State.sighting(self, user: User, id: Str) -> Sighting {
+  // Its two authors can always see an overlap, and nobody else can.
+  claim succeeds
+    == (@overlaps.row(id) is some(row)
+      and (row.first.author_id == user.id or row.second.author_id == user.id))
+
+  // The other's name and plan are given exactly when both have said yes.
+  claim if succeeds and @overlaps.row(id) is some(row) {
+    (result.other is not none) == (row.first.answer is :yes and row.second.answer is :yes)
+  }
+
   saved = @own_overlap(user.id, id)
-  Sighting { own_plan_id: saved.own_side(user.id).plan_id, shared: saved.shared }
+  own = saved.own_side(user.id)
+  Sighting {
+    own_plan_id: own.plan_id,
+    own_answer: own.answer,
+    shared: saved.shared,
+    stage: saved.stage_for(user.id),
+    other: saved.card_given_to(user.id),
+    introduced_at: saved.introduction?.at,
+  }
 }
 
 pub fn State.own_overlap_ids(self, user: User) -> List<Text> {
@@ -40,10 +65,6 @@ pub fn State.own_overlap_ids(self, user: User) -> List<Text> {
 }
 
 fn State.own_overlap(self, user_id: Str, id: Str) -> Overlap {
-  claim if succeeds {
-    result.first.author_id == user_id or result.second.author_id == user_id
-  }
-
   if @overlaps.get(id) is some(saved) and saved.involves(user_id) { return saved }
   fail calls.not_found(
     "This overlap isn't there. One of the plans may have changed or been withdrawn."

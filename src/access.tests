@@ -1,9 +1,11 @@
 import server/access_test { Customer }
-import server/scenarios { anonymous }
+import server/scenarios { TestClient, anonymous }
 import server/two_worlds
 import ../share/months { years }
 import ./account { joined, signed_in }
 import ./main { play_with_lists }
+import ./meetings { say }
+import ./overlaps
 import ./people { invited }
 import ./plans { registered }
 
@@ -14,7 +16,8 @@ test "each route keeps users apart" with scenarios {
   access_test.run(play_with_lists, set_up_users, [
     :shared("/_calls/reset/*"),
     :shared("/_calls/lists/all"),
-    :shared_table("overlaps"),  // Each row belongs to two authors.
+    :shared_table("overlaps"),               // Each row belongs to two authors.
+    :shared_reply("/_calls/overlaps/mine"),  // Someone else's new plan is meant to add to it.
   ])
 }
 
@@ -40,7 +43,7 @@ fn set_up_users(name: Str) -> Customer {
   (user, signed_out, lead) = (joined(name), joined("old-{name}"), signed_in("lead"))
   expect signed_out.post("/_calls/sign_out", "").status() == 204
   (leaver, leaver_id) = invited("left-{name}", :lead)
-  _ = registered(user, "A plan of {name}'s", ["Greenland"], years(2005, 2015))
+  meet_a_colleague(user, name)
   Customer {
     people: [user],
     staff: [copy lead],
@@ -48,4 +51,15 @@ fn set_up_users(name: Str) -> Customer {
     refused: [(signed_out, "/_calls/account/my_name")],
     leavers: [(leaver, lead.new_call(Server.people.set_disabled(leaver_id, true)))],
   }
+}
+
+// The two users work in different regions, so they have no overlap with each other.
+fn meet_a_colleague(user: TestClient, name: Str) {
+  region: Str = if name == access_test.names[0] { "Greenland" } else { "Alaska" }
+  colleague = joined("with-{name}")
+  _ = registered(colleague, "A plan like {name}'s", [region], years(2005, 2015))
+  _ = registered(user, "A plan of {name}'s", [region], years(2005, 2015))
+  id = copy user.send(Server.overlaps.mine())[0].id
+  say(user, id, :yes)
+  say(colleague, id, :yes)
 }

@@ -17,7 +17,11 @@ import ./routes
 import ./state { database }
 
 // Only these functions can look inside a saved plan.
-claim never uses private_rows.read_as except [state.open_own, state.compare_sealed]
+claim never uses private_rows.read_as except [
+  state.open_own,
+  state.compare_sealed,
+  state.State.introduce_if_agreed,
+]
 
 fn main() {
   system.private_file_modes()  // so that this machine's other users can't read what it saves

@@ -12,7 +12,7 @@ pub fn State.match_plan(edit self, edit tx: saved_state.Tx, plan_id: Str) {
 fn State.refresh_overlap(edit self, id: Str) {
   saved = @overlaps.get(id) else return
   shared = @shared_now(saved)
-  if shared is none {
+  if shared is none and saved.introduction is none {
     @overlaps.remove(id)
   } else if shared != saved.shared {
     @overlaps.put(id, Overlap { ..saved, shared })

@@ -1,10 +1,22 @@
-// Two people's plans that overlap. A row names both authors, so it's never sent to a page.
-import ./plan { Scope }
+// Two people's plans that overlap, and what those people have done about it. A row names both
+// authors, so it's never sent to a page.
+import calls
+import ./plan { Plan, Scope }
 
-pub data Side { author_id: Text, plan_id: Text }
+// Whether an author wants to meet. Asking and accepting are both a yes.
+pub type Answer = unanswered | yes | no
 
-pub data Overlap { first: Side, second: Side, shared: Scope? }
+pub data Side { author_id: Text, plan_id: Text, answer: Answer = :unanswered }
+
+// What an author hands over at an introduction. It's a copy, so their later edits stay private.
+pub data Card { name: Text, email: Text, plan: Plan }
+
+pub data Introduction { at: Moment, first: Card, second: Card }
+
+// `shared` is none if the plans have drifted apart since the introduction.
+pub data Overlap { first: Side, second: Side, shared: Scope?, introduction: Introduction? = none }
   where first.author_id != second.author_id
+    and (introduction is not none) == (first.answer is :yes and second.answer is :yes)
 
 pub fn Overlap.involves(self, user_id: Str) -> Bool {
   @first.author_id == user_id or @second.author_id == user_id
@@ -12,4 +24,42 @@ pub fn Overlap.involves(self, user_id: Str) -> Bool {
 
 pub fn Overlap.own_side(self, author_id: Str) -> Side {
   if @first.author_id == author_id { @first } else { @second }
+}
+
+pub fn Overlap.other_side(self, author_id: Str) -> Side {
+  if @first.author_id == author_id { @second } else { @first }
+}
+
+pub fn Overlap.card_given_to(self, author_id: Str) -> Card? {
+  cards = try @introduction
+  if @first.author_id == author_id { cards.second } else { cards.first }
+}
+
+// Where things stand, from one author's side.
+pub type Stage = open | you_asked | they_asked | you_declined | they_declined | introduced
+
+pub fn Overlap.stage_for(self, author_id: Str) -> Stage {
+  stage_of(@own_side(author_id).answer, @other_side(author_id).answer)
+}
+
+table stage_of(own: Answer, other: Answer) -> Stage {
+  :yes        | :yes        => :introduced
+  :yes        | :no         => :they_declined
+  :yes        | :unanswered => :you_asked
+  :no         | _           => :you_declined
+  :unanswered | :yes        => :they_asked
+  :unanswered | _           => :open
+}
+
+pub fn Overlap.check_answer(self, author_id: Str, answer: Answer) {
+  // The rules would all hold if everything were refused, so this says what can't be.
+  claim if @introduction is none and answer is not :no { succeeds }
+
+  if @introduction is not none {
+    fail calls.invalid("You have both agreed to meet, and have already been introduced.")
+  }
+
+  if answer is :no and @other_side(author_id).answer is not :yes {
+    fail calls.invalid("There's no request to decline. It may have been taken back.")
+  }
 }

@@ -1,12 +1,26 @@
 // The overlaps of a researcher's plans, as their page shows them.
 import server/backend { User }
 import ./named_scope { NamedScope }
+import ./overlap { Answer, Stage }
 import ./plan { Plan }
 import ./state { State, Terms }
 
 pub data Paper { title: Text, summary: Text, scope: NamedScope }
 
-pub data ShownOverlap { key id: Text, plan_id: Text, own: Paper?, shared: NamedScope? }
+pub data Colleague { name: Text, email: Text, paper: Paper }
+
+// `other` is none until both authors agree to meet. From then on the record stays, even if this
+// researcher's `own` plan is withdrawn, or nothing is `shared` any more.
+pub data ShownOverlap {
+  key id: Text,
+  plan_id: Text,
+  own: Paper?,
+  own_answer: Answer,
+  shared: NamedScope?,
+  stage: Stage,
+  other: Colleague?,
+  introduced_at: Moment?,
+}
 
 // The newest comes first.
 export query mine(user: User, db: State) -> List<ShownOverlap> {
@@ -22,6 +36,14 @@ fn shown(db: State, user: User, id: Str) -> ShownOverlap {
     plan_id: seen.own_plan_id,
     own: db.find_own_plan(user, seen.own_plan_id).map(own => paper(db.terms, own)),
     shared: seen.shared.map(scope => NamedScope(db.terms, scope)),
+    own_answer: seen.own_answer,
+    stage: seen.stage,
+    other: seen.other.map(card => Colleague {
+      name: card.name,
+      email: card.email,
+      paper: paper(db.terms, card.plan),
+    }),
+    introduced_at: seen.introduced_at,
   }
 }
 

@@ -4,6 +4,7 @@ import server/http
 import ./account
 import ./account_mail
 import ./lists
+import ./meetings
 import ./overlaps
 import ./people
 import ./plans
@@ -21,6 +22,7 @@ pub fn config() -> http.Config {
 pub fn add(edit router: backend.Router) {
   account.add_routes(edit router)
   lists.add_routes(edit router)
+  meetings.add_routes(edit router)
   overlaps.add_routes(edit router)
   people.add_routes(edit router)
   plans.add_routes(edit router)

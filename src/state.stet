@@ -1,5 +1,6 @@
 // What the server saves, and the rules that every change has to follow.
 part access
+part introducing
 part matching
 
 import calls
@@ -9,7 +10,7 @@ import server/private_rows { Private }
 import server/saved_state
 import server/store
 import ../share/months { Span, month }
-import ./overlap { Overlap, Side }
+import ./overlap { Answer, Card, Introduction, Overlap, Side, Stage }
 import ./plan { Plan, Scope }
 import ./roles { Role }
 import ./term { Term }
@@ -83,7 +84,7 @@ pub State is saved_state.Stored {
 
   // This runs after every change. If a rule is broken, nothing is saved.
   fn rules(before: State, after: State, edit tx: saved_state.Tx) {
-    State { names, terms, plans, overlaps: _, data_months } = after
+    State { names, terms, plans, overlaps, data_months } = after
     is_lead = tx.role >= Role.lead.rank()
 
     only_own_name = names.all_changes(before.names, (member_id, _, _) => member_id == tx.user_id)
@@ -103,6 +104,26 @@ pub State is saved_state.Stored {
       and plans.all_new_values(before.plans, stored => stored.owner, id => id == tx.user_id)
     kept_plans = tx.keeps_rule("only its author can add, change or withdraw a plan", only_own_plans)
     proved require kept_plans
+
+    only_own_answers = overlaps.all_changes(before.overlaps, (_, was, now) => {
+      changed = now else return true
+      is_unforged(was?.first, changed.first, tx.user_id)
+        and is_unforged(was?.second, changed.second, tx.user_id)
+    })
+
+    kept_answers = tx.keeps_rule("nobody answers for someone else", only_own_answers)
+    proved require kept_answers
+
+    introductions_stay = overlaps.all_changes(before.overlaps, (_, was, now) => {
+      was?.introduction is none
+        or (now?.introduction == was?.introduction
+          and now?.first == was?.first
+          and now?.second == was?.second)
+    })
+
+    kept_introductions =
+      tx.keeps_rule("an introduction is never undone or rewritten", introductions_stay)
+    proved require kept_introductions
   }
 
   fn invariants(before: State, after: State, edit checks: saved_state.Checks) {
@@ -128,4 +149,11 @@ pub State is saved_state.Stored {
 
     checks.guard_rule("no overlap is missed", none_missed and none_dropped)
   }
+}
+
+// Someone else's side starts out unanswered, and is then left as it was.
+fn is_unforged(was: Side?, now: Side, user_id: Str) -> Bool {
+  previous = was else return now.answer is :unanswered
+  now == previous
+    or (previous.author_id == user_id and now == Side { ..previous, answer: now.answer })
 }

@@ -17,19 +17,28 @@ const unanswered = Overlap {
   shared: melt.scope,
 }
 
+const card = Card { name: "Someone", email: "someone@example.com", plan: melt }
+
+const introduced = Overlap {
+  ..unanswered,
+  first: Side { ..unanswered.first, answer: :yes },
+  second: Side { ..unanswered.second, answer: :yes },
+  introduction: Introduction { at: Moment.epoch(), first: card, second: card },
+}
+
 // Ann and Bo have the same plan.
-fn sample_state() -> State {
+fn sample_state(ours: Overlap) -> State {
   var sample = State {}
   sample.terms.insert("greenland", greenland)
   sample.plans.insert("anns", Private("ann", melt))
   sample.plans.insert("bos", Private("bo", melt))
-  sample.overlaps.insert("ours", unanswered)
+  sample.overlaps.insert("ours", ours)
   sample
 }
 
 // Returns the name of the rule that stops this person's edit, if any does. Lee is the team lead.
-fn broken_by(user_id: Str, make_edit: fn(edit State)) -> Text? {
-  before = sample_state()
+fn broken_by(user_id: Str, ours: Overlap = unanswered, make_edit: fn(edit State)) -> Text? {
+  before = sample_state(ours)
   role = if user_id == "lee" { Role.lead } else { Role.researcher }
   var after = copy before, tx = saved_state.fake_tx(user_id, Moment.epoch(), role.rank())
   make_edit(edit after)
@@ -85,4 +94,26 @@ test "an overlap is just what its plans share" {
 test "no overlap is missed" {
   expect broken_by("cy", db => db.plans.put("cys", Private("cy", melt))) == "no overlap is missed"
   expect broken_by("ann", db => db.overlaps.remove("ours")) == "no overlap is missed"
+}
+
+test "nobody answers for someone else" {
+  rule = "nobody answers for someone else"
+  ann_asks = Overlap { ..unanswered, first: introduced.first }
+  expect broken_by("ann", db => db.overlaps.put("ours", ann_asks)) is none
+  expect broken_by(each("bo", "lee"), db => db.overlaps.put("ours", ann_asks)) == rule
+  expect broken_by("ann", ann_asks, db => db.overlaps.put("ours", introduced)) == rule
+  expect broken_by("bo", ann_asks, db => db.overlaps.put("ours", introduced)) is none
+
+  taken_over = Overlap { ..unanswered, second: Side { author_id: "lee", plan_id: "bos" } }
+  expect broken_by("lee", db => db.overlaps.put("ours", taken_over)) == rule
+}
+
+test "an introduction is never undone or rewritten" {
+  rule = "an introduction is never undone or rewritten"
+  undone = Overlap { ..unanswered, second: introduced.second }
+  expect broken_by("ann", introduced, db => db.overlaps.put("ours", undone)) == rule
+
+  forged = Introduction { at: Moment.epoch(), first: Card { ..card, name: "Cy" }, second: card }
+  rewritten = Overlap { ..introduced, introduction: forged }
+  expect broken_by("ann", introduced, db => db.overlaps.put("ours", rewritten)) == rule
 }

@@ -1,0 +1,135 @@
+import calls { ExportCall }
+import tasks
+import server/scenarios { TestClient }
+import ../share/months { years }
+import ./account { joined, signed_in }
+import ./main { play_with_lists }
+import ./overlap { Stage }
+import ./overlaps { Pair, overlapping_pair }
+import ./plans { registered, revise_plan, withdraw_plan }
+
+with scenarios
+
+// The call that this author's page would make if it were opened now.
+pub fn answering(author: TestClient, id: Str, choice: Answer) -> ExportCall<()> {
+  shown = author.send(Server.overlaps.one(id))
+  question = Question { shared: shown.shared, own_answer: shown.own_answer }
+  Server.meetings.answer(id, Seen.of(question), choice)
+}
+
+pub fn say(author: TestClient, id: Str, choice: Answer) {
+  author.send(answering(author, id, choice))
+}
+
+pub fn stage(author: TestClient, id: Str) -> Stage { author.send(Server.overlaps.one(id)).stage }
+
+pub fn introduced_pair() -> Pair {
+  pair = overlapping_pair()
+  say(pair.ann, pair.id, :yes)
+  say(pair.bo, pair.id, :yes)
+  pair
+}
+
+// Who this author has been told that the other is, and what they're writing.
+fn known_to(author: TestClient, id: Str) -> Text? {
+  author.send(Server.overlaps.one(id)).other.map(it => "{it.name}, {it.email}: {it.paper.title}")
+}
+
+test "either can ask, and neither is named until the other agrees" {
+  play_with_lists(() => {
+    Pair { ann, bo, id, .. } = overlapping_pair()
+    (asker, asked) = if each(true, false) { (ann, bo) } else { (bo, ann) }
+    for _ in 0..2 { say(asker, id, :yes) }
+    expect stage(asker, id) is :you_asked and stage(asked, id) is :they_asked
+    say(asked, id, :no)
+    expect stage(asker, id) is :they_declined and stage(asked, id) is :you_declined
+    expect known_to(ann, id) is none and known_to(bo, id) is none
+
+    say(asked, id, :yes)
+    expect known_to(ann, id) == "bo, bo@example.com: Firn and runoff"
+    expect known_to(bo, id) == "ann, ann@example.com: Melt seasons"
+  })
+}
+
+test "nobody else can answer, not even the lead" {
+  play_with_lists(() => {
+    Pair { ann, bo, id, .. } = overlapping_pair()
+    say(ann, id, :yes)
+    for other in [joined("cy"), signed_in("lead")] {
+      expect other.send(answering(bo, id, :yes)) fails e and e.kind is :not_found
+    }
+  })
+}
+
+test "two who ask at the same moment are introduced" {
+  play_with_lists(() => {
+    Pair { ann, bo, id, .. } = overlapping_pair()
+    asks = [ann, bo].map(author => author.new_call(answering(author, id, :yes)))
+    simulate(only: [], () => {
+      expect tasks.map_index(2, i => asks[i].send().status()) == [200, 200]
+      expect stage(ann, id) is :introduced
+    })
+  })
+}
+
+test "a request that was taken back can't be accepted or declined from a screen that's behind" {
+  play_with_lists(() => {
+    Pair { ann, bo, id, .. } = overlapping_pair()
+    say(ann, id, :yes)
+    (accepting, declining) = (answering(bo, id, :yes), answering(bo, id, :no))
+    say(ann, id, :unanswered)
+    expect bo.send(declining) fails e and e.message.starts_with("There's no request to decline.")
+    bo.send(accepting)
+    expect known_to(bo, id) is none and stage(ann, id) is :they_asked
+  })
+}
+
+test "a request can't be taken back once it's accepted" {
+  play_with_lists(() => {
+    Pair { ann, id, .. } = introduced_pair()
+    expect say(ann, id, each(:unanswered, :no)) fails e
+      and e.message.contains("already been introduced")
+  })
+}
+
+test "a yes is refused if the overlap has changed or ended since it was shown" {
+  play_with_lists(() => {
+    Pair { ann, bo, anns_plan, id, .. } = overlapping_pair()
+    say(ann, id, :yes)
+    accepting = answering(bo, id, :yes)
+    revise_plan(ann, anns_plan, outline => outline.months = years(2005, 2010))
+    expect bo.send(accepting) fails e and e.code == "changed_elsewhere"
+    expect stage(bo, id) is :they_asked
+
+    revise_plan(ann, anns_plan, outline => outline.months = years(2005, 2009))
+    expect bo.send(accepting) fails e and e.kind is :not_found
+    revise_plan(ann, anns_plan, outline => outline.months = years(2005, 2015))
+    expect bo.send(Server.overlaps.mine()).map(it => it.stage) == [:open]
+  })
+}
+
+test "an introduction doesn't pass on later edits or other plans, and outlives a withdrawal" {
+  play_with_lists(() => {
+    Pair { ann, bo, bos_plan, id, .. } = introduced_pair()
+    revise_plan(bo, bos_plan, outline => outline.title = "A better idea")
+    expect known_to(ann, id) == "bo, bo@example.com: Firn and runoff"
+
+    _ = registered(bo, "Surges", ["Alaska"], years(2005, 2006))
+    withdraw_plan(bo, bos_plan)
+    [newer, older] = ann.send(Server.overlaps.mine()) else panic("Ann should have two")
+    expect newer.other is none and newer.stage is :open
+    expect older.other?.paper.title == "Firn and runoff" and older.shared is none
+  })
+}
+
+test "both are introduced or neither is, even if the server crashes or its disk fails" {
+  play_with_lists(() => {
+    Pair { ann, bo, id, .. } = overlapping_pair()
+    say(ann, id, :yes)
+    (retrying, accepting) = (bo.with_header("idempotency-key", "k1"), answering(bo, id, :yes))
+    _ = simulate(() => retrying.post_call(accepting))
+    expect (known_to(ann, id) is none) == (known_to(bo, id) is none)
+    retrying.send(accepting)
+    expect stage(ann, id) is :introduced
+  })
+}
