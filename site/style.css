@@ -58,3 +58,7 @@ h1, h2, h3, dd { overflow-wrap: anywhere }
 .pair > * { align-content: start }
 .eyebrow { color: var(--muted-foreground); font: 600 .72rem var(--font-sans); letter-spacing: .07em; text-transform: uppercase }
 .sealed { border-style: dashed; background: repeating-linear-gradient(135deg, var(--card) 0 9px, var(--muted) 9px 10px) }
+
+.next-step { display: flex; flex-wrap: wrap; align-items: center; gap: .75rem }
+.next-step > hgroup { flex: 1 1 20rem }
+.next-step.your-turn { border-color: var(--shared); background: color-mix(in srgb, var(--shared) 8%, var(--card)) }

@@ -1,6 +1,7 @@
 import calls { ExportCall }
 import tasks
-import server/scenarios { TestClient }
+import test_tabs { css }
+import server/scenarios { TestClient, becomes_true, wait }
 import ../share/months { years }
 import ./account { joined, signed_in }
 import ./main { play_with_lists }
@@ -130,6 +131,64 @@ test "both are introduced or neither is, even if the server crashes or its disk 
     _ = simulate(() => retrying.post_call(accepting))
     expect (known_to(ann, id) is none) == (known_to(bo, id) is none)
     retrying.send(accepting)
+    expect stage(ann, id) is :introduced
+  })
+}
+
+// ## Through the page
+
+test "one asks, the other declines and then agrees, and both see the other's plan" with test_tabs {
+  play_with_lists(() => {
+    pair = overlapping_pair()
+    (ann, bo) = (pair.ann.open_tab("/overlaps/{pair.id}"), pair.bo.open_tab("/overlaps/{pair.id}"))
+    ann.click("Ask to meet")
+    ann.click("Cancel")
+    expect stage(pair.ann, pair.id) is :open
+    ann.click("Ask to meet")
+    ann.click("Send request")
+    wait(2s)
+    expect ann.is_visible("You've asked to meet")
+      and bo.is_visible("The other author would like to meet")
+
+    bo.click("Decline")
+    wait(2s)
+    expect ann.is_visible("They'd rather not meet for now")
+    bo.click("Meet after all")
+    bo.click("Yes, meet")
+    expect becomes_true(2s, () => ann.texts(css(".their-side h3")) == ["Firn and runoff"])
+    expect ann.texts(css(".their-side dd"))[1..]
+      == ["Greenland, Patagonia", "Jan 2010 – Dec 2020 (132 months)"]
+    expect ann.texts(css(".own-side dd"))[1..]
+      == ["Alaska, Greenland", "Jan 2005 – Dec 2015 (132 months)"]
+    expect bo.texts(css(".their-side a")) == ["ann@example.com"]
+  })
+}
+
+test "a request is sent though its reply is lost, and can be taken back" with test_tabs {
+  play_with_lists(() => {
+    Pair { ann, bo, id, .. } = overlapping_pair()
+    tab = ann.open_tab("/overlaps/{id}")
+    tab.click("Ask to meet")
+    tab.set_network(:lost_reply(1))
+    tab.click("Send request")
+    wait(45s)
+    expect stage(bo, id) is :they_asked
+    tab.click("Take back request")
+    expect stage(bo, id) is :open
+  })
+}
+
+test "someone whose taking back is overtaken by the other's yes is told so" with test_tabs {
+  play_with_lists(() => {
+    Pair { ann, bo, id, .. } = overlapping_pair()
+    say(ann, id, :yes)
+    (slow, quick) = (ann.open_tab("/overlaps/{id}"), bo.open_tab("/overlaps/{id}"))
+    slow.set_network(:late_request(3s))
+    slow.click("Take back request")
+    quick.click("Agree to meet")
+    quick.click("Introduce us")
+    expect becomes_true(10s, () => slow.has_text(css("body"), "have already been introduced."))
+    wait(10s)
     expect stage(ann, id) is :introduced
   })
 }

@@ -1,41 +1,65 @@
 // One overlap, as one of its authors sees it.
+import avatar { Avatar }
 import icons { Icon }
-import ../../src/overlaps { Paper, ShownOverlap }
+import locale
+import ../../src/overlaps { Colleague, Paper, ShownOverlap }
 import ./layout { Shell }
+import ./meeting_panel { MeetingPanel }
 import ./overlap_views { Coverage, place_of }
 import ./scope_views { ScopeFacts }
 
 view OverlapScreen(id: Text) at "/overlaps/{id}" in Shell {
-  live overlap = await Server.overlaps.one(id)
+  live shown = await Server.overlaps.one(id)
 
-  <title>"Overlap: {place_of(@overlap)}"</title>
+  <title>"Overlap: {place_of(@shown)}"</title>
   <hgroup class="shared-part">
-    if @overlap.shared is some(shared) {
-      <h1>"An overlap in {place_of(@overlap)}"</h1>
+    if @shown.shared is some(shared) {
+      <h1>"An overlap in {place_of(@shown)}"</h1>
       <p>"{shared.subject} · {shared.months.label()} · {shared.months.length_label()}"</p>
     } else {
       <h1>"These plans no longer overlap"</h1>
       <p>"One of them has been changed or withdrawn."</p>
     }
   </hgroup>
-  if @overlap.own is some(own) and @overlap.shared is some(shared) {
+  if @shown.other is none { <MeetingPanel shown={@shown}/> }
+  if @shown.own is some(own) and @shown.shared is some(shared) {
     <Coverage own={own.scope} shared={[shared]}/>
   }
   <div class="cards pair">
-    <OwnSide overlap={@overlap}/>
-    <SealedSide/>
+    <OwnSide shown={@shown}/>
+    if @shown.other is some(other) and @shown.introduced_at is some(at) {
+      <TheirSide other={other} introduced_at={at}/>
+    } else {
+      <SealedSide/>
+    }
   </div>
 }
 
-view OwnSide(overlap: ShownOverlap) {
+view OwnSide(shown: ShownOverlap) {
   <section class="card stack own-side">
     <h2 class="eyebrow">"Your plan"</h2>
-    if overlap.own is some(own) {
-      <h3><a href="/plans/{overlap.plan_id}">{own.title}</a></h3>
+    if shown.own is some(own) {
+      <h3><a href="/plans/{shown.plan_id}">{own.title}</a></h3>
       <PaperFacts paper={own}/>
     } else {
       <p class="muted">"You've withdrawn this plan."</p>
     }
+  </section>
+}
+
+view TheirSide(other: Colleague, introduced_at: Moment) {
+  <section class="card stack their-side">
+    <h2 class="eyebrow">"Their plan"</h2>
+    <h3>{other.paper.title}</h3>
+    <PaperFacts paper={other.paper}/>
+    <div class="row">
+      <Avatar name={other.name}/>
+      <strong>{other.name}</strong>
+      <a href="mailto:{other.email}">{other.email}</a>
+    </div>
+    <small class="muted">
+      "As it was when you were introduced, {locale.date_time(introduced_at)}."
+    </small>
   </section>
 }
 

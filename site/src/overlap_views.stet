@@ -3,6 +3,7 @@ import icons { Icon }
 import ../../src/named_scope { NamedScope }
 import ../../src/overlaps { ShownOverlap }
 import ./scope_views { region_names }
+import ./stages { StageBadge }
 import ./timeline { Axis, Track }
 import ./world_map { WorldMap }
 
@@ -34,20 +35,24 @@ pub view Coverage(own: NamedScope, shared: [NamedScope]) {
 
 pub view OverlapList(listed: [ShownOverlap]) {
   <ul class="overlap-list">
-    for overlap in listed {
+    for shown in listed {
       <li class="card">
         <Icon name={icons.blend}/>
         <div>
-          <a class="covers-card" href="/overlaps/{overlap.id}">{place_of(overlap)}</a>
-          if overlap.shared is some(shared) {
+          <a class="covers-card" href="/overlaps/{shown.id}">
+            {place_of(shown)}
+            if shown.other is some(other) { ", with {other.name}" }
+          </a>
+          if shown.shared is some(shared) {
             <small class="muted">"{shared.months.label()} · {shared.months.length_label()}"</small>
           }
         </div>
+        <StageBadge stage={shown.stage}/>
       </li>
     }
   </ul>
 }
 
-pub fn place_of(overlap: ShownOverlap) -> Text {
-  overlap.shared.map(region_names) else "No longer overlapping"
+pub fn place_of(shown: ShownOverlap) -> Text {
+  shown.shared.map(region_names) else "No longer overlapping"
 }
