@@ -35,6 +35,9 @@ pub data Sighting {
   stage: Stage,
   other: Card?,
   introduced_at: Moment?,
+  proposed: Verdict?,
+  is_own_proposal: Bool,
+  decision: Decision?,
 }
 
 pub fn State.sighting(self, user: User, id: Str) -> Sighting {
@@ -57,6 +60,9 @@ pub fn State.sighting(self, user: User, id: Str) -> Sighting {
     stage: saved.stage_for(user.id),
     other: saved.card_given_to(user.id),
     introduced_at: saved.introduction?.at,
+    proposed: saved.proposal?.verdict,
+    is_own_proposal: saved.proposal?.author_id == user.id,
+    decision: saved.decision,
   }
 }
 

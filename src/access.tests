@@ -3,6 +3,7 @@ import server/scenarios { TestClient, anonymous }
 import server/two_worlds
 import ../share/months { years }
 import ./account { joined, signed_in }
+import ./decisions { confirm_as, propose_as, take_back_as }
 import ./main { play_with_lists }
 import ./meetings { say }
 import ./overlaps
@@ -62,4 +63,8 @@ fn meet_a_colleague(user: TestClient, name: Str) {
   id = copy user.send(Server.overlaps.mine())[0].id
   say(user, id, :yes)
   say(colleague, id, :yes)
+  propose_as(user, id, :join_forces, "A note of {name}'s")
+  take_back_as(user, id)
+  propose_as(colleague, id, :continue_separately, "A note to {name}")
+  confirm_as(user, id)
 }

@@ -1,4 +1,4 @@
-// What the two authors of an overlap do about it.
+// Asking to meet about an overlap, and answering.
 import calls { Seen }
 import server/backend { Tx, User }
 import ./named_scope { NamedScope }

@@ -13,10 +13,25 @@ pub data Card { name: Text, email: Text, plan: Plan }
 
 pub data Introduction { at: Moment, first: Card, second: Card }
 
+pub type Outcome = join_forces | continue_separately
+pub type Note = Text where it.char_count() <= 1_000, "Keep the note to 1,000 characters."
+
+pub data Verdict { outcome: Outcome, note: Note }
+pub data Proposal { author_id: Text, verdict: Verdict }
+pub data Decision { verdict: Verdict, at: Moment }
+
 // `shared` is none if the plans have drifted apart since the introduction.
-pub data Overlap { first: Side, second: Side, shared: Scope?, introduction: Introduction? = none }
+pub data Overlap {
+  first: Side,
+  second: Side,
+  shared: Scope?,
+  introduction: Introduction? = none,
+  proposal: Proposal? = none,
+  decision: Decision? = none,
+}
   where first.author_id != second.author_id
     and (introduction is not none) == (first.answer is :yes and second.answer is :yes)
+    and (introduction is not none or (proposal is none and decision is none))
 
 pub fn Overlap.involves(self, user_id: Str) -> Bool {
   @first.author_id == user_id or @second.author_id == user_id
@@ -36,10 +51,28 @@ pub fn Overlap.card_given_to(self, author_id: Str) -> Card? {
 }
 
 // Where things stand, from one author's side.
-pub type Stage = open | you_asked | they_asked | you_declined | they_declined | introduced
+pub type Stage =
+  | open
+  | you_asked
+  | they_asked
+  | you_declined
+  | they_declined
+  | introduced
+  | you_proposed
+  | they_proposed
+  | joined
+  | separate
 
 pub fn Overlap.stage_for(self, author_id: Str) -> Stage {
-  stage_of(@own_side(author_id).answer, @other_side(author_id).answer)
+  if @proposal is some(pending) {
+    return if pending.author_id == author_id { :you_proposed } else { :they_proposed }
+  }
+
+  match @decision?.verdict.outcome {
+    some(:join_forces) => :joined
+    some(:continue_separately) => :separate
+    none => stage_of(@own_side(author_id).answer, @other_side(author_id).answer)
+  }
 }
 
 table stage_of(own: Answer, other: Answer) -> Stage {

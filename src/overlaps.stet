@@ -1,5 +1,6 @@
 // The overlaps of a researcher's plans, as their page shows them.
 import server/backend { User }
+import ./decisions { ShownDecision, ShownProposal }
 import ./named_scope { NamedScope }
 import ./overlap { Answer, Stage }
 import ./plan { Plan }
@@ -20,6 +21,8 @@ pub data ShownOverlap {
   stage: Stage,
   other: Colleague?,
   introduced_at: Moment?,
+  proposal: ShownProposal?,
+  decision: ShownDecision?,
 }
 
 // The newest comes first.
@@ -44,6 +47,8 @@ fn shown(db: State, user: User, id: Str) -> ShownOverlap {
       paper: paper(db.terms, card.plan),
     }),
     introduced_at: seen.introduced_at,
+    proposal: decisions.proposal_in(seen),
+    decision: decisions.decision_in(seen),
   }
 }
 

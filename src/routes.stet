@@ -3,6 +3,7 @@ import server/backend
 import server/http
 import ./account
 import ./account_mail
+import ./decisions
 import ./lists
 import ./meetings
 import ./overlaps
@@ -21,6 +22,7 @@ pub fn config() -> http.Config {
 // A file's add_routes serves its queries and mutations.
 pub fn add(edit router: backend.Router) {
   account.add_routes(edit router)
+  decisions.add_routes(edit router)
   lists.add_routes(edit router)
   meetings.add_routes(edit router)
   overlaps.add_routes(edit router)

@@ -1,5 +1,6 @@
 // What the server saves, and the rules that every change has to follow.
 part access
+part deciding
 part introducing
 part matching
 
@@ -10,7 +11,7 @@ import server/private_rows { Private }
 import server/saved_state
 import server/store
 import ../share/months { Span, month }
-import ./overlap { Answer, Card, Introduction, Overlap, Side, Stage }
+import ./overlap { Answer, Card, Decision, Introduction, Overlap, Proposal, Side, Stage, Verdict }
 import ./plan { Plan, Scope }
 import ./roles { Role }
 import ./term { Term }
@@ -124,6 +125,14 @@ pub State is saved_state.Stored {
     kept_introductions =
       tx.keeps_rule("an introduction is never undone or rewritten", introductions_stay)
     proved require kept_introductions
+
+    decided_together = overlaps.all_changes(before.overlaps, (_, was, now) => {
+      changed = now else return true
+      is_fairly_proposed(was, changed, tx.user_id) and is_fairly_decided(was, changed, tx.user_id)
+    })
+
+    kept_decisions = tx.keeps_rule("a decision takes both authors", decided_together)
+    proved require kept_decisions
   }
 
   fn invariants(before: State, after: State, edit checks: saved_state.Checks) {
@@ -156,4 +165,19 @@ fn is_unforged(was: Side?, now: Side, user_id: Str) -> Bool {
   previous = was else return now.answer is :unanswered
   now == previous
     or (previous.author_id == user_id and now == Side { ..previous, answer: now.answer })
+}
+
+// A new proposal is in the name of the author who makes it.
+fn is_fairly_proposed(was: Overlap?, now: Overlap, user_id: Str) -> Bool {
+  proposal = now.proposal else return true
+  was?.proposal == proposal or (proposal.author_id == user_id and now.involves(user_id))
+}
+
+// A new decision is what one author had proposed, and it's the other who records it.
+fn is_fairly_decided(was: Overlap?, now: Overlap, user_id: Str) -> Bool {
+  if now.decision == was?.decision { return true }
+  proposal = was?.proposal else return false
+  now.decision?.verdict == proposal.verdict
+    and proposal.author_id != user_id
+    and now.involves(user_id)
 }

@@ -117,3 +117,23 @@ test "an introduction is never undone or rewritten" {
   rewritten = Overlap { ..introduced, introduction: forged }
   expect broken_by("ann", introduced, db => db.overlaps.put("ours", rewritten)) == rule
 }
+
+test "a decision takes both authors" {
+  rule = "a decision takes both authors"
+  verdict = Verdict { outcome: :join_forces, note: "Ann leads." }
+  proposed = Overlap { ..introduced, proposal: Proposal { author_id: "ann", verdict } }
+  expect broken_by("ann", introduced, db => db.overlaps.put("ours", proposed)) is none
+  expect broken_by("bo", introduced, db => db.overlaps.put("ours", proposed)) == rule
+
+  decided = Overlap { ..introduced, decision: Decision { verdict, at: Moment.epoch() } }
+  expect broken_by("bo", proposed, db => db.overlaps.put("ours", decided)) is none
+  expect broken_by(each("ann", "lee"), proposed, db => db.overlaps.put("ours", decided)) == rule
+  expect broken_by("bo", introduced, db => db.overlaps.put("ours", decided)) == rule
+  expect broken_by("bo", decided, db => db.overlaps.put("ours", introduced)) == rule
+
+  altered = Decision { verdict: Verdict { ..verdict, note: "Bo leads." }, at: Moment.epoch() }
+  expect broken_by("bo", proposed, db => db.overlaps.put("ours", Overlap {
+    ..introduced,
+    decision: altered,
+  })) == rule
+}

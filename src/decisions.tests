@@ -1,0 +1,105 @@
+import tasks
+import server/scenarios { TestClient, kill, start }
+import ./account { joined, signed_in }
+import ./main { play_with_lists }
+import ./meetings { introduced_pair, say, stage }
+import ./overlaps { Pair, overlapping_pair }
+
+with scenarios
+
+fn seen_by(author: TestClient, id: Str) -> Seen<ShownProposal?> {
+  Seen.of(author.send(Server.overlaps.one(id)).proposal)
+}
+
+pub fn propose_as(author: TestClient, id: Str, outcome: Outcome, note: Note = "") {
+  author.send(Server.decisions.propose(id, seen_by(author, id), outcome, note))
+}
+
+pub fn confirm_as(author: TestClient, id: Str) {
+  author.send(Server.decisions.confirm(id, seen_by(author, id)))
+}
+
+pub fn take_back_as(author: TestClient, id: Str) {
+  author.send(Server.decisions.take_back(id, seen_by(author, id)))
+}
+
+test "a decision takes both authors, and lasts through a restart" {
+  play_with_lists(() => {
+    Pair { ann, bo, id, .. } = introduced_pair()
+    expect confirm_as(bo, id) fails e and e.message == "There's no proposal to confirm."
+    propose_as(ann, id, :join_forces, "Ann leads.")
+    expect confirm_as(ann, id) fails e
+      and e.message == "The other author has to confirm your proposal."
+    expect take_back_as(bo, id) fails e and e.message == "You have no proposal to take back."
+    expect stage(ann, id) is :you_proposed and stage(bo, id) is :they_proposed
+
+    confirm_as(bo, id)
+    kill()
+    start([])
+    expect stage(ann, id) is :joined and stage(bo, id) is :joined
+    expect bo.send(Server.overlaps.one(id)).decision?.note == "Ann leads."
+  })
+}
+
+test "a decision stands until both agree on another" {
+  play_with_lists(() => {
+    Pair { ann, bo, id, .. } = introduced_pair()
+    propose_as(ann, id, :join_forces)
+    confirm_as(bo, id)
+    propose_as(bo, id, :continue_separately)
+    expect ann.send(Server.overlaps.one(id)).decision?.outcome == :join_forces
+    take_back_as(bo, id)
+    expect stage(ann, id) is :joined
+    propose_as(bo, id, :continue_separately)
+    confirm_as(ann, id)
+    expect stage(bo, id) is :separate
+  })
+}
+
+test "nothing is proposed before an introduction" {
+  play_with_lists(() => {
+    Pair { ann, id, .. } = overlapping_pair()
+    say(ann, id, :yes)
+    expect propose_as(ann, id, :join_forces) fails e
+      and e.message == "You can only decide once you have both agreed to meet."
+  })
+}
+
+test "nobody else can propose or confirm, not even the lead" {
+  play_with_lists(() => {
+    Pair { ann, bo, id, .. } = introduced_pair()
+    propose_as(ann, id, :join_forces)
+    seen = seen_by(bo, id)
+    for other in [joined("cy"), signed_in("lead")] {
+      expect other.send(Server.decisions.confirm(id, seen)) fails e and e.kind is :not_found
+      expect other.send(Server.decisions.propose(id, seen, :join_forces, "")) fails e
+        and e.kind is :not_found
+    }
+  })
+}
+
+test "a proposal that has been replaced isn't confirmed from a screen that's behind" {
+  play_with_lists(() => {
+    Pair { ann, bo, id, .. } = introduced_pair()
+    propose_as(ann, id, :join_forces, "Bo leads.")
+    stale = seen_by(bo, id)
+    propose_as(ann, id, :join_forces, "Ann leads.")
+    expect bo.send(Server.decisions.confirm(id, stale)) fails e and e.code == "changed_elsewhere"
+  })
+}
+
+test "of two proposals that are made at once, one stands and the other is refused" {
+  play_with_lists(() => {
+    Pair { ann, bo, id, .. } = introduced_pair()
+    proposals = [
+      ann.new_call(Server.decisions.propose(id, seen_by(ann, id), :join_forces, "")),
+      bo.new_call(Server.decisions.propose(id, seen_by(bo, id), :continue_separately, "")),
+    ]
+
+    simulate(only: [], () => {
+      were_saved = tasks.map_index(2, i => proposals[i].send().status() == 200)
+      expect were_saved[0] != were_saved[1]
+      expect (stage(ann, id) is :you_proposed) == were_saved[0]
+    })
+  })
+}
