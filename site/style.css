@@ -62,3 +62,8 @@ h1, h2, h3, dd { overflow-wrap: anywhere }
 .next-step { display: flex; flex-wrap: wrap; align-items: center; gap: .75rem }
 .next-step > hgroup { flex: 1 1 20rem }
 .next-step.your-turn { border-color: var(--shared); background: color-mix(in srgb, var(--shared) 8%, var(--card)) }
+.next-step.decided { border-color: var(--success); background: color-mix(in srgb, var(--success) 7%, var(--card)) }
+.next-step blockquote { flex-basis: 100%; max-width: none; color: inherit }
+
+.choices label { padding: .8rem 1rem; border: 1px solid var(--border); border-radius: var(--radius); font-weight: 600 }
+.choices label:has(:checked) { border-color: var(--mine); background: color-mix(in srgb, var(--mine) 10%, var(--card)) }

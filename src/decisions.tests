@@ -1,5 +1,6 @@
 import tasks
-import server/scenarios { TestClient, kill, start }
+import test_tabs { css }
+import server/scenarios { TestClient, kill, start, wait }
 import ./account { joined, signed_in }
 import ./main { play_with_lists }
 import ./meetings { introduced_pair, say, stage }
@@ -101,5 +102,58 @@ test "of two proposals that are made at once, one stands and the other is refuse
       expect were_saved[0] != were_saved[1]
       expect (stage(ann, id) is :you_proposed) == were_saved[0]
     })
+  })
+}
+
+// ## Through the page
+
+test "one proposes, the other counters, and both see what's confirmed" with test_tabs {
+  play_with_lists(() => {
+    pair = introduced_pair()
+    (ann, bo) = (pair.ann.open_tab("/overlaps/{pair.id}"), pair.bo.open_tab("/overlaps/{pair.id}"))
+    ann.click("Continue separately")
+    ann.click("Propose")
+    wait(2s)
+    expect ann.is_visible("You proposed to continue separately") and not ann.is_visible("Confirm")
+    expect bo.is_visible("ann proposes to continue separately")
+
+    bo.click("Propose something else")
+    bo.click("Join forces")
+    bo.type("What you agreed (optional)", "Ann leads.")
+    bo.click("Propose")
+    wait(2s)
+    expect ann.is_visible("bo proposes to join forces")
+    ann.click("Confirm")
+    wait(2s)
+    expect ann.texts(css(".decided h2, blockquote"))
+      == ["You and bo decided to join forces", "Ann leads."]
+    expect bo.texts(css(".decided h2, blockquote"))
+      == ["You and ann decided to join forces", "Ann leads."]
+  })
+}
+
+test "a half-written note stays when the other's proposal arrives" with test_tabs {
+  play_with_lists(() => {
+    Pair { ann, bo, id, .. } = introduced_pair()
+    tab = ann.open_tab("/overlaps/{id}")
+    tab.type("What you agreed (optional)", "I take Alaska")
+    propose_as(bo, id, :join_forces)
+    wait(2s)
+    expect tab.is_visible("bo proposes to join forces")
+    expect tab.value("What you agreed (optional)") == "I take Alaska"
+  })
+}
+
+test "Confirm is stopped once if the proposal has changed on the open screen" with test_tabs {
+  play_with_lists(() => {
+    Pair { ann, bo, id, .. } = introduced_pair()
+    propose_as(ann, id, :join_forces, "Bo leads.")
+    tab = bo.open_tab("/overlaps/{id}")
+    propose_as(ann, id, :join_forces, "Ann leads.")
+    wait(2s)
+    tab.click("Confirm")
+    expect tab.has_text(css("body"), "has changed since") and stage(bo, id) is :they_proposed
+    tab.click("Confirm")
+    expect stage(bo, id) is :joined
   })
 }

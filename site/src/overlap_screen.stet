@@ -3,6 +3,7 @@ import avatar { Avatar }
 import icons { Icon }
 import locale
 import ../../src/overlaps { Colleague, Paper, ShownOverlap }
+import ./decision_panel { DecisionPanel }
 import ./layout { Shell }
 import ./meeting_panel { MeetingPanel }
 import ./overlap_views { Coverage, place_of }
@@ -21,7 +22,11 @@ view OverlapScreen(id: Text) at "/overlaps/{id}" in Shell {
       <p>"One of them has been changed or withdrawn."</p>
     }
   </hgroup>
-  if @shown.other is none { <MeetingPanel shown={@shown}/> }
+  if @shown.other is some(other) {
+    <DecisionPanel shown={@shown} other_name={other.name}/>
+  } else {
+    <MeetingPanel shown={@shown}/>
+  }
   if @shown.own is some(own) and @shown.shared is some(shared) {
     <Coverage own={own.scope} shared={[shared]}/>
   }
