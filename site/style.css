@@ -15,10 +15,12 @@
 
 .whoami { flex-wrap: nowrap; min-width: 0 }
 .whoami a { flex: 1; overflow: hidden; color: inherit; text-decoration: none; text-overflow: ellipsis; white-space: nowrap }
+.tally { min-width: 1.25rem; margin-inline-start: auto; border-radius: 1rem; color: #2b1a00; background: var(--shared); font-size: .75rem; font-weight: 600; line-height: 1.25rem; text-align: center }
 .signed-out { visibility: hidden }
 
 h1, h2, h3, dd { overflow-wrap: anywhere }
 .prose { max-width: 65ch; white-space: pre-line; overflow-wrap: anywhere }
+.two-lines { display: grid; padding-block: .3rem }
 .regions-field { display: grid; gap: .4rem }
 
 .facts { display: grid; gap: .3rem 1rem; grid-template-columns: 4rem 1fr; align-content: start }
@@ -61,7 +63,7 @@ h1, h2, h3, dd { overflow-wrap: anywhere }
 
 .next-step { display: flex; flex-wrap: wrap; align-items: center; gap: .75rem }
 .next-step > hgroup { flex: 1 1 20rem }
-.next-step.your-turn { border-color: var(--shared); background: color-mix(in srgb, var(--shared) 8%, var(--card)) }
+.next-step.your-turn, .waiting li { border-color: var(--shared); background: color-mix(in srgb, var(--shared) 8%, var(--card)) }
 .next-step.decided { border-color: var(--success); background: color-mix(in srgb, var(--success) 7%, var(--card)) }
 .next-step blockquote { flex-basis: 100%; max-width: none; color: inherit }
 

@@ -4,7 +4,9 @@ import test_tabs { css }
 import server/scenarios { TestClient, becomes_true }
 import ../share/months { years }
 import ./account { joined, signed_in }
+import ./decisions { confirm_as, propose_as }
 import ./main { play_with_lists }
+import ./meetings { say }
 import ./plans { outline_for, registered, revise_plan, withdraw_plan }
 
 with scenarios
@@ -132,5 +134,45 @@ test "an overlap's screen has the shared part, and the browser gets no name or t
     received = tab.received_text()
     expect received.contains("Melt seasons") and not received.contains(bos_plan)
     for secret in ["Lindqvist", "bo@", "Firn", "Patagonia"] { expect not received.contains(secret) }
+  })
+}
+
+// Gives Ann nine overlaps with Bo, each at a different stage. The first shares one year, the second
+// two, and so on.
+fn with_nine_overlaps() -> TestClient {
+  (ann, bo) = (joined("ann"), joined("bo"))
+  _ = registered(ann, "Melt seasons", ["Greenland"], years(2005, 2020))
+  for year in 2005..=2013 { _ = registered(bo, "Firn", ["Greenland"], years(2003, year)) }
+
+  ids = ann.send(Server.overlaps.mine()).reversed().map(it => it.id)
+  for i in [1, 3, 5, 6, 7, 8] { say(ann, ids[i], :yes) }
+  for i in [2, 4, 5, 6, 7, 8] { say(bo, ids[i], :yes) }
+  say(bo, ids[3], :no)
+  say(ann, ids[4], :no)
+  propose_as(ann, ids[6], :join_forces)
+  for i in [7, 8] { propose_as(bo, ids[i], :continue_separately) }
+  confirm_as(ann, ids[8])
+  ann
+}
+
+test "the table has every overlap, and the first screen has those that are waiting" with test_tabs {
+  play_with_lists(() => {
+    tab = with_nine_overlaps().open_tab("/")
+    expect tab.texts(css(".tally")) == ["3"] and tab.is_visible("9 overlaps")
+    expect tab.texts(css(".waiting a")) == ["Greenland, with bo", "Greenland, with bo", "Greenland"]
+
+    tab.visit("/overlaps")
+    column = [2, 4, 5].map(n => tab.texts(css("tbody tr > :nth-child({n})")))
+    expect List.filled_by(9, i => "{column[0][i]} {column[1][i]}: {column[2][i]}") == [
+      "108 bo: Continuing separately",
+      "96 bo: Confirm their proposal",
+      "84 bo: You proposed",
+      "72 bo: Ready to decide",
+      "60 Anonymous: You declined",
+      "48 Anonymous: They declined",
+      "36 Anonymous: They asked to meet",
+      "24 Anonymous: You asked to meet",
+      "12 Anonymous: Nobody has asked",
+    ]
   })
 }

@@ -7,6 +7,7 @@ import ./account_screen
 import ./home_screen
 import ./lists_screen
 import ./overlap_screen
+import ./overlaps_screen
 import ./people_screen
 import ./plan_form
 import ./plan_screen

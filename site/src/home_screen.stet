@@ -5,13 +5,16 @@ import ../../src/lists
 import ../../src/overlaps { ShownOverlap }
 import ../../src/plans { OwnPlan }
 import ./layout { Shell }
+import ./overlap_views { OverlapList }
 import ./scope_views { ScopeFacts }
+import ./stages
 import ./timeline { Axis, Track }
 
 view HomeScreen() at "/" in Shell {
   live own_plans = await Server.plans.mine()
   live all_overlaps = await Server.overlaps.mine()
   live team = await Server.lists.all()
+  live waiting = @all_overlaps.filter(it => stages.is_your_turn(it.stage))
 
   <title>"Your plans"</title>
   <header>
@@ -21,6 +24,12 @@ view HomeScreen() at "/" in Shell {
     </hgroup>
     <a class="button primary" href="/plans/new"><Icon name={icons.plus}/>"Register a plan"</a>
   </header>
+  if not @waiting.is_empty() {
+    <div class="stack waiting">
+      <h2 class="eyebrow">"Waiting for you"</h2>
+      <OverlapList listed={@waiting} names_plans={true}/>
+    </div>
+  }
   if @own_plans.is_empty() { <HowItWorks/> }
   <div class="cards">
     for own in @own_plans {

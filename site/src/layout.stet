@@ -6,7 +6,9 @@ import widgets/dialog
 import widgets/toasts
 import widgets/tooltips
 import ../../src/account
+import ../../src/overlaps
 import ./sign_in { SignInAgain }
+import ./stages
 
 // Goes around every screen, including those for visitors.
 pub view Layout(children: view()) {
@@ -29,6 +31,8 @@ pub view Layout(children: view()) {
 pub view Shell(children: view()) in Layout {
   live name = await Server.account.my_name()
   live is_lead = await Server.account.is_lead()
+  live all_overlaps = await Server.overlaps.mine()
+  live waiting = @all_overlaps.count(it => stages.is_your_turn(it.stage))
   live section: Text = router.segments().first() else "plans"
 
   task live { await Server.follow_changes() }
@@ -39,6 +43,12 @@ pub view Shell(children: view()) in Layout {
       <nav>
         <a href="/" aria-current={if @section == "plans" { "page" }}>
           <Icon name={icons.notebook_pen}/>"Plans"
+        </a>
+        <a href="/overlaps" aria-current={if @section == "overlaps" { "page" }}>
+          <Icon name={icons.blend}/>"Overlaps"
+          if @waiting > 0 {
+            <span class="tally" title="Waiting for you">"{@waiting}"</span>
+          }
         </a>
         <a href="/lists" aria-current={if @section == "lists" { "page" }}>
           <Icon name={icons.earth}/>"Team lists"

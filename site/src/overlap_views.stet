@@ -33,7 +33,7 @@ pub view Coverage(own: NamedScope, shared: [NamedScope]) {
   </div>
 }
 
-pub view OverlapList(listed: [ShownOverlap]) {
+pub view OverlapList(listed: [ShownOverlap], names_plans: Bool = false) {
   <ul class="overlap-list">
     for shown in listed {
       <li class="card">
@@ -43,7 +43,9 @@ pub view OverlapList(listed: [ShownOverlap]) {
             {place_of(shown)}
             if shown.other is some(other) { ", with {other.name}" }
           </a>
-          if shown.shared is some(shared) {
+          if names_plans {
+            <small class="muted">{plan_title(shown)}</small>
+          } else if shown.shared is some(shared) {
             <small class="muted">"{shared.months.label()} · {shared.months.length_label()}"</small>
           }
         </div>
@@ -56,3 +58,5 @@ pub view OverlapList(listed: [ShownOverlap]) {
 pub fn place_of(shown: ShownOverlap) -> Text {
   shown.shared.map(region_names) else "No longer overlapping"
 }
+
+pub fn plan_title(shown: ShownOverlap) -> Text { shown.own?.title else "A withdrawn plan" }
