@@ -40,6 +40,21 @@ pub data Sighting {
   decision: Decision?,
 }
 
+pub fn Sighting.new(saved: Overlap, author_id: Str) -> Sighting {
+  own = saved.own_side(author_id)
+  Sighting {
+    own_plan_id: own.plan_id,
+    own_answer: own.answer,
+    shared: saved.shared,
+    stage: saved.stage_for(author_id),
+    other: saved.card_given_to(author_id),
+    introduced_at: saved.introduction?.at,
+    proposed: saved.proposal?.verdict,
+    is_own_proposal: saved.proposal?.author_id == author_id,
+    decision: saved.decision,
+  }
+}
+
 pub fn State.sighting(self, user: User, id: Str) -> Sighting {
   // Its two authors can always see an overlap, and nobody else can.
   claim succeeds
@@ -51,19 +66,7 @@ pub fn State.sighting(self, user: User, id: Str) -> Sighting {
     (result.other is not none) == (row.first.answer is :yes and row.second.answer is :yes)
   }
 
-  saved = @own_overlap(user.id, id)
-  own = saved.own_side(user.id)
-  Sighting {
-    own_plan_id: own.plan_id,
-    own_answer: own.answer,
-    shared: saved.shared,
-    stage: saved.stage_for(user.id),
-    other: saved.card_given_to(user.id),
-    introduced_at: saved.introduction?.at,
-    proposed: saved.proposal?.verdict,
-    is_own_proposal: saved.proposal?.author_id == user.id,
-    decision: saved.decision,
-  }
+  Sighting(@own_overlap(user.id, id), user.id)
 }
 
 pub fn State.own_overlap_ids(self, user: User) -> List<Text> {

@@ -4,9 +4,10 @@ part of state
 
 // Call this in the change that adds, edits or removes the plan.
 pub fn State.match_plan(edit self, edit tx: saved_state.Tx, plan_id: Str) {
-  for id in @overlaps.all_with_key(it => it.plan, plan_id).keys() { @refresh_overlap(id) }
-
+  recorded = @overlaps.all_with_key(it => it.plan, plan_id).keys()
   for found in @unrecorded_overlaps(plan_id) { @overlaps.insert(tx.new_id(), found) }
+
+  for id in recorded { @refresh_overlap(id) }
 }
 
 fn State.refresh_overlap(edit self, id: Str) {
@@ -21,6 +22,10 @@ fn State.refresh_overlap(edit self, id: Str) {
 
 // The overlaps of this plan that have no row yet.
 fn State.unrecorded_overlaps(self, plan_id: Str) -> List<Overlap> {
+  claim every new in result {
+    new.first.answer is :unanswered and new.second.answer is :unanswered
+  }
+
   changed = @plans.get(plan_id) else return []
   var found = List<Overlap>()
   for row in @plans.all() {

@@ -51,7 +51,7 @@ pub view DecisionPanel(shown: ShownOverlap, other_name: Str) {
       class="card"
       on.input={@is_proposing = true}
       on.submit={
-        // A proposal binds nobody, so it isn't stopped by a change that's already on the screen.
+        // allow(unchecked-edit): A proposal binds nobody, and the other's is shown just above.
         await Server.decisions.propose(shown.id, calls.Seen.of(shown.proposal), form)
         @is_proposing = false
       }
