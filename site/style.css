@@ -9,13 +9,17 @@
   --shared: light-dark(#e8930c, #f5b041);
 }
 
+main.flow > form { max-width: none }
+main.flow > :not(:first-child) { margin-top: 1.5rem }
+
 /* Fields that sit side by side where there's room. */
 .fields { display: grid; gap: 1rem; grid-template-columns: repeat(auto-fit, minmax(11rem, 1fr)); align-items: start }
 .month-field { display: grid; gap: .4rem; grid-template-columns: 1fr 1fr; align-items: end }
 
 .whoami { flex-wrap: nowrap; min-width: 0 }
 .whoami a { flex: 1; overflow: hidden; color: inherit; text-decoration: none; text-overflow: ellipsis; white-space: nowrap }
-.tally { min-width: 1.25rem; margin-inline-start: auto; border-radius: 1rem; color: #2b1a00; background: var(--shared); font-size: .75rem; font-weight: 600; line-height: 1.25rem; text-align: center }
+nav a:has(.tally) { position: relative }
+.tally { position: absolute; top: .4rem; inset-inline-end: 12%; min-width: 1.25rem; border-radius: 1rem; color: #2b1a00; background: var(--shared); font-size: .75rem; font-weight: 600; line-height: 1.25rem; text-align: center }
 .signed-out { visibility: hidden }
 
 h1, h2, h3, dd { overflow-wrap: anywhere }
@@ -44,6 +48,8 @@ h1, h2, h3, dd { overflow-wrap: anywhere }
 .plan-card .drawing { margin-top: auto }
 
 .coverage { align-items: center }
+.coverage > .wide { flex: 3 1 20rem }
+.coverage > :last-child { flex: 2 1 15rem }
 .lanes { display: grid; gap: .7rem 1rem; grid-template-columns: fit-content(35%) 1fr; align-items: center; font-size: .875rem }
 .lane { display: contents }
 .key { color: var(--muted-foreground); font-size: .8rem }
@@ -62,6 +68,7 @@ h1, h2, h3, dd { overflow-wrap: anywhere }
 .sealed { border-style: dashed; background: repeating-linear-gradient(135deg, var(--card) 0 9px, var(--muted) 9px 10px) }
 
 .next-step { display: flex; flex-wrap: wrap; align-items: center; gap: .75rem }
+.next-step > * { margin: 0 }
 .next-step > hgroup { flex: 1 1 20rem }
 .next-step.your-turn, .waiting li { border-color: var(--shared); background: color-mix(in srgb, var(--shared) 8%, var(--card)) }
 .next-step.decided { border-color: var(--success); background: color-mix(in srgb, var(--success) 7%, var(--card)) }
