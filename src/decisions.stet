@@ -18,7 +18,7 @@ export mutation propose(
   note: Note,
 ) {
   seen.check_unchanged(proposal_in(db.sighting(user, id)))
-  db.propose(tx, id, Verdict { outcome, note })
+  db.propose(edit tx, id, Verdict { outcome, note })
 }
 
 export mutation confirm(
@@ -29,7 +29,7 @@ export mutation confirm(
   seen: Seen<ShownProposal?>,
 ) {
   seen.check_unchanged(proposal_in(db.sighting(user, id)))
-  db.confirm_proposal(tx, id)
+  db.confirm_proposal(edit tx, id)
 }
 
 export mutation take_back(

@@ -9,6 +9,14 @@ pub fn State.answer_overlap(edit self, edit tx: saved_state.Tx, id: Str, answer:
   if first.author_id == tx.user_id { first.answer = answer } else { second.answer = answer }
   introduction = @introduce_if_agreed(tx, first, second)
   @overlaps.put(id, Overlap { ..saved, first, second, introduction })
+
+  other = saved.other_side(tx.user_id)
+  if answer is not :yes or saved.own_side(tx.user_id).answer is :yes { return }
+  match other.answer {
+    :yes => notices.send(edit tx, other.author_id, id, :introduced)
+    :unanswered => notices.send(edit tx, other.author_id, id, :asked)
+    :no => {}
+  }
 }
 
 // This is the only way that a whole plan gets to anyone but its author. It needs a Tx, so no query

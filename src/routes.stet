@@ -6,6 +6,7 @@ import ./account_mail
 import ./decisions
 import ./lists
 import ./meetings
+import ./notices
 import ./overlaps
 import ./people
 import ./plans
@@ -31,6 +32,7 @@ pub fn add(edit router: backend.Router) {
   reset.add_routes(edit router)
   backend.add_sign_out(edit router, database)
   router.background(() => account_mail.send_links(database))
+  router.background(() => notices.deliver_all())
 }
 
 // Says who sent each request.
