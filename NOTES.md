@@ -1,8 +1,9 @@
 # Notes
 
 ## Open questions
-- **Should a very wide plan be allowed?** Someone who registers every region and month of a subject overlaps all of each plan on it, and so sees those plans' regions and months, though no name or title. The brief sets no limit, and a global study is a real paper, so it's allowed. It can't be done quietly: there's no preview, and each author is mailed about a new overlap.
+- **Should a very wide plan be allowed?** Someone who registers every region and month of a subject overlaps all of each plan on it, and so sees those plans' regions and months, though no name or title. The brief sets no limit, and a global study is a real paper, so it's allowed. There's no preview, and each author is mailed about a new overlap. But widening an overlap that already exists sends no mail, and shows only while it lasts.
 - **Does "never the other's name, title or remaining plan" end when both agree to meet?** We read it so. Each then gets the other's plan as it stood at that moment.
+- **Should overlaps be delayed?** They show at once. So two that appear or vanish together are probably with the same plan, and on a small team the timing or the subject can hint at an author.
 - **What should happen to the plans of someone who has left?** They stay, and go on overlapping, so a request to meet can go unanswered. If they vanished, a lead could learn whose an overlap is by disabling accounts one at a time.
 
 ## Rules that always hold
@@ -27,10 +28,11 @@
 - A decision is recorded only when one author proposes it and the other confirms that same proposal.
 
 ## Other rules that you'd notice
+- The data months are one unbroken range, which is April 2002 to December 2026 until a lead changes it.
 - A span includes its first and last months, and counts every calendar month between, even one with no data.
 - Your own plans don't overlap each other.
 - A request to meet carries no message, since that could give its writer away. It can be taken back until it's accepted, and stands through edits for as long as the plans overlap.
-- If both authors ask, they have both agreed.
+- If both authors ask, they have both agreed. A yes to a request that has just been taken back becomes a request of its own.
 - Someone who declines isn't asked again about that overlap, but can change their mind. The asker sees that they declined.
 - An introduction covers one pair of plans. Another overlap with the same person is anonymous again.
 - An introduction hands over a name, an email address and the whole plan. Later edits aren't passed on, but the shared part is kept up to date.
@@ -39,4 +41,4 @@
 - Joining forces doesn't merge the two plans.
 - A retired subject or region, or a month that the lead has taken off the list, stays in the plans that have it and still overlaps. It can't be added to a plan. A renamed one changes its name everywhere.
 - No two subjects, or two regions, have the same name, whatever its capitals.
-- An author is mailed about a new overlap, a request, an introduction, a proposal and a decision, when the other author caused it. The mail has a link, and nothing about either plan or person.
+- An author is mailed about a new overlap, a request, an introduction, a proposal and a decision, when the other author caused it. The mail has a link, and nothing about either plan or person. A disabled account gets none.

@@ -11,7 +11,7 @@ Start reading at src/state.stet, which has the data and its rules, and src/acces
 ## What's proved, and what's only tested
 `stet prove --thorough` proves these:
 - Comparing two plans finds an overlap exactly when they share a subject, a region and a month, and gives just the regions and months that are in both.
-- An overlap can be opened by its two authors and nobody else. It gives a name and a whole plan exactly when both have agreed to meet. That they're the right person's is only tested.
+- The function that opens an overlap lets in its two authors and nobody else. It gives a name and a whole plan exactly when both have agreed to meet. That they're the right person's, and that each query passes it the real caller, is only tested.
 - Until then, what an author may know of an overlap is the same whoever is on its other side.
 - Opening a plan or an overlap reads nothing from someone else's saved plan or name. It has only the shared part, and the copy that an introduction hands over.
 - No mutation lets anyone change another's plan, answer for another, undo an introduction, or record a decision that the other author didn't propose. Only a lead changes the lists, and no subject or region is deleted.
