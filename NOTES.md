@@ -21,6 +21,7 @@
 - Two people's plans overlap exactly when they share a subject, a region and at least one month.
 - Each overlap is shown once to each of its two authors, and to nobody else.
 - Until both agree to meet, each sees only the shared subject, regions and months, and never the other's name, title or remaining plan.
+- A new plan's or overlap's id tells when it was made, and nothing else.
 
 ### Meeting and deciding
 - Nobody can agree to meet, or decline, for someone else.
@@ -31,6 +32,7 @@
 - The data months are one unbroken range, which is April 2002 to December 2026 until a lead changes it.
 - A span includes its first and last months, and counts every calendar month between, even one with no data.
 - Your own plans don't overlap each other.
+- Plans and overlaps are listed newest first. Overlaps that were found by the same save are in a random order.
 - A request to meet carries no message, since that could give its writer away. It can be taken back until it's accepted, and stands through edits for as long as the plans overlap.
 - If both authors ask, they have both agreed. A yes to a request that has just been taken back becomes a request of its own.
 - Someone who declines isn't asked again about that overlap, but can change their mind. The asker sees that they declined.

@@ -5,8 +5,9 @@ part of state
 // Call this in the change that adds, edits or removes the plan.
 pub fn State.match_plan(edit self, edit tx: saved_state.Tx, plan_id: Str) {
   recorded = @overlaps.all_with_key(it => it.plan, plan_id).keys()
+  maker = ids.Maker(tx.now)
   for found in @unrecorded_overlaps(plan_id) {
-    id = tx.new_id()
+    id = maker.id_for(found.second.plan_id)
     @overlaps.insert(id, found)
     notices.send(edit tx, found.second.author_id, id, :found)
   }

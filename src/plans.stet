@@ -3,6 +3,7 @@ import calls { Edit, Seen }
 import server/backend { Tx, User }
 import server/private_rows { Private }
 import ../share/months { Span }
+import ./ids
 import ./named_scope { NamedScope }
 import ./plan { Plan, Scope, Summary, Title }
 import ./state { State }
@@ -32,7 +33,7 @@ export query one(user: User, db: State, id: Text) -> OwnPlan { shown(db, user, i
 // allow(mass-assignment): The author chooses both ends of the span.
 export mutation register(edit db: State, edit tx: Tx, outline: Outline) -> Text {
   check_choices(db, outline, none)
-  id = tx.new_id()
+  id = ids.Maker(tx.now).id_for("plan")
   db.plans.insert(id, Private(tx.user_id, plan_from(outline)))
   db.match_plan(edit tx, id)
   id

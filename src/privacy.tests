@@ -1,7 +1,7 @@
-// Each test plays a scene twice, changing only a secret, and fails if any query or mutation then
+// `two_worlds` plays a scene twice, changing only a secret, and fails if any query or mutation then
 // sends an outsider something different.
 import calls { Seen }
-import server/scenarios { Reply, TestClient, anonymous }
+import server/scenarios { Reply, TestClient, anonymous, move_clock }
 import server/two_worlds
 import ../share/months { Span, years }
 import ./account { joined, signed_in }
@@ -35,11 +35,13 @@ fn post_plan(author: TestClient, title: Title, regions: [Str], span: Span) -> Re
 
 fn only_overlap(author: TestClient) -> Text { copy author.send(Server.overlaps.mine())[0].id }
 
+// two_worlds can't make up these calls, since none works before an introduction.
 fn try_to_decide(author: TestClient) {
-  id = only_overlap(author)
-  expect author.send(Server.decisions.propose(id, Seen.of(none), :join_forces, "")) fails _
-  expect author.send(Server.decisions.confirm(id, Seen.of(none))) fails _
-  expect author.send(Server.decisions.take_back(id, Seen.of(none))) fails _
+  for id in author.send(Server.overlaps.mine()).map(it => it.id) {
+    expect author.send(Server.decisions.propose(id, Seen.of(none), :join_forces, "")) fails _
+    expect author.send(Server.decisions.confirm(id, Seen.of(none))) fails _
+    expect author.send(Server.decisions.take_back(id, Seen.of(none))) fails _
+  }
 }
 
 test "an author can't tell the other's title or remaining plan, even after asking to meet" {
@@ -78,6 +80,50 @@ test "an author can't tell who is asking to meet, even if they're the lead" {
     try_to_decide(lead)
     say(lead, only_overlap(lead), :no)
     say(asker, only_overlap(asker), :unanswered)
+  })
+}
+
+// Bo's plan meets Cy's five only in one world, and those overlaps are made between Ann's two.
+test "an author with several overlaps can't tell how many other plans the other's meets" {
+  set_time_limit(5m)
+  two_worlds.run(play_with_short_lists, worlds => {
+    (ann, bo, cy, span) = (joined("ann"), joined("bo"), joined("cy"), years(2005, 2015))
+    _ = registered(ann, "Melt seasons", ["Alaska"], span)
+    for _ in 0..5 { _ = registered(cy, "Ice fields", ["Patagonia"], span) }
+    _ = registered(ann, "Surges", ["Alaska"], span)
+    _ = worlds.secretly_either(
+      owner: bo,
+      outsiders: [ann],
+      () => post_plan(bo, "Firn", ["Alaska"], span),
+      () => post_plan(bo, "Firn", ["Alaska", "Patagonia"], span),
+    )
+
+    listed = ann.send(Server.overlaps.mine())
+    expect listed.size == 2
+    for shown in listed { say(ann, shown.id, :yes) }
+    try_to_decide(ann)
+  })
+}
+
+test "overlaps that are found together aren't in the order that the others registered" {
+  play_with_short_lists(() => {
+    (ann, bo) = (joined("ann"), joined("bo"))
+    for year in 2005..2015 { _ = registered(bo, "Firn", ["Alaska"], years(year, year)) }
+    _ = registered(ann, "Surges", ["Alaska"], years(2005, 2015))
+    starts = ann.send(Server.overlaps.mine()).filter_map(it => it.shared?.months.first)
+    expect starts.size == 10 and starts != starts.sorted() and starts != starts.sorted().reversed()
+  })
+}
+
+// While a clock that was set back is catching up, the store's own ids go up by one at a time.
+test "the ids of an author's plans don't count other people's, even if the clock is set back" {
+  play_with_short_lists(() => {
+    (ann, bo, span) = (joined("ann"), joined("bo"), years(2005, 2015))
+    move_clock(-30s)
+    first = registered(ann, "Melt seasons", ["Alaska"], span)
+    for _ in 0..3 { _ = registered(bo, "Firn", ["Greenland"], span) }
+    second = registered(ann, "Surges", ["Alaska"], span)
+    expect first[..14] == second[..14] and first != second
   })
 }
 
