@@ -1,5 +1,5 @@
 import test_tabs { css }
-import server/scenarios { anonymous, becomes_true }
+import server/scenarios { TestClient, anonymous, becomes_true }
 import ./account { joined, signed_in }
 import ./main { play }
 
@@ -10,6 +10,11 @@ pub fn entry_named(team: Lists, name: Str) -> Entry {
 }
 
 pub fn id_named(team: Lists, name: Str) -> Text { entry_named(team, name).id }
+
+pub fn retire(lead: TestClient, name: Str) {
+  Entry { id, details } = entry_named(lead.send(Server.lists.all()), name)
+  _ = lead.send(Server.lists.update(id, Edit.of(details, Details { ..details, is_retired: true })))
+}
 
 test "a new team's lists are empty, and a visitor can't read them" with test_tabs {
   play(() => {

@@ -6,11 +6,11 @@ import server/two_worlds
 import ../share/months { Span, years }
 import ./account { joined, signed_in }
 import ./decisions
-import ./lists { Details }
+import ./lists { Details, id_named, retire }
 import ./main { play }
 import ./meetings { say }
 import ./plan { Title }
-import ./plans { ice, outline_for, registered, revise_plan }
+import ./plans { ice, outline_for, registered, revise_plan, withdraw_plan }
 
 with scenarios
 
@@ -127,20 +127,29 @@ test "the ids of an author's plans don't count other people's, even if the clock
   })
 }
 
-// Saving a plan that does overlap the secret one is meant to tell.
-const saving_a_plan: [Str] = ["POST /_calls/plans/register", "POST /_calls/plans/revise"]
-
-test "a plan that overlaps none of theirs can't be noticed by anyone" {
+test "a plan that overlaps none of theirs can't be noticed by anyone, nor can its own overlap" {
   set_time_limit(5m)
   two_worlds.run(play_with_short_lists, worlds => {
     (ann, bo, lead) = (joined("ann"), joined("bo"), signed_in("lead"))
+    lead.send(Server.lists.add(:subject, Details { name: "Uplift" }))
+    _ = registered(joined("cy"), "Runoff", ["Greenland"], years(2010, 2020))
     _ = worlds.secretly(
       owner: bo,
       outsiders: [ann, lead, anonymous()],
       () => post_plan(bo, "Firn", ["Greenland"], years(2010, 2020)),
     )
 
-    _ = registered(ann, "Melt seasons", ["Greenland"], years(2005, 2009))
-    _ = registered(lead, "Surges", ["Alaska"], years(2010, 2020))
-  }, except: saving_a_plan)
+    // These miss it by a month, a region or a subject, even with the same title.
+    melt = registered(ann, "Melt seasons", ["Greenland"], years(2005, 2009))
+    surges = registered(lead, "Surges", ["Alaska"], years(2010, 2020))
+    withdraw_plan(ann, registered(ann, "Firn", ["Greenland"], years(2010, 2020), "Uplift"))
+    revise_plan(ann, melt, outline => outline.months = years(2021, 2022))
+    revise_plan(lead, surges, outline => outline.title = "Firn")
+
+    // A plan that did overlap it is meant to tell. With Greenland retired and out of their plans,
+    // the outsiders can't make one, whatever they go on to register or revise.
+    team = lead.send(Server.lists.all())
+    revise_plan(ann, melt, outline => outline.regions = [id_named(team, "Alaska")])
+    retire(lead, "Greenland")
+  })
 }
