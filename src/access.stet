@@ -21,7 +21,15 @@ pub fn State.own_plan(self, user: User, id: Str) -> Plan {
     else fail calls.not_found("You have no such plan. It may have been withdrawn.")
 }
 
+// Each has its id, and the newest comes first.
+pub fn State.own_plans(self, user: User) -> List<(Text, Plan)> {
+  @own_plan_ids(user).reversed().map(id => (id, @own_plan(user, id)))
+}
+
 pub fn State.own_plan_ids(self, user: User) -> List<Text> {
+  claim every id: Text { result.has(id) == (@plans.row(id)?.owner == user.id) }
+  claim result.strictly_sorted((a, b) => a < b)
+
   @plans.all_with_key(it => it.author, user.id).keys()
 }
 
@@ -69,7 +77,28 @@ pub fn State.sighting(self, user: User, id: Str) -> Sighting {
   Sighting(@own_overlap(user.id, id), user.id)
 }
 
+// `own_plan` is none if they've withdrawn it since an introduction.
+pub data KnownOverlap { id: Text, seen: Sighting, own_plan: Plan? }
+
+pub fn State.known_overlap(self, user: User, id: Str) -> KnownOverlap {
+  seen = @sighting(user, id)
+  KnownOverlap { id, seen, own_plan: @find_own_plan(user, seen.own_plan_id) }
+}
+
+// The newest comes first.
+pub fn State.known_overlaps(self, user: User) -> List<KnownOverlap> {
+  @own_overlap_ids(user).reversed().map(id => @known_overlap(user, id))
+}
+
 pub fn State.own_overlap_ids(self, user: User) -> List<Text> {
+  claim every id: Text {
+    result.has(id)
+      == (@overlaps.row(id) is some(row)
+        and (row.first.author_id == user.id or row.second.author_id == user.id))
+  }
+
+  claim result.strictly_sorted((a, b) => a < b)
+
   @overlaps.all_with_key(it => it.author, user.id).keys()
 }
 

@@ -4,7 +4,7 @@ import calls { Edit }
 import unicode
 import server/backend { Staff, Tx, User }
 import ../share/months { Span }
-import ./state { State }
+import ./state { State, Terms }
 import ./suggestions
 import ./term { Kind, Pin, Term, TermName }
 
@@ -14,8 +14,8 @@ pub data Lists { subjects: List<Entry>, regions: List<Entry>, data_months: Span 
 
 export query all(_: User, db: State) -> Lists {
   Lists {
-    subjects: entries(db, :subject),
-    regions: entries(db, :region),
+    subjects: entries(db.terms, :subject),
+    regions: entries(db.terms, :region),
     data_months: db.data_months,
   }
 }
@@ -47,9 +47,9 @@ export mutation set_data_months(_: Staff, edit db: State, change: Edit<Span>) ->
 }
 
 // The index puts them in the order of their names.
-fn entries(db: State, kind: Kind) -> List<Entry> {
+fn entries(terms: Terms, kind: Kind) -> List<Entry> {
   var found = List<Entry>()
-  for row in db.terms.all_by(it => it.name) {
+  for row in terms.all_by(it => it.name) {
     saved = row.value()
     if saved.kind == kind {
       found.push(Entry { id: row.key(), details: details_of(saved) })

@@ -4,7 +4,7 @@ import ./decisions { ShownDecision, ShownProposal }
 import ./named_scope { NamedScope }
 import ./overlap { Answer, Stage }
 import ./plan { Plan }
-import ./state { State, Terms }
+import ./state { KnownOverlap, State, Terms }
 
 pub data Paper { title: Text, summary: Text, scope: NamedScope }
 
@@ -27,24 +27,27 @@ pub data ShownOverlap {
 
 // The newest comes first.
 export query mine(user: User, db: State) -> List<ShownOverlap> {
-  db.own_overlap_ids(user).reversed().map(id => shown(db, user, id))
+  db.known_overlaps(user).map(known => shown(db.terms, known))
 }
 
-export query one(user: User, db: State, id: Text) -> ShownOverlap { shown(db, user, id) }
+export query one(user: User, db: State, id: Text) -> ShownOverlap {
+  shown(db.terms, db.known_overlap(user, id))
+}
 
-fn shown(db: State, user: User, id: Str) -> ShownOverlap {
-  seen = db.sighting(user, id)
+// This isn't given the State, so it has nothing else to show.
+fn shown(terms: Terms, known: KnownOverlap) -> ShownOverlap {
+  KnownOverlap { id, seen, own_plan } = known
   ShownOverlap {
     id,
     plan_id: seen.own_plan_id,
-    own: db.find_own_plan(user, seen.own_plan_id).map(own => paper(db.terms, own)),
-    shared: seen.shared.map(scope => NamedScope(db.terms, scope)),
+    own: own_plan.map(own => paper(terms, own)),
+    shared: seen.shared.map(scope => NamedScope(terms, scope)),
     own_answer: seen.own_answer,
     stage: seen.stage,
     other: seen.other.map(card => Colleague {
       name: card.name,
       email: card.email,
-      paper: paper(db.terms, card.plan),
+      paper: paper(terms, card.plan),
     }),
     introduced_at: seen.introduced_at,
     proposal: decisions.proposal_in(seen),

@@ -6,7 +6,7 @@ import ../share/months { Span }
 import ./ids
 import ./named_scope { NamedScope }
 import ./plan { Plan, Scope, Summary, Title }
-import ./state { State }
+import ./state { State, Terms }
 import ./term { Kind }
 
 pub type SubjectId = Text where not it.is_empty(), "Choose a subject."
@@ -25,10 +25,12 @@ pub data OwnPlan { key id: Text, outline: Outline, scope: NamedScope }
 
 // The newest comes first.
 export query mine(user: User, db: State) -> List<OwnPlan> {
-  db.own_plan_ids(user).reversed().map(id => shown(db, user, id))
+  db.own_plans(user).map(((id, saved)) => shown(db.terms, id, saved))
 }
 
-export query one(user: User, db: State, id: Text) -> OwnPlan { shown(db, user, id) }
+export query one(user: User, db: State, id: Text) -> OwnPlan {
+  shown(db.terms, id, db.own_plan(user, id))
+}
 
 // allow(mass-assignment): The author chooses both ends of the span.
 export mutation register(edit db: State, edit tx: Tx, outline: Outline) -> Text {
@@ -62,9 +64,8 @@ export mutation withdraw(user: User, edit db: State, edit tx: Tx, id: Text, seen
   db.match_plan(edit tx, id)
 }
 
-fn shown(db: State, user: User, id: Str) -> OwnPlan {
-  saved = db.own_plan(user, id)
-  OwnPlan { id, outline: outline_of(saved), scope: NamedScope(db.terms, saved.scope) }
+fn shown(terms: Terms, id: Str, saved: Plan) -> OwnPlan {
+  OwnPlan { id, outline: outline_of(saved), scope: NamedScope(terms, saved.scope) }
 }
 
 fn outline_of(saved: Plan) -> Outline {

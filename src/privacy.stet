@@ -2,6 +2,8 @@
 // Nothing calls them.
 import server/backend { User }
 import server/private_rows { Private }
+import ./account
+import ./lists
 import ./overlap { Overlap, Side }
 import ./overlaps
 import ./plan { Plan }
@@ -29,6 +31,54 @@ pub fn hides_plans(
   after =
     (reply(() => overlaps.one(user, db, asked_id)), reply(() => plans.one(user, db, asked_id)))
   proof_only(identical(before, after))
+}
+
+// The next three take any two states that differ only in what's secret from this researcher.
+pub fn hides_from_screens(a: State, b: State, user: User, id: Text) -> ProofOnly<Bool>
+    fails nothing {
+  proved require a.differs_only_in_secrets(b, user.id)
+  claim result
+
+  opened_plans = (reply(() => plans.one(user, a, id)), reply(() => plans.one(user, b, id)))
+  opened_overlaps = (reply(() => overlaps.one(user, a, id)), reply(() => overlaps.one(user, b, id)))
+  team_lists = (reply(() => lists.all(user, a)), reply(() => lists.all(user, b)))
+  own_names = (reply(() => account.my_name(user, a)), reply(() => account.my_name(user, b)))
+  proof_only(
+    identical(opened_plans.0, opened_plans.1)
+      and identical(opened_overlaps.0, opened_overlaps.1)
+      and identical(team_lists.0, team_lists.1)
+      and identical(own_names.0, own_names.1)
+  )
+}
+
+// The two lists have the same rows, in the same order.
+pub fn hides_from_plan_list(a: State, b: State, user: User) -> ProofOnly<Bool> fails nothing {
+  proved require a.differs_only_in_secrets(b, user.id)
+  claim result
+
+  (ids_a, ids_b) = (a.own_plan_ids(user), b.own_plan_ids(user))
+  proof same_members_sorted(ids_a, ids_b, (x, y) => x < y)
+  prove a.own_plans(user) returns x and b.own_plans(user) returns y and x.size == y.size
+  prove every i in 0..ids_a.size { identical(a.own_plans(user)[i], b.own_plans(user)[i]) }
+  prove identical(a.own_plans(user), b.own_plans(user))
+  (in_a, in_b) = (reply(() => plans.mine(user, a)), reply(() => plans.mine(user, b)))
+  proof_only(identical(in_a, in_b))
+}
+
+pub fn hides_from_overlap_list(a: State, b: State, user: User) -> ProofOnly<Bool> fails nothing {
+  proved require a.differs_only_in_secrets(b, user.id)
+  claim result
+
+  (ids_a, ids_b) = (a.own_overlap_ids(user), b.own_overlap_ids(user))
+  proof same_members_sorted(ids_a, ids_b, (x, y) => x < y)
+  prove a.known_overlaps(user) returns x and b.known_overlaps(user) returns y and x.size == y.size
+  prove every i in 0..ids_a.size {
+    identical(a.known_overlaps(user)[i], b.known_overlaps(user)[i])
+  }
+
+  prove identical(a.known_overlaps(user), b.known_overlaps(user))
+  (in_a, in_b) = (reply(() => overlaps.mine(user, a)), reply(() => overlaps.mine(user, b)))
+  proof_only(identical(in_a, in_b))
 }
 
 // Until an introduction, an author sees the same whoever is on the other side, and whichever of

@@ -3,6 +3,7 @@ part access
 part deciding
 part introducing
 part matching
+part secrets
 
 import calls
 import server/backend { User }
