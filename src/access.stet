@@ -74,6 +74,15 @@ pub fn State.sighting(self, user: User, id: Str) -> Sighting {
     (result.other is not none) == (row.first.answer is :yes and row.second.answer is :yes)
   }
 
+  // They're the other's, and the plan and the answer that it calls their own are this author's.
+  claim if succeeds and @overlaps.row(id) is some(row) {
+    (own, _) = own_then_other(row, user.id)
+    result.own_plan_id == own.plan_id
+      and result.own_answer == own.answer
+      and result.shared == row.shared
+      and result.other == @card_for(user.id, id)
+  }
+
   Sighting(@own_overlap(user.id, id), user.id)
 }
 

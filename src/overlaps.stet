@@ -2,7 +2,7 @@
 import server/backend { User }
 import ./decisions { ShownDecision, ShownProposal }
 import ./named_scope { NamedScope }
-import ./overlap { Answer, Stage }
+import ./overlap { Answer, Card, Stage }
 import ./plan { Plan }
 import ./state { KnownOverlap, State, Terms }
 
@@ -27,10 +27,18 @@ pub data ShownOverlap {
 
 // The newest comes first.
 export query mine(user: User, db: State) -> List<ShownOverlap> {
+  claim if succeeds {
+    every listed in result {
+      shows_card(db.terms, listed.other, db.card_for(user.id, listed.id))
+    }
+  }
+
   db.known_overlaps(user).map(known => shown(db.terms, known))
 }
 
 export query one(user: User, db: State, id: Text) -> ShownOverlap {
+  claim if succeeds { shows_card(db.terms, result.other, db.card_for(user.id, id)) }
+
   shown(db.terms, db.known_overlap(user, id))
 }
 
@@ -57,4 +65,14 @@ fn shown(terms: Terms, known: KnownOverlap) -> ShownOverlap {
 
 fn paper(terms: Terms, planned: Plan) -> Paper {
   Paper { title: planned.title, summary: planned.summary, scope: NamedScope(terms, planned.scope) }
+}
+
+spec fn shows_card(terms: Terms, other: Colleague?, saved: Card?) -> Bool {
+  card = saved else return other is none
+  other is some(colleague)
+    and colleague.name == card.name
+    and colleague.email == card.email
+    and colleague.paper.title == card.plan.title
+    and colleague.paper.summary == card.plan.summary
+    and colleague.paper.scope == NamedScope(terms, card.plan.scope)
 }

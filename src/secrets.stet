@@ -1,5 +1,5 @@
-// What's secret from a researcher, for the proofs in privacy.stet. It calls nothing that the
-// queries do, so a mistake in one of them can't change it too.
+// What's secret from a researcher, and what an introduction tells them. Only proofs use this. It
+// calls nothing that the queries do, so a mistake in one of them can't change it too.
 part of state
 
 // Whether the two states have the same lists, and agree on this researcher's own name, plans and
@@ -39,4 +39,11 @@ spec fn differ_only_in_stranger(a: Overlap, b: Overlap, user_id: Str) -> Bool {
 
 spec fn own_then_other(row: Overlap, user_id: Str) -> (Side, Side) {
   if row.first.author_id == user_id { (row.first, row.second) } else { (row.second, row.first) }
+}
+
+// The card that was saved for whichever author isn't this one.
+pub spec fn State.card_for(self, user_id: Str, overlap_id: Str) -> Card? {
+  row = try @overlaps.row(overlap_id)
+  cards = try row.introduction
+  if row.first.author_id != user_id { cards.first } else { cards.second }
 }

@@ -129,6 +129,17 @@ pub State is saved_state.Stored {
       tx.keeps_rule("an introduction is never undone or rewritten", introductions_stay)
     proved require kept_introductions
 
+    true_cards = overlaps.all_changes(before.overlaps, (_, was, now) => {
+      changed = now else return true
+      cards = changed.introduction else return true
+      was?.introduction is not none
+        or (after.is_card_of(tx, changed.first, cards.first)
+          and after.is_card_of(tx, changed.second, cards.second))
+    })
+
+    kept_cards = tx.keeps_rule("an introduction has each author's own details", true_cards)
+    proved require kept_cards
+
     decided_together = overlaps.all_changes(before.overlaps, (_, was, now) => {
       changed = now else return true
       is_fairly_proposed(was, changed, tx.user_id) and is_fairly_decided(was, changed, tx.user_id)
@@ -168,6 +179,13 @@ fn is_unforged(was: Side?, now: Side, user_id: Str) -> Bool {
   previous = was else return now.answer is :unanswered
   now == previous
     or (previous.author_id == user_id and now == Side { ..previous, answer: now.answer })
+}
+
+// The card has that author's name and address, and their plan that's in this overlap.
+fn State.is_card_of(self, tx: saved_state.Tx, side: Side, card: Card) -> Bool {
+  @names.get(side.author_id) == card.name
+    and tx.members.get(side.author_id)?.name == card.email
+    and @plans.get(side.plan_id) == Private(side.author_id, card.plan)
 }
 
 // A new proposal is in the name of the author who makes it.

@@ -102,7 +102,6 @@ test "nobody answers for someone else" {
   expect broken_by("ann", db => db.overlaps.put("ours", ann_asks)) is none
   expect broken_by(each("bo", "lee"), db => db.overlaps.put("ours", ann_asks)) == rule
   expect broken_by("ann", ann_asks, db => db.overlaps.put("ours", introduced)) == rule
-  expect broken_by("bo", ann_asks, db => db.overlaps.put("ours", introduced)) is none
 
   taken_over = Overlap { ..unanswered, second: Side { author_id: "lee", plan_id: "bos" } }
   expect broken_by("lee", db => db.overlaps.put("ours", taken_over)) == rule
@@ -116,6 +115,40 @@ test "an introduction is never undone or rewritten" {
   forged = Introduction { at: Moment.epoch(), first: Card { ..card, name: "Cy" }, second: card }
   rewritten = Overlap { ..introduced, introduction: forged }
   expect broken_by("ann", introduced, db => db.overlaps.put("ours", rewritten)) == rule
+}
+
+// Adds an account and its plan, and returns their side of an overlap and their card.
+fn add_author(edit db: State, edit tx: saved_state.Tx, name: UserName) -> (Side, Card) {
+  (email, own) = ("{name}@example.com", Plan { ..melt, title: "{name}'s plan" })
+  id = members.add_account(edit tx, email, members.no_password(), database).id
+  db.names.put(id, name)
+  db.plans.put("{name}s", Private(id, own))
+  (Side { author_id: id, plan_id: "{name}s", answer: :yes }, Card { name, email, plan: own })
+}
+
+// Returns the rule that stops Bo accepting Ann's request, once the cards have been tampered with.
+fn broken_by_cards(tamper: fn(edit Introduction)) -> Text? {
+  var before = State {}, tx = saved_state.fake_tx("", Moment.epoch())
+  (first, anns) = add_author(edit before, edit tx, "ann")
+  (second, bos) = add_author(edit before, edit tx, "bo")
+  asked = Overlap { first, second: Side { ..second, answer: :unanswered }, shared: melt.scope }
+  before.overlaps.put("ours", asked)
+
+  var after = copy before, introduction = Introduction { at: tx.now, first: anns, second: bos }
+  tamper(edit introduction)
+  after.overlaps.put("ours", Overlap { ..asked, second, introduction })
+  saved_state.act_as(edit tx, second.author_id)
+  saved_state.run_rules(before, after, edit tx)
+  tx.broken_rule.map(rule => "{rule.text()}")
+}
+
+test "an introduction has each author's own details" {
+  rule = "an introduction has each author's own details"
+  expect broken_by_cards(_ => {}) is none
+  expect broken_by_cards(cards => cards.first.name = cards.second.name) == rule
+  expect broken_by_cards(cards => cards.first.email = cards.second.email) == rule
+  expect broken_by_cards(cards => cards.first.plan = cards.second.plan) == rule
+  expect broken_by_cards(cards => cards.second.plan.summary = "Something else") == rule
 }
 
 test "a decision takes both authors" {
