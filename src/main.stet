@@ -22,6 +22,7 @@ claim never uses private_rows.read_as except [
   state.open_own,
   state.compare_sealed,
   state.State.introduce_if_agreed,
+  state.State.rules,
 ]
 
 fn main() {

@@ -80,6 +80,9 @@ fn plan_from(outline: Outline) -> Plan {
 
 // A plan may keep what it `had`, even if the lead has since taken that off the lists.
 fn check_choices(db: State, outline: Outline, had: Scope?) {
+  // The rule would hold if every plan were refused, so this also says that no good one is.
+  claim succeeds == db.allows(plan_from(outline).scope, had: had)
+
   if had?.subject != outline.subject { check_offered(db, outline.subject, :subject, "subject") }
 
   for id in outline.regions {

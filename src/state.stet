@@ -17,7 +17,7 @@ import ./notices
 import ./overlap { Answer, Card, Decision, Introduction, Overlap, Proposal, Side, Stage, Verdict }
 import ./plan { Plan, Scope }
 import ./roles { Role }
-import ./term { Term }
+import ./term { Kind, Term }
 
 pub type UserName = Text
   where not it.is_blank() and it.char_count() <= 100, "Enter a name of up to 100 characters."
@@ -109,6 +109,14 @@ pub State is saved_state.Stored {
     kept_plans = tx.keeps_rule("only its author can add, change or withdraw a plan", only_own_plans)
     proved require kept_plans
 
+    on_the_lists = plans.all_changes(before.plans, (_, was, now) => {
+      changed = now else return true
+      after.allows(scope_in(changed), had: was.map(scope_in))
+    })
+
+    kept_choices = tx.keeps_rule("a plan keeps to the team's lists", on_the_lists)
+    proved require kept_choices
+
     only_own_answers = overlaps.all_changes(before.overlaps, (_, was, now) => {
       changed = now else return true
       is_unforged(was?.first, changed.first, tx.user_id)
@@ -172,6 +180,23 @@ pub State is saved_state.Stored {
 
     checks.guard_rule("no overlap is missed", none_missed and none_dropped)
   }
+}
+
+fn scope_in(stored: Private<Plan>) -> Scope {
+  stored.read(private_rows.read_as(stored.owner))?.scope else panic("its owner can read it")
+}
+
+// All that's in the scope is on offer, or is what the plan already `had`. No region is in it twice.
+pub fn State.allows(self, scope: Scope, had: Scope? = none) -> Bool {
+  Scope { subject, regions, months: span } = scope
+  (had?.subject == subject or @offers(subject, :subject))
+    and regions.all(id => had?.regions.has(id) == true or @offers(id, :region))
+    and Set.of(regions).size == regions.size
+    and every at in span.first..=span.last { @data_months.has(at) or had?.months.has(at) == true }
+}
+
+fn State.offers(self, id: Str, kind: Kind) -> Bool {
+  @terms.get(id) is some(listed) and listed.kind == kind and not listed.is_retired
 }
 
 // Someone else's side starts out unanswered, and is then left as it was.

@@ -1,6 +1,6 @@
 // These tests break each rule on purpose. The mutations never do, so nothing else would notice if
 // a rule were weakened or removed.
-import ../share/months { years }
+import ../share/months { month, years }
 import ./plan { Scope }
 
 const greenland = Term { kind: :region, name: "Greenland" }
@@ -29,6 +29,7 @@ const introduced = Overlap {
 // Ann and Bo have the same plan.
 fn sample_state(ours: Overlap) -> State {
   var sample = State {}
+  sample.terms.insert("ice", Term { kind: :subject, name: "Ice sheets" })
   sample.terms.insert("greenland", greenland)
   sample.plans.insert("anns", Private("ann", melt))
   sample.plans.insert("bos", Private("bo", melt))
@@ -76,6 +77,51 @@ test "only its author can add, change or withdraw a plan" {
   expect broken_by(other, db => db.plans.put(each("anns", "new"), Private("ann", renamed))) == rule
   expect broken_by(other, db => db.plans.put("anns", Private(other, melt))) == rule
   expect broken_by(other, db => db.plans.remove("anns")) == rule
+}
+
+// Returns the rule that stops Cy saving a plan, new or in place of one that he `had`.
+fn broken_by_scope(scope: Scope, had: Scope? = none) -> Text? {
+  var before = State { data_months: years(2005, 2015) }
+  before.terms.insert("ice", Term { kind: :subject, name: "Ice sheets" })
+  before.terms.insert("tides", Term { kind: :subject, name: "Tides", is_retired: true })
+  before.terms.insert("greenland", greenland)
+  before.terms.insert("aral", Term { kind: :region, name: "Aral Sea", is_retired: true })
+  if had is some(earlier) {
+    before.plans.put("cys", Private("cy", Plan { ..melt, scope: earlier }))
+  }
+
+  var after = copy before, tx = saved_state.fake_tx("cy", Moment.epoch())
+  after.plans.put("cys", Private("cy", Plan { ..melt, scope }))
+  saved_state.run_rules(before, after, edit tx)
+  tx.broken_rule.map(rule => "{rule.text()}")
+}
+
+test "a plan keeps to the team's lists" {
+  (rule, good) = ("a plan keeps to the team's lists", melt.scope)
+  expect broken_by_scope(good) is none
+
+  had: Scope? = each(none, some(good))
+  for bad in [
+    Scope { ..good, subject: "made-up" },
+    Scope { ..good, subject: "greenland" },
+    Scope { ..good, subject: "tides" },
+    Scope { ..good, regions: ["greenland", "made-up"] },
+    Scope { ..good, regions: ["greenland", "ice"] },
+    Scope { ..good, regions: ["greenland", "aral"] },
+    Scope { ..good, regions: ["greenland", "greenland"] },
+    Scope { ..good, months: Span { ..good.months, first: month(2004, 12) } },
+    Scope { ..good, months: Span { ..good.months, last: month(2016, 1) } },
+  ] {
+    expect broken_by_scope(bad, had: had) == rule
+  }
+}
+
+test "a plan may keep what has left the lists, but not the months between" {
+  had = Scope { subject: "tides", regions: ["aral"], months: years(2003, 2004) }
+  wider = Scope { ..had, regions: ["greenland", "aral"], months: years(2003, 2015) }
+  expect broken_by_scope(wider, had: had) is none
+  expect broken_by_scope(wider, had: Scope { ..had, months: years(2003, 2003) })
+    == "a plan keeps to the team's lists"
 }
 
 test "an overlap is just what its plans share" {
