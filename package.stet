@@ -9,6 +9,7 @@ limits src/main.stet
   may edit ($DATA or data) including $MORE_DATA
   // The store's ids have a counter, so anything that's private gets its id from src/ids.stet.
   only src/lists may use saved_state.Tx.new_id
+  nobody may use saved_state.Tx.skip_proof
 
 // The sites that the page may load from or send to. It checks each address against this as it runs (stet doc NEEDS, Pages).
 limits site

@@ -4,36 +4,74 @@ part of state
 
 // Call this in the change that adds, edits or removes the plan.
 pub fn State.match_plan(edit self, edit tx: saved_state.Tx, plan_id: Str) {
-  recorded = @overlaps.all_with_key(it => it.plan, plan_id).keys()
+  claim identical(self, State { ..old self, overlaps: @overlaps })
+  claim every id: Text {
+    (was, now) = ((old @overlaps).row(id), @overlaps.row(id))
+    is_kept_or_fresh(@plans, was, now) or is_refreshed(@plans, was, now)
+  }
+
+  claim if (old self).is_in_step_but_for(plan_id) { @is_in_step() }
+
+  @add_overlaps(edit tx, plan_id)
+  spec added = self
+  prove if (old self).is_in_step_but_for(plan_id) { @is_in_step_but_for(plan_id) }
+  prove every a: Text { @covers(a, plan_id) } by {
+    overlapping_is_mutual(@plans, a, plan_id)
+    prove @covers(plan_id, a)
+  }
+
+  @refresh_overlaps(plan_id)
+  prove every a: Text {
+    every b: Text {
+      if added.covers(a, b) { @covers(a, b) }
+    }
+  } by {
+    overlapping_is_mutual(@plans, a, b)
+  }
+}
+
+fn State.add_overlaps(edit self, edit tx: saved_state.Tx, plan_id: Str) {
+  claim identical(self, State { ..old self, overlaps: @overlaps })
+  claim every id: Text {
+    is_kept_or_fresh(@plans, (old @overlaps).row(id), @overlaps.row(id))
+  }
+
+  claim every other_id: Text { @covers(plan_id, other_id) }
+
   maker = ids.Maker(tx.now)
-  for found in @unrecorded_overlaps(plan_id) {
+  unrecorded = @unrecorded_overlaps(plan_id)
+  for done, found in unrecorded {
+    invariant identical(self, State { ..old self, overlaps: @overlaps })
+    invariant every id: Text {
+      is_kept_or_fresh(@plans, (old @overlaps).row(id), @overlaps.row(id))
+    }
+
+    invariant every i in 0..done {
+      any id: Text { identical(@overlaps.row(id), some(unrecorded[i])) }
+    }
+
     id = maker.id_for(found.second.plan_id)
     @overlaps.insert(id, found)
     notices.send(edit tx, found.second.author_id, id, :found)
-  }
-
-  for id in recorded { @refresh_overlap(id) }
-}
-
-fn State.refresh_overlap(edit self, id: Str) {
-  saved = @overlaps.get(id) else return
-  shared = @shared_now(saved)
-  if shared is none and saved.introduction is none {
-    @overlaps.remove(id)
-  } else if shared != saved.shared {
-    @overlaps.put(id, Overlap { ..saved, shared })
   }
 }
 
 // The overlaps of this plan that have no row yet.
 fn State.unrecorded_overlaps(self, plan_id: Str) -> List<Overlap> {
-  claim every new in result {
-    new.first.answer is :unanswered and new.second.answer is :unanswered
+  claim every new in result { new.first.plan_id == plan_id and is_fresh(@plans, new) }
+  claim every other_id: Text {
+    @covers(plan_id, other_id) or any new in result { new.second.plan_id == other_id }
   }
 
   changed = @plans.get(plan_id) else return []
   var found = List<Overlap>()
   for row in @plans.all() {
+    invariant every id: Text {
+      _rest.rows_left().has(id)
+        or @covers(plan_id, id)
+        or any new in found { new.second.plan_id == id }
+    }
+
     (other_id, other) = (row.key(), row.value())
     shared = compare_sealed(changed, other) else continue
     if @overlaps.find(it => it.pair, pair_key(plan_id, other_id)) is not none { continue }
@@ -46,6 +84,43 @@ fn State.unrecorded_overlaps(self, plan_id: Str) -> List<Overlap> {
   found
 }
 
+fn State.refresh_overlaps(edit self, plan_id: Str) {
+  claim identical(self, State { ..old self, overlaps: @overlaps })
+  claim every id: Text {
+    was = (old @overlaps).row(id)
+    if was is some(row) and has_plan(row, plan_id) {
+      is_refreshed(@plans, was, @overlaps.row(id))
+    } else {
+      identical(@overlaps.row(id), was)
+    }
+  }
+
+  recorded = @overlaps.all_with_key(it => it.plan, plan_id).keys()
+  for done, id in recorded {
+    invariant identical(self, State { ..old self, overlaps: @overlaps })
+    invariant every key: Text {
+      was = (old @overlaps).row(key)
+      if recorded[..done].has(key) {
+        is_refreshed(@plans, was, @overlaps.row(key))
+      } else {
+        identical(@overlaps.row(key), was)
+      }
+    }
+
+    @refresh_overlap(id)
+  }
+}
+
+fn State.refresh_overlap(edit self, id: Str) {
+  saved = @overlaps.get(id) else return
+  shared = @shared_now(saved)
+  if shared is none and saved.introduction is none {
+    @overlaps.remove(id)
+  } else if shared != saved.shared {
+    @overlaps.put(id, Overlap { ..saved, shared })
+  }
+}
+
 fn State.shared_now(self, saved: Overlap) -> Scope? {
   compare_sealed(try @plans.get(saved.first.plan_id), try @plans.get(saved.second.plan_id))
 }
@@ -53,6 +128,7 @@ fn State.shared_now(self, saved: Overlap) -> Scope? {
 // Looks inside two people's plans, and lets out only what's in both.
 pub fn compare_sealed(a: Private<Plan>, b: Private<Plan>) -> Scope? {
   claim if a.owner == b.owner { result is none }
+  claim if a.owner != b.owner { result == plan.shared_part(scope_in(a), scope_in(b)) }
 
   if a.owner == b.owner { return none }
   first = try a.read(private_rows.read_as(a.owner))

@@ -1,6 +1,7 @@
 // What the server saves, and the rules that every change has to follow.
 part access
 part deciding
+part in_step
 part introducing
 part matching
 part secrets
@@ -25,7 +26,7 @@ pub type UserName = Text
 pub type State {
   pub names: store.Table<Text, UserName> = store.Table(),  // by account id
   pub terms: Terms = store.Table(),
-  pub plans: store.Table<Text, Private<Plan>, store.InMemory, PlanIndexes> = store.Table(),
+  pub plans: Plans = store.Table(),
 
   // This isn't `pub`, so a query can learn only what access.stet tells it.
   overlaps: store.Table<Text, Overlap, store.InMemory, OverlapIndexes> = store.Table(),
@@ -43,6 +44,8 @@ pub data TermIndexes { name: store.Index<(Text, Text)> }
 pub TermIndexes is store.Indexes<Text, Term> {
   fn add_keys(edit self, _id: Text, term: Term) { @name.add_unique(term.name_key()) }
 }
+
+pub type Plans = store.Table<Text, Private<Plan>, store.InMemory, PlanIndexes>
 
 pub data PlanIndexes { author: store.Index<Text> }
 
@@ -117,6 +120,16 @@ pub State is saved_state.Stored {
     kept_choices = tx.keeps_rule("a plan keeps to the team's lists", on_the_lists)
     proved require kept_choices
 
+    right_authors = overlaps.all_changes(before.overlaps, (_, was, now) => {
+      added = now else return true
+      was is not none
+        or (plans.get(added.first.plan_id)?.owner == added.first.author_id
+          and plans.get(added.second.plan_id)?.owner == added.second.author_id)
+    })
+
+    kept_authors = tx.keeps_rule("an overlap belongs to its plans' authors", right_authors)
+    proved require kept_authors
+
     only_own_answers = overlaps.all_changes(before.overlaps, (_, was, now) => {
       changed = now else return true
       is_unforged(was?.first, changed.first, tx.user_id)
@@ -155,6 +168,11 @@ pub State is saved_state.Stored {
 
     kept_decisions = tx.keeps_rule("a decision takes both authors", decided_together)
     proved require kept_decisions
+
+    // `invariants` checks this as the server runs.
+    if not tx.skips_proof {
+      proved require if before.is_in_step() { after.is_in_step() }
+    }
   }
 
   fn invariants(before: State, after: State, edit checks: saved_state.Checks) {

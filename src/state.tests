@@ -142,6 +142,16 @@ test "no overlap is missed" {
   expect broken_by("ann", db => db.overlaps.remove("ours")) == "no overlap is missed"
 }
 
+test "an overlap belongs to its plans' authors" {
+  (anns, cys) = (unanswered.first, Side { author_id: "cy", plan_id: "cys" })
+  lees = Side { ..cys, author_id: "lee" }
+  (first, second) = each((anns, lees), (lees, anns), (Side { ..anns, author_id: "bo" }, cys))
+  expect broken_by("cy", db => {
+    db.plans.put("cys", Private("cy", melt))
+    db.overlaps.put("new", Overlap { first, second, shared: melt.scope })
+  }) == "an overlap belongs to its plans' authors"
+}
+
 test "nobody answers for someone else" {
   rule = "nobody answers for someone else"
   ann_asks = Overlap { ..unanswered, first: introduced.first }

@@ -1,0 +1,81 @@
+// What it means for the overlaps to be in step with the plans. Only proofs use this.
+part of state
+
+// Every overlap is just what its plans share, and none is missed.
+pub spec fn State.is_in_step(self) -> Bool {
+  (every id: Text {
+    if @overlaps.row(id) is some(row) { is_current(@plans, row) }
+  })
+    and every a: Text {
+      every b: Text { @covers(a, b) }
+    }
+}
+
+// The same, apart from the overlaps of one plan.
+pub spec fn State.is_in_step_but_for(self, plan_id: Str) -> Bool {
+  (every id: Text {
+    if @overlaps.row(id) is some(row) { has_plan(row, plan_id) or is_current(@plans, row) }
+  })
+    and every a: Text {
+      every b: Text { a == plan_id or b == plan_id or @covers(a, b) }
+    }
+}
+
+pub proof fn new_state_is_in_step() { claim State {}.is_in_step() }
+
+// A row has what its plans share, and only an introduction outlasts that.
+spec fn is_current(plans: Plans, row: Overlap) -> Bool {
+  identical(row.shared, common_part(plans, row.first.plan_id, row.second.plan_id))
+    and (row.shared is not none or row.introduction is not none)
+}
+
+// If these two plans overlap, there's a row for them.
+spec fn State.covers(self, a: Text, b: Text) -> Bool {
+  common_part(@plans, a, b) is none
+    or any id: Text { @overlaps.row(id) is some(row) and joins(row, a, b) }
+}
+
+spec fn common_part(plans: Plans, a: Text, b: Text) -> Scope? {
+  opaque
+
+  claim identical(
+    result,
+    if plans.row(a) is some(x) and plans.row(b) is some(y) { compare_sealed(x, y) } else { none },
+  )
+
+  compare_sealed(try plans.row(a), try plans.row(b))
+}
+
+proof fn overlapping_is_mutual(plans: Plans, a: Text, b: Text) {
+  claim (common_part(plans, a, b) is none) == (common_part(plans, b, a) is none)
+}
+
+spec fn has_plan(row: Overlap, plan_id: Str) -> Bool {
+  row.first.plan_id == plan_id or row.second.plan_id == plan_id
+}
+
+spec fn joins(row: Overlap, a: Str, b: Str) -> Bool {
+  (row.first.plan_id == a and row.second.plan_id == b)
+    or (row.first.plan_id == b and row.second.plan_id == a)
+}
+
+// A new row names its plans' authors, who haven't answered yet.
+spec fn is_fresh(plans: Plans, row: Overlap) -> Bool {
+  is_current(plans, row)
+    and row.first.answer is :unanswered
+    and row.second.answer is :unanswered
+    and plans.row(row.first.plan_id)?.owner == row.first.author_id
+    and plans.row(row.second.plan_id)?.owner == row.second.author_id
+}
+
+// Only the shared part is brought up to date. The row goes if there's none, and no introduction.
+spec fn is_refreshed(plans: Plans, was: Overlap?, now: Overlap?) -> Bool {
+  earlier = was else return now is none
+  shared = common_part(plans, earlier.first.plan_id, earlier.second.plan_id)
+  if shared is none and earlier.introduction is none { return now is none }
+  identical(now, some(Overlap { ..earlier, shared }))
+}
+
+spec fn is_kept_or_fresh(plans: Plans, was: Overlap?, now: Overlap?) -> Bool {
+  identical(now, was) or (was is none and now is some(row) and is_fresh(plans, row))
+}
