@@ -15,18 +15,13 @@ pub fn State.match_plan(edit self, edit tx: saved_state.Tx, plan_id: Str) {
   @add_overlaps(edit tx, plan_id)
   spec added = self
   prove if (old self).is_in_step_but_for(plan_id) { @is_in_step_but_for(plan_id) }
-  prove every a: Text { @covers(a, plan_id) } by {
-    overlapping_is_mutual(@plans, a, plan_id)
-    prove @covers(plan_id, a)
-  }
+  prove every a: Text { @covers(a, plan_id) } by { overlapping_is_mutual(@plans, a, plan_id) }
 
   @refresh_overlaps(plan_id)
   prove every a: Text {
     every b: Text {
       if added.covers(a, b) { @covers(a, b) }
     }
-  } by {
-    overlapping_is_mutual(@plans, a, b)
   }
 }
 
@@ -41,7 +36,6 @@ fn State.add_overlaps(edit self, edit tx: saved_state.Tx, plan_id: Str) {
   maker = ids.Maker(tx.now)
   unrecorded = @unrecorded_overlaps(plan_id)
   for done, found in unrecorded {
-    invariant identical(self, State { ..old self, overlaps: @overlaps })
     invariant every id: Text {
       is_kept_or_fresh(@plans, (old @overlaps).row(id), @overlaps.row(id))
     }

@@ -60,7 +60,6 @@ pub fn hides_from_plan_list(a: State, b: State, user: User) -> ProofOnly<Bool> f
   proof same_members_sorted(ids_a, ids_b, (x, y) => x < y)
   prove a.own_plans(user) returns x and b.own_plans(user) returns y and x.size == y.size
   prove every i in 0..ids_a.size { identical(a.own_plans(user)[i], b.own_plans(user)[i]) }
-  prove identical(a.own_plans(user), b.own_plans(user))
   (in_a, in_b) = (reply(() => plans.mine(user, a)), reply(() => plans.mine(user, b)))
   proof_only(identical(in_a, in_b))
 }
