@@ -4,6 +4,7 @@
 - **Should a very wide plan be allowed?** Someone who registers every region and month of a subject overlaps all of each plan on it, and so sees those plans' regions and months, though no name or title. The brief sets no limit, and a global study is a real paper, so it's allowed. There's no preview, and each author is mailed about a new overlap. But widening an overlap that already exists sends no mail, and shows only while it lasts.
 - **Does "never the other's name, title or remaining plan" end when both agree to meet?** We read it so. Each then gets the other's plan as it stood at that moment.
 - **Should overlaps be delayed?** They show at once. So two that appear or vanish together are probably with the same plan, and on a small team the timing or the subject can hint at an author.
+- **Should a refusal outlast its overlap?** It doesn't, so someone who has been declined can end the overlap, bring it back and ask again. Remembering it for the two plans wouldn't stop them, since they can register a copy. Remembering it for the two people would tell each which other overlaps are with the same person.
 - **What should happen to the plans of someone who has left?** They stay, and go on overlapping, so a request to meet can go unanswered. If they vanished, a lead could learn whose an overlap is by disabling accounts one at a time.
 
 ## Rules that always hold
@@ -35,7 +36,8 @@
 - Plans and overlaps are listed newest first. Overlaps that were found by the same save are in a random order.
 - A request to meet carries no message, since that could give its writer away. It can be taken back until it's accepted, and stands through edits for as long as the plans overlap.
 - If both authors ask, they have both agreed. A yes to a request that has just been taken back becomes a request of its own.
-- Someone who declines isn't asked again about that overlap, but can change their mind. The asker sees that they declined.
+- Someone who declines isn't asked again for as long as that overlap lasts, through any edits, but can change their mind. The asker sees that they declined.
+- A refusal ends with its overlap. If a plan is edited out of the overlap and back, or is registered again, that's a new overlap, and they can be mailed and asked afresh.
 - An introduction covers one pair of plans. Another overlap with the same person is anonymous again.
 - An introduction hands over a name, an email address and the whole plan. Later edits aren't passed on, but the shared part is kept up to date.
 - If an edit or a withdrawal ends an overlap, it disappears with its answers, unless the authors have been introduced. Then both keep its record, and can still decide.
@@ -43,4 +45,4 @@
 - Joining forces doesn't merge the two plans.
 - A retired subject or region, or a month that the lead has taken off the list, stays in the plans that have it and still overlaps. It can't be added to a plan. A renamed one changes its name everywhere.
 - No two subjects, or two regions, have the same name, whatever its capitals.
-- An author is mailed about a new overlap, a request, an introduction, a proposal and a decision, when the other author caused it. The mail has a link, and nothing about either plan or person. A disabled account gets none.
+- An author is mailed about a new overlap, a request, an introduction, a proposal and a decision, when the other author caused it. The mail has a link, and nothing about either plan or person. A request that's taken back and made again is mailed again. A disabled account gets none, not even mail that was already waiting, and isn't sent what it missed once it's enabled.

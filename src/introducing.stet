@@ -2,6 +2,14 @@
 part of state
 
 pub fn State.answer_overlap(edit self, edit tx: saved_state.Tx, id: Str, answer: Answer) {
+  // Only the other author is mailed, and never while their answer is no.
+  claim before notices.send(_, recipient_id, overlap_id, _) {
+    overlap_id == id
+      and (old @overlaps).row(id) is some(row)
+      and recipient_id == own_then_other(row, (old tx).user_id).1.author_id
+      and own_then_other(row, (old tx).user_id).1.answer is not :no
+  }
+
   saved = @own_overlap(tx.user_id, id)
   saved.check_answer(tx.user_id, answer)
 

@@ -1,8 +1,12 @@
-import server/scenarios { Checkpoint, checkpoint, last_as_reply, wait }
+import server/scenarios { Checkpoint, checkpoint, last_as_reply, set_peer, wait }
+import ../share/months { years }
+import ./account { joined, signed_in }
 import ./decisions { confirm_as, propose_as }
 import ./main { play_with_lists }
-import ./meetings { say }
+import ./meetings { say, stage }
 import ./overlaps { Pair, overlapping_pair }
+import ./people { id_of }
+import ./plans { registered, revise_plan }
 
 with scenarios
 
@@ -46,5 +50,101 @@ test "someone who has declined isn't asked again" {
     say(ann, id, :unanswered)
     say(ann, id, :yes)
     expect mail_to("bo", since).size == 1
+  })
+}
+
+test "a refusal stands through edits, for as long as the plans overlap" {
+  play_with_lists(() => {
+    Pair { ann, bo, anns_plan, bos_plan, id } = overlapping_pair()
+    say(ann, id, :yes)
+    say(bo, id, :no)
+    wait(20s)
+
+    since = checkpoint()
+    say(ann, id, :unanswered)
+    revise_plan(ann, anns_plan, outline => outline.months = years(2018, 2022))
+    revise_plan(bo, bos_plan, outline => outline.regions = [outline.regions[1]])
+    say(ann, id, :yes)
+    expect stage(ann, id) is :they_declined and stage(bo, id) is :you_declined
+    expect mail_to("bo", since).is_empty()
+  })
+}
+
+// NOTES.md says why a refusal isn't carried over.
+test "a refusal ends with its overlap, and one that comes back is new to both" {
+  play_with_lists(() => {
+    Pair { ann, bo, anns_plan, id, .. } = overlapping_pair()
+    say(ann, id, :yes)
+    say(bo, id, :no)
+    wait(20s)
+
+    since = checkpoint()
+    revise_plan(ann, anns_plan, outline => outline.months = years(2005, 2009))
+    revise_plan(ann, anns_plan, outline => outline.months = years(2005, 2015))
+    [again] = bo.send(Server.overlaps.mine()) else panic("Bo should have one")
+    expect again.id != id and again.stage is :open and stage(ann, again.id) is :open
+
+    say(ann, again.id, :yes)
+    link: Text = "https://app.example/overlaps/{again.id}"
+    expect mail_to("bo", since).sorted()
+      == ["Another author would like to meet. {link}", "Another plan overlaps one of yours. {link}"]
+  })
+}
+
+test "an edit, a refusal or taking back a request sends no mail" {
+  play_with_lists(() => {
+    Pair { ann, bo, anns_plan, id, .. } = overlapping_pair()
+    say(ann, id, :yes)
+    wait(20s)
+
+    since = checkpoint()
+    revise_plan(ann, anns_plan, outline => outline.months = years(2005, 2020))
+    say(ann, id, :unanswered)
+    expect mail_to("bo", since).is_empty()
+    say(ann, id, :yes)
+    say(bo, id, :no)
+    expect mail_to("ann", since).is_empty()
+  })
+}
+
+fn set_disabled(name: Str, is_disabled: Bool) {
+  lead = signed_in("lead")
+  lead.send(Server.people.set_disabled(id_of(lead, name), is_disabled))
+}
+
+test "a disabled account gets no mail, and only later news once it's enabled" {
+  play_with_lists(() => {
+    (ann, bo) = (joined("ann"), joined("bo"))
+    _ = registered(bo, "Firn", ["Greenland"], years(2010, 2020))
+    set_disabled("bo", true)
+
+    since = checkpoint()
+    _ = registered(ann, "Melt seasons", ["Greenland"], years(2005, 2015))
+    id = copy ann.send(Server.overlaps.mine())[0].id
+    say(ann, id, :yes)
+    expect mail_to("bo", since).is_empty()
+
+    set_disabled("bo", false)
+    say(ann, id, :unanswered)
+    say(ann, id, :yes)
+    wait(1h)
+    expect mail_to("bo", since)
+      == ["Another author would like to meet. https://app.example/overlaps/{id}"]
+  })
+}
+
+test "mail that's waiting for the relay is sent later, unless its account is disabled by then" {
+  play_with_lists(() => {
+    Pair { ann, id, .. } = overlapping_pair()
+    wait(20s)
+    set_peer("smtp", :down)
+    say(ann, id, :yes)
+    wait(20s)
+
+    (is_disabled, since) = (each(true, false), checkpoint())
+    if is_disabled { set_disabled("bo", true) }
+    set_peer("smtp", :ok)
+    wait(1h)
+    expect mail_to("bo", since).size == if is_disabled { 0 } else { 1 }
   })
 }

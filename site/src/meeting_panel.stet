@@ -42,7 +42,7 @@ pub view MeetingPanel(shown: ShownOverlap) {
       }
       :you_declined => {
         <Prompt title="You declined to meet">
-          "You both stay anonymous, and you won't be asked about this again."
+          "You both stay anonymous, and you won't be asked again while this overlap lasts."
         </Prompt>
         <button on.click={await say_yes("Meet after all?", "Yes, meet")}>"Meet after all"</button>
       }

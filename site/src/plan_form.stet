@@ -52,7 +52,7 @@ view EditPlanScreen(id: Text) at "/plans/{id}/edit" in Shell {
   <title>"Edit your plan"</title>
   <hgroup>
     <h1>"Edit your plan"</h1>
-    <p>"If a change ends an overlap, any request to meet about it ends too."</p>
+    <p>"If a change ends an overlap, any request or refusal to meet about it ends too."</p>
   </hgroup>
   <form
     edits={edit @draft}
