@@ -157,3 +157,40 @@ test "Confirm is stopped once if the proposal has changed on the open screen" wi
     expect stage(bo, id) is :joined
   })
 }
+
+test "a decision stays on the screen while a change is proposed, taken back and confirmed"
+    with test_tabs {
+  play_with_lists(() => {
+    pair = introduced_pair()
+    propose_as(pair.ann, pair.id, :continue_separately)
+    wait(24h)
+    confirm_as(pair.bo, pair.id)
+    wait(24h)
+    (ann, bo) = (pair.ann.open_tab("/overlaps/{pair.id}"), pair.bo.open_tab("/overlaps/{pair.id}"))
+    expect ann.has_text(css(".decided"), "Recorded Mar 2, 2027")
+    ann.click("Propose a change")
+    ann.click("Cancel")
+    expect ann.count(css("main form")) == 0
+
+    ann.click("Propose a change")
+    ann.click("Join forces")
+    ann.type("What you agreed (optional)", "Ann leads.")
+    ann.click("Propose")
+    wait(2s)
+    expect ann.count(css("main form")) == 0
+      and ann.texts(css(".next-step h2"))
+        == ["You and bo decided to continue separately", "You proposed to join forces"]
+    expect bo.texts(css(".proposal blockquote")) == ["Ann leads."]
+    expect bo.texts(css(".tally")) == ["1"] and ann.count(css(".tally")) == 0
+    ann.click("Take back proposal")
+    expect stage(pair.bo, pair.id) is :separate
+
+    propose_as(pair.ann, pair.id, :join_forces)
+    bo.reload()
+    bo.click("Propose something else")
+    bo.click("Confirm")
+    expect bo.count(css("main form")) == 0
+    bo.visit("/overlaps")
+    expect bo.texts(css("tbody .badge")) == ["Joining forces"]
+  })
+}

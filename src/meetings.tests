@@ -1,4 +1,4 @@
-import calls { ExportCall }
+import calls { Edit, ExportCall }
 import tasks
 import test_tabs { css }
 import server/scenarios { TestClient, becomes_true, wait }
@@ -190,5 +190,63 @@ test "someone whose taking back is overtaken by the other's yes is told so" with
     expect becomes_true(10s, () => slow.has_text(css("body"), "have already been introduced."))
     wait(10s)
     expect stage(ann, id) is :introduced
+  })
+}
+
+test "each author is told where a request stands, and whose turn it is" with test_tabs {
+  play_with_lists(() => {
+    pair = overlapping_pair()
+    (ann, bo) = (pair.ann.open_tab("/overlaps/{pair.id}"), pair.bo.open_tab("/overlaps/{pair.id}"))
+    expect ann.is_visible("Someone on the team is planning this too")
+      and bo.count(css(".tally")) == 0
+    say(pair.ann, pair.id, :yes)
+    wait(2s)
+    expect bo.count(css(".your-turn")) == 1 and bo.texts(css(".tally")) == ["1"]
+    expect ann.count(css(".your-turn, .tally")) == 0
+
+    bo.click("Decline")
+    wait(2s)
+    expect bo.texts(css(".next-step h2")) == ["You declined to meet"]
+    ann.click("Take back request")
+    expect stage(pair.ann, pair.id) is :open and stage(pair.bo, pair.id) is :you_declined
+  })
+}
+
+test "a yes says what it hands over, and is stopped once if the overlap has changed on screen"
+    with test_tabs {
+  play_with_lists(() => {
+    Pair { ann, bo, anns_plan, id, .. } = overlapping_pair()
+    say(ann, id, :yes)
+    tab = bo.open_tab("/overlaps/{id}")
+    tab.click("Agree to meet")
+    expect tab.has_text(css("dialog"), "name, email address and whole plan. That can't be undone.")
+    revise_plan(ann, anns_plan, outline => outline.months = years(2005, 2010))
+    wait(2s)
+    tab.click("Introduce us")
+    expect tab.has_text(css("body"), "has changed since") and known_to(ann, id) is none
+
+    tab.click("Agree to meet")
+    tab.click("Introduce us")
+    expect stage(bo, id) is :introduced
+  })
+}
+
+test "an introduction shows who the other is, what they had planned, and when" with test_tabs {
+  play_with_lists(() => {
+    Pair { ann, bo, anns_plan, bos_plan, id } = overlapping_pair()
+    _ = bo.send(Server.account.rename(Edit.of("bo", "Bo Lindqvist")))
+    revise_plan(bo, bos_plan, outline => outline.summary = "Where the meltwater goes.")
+    say(bo, id, :yes)
+    wait(24h)
+    say(ann, id, :yes)
+    wait(24h)
+
+    tab = ann.open_tab("/overlaps/{id}")
+    expect tab.texts(css(".their-side strong, .prose"))
+      == ["Where the meltwater goes.", "Bo Lindqvist"]
+    expect tab.attribute("bo@example.com", "href") == "mailto:bo@example.com"
+    expect tab.has_text(css(".their-side small"), "introduced, Mar 2, 2027")
+    tab.click("Melt seasons")
+    expect tab.address() == "/plans/{anns_plan}"
   })
 }
