@@ -1,12 +1,12 @@
 import calls { Edit }
 import tasks
 import test_tabs { css }
-import server/scenarios { TestClient, becomes_true }
+import server/scenarios { TestClient, becomes_true, wait }
 import ../share/months { years }
 import ./account { joined, signed_in }
 import ./decisions { confirm_as, propose_as }
 import ./main { play_with_lists }
-import ./meetings { say }
+import ./meetings { introduced_pair, say }
 import ./plans { outline_for, registered, revise_plan, withdraw_plan }
 
 with scenarios
@@ -130,6 +130,8 @@ test "an overlap's screen has the shared part, and the browser gets no name or t
     expect tab.texts(css(".shared-part > *"))
       == ["An overlap in Greenland", "Ice sheet mass balance · Jan 2010 – Dec 2015 · 72 months"]
     expect tab.is_visible("Sealed until you both agree to meet")
+    expect tab.attribute(css(".pin.shared"), "data-tip") == "Greenland"
+    expect tab.attribute(css(".bar.shared"), "data-tip") == "Jan 2010 – Dec 2015"
 
     received = tab.received_text()
     expect received.contains("Melt seasons") and not received.contains(bos_plan)
@@ -160,6 +162,8 @@ test "the table has every overlap, and the first screen has those that are waiti
     tab = with_nine_overlaps().open_tab("/")
     expect tab.texts(css(".tally")) == ["3"] and tab.is_visible("9 overlaps")
     expect tab.texts(css(".waiting a")) == ["Greenland, with bo", "Greenland, with bo", "Greenland"]
+    expect tab.texts(css(".waiting .badge"))
+      == ["Confirm their proposal", "Ready to decide", "They asked to meet"]
 
     tab.visit("/overlaps")
     column = [2, 4, 5].map(n => tab.texts(css("tbody tr > :nth-child({n})")))
@@ -174,5 +178,50 @@ test "the table has every overlap, and the first screen has those that are waiti
       "24 Anonymous: You asked to meet",
       "12 Anonymous: Nobody has asked",
     ]
+  })
+}
+
+test "each list names the author's own plan, and leads to the overlap" with test_tabs {
+  play_with_lists(() => {
+    Pair { ann, id, .. } = introduced_pair()
+    tab = ann.open_tab("/")
+    expect tab.texts(css(".waiting small")) == ["Melt seasons"]
+    tab.click("Greenland, with bo")
+    expect tab.address() == "/overlaps/{id}"
+
+    tab.visit("/overlaps")
+    expect tab.texts(css("tbody a, tbody small, tbody tr > :nth-child(3)"))
+      == ["Greenland", "Jan 2010 – Dec 2015", "Melt seasons"]
+    tab.click("Greenland")
+    expect tab.address() == "/overlaps/{id}"
+  })
+}
+
+test "the table is searched by an overlap's status" with test_tabs {
+  play_with_lists(() => {
+    tab = with_nine_overlaps().open_tab("/overlaps")
+    tab.type(css("input[type=search]"), "declined")
+    wait(2s)
+    expect tab.texts(css("tbody .badge")) == ["You declined", "They declined"]
+  })
+}
+
+test "an introduction that has outlived its overlap is still shown, but isn't counted"
+    with test_tabs {
+  play_with_lists(() => {
+    Pair { ann, bo, anns_plan, bos_plan, id } = introduced_pair()
+    withdraw_plan(bo, bos_plan)
+    tab = ann.open_tab("/")
+    expect tab.texts(css(".plan-card .badge")) == ["No overlaps"]
+    _ = registered(bo, "Surges", ["Alaska"], years(2005, 2006))
+    expect becomes_true(2s, () => tab.texts(css(".plan-card .badge")) == ["1 overlap"])
+    tab.visit("/plans/{anns_plan}")
+    expect tab.texts(css(".overlap-list a")) == ["Alaska", "No longer overlapping, with bo"]
+    expect tab.count(css(".empty")) == 0
+
+    bos_tab = bo.open_tab("/overlaps/{id}")
+    expect bos_tab.texts(css("h1")) == ["These plans no longer overlap"]
+    expect bos_tab.is_visible("You've withdrawn this plan.")
+      and bos_tab.is_visible("Decide with ann")
   })
 }

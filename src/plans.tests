@@ -2,7 +2,7 @@ import test_tabs { BrowserTab, css }
 import server/scenarios { TestClient, anonymous, kill, start, wait }
 import ../share/months { years }
 import ./account { joined, signed_in }
-import ./lists { Details, entry_named, id_named }
+import ./lists { Details, entry_named, id_named, retire }
 import ./main { play, play_with_lists }
 
 with scenarios
@@ -199,6 +199,10 @@ test "a plan is registered once, whatever the network does" with test_tabs {
 
 test "before there are lists, a researcher is told why they can't register" with test_tabs {
   play(() => {
+    if each(false, true) {
+      signed_in("lead").send(Server.lists.add(:subject, Details { name: ice }))
+    }
+
     tab = joined("ann").open_tab("/plans/new")
     expect tab.has_text(css(".empty"), "The team lead hasn't listed the subjects and regions yet.")
   })
@@ -216,5 +220,68 @@ test "the map and the timeline put a plan where it is" with test_tabs {
 
     tab.click("Melt seasons")
     expect tab.attribute(css(".pin"), "cx") == "-41" and tab.attribute(css(".pin"), "cy") == "72"
+    expect tab.attribute(css(".map g"), "transform") == "scale(1 -1)"  // North is up.
+  })
+}
+
+// Ann's plan is for ice in Greenland from 2005 to 2015, and the lead then takes those off the
+// lists.
+fn plan_that_left_the_lists() -> (TestClient, Text) {
+  (ann, lead) = (joined("ann"), signed_in("lead"))
+  id = registered(ann, "Melt seasons", ["Greenland"], years(2005, 2015))
+  for name in [ice, "Greenland"] { retire(lead, name) }
+  was = lead.send(Server.lists.all()).data_months
+  _ = lead.send(Server.lists.set_data_months(Edit.of(was, years(2010, 2014))))
+  (ann, id)
+}
+
+test "the form for a new plan offers only what's on the lists" with test_tabs {
+  play_with_lists(() => {
+    tab = plan_that_left_the_lists().0.open_tab("/plans/new")
+    expect not tab.texts(css("option")).has(ice)
+    expect tab.texts(css("[aria-label='Last year'] option"))
+      == ["2010", "2011", "2012", "2013", "2014"]
+    add_region(tab, "gr")  // Greenland would come first.
+    expect tab.attribute(css(".pin"), "data-tip") == "Tigris–Euphrates Basin"
+  })
+}
+
+test "a plan is still drawn and edited with what has left the lists" with test_tabs {
+  play_with_lists(() => {
+    (ann, id) = plan_that_left_the_lists()
+    tab = ann.open_tab("/")
+    expect tab.attribute(css(".bar"), "style") == "left: 0%; width: 100%;"
+
+    tab.visit("/plans/{id}/edit")
+    expect tab.texts(css("option")).has(ice)
+    tab.press_in("Regions", "backspace")
+    add_region(tab, "green")
+    add_region(tab, "alas")
+    tab.type("First year", "2012")
+    tab.type("First year", "2006")
+    tab.click("Save plan")
+    expect tab.texts(css(".facts dd"))
+      == [ice, "Alaska, Greenland", "Jan 2006 – Dec 2015 (120 months)"]
+  })
+}
+
+test "Cancel saves no edit and withdraws nothing, and Withdraw stops once if the plan has changed"
+    with test_tabs {
+  play_with_lists(() => {
+    ann = joined("ann")
+    id = registered(ann, "Melt seasons", ["Greenland"], years(2005, 2015))
+    tab = ann.open_tab("/plans/{id}/edit")
+    tab.type("Working title", "A slip")
+    tab.click("Cancel")
+    tab.click("Withdraw")
+    tab.click("Cancel")
+    expect ann.send(Server.plans.one(id)).outline.title == "Melt seasons"
+
+    tab.click("Withdraw")
+    revise_plan(ann, id, outline => outline.title = "Extreme melt seasons")
+    wait(2s)
+    tab.click("Withdraw plan")
+    expect tab.has_text(css("body"), "has changed since")
+      and ann.send(Server.plans.mine()).size == 1
   })
 }
