@@ -4,6 +4,7 @@ import server/two_worlds
 import ../share/months { years }
 import ./account { joined, signed_in }
 import ./decisions { confirm_as, propose_as, take_back_as }
+import ./lists { Details }
 import ./main { play_with_lists }
 import ./meetings { say }
 import ./overlaps
@@ -44,6 +45,7 @@ fn set_up_users(name: Str) -> Customer {
   (user, signed_out, lead) = (joined(name), joined("old-{name}"), signed_in("lead"))
   expect signed_out.post("/_calls/sign_out", "").status() == 204
   (leaver, leaver_id) = invited("left-{name}", :lead)
+  lead.send(Server.lists.add(:region, Details { name: "Lake {name}", is_retired: true }))
   meet_a_colleague(user, name)
   Customer {
     people: [user],
@@ -56,13 +58,19 @@ fn set_up_users(name: Str) -> Customer {
 
 // The two users work in different regions, so they have no overlap with each other.
 fn meet_a_colleague(user: TestClient, name: Str) {
-  region: Str = if name == access_test.names[0] { "Greenland" } else { "Alaska" }
+  regions: [Str; 2] = if name == access_test.names[0] {
+    ["Greenland", "Arctic Ocean"]
+  } else {
+    ["Alaska", "Patagonia"]
+  }
+
   colleague = joined("with-{name}")
-  _ = registered(colleague, "A plan like {name}'s", [region], years(2005, 2015))
-  _ = registered(user, "A plan of {name}'s", [region], years(2005, 2015))
+  _ = registered(colleague, "A plan like {name}'s", regions, years(2005, 2015))
+  _ = registered(user, "A plan of {name}'s", regions, years(2005, 2015))
   id = copy user.send(Server.overlaps.mine())[0].id
-  say(user, id, :yes)
   say(colleague, id, :yes)
+  say(user, id, :no)
+  say(user, id, :yes)
   propose_as(user, id, :join_forces, "A note of {name}'s")
   take_back_as(user, id)
   propose_as(colleague, id, :continue_separately, "A note to {name}")

@@ -3,8 +3,10 @@ import test_tabs { BrowserTab, css, open_tab }
 import server/scenarios {
   Checkpoint, TestClient, anonymous, as_user, becomes_true, checkpoint, last_as_reply,
 }
-import ./main { play }
+import ../share/months { years }
+import ./main { play, play_with_lists }
 import ./people { invited }
+import ./plans { registered }
 
 // `Server.FILE.NAME(…)` makes the call that the page would. A client's `send` sends it and returns
 // the result, or fails as it would on the page. `post_call` returns the whole reply.
@@ -50,5 +52,27 @@ test "the first lead gives their name" with scenarios, test_tabs {
     tab.type("Name", "Lee Okafor")
     tab.click("Save name")
     expect tab.texts(css(".whoami a")) == ["Lee Okafor"]
+  })
+}
+
+test "signing out ends the session" with scenarios, test_tabs {
+  play(() => {
+    ann = joined("ann")
+    tab = ann.open_tab("/")
+    tab.click("Sign out")
+    expect tab.is_visible("Welcome back")
+    expect ann.send(Server.plans.mine()) fails e and e.kind is :signed_out
+  })
+}
+
+test "a plan that's on the screen is hidden when its session ends" with scenarios, test_tabs {
+  play_with_lists(() => {
+    (ann, ann_id) = invited("ann")
+    id = registered(ann, "Melt seasons", ["Greenland"], years(2005, 2015))
+    tab = ann.open_tab("/plans/{id}")
+    expect tab.title() == "Melt seasons"
+    signed_in("lead").send(Server.people.set_disabled(ann_id, true))
+    expect becomes_true(1m, () => tab.is_visible("Your session has ended."))
+    expect tab.title() == "Sign in again" and tab.count(css(".signed-out h1")) == 1
   })
 }

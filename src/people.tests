@@ -1,4 +1,4 @@
-import test_tabs { open_tab }
+import test_tabs { css, open_tab }
 import server/scenarios { TestClient, anonymous, checkpoint, wait }
 import ./account { mailed_code, signed_in }
 import ./main { play }
@@ -57,5 +57,35 @@ test "a lead can disable another, even the first, but not themselves" with scena
     ann.send(Server.people.set_disabled(id_of(ann, "lead"), true))
     expect first.send(Server.people.list()) fails e and e.kind is :signed_out
     expect ann.send(Server.people.set_disabled(ann_id, true)) fails e and e.kind is :forbidden
+  })
+}
+
+test "a researcher has no link to the people screen" with scenarios, test_tabs {
+  play(() => {
+    tab = invited("ann").0.open_tab("/")
+    expect tab.texts(css("nav a")) == ["Plans", "Overlaps", "Team lists"]
+  })
+}
+
+test "the list shows each account as it is, through disabling, enabling and withdrawing"
+    with scenarios, test_tabs {
+  play(() => {
+    _ = invited("ann")
+    office = signed_in("lead").open_tab("/people")
+    office.type("Their name", "bo")
+    office.type("Their email", "bo@example.com")
+    office.click("Invite")
+    role_cells = css("tbody tr > :nth-child(3)")
+    expect office.texts(role_cells) == ["Researcher", "Researcher Invited", "Team lead"]
+    expect not office.is_visible("Manage lead@example.com")
+
+    office.click("Manage bo@example.com")
+    office.click("Withdraw invitation")
+    office.click("Manage ann@example.com")
+    office.click("Disable account")
+    expect office.texts(role_cells) == ["Researcher Disabled", "Team lead"]
+    office.click("Manage ann@example.com")
+    office.click("Enable account")
+    expect office.texts(role_cells) == ["Researcher", "Team lead"]
   })
 }
