@@ -3,7 +3,7 @@ import calls { Seen }
 import server/backend { Tx, User }
 import ./named_scope { NamedScope }
 import ./overlap { Answer }
-import ./state { State }
+import ./state { Sighting, State, Terms }
 
 // What an author was looking at when they answered. The other's answer isn't part of it, so two
 // who ask at the same moment are introduced.
@@ -19,8 +19,14 @@ export mutation answer(
   seen: Seen<Question>,
   choice: Answer,
 ) {
-  now = db.sighting(user, id)
-  shared = now.shared.map(scope => NamedScope(db.terms, scope))
-  seen.check_unchanged(Question { shared, own_answer: now.own_answer })
+  seen.check_unchanged(question_in(db.terms, db.sighting(user, id)))
   db.answer_overlap(edit tx, id, choice)
+}
+
+pub fn question_in(terms: Terms, sighting: Sighting) -> Question {
+  // With a claim here, the proof in privacy.stet treats this as one call, and doesn't open it.
+  claim result.own_answer == sighting.own_answer
+
+  shared = sighting.shared.map(scope => NamedScope(terms, scope))
+  Question { shared, own_answer: sighting.own_answer }
 }

@@ -34,7 +34,7 @@ export query one(user: User, db: State, id: Text) -> OwnPlan {
 
 // allow(mass-assignment): The author chooses both ends of the span.
 export mutation register(edit db: State, edit tx: Tx, outline: Outline) -> Text {
-  check_choices(db, outline, none)
+  check_choices(db.terms, db.data_months, outline, none)
   id = ids.Maker(tx.now).id_for("plan")
   db.plans.insert(id, Private(tx.user_id, plan_from(outline)))
   db.match_plan(edit tx, id)
@@ -51,7 +51,7 @@ export mutation revise(
 ) -> Outline {
   saved = db.own_plan(user, id)
   outline = change.over(outline_of(saved))
-  check_choices(db, outline, saved.scope)
+  check_choices(db.terms, db.data_months, outline, saved.scope)
   db.plans.put(id, Private(user.id, plan_from(outline)))
   db.match_plan(edit tx, id)
   outline
@@ -79,14 +79,14 @@ fn plan_from(outline: Outline) -> Plan {
 }
 
 // A plan may keep what it `had`, even if the lead has since taken that off the lists.
-fn check_choices(db: State, outline: Outline, had: Scope?) {
+fn check_choices(terms: Terms, data_months: Span, outline: Outline, had: Scope?) {
   // The rule would hold if every plan were refused, so this also says that no good one is.
-  claim succeeds == db.allows(plan_from(outline).scope, had: had)
+  claim succeeds == state.keeps_to_lists(terms, data_months, plan_from(outline).scope, had)
 
-  if had?.subject != outline.subject { check_offered(db, outline.subject, :subject, "subject") }
+  if had?.subject != outline.subject { check_offered(terms, outline.subject, :subject, "subject") }
 
   for id in outline.regions {
-    if had?.regions.has(id) != true { check_offered(db, id, :region, "regions") }
+    if had?.regions.has(id) != true { check_offered(terms, id, :region, "regions") }
   }
 
   if Set.of(outline.regions).size < outline.regions.size {
@@ -94,14 +94,14 @@ fn check_choices(db: State, outline: Outline, had: Scope?) {
   }
 
   for at in outline.months.first..=outline.months.last {
-    if not db.data_months.has(at) and had?.months.has(at) != true {
-      fail calls.invalid("Choose from the team's data months, {db.data_months.label()}.")
+    if not data_months.has(at) and had?.months.has(at) != true {
+      fail calls.invalid("Choose from the team's data months, {data_months.label()}.")
     }
   }
 }
 
-fn check_offered(db: State, id: Str, kind: Kind, field: Str) {
-  match db.terms.get(id) {
+fn check_offered(terms: Terms, id: Str, kind: Kind, field: Str) {
+  match terms.get(id) {
     some(listed) if listed.kind == kind => {
       if listed.is_retired {
         fail calls.invalid("The team lead has retired “{listed.name}”.", field: field)

@@ -1,13 +1,16 @@
 // Proofs that secrets are kept. Each changes a secret, and shows that an answer stays the same.
 // Nothing calls them.
-import server/backend { User }
+import calls { Edit, Seen }
+import server/backend { Tx, User }
 import server/private_rows { Private }
 import ./account
+import ./decisions { ShownProposal }
 import ./lists
-import ./overlap { Overlap, Side }
+import ./meetings { Question }
+import ./overlap { Answer, Overlap, Side, Verdict }
 import ./overlaps
 import ./plan { Plan }
-import ./plans
+import ./plans { Outline }
 import ./state { Sighting, State, UserName }
 
 // Whatever someone else's plan says, and whatever they're called, a researcher who opens a plan or
@@ -33,7 +36,8 @@ pub fn hides_plans(
   proof_only(identical(before, after))
 }
 
-// The next three take any two states that differ only in what's secret from this researcher.
+// Each of the next four takes any two states that differ only in what's secret from this
+// researcher.
 pub fn hides_from_screens(a: State, b: State, user: User, id: Text) -> ProofOnly<Bool>
     fails nothing {
   proved require a.differs_only_in_secrets(b, user.id)
@@ -78,6 +82,45 @@ pub fn hides_from_overlap_list(a: State, b: State, user: User) -> ProofOnly<Bool
   prove identical(a.known_overlaps(user), b.known_overlaps(user))
   (in_a, in_b) = (reply(() => overlaps.mine(user, a)), reply(() => overlaps.mine(user, b)))
   proof_only(identical(in_a, in_b))
+}
+
+// A call that changes a plan or an overlap, with its arguments.
+pub type Write =
+  | register(Outline)
+  | revise(Text, Edit<Outline>)
+  | withdraw(Text, Seen<Outline>)
+  | answer(Text, Seen<Question>, Answer)
+  | propose(Text, Seen<ShownProposal?>, Verdict)
+  | confirm(Text, Seen<ShownProposal?>)
+  | take_back(Text, Seen<ShownProposal?>)
+
+// A write is refused in both states or in neither, and in the same words.
+pub fn hides_from_refusals(
+  edit a: State,
+  edit b: State,
+  edit tx: Tx,
+  user: User,
+  write: Write,
+) -> ProofOnly<Bool> fails nothing {
+  proved require a.differs_only_in_secrets(b, user.id) and tx.user_id == user.id
+  claim result
+
+  in_a = reply(() => make(edit a, edit tx, user, write))
+  in_b = reply(() => make(edit b, edit tx, user, write))
+  proof_only(identical(in_a, in_b))
+}
+
+fn make(edit db: State, edit tx: Tx, user: User, write: Write) {
+  match write {
+    :register(outline) => _ = plans.register(edit db, edit tx, outline)
+    :revise(id, change) => _ = plans.revise(user, edit db, edit tx, id, change)
+    :withdraw(id, seen) => plans.withdraw(user, edit db, edit tx, id, seen)
+    :answer(id, seen, choice) => meetings.answer(user, edit db, edit tx, id, seen, choice)
+    :propose(id, seen, Verdict { outcome, note }) =>
+      decisions.propose(user, edit db, edit tx, id, seen, outcome, note)
+    :confirm(id, seen) => decisions.confirm(user, edit db, edit tx, id, seen)
+    :take_back(id, seen) => decisions.take_back(user, edit db, edit tx, id, seen)
+  }
 }
 
 // Until an introduction, an author sees the same whoever is on the other side, and whichever of

@@ -114,7 +114,7 @@ pub State is saved_state.Stored {
 
     on_the_lists = plans.all_changes(before.plans, (_, was, now) => {
       changed = now else return true
-      after.allows(scope_in(changed), had: was.map(scope_in))
+      keeps_to_lists(terms, data_months, scope_in(changed), was.map(scope_in))
     })
 
     kept_choices = tx.keeps_rule("a plan keeps to the team's lists", on_the_lists)
@@ -205,16 +205,16 @@ fn scope_in(stored: Private<Plan>) -> Scope {
 }
 
 // All that's in the scope is on offer, or is what the plan already `had`. No region is in it twice.
-pub fn State.allows(self, scope: Scope, had: Scope? = none) -> Bool {
+pub fn keeps_to_lists(terms: Terms, data_months: Span, scope: Scope, had: Scope?) -> Bool {
   Scope { subject, regions, months: span } = scope
-  (had?.subject == subject or @offers(subject, :subject))
-    and regions.all(id => had?.regions.has(id) == true or @offers(id, :region))
+  (had?.subject == subject or is_offered(terms, subject, :subject))
+    and regions.all(id => had?.regions.has(id) == true or is_offered(terms, id, :region))
     and Set.of(regions).size == regions.size
-    and every at in span.first..=span.last { @data_months.has(at) or had?.months.has(at) == true }
+    and every at in span.first..=span.last { data_months.has(at) or had?.months.has(at) == true }
 }
 
-fn State.offers(self, id: Str, kind: Kind) -> Bool {
-  @terms.get(id) is some(listed) and listed.kind == kind and not listed.is_retired
+fn is_offered(terms: Terms, id: Str, kind: Kind) -> Bool {
+  terms.get(id) is some(listed) and listed.kind == kind and not listed.is_retired
 }
 
 // Someone else's side starts out unanswered, and is then left as it was.
