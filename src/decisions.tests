@@ -5,6 +5,7 @@ import ./account { joined, signed_in }
 import ./main { play_with_lists }
 import ./meetings { introduced_pair, say, stage }
 import ./overlaps { Pair, overlapping_pair }
+import ./plans { withdraw_plan }
 
 with scenarios
 
@@ -54,6 +55,16 @@ test "a decision stands until both agree on another" {
     propose_as(bo, id, :continue_separately)
     confirm_as(ann, id)
     expect stage(bo, id) is :separate
+  })
+}
+
+test "two who have met can still decide once a plan is withdrawn" {
+  play_with_lists(() => {
+    Pair { ann, bo, bos_plan, id, .. } = introduced_pair()
+    withdraw_plan(bo, bos_plan)
+    propose_as(bo, id, :join_forces)
+    confirm_as(ann, id)
+    expect stage(ann, id) is :joined and stage(bo, id) is :joined
   })
 }
 

@@ -12,6 +12,7 @@ import server/earlier_pages
 import server/http
 import server/private_rows
 import server/saved_state
+import ./as_asked  // so that it's proved
 import ./people
 import ./privacy  // so that it's proved
 import ./routes

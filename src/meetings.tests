@@ -73,6 +73,26 @@ test "two who ask at the same moment are introduced" {
   })
 }
 
+test "a yes that races a withdrawal either introduces both or tells neither" {
+  play_with_lists(() => {
+    Pair { ann, bo, anns_plan, id, .. } = overlapping_pair()
+    say(ann, id, :yes)
+    outline = Seen.of(ann.send(Server.plans.one(anns_plan)).outline)
+    racing = [
+      bo.new_call(answering(bo, id, :yes)),
+      ann.new_call(Server.plans.withdraw(anns_plan, outline)),
+    ]
+
+    simulate(only: [], () => {
+      statuses = tasks.map_index(2, i => racing[i].send().status())
+      listed = ann.send(Server.overlaps.mine()) + bo.send(Server.overlaps.mine())
+      titles = listed.map(it => it.other?.paper.title else "")
+      expect (statuses == [200, 200] and titles == ["Firn and runoff", "Melt seasons"])
+        or (statuses == [404, 200] and titles.is_empty())
+    })
+  })
+}
+
 test "a request that was taken back can't be accepted or declined from a screen that's behind" {
   play_with_lists(() => {
     Pair { ann, bo, id, .. } = overlapping_pair()
@@ -218,10 +238,12 @@ test "a yes says what it hands over, and is stopped once if the overlap has chan
     Pair { ann, bo, anns_plan, id, .. } = overlapping_pair()
     say(ann, id, :yes)
     tab = bo.open_tab("/overlaps/{id}")
-    tab.click("Agree to meet")
-    expect tab.has_text(css("dialog"), "name, email address and whole plan. That can't be undone.")
+    is_asked_first = each(true, false)
+    if is_asked_first { tab.click("Agree to meet") }
     revise_plan(ann, anns_plan, outline => outline.months = years(2005, 2010))
     wait(2s)
+    if not is_asked_first { tab.click("Agree to meet") }
+    expect tab.has_text(css("dialog"), "name, email address and whole plan. That can't be undone.")
     tab.click("Introduce us")
     expect tab.has_text(css("body"), "has changed since") and known_to(ann, id) is none
 

@@ -277,9 +277,11 @@ test "Cancel saves no edit and withdraws nothing, and Withdraw stops once if the
     tab.click("Cancel")
     expect ann.send(Server.plans.one(id)).outline.title == "Melt seasons"
 
-    tab.click("Withdraw")
+    is_asked_first = each(true, false)
+    if is_asked_first { tab.click("Withdraw") }
     revise_plan(ann, id, outline => outline.title = "Extreme melt seasons")
     wait(2s)
+    if not is_asked_first { tab.click("Withdraw") }
     tab.click("Withdraw plan")
     expect tab.has_text(css("body"), "has changed since")
       and ann.send(Server.plans.mine()).size == 1
