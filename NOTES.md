@@ -5,6 +5,7 @@
 - **Does "never the other's name, title or remaining plan" end when both agree to meet?** We read it so. Each then gets the other's plan as it stood at that moment.
 - **Should overlaps be delayed?** They show at once. So two that appear or vanish together are probably with the same plan, and on a small team the timing or the subject can hint at an author.
 - **Should a refusal outlast its overlap?** It doesn't, so someone who has been declined can end the overlap, bring it back and ask again. Remembering it for the two plans wouldn't stop them, since they can register a copy. Remembering it for the two people would tell each which other overlaps are with the same person.
+- **Should older overlaps get new ids?** Those saved by the first release have a counter in theirs, whose gaps can tell an author how many other plans the other's met, and they keep the order that it gave them. They're left as they are, since mail links to them and their authors have already been sent them.
 - **What should happen to the plans of someone who has left?** They stay, and go on overlapping, so a request to meet can go unanswered. If they vanished, a lead could learn whose an overlap is by disabling accounts one at a time.
 
 ## Rules that always hold
@@ -22,10 +23,11 @@
 - Two people's plans overlap exactly when they share a subject, a region and at least one month.
 - Each overlap is shown once to each of its two authors, and to nobody else.
 - Until both agree to meet, each sees only the shared subject, regions and months, and never the other's name, title or remaining plan.
-- A new plan's or overlap's id tells when it was made, and nothing else.
+- A new plan's or overlap's id tells when it was made, and nothing else. No list's order depends on a secret.
 
 ### Meeting and deciding
 - Nobody can agree to meet, or decline, for someone else.
+- An introduction gives each author the other's own name, address and plan.
 - An introduction is never undone or rewritten.
 - A decision is recorded only when one author proposes it and the other confirms that same proposal.
 

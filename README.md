@@ -9,16 +9,27 @@ Open http://127.0.0.1:8081 and sign in as that team lead. Fill in **Team lists**
 Start reading at src/state.stet, which has the data and its rules, and src/access.stet, which says who may see what. The page starts in site/src/app.stet.
 
 ## What's proved, and what's only tested
-`stet prove --thorough` proves these:
+`stet prove --thorough` proves the following, for calls that don't panic. It trusts Stet's store to work as it says, and its sign-in to pass each call its real caller.
+
+**Plans and overlaps** (src/state.stet, src/in_step.stet, src/as_asked.stet)
+- No change saves a plan with a subject, a region or a month that's neither on offer nor already in it. A plan or an edit that keeps to the lists is accepted and saved as it was sent, unless the edit is stale or of someone else's plan.
 - Comparing two plans finds an overlap exactly when they share a subject, a region and a month, and gives just the regions and months that are in both.
-- The function that opens an overlap lets in its two authors and nobody else. It gives a name and a whole plan exactly when both have agreed to meet. That they're the right person's, and that each query passes it the real caller, is only tested.
-- Until then, what an author may know of an overlap is the same whoever is on its other side.
-- Opening a plan or an overlap reads nothing from someone else's saved plan or name. It has only the shared part, and the copy that an introduction hands over.
-- No mutation lets anyone change another's plan, answer for another, undo an introduction, or record a decision that the other author didn't propose. Only a lead changes the lists, and no subject or region is deleted.
+- On a new server and after every change, each saved overlap is just what its plans share, and none is missed. A new one belongs to those plans' authors. The data isn't proved to be so if it came from a backup or another release, but that's checked at run time.
+- No change lets anyone touch another's plan, answer for another, undo an introduction, or record a decision that the other author didn't propose. Only a lead changes the lists, and no subject or region is deleted.
 
-The server checks on every change that each saved overlap is what its plans share, and that none is missed. That isn't proved.
+**Meeting** (src/access.stet, src/introducing.stet, src/overlaps.stet)
+- The function that opens an overlap lets in its two authors and nobody else.
+- An answer that's accepted is saved as it was given. It queues mail only for the other author, and none while their answer is no.
+- Opening or listing an overlap gives a name, an address and a whole plan exactly when both have said yes. They're the other author's own, as they stood at that moment. Turning that plan's subject and regions into their names is only tested.
 
-The rest is only tested, by `stet test --thorough --scripts`: that lists and refusals give away no name, title or remaining plan, that plans keep to the team's lists, stale screens, races, crashes, accounts, mail, and everything that the page shows.
+**Secrets** (src/privacy.stet, with src/secrets.stet to say what's secret)
+- A researcher gets the same plan, overlap, own name and team lists, and the same lists of plans and overlaps in the same order, whatever other people's names, plans and overlaps are and however many. Until an introduction, that's so whoever is on an overlap's other side.
+- The same goes for whether a change to a plan, an answer or a decision is refused, and in what words.
+- Those proofs take a researcher's own overlaps as they were saved. So it's only tested that nothing is given away by an id, by the order of the shared regions, or by anything else that a change saves. They don't cover mail or the lead's list of accounts, and nothing checks how long a reply takes.
+
+**Checked at run time, on every change:** two plans have one overlap at most, no two subjects or regions share a name, and only a lead sets someone else's name.
+
+**Only tested,** by `stet test --thorough --scripts`: that the lists leave nothing out and put the newest first, which stage an overlap is at, that a fair answer or decision is accepted, stale screens, races, crashes, accounts, who else is mailed and what mail says, and everything that the page shows, including that it asks before a yes or a withdrawal.
 
 Whoever runs the server can read its data, which isn't encrypted.
 

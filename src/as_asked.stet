@@ -20,7 +20,8 @@ pub fn registers(edit db: State, edit tx: Tx, user: User, outline: Outline) -> B
 }
 
 // So is an edit, if the plan is its author's and hasn't changed since they saw it.
-pub fn revises(edit db: State, edit tx: Tx, user: User, id: Text, change: Edit<Outline>) -> Bool fails nothing {
+pub fn revises(edit db: State, edit tx: Tx, user: User, id: Text, change: Edit<Outline>) -> Bool
+    fails nothing {
   claim result
 
   was = plans.one(user, db, id).outline catch _ { return true }
@@ -31,7 +32,14 @@ pub fn revises(edit db: State, edit tx: Tx, user: User, id: Text, change: Edit<O
 }
 
 // The answer that's saved is the one that was given, so nobody is introduced without saying yes.
-pub fn answers(edit db: State, edit tx: Tx, user: User, id: Text, seen: Seen<Question>, choice: Answer) -> Bool fails nothing {
+pub fn answers(
+  edit db: State,
+  edit tx: Tx,
+  user: User,
+  id: Text,
+  seen: Seen<Question>,
+  choice: Answer,
+) -> Bool fails nothing {
   proved require tx.user_id == user.id
   claim result
 
