@@ -1,3 +1,4 @@
+import tasks
 import test_tabs { css, open_tab }
 import server/scenarios { TestClient, anonymous, checkpoint, wait }
 import ./account { mailed_code, signed_in }
@@ -57,6 +58,49 @@ test "a lead can disable another, even the first, but not themselves" with scena
     ann.send(Server.people.set_disabled(id_of(ann, "lead"), true))
     expect first.send(Server.people.list()) fails e and e.kind is :signed_out
     expect ann.send(Server.people.set_disabled(ann_id, true)) fails e and e.kind is :forbidden
+  })
+}
+
+test "of two leads who remove each other at once, one is left" with scenarios {
+  play(() => {
+    ((ann, ann_id), first) = (invited("ann", :lead), signed_in("lead"))
+    racing = [
+      ann.new_call(Server.people.set_role(id_of(ann, "lead"), :researcher)),
+      first.new_call(Server.people.set_disabled(ann_id, true)),
+    ]
+
+    simulate(only: [], () => {
+      were_saved = tasks.map_index(2, i => racing[i].send().status() == 200)
+      expect were_saved[0] != were_saved[1]
+    })
+  })
+}
+
+test "the list is right while accounts are being added and withdrawn" with scenarios {
+  play(() => {
+    lead = signed_in("lead")
+    lead.send(Server.people.invite("bo", "bo@example.com", :researcher))
+    changes = [
+      lead.new_call(Server.people.withdraw(id_of(lead, "bo"))),
+      lead.new_call(Server.people.invite("cy", "cy@example.com", :researcher)),
+    ]
+
+    simulate(only: [], () => {
+      _ = tasks.map_index(6, i => {
+        if i < changes.size {
+          expect changes[i].send().status() == 200
+          return
+        }
+
+        for _ in 0..4 {
+          listed = lead.send(Server.people.list())
+          expect listed[0].name == "Team lead"
+          expect listed[1..].all(it => it.email == "{it.name}@example.com")
+        }
+      })
+
+      expect lead.send(Server.people.list()).map(it => it.name) == ["Team lead", "cy"]
+    })
   })
 }
 
