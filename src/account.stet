@@ -6,13 +6,13 @@ import ./state { database, State }
 
 pub type UserName = state.UserName
 
-pub fn name_of(db: State, user_id: Str) -> UserName {
+fn name_of(db: State, user_id: Str) -> UserName {
   db.names.get(user_id) else panic("every account is given a name")
 }
 
 export query my_name(user: User, db: State) -> UserName { name_of(db, user.id) }
 
-// The first lead has no name until they give one.
+// The first lead is called "Team lead" until they give a name.
 export mutation rename(user: User, edit db: State, name: Edit<UserName>) -> UserName {
   new_name = name.over(name_of(db, user.id))
   db.names.put(user.id, new_name)

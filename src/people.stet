@@ -7,7 +7,6 @@ import fields
 import server/backend { After, Staff, Tx }
 import server/members
 import server/password_reset
-import ./account
 import ./account { UserName }
 import ./account_mail
 import ./roles
@@ -38,10 +37,14 @@ pub data Person {
 
 pub Person is fields.Fields
 
+// The accounts and the names can't be read at one instant. So the names are read second, and an
+// account that has none by then is an invitation that has just been withdrawn.
 export query list(staff: Staff) -> List<Person> {
-  database.members().list().items.map(member => Person {
+  accounts = database.members().list().items
+  db = database.state()
+  accounts.filter_map(member => Person {
     id: member.id,
-    name: account.name_of(database.state(), member.id),
+    name: try db.names.get(member.id),
     email: member.name,
     role: roles.with_rank(member.role),
     is_invited: member.invited,
