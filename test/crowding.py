@@ -1,0 +1,82 @@
+#!/usr/bin/env python3
+# Ann has a full register of the largest plans, and the lead then overlaps them with as many plans
+# as the server will take. Every screen waits for the list of overlaps, so Ann is locked out of the
+# app if that gets too large to send.
+import http.client
+import json
+import os
+import re
+import subprocess
+import time
+
+PASSWORD = "a-long-password"
+FULL_REGISTER = 50
+
+
+class Client:
+    def __init__(self):
+        self.connection = http.client.HTTPConnection("127.0.0.1", int(os.environ["PORT"]), timeout=60)
+        self.cookie = ""
+
+    def post(self, export, **arguments):
+        """Returns the reply's status and its JSON."""
+        headers = {"content-type": "application/json", "origin": os.environ["URL"], "cookie": self.cookie}
+        self.connection.request("POST", f"/_calls/{export}", json.dumps(arguments), headers)
+        reply = self.connection.getresponse()
+        self.cookie = reply.getheader("set-cookie", self.cookie).split(";")[0]
+        return reply.status, json.loads(reply.read())
+
+    def send(self, export, **arguments):
+        status, result = self.post(export, **arguments)
+        assert status == 200, (export, status, result)
+        return result
+
+
+def signed_in(name):
+    client = Client()
+    client.send("account/sign_in", email=f"{name}@example.com", password=PASSWORD)
+    return client
+
+
+def mailed_code():
+    for _ in range(600):
+        with open("log") as log:
+            if link := re.search(r"/reset#([\w.-]+)", log.read()):
+                return link[1]
+        time.sleep(0.05)
+    raise AssertionError("no invitation was mailed")
+
+
+def crowd():
+    lead = signed_in("lead")
+    lead.send("lists/add_suggestions")
+    lead.send("people/invite", name="Ann", email="ann@example.com", role="researcher")
+    Client().send("reset/set_password", code=mailed_code(), password=PASSWORD)
+    ann = signed_in("ann")
+
+    team = ann.send("lists/all")
+    largest = {
+        "title": "🧊" * 200,
+        "summary": "🧊" * 2000,
+        "subject": team["subjects"][0]["id"],
+        "regions": [region["id"] for region in team["regions"]],
+        "months": team["data_months"],
+    }
+    for _ in range(FULL_REGISTER):
+        ann.send("plans/register", outline=largest)
+
+    accepted = sum(lead.post("plans/register", outline=largest)[0] == 200 for _ in range(500))
+    assert accepted >= FULL_REGISTER, accepted
+    assert len(ann.send("overlaps/mine")) == FULL_REGISTER * accepted
+
+
+settings = {"DATA": "data", "ADMIN_EMAIL": "lead@example.com", "ADMIN_PASSWORD": PASSWORD, "SMTP": "log"}
+with open("log", "w") as log:
+    server = subprocess.Popen(
+        [os.environ["PROGRAM"]], env={**os.environ, **settings}, stdout=subprocess.PIPE, stderr=log, text=True
+    )
+try:
+    assert server.stdout.readline().startswith("ready"), "the server didn't start"
+    crowd()
+finally:
+    server.kill()
