@@ -45,6 +45,9 @@ pub TermIndexes is store.Indexes<Text, Term> {
   fn add_keys(edit self, _id: Text, term: Term) { @name.add_unique(term.name_key()) }
 }
 
+// Each plan can add to a colleague's list of overlaps, which every screen of theirs waits for.
+pub const max_plans_each = 50
+
 pub type Plans = store.Table<Text, Private<Plan>, store.InMemory, PlanIndexes>
 
 pub data PlanIndexes { author: store.Index<Text> }
@@ -119,6 +122,16 @@ pub State is saved_state.Stored {
 
     kept_choices = tx.keeps_rule("a plan keeps to the team's lists", on_the_lists)
     proved require kept_choices
+
+    // This only looks at new plans, so someone who had more before the limit can still edit them.
+    has_room = plans.all_new_values(
+      before.plans,
+      stored => stored.owner,
+      id => plans.count_by(it => it.author, id) <= max_plans_each,
+    )
+
+    kept_limit = tx.keeps_rule("nobody registers more plans than the limit", has_room)
+    proved require kept_limit
 
     right_authors = overlaps.all_changes(before.overlaps, (_, was, now) => {
       added = now else return true

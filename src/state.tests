@@ -124,6 +124,24 @@ test "a plan may keep what has left the lists, but not the months between" {
     == "a plan keeps to the team's lists"
 }
 
+// Returns the rule that stops Cy saving a plan under this id, when he has plans 0 up to `count`.
+fn broken_with_plans(count: Int, id: Str) -> Text? {
+  var before = sample_state(unanswered)
+  alone = Plan { ..melt, scope: Scope { ..melt.scope, months: years(2020, 2021) } }
+  for i in 0..count { before.plans.put("{i}", Private("cy", alone)) }
+
+  var after = copy before, tx = saved_state.fake_tx("cy", Moment.epoch())
+  after.plans.put(id, Private("cy", Plan { ..alone, title: "Firn" }))
+  saved_state.run_rules(before, after, edit tx)
+  tx.broken_rule.map(rule => "{rule.text()}")
+}
+
+test "nobody registers more plans than the limit" {
+  expect broken_with_plans(49, "new") is none
+  expect broken_with_plans(each(50, 60), "new") == "nobody registers more plans than the limit"
+  expect broken_with_plans(each(50, 60), "7") is none
+}
+
 test "an overlap is just what its plans share" {
   rule = "an overlap is just what its plans share"
   shorter = Scope { ..melt.scope, months: years(2005, 2006) }
