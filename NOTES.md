@@ -17,6 +17,7 @@
 ### Plans
 - Only its author can register, open, change or withdraw a plan.
 - A plan has one subject, at least one region and at least one month, all chosen from the lead's lists.
+- Nobody can register a plan while they have 50, so one account can't make a colleague's list of overlaps too large to open.
 - Nothing on the lists is ever deleted, so no plan loses its subject or a region.
 
 ### Overlaps

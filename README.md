@@ -12,7 +12,7 @@ Start reading at src/state.stet, which has the data and its rules, and src/acces
 `stet prove --thorough` proves the following, for calls that don't panic. It trusts Stet's store to work as it says, and its sign-in to pass each call its real caller.
 
 **Plans and overlaps** (src/state.stet, src/in_step.stet, src/as_asked.stet)
-- No change saves a plan with a subject, a region or a month that's neither on offer nor already in it. A plan or an edit that keeps to the lists is accepted and saved as it was sent, unless the edit is stale or of someone else's plan.
+- No change saves a plan with a subject, a region or a month that's neither on offer nor already in it. A plan or an edit that keeps to the lists is accepted and saved as it was sent, unless the edit is stale or of someone else's plan, or the new plan's author already has 50. No change adds a plan past that limit.
 - Comparing two plans finds an overlap exactly when they share a subject, a region and a month, and gives just the regions and months that are in both.
 - On a new server and after every change, each saved overlap is just what its plans share, and none is missed. A new one belongs to those plans' authors. The data isn't proved to be so if it came from a backup or another release, but that's checked at run time.
 - No change lets anyone touch another's plan, answer for another, undo an introduction, or record a decision that the other author didn't propose. Only a lead changes the lists, and no subject or region is deleted.

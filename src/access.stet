@@ -29,6 +29,7 @@ pub fn State.own_plans(self, user: User) -> List<(Text, Plan)> {
 pub fn State.own_plan_ids(self, user: User) -> List<Text> {
   claim every id: Text { result.has(id) == (@plans.row(id)?.owner == user.id) }
   claim result.strictly_sorted((a, b) => a < b)
+  claim @plans.count_by(it => it.author, user.id) <= result.size
 
   @plans.all_with_key(it => it.author, user.id).keys()
 }

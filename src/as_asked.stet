@@ -8,14 +8,15 @@ import ./plan { Plan, Scope }
 import ./plans { Outline }
 import ./state { State }
 
-// A plan that keeps to the lists is accepted, and saved as it was sent.
+// A plan that keeps to the lists is accepted and saved as it was sent, if its author has under 50.
 pub fn registers(edit db: State, edit tx: Tx, user: User, outline: Outline) -> Bool fails nothing {
   proved require tx.user_id == user.id
   claim result
 
+  if db.own_plan_ids(user).size >= 50 { return true }
   sent = as_plan(outline)
   is_allowed = state.keeps_to_lists(db.terms, db.data_months, sent.scope, none)
-  id = plans.register(edit db, edit tx, outline) catch _ { return not is_allowed }
+  id = plans.register(user, edit db, edit tx, outline) catch _ { return not is_allowed }
   db.find_own_plan(user, id) == sent
 }
 

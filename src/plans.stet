@@ -33,7 +33,8 @@ export query one(user: User, db: State, id: Text) -> OwnPlan {
 }
 
 // allow(mass-assignment): The author chooses both ends of the span.
-export mutation register(edit db: State, edit tx: Tx, outline: Outline) -> Text {
+export mutation register(user: User, edit db: State, edit tx: Tx, outline: Outline) -> Text {
+  check_room(db.own_plan_ids(user).size)
   check_choices(db.terms, db.data_months, outline, none)
   id = ids.Maker(tx.now).id_for("plan")
   db.plans.insert(id, Private(tx.user_id, plan_from(outline)))
@@ -76,6 +77,16 @@ fn outline_of(saved: Plan) -> Outline {
 fn plan_from(outline: Outline) -> Plan {
   Outline { title, summary, subject, regions, months: span } = outline
   Plan { title, summary, scope: Scope { subject, regions, months: span } }
+}
+
+fn check_room(plan_count: Int) {
+  claim succeeds == (plan_count < state.max_plans_each)
+
+  if plan_count >= state.max_plans_each {
+    fail calls.invalid(
+      "You can have up to {state.max_plans_each} plans at once. Withdraw one that you've finished or dropped."
+    )
+  }
 }
 
 // A plan may keep what it `had`, even if the lead has since taken that off the lists.

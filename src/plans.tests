@@ -122,6 +122,22 @@ test "a plan that has changed isn't overwritten or withdrawn from a screen that'
   })
 }
 
+test "an author has up to 50 plans, and can still edit them or make room" {
+  play_with_lists(() => {
+    ann = joined("ann")
+    outline = outline_for(ann, "Melt seasons", ["Greenland"], years(2005, 2015))
+    var last = ""
+    for _ in 0..50 { last = ann.send(Server.plans.register(outline)) }
+    expect ann.send(Server.plans.register(outline)) fails e
+      and e.message.starts_with("You can have up to 50 plans at once.")
+
+    revise_plan(ann, last, edited => edited.title = "Extreme melt seasons")
+    withdraw_plan(ann, last)
+    _ = ann.send(Server.plans.register(outline))
+    _ = registered(joined("bo"), "Firn", ["Alaska"], years(2005, 2015))
+  })
+}
+
 test "a plan is registered once, even if it's sent again after the server is killed" {
   play_with_lists(() => {
     ann = joined("ann")

@@ -105,6 +105,9 @@ pub fn hides_from_refusals(
   proved require a.differs_only_in_secrets(b, user.id) and tx.user_id == user.id
   claim result
 
+  (ids_a, ids_b) = (a.own_plan_ids(user), b.own_plan_ids(user))
+  proof same_members_sorted(ids_a, ids_b, (x, y) => x < y)
+  prove ids_a.size == ids_b.size
   in_a = reply(() => make(edit a, edit tx, user, write))
   in_b = reply(() => make(edit b, edit tx, user, write))
   proof_only(identical(in_a, in_b))
@@ -112,7 +115,7 @@ pub fn hides_from_refusals(
 
 fn make(edit db: State, edit tx: Tx, user: User, write: Write) {
   match write {
-    :register(outline) => _ = plans.register(edit db, edit tx, outline)
+    :register(outline) => _ = plans.register(user, edit db, edit tx, outline)
     :revise(id, change) => _ = plans.revise(user, edit db, edit tx, id, change)
     :withdraw(id, seen) => plans.withdraw(user, edit db, edit tx, id, seen)
     :answer(id, seen, choice) => meetings.answer(user, edit db, edit tx, id, seen, choice)
