@@ -148,3 +148,19 @@ test "mail that's waiting for the relay is sent later, unless its account is dis
     expect mail_to("bo", since).size == if is_disabled { 0 } else { 1 }
   })
 }
+
+test "a request that's waiting for the relay isn't mailed to someone who has since declined" {
+  play_with_lists(() => {
+    Pair { ann, bo, id, .. } = overlapping_pair()
+    wait(20s)
+    set_peer("smtp", :down)
+    say(ann, id, :yes)
+    wait(20s)
+    say(bo, id, :no)
+
+    since = checkpoint()
+    set_peer("smtp", :ok)
+    wait(1h)
+    expect mail_to("bo", since).is_empty()
+  })
+}
