@@ -4,9 +4,10 @@ import ./account { joined, signed_in }
 import ./decisions { confirm_as, propose_as }
 import ./main { play_with_lists }
 import ./meetings { say, stage }
+import ./overlap { Answer }
 import ./overlaps { Pair, overlapping_pair }
 import ./people { id_of }
-import ./plans { registered, revise_plan }
+import ./plans { registered, revise_plan, withdraw_plan }
 
 with scenarios
 
@@ -162,5 +163,37 @@ test "a request that's waiting for the relay isn't mailed to someone who has sin
     set_peer("smtp", :ok)
     wait(1h)
     expect mail_to("bo", since).is_empty()
+  })
+}
+
+type Move = ann_says(Answer) | bo_says(Answer) | ann_withdraws
+
+test "when the relay comes back, a request is mailed just to those who have one to answer" (
+  moves: [Move; 3],
+) {
+  set_time_limit(5m)
+  play_with_lists(() => {
+    Pair { ann, bo, anns_plan, id, .. } = overlapping_pair()
+    wait(20s)
+    set_peer("smtp", :down)
+    say(ann, id, :yes)
+
+    // A move that isn't open to them is refused, and changes nothing.
+    for move in moves {
+      match move {
+        :ann_says(answer) => say(ann, id, answer)
+        :bo_says(answer) => say(bo, id, answer)
+        :ann_withdraws => withdraw_plan(ann, anns_plan)
+      } catch _ {}
+    }
+
+    wait(20s)
+    since = checkpoint()
+    set_peer("smtp", :ok)
+    wait(15m)
+    for (name, author) in [("ann", ann), ("bo", bo)] {
+      expect mail_to(name, since).any(line => line.contains("would like to meet"))
+        == author.send(Server.overlaps.mine()).any(it => it.stage is :they_asked)
+    }
   })
 }
