@@ -112,6 +112,12 @@ pub fn State.own_overlap_ids(self, user: User) -> List<Text> {
   @overlaps.all_with_key(it => it.author, user.id).keys()
 }
 
+// Whether this author has a request to meet that they haven't answered.
+pub fn State.is_asked(self, user_id: Str, id: Str) -> Bool {
+  saved = @overlaps.get(id) else return false
+  saved.involves(user_id) and saved.stage_for(user_id) is :they_asked
+}
+
 fn State.own_overlap(self, user_id: Str, id: Str) -> Overlap {
   if @overlaps.get(id) is some(saved) and saved.involves(user_id) { return saved }
   fail calls.not_found(

@@ -42,18 +42,26 @@ pub fn deliver_all() { Notices {}.run_calls(database, :one_peer, deliver) }
 
 // If this fails, it's called again later.
 fn deliver(job: jobs.Job<Notice>) {
-  recipient = database.members().get(job.value.recipient_id) else return
+  Notice { recipient_id, overlap_id, headline } = job.value
+  recipient =
+    database.members().get(recipient_id) else panic("an author's account is never removed")
   if recipient.disabled { return }
+
+  // A request may have been answered or taken back while its mail was waiting. Other news is sent
+  // even if it's out of date, so that nobody can make an overlap and end it unnoticed.
+  if headline == News.asked.headline and not database.state().is_asked(recipient_id, overlap_id) {
+    return
+  }
 
   address = smtp.Address.parse_international(recipient.name)
     else fail jobs.give_up(error.other("bad address"))
   mailer = mail_settings.mailer()
-  link: Href = "{mail_settings.site_url()}/overlaps/{job.value.overlap_id}"
+  link: Href = "{mail_settings.site_url()}/overlaps/{overlap_id}"
   message = smtp.Mail {
     sender: smtp.Mailbox { name: "Tandem", address: mailer.sender },
     to: [smtp.Mailbox { name: "", address }],
-    subject: job.value.headline,
-    text: "{job.value.headline}.\n\n{link}\n",
+    subject: headline,
+    text: "{headline}.\n\n{link}\n",
   }
 
   jobs.require_sent(mail.try_send_smtp(mailer.relay, job.idempotency_key, message))

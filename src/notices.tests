@@ -197,3 +197,18 @@ test "when the relay comes back, a request is mailed just to those who have one 
     }
   })
 }
+
+test "an overlap that ends while the relay is down is still mailed" {
+  play_with_lists(() => {
+    (ann, bo) = (joined("ann"), joined("bo"))
+    _ = registered(bo, "Firn", ["Greenland"], years(2010, 2020))
+    set_peer("smtp", :down)
+    withdraw_plan(ann, registered(ann, "A quick look", ["Greenland"], years(2005, 2015)))
+    wait(20s)
+
+    since = checkpoint()
+    set_peer("smtp", :ok)
+    wait(15m)
+    expect mail_to("bo", since).count(line => line.starts_with("Another plan overlaps")) == 1
+  })
+}
