@@ -212,3 +212,17 @@ test "an overlap that ends while the relay is down is still mailed" {
     expect mail_to("bo", since).count(line => line.starts_with("Another plan overlaps")) == 1
   })
 }
+
+test "asking and taking it back can't flood an author with mail" {
+  play_with_lists(() => {
+    since = checkpoint()
+    Pair { ann, id, .. } = overlapping_pair()
+    for _ in 0..60 {
+      say(ann, id, :yes)
+      wait(1s)
+      say(ann, id, :unanswered)
+    }
+
+    expect mail_to("bo", since).size == 20
+  })
+}
