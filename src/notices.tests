@@ -3,7 +3,7 @@ import ../share/months { years }
 import ./account { joined, signed_in }
 import ./decisions { confirm_as, propose_as }
 import ./main { play_with_lists }
-import ./meetings { say, stage }
+import ./meetings { introduced_pair, say, stage }
 import ./overlap { Answer }
 import ./overlaps { Pair, overlapping_pair }
 import ./people { id_of }
@@ -16,7 +16,7 @@ fn mail_to(name: Str, since: Checkpoint) -> List<Text> {
   wait(20s)
   bodies = since.outgoing_calls("MAIL {name}@example.com").map(call => last_as_reply([call]).body)
   bodies
-    .filter(body => body.contains("/overlaps/"))
+    .filter(body => body.contains("/overlaps"))
     .map(body => body.lines().filter(line => not line.is_blank()).join(" "))
 }
 
@@ -224,5 +224,46 @@ test "asking and taking it back can't flood an author with mail" {
     }
 
     expect mail_to("bo", since).size == 20
+  })
+}
+
+type Nuisance = asking | proposing | registering | editing_out_and_back
+
+// Ann causes news for Bo, and leaves things ready to do it again.
+fn pester(pair: Pair, nuisance: Nuisance) {
+  Pair { ann, anns_plan, id, .. } = pair
+  match nuisance {
+    :asking => for answer in [Answer.unanswered, Answer.yes] { say(ann, id, answer) }
+    :proposing => propose_as(ann, id, :join_forces)
+    :registering => withdraw_plan(ann, registered(ann, "Again", ["Greenland"], years(2010, 2011)))
+    :editing_out_and_back => for last in [2009, 2015] {
+      revise_plan(ann, anns_plan, outline => outline.months = years(2005, last))
+    }
+  }
+}
+
+test "however news is made, it's mailed 20 at once and then hourly, and holds up nobody else's" {
+  set_time_limit(5m)
+  play_with_lists(() => {
+    nuisance = each(Nuisance.all)
+    since = checkpoint()
+    pair = if nuisance is :proposing { introduced_pair() } else { overlapping_pair() }
+    for _ in 0..50 {
+      pester(pair, nuisance)
+      wait(1s)
+    }
+
+    expect mail_to("bo", since).size == 20
+    _ = registered(joined("cy"), "Surges", ["Alaska"], years(2005, 2006))
+    expect mail_to("ann", since).count(line => line.starts_with("Another plan overlaps")) == 2
+
+    wait(150m)
+    expect mail_to("bo", since).size == 22
+
+    // Twenty more have waited their turn, and one mail stands for all the rest.
+    wait(24h)
+    mailed = mail_to("bo", since)
+    expect mailed.size == 41
+      and mailed.has("There's more news about your overlaps. https://app.example/overlaps")
   })
 }
