@@ -49,3 +49,4 @@
 - A retired subject or region, or a month that the lead has taken off the list, stays in the plans that have it and still overlaps. It can't be added to a plan. A renamed one changes its name everywhere.
 - No two subjects, or two regions, have the same name, whatever its capitals.
 - An author is mailed about a new overlap, a request, an introduction, a proposal and a decision, when the other author caused it. The mail has a link, and nothing about either plan or person. A request that's taken back and made again is mailed again, but not if it has been answered or has ended by the time that its mail can be sent. A disabled account gets none, not even mail that was already waiting, and isn't sent what it missed once it's enabled.
+- One person is sent up to 20 of those mails at once, and then one an hour, though a restart starts that count again. Up to 20 more wait their turn, and one mail, "There's more news about your overlaps", stands for any beyond those.

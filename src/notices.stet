@@ -5,6 +5,7 @@ import json { Json }
 import smtp
 import server/jobs
 import server/mail
+import server/rate
 import server/saved_state { Tx }
 import ./mail_settings
 import ./state { database }
@@ -17,6 +18,7 @@ pub table News | headline: Str {
   decided      | "Your proposal has been confirmed"
 }
 
+// `overlap_id` is empty if it's about several.
 data Notice { recipient_id: Text, overlap_id: Text, headline: Text }
 
 Notice is Json { is_saved = true }
@@ -28,13 +30,23 @@ Notices is jobs.Queue {
   Value = Notice
 }
 
+// A colleague can cause news at will, so these bound one person's mail, and the queue. They count
+// by recipient, since a count by sender would tell of that sender's other overlaps.
+const pace = rate.Rate { name: "notices", n: 1, per: 1h, burst: 20 }
+const max_waiting = 20
+
 // The mail is sent only if the change is saved.
 pub fn send(edit tx: Tx, recipient_id: Str, overlap_id: Str, news: News) {
-  Notices {}.add(edit tx, recipient_id, Notice {
-    recipient_id,
-    overlap_id,
-    headline: news.headline,
-  })
+  waiting = Notices {}.count_for(tx, recipient_id)
+  if waiting > max_waiting { return }  // The last of those is the one below, which covers this too.
+
+  notice = if waiting == max_waiting {
+    Notice { recipient_id, overlap_id: "", headline: "There's more news about your overlaps" }
+  } else {
+    Notice { recipient_id, overlap_id, headline: news.headline }
+  }
+
+  Notices {}.add(edit tx, recipient_id, notice)
 }
 
 // Runs until the server stops.
@@ -56,7 +68,13 @@ fn deliver(job: jobs.Job<Notice>) {
   address = smtp.Address.parse_international(recipient.name)
     else fail jobs.give_up(error.other("bad address"))
   mailer = mail_settings.mailer()
-  link: Href = "{mail_settings.site_url()}/overlaps/{overlap_id}"
+  site_url = mail_settings.site_url()
+  link: Href = if overlap_id.is_empty() {
+    "{site_url}/overlaps"
+  } else {
+    "{site_url}/overlaps/{overlap_id}"
+  }
+
   message = smtp.Mail {
     sender: smtp.Mailbox { name: "Tandem", address: mailer.sender },
     to: [smtp.Mailbox { name: "", address }],
@@ -64,5 +82,11 @@ fn deliver(job: jobs.Job<Notice>) {
     text: "{headline}.\n\n{link}\n",
   }
 
-  jobs.require_sent(mail.try_send_smtp(mailer.relay, job.idempotency_key, message))
+  turn = rate.try_charge(pace, recipient_id, 1) else fail jobs.again_in(10m)
+  jobs.require_sent(mail.try_send_smtp(mailer.relay, job.idempotency_key, message)) catch e {
+    rate.refund(pace, take turn)
+    fail e
+  }
+
+  rate.commit(take turn)
 }

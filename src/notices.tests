@@ -267,3 +267,21 @@ test "however news is made, it's mailed 20 at once and then hourly, and holds up
       and mailed.has("There's more news about your overlaps. https://app.example/overlaps")
   })
 }
+
+test "tries that the relay doesn't take don't use up an author's mail" {
+  play_with_lists(() => {
+    (ann, bo) = (joined("ann"), joined("bo"))
+    _ = registered(bo, "Firn", ["Greenland"], years(2010, 2020))
+    set_peer("smtp", :down)
+    for _ in 0..20 {
+      _ = registered(ann, "Melt seasons", ["Greenland"], years(2005, 2015))
+    }
+
+    wait(30m)
+
+    since = checkpoint()
+    set_peer("smtp", :ok)
+    wait(30m)
+    expect mail_to("bo", since).size == 20
+  })
+}
