@@ -303,3 +303,38 @@ test "Cancel saves no edit and withdraws nothing, and Withdraw stops once if the
       and ann.send(Server.plans.mine()).size == 1
   })
 }
+
+test "a half-written plan is all still there after a reload, or a look at another screen"
+    with test_tabs {
+  play_with_lists(() => {
+    ann = joined("ann")
+    id = registered(ann, "Surges", ["Patagonia"], years(2005, 2015))
+    is_new = each(true, false)
+    tab = ann.open_tab(if is_new { "/plans/new" } else { "/plans/{id}/edit" })
+    tab.type("Working title", "Melt seasons")
+    tab.type("Summary (optional)", "The summer of 2010.")
+    tab.type("Subject", "Glacier mass loss")
+    tab.press_in("Regions", "backspace")
+    add_region(tab, "green")
+    for (field, choice) in [("First month", "Jun"), ("First year", "2010"), ("Last year", "2012")] {
+      tab.type(field, choice)
+    }
+
+    if each(true, false) {
+      tab.reload()
+    } else {
+      tab.click("Team lists")
+      tab.back()
+    }
+
+    expect tab.value("Working title") == "Melt seasons"
+    tab.click(if is_new { "Register plan" } else { "Save plan" })
+    expect tab.texts(css("h1, .facts dd, .prose")) == [
+      "Melt seasons",
+      "Glacier mass loss",
+      "Greenland",
+      "Jun 2010 – Dec 2012 (31 months)",
+      "The summer of 2010.",
+    ]
+  })
+}
