@@ -35,6 +35,7 @@
 ## Other rules that you'd notice
 - The data months are one unbroken range, which is April 2002 to December 2026 until a lead changes it.
 - A span includes its first and last months, and counts every calendar month between, even one with no data.
+- A half-written plan or edit stays on the device until it's saved or canceled, or its author signs out.
 - Your own plans don't overlap each other.
 - Plans and overlaps are listed newest first. Overlaps that were found by the same save are in a random order.
 - A request to meet carries no message, since that could give its writer away. It can be taken back until it's accepted, and stands through edits for as long as the plans overlap.

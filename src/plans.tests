@@ -1,7 +1,7 @@
 import test_tabs { BrowserTab, css }
 import server/scenarios { TestClient, anonymous, kill, start, wait }
 import ../share/months { years }
-import ./account { joined, signed_in }
+import ./account { joined, sign_in_by_form, signed_in }
 import ./lists { Details, entry_named, id_named, retire }
 import ./main { play, play_with_lists }
 
@@ -336,5 +336,39 @@ test "a half-written plan is all still there after a reload, or a look at anothe
       "Jun 2010 – Dec 2012 (31 months)",
       "The summer of 2010.",
     ]
+  })
+}
+
+test "a half-written plan is gone after Cancel, saving or signing out" with test_tabs {
+  play_with_lists(() => {
+    tab = joined("ann").open_tab("/plans/new")
+    tab.type("Working title", "Melt seasons")
+    tab.type("Subject", ice)
+    add_region(tab, "green")
+    wait(2s)
+    button = each("Cancel", "Register plan", "Sign out")
+    tab.click(button)
+    if button == "Sign out" { sign_in_by_form(tab, "ann", "a-password") }
+    tab.visit("/plans/new")
+    expect tab.value("Working title") == "" and not tab.screen().contains("Melt seasons")
+  })
+}
+
+test "a canceled edit doesn't come back, and one whose plan is withdrawn can still be read"
+    with test_tabs {
+  play_with_lists(() => {
+    ann = joined("ann")
+    id = registered(ann, "Melt seasons", ["Greenland"], years(2005, 2015))
+    tab = ann.open_tab("/plans/{id}/edit")
+    tab.type("Working title", "A slip")
+    tab.click("Cancel")
+    tab.click("Edit")
+    expect tab.value("Working title") == "Melt seasons"
+
+    tab.type("Summary (optional)", "The summer of 2010.")
+    withdraw_plan(ann, id)
+    wait(2s)
+    tab.reload()
+    expect tab.screen().contains("The summer of 2010.")
   })
 }

@@ -14,8 +14,8 @@ import ./plan_screen
 import ./reset_screens
 import ./sign_in { Welcome }
 
-// The page's settings, which an ordinary app leaves as they are.
-const config = site.Config {}
+// A half-written plan is private, so it isn't left on the device for the next person.
+const config = site.Config { erase_unsent_at_sign_out: true }
 
 // This takes a screen's place if there's no such address, or if a query that the screen awaits is
 // refused.

@@ -1,4 +1,5 @@
 // The screens that register a plan and edit one.
+import drafts
 import editing { Draft }
 import router
 import text_search
@@ -37,8 +38,17 @@ view NewPlanScreen() at "/plans/new" in Shell {
     }
   >
     <PlanFields outline={edit @draft} team={@team} saved={none}/>
+    <drafts.Autosave name="plan"/>
     <footer>
-      <button type="button" on.click={router.push("/")}>"Cancel"</button>
+      <button
+        type="button"
+        on.click={
+          form.reset()
+          router.push("/")
+        }
+      >
+        "Cancel"
+      </button>
       <button class="primary">"Register plan"</button>
     </footer>
   </form>
@@ -63,8 +73,17 @@ view EditPlanScreen(id: Text) at "/plans/{id}/edit" in Shell {
     }
   >
     <PlanFields outline={edit @draft} team={@team} saved={@own.outline}/>
+    <drafts.Autosave name="plan"/>
     <footer>
-      <button type="button" on.click={router.push("/plans/{id}")}>"Cancel"</button>
+      <button
+        type="button"
+        on.click={
+          form.reset()
+          router.push("/plans/{id}")
+        }
+      >
+        "Cancel"
+      </button>
       <button class="primary">"Save plan"</button>
     </footer>
   </form>
