@@ -27,8 +27,8 @@ pub fn State.answer_overlap(edit self, edit tx: saved_state.Tx, id: Str, answer:
   }
 }
 
-// This is the only way that a whole plan gets to anyone but its author. It needs a Tx, so no query
-// can call it.
+// This is the only way that a whole plan gets to anyone but its author. A claim in main.stet
+// keeps it for `answer_overlap`.
 pub fn State.introduce_if_agreed(
   self,
   tx: saved_state.Tx,

@@ -26,6 +26,10 @@ claim never uses private_rows.read_as except [
   state.State.rules,
 ]
 
+// Two of those would open anyone's plan for a caller that made up the other plan, or the two yeses.
+claim never uses state.compare_sealed except [state.State.match_plan, state.State.invariants]
+claim never uses state.State.introduce_if_agreed except [state.State.answer_overlap]
+
 fn main() {
   system.private_file_modes()  // so that this machine's other users can't read what it saves
   host = settings.host("HOST") else "127.0.0.1"
