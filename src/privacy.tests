@@ -1,16 +1,17 @@
 // `two_worlds` plays a scene twice, changing only a secret, and fails if any query or mutation then
 // sends an outsider something different.
-import calls { Seen }
+import calls { Edit, Seen }
 import server/scenarios { Reply, TestClient, anonymous, move_clock }
 import server/two_worlds
 import ../share/months { Span, years }
 import ./account { joined, signed_in }
-import ./decisions
+import ./decisions { confirm_as, propose_as, take_back_as }
 import ./lists { Details, id_named, retire }
 import ./main { play }
-import ./meetings { say }
+import ./meetings { introduced_pair, say }
+import ./overlaps { Pair }
 import ./plan { Title }
-import ./plans { ice, outline_for, registered, revise_plan, withdraw_plan }
+import ./plans { Outline, ice, outline_for, registered, revise_plan, withdraw_plan }
 
 with scenarios
 
@@ -80,6 +81,23 @@ test "an author can't tell who is asking to meet, even if they're the lead" {
     try_to_decide(lead)
     say(lead, only_overlap(lead), :no)
     say(asker, only_overlap(asker), :unanswered)
+  })
+}
+
+test "an author who has been introduced can't tell a later title or summary, even as they decide" {
+  set_time_limit(5m)
+  two_worlds.run(play_with_short_lists, worlds => {
+    Pair { ann, bo, bos_plan, id, .. } = introduced_pair()
+    was = bo.send(Server.plans.one(bos_plan)).outline
+    _ = worlds.secretly(owner: bo, outsiders: [ann], () => {
+      now = Outline { ..was, title: "Aquifers", summary: "A better idea" }
+      bo.post_call(Server.plans.revise(bos_plan, Edit.of(was, now)))
+    })
+
+    propose_as(ann, id, :join_forces)
+    take_back_as(ann, id)
+    propose_as(bo, id, :continue_separately)
+    confirm_as(ann, id)
   })
 }
 
