@@ -1,7 +1,13 @@
 # Notes
 
 ## Open questions
-- **Should a very wide plan be allowed?** Someone who registers every region and month of a subject overlaps all of each plan on it, and so sees those plans' regions and months, though no name or title. The brief sets no limit, and a global study is a real paper, so it's allowed. There's no preview, and each author is mailed about a new overlap. But widening an overlap that already exists sends no mail, and shows only while it lasts.
+The first three each let a researcher learn more than the spec seems to intend, so answer them before a release.
+
+- **Should a very wide plan be allowed?** Someone who registers every region and month of a subject overlaps all of each plan on it, and so sees those plans' regions and months, though no name or title. Nine plans cover the suggested subjects. Those authors are mailed about a new overlap, but someone who already has one can widen their plan, read the other's remaining regions and months, and narrow it again, and the other isn't told. The spec sets no limit, and a global study is a real paper, so it's allowed. Mailing an author whenever the shared part grows would expose this but not stop it, and a limit on a plan's size would only slow it.
+- **Should an introduction outlast what the two plans were about?** It does. If one author later moves their plan to a new subject, the other can move theirs to meet it, and sees the new subject, regions and months under that author's name. Nobody is asked or mailed, and the old decision still shows, so an honest new duplication is easy to miss too. The alternative is to close the record when the plans stop overlapping, and start an anonymous overlap if they meet again.
+- **Should a yes cover later edits?** It does, and each gets the other's plan as it stands at the second yes. So whoever is asked can swap their title and summary for a decoy, agree, and get the asker's real ones. The alternative is to hand over both plans as they were at the first yes, or to end a request when either is edited.
+- **May the team lead read the server's log, or the app's mailbox?** Either can unmask an author. The log says who saved a plan and when, and who answered which overlap, and a bounce or an automatic reply to a notice comes from its recipient. README.md says to keep both from the team. Turning off the log's audit lines would lose the record of who changed accounts.
+- **Are 50 plans each, and the pace of mail below, enough?** The spec gives no limits. Without them, one account could lock a colleague out and send them thousands of mails. Several accounts together can still make a list very long.
 - **Does "never the other's name, title or remaining plan" end when both agree to meet?** We read it so. Each then gets the other's plan as it stood at that moment.
 - **Should overlaps be delayed?** They show at once. So two that appear or vanish together are probably with the same plan, and on a small team the timing or the subject can hint at an author.
 - **Should a refusal outlast its overlap?** It doesn't, so someone who has been declined can end the overlap, bring it back and ask again. Remembering it for the two plans wouldn't stop them, since they can register a copy. Remembering it for the two people would tell each which other overlaps are with the same person.

@@ -17,24 +17,26 @@ Start reading at src/state.stet, which has the data and its rules, and src/acces
 - On a new server and after every change, each saved overlap is just what its plans share, and none is missed. A new one belongs to those plans' authors. The data isn't proved to be so if it came from a backup or another release, but that's checked at run time.
 - No change lets anyone touch another's plan, answer for another, undo an introduction, or record a decision that the other author didn't propose. Only a lead changes the lists, and no subject or region is deleted.
 
-**Meeting** (src/access.stet, src/introducing.stet, src/overlaps.stet)
+**Meeting** (src/access.stet, src/introducing.stet, src/overlaps.stet, src/as_asked.stet)
 - The function that opens an overlap lets in its two authors and nobody else.
 - An answer that's accepted is saved as it was given. It queues mail only for the other author, and none while their answer is no.
+- Making a proposal or taking one back, if it's accepted, does just what was asked and leaves the decision as it was.
 - Opening or listing an overlap gives a name, an address and a whole plan exactly when both have said yes. They're the other author's own, as they stood at that moment. Turning that plan's subject and regions into their names is only tested.
 
 **Secrets** (src/privacy.stet, with src/secrets.stet to say what's secret)
 - A researcher gets the same plan, overlap, own name and team lists, and the same lists of plans and overlaps in the same order, whatever other people's names, plans and overlaps are and however many. Until an introduction, that's so whoever is on an overlap's other side.
-- The same goes for whether a change to a plan, an answer or a decision is refused, and in what words.
+- The same goes for whether a change to a plan, an answer or a decision is refused, and in what words. An edit's reply is just what was sent.
+- The shared part doesn't count as a secret, and it grows with a researcher's own plan. So nothing stops them learning another plan's remaining regions and months by widening theirs (NOTES.md).
 - Those proofs take a researcher's own overlaps as they were saved. So it's only tested that nothing is given away by an id, by the order of the shared regions, or by anything else that a change saves. They don't cover mail or the lead's list of accounts, and nothing checks how long a reply takes.
 
 **Checked at run time, on every change:** two plans have one overlap at most, no two subjects or regions share a name, and only a lead sets someone else's name.
 
-**Only tested,** by `stet test --thorough --scripts`: that the lists leave nothing out and put the newest first, which stage an overlap is at, that a fair answer or decision is accepted, stale screens, races, crashes, accounts, who else is mailed and what mail says, and everything that the page shows, including that it asks before a yes or a withdrawal.
+**Only tested,** by `stet test --thorough --scripts`: that the lists leave nothing out and put the newest first, which stage an overlap is at, that a fair answer or decision is accepted, stale screens, races, crashes, accounts, who else is mailed, how often and in what words, that a full register can be listed, and everything that the page shows, including that it asks before a yes or a withdrawal.
 
-Whoever runs the server can read its data, which isn't encrypted.
+Whoever runs the server can read its data, which isn't encrypted. Its log, the mail relay and MAIL_FROM's mailbox can each show whose an overlap is, so keep those from the team too.
 
 ## Parts
-The page uses Stet's look, data table, dialogs, menus, toasts, tooltips, icons and MultiSelect. Months are chosen with selects and not the range slider, since one month out of 300 is hard to hit with a thumb. The map isn't zoomable, since it's a sketch with no detail to find. The team's lists are side by side and not in tabs, since both fit.
+The page uses Stet's look, data table, drafts, dialogs, menus, toasts, tooltips, icons and MultiSelect. Months are chosen with selects and not the range slider, since one month out of 300 is hard to hit with a thumb. The map isn't zoomable, since it's a sketch with no detail to find. The team's lists are side by side and not in tabs, since both fit.
 
 ## Putting it online
 Stet's pages are experimental, and `stet doc KNOWN.pages` lists their known bugs.
