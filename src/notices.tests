@@ -12,7 +12,7 @@ import ./plans { registered, revise_plan, withdraw_plan }
 with scenarios
 
 // Each mail to them about an overlap, as one line.
-fn mail_to(name: Str, since: Checkpoint) -> List<Text> {
+pub fn mail_to(name: Str, since: Checkpoint) -> List<Text> {
   wait(20s)
   bodies = since.outgoing_calls("MAIL {name}@example.com").map(call => last_as_reply([call]).body)
   bodies
