@@ -163,6 +163,14 @@ pub State is saved_state.Stored {
       tx.keeps_rule("an introduction is never undone or rewritten", introductions_stay)
     proved require kept_introductions
 
+    // Otherwise an edit could show new work under a name that was given for the old.
+    stay_closed = overlaps.all_changes(before.overlaps, (_, was, now) => {
+      was is none or was?.shared is not none or now?.shared is none
+    })
+
+    kept_closed = tx.keeps_rule("a closed record never shares anything again", stay_closed)
+    proved require kept_closed
+
     true_cards = overlaps.all_changes(before.overlaps, (_, was, now) => {
       changed = now else return true
       cards = changed.introduction else return true

@@ -191,6 +191,12 @@ test "an introduction is never undone or rewritten" {
   expect broken_by("ann", introduced, db => db.overlaps.put("ours", rewritten)) == rule
 }
 
+test "a closed record never shares anything again" {
+  closed = Overlap { ..introduced, shared: none }
+  expect broken_by(each("ann", "bo"), closed, db => db.overlaps.put("ours", introduced))
+    == "a closed record never shares anything again"
+}
+
 // Adds an account and its plan, and returns their side of an overlap and their card.
 fn add_author(edit db: State, edit tx: saved_state.Tx, name: UserName) -> (Side, Card) {
   (email, own) = ("{name}@example.com", Plan { ..melt, title: "{name}'s plan" })
