@@ -1,10 +1,9 @@
 # Notes
 
 ## Open questions
-The first three each let a researcher learn more than the spec seems to intend, so answer them before a release.
+The first two each let a researcher learn more than the spec seems to intend, so answer them before a release.
 
 - **Should a very wide plan be allowed?** Someone who registers every region and month of a subject overlaps all of each plan on it, and so sees those plans' regions and months, though no name or title. Nine plans cover the suggested subjects. Those authors are mailed about a new overlap, but someone who already has one can widen their plan, read the other's remaining regions and months, and narrow it again, and the other isn't told. The spec sets no limit, and a global study is a real paper, so it's allowed. Mailing an author whenever the shared part grows would expose this but not stop it, and a limit on a plan's size would only slow it.
-- **Should an introduction outlast what the two plans were about?** It does. If one author later moves their plan to a new subject, the other can move theirs to meet it, and sees the new subject, regions and months under that author's name. Nobody is asked or mailed, and the old decision still shows, so an honest new duplication is easy to miss too. The alternative is to close the record when the plans stop overlapping, and start an anonymous overlap if they meet again.
 - **Should a yes cover later edits?** It does, and each gets the other's plan as it stands at the second yes. So whoever is asked can swap their title and summary for a decoy, agree, and get the asker's real ones. The alternative is to hand over both plans as they were at the first yes, or to end a request when either is edited.
 - **May the team lead read the server's log, or the app's mailbox?** Either can unmask an author. The log says who saved a plan and when, and who answered which overlap, and a bounce or an automatic reply to a notice comes from its recipient. README.md says to keep both from the team. Turning off the log's audit lines would lose the record of who changed accounts.
 - **Are 50 plans each, and the pace of mail below, enough?** The spec gives no limits. Without them, one account could lock a colleague out and send them thousands of mails. Several accounts together can still make a list very long.
@@ -36,6 +35,7 @@ The first three each let a researcher learn more than the spec seems to intend, 
 - Nobody can agree to meet, or decline, for someone else.
 - An introduction gives each author the other's own name, address and plan.
 - An introduction is never undone or rewritten.
+- Once two plans have stopped overlapping, nothing new about either is shown under its author's name unless they agree again. The record of their introduction is closed for good. If the plans overlap again, that's a new, anonymous overlap, which nothing ties to the closed record.
 - A decision is recorded only when one author proposes it and the other confirms that same proposal.
 
 ## Other rules that you'd notice
@@ -49,8 +49,8 @@ The first three each let a researcher learn more than the spec seems to intend, 
 - Someone who declines isn't asked again for as long as that overlap lasts, through any edits, but can change their mind. The asker sees that they declined.
 - A refusal ends with its overlap. If a plan is edited out of the overlap and back, or is registered again, that's a new overlap, and they can be mailed and asked afresh.
 - An introduction covers one pair of plans. Another overlap with the same person is anonymous again.
-- An introduction hands over a name, an email address and the whole plan. Later edits aren't passed on, but the shared part is kept up to date.
-- If an edit or a withdrawal ends an overlap, it disappears with its answers, unless the authors have been introduced. Then both keep its record, and can still decide.
+- An introduction hands over a name, an email address and the whole plan. Later edits aren't passed on, but the shared part is kept up to date for as long as the plans go on overlapping.
+- If an edit or a withdrawal ends an overlap, it disappears with its answers, unless the authors have been introduced. Then both keep its closed record, and can still decide.
 - Either author can propose a new decision. The old one stands until the other confirms the new.
 - Joining forces doesn't merge the two plans.
 - A retired subject or region, or a month that the lead has taken off the list, stays in the plans that have it and still overlaps. It can't be added to a plan. A renamed one changes its name everywhere.

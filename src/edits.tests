@@ -1,20 +1,25 @@
 // What an edit shows the other author of an overlap, and what it mails them.
-import test_tabs { css }
-import server/scenarios { Checkpoint, TestClient, checkpoint, wait }
+import calls { Edit }
+import tasks
+import server/scenarios { Checkpoint, TestClient, checkpoint, kill, start, wait }
 import ../share/months { Span, years }
-import ./account { joined }
-import ./decisions { confirm_as, propose_as }
+import ./account { joined, signed_in }
+import ./decisions { ShownDecision, confirm_as, propose_as }
 import ./main { play_with_lists }
-import ./meetings { say, stage }
+import ./meetings { answering, say, stage }
 import ./named_scope { NamedScope }
 import ./notices { mail_to }
-import ./overlaps { Pair }
-import ./plans { outline_for, registered, revise_plan }
+import ./overlaps { Pair, ShownOverlap }
+import ./plans { Outline, outline_for, registered, revise_plan, withdraw_plan }
+import ./lists
 
 with scenarios
 
 const glaciers = "Glacier mass loss"
 const earthquakes = "Earthquake deformation"
+
+// What the two plans below share.
+const at_first = "Glacier mass loss in Greenland, Jan 2010 – Dec 2012"
 
 // Ann's plan lies inside Bo's. The mail about that has been sent.
 fn glacier_pair() -> Pair {
@@ -73,5 +78,86 @@ test "two who have met and moved on get a new, anonymous overlap if their plans 
     expect mail_to("bo", since)
       == ["Another plan overlaps one of yours. https://app.example/overlaps/{new_id}"]
     expect mail_to("ann", since).is_empty()
+  })
+}
+
+// All that Ann is told of her overlaps, apart from ids and times.
+fn told_to(ann: TestClient) -> List<ShownOverlap> {
+  ann.send(Server.overlaps.mine()).map(it => ShownOverlap {
+    ..it,
+    id: "",
+    plan_id: "",
+    introduced_at: it.introduced_at.map(_ => Moment.epoch()),
+    decision: it.decision.map(made => ShownDecision { ..made, at: Moment.epoch() }),
+  })
+}
+
+test "a new overlap with an old partner looks just like a stranger's, after a withdrawal" {
+  play_with_lists(() => {
+    pair = separate_pair()
+    move_both_to_earthquakes(pair)
+    with_bo = told_to(pair.ann)
+
+    kill()
+    start(["DATA=another"])
+    signed_in("lead").send(Server.lists.add_suggestions())
+    Pair { ann, bo, anns_plan, bos_plan, .. } = separate_pair()
+    withdraw_plan(bo, bos_plan)
+    _ = registered(joined("cy"), "Slip", ["Alaska"], years(2015, 2020), earthquakes)
+    move_plan(ann, anns_plan, ["Alaska"], years(2010, 2018), earthquakes)
+    expect with_bo.size == 2 and told_to(ann) == with_bo
+  })
+}
+
+test "a record stays closed even if the plans go back to just what they were" {
+  play_with_lists(() => {
+    Pair { ann, bo, anns_plan, id, .. } = separate_pair()
+    for span in [years(2021, 2022), years(2010, 2012)] {
+      revise_plan(ann, anns_plan, outline => outline.months = span)
+    }
+
+    expect bo.send(Server.overlaps.mine()).map(it => (it.id == id, in_words(it.shared), it.stage))
+      == [(false, at_first, :open), (true, "nothing", :separate)]
+  })
+}
+
+test "a second introduction hands over the new plans, and each record has its own decision" {
+  play_with_lists(() => {
+    pair = separate_pair()
+    Pair { ann, bo, id, .. } = pair
+    move_both_to_earthquakes(pair)
+    new_id = copy ann.send(Server.overlaps.mine())[0].id
+    for author in [ann, bo] { say(author, new_id, :yes) }
+    propose_as(ann, id, :join_forces)
+    confirm_as(bo, id)
+
+    for author in [ann, bo] {
+      [new, closed] = author.send(Server.overlaps.mine()) else panic("each should have two")
+      expect new.other?.paper.scope.subject == earthquakes
+        and new.stage is :introduced
+        and new.decision is none
+      expect closed.other?.paper.scope.subject == glaciers and closed.stage is :joined
+    }
+  })
+}
+
+test "an agreement that races the edit that ends its overlap never names a later one" {
+  play_with_lists(() => {
+    Pair { ann, bo, anns_plan, id, .. } = glacier_pair()
+    say(ann, id, :yes)
+    was = ann.send(Server.plans.one(anns_plan)).outline
+    leaving = Edit.of(was, Outline { ..was, months: years(2021, 2022) })
+    racing = [
+      bo.new_call(answering(bo, id, :yes)),
+      ann.new_call(Server.plans.revise(anns_plan, leaving)),
+    ]
+
+    simulate(only: [], () => {
+      statuses = tasks.map_index(2, i => racing[i].send().status())
+      revise_plan(ann, anns_plan, outline => outline = was)
+      seen = bo.send(Server.overlaps.mine()).map(it => (in_words(it.shared), it.stage))
+      expect (statuses == [200, 200] and seen == [(at_first, :open), ("nothing", :introduced)])
+        or (statuses == [404, 200] and seen == [(at_first, :open)])
+    })
   })
 }

@@ -1,7 +1,7 @@
 // What it means for the overlaps to be in step with the plans. Only proofs use this.
 part of state
 
-// Every overlap is just what its plans share, and none is missed.
+// Every overlap that isn't closed is just what its plans share, and none is missed.
 pub spec fn State.is_in_step(self) -> Bool {
   (every id: Text {
     if @overlaps.row(id) is some(row) { is_current(@plans, row) }
@@ -14,7 +14,7 @@ pub spec fn State.is_in_step(self) -> Bool {
 // The same, apart from the overlaps of one plan.
 pub spec fn State.is_in_step_but_for(self, plan_id: Str) -> Bool {
   (every id: Text {
-    if @overlaps.row(id) is some(row) { has_plan(row, plan_id) or is_current(@plans, row) }
+    if @overlaps.row(id) is some(row) { follows_plan(row, plan_id) or is_current(@plans, row) }
   })
     and every a: Text {
       every b: Text { a == plan_id or b == plan_id or @covers(a, b) }
@@ -23,16 +23,17 @@ pub spec fn State.is_in_step_but_for(self, plan_id: Str) -> Bool {
 
 pub proof fn new_state_is_in_step() { claim State {}.is_in_step() }
 
-// A row has what its plans share, and only an introduction outlasts that.
+// A row has what its plans share, unless it's the closed record of an introduction.
 spec fn is_current(plans: Plans, row: Overlap) -> Bool {
+  if row.shared is none { return row.introduction is not none }
   identical(row.shared, common_part(plans, row.first.plan_id, row.second.plan_id))
-    and (row.shared is not none or row.introduction is not none)
 }
 
-// If these two plans overlap, there's a row for them.
+// If these two plans overlap, there's a row for them that isn't closed.
 spec fn State.covers(self, a: Text, b: Text) -> Bool {
-  common_part(@plans, a, b) is none
-    or any id: Text { @overlaps.row(id) is some(row) and joins(row, a, b) }
+  common_part(@plans, a, b) is none or any id: Text {
+    @overlaps.row(id) is some(row) and row.shared is not none and joins(row, a, b)
+  }
 }
 
 spec fn common_part(plans: Plans, a: Text, b: Text) -> Scope? {
@@ -50,8 +51,8 @@ proof fn overlapping_is_mutual(plans: Plans, a: Text, b: Text) {
   claim (common_part(plans, a, b) is none) == (common_part(plans, b, a) is none)
 }
 
-spec fn has_plan(row: Overlap, plan_id: Str) -> Bool {
-  row.first.plan_id == plan_id or row.second.plan_id == plan_id
+spec fn follows_plan(row: Overlap, plan_id: Str) -> Bool {
+  row.shared is not none and (row.first.plan_id == plan_id or row.second.plan_id == plan_id)
 }
 
 spec fn joins(row: Overlap, a: Str, b: Str) -> Bool {
@@ -71,6 +72,8 @@ spec fn is_fresh(plans: Plans, row: Overlap) -> Bool {
 // Only the shared part is brought up to date. The row goes if there's none, and no introduction.
 spec fn is_refreshed(plans: Plans, was: Overlap?, now: Overlap?) -> Bool {
   earlier = was else return now is none
+  if earlier.shared is none { return identical(now, was) }
+
   shared = common_part(plans, earlier.first.plan_id, earlier.second.plan_id)
   if shared is none and earlier.introduction is none { return now is none }
   identical(now, some(Overlap { ..earlier, shared }))

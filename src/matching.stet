@@ -50,7 +50,7 @@ fn State.add_overlaps(edit self, edit tx: saved_state.Tx, plan_id: Str) {
   }
 }
 
-// The overlaps of this plan that have no row yet.
+// The overlaps of this plan that have no row yet, or only closed ones.
 fn State.unrecorded_overlaps(self, plan_id: Str) -> List<Overlap> {
   claim every new in result { new.first.plan_id == plan_id and is_fresh(@plans, new) }
   claim every other_id: Text {
@@ -82,7 +82,7 @@ fn State.refresh_overlaps(edit self, plan_id: Str) {
   claim identical(self, State { ..old self, overlaps: @overlaps })
   claim every id: Text {
     was = (old @overlaps).row(id)
-    if was is some(row) and has_plan(row, plan_id) {
+    if was is some(row) and follows_plan(row, plan_id) {
       is_refreshed(@plans, was, @overlaps.row(id))
     } else {
       identical(@overlaps.row(id), was)

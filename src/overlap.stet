@@ -20,7 +20,7 @@ pub data Verdict { outcome: Outcome, note: Note }
 pub data Proposal { author_id: Text, verdict: Verdict }
 pub data Decision { verdict: Verdict, at: Moment }
 
-// `shared` is none if the plans have drifted apart since the introduction.
+// `shared` is none once the record is closed.
 pub data Overlap {
   first: Side,
   second: Side,
@@ -32,6 +32,9 @@ pub data Overlap {
   where first.author_id != second.author_id
     and (introduction is not none) == (first.answer is :yes and second.answer is :yes)
     and (introduction is not none or (proposal is none and decision is none))
+
+// The plans stopped overlapping after an introduction. If they meet again, that's another row.
+pub fn Overlap.is_closed(self) -> Bool { @shared is none }
 
 pub fn Overlap.involves(self, user_id: Str) -> Bool {
   @first.author_id == user_id or @second.author_id == user_id

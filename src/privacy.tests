@@ -34,6 +34,11 @@ fn post_plan(author: TestClient, title: Title, regions: [Str], span: Span) -> Re
   author.post_call(Server.plans.register(outline))
 }
 
+fn post_edit(author: TestClient, id: Str, now: Outline) -> Reply {
+  was = author.send(Server.plans.one(id)).outline
+  author.post_call(Server.plans.revise(id, Edit.of(was, now)))
+}
+
 fn only_overlap(author: TestClient) -> Text { copy author.send(Server.overlaps.mine())[0].id }
 
 // two_worlds can't make up these calls, since none works before an introduction.
@@ -89,11 +94,34 @@ test "an author who has been introduced can't tell a later title or summary, eve
   two_worlds.run(play_with_short_lists, worlds => {
     Pair { ann, bo, bos_plan, id, .. } = introduced_pair()
     was = bo.send(Server.plans.one(bos_plan)).outline
-    _ = worlds.secretly(owner: bo, outsiders: [ann], () => {
-      now = Outline { ..was, title: "Aquifers", summary: "A better idea" }
-      bo.post_call(Server.plans.revise(bos_plan, Edit.of(was, now)))
-    })
+    now = Outline { ..was, title: "Aquifers", summary: "A better idea" }
+    _ = worlds.secretly(owner: bo, outsiders: [ann], () => post_edit(bo, bos_plan, now))
 
+    propose_as(ann, id, :join_forces)
+    take_back_as(ann, id)
+    propose_as(bo, id, :continue_separately)
+    confirm_as(ann, id)
+  })
+}
+
+// The two worlds have different plans, which Ann is meant to find by moving her own onto them.
+test "an author can't tell that a new overlap is with the plan in their closed record" {
+  set_time_limit(5m)
+  moving: [Str] = ["POST /_calls/plans/register", "POST /_calls/plans/revise"]
+  two_worlds.run(play_with_short_lists, except: moving, worlds => {
+    Pair { ann, bo, anns_plan, bos_plan, id } = introduced_pair()
+    cy = joined("cy")
+    cys_plan = registered(cy, "Ice fields", ["Patagonia"], years(2003, 2004))
+    revise_plan(ann, anns_plan, outline => outline.months = years(2021, 2024))
+    moved = outline_for(bo, "Surges", ["Alaska"], years(2016, 2022))
+    _ = worlds.secretly_either(
+      owner: bo,
+      outsiders: [ann],
+      () => post_edit(bo, bos_plan, moved),
+      () => post_edit(cy, cys_plan, moved),
+    )
+
+    expect ann.send(Server.overlaps.mine()).map(it => it.stage) == [:open, :introduced]
     propose_as(ann, id, :join_forces)
     take_back_as(ann, id)
     propose_as(bo, id, :continue_separately)

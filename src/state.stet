@@ -66,6 +66,7 @@ pub OverlapIndexes is store.Indexes<Text, Overlap> {
   fn add_keys(edit self, _id: Text, saved: Overlap) {
     @author.add(saved.first.author_id)
     @author.add(saved.second.author_id)
+    if saved.is_closed() { return }  // It no longer follows its plans, or stands for the pair.
     @plan.add(saved.first.plan_id)
     @plan.add(saved.second.plan_id)
     @pair.add_unique(pair_key(saved.first.plan_id, saved.second.plan_id))
@@ -201,7 +202,7 @@ pub State is saved_state.Stored {
 
     are_current = overlaps.all_changes(before.overlaps, (_, _, now) => {
       saved = now else return true
-      saved.shared == after.shared_now(saved)
+      saved.is_closed() or saved.shared == after.shared_now(saved)
     })
 
     follow_plans = plans.all_changes(before.plans, (id, _, _) => {
@@ -214,7 +215,7 @@ pub State is saved_state.Stored {
       plans.all_changes(before.plans, (id, _, _) => after.unrecorded_overlaps(id).is_empty())
     none_dropped = overlaps.all_changes(before.overlaps, (_, was, now) => {
       saved = was else return true
-      now is not none or after.shared_now(saved) is none
+      saved.is_closed() or now?.shared is not none or after.shared_now(saved) is none
     })
 
     checks.guard_rule("no overlap is missed", none_missed and none_dropped)

@@ -26,6 +26,8 @@ const introduced = Overlap {
   introduction: Introduction { at: Moment.epoch(), first: card, second: card },
 }
 
+const closed = Overlap { ..introduced, shared: none }
+
 // Ann and Bo have the same plan.
 fn sample_state(ours: Overlap) -> State {
   var sample = State {}
@@ -158,6 +160,12 @@ test "an overlap is just what its plans share" {
 test "no overlap is missed" {
   expect broken_by("cy", db => db.plans.put("cys", Private("cy", melt))) == "no overlap is missed"
   expect broken_by("ann", db => db.overlaps.remove("ours")) == "no overlap is missed"
+
+  // A closed record doesn't stand in for one.
+  renamed = Private("ann", Plan { ..melt, title: "Melt" })
+  expect broken_by("ann", closed, db => db.plans.put("anns", renamed)) == "no overlap is missed"
+  expect broken_by("ann", introduced, db => db.overlaps.put("ours", closed))
+    == "no overlap is missed"
 }
 
 test "an overlap belongs to its plans' authors" {
@@ -192,7 +200,6 @@ test "an introduction is never undone or rewritten" {
 }
 
 test "a closed record never shares anything again" {
-  closed = Overlap { ..introduced, shared: none }
   expect broken_by(each("ann", "bo"), closed, db => db.overlaps.put("ours", introduced))
     == "a closed record never shares anything again"
 }

@@ -19,7 +19,7 @@ view OverlapScreen(id: Text) at "/overlaps/{id}" in Shell {
       <p>"{shared.subject} · {shared.months.label()} · {shared.months.length_label()}"</p>
     } else {
       <h1>"These plans no longer overlap"</h1>
-      <p>"One of them has been changed or withdrawn."</p>
+      <p>"One of them was changed or withdrawn, so this record is closed for good."</p>
     }
   </hgroup>
   if @shown.other is some(other) {
