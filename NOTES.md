@@ -50,7 +50,7 @@ The first two each let a researcher learn more than the spec seems to intend, so
 - A refusal ends with its overlap. If a plan is edited out of the overlap and back, or is registered again, that's a new overlap, and they can be mailed and asked afresh.
 - An introduction covers one pair of plans. Another overlap with the same person is anonymous again.
 - An introduction hands over a name, an email address and the whole plan. Later edits aren't passed on, but the shared part is kept up to date for as long as the plans go on overlapping.
-- If an edit or a withdrawal ends an overlap, it disappears with its answers, unless the authors have been introduced. Then both keep its closed record, and can still decide.
+- If an edit or a withdrawal ends an overlap, it disappears with its answers, unless the authors have been introduced. Then both keep its closed record, and can still decide. It shows both plans as they were handed over, even if one has been withdrawn.
 - Either author can propose a new decision. The old one stands until the other confirms the new.
 - Joining forces doesn't merge the two plans.
 - A retired subject or region, or a month that the lead has taken off the list, stays in the plans that have it and still overlaps. It can't be added to a plan. A renamed one changes its name everywhere.

@@ -40,6 +40,7 @@ pub fn State.own_plan_ids(self, user: User) -> List<Text> {
 pub data Sighting {
   own_plan_id: Text,
   own_answer: Answer,
+  own_card: Card?,
   shared: Scope?,
   stage: Stage,
   other: Card?,
@@ -54,6 +55,7 @@ pub fn Sighting.new(saved: Overlap, author_id: Str) -> Sighting {
   Sighting {
     own_plan_id: own.plan_id,
     own_answer: own.answer,
+    own_card: saved.card_given_by(author_id),
     shared: saved.shared,
     stage: saved.stage_for(author_id),
     other: saved.card_given_to(author_id),

@@ -1,6 +1,7 @@
 // What an edit shows the other author of an overlap, and what it mails them.
 import calls { Edit }
 import tasks
+import test_tabs { css }
 import server/scenarios { Checkpoint, TestClient, checkpoint, kill, start, wait }
 import ../share/months { Span, years }
 import ./account { joined, signed_in }
@@ -137,7 +138,29 @@ test "a second introduction hands over the new plans, and each record has its ow
         and new.stage is :introduced
         and new.decision is none
       expect closed.other?.paper.scope.subject == glaciers and closed.stage is :joined
+      expect [new, closed].map(it => it.own.scope.subject) == [earthquakes, glaciers]
     }
+  })
+}
+
+test "a closed record's screen has both plans as they were handed over" with test_tabs {
+  play_with_lists(() => {
+    pair = separate_pair()
+    move_both_to_earthquakes(pair)
+    is_withdrawn = each(true, false)
+    if is_withdrawn { withdraw_plan(pair.ann, pair.anns_plan) }
+
+    tab = pair.ann.open_tab("/overlaps/{pair.id}")
+    expect tab.texts(css("h1, .decided h2"))
+      == ["These plans no longer overlap", "You and bo decided to continue separately"]
+    expect tab.texts(css(".own-side :is(h3, dd)"))
+      == ["Melt seasons", glaciers, "Greenland", "Jan 2010 – Dec 2012 (36 months)"]
+    expect tab.texts(css(".their-side :is(h3, dd)"))
+      == ["Firn", glaciers, "Alaska, Greenland", "Jan 2005 – Dec 2020 (192 months)"]
+    expect not tab.screen().contains(earthquakes)
+    expect tab.count(css(".own-side a")) == if is_withdrawn { 0 } else { 1 }
+
+    expect pair.bo.send(Server.overlaps.one(pair.id)).own.title == "Firn"
   })
 }
 

@@ -48,6 +48,11 @@ pub fn Overlap.other_side(self, author_id: Str) -> Side {
   if @first.author_id == author_id { @second } else { @first }
 }
 
+pub fn Overlap.card_given_by(self, author_id: Str) -> Card? {
+  cards = try @introduction
+  if @first.author_id == author_id { cards.first } else { cards.second }
+}
+
 pub fn Overlap.card_given_to(self, author_id: Str) -> Card? {
   cards = try @introduction
   if @first.author_id == author_id { cards.second } else { cards.first }

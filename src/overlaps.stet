@@ -10,12 +10,13 @@ pub data Paper { title: Text, summary: Text, scope: NamedScope }
 
 pub data Colleague { name: Text, email: Text, paper: Paper }
 
-// `other` is none until both authors agree to meet. From then on the record stays, even if this
-// researcher's `own` plan is withdrawn, or nothing is `shared` any more.
+// `other` is none until both authors agree to meet. From then on the record stays, and once nothing
+// is `shared` it's closed, and has this researcher's `own` plan as they handed it over.
 pub data ShownOverlap {
   key id: Text,
   plan_id: Text,
-  own: Paper?,
+  own: Paper,
+  is_withdrawn: Bool,
   own_answer: Answer,
   shared: NamedScope?,
   stage: Stage,
@@ -45,10 +46,12 @@ export query one(user: User, db: State, id: Text) -> ShownOverlap {
 // This isn't given the State, so it has nothing else to show.
 fn shown(terms: Terms, known: KnownOverlap) -> ShownOverlap {
   KnownOverlap { id, seen, own_plan } = known
+  own = if seen.shared is none { seen.own_card?.plan } else { own_plan }
   ShownOverlap {
     id,
     plan_id: seen.own_plan_id,
-    own: own_plan.map(own => paper(terms, own)),
+    own: paper(terms, own else panic("an overlap has both its plans, or else their cards")),
+    is_withdrawn: own_plan is none,
     shared: seen.shared.map(scope => NamedScope(terms, scope)),
     own_answer: seen.own_answer,
     stage: seen.stage,

@@ -27,9 +27,7 @@ view OverlapScreen(id: Text) at "/overlaps/{id}" in Shell {
   } else {
     <MeetingPanel shown={@shown}/>
   }
-  if @shown.own is some(own) and @shown.shared is some(shared) {
-    <Coverage own={own.scope} shared={[shared]}/>
-  }
+  if @shown.shared is some(shared) { <Coverage own={@shown.own.scope} shared={[shared]}/> }
   <div class="cards pair">
     <OwnSide shown={@shown}/>
     if @shown.other is some(other) and @shown.introduced_at is some(at) {
@@ -43,12 +41,14 @@ view OverlapScreen(id: Text) at "/overlaps/{id}" in Shell {
 view OwnSide(shown: ShownOverlap) {
   <section class="card stack own-side">
     <h2 class="eyebrow">"Your plan"</h2>
-    if shown.own is some(own) {
-      <h3><a href="/plans/{shown.plan_id}">{own.title}</a></h3>
-      <PaperFacts paper={own}/>
+    if shown.is_withdrawn {
+      <h3>{shown.own.title}</h3>
     } else {
-      <p class="muted">"You've withdrawn this plan."</p>
+      <h3><a href="/plans/{shown.plan_id}">{shown.own.title}</a></h3>
     }
+    <PaperFacts paper={shown.own}/>
+    if shown.is_withdrawn { <p class="muted">"You've withdrawn this plan."</p> }
+    if shown.shared is none { <small class="muted">"As it was when you were introduced."</small> }
   </section>
 }
 

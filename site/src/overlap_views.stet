@@ -59,4 +59,6 @@ pub fn place_of(shown: ShownOverlap) -> Text {
   shown.shared.map(region_names) else "No longer overlapping"
 }
 
-pub fn plan_title(shown: ShownOverlap) -> Text { shown.own?.title else "A withdrawn plan" }
+pub fn plan_title(shown: ShownOverlap) -> Text {
+  if shown.is_withdrawn { "A withdrawn plan" } else { shown.own.title }
+}
