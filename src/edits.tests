@@ -184,3 +184,40 @@ test "an agreement that races the edit that ends its overlap never names a later
     })
   })
 }
+
+// ## Shared so far
+
+// Ann reads the whole of Bo's plan, and puts her own back as it was.
+fn widen_and_narrow(pair: Pair) {
+  everywhere = pair.ann.send(Server.lists.all()).regions.map(region => region.id)
+  was = pair.ann.send(Server.plans.one(pair.anns_plan)).outline
+  for now in [Outline { ..was, regions: everywhere, months: years(2003, 2025) }, was] {
+    revise_plan(pair.ann, pair.anns_plan, outline => outline = now)
+  }
+}
+
+fn grown(id: Str) -> Text { "An overlap has grown. https://app.example/overlaps/{id}" }
+
+test "an author whose plan is read by widening another is mailed, and can see what was read"
+    with test_tabs {
+  play_with_lists(() => {
+    pair = glacier_pair()
+    since = checkpoint()
+    widen_and_narrow(pair)
+    expect mail_to("bo", since) == [grown(pair.id)] and mail_to("ann", since).is_empty()
+
+    if each(false, true) {
+      kill()
+      start([])
+    }
+
+    for author in [pair.ann, pair.bo] {
+      tab = author.open_tab("/overlaps/{pair.id}")
+      expect tab.texts(css(".shared-part > *"))
+        == ["An overlap in Greenland", "Glacier mass loss · Jan 2010 – Dec 2012 · 36 months"]
+      expect tab.texts(css(".so-far dd"))
+        == [glaciers, "Alaska, Greenland", "Jan 2005 – Dec 2020 (192 months)"]
+      expect tab.has_text(css(".so-far"), "The other author could see")
+    }
+  })
+}
