@@ -17,7 +17,7 @@ pub fn State.match_plan(edit self, edit tx: saved_state.Tx, plan_id: Str) {
   prove if (old self).is_in_step_but_for(plan_id) { @is_in_step_but_for(plan_id) }
   prove every a: Text { @covers(a, plan_id) } by { overlapping_is_mutual(@plans, a, plan_id) }
 
-  @refresh_overlaps(plan_id)
+  @refresh_overlaps(edit tx, plan_id)
   prove every a: Text {
     every b: Text {
       if added.covers(a, b) { @covers(a, b) }
@@ -78,7 +78,7 @@ fn State.unrecorded_overlaps(self, plan_id: Str) -> List<Overlap> {
   found
 }
 
-fn State.refresh_overlaps(edit self, plan_id: Str) {
+fn State.refresh_overlaps(edit self, edit tx: saved_state.Tx, plan_id: Str) {
   claim identical(self, State { ..old self, overlaps: @overlaps })
   claim every id: Text {
     was = (old @overlaps).row(id)
@@ -101,11 +101,20 @@ fn State.refresh_overlaps(edit self, plan_id: Str) {
       }
     }
 
-    @refresh_overlap(id)
+    @refresh_overlap(edit tx, id)
   }
 }
 
-fn State.refresh_overlap(edit self, id: Str) {
+fn State.refresh_overlap(edit self, edit tx: saved_state.Tx, id: Str) {
+  // The other author is told exactly when they've been shown, and so have shown, something new.
+  spec was = (old @overlaps).row(id)
+  claim notices.send called == not plan.is_within(@overlaps.row(id)?.shared, was?.shared_so_far())
+  claim before notices.send(_, recipient_id, overlap_id, _) {
+    overlap_id == id
+      and was is some(row)
+      and recipient_id == own_then_other(row, (old tx).user_id).1.author_id
+  }
+
   saved = @overlaps.get(id) else return
   shared = @shared_now(saved)
   if shared is none and saved.introduction is none {

@@ -20,7 +20,8 @@ pub data Verdict { outcome: Outcome, note: Note }
 pub data Proposal { author_id: Text, verdict: Verdict }
 pub data Decision { verdict: Verdict, at: Moment }
 
-// `shared` is none once the record is closed.
+// `shared` is none once the record is closed. `shared_earlier` is what had been shared so far when
+// that last changed, and is none until it does.
 pub data Overlap {
   first: Side,
   second: Side,
@@ -28,6 +29,7 @@ pub data Overlap {
   introduction: Introduction? = none,
   proposal: Proposal? = none,
   decision: Decision? = none,
+  shared_earlier: Scope? = none,
 }
   where first.author_id != second.author_id
     and (introduction is not none) == (first.answer is :yes and second.answer is :yes)
@@ -35,6 +37,15 @@ pub data Overlap {
 
 // The plans stopped overlapping after an introduction. If they meet again, that's another row.
 pub fn Overlap.is_closed(self) -> Bool { @shared is none }
+
+// All that each author could have seen of the other's plan. It's none only on a record that closed
+// before this was kept.
+pub fn Overlap.shared_so_far(self) -> Scope? {
+  claim plan.is_within(@shared, result) and plan.is_within(@shared_earlier, result)
+
+  earlier = @shared_earlier else return @shared
+  earlier.stretched_over(@shared else return earlier)
+}
 
 pub fn Overlap.involves(self, user_id: Str) -> Bool {
   @first.author_id == user_id or @second.author_id == user_id

@@ -40,3 +40,32 @@ pub fn shared_part(a: Scope, b: Scope) -> Scope? {
 
   Scope { subject: a.subject, regions, months: Span { first, last } }
 }
+
+// Whether `whole` has every region and month of `part`.
+pub fn is_within(part: Scope?, whole: Scope?) -> Bool {
+  claim result
+    == ((every region: Text { not has_region(part, region) or has_region(whole, region) })
+      and every at: Int { not has_month(part, at) or has_month(whole, at) })
+
+  inner = part else return true
+  outer = whole else return false
+  inner.regions.all(region => outer.regions.has(region))
+    and outer.months.has(inner.months.first)
+    and outer.months.has(inner.months.last)
+}
+
+// The regions of both, from the earliest of their months to the latest.
+pub fn Scope.stretched_over(self, other: Scope) -> Scope {
+  claim every region: Text {
+    result.regions.has(region) == (@regions.has(region) or other.regions.has(region))
+  }
+
+  claim result.months.first == min(@months.first, other.months.first)
+    and result.months.last == max(@months.last, other.months.last)
+
+  regions = @regions + other.regions.filter(region => not @regions.has(region))
+  Scope { subject: @subject, regions, months: @months.stretched_over(other.months) }
+}
+
+spec fn has_region(scope: Scope?, region: Str) -> Bool { scope?.regions.has(region) == true }
+spec fn has_month(scope: Scope?, at: Int) -> Bool { scope?.months.has(at) == true }

@@ -172,6 +172,17 @@ pub State is saved_state.Stored {
     kept_closed = tx.keeps_rule("a closed record never shares anything again", stay_closed)
     proved require kept_closed
 
+    // Otherwise an author could read another's plan by widening their own, and leave no trace.
+    remembered = overlaps.all_changes(before.overlaps, (_, was, now) => {
+      changed = now else return true
+      so_far = was?.shared_so_far()
+      plan.is_within(so_far, changed.shared_so_far())
+        and plan.is_within(changed.shared_earlier, so_far)
+    })
+
+    kept_memory = tx.keeps_rule("an overlap remembers just what it has shared", remembered)
+    proved require kept_memory
+
     true_cards = overlaps.all_changes(before.overlaps, (_, was, now) => {
       changed = now else return true
       cards = changed.introduction else return true

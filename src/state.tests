@@ -26,7 +26,7 @@ const introduced = Overlap {
   introduction: Introduction { at: Moment.epoch(), first: card, second: card },
 }
 
-const closed = Overlap { ..introduced, shared: none }
+const closed = Overlap { ..introduced, shared: none, shared_earlier: melt.scope }
 
 // Ann and Bo have the same plan.
 fn sample_state(ours: Overlap) -> State {
@@ -147,8 +147,8 @@ test "nobody registers more plans than the limit" {
 test "an overlap is just what its plans share" {
   rule = "an overlap is just what its plans share"
   shorter = Scope { ..melt.scope, months: years(2005, 2006) }
-  expect broken_by("ann", db => db.overlaps.put("ours", Overlap { ..unanswered, shared: shorter }))
-    == rule
+  shrunk = Overlap { ..unanswered, shared: shorter, shared_earlier: melt.scope }
+  expect broken_by("ann", db => db.overlaps.put("ours", shrunk)) == rule
   expect broken_by("ann", db => db.plans.put("anns", Private("ann", Plan {
     ..melt,
     scope: shorter,
@@ -202,6 +202,22 @@ test "an introduction is never undone or rewritten" {
 test "a closed record never shares anything again" {
   expect broken_by(each("ann", "bo"), closed, db => db.overlaps.put("ours", introduced))
     == "a closed record never shares anything again"
+}
+
+test "an overlap remembers just what it has shared" {
+  rule = "an overlap remembers just what it has shared"
+  more = each(
+    Scope { ..melt.scope, regions: ["greenland", "alaska"] },
+    Scope { ..melt.scope, months: Span { ..melt.scope.months, first: month(2004, 12) } },
+    Scope { ..melt.scope, months: Span { ..melt.scope.months, last: month(2016, 1) } },
+  )
+
+  narrowed = Overlap { ..unanswered, shared_earlier: more }
+  expect broken_by("ann", narrowed, db => db.overlaps.put("ours", unanswered)) == rule
+  expect broken_by("ann", db => db.overlaps.put("ours", narrowed)) == rule
+
+  blank = Overlap { ..closed, shared_earlier: none }
+  expect broken_by("ann", closed, db => db.overlaps.put("ours", blank)) == rule
 }
 
 // Adds an account and its plan, and returns their side of an overlap and their card.
