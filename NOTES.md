@@ -1,9 +1,8 @@
 # Notes
 
 ## Open questions
-The first two each let a researcher learn more than the spec seems to intend, so answer them before a release.
+The first lets a researcher learn more than the spec seems to intend, so answer it before a release.
 
-- **Should a very wide plan be allowed?** Someone who registers every region and month of a subject overlaps all of each plan on it, and so sees those plans' regions and months, though no name or title. Nine plans cover the suggested subjects. Those authors are mailed about a new overlap, but someone who already has one can widen their plan, read the other's remaining regions and months, and narrow it again, and the other isn't told. The spec sets no limit, and a global study is a real paper, so it's allowed. Mailing an author whenever the shared part grows would expose this but not stop it, and a limit on a plan's size would only slow it.
 - **Should a yes cover later edits?** It does, and each gets the other's plan as it stands at the second yes. So whoever is asked can swap their title and summary for a decoy, agree, and get the asker's real ones. The alternative is to hand over both plans as they were at the first yes, or to end a request when either is edited.
 - **May the team lead read the server's log, or the app's mailbox?** Either can unmask an author. The log says who saved a plan and when, and who answered which overlap, and a bounce or an automatic reply to a notice comes from its recipient. README.md says to keep both from the team. Turning off the log's audit lines would lose the record of who changed accounts.
 - **Are 50 plans each, and the pace of mail below, enough?** The spec gives no limits. Without them, one account could lock a colleague out and send them thousands of mails. Several accounts together can still make a list very long.
@@ -29,6 +28,8 @@ The first two each let a researcher learn more than the spec seems to intend, so
 - Two people's plans overlap exactly when they share a subject, a region and at least one month.
 - Each overlap is shown once to each of its two authors, and to nobody else.
 - Until both agree to meet, each sees only the shared subject, regions and months, and never the other's name, title or remaining plan.
+- While an overlap lasts, each author can see every region and month of theirs that it has shown to the other. What it has **shared so far** is every region that has been in its shared part, and the earliest and the latest month. Nothing shrinks that, and a closed record keeps it.
+- An edit that leaves all that two authors share as it was changes nothing that the other sees or is mailed.
 - A new plan's or overlap's id tells when it was made, and nothing else. No list's order depends on a secret.
 
 ### Meeting and deciding
@@ -43,6 +44,9 @@ The first two each let a researcher learn more than the spec seems to intend, so
 - A span includes its first and last months, and counts every calendar month between, even one with no data.
 - A half-written plan or edit stays on the device until it's saved or canceled, or its author signs out.
 - Your own plans don't overlap each other.
+- A plan may be as wide as the lists, since a global study is a real paper.
+- An overlap's screen shows both authors what it has shared so far, whenever that's more than it shares now.
+- An edit that adds to what has been shared so far mails the other author "An overlap has grown", before or after an introduction, and even if they've declined, whose answer stands. It's sent even if the overlap has since shrunk or ended.
 - Plans and overlaps are listed newest first. Overlaps that were found by the same save are in a random order.
 - A request to meet carries no message, since that could give its writer away. It can be taken back until it's accepted, and stands through edits for as long as the plans overlap.
 - If both authors ask, they have both agreed. A yes to a request that has just been taken back becomes a request of its own.
@@ -55,5 +59,5 @@ The first two each let a researcher learn more than the spec seems to intend, so
 - Joining forces doesn't merge the two plans.
 - A retired subject or region, or a month that the lead has taken off the list, stays in the plans that have it and still overlaps. It can't be added to a plan. A renamed one changes its name everywhere.
 - No two subjects, or two regions, have the same name, whatever its capitals.
-- An author is mailed about a new overlap, a request, an introduction, a proposal and a decision, when the other author caused it. The mail has a link, and nothing about either plan or person. A request that's taken back and made again is mailed again, but not if it has been answered or has ended by the time that its mail can be sent. A disabled account gets none, not even mail that was already waiting, and isn't sent what it missed once it's enabled.
+- An author is mailed about a new overlap, one that has grown, a request, an introduction, a proposal and a decision, when the other author caused it. The mail has a link, and nothing about either plan or person. A request that's taken back and made again is mailed again, but not if it has been answered or has ended by the time that its mail can be sent. A disabled account gets none, not even mail that was already waiting, and isn't sent what it missed once it's enabled.
 - One person is sent up to 20 of those mails at once, and then one an hour, though a restart starts that count again. Up to 20 more wait their turn, and one mail, "There's more news about your overlaps", stands for any beyond those.

@@ -2,8 +2,8 @@
 import calls { Edit }
 import tasks
 import test_tabs { css }
-import server/scenarios { Checkpoint, TestClient, checkpoint, kill, start, wait }
-import ../share/months { Span, years }
+import server/scenarios { Checkpoint, TestClient, checkpoint, kill, set_peer, start, wait }
+import ../share/months { Span, month, years }
 import ./account { joined, signed_in }
 import ./decisions { ShownDecision, confirm_as, propose_as }
 import ./main { play_with_lists }
@@ -12,7 +12,7 @@ import ./named_scope { NamedScope }
 import ./notices { mail_to }
 import ./overlaps { Pair, ShownOverlap }
 import ./plans { Outline, outline_for, registered, revise_plan, withdraw_plan }
-import ./lists
+import ./lists { id_named }
 
 with scenarios
 
@@ -73,6 +73,7 @@ test "two who have met and moved on get a new, anonymous overlap if their plans 
       ]
 
       expect listed[1].id == pair.id and listed[1].other?.paper.scope.subject == glaciers
+      expect listed.map(it => in_words(it.shared_so_far)) == ["nothing", at_first]
     }
 
     new_id = copy pair.bo.send(Server.overlaps.mine())[0].id
@@ -157,6 +158,8 @@ test "a closed record's screen has both plans as they were handed over" with tes
       == ["Melt seasons", glaciers, "Greenland", "Jan 2010 – Dec 2012 (36 months)"]
     expect tab.texts(css(".their-side :is(h3, dd)"))
       == ["Firn", glaciers, "Alaska, Greenland", "Jan 2005 – Dec 2020 (192 months)"]
+    expect tab.texts(css(".so-far dd"))
+      == [glaciers, "Greenland", "Jan 2010 – Dec 2012 (36 months)"]
     expect not tab.screen().contains(earthquakes)
     expect tab.count(css(".own-side a")) == if is_withdrawn { 0 } else { 1 }
 
@@ -219,5 +222,93 @@ test "an author whose plan is read by widening another is mailed, and can see wh
         == [glaciers, "Alaska, Greenland", "Jan 2005 – Dec 2020 (192 months)"]
       expect tab.has_text(css(".so-far"), "The other author could see")
     }
+  })
+}
+
+fn add_region(author: TestClient, plan_id: Str, name: Str) {
+  region = id_named(author.send(Server.lists.all()), name)
+  revise_plan(author, plan_id, outline => outline.regions.insert(0, region))
+}
+
+// What's shared now and, if it's more, so far. Both authors have to be shown the same.
+fn shown_to_both(pair: Pair) -> (Text, Text) {
+  [anns] = pair.ann.send(Server.overlaps.mine()) else panic("Ann should have one")
+  [bos] = pair.bo.send(Server.overlaps.mine()) else panic("Bo should have one")
+  expect anns.shared == bos.shared and anns.shared_so_far == bos.shared_so_far
+  (in_words(anns.shared), in_words(anns.shared_so_far))
+}
+
+test "only an edit that adds to what has been shared so far is mailed" {
+  play_with_lists(() => {
+    pair = glacier_pair()
+    Pair { ann, bo, anns_plan, bos_plan, id } = pair
+    widen_and_narrow(pair)
+    wait(20s)
+
+    since = checkpoint()
+    widen_and_narrow(pair)
+    shown_before = ann.send(Server.overlaps.mine())
+    revise_plan(bo, bos_plan, outline => outline.title = "Firn and runoff")
+    add_region(bo, bos_plan, "Patagonia")
+    expect ann.send(Server.overlaps.mine()) == shown_before
+    expect mail_to("bo", since).is_empty()
+
+    add_region(ann, anns_plan, "Patagonia")
+    expect mail_to("bo", since) == [grown(id)] and mail_to("ann", since).is_empty()
+    expect shown_to_both(pair)
+      == (
+        "Glacier mass loss in Greenland, Patagonia, Jan 2010 – Dec 2012",
+        "Glacier mass loss in Alaska, Greenland, Patagonia, Jan 2005 – Dec 2020",
+      )
+  })
+}
+
+test "an author who has declined is told of one more month, and isn't asked again" with test_tabs {
+  play_with_lists(() => {
+    pair = glacier_pair()
+    Pair { ann, bo, anns_plan, id, .. } = pair
+    say(ann, id, :yes)
+    say(bo, id, :no)
+    wait(20s)
+
+    since = checkpoint()
+    revise_plan(ann, anns_plan, outline => outline.months.last = month(2013, 1))
+    expect mail_to("bo", since) == [grown(id)] and stage(bo, id) is :you_declined
+    expect shown_to_both(pair) == ("Glacier mass loss in Greenland, Jan 2010 – Jan 2013", "nothing")
+
+    tab = bo.open_tab("/overlaps/{id}")
+    expect tab.is_visible("You declined to meet") and not tab.is_visible("Shared so far")
+  })
+}
+
+test "an introduction and its decision stand while the overlap grows" {
+  play_with_lists(() => {
+    pair = separate_pair()
+    since = checkpoint()
+    add_region(pair.ann, pair.anns_plan, "Alaska")
+    expect mail_to("bo", since) == [grown(pair.id)]
+    expect shown_to_both(pair)
+      == ("Glacier mass loss in Alaska, Greenland, Jan 2010 – Dec 2012", "nothing")
+
+    for (author, other_name) in [(pair.ann, "bo"), (pair.bo, "ann")] {
+      shown = author.send(Server.overlaps.one(pair.id))
+      expect shown.other?.name == other_name and shown.stage is :separate
+    }
+  })
+}
+
+test "an overlap that grows and then ends while the relay is down is still mailed" {
+  play_with_lists(() => {
+    pair = glacier_pair()
+    set_peer("smtp", :down)
+    widen_and_narrow(pair)
+    withdraw_plan(pair.ann, pair.anns_plan)
+    wait(20s)
+
+    since = checkpoint()
+    set_peer("smtp", :ok)
+    wait(15m)
+    expect mail_to("bo", since) == [grown(pair.id)]
+    expect pair.bo.send(Server.overlaps.mine()).is_empty()
   })
 }

@@ -69,14 +69,16 @@ spec fn is_fresh(plans: Plans, row: Overlap) -> Bool {
     and plans.row(row.second.plan_id)?.owner == row.second.author_id
 }
 
-// Only the shared part is brought up to date. The row goes if there's none, and no introduction.
+// Only the shared part is brought up to date, and what it was is remembered. The row goes if
+// there's none, and no introduction.
 spec fn is_refreshed(plans: Plans, was: Overlap?, now: Overlap?) -> Bool {
   earlier = was else return now is none
   if earlier.shared is none { return identical(now, was) }
 
   shared = common_part(plans, earlier.first.plan_id, earlier.second.plan_id)
   if shared is none and earlier.introduction is none { return now is none }
-  identical(now, some(Overlap { ..earlier, shared }))
+  if shared == earlier.shared { return identical(now, was) }
+  identical(now, some(Overlap { ..earlier, shared, shared_earlier: earlier.shared_so_far() }))
 }
 
 spec fn is_kept_or_fresh(plans: Plans, was: Overlap?, now: Overlap?) -> Bool {

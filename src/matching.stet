@@ -106,7 +106,7 @@ fn State.refresh_overlaps(edit self, edit tx: saved_state.Tx, plan_id: Str) {
 }
 
 fn State.refresh_overlap(edit self, edit tx: saved_state.Tx, id: Str) {
-  // The other author is told exactly when they've been shown, and so have shown, something new.
+  // The other author is told exactly when it shows more of their plan than it has so far.
   spec was = (old @overlaps).row(id)
   claim notices.send called == not plan.is_within(@overlaps.row(id)?.shared, was?.shared_so_far())
   claim before notices.send(_, recipient_id, overlap_id, _) {
@@ -120,7 +120,11 @@ fn State.refresh_overlap(edit self, edit tx: saved_state.Tx, id: Str) {
   if shared is none and saved.introduction is none {
     @overlaps.remove(id)
   } else if shared != saved.shared {
-    @overlaps.put(id, Overlap { ..saved, shared })
+    so_far = saved.shared_so_far()
+    @overlaps.put(id, Overlap { ..saved, shared, shared_earlier: so_far })
+    if not plan.is_within(shared, so_far) {
+      notices.send(edit tx, saved.other_side(tx.user_id).author_id, id, :grown)
+    }
   }
 }
 

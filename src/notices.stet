@@ -12,6 +12,7 @@ import ./state { database }
 
 pub table News | headline: Str {
   found        | "Another plan overlaps one of yours"
+  grown        | "An overlap has grown"
   asked        | "Another author would like to meet"
   introduced   | "You have both agreed to meet"
   proposed     | "There's a proposal for you to confirm"
@@ -60,7 +61,7 @@ fn deliver(job: jobs.Job<Notice>) {
   if recipient.disabled { return }
 
   // A request may have been answered or taken back while its mail was waiting. Other news is sent
-  // even if it's out of date, so that nobody can make an overlap and end it unnoticed.
+  // even if it's out of date, so that nobody can make or widen an overlap unnoticed.
   if headline == News.asked.headline and not database.state().is_asked(recipient_id, overlap_id) {
     return
   }

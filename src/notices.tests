@@ -67,7 +67,7 @@ test "a refusal stands through edits, for as long as the plans overlap" {
     revise_plan(bo, bos_plan, outline => outline.regions = [outline.regions[1]])
     say(ann, id, :yes)
     expect stage(ann, id) is :they_declined and stage(bo, id) is :you_declined
-    expect mail_to("bo", since).is_empty()
+    expect mail_to("bo", since) == ["An overlap has grown. https://app.example/overlaps/{id}"]
   })
 }
 
@@ -92,14 +92,14 @@ test "a refusal ends with its overlap, and one that comes back is new to both" {
   })
 }
 
-test "an edit, a refusal or taking back a request sends no mail" {
+test "an edit that shares nothing new, a refusal or taking back a request sends no mail" {
   play_with_lists(() => {
     Pair { ann, bo, anns_plan, id, .. } = overlapping_pair()
     say(ann, id, :yes)
     wait(20s)
 
     since = checkpoint()
-    revise_plan(ann, anns_plan, outline => outline.months = years(2005, 2020))
+    revise_plan(ann, anns_plan, outline => outline.months = years(2003, 2014))
     say(ann, id, :unanswered)
     expect mail_to("bo", since).is_empty()
     say(ann, id, :yes)
@@ -227,7 +227,7 @@ test "asking and taking it back can't flood an author with mail" {
   })
 }
 
-type Nuisance = asking | proposing | registering | editing_out_and_back
+type Nuisance = asking | proposing | registering | editing_out_and_back | growing
 
 // Ann causes news for Bo, and leaves things ready to do it again.
 fn pester(pair: Pair, nuisance: Nuisance) {
@@ -239,6 +239,7 @@ fn pester(pair: Pair, nuisance: Nuisance) {
     :editing_out_and_back => for last in [2009, 2015] {
       revise_plan(ann, anns_plan, outline => outline.months = years(2005, last))
     }
+    :growing => revise_plan(ann, anns_plan, outline => outline.months.last += 1)
   }
 }
 

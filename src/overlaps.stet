@@ -19,6 +19,7 @@ pub data ShownOverlap {
   is_withdrawn: Bool,
   own_answer: Answer,
   shared: NamedScope?,
+  shared_so_far: NamedScope?,  // only if that's more than is shared now
   stage: Stage,
   other: Colleague?,
   introduced_at: Moment?,
@@ -47,12 +48,14 @@ export query one(user: User, db: State, id: Text) -> ShownOverlap {
 fn shown(terms: Terms, known: KnownOverlap) -> ShownOverlap {
   KnownOverlap { id, seen, own_plan } = known
   own = if seen.shared is none { seen.own_card?.plan } else { own_plan }
+  more = if plan.is_within(seen.shared_so_far, seen.shared) { none } else { seen.shared_so_far }
   ShownOverlap {
     id,
     plan_id: seen.own_plan_id,
     own: paper(terms, own else panic("an overlap has both its plans, or else their cards")),
     is_withdrawn: own_plan is none,
     shared: seen.shared.map(scope => NamedScope(terms, scope)),
+    shared_so_far: more.map(scope => NamedScope(terms, scope)),
     own_answer: seen.own_answer,
     stage: seen.stage,
     other: seen.other.map(card => Colleague {

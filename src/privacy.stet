@@ -130,7 +130,9 @@ fn make(edit db: State, edit tx: Tx, user: User, write: Write) {
 // them comes first in the row.
 pub proof fn hides_authors(a: Overlap, b: Overlap, own: Side, one: Side, another: Side) {
   require has_sides(a, own, one) and has_sides(b, own, another)
-  require one.answer == another.answer and a.shared == b.shared
+  require one.answer == another.answer
+    and a.shared == b.shared
+    and a.shared_earlier == b.shared_earlier
   require own.answer is not :yes or one.answer is not :yes
   claim Sighting(a, own.author_id) == Sighting(b, own.author_id)
 }

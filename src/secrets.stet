@@ -35,6 +35,7 @@ spec fn differ_only_in_stranger(a: Overlap, b: Overlap, user_id: Str) -> Bool {
     and identical(own_in_a, own_in_b)
     and other_in_a.answer == other_in_b.answer
     and identical(a.shared, b.shared)
+    and identical(a.shared_earlier, b.shared_earlier)
 }
 
 spec fn own_then_other(row: Overlap, user_id: Str) -> (Side, Side) {

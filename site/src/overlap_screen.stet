@@ -2,6 +2,7 @@
 import avatar { Avatar }
 import icons { Icon }
 import locale
+import ../../src/named_scope { NamedScope }
 import ../../src/overlaps { Colleague, Paper, ShownOverlap }
 import ./decision_panel { DecisionPanel }
 import ./layout { Shell }
@@ -22,6 +23,7 @@ view OverlapScreen(id: Text) at "/overlaps/{id}" in Shell {
       <p>"One of them was changed or withdrawn, so this record is closed for good."</p>
     }
   </hgroup>
+  if @shown.shared_so_far is some(so_far) { <SharedSoFar scope={so_far}/> }
   if @shown.other is some(other) {
     <DecisionPanel shown={@shown} other_name={other.name}/>
   } else {
@@ -38,6 +40,18 @@ view OverlapScreen(id: Text) at "/overlaps/{id}" in Shell {
   </div>
 }
 
+view SharedSoFar(scope: NamedScope) {
+  <section class="card stack so-far">
+    <hgroup>
+      <h2>"Shared so far"</h2>
+      <p>
+        "The other author could see this much of your plan, and you of theirs. It's every region that has been in the overlap, from its earliest month to its latest."
+      </p>
+    </hgroup>
+    <ScopeFacts scope={scope}/>
+  </section>
+}
+
 view OwnSide(shown: ShownOverlap) {
   <section class="card stack own-side">
     <h2 class="eyebrow">"Your plan"</h2>
@@ -48,7 +62,9 @@ view OwnSide(shown: ShownOverlap) {
     }
     <PaperFacts paper={shown.own}/>
     if shown.is_withdrawn { <p class="muted">"You've withdrawn this plan."</p> }
-    if shown.shared is none { <small class="muted">"As it was when you were introduced."</small> }
+    if shown.shared is none {
+      <small class="muted">"As it was when you were introduced."</small>
+    }
   </section>
 }
 
