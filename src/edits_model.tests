@@ -1,0 +1,156 @@
+// Plays drawn edits and answers, and compares what two authors are shown and mailed with a plain
+// model of the rules in NOTES.md. The model calls none of the server's code.
+import server/scenarios { checkpoint, wait }
+import ../share/months { Span, years }
+import ./account { joined }
+import ./main { play_with_lists }
+import ./meetings { say }
+import ./named_scope { NamedScope }
+import ./notices { mail_to }
+import ./plans { outline_for, registered, revise_plan }
+import ./overlaps
+
+with scenarios
+
+const names: [Str; 2] = ["ann", "bo"]
+const subjects: [Str; 2] = ["Glacier mass loss", "Earthquake deformation"]
+const places: [Str; 3] = ["Alaska", "Greenland", "Patagonia"]
+
+type Author = Int where 0 <= it < 2
+type Place = Int where 0 <= it < 3
+type Year = Int where 2010 <= it <= 2014
+
+type Change = toggle(Place) | span(Year, Year) | other_subject | reorder
+type Step = revise(Author, Change) | meet | decline(Author)
+
+data Area { subject: Text, regions: List<Text>, months: Span }
+
+// `now` is none once it's closed.
+data Record { now: Area?, so_far: Area, is_introduced: Bool = false }
+
+fn Area.apply(edit self, change: Change) {
+  match change {
+    :toggle(place) if not @regions.has(places[place]) => @regions.push(places[place])
+    :toggle(place) => if @regions.size > 1 { @regions.retain(name => name != places[place]) }
+    :span(a, b) => @months = years(min(a, b), max(a, b))
+    :other_subject => @subject = if @subject == subjects[0] { subjects[1] } else { subjects[0] }
+    :reorder => @regions.reverse()
+  }
+}
+
+fn in_both(a: Area, b: Area) -> Area? {
+  regions = a.regions.filter(name => b.regions.has(name)).sorted()
+  (first, last) = (max(a.months.first, b.months.first), min(a.months.last, b.months.last))
+  if a.subject != b.subject or regions.is_empty() or first > last { return none }
+  Area { subject: a.subject, regions, months: Span { first, last } }
+}
+
+// Brings the records up to date, and returns the mail for the author who didn't edit. The newest
+// record comes first.
+fn follow(edit records: List<Record>, now: Area?) -> List<Text> {
+  if records.first()?.now is none {
+    found = now else return []
+    records.insert(0, Record { now, so_far: found })
+    return ["Another plan overlaps one of yours"]
+  }
+
+  records[0].now = now
+  shared = now else {
+    if not records[0].is_introduced { _ = records.remove(0) }
+    return []
+  }
+
+  was = copy records[0].so_far
+  edit so_far = records[0].so_far
+  so_far.regions = (was.regions + shared.regions.filter(name => not was.regions.has(name))).sorted()
+  so_far.months.first = min(was.months.first, shared.months.first)
+  so_far.months.last = max(was.months.last, shared.months.last)
+  if so_far == was { [] } else { ["An overlap has grown"] }
+}
+
+fn area_of(scope: NamedScope) -> Area {
+  Area { subject: scope.subject, regions: scope.regions.map(it => it.name), months: scope.months }
+}
+
+fn play_against_model(steps: [Step]) {
+  play_with_lists(() => {
+    authors = names.map(name => joined(name))
+    start = Area {
+      subject: subjects[0],
+      regions: ["Alaska", "Greenland"],
+      months: years(2011, 2013),
+    }
+
+    ids = authors.map(
+      it => registered(it, "Firn", ["Alaska", "Greenland"], start.months, subjects[0])
+    )
+    var areas = [start, start], records: List<Record> = [Record { now: start, so_far: start }]
+    wait(20s)
+
+    for step in steps {
+      before = authors.map(author => author.send(Server.overlaps.mine()))
+      match step {
+        :revise(editor, change) => {
+          (other, since, shared_before) = (1 - editor, checkpoint(), in_both(areas[0], areas[1]))
+          areas[editor].apply(change)
+          Area { subject, regions, months: span } = copy areas[editor]
+          title: Text = "About {regions[0]}"
+          now = outline_for(authors[editor], title, regions.map(it => it[..]), span, subject)
+          revise_plan(authors[editor], ids[editor], outline => outline = now)
+
+          shared = in_both(areas[0], areas[1])
+          expect mail_to(names[other], since).map(line => Text(line.cut('.').0))
+            == follow(edit records, shared)
+          expect mail_to(names[editor], since).is_empty()
+          if shared == shared_before {
+            expect authors[other].send(Server.overlaps.mine()) == before[other]
+          }
+        }
+        _ if records.first()?.now is none or records[0].is_introduced => continue
+        :meet => {
+          say(authors[1], before[0][0].id, :unanswered)
+          for author in authors { say(author, before[0][0].id, :yes) }
+          records[0].is_introduced = true
+          wait(20s)
+        }
+        :decline(decliner) => {
+          say(authors[decliner], before[0][0].id, :unanswered)
+          say(authors[1 - decliner], before[0][0].id, :yes)
+          say(authors[decliner], before[0][0].id, :no)
+          wait(20s)
+        }
+      }
+
+      for author in authors {
+        shown = author.send(Server.overlaps.mine())
+        expect shown.map(it => it.shared.map(area_of)) == records.map(it => it.now)
+        expect shown.map(it => it.other is not none) == records.map(it => it.is_introduced)
+        expect shown.map(it => it.shared_so_far.map(area_of))
+          == records.map(it => if it.now == it.so_far { none } else { some(it.so_far) })
+      }
+    }
+  })
+}
+
+// Eight steps can't use up an author's 20 mails.
+test "any edits and answers show and mail just what the model does" (steps: [Step; 8]) {
+  set_time_limit(5m)
+  play_against_model(steps)
+}
+
+test "each introduction leaves its own record, and months that are jumped over count as shared" {
+  (away, back) = (Step.revise(0, :other_subject), Step.revise(1, :other_subject))
+  play_against_model([
+    :revise(1, :span(2010, 2014)),
+    :revise(0, :span(2010, 2010)),
+    :meet,
+    away,
+    back,
+    :revise(0, :span(2014, 2014)),
+    :revise(0, :reorder),
+    :revise(0, :span(2012, 2012)),
+    :meet,
+    away,
+    away,
+  ])
+}
