@@ -244,6 +244,7 @@ test "a yes says what it hands over, and is stopped once if the overlap has chan
     wait(2s)
     if not is_asked_first { tab.click("Agree to meet") }
     expect tab.has_text(css("dialog"), "name, email address and whole plan. That can't be undone.")
+    expect tab.has_text(css("dialog"), "handed over as it stands when the second author agrees.")
     tab.click("Introduce us")
     expect tab.has_text(css("body"), "has changed since") and known_to(ann, id) is none
 

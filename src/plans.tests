@@ -184,6 +184,16 @@ test "a researcher registers a plan, edits it and withdraws it" with test_tabs {
   })
 }
 
+test "the form warns of what a wide plan can see, for a new plan and for an edit" with test_tabs {
+  play_with_lists(() => {
+    ann = joined("ann")
+    id = registered(ann, "Melt seasons", ["Greenland"], years(2005, 2015))
+    tab = ann.open_tab(if each(true, false) { "/plans/new" } else { "/plans/{id}/edit" })
+    warning = "a wide enough plan on the same subject sees all of your regions and months."
+    expect tab.has_text(css("main form"), warning)
+  })
+}
+
 test "each mistake in a plan is explained, and what was typed stays" with test_tabs {
   play_with_lists(() => {
     tab = joined("ann").open_tab("/plans/new")

@@ -13,7 +13,7 @@ pub view MeetingPanel(shown: ShownOverlap) {
   }
 
   fn say_yes(question: Str, accept: Str) {
-    detail = "Once you both agree, each of you gets the other's name, email address and whole plan. That can't be undone."
+    detail = "Once you both agree, each of you gets the other's name, email address and whole plan. That can't be undone. Each plan is handed over as it stands when the second author agrees."
     if await dialog.confirm(question, detail: detail, accept: accept) { await send(:yes) }
   }
 

@@ -107,7 +107,9 @@ view PlanFields(edit outline: Draft<Outline>, team: Lists, saved: Outline?) {
   <div class="card stack">
     <hgroup>
       <h2>"What it covers"</h2>
-      <p>"Another author sees just the part of this that their own plan shares."</p>
+      <p>
+        "Another author sees just the part of this that their own plan shares. So one with a wide enough plan on the same subject sees all of your regions and months."
+      </p>
     </hgroup>
     <div class="columns">
       <div class="stack">
