@@ -55,6 +55,7 @@ The first lets a researcher learn more than the spec seems to intend, so answer 
 - An introduction covers one pair of plans. Another overlap with the same person is anonymous again.
 - An introduction hands over a name, an email address and the whole plan. Later edits aren't passed on, but the shared part is kept up to date for as long as the plans go on overlapping.
 - If an edit or a withdrawal ends an overlap, it disappears with its answers, unless the authors have been introduced. Then both keep its closed record, and can still decide. It shows both plans as they were handed over, even if one has been withdrawn.
+- An overlap that was saved before shared so far was kept starts from what it shared at the upgrade. A record that shared nothing then is closed, and has nothing as shared so far.
 - Either author can propose a new decision. The old one stands until the other confirms the new.
 - Joining forces doesn't merge the two plans.
 - A retired subject or region, or a month that the lead has taken off the list, stays in the plans that have it and still overlaps. It can't be added to a plan. A renamed one changes its name everywhere.

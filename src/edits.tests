@@ -52,7 +52,7 @@ fn move_both_to_earthquakes(pair: Pair) {
   move_plan(pair.ann, pair.anns_plan, ["Alaska"], years(2010, 2018), earthquakes)
 }
 
-fn in_words(scope: NamedScope?) -> Text {
+pub fn in_words(scope: NamedScope?) -> Text {
   NamedScope { subject, regions, months: span } = scope else return "nothing"
   "{subject} in {regions.map(region => region.name).join(", ")}, {span.label()}"
 }

@@ -4,7 +4,10 @@ import ./account { signed_in }
 import ./lists
 
 // Starts the server and runs a scene.
-pub fn play(scene: fn()) {
+pub fn play(scene: fn()) { play_on_files([], scene) }
+
+// The same, on a disk that starts with these files.
+pub fn play_on_files(files: [(Str, [u8])], scene: fn()) {
   settings: [Str] = [
     "ADMIN_EMAIL=lead@example.com",
     "ADMIN_PASSWORD=a-password",
@@ -13,7 +16,7 @@ pub fn play(scene: fn()) {
     "SITE_URL=https://app.example",
   ]
 
-  scenarios.run(main, settings: settings, scene)
+  scenarios.run(main, settings: settings, files: files, scene)
 }
 
 // The same, once the lead has added the suggested subjects and regions.
