@@ -62,12 +62,18 @@ def crowd():
         "regions": [region["id"] for region in team["regions"]],
         "months": team["data_months"],
     }
-    for _ in range(FULL_REGISTER):
-        ann.send("plans/register", outline=largest)
+    plan_ids = [ann.send("plans/register", outline=largest) for _ in range(FULL_REGISTER)]
 
     accepted = sum(lead.post("plans/register", outline=largest)[0] == 200 for _ in range(500))
     assert accepted >= FULL_REGISTER, accepted
     assert len(ann.send("overlaps/mine")) == FULL_REGISTER * accepted
+
+    # With a month less, each overlap also has all of its regions as shared so far.
+    shorter = {**largest, "months": {**largest["months"], "last": largest["months"]["last"] - 1}}
+    for plan_id in plan_ids:
+        ann.send("plans/revise", id=plan_id, change={"was": largest, "now": shorter})
+    so_far = [shown["shared_so_far"]["months"] for shown in ann.send("overlaps/mine")]
+    assert so_far == [largest["months"]] * (FULL_REGISTER * accepted)
 
 
 settings = {"DATA": "data", "ADMIN_EMAIL": "lead@example.com", "ADMIN_PASSWORD": PASSWORD, "SMTP": "log"}
