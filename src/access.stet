@@ -42,7 +42,7 @@ pub data Sighting {
   own_answer: Answer,
   own_card: Card?,
   shared: Scope?,
-  shared_so_far: Scope?,
+  shared_earlier: Scope?,
   stage: Stage,
   other: Card?,
   introduced_at: Moment?,
@@ -58,7 +58,7 @@ pub fn Sighting.new(saved: Overlap, author_id: Str) -> Sighting {
     own_answer: own.answer,
     own_card: saved.card_given_by(author_id),
     shared: saved.shared,
-    shared_so_far: saved.shared_so_far(),
+    shared_earlier: saved.shared_earlier,
     stage: saved.stage_for(author_id),
     other: saved.card_given_to(author_id),
     introduced_at: saved.introduction?.at,
@@ -85,7 +85,7 @@ pub fn State.sighting(self, user: User, id: Str) -> Sighting {
     result.own_plan_id == own.plan_id
       and result.own_answer == own.answer
       and result.shared == row.shared
-      and result.shared_so_far == row.shared_so_far()
+      and result.shared_earlier == row.shared_earlier
       and result.other == @card_for(user.id, id)
   }
 

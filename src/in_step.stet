@@ -60,9 +60,10 @@ spec fn joins(row: Overlap, a: Str, b: Str) -> Bool {
     or (row.first.plan_id == b and row.second.plan_id == a)
 }
 
-// A new row names its plans' authors, who haven't answered yet.
+// A new row has no past, and names its plans' authors, who haven't answered yet.
 spec fn is_fresh(plans: Plans, row: Overlap) -> Bool {
   is_current(plans, row)
+    and row.shared_earlier is none
     and row.first.answer is :unanswered
     and row.second.answer is :unanswered
     and plans.row(row.first.plan_id)?.owner == row.first.author_id

@@ -116,11 +116,10 @@ fn State.refresh_overlap(edit self, edit tx: saved_state.Tx, id: Str) {
   }
 
   saved = @overlaps.get(id) else return
-  shared = @shared_now(saved)
+  (shared, so_far) = (@shared_now(saved), saved.shared_so_far())
   if shared is none and saved.introduction is none {
     @overlaps.remove(id)
   } else if shared != saved.shared {
-    so_far = saved.shared_so_far()
     @overlaps.put(id, Overlap { ..saved, shared, shared_earlier: so_far })
     if not plan.is_within(shared, so_far) {
       notices.send(edit tx, saved.other_side(tx.user_id).author_id, id, :grown)

@@ -40,12 +40,7 @@ pub fn Overlap.is_closed(self) -> Bool { @shared is none }
 
 // All that each author could have seen of the other's plan. It's none only on a record that closed
 // before this was kept.
-pub fn Overlap.shared_so_far(self) -> Scope? {
-  claim plan.is_within(@shared, result) and plan.is_within(@shared_earlier, result)
-
-  earlier = @shared_earlier else return @shared
-  earlier.stretched_over(@shared else return earlier)
-}
+pub fn Overlap.shared_so_far(self) -> Scope? { plan.spanning(@shared_earlier, @shared) }
 
 pub fn Overlap.involves(self, user_id: Str) -> Bool {
   @first.author_id == user_id or @second.author_id == user_id

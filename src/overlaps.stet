@@ -48,7 +48,8 @@ export query one(user: User, db: State, id: Text) -> ShownOverlap {
 fn shown(terms: Terms, known: KnownOverlap) -> ShownOverlap {
   KnownOverlap { id, seen, own_plan } = known
   own = if seen.shared is none { seen.own_card?.plan } else { own_plan }
-  more = if plan.is_within(seen.shared_so_far, seen.shared) { none } else { seen.shared_so_far }
+  so_far = plan.spanning(seen.shared_earlier, seen.shared)
+  more = if plan.is_within(so_far, seen.shared) { none } else { so_far }
   ShownOverlap {
     id,
     plan_id: seen.own_plan_id,

@@ -55,16 +55,20 @@ pub fn is_within(part: Scope?, whole: Scope?) -> Bool {
 }
 
 // The regions of both, from the earliest of their months to the latest.
-pub fn Scope.stretched_over(self, other: Scope) -> Scope {
-  claim every region: Text {
-    result.regions.has(region) == (@regions.has(region) or other.regions.has(region))
+pub fn spanning(a: Scope?, b: Scope?) -> Scope? {
+  claim is_within(a, result) and is_within(b, result)
+
+  // It has no other region, and begins and ends on a month that one of them has.
+  claim if result is some(both) {
+    both.regions.all(region => has_region(a, region) or has_region(b, region))
+      and (has_month(a, both.months.first) or has_month(b, both.months.first))
+      and (has_month(a, both.months.last) or has_month(b, both.months.last))
   }
 
-  claim result.months.first == min(@months.first, other.months.first)
-    and result.months.last == max(@months.last, other.months.last)
-
-  regions = @regions + other.regions.filter(region => not @regions.has(region))
-  Scope { subject: @subject, regions, months: @months.stretched_over(other.months) }
+  one = a else return b
+  other = b else return a
+  regions = one.regions + other.regions.filter(region => not one.regions.has(region))
+  Scope { subject: one.subject, regions, months: one.months.stretched_over(other.months) }
 }
 
 spec fn has_region(scope: Scope?, region: Str) -> Bool { scope?.regions.has(region) == true }
