@@ -109,8 +109,9 @@ fn State.refresh_overlap(edit self, edit tx: saved_state.Tx, id: Str) {
   // The other author is told exactly when it shows more of their plan than it has so far.
   spec was = (old @overlaps).row(id)
   claim notices.send called == not plan.is_within(@overlaps.row(id)?.shared, was?.shared_so_far())
-  claim before notices.send(_, recipient_id, overlap_id, _) {
+  claim before notices.send(_, recipient_id, overlap_id, news) {
     overlap_id == id
+      and news is :grown
       and was is some(row)
       and recipient_id == own_then_other(row, (old tx).user_id).1.author_id
   }

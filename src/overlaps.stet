@@ -2,8 +2,8 @@
 import server/backend { User }
 import ./decisions { ShownDecision, ShownProposal }
 import ./named_scope { NamedScope }
-import ./overlap { Answer, Card, Stage }
-import ./plan { Plan }
+import ./overlap { Answer, Card, Overlap, Stage }
+import ./plan { Plan, Scope }
 import ./state { KnownOverlap, State, Terms }
 
 pub data Paper { title: Text, summary: Text, scope: NamedScope }
@@ -40,6 +40,9 @@ export query mine(user: User, db: State) -> List<ShownOverlap> {
 
 export query one(user: User, db: State, id: Text) -> ShownOverlap {
   claim if succeeds { shows_card(db.terms, result.other, db.card_for(user.id, id)) }
+  claim if succeeds {
+    db.saved_overlap(id) is some(row) and shows_shared(db.terms, result, row)
+  }
 
   shown(db.terms, db.known_overlap(user, id))
 }
@@ -82,4 +85,19 @@ spec fn shows_card(terms: Terms, other: Colleague?, saved: Card?) -> Bool {
     and colleague.paper.title == card.plan.title
     and colleague.paper.summary == card.plan.summary
     and colleague.paper.scope == NamedScope(terms, card.plan.scope)
+}
+
+// It has what's shared now, and leaves out what has been shared so far only if that's no more.
+spec fn shows_shared(terms: Terms, given: ShownOverlap, row: Overlap) -> Bool {
+  is_named(terms, given.shared, row.shared)
+    and if plan.is_within(row.shared_earlier, row.shared) {
+      given.shared_so_far is none
+    } else {
+      is_named(terms, given.shared_so_far, row.shared_so_far())
+    }
+}
+
+spec fn is_named(terms: Terms, given: NamedScope?, saved: Scope?) -> Bool {
+  scope = saved else return given is none
+  given == NamedScope(terms, scope)
 }

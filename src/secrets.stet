@@ -48,3 +48,5 @@ pub spec fn State.card_for(self, user_id: Str, overlap_id: Str) -> Card? {
   cards = try row.introduction
   if row.first.author_id != user_id { cards.first } else { cards.second }
 }
+
+pub spec fn State.saved_overlap(self, id: Str) -> Overlap? { @overlaps.row(id) }
