@@ -1,22 +1,14 @@
 # Notes
 
 ## Open questions
-The first lets a researcher learn more than the spec seems to intend, so answer it before a release.
-
-- **Should a yes cover later edits?** It does, and each gets the other's plan as it stands at the second yes. So whoever is asked can swap their title and summary for a decoy, agree, and get the asker's real ones. The alternative is to hand over both plans as they were at the first yes, or to end a request when either is edited.
-- **May the team lead read the server's log, or the app's mailbox?** Either can unmask an author. The log says who saved a plan and when, and who answered which overlap, and a bounce or an automatic reply to a notice comes from its recipient. README.md says to keep both from the team. Turning off the log's audit lines would lose the record of who changed accounts.
-- **Are 50 plans each, and the pace of mail below, enough?** The spec gives no limits. Without them, one account could lock a colleague out and send them thousands of mails. Several accounts together can still make a list very long.
-- **Does "never the other's name, title or remaining plan" end when both agree to meet?** We read it so. Each then gets the other's plan as it stood at that moment.
-- **Should overlaps be delayed?** They show at once. So two that appear or vanish together are probably with the same plan, and on a small team the timing or the subject can hint at an author.
-- **Should a refusal outlast its overlap?** It doesn't, so someone who has been declined can end the overlap, bring it back and ask again. Remembering it for the two plans wouldn't stop them, since they can register a copy. Remembering it for the two people would tell each which other overlaps are with the same person.
-- **Should older overlaps get new ids?** Those saved by the first release have a counter in theirs, whose gaps can tell an author how many other plans the other's met, and they keep the order that it gave them. They're left as they are, since mail links to them and their authors have already been sent them.
-- **What should happen to the plans of someone who has left?** They stay, and go on overlapping, so a request to meet can go unanswered. If they vanished, a lead could learn whose an overlap is by disabling accounts one at a time.
+- **Should an old introduction be closed if its plans had already parted and met again before the upgrade?** It stays open, since an old overlap starts from what it shares now. So such a pair, like Ann and Bo with their earthquake plans, go on seeing each other's edits by name until the plans next stop overlapping. Old data doesn't say which pairs these are, except where the shared subject is no longer the one that was handed over. Those could be closed, but each pair would know whose the anonymous overlap that replaced it was.
 
 ## Rules that always hold
 ### Who may see and do what
 - A **visitor** can sign in or reset a password, and nothing else. Nobody joins without an invitation.
 - A **researcher** reads the team's lists, keeps their own plans, and sees and answers those plans' overlaps.
 - A **team lead** is a researcher who also keeps the lists and the accounts. Nobody else can change those. A lead sees no more of other people's plans than anyone else, not even how many there are.
+- The server's log and the app's mailbox are kept from the team, leads included, since either can unmask an author.
 
 ### Plans
 - Only its author can register, open, change or withdraw a plan.
@@ -26,8 +18,8 @@ The first lets a researcher learn more than the spec seems to intend, so answer 
 
 ### Overlaps
 - Two people's plans overlap exactly when they share a subject, a region and at least one month.
-- Each overlap is shown once to each of its two authors, and to nobody else.
-- Until both agree to meet, each sees only the shared subject, regions and months, and never the other's name, title or remaining plan.
+- Each overlap is shown once to each of its two authors, and to nobody else. A closed record doesn't count as one.
+- Until both agree to meet, each sees only the subject, regions and months that are or have been shared, and never the other's name, title or remaining plan.
 - While an overlap lasts, each author can see every region and month of theirs that it has shown to the other. What it has **shared so far** is every region that has been in its shared part, and the earliest and the latest month. Nothing shrinks that, and a closed record keeps it.
 - An edit that leaves all that two authors share as it was changes nothing that the other sees or is mailed.
 - A new plan's or overlap's id tells when it was made, and nothing else. No list's order depends on a secret.
@@ -44,14 +36,17 @@ The first lets a researcher learn more than the spec seems to intend, so answer 
 - A span includes its first and last months, and counts every calendar month between, even one with no data.
 - A half-written plan or edit stays on the device until it's saved or canceled, or its author signs out.
 - Your own plans don't overlap each other.
-- A plan may be as wide as the lists, since a global study is a real paper.
+- A plan may be as wide as the lists, since a global study is a real paper. The plan form warns that a wide enough plan on the same subject sees all of one's regions and months.
 - An overlap's screen shows both authors what it has shared so far, whenever that's more than it shares now.
 - An edit that adds to what has been shared so far mails the other author "An overlap has grown", before or after an introduction, and even if they've declined, whose answer stands. It's sent even if the overlap has since shrunk or ended.
+- An overlap shows at once, with no delay.
+- The plans of someone who has left stay, and go on overlapping, so a request to meet can go unanswered. If they vanished, a lead could learn whose an overlap is by disabling accounts one at a time.
 - Plans and overlaps are listed newest first. Overlaps that were found by the same save are in a random order.
 - A request to meet carries no message, since that could give its writer away. It can be taken back until it's accepted, and stands through edits for as long as the plans overlap.
+- A yes covers later edits. Each plan is handed over as it stands when the second author agrees, and the question before a yes says so.
 - If both authors ask, they have both agreed. A yes to a request that has just been taken back becomes a request of its own.
 - Someone who declines isn't asked again for as long as that overlap lasts, through any edits, but can change their mind. The asker sees that they declined.
-- A refusal ends with its overlap. If a plan is edited out of the overlap and back, or is registered again, that's a new overlap, and they can be mailed and asked afresh.
+- A refusal ends with its overlap. If a plan is edited out of the overlap and back, or is registered again, that's a new overlap, and they can be mailed and asked afresh. Remembering a refusal for the two people would tell each which other overlaps are with the same person.
 - An introduction covers one pair of plans. Another overlap with the same person is anonymous again.
 - An introduction hands over a name, an email address and the whole plan. Later edits aren't passed on, but the shared part is kept up to date for as long as the plans go on overlapping.
 - If an edit or a withdrawal ends an overlap, it disappears with its answers, unless the authors have been introduced. Then both keep its closed record, and can still decide. It shows both plans as they were handed over, even if one has been withdrawn.
