@@ -4,7 +4,7 @@ import server/two_worlds
 import ../share/months { years }
 import ./account { joined, signed_in }
 import ./decisions { confirm_as, propose_as, take_back_as }
-import ./lists { Details }
+import ./lists { Details, id_named }
 import ./main { play_with_lists }
 import ./meetings { say }
 import ./overlaps
@@ -45,7 +45,8 @@ fn set_up_users(name: Str) -> Customer {
   (user, signed_out, lead) = (joined(name), joined("old-{name}"), signed_in("lead"))
   expect signed_out.post("/_calls/sign_out", "").status() == 204
   (leaver, leaver_id) = invited("left-{name}", :lead)
-  lead.send(Server.lists.add(:region, Details { name: "Lake {name}", is_retired: true }))
+  inside = id_named(lead.send(Server.lists.all()), "Patagonia")
+  lead.send(Server.lists.add(:region, Details { name: "Lake {name}", is_retired: true, inside }))
   meet_a_colleague(user, name)
   Customer {
     people: [user],

@@ -14,6 +14,7 @@ import server/saved_state
 import server/store
 import ../share/months { Span, month }
 import ./ids
+import ./nesting
 import ./notices
 import ./overlap { Answer, Card, Decision, Introduction, Overlap, Proposal, Side, Stage, Verdict }
 import ./plan { Plan, Scope }
@@ -209,7 +210,18 @@ pub State is saved_state.Stored {
   }
 
   fn invariants(before: State, after: State, edit checks: saved_state.Checks) {
-    State { plans, overlaps, .. } = after
+    State { terms, plans, overlaps, .. } = after
+
+    only_regions_nest = terms.all_changes(before.terms, (_, _, now) => {
+      holder = now?.inside else return true
+      now?.kind == Kind.region and terms.get(holder)?.kind == Kind.region
+    })
+
+    checks.guard_rule("only a region lies inside another, or holds one", only_regions_nest)
+
+    has_no_ring = terms.all_changes(before.terms, (id, _, _) => nesting.has_outermost(terms, id))
+    checks.guard_rule("no region lies inside itself", has_no_ring)
+    if not has_no_ring { return }  // Plans can't be compared on such lists.
 
     are_current = overlaps.all_changes(before.overlaps, (_, _, now) => {
       saved = now else return true

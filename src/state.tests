@@ -72,6 +72,25 @@ test "a subject or a region stays on its list" {
     == rule
 }
 
+test "only a region lies inside another, or holds one" {
+  rule = "only a region lies inside another, or holds one"
+  glacier = Term { kind: :region, name: "Jakobshavn Glacier", inside: "greenland" }
+  expect broken_by("lee", db => db.terms.put("new", glacier)) is none
+  expect broken_by("lee", db => db.terms.put("new", Term { ..glacier, kind: :subject })) == rule
+  expect broken_by("lee", db => db.terms.put("new", Term {
+    ..glacier,
+    inside: each("ice", "made-up"),
+  })) == rule
+}
+
+test "no region lies inside itself" {
+  expect broken_by("lee", db => {
+    db.terms.put("coast", Term { kind: :region, name: "Coast", inside: "greenland" })
+    db.terms.put("fjord", Term { kind: :region, name: "Fjord", inside: "coast" })
+    db.terms.put("greenland", Term { ..greenland, inside: each("greenland", "coast", "fjord") })
+  }) == "no region lies inside itself"
+}
+
 test "only its author can add, change or withdraw a plan" {
   rule = "only its author can add, change or withdraw a plan"
   (renamed, other) = (Plan { ..melt, title: "Melt" }, each("bo", "lee"))

@@ -13,7 +13,14 @@ pub type Longitude = Int where -180 <= it <= 180, "Enter whole degrees from -180
 // Where a region's pin goes on the map. It plays no part in finding overlaps.
 pub data Pin { latitude: Latitude, longitude: Longitude }
 
-pub data Term { kind: Kind, name: TermName, pin: Pin? = none, is_retired: Bool = false }
+// `inside` is the id of the region that holds this one.
+pub data Term {
+  kind: Kind,
+  name: TermName,
+  pin: Pin? = none,
+  is_retired: Bool = false,
+  inside: Text? = none,
+}
 
 // Two spellings of one region would hide an overlap, so no two terms may have the same key.
 pub fn Term.name_key(self) -> (Text, Text) { (@kind.name, unicode.name_key(@name)) }

@@ -1,0 +1,101 @@
+// How regions nest on the lists. moves.tests has what that does to overlaps.
+import calls { Edit, ExportCall }
+import tasks
+import server/scenarios { TestClient }
+import ./account { joined, signed_in }
+import ./lists { Details, Entry, entry_named, id_named, retire }
+import ./main { play, play_with_lists }
+import ./people { invited }
+
+with scenarios
+
+// The call that moves a region into another, or with none, to lie inside nothing.
+pub fn moving(name: Str, holder: Str?) -> ExportCall<Details> {
+  team = signed_in("lead").send(Server.lists.all())
+  Entry { id, details } = entry_named(team, name)
+  inside = holder.map(it => id_named(team, it))
+  Server.lists.update(id, Edit.of(details, Details { ..details, inside }))
+}
+
+pub fn move_region(name: Str, holder: Str?) { _ = signed_in("lead").send(moving(name, holder)) }
+
+pub fn list_region(name: Str, holder: Str? = none) {
+  lead = signed_in("lead")
+  inside = holder.map(it => id_named(lead.send(Server.lists.all()), it))
+  lead.send(Server.lists.add(:region, Details { name, inside }))
+}
+
+// The names of the regions that lie directly inside this one, or inside nothing.
+pub fn held_by(holder: Str?) -> List<Text> {
+  team = signed_in("lead").send(Server.lists.all())
+  inside = holder.map(it => id_named(team, it))
+  team.regions.filter(it => it.details.inside == inside).map(it => it.details.name)
+}
+
+test "the suggested set has Antarctica around its parts, and Global around everything" {
+  play_with_lists(() => {
+    expect held_by(none) == ["Global"]
+    expect held_by("Antarctica") == ["Antarctic Peninsula", "East Antarctica", "West Antarctica"]
+    expect held_by("Global").size == 15 and held_by("Global").has("Antarctica")
+  })
+}
+
+test "adding the suggested set moves nothing that's already listed" {
+  play(() => {
+    list_region("Ice sheets")
+    list_region("antarctica", holder: "Ice sheets")
+    list_region("West Antarctica")
+    signed_in("lead").send(Server.lists.add_suggestions())
+    expect held_by(none) == ["Global", "Ice sheets", "West Antarctica"]
+    expect held_by("Ice sheets") == ["antarctica"]
+    expect held_by("antarctica") == ["Antarctic Peninsula", "East Antarctica"]
+  })
+}
+
+test "a region takes what's inside it along, and retiring one changes no nesting" {
+  play_with_lists(() => {
+    list_region("Thwaites Glacier", holder: "West Antarctica")
+    retire(signed_in("lead"), "West Antarctica")
+    expect held_by("Antarctica").has("West Antarctica")
+    move_region("West Antarctica", none)
+    expect held_by(none) == ["Global", "West Antarctica"]
+    expect held_by("West Antarctica") == ["Thwaites Glacier"]
+  })
+}
+
+test "a move into the region itself, anything inside it or a subject is refused" {
+  play_with_lists(() => {
+    lead = signed_in("lead")
+    team = lead.send(Server.lists.all())
+    ring = "A region can't lie inside itself, or inside one that it holds."
+    for (name, holder, refusal) in [
+      ("Antarctica", "Antarctica", ring),
+      ("Global", "West Antarctica", ring),
+      ("Alaska", "Glacier mass loss", "Choose a region from the team's list."),
+      ("Glacier mass loss", "Alaska", "Only a region can lie inside another."),
+    ] {
+      expect move_region(name, holder) fails e and e.message == refusal
+    }
+
+    expect lead.send(Server.lists.add(:region, Details { name: "Mars", inside: "made-up" })) fails e
+      and e.message == "Choose a region from the team's list."
+    expect joined("ann").send(moving("Alaska", "Patagonia")) fails e and e.kind is :forbidden
+    expect lead.send(Server.lists.all()) == team
+  })
+}
+
+test "when two leads at once move two regions into each other, just one move is saved" {
+  play_with_lists(() => {
+    racing = [
+      signed_in("lead").new_call(moving("Alaska", "Patagonia")),
+      invited("lee", :lead).0.new_call(moving("Patagonia", "Alaska")),
+    ]
+
+    simulate(only: [], () => {
+      statuses = tasks.map_index(2, i => racing[i].send().status())
+      held = (held_by("Patagonia").join(""), held_by("Alaska").join(""))
+      expect (statuses == [200, 400] and held == ("Alaska", ""))
+        or (statuses == [400, 200] and held == ("", "Patagonia"))
+    })
+  })
+}
