@@ -126,6 +126,6 @@ pub fn State.is_asked(self, user_id: Str, id: Str) -> Bool {
 fn State.own_overlap(self, user_id: Str, id: Str) -> Overlap {
   if @overlaps.get(id) is some(saved) and saved.involves(user_id) { return saved }
   fail calls.not_found(
-    "This overlap isn't there. One of the plans may have changed or been withdrawn."
+    "This overlap isn't there. One of the plans may have changed or been withdrawn, or a region may have been moved on the team's lists."
   )
 }

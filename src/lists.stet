@@ -1,5 +1,5 @@
-// The lists that plans are made from. The whole team reads them, and a lead keeps them. Nothing
-// here looks at a plan, so no answer or refusal tells a lead what's in use.
+// The lists that plans are made from. The whole team reads them, and a lead keeps them. Only a
+// move looks at plans, and no answer or refusal tells a lead what's in use.
 import calls { Edit }
 import unicode
 import server/backend { Staff, Tx, User }
@@ -32,10 +32,17 @@ export mutation add(_: Staff, edit db: State, edit tx: Tx, kind: Kind, details: 
   db.terms.insert(id, checked_term(db, id, kind, details))
 }
 
-export mutation update(_: Staff, edit db: State, id: Text, change: Edit<Details>) -> Details {
+export mutation update(
+  _: Staff,
+  edit db: State,
+  edit tx: Tx,
+  id: Text,
+  change: Edit<Details>,
+) -> Details {
   saved = db.terms.get(id) else fail calls.not_found("That isn't on the team's lists.")
   edited = checked_term(db, id, saved.kind, change.over(details_of(saved)))
   db.terms.put(id, edited)
+  if edited.inside != saved.inside { db.match_move(edit tx) }
   details_of(edited)
 }
 

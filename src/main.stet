@@ -27,7 +27,12 @@ claim never uses private_rows.read_as except [
 ]
 
 // Two of those would open anyone's plan for a caller that made up the other plan, or the two yeses.
-claim never uses state.compare_sealed except [state.State.match_plan, state.State.invariants]
+claim never uses state.compare_sealed except [
+  state.State.match_plan,
+  state.State.match_move,
+  state.State.invariants,
+]
+
 claim never uses state.State.introduce_if_agreed except [state.State.answer_overlap]
 
 fn main() {

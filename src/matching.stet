@@ -2,20 +2,25 @@
 // for, so that no query ever has to look inside someone else's plan.
 part of state
 
+// Why overlaps are being brought up to date.
+type Cause = plan_changed | region_moved
+
 // Call this in the change that adds, edits or removes the plan.
 pub fn State.match_plan(edit self, edit tx: saved_state.Tx, plan_id: Str) {
   claim identical(self, State { ..old self, overlaps: @overlaps })
   claim every id: Text {
     (was, now) = ((old @overlaps).row(id), @overlaps.row(id))
-    is_kept_or_fresh(@plans, was, now) or is_refreshed(@plans, was, now)
+    is_kept_or_fresh(@terms, @plans, was, now) or is_refreshed(@terms, @plans, was, now)
   }
 
   claim if (old self).is_in_step_but_for(plan_id) { @is_in_step() }
 
-  @add_overlaps(edit tx, plan_id)
+  @announce(edit tx, @add_overlaps(tx.now, plan_id), :plan_changed)
   spec added = self
   prove if (old self).is_in_step_but_for(plan_id) { @is_in_step_but_for(plan_id) }
-  prove every a: Text { @covers(a, plan_id) } by { overlapping_is_mutual(@plans, a, plan_id) }
+  prove every a: Text { @covers(a, plan_id) } by {
+    overlapping_is_mutual(@terms, @plans, a, plan_id)
+  }
 
   @refresh_overlaps(edit tx, plan_id)
   prove every a: Text {
@@ -25,19 +30,32 @@ pub fn State.match_plan(edit self, edit tx: saved_state.Tx, plan_id: Str) {
   }
 }
 
-fn State.add_overlaps(edit self, edit tx: saved_state.Tx, plan_id: Str) {
+// Call this in the change that moves a region.
+pub fn State.match_move(edit self, edit tx: saved_state.Tx) {
+  var added = List<Text>()
+  for plan_id in @plans.all().keys() { added.append(@add_overlaps(tx.now, plan_id)) }
+
+  // In the order that they were found, an author's mails would tell whose plan was registered
+  // first.
+  @announce(edit tx, added.sorted(), :region_moved)
+  for id in @overlaps.all().keys() { @refresh_overlap(edit tx, id, :region_moved) }
+}
+
+// Returns the new overlaps' ids.
+fn State.add_overlaps(edit self, time: Moment, plan_id: Str) -> List<Text> {
   claim identical(self, State { ..old self, overlaps: @overlaps })
   claim every id: Text {
-    is_kept_or_fresh(@plans, (old @overlaps).row(id), @overlaps.row(id))
+    is_kept_or_fresh(@terms, @plans, (old @overlaps).row(id), @overlaps.row(id))
   }
 
   claim every other_id: Text { @covers(plan_id, other_id) }
 
-  maker = ids.Maker(tx.now)
+  var added = List<Text>()
+  maker = ids.Maker(time)
   unrecorded = @unrecorded_overlaps(plan_id)
   for done, found in unrecorded {
     invariant every id: Text {
-      is_kept_or_fresh(@plans, (old @overlaps).row(id), @overlaps.row(id))
+      is_kept_or_fresh(@terms, @plans, (old @overlaps).row(id), @overlaps.row(id))
     }
 
     invariant every i in 0..done {
@@ -46,13 +64,32 @@ fn State.add_overlaps(edit self, edit tx: saved_state.Tx, plan_id: Str) {
 
     id = maker.id_for(found.second.plan_id)
     @overlaps.insert(id, found)
-    notices.send(edit tx, found.second.author_id, id, :found)
+    added.push(id)
   }
+
+  added
+}
+
+fn State.announce(self, edit tx: saved_state.Tx, added: [Text], cause: Cause) {
+  for id in added {
+    found = @overlaps.get(id) else panic("it has just been added")
+    tell_authors(edit tx, id, found, :found, cause)
+  }
+}
+
+// An author isn't told of what their own edit did. A move is news to both, even if one made it.
+fn tell_authors(edit tx: saved_state.Tx, id: Str, row: Overlap, news: News, cause: Cause) {
+  (own, other) = (row.own_side(tx.user_id), row.other_side(tx.user_id))
+  notices.send(edit tx, other.author_id, id, news)
+  if cause is :region_moved { notices.send(edit tx, own.author_id, id, news) }
 }
 
 // The overlaps of this plan that have no row yet, or only closed ones.
 fn State.unrecorded_overlaps(self, plan_id: Str) -> List<Overlap> {
-  claim every new in result { new.first.plan_id == plan_id and is_fresh(@plans, new) }
+  claim every new in result {
+    new.first.plan_id == plan_id and is_fresh(@terms, @plans, new)
+  }
+
   claim every other_id: Text {
     @covers(plan_id, other_id) or any new in result { new.second.plan_id == other_id }
   }
@@ -67,7 +104,7 @@ fn State.unrecorded_overlaps(self, plan_id: Str) -> List<Overlap> {
     }
 
     (other_id, other) = (row.key(), row.value())
-    shared = compare_sealed(changed, other) else continue
+    shared = compare_sealed(@terms, changed, other) else continue
     if @overlaps.find(it => it.pair, pair_key(plan_id, other_id)) is not none { continue }
 
     first = Side { author_id: changed.owner, plan_id }
@@ -83,7 +120,7 @@ fn State.refresh_overlaps(edit self, edit tx: saved_state.Tx, plan_id: Str) {
   claim every id: Text {
     was = (old @overlaps).row(id)
     if was is some(row) and follows_plan(row, plan_id) {
-      is_refreshed(@plans, was, @overlaps.row(id))
+      is_refreshed(@terms, @plans, was, @overlaps.row(id))
     } else {
       identical(@overlaps.row(id), was)
     }
@@ -95,17 +132,17 @@ fn State.refresh_overlaps(edit self, edit tx: saved_state.Tx, plan_id: Str) {
     invariant every key: Text {
       was = (old @overlaps).row(key)
       if recorded[..done].has(key) {
-        is_refreshed(@plans, was, @overlaps.row(key))
+        is_refreshed(@terms, @plans, was, @overlaps.row(key))
       } else {
         identical(@overlaps.row(key), was)
       }
     }
 
-    @refresh_overlap(edit tx, id)
+    @refresh_overlap(edit tx, id, :plan_changed)
   }
 }
 
-fn State.refresh_overlap(edit self, edit tx: saved_state.Tx, id: Str) {
+fn State.refresh_overlap(edit self, edit tx: saved_state.Tx, id: Str, cause: Cause) {
   // The other author is told exactly when it shows more of their plan than it has so far.
   spec was = (old @overlaps).row(id)
   claim notices.send called == not plan.is_within(@overlaps.row(id)?.shared, was?.shared_so_far())
@@ -113,32 +150,33 @@ fn State.refresh_overlap(edit self, edit tx: saved_state.Tx, id: Str) {
     overlap_id == id
       and news is :grown
       and was is some(row)
-      and recipient_id == own_then_other(row, (old tx).user_id).1.author_id
+      and (recipient_id == own_then_other(row, (old tx).user_id).1.author_id
+        or (cause is :region_moved and is_author(was, recipient_id)))
   }
 
   saved = @overlaps.get(id) else return
+  if saved.is_closed() { return }
+
   (shared, so_far) = (@shared_now(saved), saved.shared_so_far())
   if shared is none and saved.introduction is none {
     @overlaps.remove(id)
   } else if shared != saved.shared {
     @overlaps.put(id, Overlap { ..saved, shared, shared_earlier: so_far })
-    if not plan.is_within(shared, so_far) {
-      notices.send(edit tx, saved.other_side(tx.user_id).author_id, id, :grown)
-    }
+    if not plan.is_within(shared, so_far) { tell_authors(edit tx, id, saved, :grown, cause) }
   }
 }
 
 fn State.shared_now(self, saved: Overlap) -> Scope? {
-  compare_sealed(try @plans.get(saved.first.plan_id), try @plans.get(saved.second.plan_id))
+  compare_sealed(@terms, try @plans.get(saved.first.plan_id), try @plans.get(saved.second.plan_id))
 }
 
 // Looks inside two people's plans, and lets out only what's in both.
-pub fn compare_sealed(a: Private<Plan>, b: Private<Plan>) -> Scope? {
+pub fn compare_sealed(terms: Terms, a: Private<Plan>, b: Private<Plan>) -> Scope? {
   claim if a.owner == b.owner { result is none }
-  claim if a.owner != b.owner { result == plan.shared_part(scope_in(a), scope_in(b)) }
+  claim if a.owner != b.owner { result == plan.shared_part(terms, scope_in(a), scope_in(b)) }
 
   if a.owner == b.owner { return none }
   first = try a.read(private_rows.read_as(a.owner))
   second = try b.read(private_rows.read_as(b.owner))
-  plan.shared_part(first.scope, second.scope)
+  plan.shared_part(terms, first.scope, second.scope)
 }

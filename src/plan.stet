@@ -1,5 +1,7 @@
 // A planned paper.
 import ../share/months { Span }
+import ./nesting
+import ./state { Terms }
 
 pub type Title = Text
   where not it.is_blank() and it.char_count() <= 200, "Enter a title of up to 200 characters."
@@ -12,17 +14,18 @@ pub data Scope { subject: Text, regions: List<Text>, months: Span } where not re
 pub data Plan { title: Title, summary: Summary, scope: Scope }
 
 // Returns what two scopes have in common, or none if they don't overlap.
-pub fn shared_part(a: Scope, b: Scope) -> Scope? {
-  // They overlap exactly when they share a subject, a region and at least one month.
+pub fn shared_part(terms: Terms, a: Scope, b: Scope) -> Scope? {
+  // They overlap exactly when they share a subject, at least one month and a region that both
+  // cover.
   claim (result is not none)
     == (a.subject == b.subject
-      and any region in a.regions { b.regions.has(region) }
+      and any region: Text { both_cover(terms, a, b, region) }
       and any at in a.months.first..=a.months.last { b.months.first <= at <= b.months.last })
 
-  // The result has all that's in both, and so nothing of the rest of either.
+  // It lists the regions that both cover, leaving out any that lies inside another of those.
   claim if result is some(shared) {
     shared.subject == a.subject and every region: Text {
-      shared.regions.has(region) == (a.regions.has(region) and b.regions.has(region))
+      shared.regions.has(region) == is_outermost_in_both(terms, a, b, region)
     }
   }
 
@@ -35,10 +38,20 @@ pub fn shared_part(a: Scope, b: Scope) -> Scope? {
   (first, last) = (max(a.months.first, b.months.first), min(a.months.last, b.months.last))
   if a.subject != b.subject or first > last { return none }
 
-  regions = a.regions.filter(region => b.regions.has(region))
+  chosen = a.regions + b.regions.filter(region => not a.regions.has(region))
+  regions = chosen.filter(region => is_outermost_in_both(terms, a, b, region))
   if regions.is_empty() { return none }
 
   Scope { subject: a.subject, regions, months: Span { first, last } }
+}
+
+fn both_cover(terms: Terms, a: Scope, b: Scope, region: Str) -> Bool {
+  nesting.covers(terms, a.regions, region) and nesting.covers(terms, b.regions, region)
+}
+
+fn is_outermost_in_both(terms: Terms, a: Scope, b: Scope, region: Str) -> Bool {
+  both_cover(terms, a, b, region)
+    and not (nesting.holder_of(terms, region) is some(holder) and both_cover(terms, a, b, holder))
 }
 
 // Whether `whole` has every region and month of `part`.

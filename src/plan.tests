@@ -3,11 +3,13 @@ import ../share/months { month, years }
 const melt = Scope { subject: "ice", regions: ["alaska", "greenland"], months: years(2005, 2015) }
 
 test "two of a subject, a region and a month aren't enough" {
-  expect shared_part(melt, melt) == melt
-  expect shared_part(melt, Scope { ..melt, subject: "ocean" }) is none
-  expect shared_part(melt, Scope { ..melt, regions: ["patagonia"] }) is none
-  expect shared_part(melt, Scope { ..melt, months: each(years(2003, 2004), years(2016, 2020)) })
-    is none
+  expect shared_part(Terms(), melt, melt) == melt
+  expect shared_part(Terms(), melt, Scope { ..melt, subject: "ocean" }) is none
+  expect shared_part(Terms(), melt, Scope { ..melt, regions: ["patagonia"] }) is none
+  expect shared_part(Terms(), melt, Scope {
+    ..melt,
+    months: each(years(2003, 2004), years(2016, 2020)),
+  }) is none
 }
 
 test "one region and one month are enough" {
@@ -24,5 +26,5 @@ test "one region and one month are enough" {
     months: Span { first: december, last: december },
   }
 
-  expect shared_part(melt, later) == shared and shared_part(later, melt) == shared
+  expect shared_part(Terms(), melt, later) == shared and shared_part(Terms(), later, melt) == shared
 }

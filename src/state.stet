@@ -15,7 +15,7 @@ import server/store
 import ../share/months { Span, month }
 import ./ids
 import ./nesting
-import ./notices
+import ./notices { News }
 import ./overlap { Answer, Card, Decision, Introduction, Overlap, Proposal, Side, Stage, Verdict }
 import ./plan { Plan, Scope }
 import ./roles { Role }
@@ -228,14 +228,20 @@ pub State is saved_state.Stored {
       saved.is_closed() or saved.shared == after.shared_now(saved)
     })
 
-    follow_plans = plans.all_changes(before.plans, (id, _, _) => {
+    // A move can change what any two plans share, so it counts as a change to every plan.
+    has_moved = not terms.all_changes(
+      before.terms,
+      (_, was, now) => was is none or was?.inside == now?.inside,
+    )
+    unchanged = if has_moved { Plans() } else { before.plans }
+    follow_plans = plans.all_changes(unchanged, (id, _, _) => {
       overlaps.all_with_key(it => it.plan, id).values().all(it => it.shared == after.shared_now(it))
     })
 
     checks.guard_rule("an overlap is just what its plans share", are_current and follow_plans)
 
     none_missed =
-      plans.all_changes(before.plans, (id, _, _) => after.unrecorded_overlaps(id).is_empty())
+      plans.all_changes(unchanged, (id, _, _) => after.unrecorded_overlaps(id).is_empty())
     none_dropped = overlaps.all_changes(before.overlaps, (_, was, now) => {
       saved = was else return true
       saved.is_closed() or now?.shared is not none or after.shared_now(saved) is none

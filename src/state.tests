@@ -187,6 +187,27 @@ test "no overlap is missed" {
     == "no overlap is missed"
 }
 
+// Returns the rule that stops the lead moving Ann's glacier, and leaving the overlaps as they were.
+fn broken_by_move(from: Text?, to: Text?) -> Text? {
+  (glacier, scope) =
+    (Term { kind: :region, name: "Glacier" }, Scope { ..melt.scope, regions: ["glacier"] })
+  var before = sample_state(Overlap { ..unanswered, shared: scope })
+  before.terms.put("glacier", Term { ..glacier, inside: from })
+  before.plans.put("anns", Private("ann", Plan { ..melt, scope }))
+  if from is none { before.overlaps.remove("ours") }
+
+  var after = copy before, tx = saved_state.fake_tx("lee", Moment.epoch(), Role.lead.rank())
+  after.terms.put("glacier", Term { ..glacier, inside: to })
+  saved_state.run_rules(before, after, edit tx)
+  tx.broken_rule.map(rule => "{rule.text()}")
+}
+
+test "a move has to bring the overlaps up to date" {
+  expect broken_by_move("greenland", "greenland") is none
+  expect broken_by_move("greenland", none) == "an overlap is just what its plans share"
+  expect broken_by_move(none, "greenland") == "no overlap is missed"
+}
+
 test "an overlap belongs to its plans' authors" {
   (anns, cys) = (unanswered.first, Side { author_id: "cy", plan_id: "cys" })
   lees = Side { ..cys, author_id: "lee" }

@@ -20,7 +20,9 @@ view OverlapScreen(id: Text) at "/overlaps/{id}" in Shell {
       <p>"{shared.subject} · {shared.months.label()} · {shared.months.length_label()}"</p>
     } else {
       <h1>"These plans no longer overlap"</h1>
-      <p>"One of them was changed or withdrawn, so this record is closed for good."</p>
+      <p>
+        "One of them was changed or withdrawn, or a region was moved on the team's lists, so this record is closed for good."
+      </p>
     }
   </hgroup>
   if @shown.shared_so_far is some(so_far) { <SharedSoFar scope={so_far}/> }

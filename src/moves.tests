@@ -1,0 +1,182 @@
+// The overlaps of plans whose regions nest, and what a move does to them.
+import server/scenarios { Checkpoint, TestClient, checkpoint, wait }
+import ../share/months { years }
+import ./account { joined, signed_in }
+import ./decisions { confirm_as, propose_as }
+import ./lists { id_named, retire }
+import ./main { play_with_lists }
+import ./meetings { say }
+import ./named_scope { NamedScope }
+import ./nesting { list_region, move_region }
+import ./notices { mail_to }
+import ./overlaps
+import ./plans { registered, revise_plan }
+
+with scenarios
+
+pub const found = "Another plan overlaps one of yours"
+const thwaites = "Thwaites Glacier"
+
+// Every plan here has the same subject and months. The mail that it causes has been sent.
+pub fn plan_for(author: TestClient, regions: [Str]) -> Text {
+  id = registered(author, "Mass trends", regions, years(2010, 2015))
+  wait(20s)
+  id
+}
+
+fn change_to(author: TestClient, plan_id: Str, region: Str) {
+  id = id_named(author.send(Server.lists.all()), region)
+  revise_plan(author, plan_id, outline => outline.regions = [id])
+}
+
+pub fn places(scope: NamedScope?) -> Text { scope?.regions.map(it => it.name).join(", ") else "" }
+
+// The shared regions of each of their overlaps, newest first. A closed record has "".
+pub fn shared_with(author: TestClient) -> List<Text> {
+  author.send(Server.overlaps.mine()).map(it => places(it.shared))
+}
+
+// The headlines of what Ann, Bo and Cy have each been mailed.
+pub fn mailed(since: Checkpoint) -> List<List<Text>> {
+  ["ann", "bo", "cy"].map(name => mail_to(name, since).map(line => Text(line.cut('.').0)))
+}
+
+test "a plan overlaps one inside it, whose author can't tell how large the other's region is" {
+  play_with_lists(() => {
+    (ann, bo, at_start) = (joined("ann"), joined("bo"), checkpoint())
+    bos_plan = plan_for(bo, ["Antarctica"])
+    _ = plan_for(ann, ["West Antarctica"])
+    expect shared_with(ann) == ["West Antarctica"] and shared_with(bo) == ["West Antarctica"]
+    expect mailed(at_start) == [[], [found], []]
+
+    (shown, since) = (ann.send(Server.overlaps.mine()), checkpoint())
+    for region in ["Global", "West Antarctica"] {
+      change_to(bo, bos_plan, region)
+      expect ann.send(Server.overlaps.mine()) == shown and mailed(since) == [[], [], []]
+    }
+  })
+}
+
+test "the shared part has just the outermost regions, and all of a region's parts aren't it" {
+  play_with_lists(() => {
+    (ann, bo, cy, di) = (joined("ann"), joined("bo"), joined("cy"), joined("di"))
+    _ = plan_for(ann, ["Global"])
+    _ = plan_for(bo, ["Antarctica", "West Antarctica"])
+    _ = plan_for(cy, ["Antarctic Peninsula", "East Antarctica", "West Antarctica"])
+    _ = plan_for(di, ["Greenland"])
+    parts = "Antarctic Peninsula, East Antarctica, West Antarctica"
+    expect [ann, bo, cy, di].map(it => shared_with(it))
+      == [["Greenland", parts, "Antarctica"], [parts, "Antarctica"], [parts, parts], ["Greenland"]]
+
+    id = copy bo.send(Server.overlaps.mine())[1].id
+    for author in [ann, bo] { say(author, id, :yes) }
+    expect places(ann.send(Server.overlaps.one(id)).other?.paper.scope)
+      == "Antarctica, West Antarctica"
+  })
+}
+
+test "a plan covers a region that's added inside its own later" {
+  play_with_lists(() => {
+    (ann, bo) = (joined("ann"), joined("bo"))
+    _ = plan_for(bo, ["Global"])
+    list_region(thwaites, holder: "West Antarctica")
+    _ = plan_for(ann, [thwaites])
+    expect shared_with(bo) == [thwaites]
+  })
+}
+
+// Ann's glacier lies inside nothing, so only Bo and Cy overlap.
+fn with_loose_glacier() -> (TestClient, TestClient, TestClient) {
+  (ann, bo, cy) = (joined("ann"), joined("bo"), joined("cy"))
+  list_region(thwaites)
+  for (author, region) in [(ann, thwaites), (bo, "Antarctica"), (cy, "East Antarctica")] {
+    _ = plan_for(author, [region])
+  }
+
+  (ann, bo, cy)
+}
+
+test "a move starts an overlap and mails both authors, and retiring a region changes none" {
+  play_with_lists(() => {
+    (ann, bo, cy) = with_loose_glacier()
+    expect shared_with(ann).is_empty() and shared_with(cy) == ["East Antarctica"]
+    (cys, since) = (cy.send(Server.overlaps.mine()), checkpoint())
+    move_region(thwaites, "West Antarctica")
+    expect shared_with(ann) == [thwaites] and shared_with(bo) == [thwaites, "East Antarctica"]
+    expect cy.send(Server.overlaps.mine()) == cys and mailed(since) == [[found], [found], []]
+
+    shown = [ann, bo, cy].map(it => it.send(Server.overlaps.mine()))
+    expect shown.all(listed => listed.all(it => it.other is none))
+    retire(signed_in("lead"), "West Antarctica")
+    expect [ann, bo, cy].map(it => it.send(Server.overlaps.mine())) == shown
+    expect mailed(since) == [[found], [found], []]
+  })
+}
+
+test "an introduction stands through a move, and is closed for good by one that ends it" {
+  play_with_lists(() => {
+    (ann, bo, cy) = with_loose_glacier()
+    move_region(thwaites, "West Antarctica")
+    retire(signed_in("lead"), "West Antarctica")
+    id = copy ann.send(Server.overlaps.mine())[0].id
+    for author in [ann, bo] { say(author, id, :yes) }
+    propose_as(ann, id, :join_forces)
+    confirm_as(bo, id)
+    wait(20s)
+
+    (shown, since) = ([ann, bo].map(it => it.send(Server.overlaps.one(id))), checkpoint())
+    move_region(thwaites, "East Antarctica")
+    expect [ann, bo].map(it => it.send(Server.overlaps.one(id))) == shown
+    expect shared_with(ann) == [thwaites, thwaites]
+    expect shared_with(cy) == [thwaites, "East Antarctica"]
+    expect mailed(since) == [[found], [], [found]]
+
+    since_out = checkpoint()
+    move_region(thwaites, none)
+    expect shared_with(cy) == ["East Antarctica"] and mailed(since_out) == [[], [], []]
+    expect ann.send(Server.overlaps.mine()).map(it => (places(it.shared), it.stage))
+      == [("", :joined)]
+
+    move_region(thwaites, "Antarctica")
+    expect mailed(since_out) == [[found], [found], []]
+    for author in [ann, bo] {
+      listed = author.send(Server.overlaps.mine())[..2]
+      expect listed.map(it => (places(it.shared), it.stage, it.other is none))
+        == [(thwaites, :open, true), ("", :joined, false)]
+    }
+  })
+}
+
+test "a lead whose own move starts an overlap is mailed too" {
+  play_with_lists(() => {
+    (lead, ann) = (signed_in("lead"), joined("ann"))
+    (first, second) = if each(true, false) { (lead, ann) } else { (ann, lead) }
+    _ = plan_for(first, ["Alaska"])
+    _ = plan_for(second, ["Greenland"])
+    since = checkpoint()
+    move_region("Alaska", "Greenland")
+    mail: Text = "{found}. https://app.example/overlaps/{ann.send(Server.overlaps.mine())[0].id}"
+    expect mail_to("lead", since) == [mail] and mail_to("ann", since) == [mail]
+  })
+}
+
+test "a move's mail keeps to the pace, and isn't in the order that the others registered" {
+  play_with_lists(() => {
+    (ann, bo) = (joined("ann"), joined("bo"))
+    for year in 2003..=2025 { _ = registered(bo, "Firn", ["Alaska"], years(year, year)) }
+    _ = registered(ann, "Surges", ["Greenland"], years(2003, 2025))
+    since = checkpoint()
+    move_region("Alaska", "Greenland")
+    listed = ann.send(Server.overlaps.mine())
+    starts = listed.filter_map(it => it.shared?.months.first)
+    expect starts.size == 23 and starts != starts.sorted() and starts != starts.sorted().reversed()
+    expect mail_to("ann", since).size == 20
+
+    wait(2h)
+    first_twenty: List<Text> =
+      listed[3..].map(it => "{found}. https://app.example/overlaps/{it.id}")
+    expect mail_to("ann", since).sorted()
+      == first_twenty.sorted()
+        + ["There's more news about your overlaps. https://app.example/overlaps"]
+  })
+}
