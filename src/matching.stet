@@ -143,9 +143,14 @@ fn State.refresh_overlaps(edit self, edit tx: saved_state.Tx, plan_id: Str) {
 }
 
 fn State.refresh_overlap(edit self, edit tx: saved_state.Tx, id: Str, cause: Cause) {
-  // The other author is told exactly when it shows more of their plan than it has so far.
+  // An edit is mailed exactly when it shows a month or a region that's outside all that has been
+  // shared so far, and a move when it lists a region for the first time.
   spec was = (old @overlaps).row(id)
-  claim notices.send called == not plan.is_within(@overlaps.row(id)?.shared, was?.shared_so_far())
+  claim notices.send called == match cause {
+    :plan_changed => not plan.is_covered_by(@terms, @overlaps.row(id)?.shared, was?.shared_so_far())
+    :region_moved => not plan.is_within(@overlaps.row(id)?.shared, was?.shared_so_far())
+  }
+
   claim before notices.send(_, recipient_id, overlap_id, news) {
     overlap_id == id
       and news is :grown
@@ -162,7 +167,12 @@ fn State.refresh_overlap(edit self, edit tx: saved_state.Tx, id: Str, cause: Cau
     @overlaps.remove(id)
   } else if shared != saved.shared {
     @overlaps.put(id, Overlap { ..saved, shared, shared_earlier: so_far })
-    if not plan.is_within(shared, so_far) { tell_authors(edit tx, id, saved, :grown, cause) }
+    is_old_news = match cause {
+      :plan_changed => plan.is_covered_by(@terms, shared, so_far)
+      :region_moved => plan.is_within(shared, so_far)
+    }
+
+    if not is_old_news { tell_authors(edit tx, id, saved, :grown, cause) }
   }
 }
 

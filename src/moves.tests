@@ -1,11 +1,11 @@
 // The overlaps of plans whose regions nest, and what a move does to them.
-import server/scenarios { Checkpoint, TestClient, checkpoint, wait }
+import server/scenarios { Checkpoint, TestClient, checkpoint, kill, start, wait }
 import ../share/months { years }
 import ./account { joined, signed_in }
 import ./decisions { confirm_as, propose_as }
 import ./lists { id_named, retire }
 import ./main { play_with_lists }
-import ./meetings { say }
+import ./meetings { say, stage }
 import ./named_scope { NamedScope }
 import ./nesting { list_region, move_region }
 import ./notices { mail_to }
@@ -15,6 +15,7 @@ import ./plans { registered, revise_plan }
 with scenarios
 
 pub const found = "Another plan overlaps one of yours"
+pub const grown = "An overlap has grown"
 const thwaites = "Thwaites Glacier"
 
 // Every plan here has the same subject and months. The mail that it causes has been sent.
@@ -178,5 +179,79 @@ test "a move's mail keeps to the pace, and isn't in the order that the others re
     expect mail_to("ann", since).sorted()
       == first_twenty.sorted()
         + ["There's more news about your overlaps. https://app.example/overlaps"]
+  })
+}
+
+// ## Shared so far
+
+// The regions that are shared now and, if that's more, so far. Both have to be shown the same.
+fn shown_to_both(ann: TestClient, bo: TestClient) -> (Text, Text) {
+  [anns] = ann.send(Server.overlaps.mine()) else panic("Ann should have one")
+  [bos] = bo.send(Server.overlaps.mine()) else panic("Bo should have one")
+  expect anns.shared == bos.shared and anns.shared_so_far == bos.shared_so_far
+  (places(anns.shared), places(anns.shared_so_far))
+}
+
+test "shared so far is shortened by the lists as they stand, and an edit inside it isn't mailed" {
+  play_with_lists(() => {
+    (ann, bo, restarts) = (joined("ann"), joined("bo"), each(false, true))
+    _ = plan_for(bo, ["Antarctica"])
+    anns_plan = plan_for(ann, ["West Antarctica"])
+    since = checkpoint()
+    for step, shown in [
+      ("Antarctica", ""),
+      ("East Antarctica", "Antarctica"),
+      ("East Antarctica", "Antarctica, West Antarctica"),
+    ] {
+      if step < 2 {
+        change_to(ann, anns_plan, shown.0)
+      } else {
+        move_region("West Antarctica", none)
+      }
+
+      expect mailed(since) == [[], [grown], []]
+      if restarts {
+        kill()
+        start([])
+      }
+
+      expect shown_to_both(ann, bo) == shown
+    }
+  })
+}
+
+test "a move that adds to an overlap is mailed to both, only once, and a refusal stands" {
+  play_with_lists(() => {
+    (ann, bo, glacier) = (joined("ann"), joined("bo"), "Jakobshavn Glacier")
+    list_region(glacier)
+    _ = plan_for(ann, ["Alaska", glacier])
+    _ = plan_for(bo, ["Alaska", "Greenland"])
+    id = copy ann.send(Server.overlaps.mine())[0].id
+    say(ann, id, :yes)
+    say(bo, id, :no)
+    wait(20s)
+
+    (since, both) = (checkpoint(), "Alaska, Jakobshavn Glacier")
+    for is_inside in [true, false, true] {
+      move_region(glacier, if is_inside { "Greenland" } else { none })
+      expect shown_to_both(ann, bo) == if is_inside { (both, "") } else { ("Alaska", both) }
+      expect mailed(since) == [[grown], [grown], []] and stage(bo, id) is :you_declined
+    }
+  })
+}
+
+test "a move is mailed for a region that's newly listed, even inside one that has been shared" {
+  play_with_lists(() => {
+    (ann, bo) = (joined("ann"), joined("bo"))
+    list_region(thwaites)
+    _ = plan_for(bo, ["Antarctica"])
+    anns_plan = plan_for(ann, ["Antarctica"])
+    now = ["East Antarctica", thwaites].map(it => id_named(ann.send(Server.lists.all()), it))
+    revise_plan(ann, anns_plan, outline => outline.regions = now)
+
+    since = checkpoint()
+    move_region(thwaites, "West Antarctica")
+    expect shown_to_both(ann, bo) == ("East Antarctica, Thwaites Glacier", "Antarctica")
+    expect mailed(since) == [[grown], [grown], []]
   })
 }

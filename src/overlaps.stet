@@ -52,14 +52,14 @@ fn shown(terms: Terms, known: KnownOverlap) -> ShownOverlap {
   KnownOverlap { id, seen, own_plan } = known
   own = if seen.shared is none { seen.own_card?.plan } else { own_plan }
   so_far = plan.spanning(seen.shared_earlier, seen.shared)
-  more = if plan.is_within(so_far, seen.shared) { none } else { so_far }
+  more = if plan.is_covered_by(terms, so_far, seen.shared) { none } else { so_far }
   ShownOverlap {
     id,
     plan_id: seen.own_plan_id,
     own: paper(terms, own else panic("an overlap has both its plans, or else their cards")),
     is_withdrawn: own_plan is none,
     shared: seen.shared.map(scope => NamedScope(terms, scope)),
-    shared_so_far: more.map(scope => NamedScope(terms, scope)),
+    shared_so_far: more.map(scope => NamedScope(terms, plan.shortened(terms, scope))),
     own_answer: seen.own_answer,
     stage: seen.stage,
     other: seen.other.map(card => Colleague {
@@ -90,10 +90,10 @@ spec fn shows_card(terms: Terms, other: Colleague?, saved: Card?) -> Bool {
 // It has what's shared now, and leaves out what has been shared so far only if that's no more.
 spec fn shows_shared(terms: Terms, given: ShownOverlap, row: Overlap) -> Bool {
   is_named(terms, given.shared, row.shared)
-    and if plan.is_within(row.shared_earlier, row.shared) {
+    and if plan.is_covered_by(terms, row.shared_earlier, row.shared) {
       given.shared_so_far is none
     } else {
-      is_named(terms, given.shared_so_far, row.shared_so_far())
+      is_named(terms, given.shared_so_far, row.shared_so_far().map(it => plan.shortened(terms, it)))
     }
 }
 

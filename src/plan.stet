@@ -67,6 +67,20 @@ pub fn is_within(part: Scope?, whole: Scope?) -> Bool {
     and outer.months.has(inner.months.last)
 }
 
+// The same, but a region of `part` may also lie inside one of `whole`.
+pub fn is_covered_by(terms: Terms, part: Scope?, whole: Scope?) -> Bool {
+  inner = part else return true
+  outer = whole else return false
+  inner.regions.all(region => nesting.covers(terms, outer.regions, region))
+    and outer.months.has(inner.months.first)
+    and outer.months.has(inner.months.last)
+}
+
+// Leaves out each region that lies inside another of them.
+pub fn shortened(terms: Terms, scope: Scope) -> Scope {
+  shared_part(terms, scope, scope) else panic("no region lies inside itself")
+}
+
 // The regions of both, from the earliest of their months to the latest.
 pub fn spanning(a: Scope?, b: Scope?) -> Scope? {
   claim is_within(a, result) and is_within(b, result)

@@ -47,7 +47,7 @@ view SharedSoFar(scope: NamedScope) {
     <hgroup>
       <h2>"Shared so far"</h2>
       <p>
-        "The other author could see this much of your plan, and you of theirs. It's every region that has been in the overlap, from its earliest month to its latest."
+        "The other author could see this much of your plan, and you of theirs. It's every region that has been in the overlap, from its earliest month to its latest. One that lies inside another of them isn't listed."
       </p>
     </hgroup>
     <ScopeFacts scope={scope}/>
