@@ -27,6 +27,14 @@ h1, h2, h3, dd { overflow-wrap: anywhere }
 .two-lines { display: grid; padding-block: .3rem }
 .regions-field { display: grid; gap: .4rem }
 
+/* A region's row is laid out like a subject's, and its button shows without a pointer. The tree's
+   rows have a fixed height, so a long or deep one scrolls sideways. */
+.regions .tree { overflow-x: auto }
+.regions .tree-row { min-width: max-content }
+.regions .tree-text { flex: 1; gap: .6rem }
+.regions .tree-text .entry { flex: 1; white-space: nowrap }
+.regions .tree-buttons { display: flex; visibility: visible; opacity: 1 }
+
 .facts { display: grid; gap: .3rem 1rem; grid-template-columns: 4rem 1fr; align-content: start }
 .facts dt { color: var(--muted-foreground); font-weight: 400 }
 .facts dd { margin: 0 }

@@ -68,7 +68,7 @@ test "the suggested lists leave alone what's already there" with test_tabs {
     lead.send(Server.lists.add(:region, Details { name: "alaska" }))
     tab = lead.open_tab("/lists")
     tab.click("Start from suggested lists")
-    expect tab.texts(css(".regions .entry"))[..2] == ["alaska", "Amazon Basin"]
+    expect tab.texts(css(".regions .entry"))[..3] == ["alaska", "Global", "Amazon Basin"]
     expect tab.count(css(".subjects .entry")) == 9 and tab.count(css(".regions .entry")) == 19
     expect tab.is_visible("72°N 41°W") and not tab.is_visible("Start from suggested lists")
   })

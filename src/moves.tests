@@ -1,4 +1,5 @@
 // The overlaps of plans whose regions nest, and what a move does to them.
+import test_tabs
 import server/scenarios { Checkpoint, TestClient, checkpoint, kill, start, wait }
 import ../share/months { years }
 import ./account { joined, signed_in }
@@ -7,7 +8,7 @@ import ./lists { id_named, retire }
 import ./main { play_with_lists }
 import ./meetings { say, stage }
 import ./named_scope { NamedScope }
-import ./nesting { list_region, move_region }
+import ./nesting { held_by, list_region, move_region }
 import ./notices { mail_to }
 import ./overlaps
 import ./plans { registered, revise_plan }
@@ -145,6 +146,47 @@ test "an introduction stands through a move, and is closed for good by one that 
       expect listed.map(it => (places(it.shared), it.stage, it.other is none))
         == [(thwaites, :open, true), ("", :joined, false)]
     }
+  })
+}
+
+test "a lead is asked and told just what they would be with no plans" with test_tabs {
+  play_with_lists(() => {
+    var told = List<Text>()
+    list_region(thwaites)
+    for has_plans in [false, true] {
+      if has_plans {
+        move_region(thwaites, none)
+        _ = plan_for(joined("ann"), [thwaites])
+        _ = plan_for(joined("bo"), ["Antarctica"])
+      }
+
+      tab = signed_in("lead").open_tab("/lists")
+      tab.click("Edit {thwaites}")
+      tab.type("Lies inside", "West Antarctica")
+      for button in ["Save", "Move region"] {
+        tab.click(button)
+        told.push(tab.screen())
+      }
+
+      expect held_by("West Antarctica") == [thwaites]
+      tab.close()
+    }
+
+    expect told[..2] == told[2..] and shared_with(signed_in("ann")) == [thwaites]
+  })
+}
+
+test "the page allows that a move may be why an overlap has ended" with test_tabs {
+  play_with_lists(() => {
+    (ann, bo, _) = with_loose_glacier()
+    move_region(thwaites, "West Antarctica")
+    id = copy ann.send(Server.overlaps.mine())[0].id
+    if each(true, false) {
+      for author in [ann, bo] { say(author, id, :yes) }
+    }
+
+    move_region(thwaites, none)
+    expect ann.open_tab("/overlaps/{id}").screen().contains("moved on the team's lists")
   })
 }
 

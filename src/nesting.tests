@@ -1,7 +1,8 @@
 // How regions nest on the lists. moves.tests has what that does to overlaps.
 import calls { Edit, ExportCall }
 import tasks
-import server/scenarios { TestClient }
+import test_tabs { BrowserTab, css }
+import server/scenarios { becomes_true, wait }
 import ./account { joined, signed_in }
 import ./lists { Details, Entry, entry_named, id_named, retire }
 import ./main { play, play_with_lists }
@@ -97,5 +98,83 @@ test "when two leads at once move two regions into each other, just one move is 
       expect (statuses == [200, 400] and held == ("Alaska", ""))
         or (statuses == [400, 200] and held == ("", "Patagonia"))
     })
+  })
+}
+
+// ## Through the page
+
+fn at_level(tab: BrowserTab, level: Int) -> List<Text> {
+  tab.texts(css(".regions [aria-level='{level}'] .entry"))
+}
+
+test "a lead adds a region inside another with no question, and it's shown under that one"
+    with test_tabs {
+  play_with_lists(() => {
+    (lead, ann) = (signed_in("lead").open_tab("/lists"), joined("ann").open_tab("/lists"))
+    lead.click("Add a region")
+    lead.type("Name", "Amery Ice Shelf")
+    lead.type("Lies inside", "East Antarctica")
+    lead.click("Add")
+    expect becomes_true(2s, () => at_level(ann, 4) == ["Amery Ice Shelf"])
+    expect at_level(ann, 1) == ["Global"] and at_level(ann, 2) == held_by("Global")
+    expect ann.texts(css(".regions .entry"))[3..9] == [
+      "Antarctica",
+      "Antarctic Peninsula",
+      "East Antarctica",
+      "Amery Ice Shelf",
+      "West Antarctica",
+      "Arctic Ocean",
+    ]
+
+    lead.click("Add a subject")
+    expect not lead.is_visible("Lies inside")
+  })
+}
+
+test "the page asks before a move, and not before any other edit" with test_tabs {
+  play_with_lists(() => {
+    tab = signed_in("lead").open_tab("/lists")
+    tab.click("Edit Antarctica")
+    tab.type("Name", "Antarctic")
+    tab.click("Save")
+    expect held_by("Global").has("Antarctic")
+
+    tab.click("Edit Antarctic")
+    tab.type("Lies inside", "No other region")
+    tab.click("Save")
+    expect tab.is_visible("Move Antarctic?")
+    expect tab.screen().contains("A move can start or end other people's overlaps")
+    tab.press("escape")
+    expect held_by(none) == ["Global"]
+
+    tab.click("Save")
+    tab.click("Move region")
+    expect at_level(tab, 1) == ["Antarctic", "Global"] and at_level(tab, 3).is_empty()
+  })
+}
+
+test "the form says why a move is refused" with test_tabs {
+  play_with_lists(() => {
+    tab = signed_in("lead").open_tab("/lists")
+    tab.click("Edit Global")
+    tab.type("Lies inside", "West Antarctica")
+    tab.click("Save")
+    tab.click("Move region")
+    expect tab.is_visible("A region can't lie inside itself, or inside one that it holds.")
+    expect held_by(none) == ["Global"]
+  })
+}
+
+test "a rename from a form that was opened before another lead's move doesn't undo it"
+    with test_tabs {
+  play_with_lists(() => {
+    tab = invited("lee", :lead).0.open_tab("/lists")
+    tab.click("Edit Alaska")
+    tab.type("Name", "Gulf of Alaska")
+    move_region("Alaska", "Arctic Ocean")
+    wait(2s)
+    tab.click("Save")  // This press is stopped, to show the other lead's change.
+    tab.click("Save")
+    expect held_by("Arctic Ocean") == ["Gulf of Alaska"]
   })
 }

@@ -7,7 +7,7 @@ import ../../src/term { Kind }
 import ./layout { Field }
 import ./span_fields { SpanFields }
 
-pub view NewEntry(kind: Kind, on.close) {
+pub view NewEntry(kind: Kind, listed: [Entry], on.close) {
   var draft = Draft<Details>.blank()
 
   <Dialog aria-label="New {kind.name}" on.close={on.close()}>
@@ -20,13 +20,13 @@ pub view NewEntry(kind: Kind, on.close) {
       }
     >
       <h2>"New {kind.name}"</h2>
-      <EntryFields kind={kind} details={edit @draft}/>
+      <EntryFields kind={kind} others={listed} details={edit @draft}/>
       <Buttons label="Add" on.cancel={on.close()}/>
     </form>
   </Dialog>
 }
 
-pub view EntryEditor(kind: Kind, entry: Entry, on.close) {
+pub view EntryEditor(kind: Kind, entry: Entry, listed: [Entry], on.close) {
   var draft = Draft.of(entry.details)
 
   <Dialog aria-label="Edit {kind.name}" on.close={on.close()}>
@@ -34,13 +34,19 @@ pub view EntryEditor(kind: Kind, entry: Entry, on.close) {
       edits={edit @draft}
       key={entry.id}
       on.submit={
+        is_move = @draft.inside.value() != entry.details.inside
+        if is_move and not await confirm_move(entry.details.name) { return }
         await Server.lists.update(entry.id, form)
         on.close()
       }
     >
       <h2>"Edit {kind.name}"</h2>
       <p class="muted">"A new name shows in every plan that uses it, so keep its meaning."</p>
-      <EntryFields kind={kind} details={edit @draft}/>
+      <EntryFields
+        kind={kind}
+        others={listed.filter(it => it.id != entry.id)}
+        details={edit @draft}
+      />
       <label>
         <input type="checkbox" checked={edit @draft.is_retired}/>"Retire it from new plans"
       </label>
@@ -49,9 +55,26 @@ pub view EntryEditor(kind: Kind, entry: Entry, on.close) {
   </Dialog>
 }
 
-view EntryFields(kind: Kind, edit details: Draft<Details>) {
+// It's asked whatever plans there are, so it tells the lead nothing about them.
+fn confirm_move(name: Str) -> Bool {
+  detail = "All that's inside it goes with it. A move can start or end other people's overlaps, and you won't be told whether it does."
+  await dialog.confirm("Move {name}?", detail: detail, accept: "Move region")
+}
+
+view EntryFields(kind: Kind, others: [Entry], edit details: Draft<Details>) {
   <Field label="Name" value={edit @details.name} required autofocus/>
   if kind is :region {
+    <div>
+      <label>
+        "Lies inside"
+        <select value={edit @details.inside}>
+          <option value="">"No other region"</option>
+          for other in others {
+            <option value={other.id}>{other.details.name}</option>
+          }
+        </select>
+      </label>
+    </div>
     <label><input type="checkbox" checked={edit @details.pin}/>"Pin it on the map"</label>
     if @details.pin.is_on() {
       <div class="fields">

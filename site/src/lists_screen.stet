@@ -1,11 +1,13 @@
 // The team's lists. Everyone can read them, and a lead also gets the buttons that change them.
 import icons { Icon }
+import extra/tree_view
 import ../../share/months { Span }
 import ../../src/account
 import ../../src/lists { Entry }
 import ../../src/term { Kind, Pin }
 import ./layout { Shell }
 import ./list_forms { DataMonthsEditor, EntryEditor, NewEntry }
+import ./region_tree
 
 view ListsScreen() at "/lists" in Shell {
   live team = await Server.lists.all()
@@ -51,6 +53,7 @@ view DataMonths(span: Span, is_lead: Bool) {
 
 view Entries(title: Str, kind: Kind, entries: [Entry], is_lead: Bool) {
   var is_adding = false
+  var edited_id: Text? = none
 
   <section class="card stack {kind.name}s">
     <div class="row">
@@ -61,36 +64,57 @@ view Entries(title: Str, kind: Kind, entries: [Entry], is_lead: Bool) {
         </button>
       }
     </div>
-    if entries.is_empty() { <p class="empty">"There are no {kind.name}s yet."</p> }
-    <ul class="list">
-      for entry in entries {
-        <EntryRow kind={kind} entry={entry} is_lead={is_lead}/>
-      }
-    </ul>
-    if @is_adding { <NewEntry kind={kind} on.close={@is_adding = false}/> }
+    if entries.is_empty() {
+      <p class="empty">"There are no {kind.name}s yet."</p>
+    } else if kind is :region {
+      <RegionTree regions={entries} is_lead={is_lead} on.change={@edited_id = value}/>
+    } else {
+      <ul class="list">
+        for entry in entries {
+          <li>
+            <EntryFacts entry={entry}/>
+            if is_lead {
+              <EditButton name={entry.details.name} on.click={@edited_id = entry.id}/>
+            }
+          </li>
+        }
+      </ul>
+    }
+    if @is_adding {
+      <NewEntry kind={kind} listed={entries} on.close={@is_adding = false}/>
+    }
+    if entries.first_where(it => it.id == @edited_id) is some(entry) {
+      <EntryEditor kind={kind} entry={entry} listed={entries} on.close={@edited_id = none}/>
+    }
   </section>
 }
 
-view EntryRow(kind: Kind, entry: Entry, is_lead: Bool) {
-  var is_editing = false
+view RegionTree(regions: [Entry], is_lead: Bool, on.change: Text) {
+  live tree = tree_view.tree(region_tree.of(regions))
 
-  <li>
-    <div class="entry" class.muted={entry.details.is_retired}>{entry.details.name}</div>
-    if entry.details.is_retired { <span class="badge">"Retired"</span> }
-    if entry.details.pin is some(pin) { <small class="muted number">{coordinates(pin)}</small> }
-    if is_lead {
-      <button
-        class="ghost icon small"
-        aria-label="Edit {entry.details.name}"
-        on.click={@is_editing = true}
-      >
-        <Icon name={icons.pencil}/>
-      </button>
+  <tree_view.Rows tree={@tree} label="Regions">
+    view row(row) {
+      entry = regions.first_where(it => it.id == row.id) else return
+      <tree_view.TreeRow tree={@tree} row={row}>
+        <EntryFacts entry={entry}/>
+        view buttons() {
+          if is_lead {
+            <EditButton name={row.label} on.click={on.change(row.id)}/>
+          }
+        }
+      </tree_view.TreeRow>
     }
-    if @is_editing {
-      <EntryEditor kind={kind} entry={entry} on.close={@is_editing = false}/>
-    }
-  </li>
+  </tree_view.Rows>
+}
+
+view EntryFacts(entry: Entry) {
+  <div class="entry" class.muted={entry.details.is_retired}>{entry.details.name}</div>
+  if entry.details.is_retired { <span class="badge">"Retired"</span> }
+  if entry.details.pin is some(pin) { <small class="muted number">{coordinates(pin)}</small> }
+}
+
+view EditButton(name: Str, ...button) {
+  <button class="ghost icon small" aria-label="Edit {name}" ...><Icon name={icons.pencil}/></button>
 }
 
 fn coordinates(pin: Pin) -> Text {
