@@ -1,5 +1,5 @@
 // The overlaps of plans whose regions nest, and what a move does to them.
-import test_tabs
+import test_tabs { BrowserTab, css }
 import server/scenarios { Checkpoint, TestClient, checkpoint, kill, start, wait }
 import ../share/months { years }
 import ./account { joined, signed_in }
@@ -295,5 +295,44 @@ test "a move is mailed for a region that's newly listed, even inside one that ha
     move_region(thwaites, "West Antarctica")
     expect shown_to_both(ann, bo) == ("East Antarctica, Thwaites Glacier", "Antarctica")
     expect mailed(since) == [[grown], [grown], []]
+  })
+}
+
+// ## Where and when
+
+// Each lane's region, with a dot for each step that it's indented, and a star for each overlap.
+fn lanes(tab: BrowserTab) -> List<Text> {
+  names = tab.texts(css(".lane:has(.track)"))
+  List.filled_by(names.size, i => {
+    indent = tab.attribute(css(".lane:nth-child({i + 1}) > span"), "style")
+    depth =
+      [0, 1, 2].first_where(it => indent == "padding-inline-start: {it}em;") else panic("deep")
+    "{".".repeat(depth)}{names[i]}{"*".repeat(tab.count(css(".lane:nth-child({i + 1}) .shared")))}"
+  })
+}
+
+test "a shared region has its own lane and pin, and the larger one isn't marked" with test_tabs {
+  play_with_lists(() => {
+    (ann, bo) = (joined("ann"), joined("bo"))
+    bos_plan = plan_for(bo, ["Antarctica"])
+    _ = plan_for(ann, ["West Antarctica"])
+    id = copy ann.send(Server.overlaps.mine())[0].id
+    tab = bo.open_tab(if each(true, false) { "/plans/{bos_plan}" } else { "/overlaps/{id}" })
+    expect lanes(tab) == ["Antarctica", ".West Antarctica*"]
+    expect tab.attribute(css(".pin.shared"), "data-tip") == "West Antarctica"
+    expect tab.attribute(css(".pin:not(.shared)"), "data-tip") == "Antarctica"
+    expect lanes(ann.open_tab("/overlaps/{id}")) == ["West Antarctica*"]
+  })
+}
+
+test "a lane has every overlap that takes in its region, and none that has only a part"
+    with test_tabs {
+  play_with_lists(() => {
+    ann = joined("ann")
+    id = plan_for(ann, ["Global", "East Antarctica"])
+    _ = plan_for(joined("bo"), ["Antarctica"])
+    _ = plan_for(joined("cy"), ["West Antarctica", "Alaska"])
+    expect lanes(ann.open_tab("/plans/{id}"))
+      == ["Global", ".Alaska*", ".Antarctica*", "..East Antarctica*", "..West Antarctica**"]
   })
 }

@@ -8,6 +8,7 @@ import ./decisions { confirm_as, propose_as }
 import ./main { play_with_lists }
 import ./meetings { introduced_pair, say }
 import ./plans { outline_for, registered, revise_plan, withdraw_plan }
+import ./lists
 
 with scenarios
 
@@ -133,7 +134,8 @@ test "an overlap's screen has the shared part, and the browser gets no name or t
     expect tab.attribute(css(".pin.shared"), "data-tip") == "Greenland"
     expect tab.attribute(css(".bar.shared"), "data-tip") == "Jan 2010 – Dec 2015"
 
-    received = tab.received_text()
+    // The team's lists have every region, whoever has chosen it.
+    received = tab.received_text().replace(ann.post_call(Server.lists.all()).body, "")
     expect received.contains("Melt seasons") and not received.contains(bos_plan)
     for secret in ["Lindqvist", "bo@", "Firn", "Patagonia"] { expect not received.contains(secret) }
   })

@@ -4,6 +4,7 @@ import ../share/months { years }
 import ./account { joined, sign_in_by_form, signed_in }
 import ./lists { Details, entry_named, id_named, retire }
 import ./main { play, play_with_lists }
+import ./nesting { list_region }
 
 with scenarios
 
@@ -191,6 +192,20 @@ test "the form warns of what a wide plan can see, for a new plan and for an edit
     tab = ann.open_tab(if each(true, false) { "/plans/new" } else { "/plans/{id}/edit" })
     warning = "a wide enough plan on the same subject sees all of your regions and months."
     expect tab.has_text(css("main form"), warning)
+  })
+}
+
+test "the form says what each chosen region includes, at any depth" with test_tabs {
+  play_with_lists(() => {
+    list_region("Thwaites Glacier", holder: "West Antarctica")
+    tab = joined("ann").open_tab("/plans/new")
+    add_region(tab, "green")
+    expect tab.count(css(".includes")) == 0
+    for search in ["antarctica", "west ant"] { add_region(tab, search) }
+    expect tab.texts(css(".includes")) == [
+      "Antarctica includes Antarctic Peninsula, East Antarctica, West Antarctica, Thwaites Glacier.",
+      "West Antarctica includes Thwaites Glacier.",
+    ]
   })
 }
 

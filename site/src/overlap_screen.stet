@@ -2,6 +2,7 @@
 import avatar { Avatar }
 import icons { Icon }
 import locale
+import ../../src/lists
 import ../../src/named_scope { NamedScope }
 import ../../src/overlaps { Colleague, Paper, ShownOverlap }
 import ./decision_panel { DecisionPanel }
@@ -12,6 +13,7 @@ import ./scope_views { ScopeFacts }
 
 view OverlapScreen(id: Text) at "/overlaps/{id}" in Shell {
   live shown = await Server.overlaps.one(id)
+  live team = await Server.lists.all()
 
   <title>"Overlap: {place_of(@shown)}"</title>
   <hgroup class="shared-part">
@@ -31,7 +33,9 @@ view OverlapScreen(id: Text) at "/overlaps/{id}" in Shell {
   } else {
     <MeetingPanel shown={@shown}/>
   }
-  if @shown.shared is some(shared) { <Coverage own={@shown.own.scope} shared={[shared]}/> }
+  if @shown.shared is some(shared) {
+    <Coverage own={@shown.own.scope} shared={[shared]} listed={@team.regions}/>
+  }
   <div class="cards pair">
     <OwnSide shown={@shown}/>
     if @shown.other is some(other) and @shown.introduced_at is some(at) {

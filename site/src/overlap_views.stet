@@ -1,14 +1,17 @@
 // The ways that several screens show overlaps.
 import icons { Icon }
+import ../../src/lists { Entry }
 import ../../src/named_scope { NamedScope }
 import ../../src/overlaps { ShownOverlap }
+import ./lanes
 import ./scope_views { region_names }
 import ./stages { StageBadge }
 import ./timeline { Axis, Track }
 import ./world_map { WorldMap }
 
 // One plan on a map and a timeline, with the parts that it has `shared` picked out.
-pub view Coverage(own: NamedScope, shared: [NamedScope]) {
+pub view Coverage(own: NamedScope, shared: [NamedScope], listed: [Entry]) {
+  live rows = lanes.for_plan(listed, own, shared)
   live scale = timeline.scale_for(own.months)
 
   <div class="card columns coverage">
@@ -19,17 +22,21 @@ pub view Coverage(own: NamedScope, shared: [NamedScope]) {
         <span class="key shared">"Overlap"</span>
       </div>
       <div class="lanes">
-        for region in own.regions {
-          here = shared.filter(it => it.regions.has(region)).map(it => it.months)
+        for lane in @rows key lane.region.name {
           <div class="lane">
-            <span>{region.name}</span>
-            <Track scale={@scale} own={own.months} shared={here}/>
+            <span style.padding-inline-start="{lane.depth}em">{lane.region.name}</span>
+            <Track scale={@scale} own={own.months} shared={lane.shared}/>
           </div>
         }
         <div class="lane"><span></span><Axis scale={@scale}/></div>
       </div>
     </div>
-    <div><WorldMap regions={own.regions} shared={shared.flat_map(it => it.regions)}/></div>
+    <div>
+      <WorldMap
+        regions={@rows.map(it => it.region)}
+        shared={@rows.filter(it => not it.shared.is_empty()).map(it => it.region)}
+      />
+    </div>
   </div>
 }
 

@@ -9,6 +9,7 @@ import ../../src/lists { Entry, Lists }
 import ../../src/named_scope { Region }
 import ../../src/plans { Outline, RegionIds }
 import ./layout { Field, Shell }
+import ./region_tree
 import ./span_fields { SpanFields }
 import ./timeline { Axis, Track }
 import ./world_map { WorldMap }
@@ -148,6 +149,7 @@ view Preview(regions: [Entry], span: Span?, within: Span) {
 view RegionsField(edit ids: Draft<RegionIds>, listed: [Entry], offered: [Entry]) {
   var search = ""
   live matches = offered.filter(it => text_search.contains(it.details.name, @search))
+  live tree = region_tree.of(listed)
 
   fn choose(options: [Option]) {
     @ids.clear()
@@ -166,6 +168,11 @@ view RegionsField(edit ids: Draft<RegionIds>, listed: [Entry], offered: [Entry])
         on.change={choose(value)}
       />
     </div>
+    for region in chosen_from(listed, @ids) {
+      names = region_tree.names_inside(@tree, region.id)
+      if names.is_empty() { continue }
+      <small class="muted includes">"{region.details.name} includes {names.join(", ")}."</small>
+    }
   </div>
 }
 

@@ -4,6 +4,7 @@ import icons { Icon }
 import router
 import widgets/dialog
 import widgets/toasts
+import ../../src/lists
 import ../../src/overlaps
 import ../../src/plans { OwnPlan }
 import ./layout { Shell }
@@ -13,6 +14,7 @@ import ./scope_views { ScopeFacts }
 view PlanScreen(id: Text) at "/plans/{id}" in Shell {
   live own = await Server.plans.one(id)
   live all_overlaps = await Server.overlaps.mine()
+  live team = await Server.lists.all()
   live listed = @all_overlaps.filter(it => it.plan_id == id)
 
   <title>{@own.outline.title}</title>
@@ -23,7 +25,7 @@ view PlanScreen(id: Text) at "/plans/{id}" in Shell {
   </header>
   <ScopeFacts scope={@own.scope}/>
   if not @own.outline.summary.is_blank() { <p class="prose">{@own.outline.summary}</p> }
-  <Coverage own={@own.scope} shared={@listed.filter_map(it => it.shared)}/>
+  <Coverage own={@own.scope} shared={@listed.filter_map(it => it.shared)} listed={@team.regions}/>
   <div class="stack">
     <h2>"Overlaps"</h2>
     if @listed.is_empty() {
