@@ -1,12 +1,11 @@
-// Starts on a store that was saved before overlaps remembered what they had shared, or were closed.
-// In each of three regions, Bo has a plan for 2005 to 2020, and Ann had one for 2010 to 2012. Their
-// overlap in Alaska is anonymous. They met over the other two, and Ann then moved her Patagonia
-// plan to 2021 and 2022.
+// Starts on stores that earlier releases saved.
 import server/scenarios { TestClient, anonymous, checkpoint }
 import ../share/months { years }
-import ./account { mailed_code, signed_in }
+import ./account { joined, mailed_code, signed_in }
 import ./edits { in_words }
 import ./main { play_on_files }
+import ./moves { found, mailed, plan_for, shared_with }
+import ./nesting { held_by, list_region, move_region }
 import ./notices { mail_to }
 import ./overlap { Stage }
 import ./overlaps
@@ -15,7 +14,15 @@ import ./reset
 
 with scenarios
 
+// This was saved before overlaps remembered what they had shared, or were closed. In each of three
+// regions, Bo has a plan for 2005 to 2020, and Ann had one for 2010 to 2012. Their overlap in
+// Alaska is anonymous. They met over the other two, and Ann then moved her Patagonia plan to 2021
+// and 2022.
 const old_store: [u8] = embed "../test/data/before_shared_so_far.state"
+
+// This was saved before regions could nest. It has that release's suggested set, and Antarctica,
+// which the lead added. Ann's plan is for Antarctica, and Bo's for West Antarctica.
+const flat_store: [u8] = embed "../test/data/before_nesting.state"
 
 // A test's fast hashes can't match a saved password, so this sets it again.
 fn returning(name: Str) -> TestClient {
@@ -60,5 +67,31 @@ test "old overlaps start from what they share now, and one that shares nothing i
 
     expect mail_to("bo", since).map(line => Text(line.cut('.').0))
       == ["Another plan overlaps one of yours"]
+  })
+}
+
+test "old lists open with nothing nested, and their plans overlap as the lead nests them" {
+  since = checkpoint()
+  play_on_files([("data/state.1", flat_store)], () => {
+    (_, ann, bo) = (returning("lead"), returning("ann"), returning("bo"))
+    expect held_by(none).size == 18 and held_by("Antarctica").is_empty()
+    list_region("Global")
+    cy = joined("cy")
+    _ = plan_for(cy, ["Global"])
+    expect [ann, bo, cy].all(it => shared_with(it).is_empty()) and mailed(since) == [[], [], []]
+
+    move_region("West Antarctica", "Antarctica")
+    expect [ann, bo, cy].map(it => shared_with(it))
+      == [["West Antarctica"], ["West Antarctica"], []]
+    expect mailed(since) == [[found], [found], []]
+
+    move_region("Antarctica", "Global")
+    expect [ann, bo, cy].map(it => shared_with(it).sorted()) == [
+      ["Antarctica", "West Antarctica"],
+      ["West Antarctica", "West Antarctica"],
+      ["Antarctica", "West Antarctica"],
+    ]
+
+    expect mailed(since) == [[found, found], [found, found], [found, found]]
   })
 }
