@@ -24,12 +24,14 @@ pub fn config() -> http.Config {
 pub fn add(edit router: backend.Router) {
   account.add_routes(edit router)
   decisions.add_routes(edit router)
-  lists.add_routes(edit router)
   meetings.add_routes(edit router)
   overlaps.add_routes(edit router)
   people.add_routes(edit router)
   plans.add_routes(edit router)
   reset.add_routes(edit router)
+
+  // A move compares every pair of plans, and shouldn't be refused for how many there are.
+  router.with(http.Options { cpu: 30s }, group => lists.add_routes(edit group))
   backend.add_sign_out(edit router, database)
   router.background(() => account_mail.send_links(database))
   router.background(() => notices.deliver_all())

@@ -55,11 +55,14 @@ def crowd():
     ann = signed_in("ann")
 
     team = ann.send("lists/all")
+    # An overlap leaves out what's inside a shared region, so its list is longest without the holders.
+    holders = {region["details"].get("inside") for region in team["regions"]}
+    innermost = [region for region in team["regions"] if region["id"] not in holders]
     largest = {
         "title": "🧊" * 200,
         "summary": "🧊" * 2000,
         "subject": team["subjects"][0]["id"],
-        "regions": [region["id"] for region in team["regions"]],
+        "regions": [region["id"] for region in innermost],
         "months": team["data_months"],
     }
     plan_ids = [ann.send("plans/register", outline=largest) for _ in range(FULL_REGISTER)]
@@ -74,6 +77,13 @@ def crowd():
         ann.send("plans/revise", id=plan_id, change={"was": largest, "now": shorter})
     so_far = [shown["shared_so_far"]["months"] for shown in ann.send("overlaps/mine")]
     assert so_far == [largest["months"]] * (FULL_REGISTER * accepted)
+
+    # One move then rewrites every overlap.
+    moved, holder = innermost[:2]
+    change = {"was": moved["details"], "now": {**moved["details"], "inside": holder["id"]}}
+    lead.send("lists/update", id=moved["id"], change=change)
+    counts = [len(shown["shared"]["regions"]) for shown in ann.send("overlaps/mine")]
+    assert counts == [len(innermost) - 1] * (FULL_REGISTER * accepted)
 
 
 settings = {"DATA": "data", "ADMIN_EMAIL": "lead@example.com", "ADMIN_PASSWORD": PASSWORD, "SMTP": "log"}
