@@ -1,11 +1,12 @@
-// Plays drawn edits and answers, and compares what two authors are shown and mailed with a plain
-// model of the rules in NOTES.md. The model calls none of the server's code.
-import server/scenarios { checkpoint, wait }
+// Plays drawn edits, moves and answers, and compares what two authors are shown and mailed with a
+// plain model of the rules in NOTES.md. The model calls none of the server's code.
+import server/scenarios { Checkpoint, checkpoint, wait }
 import ../share/months { Span, years }
 import ./account { joined }
 import ./main { play_with_lists }
 import ./meetings { say }
 import ./named_scope { NamedScope }
+import ./nesting { move_region }
 import ./notices { mail_to }
 import ./plans { outline_for, registered, revise_plan }
 import ./overlaps
@@ -14,14 +15,14 @@ with scenarios
 
 const names: [Str; 2] = ["ann", "bo"]
 const subjects: [Str; 2] = ["Glacier mass loss", "Earthquake deformation"]
-const places: [Str; 3] = ["Alaska", "Greenland", "Patagonia"]
+const places: [Str; 4] = ["Alaska", "Greenland", "Patagonia", "Global"]
 
 type Author = Int where 0 <= it < 2
-type Place = Int where 0 <= it < 3
+type Place = Int where 0 <= it < 4
 type Year = Int where 2010 <= it <= 2014
 
 type Change = toggle(Place) | span(Year, Year) | other_subject | reorder
-type Step = revise(Author, Change) | meet | decline(Author)
+type Step = revise(Author, Change) | move(Place, Place?) | meet | decline(Author)
 
 data Area { subject: Text, regions: List<Text>, months: Span }
 
@@ -38,16 +39,38 @@ fn Area.apply(edit self, change: Change) {
   }
 }
 
-fn in_both(a: Area, b: Area) -> Area? {
-  regions = a.regions.filter(name => b.regions.has(name)).sorted()
+// Each region that lies inside another, with the name of that one.
+type Holders = Map<Text, Text>
+
+fn inside(holders: Holders, regions: [Text]) -> List<Text> {
+  if regions.is_empty() { return [] }
+  parts = holders.keys().filter(name => regions.has(holders[name]))
+  parts + inside(holders, parts)
+}
+
+fn covered(holders: Holders, regions: [Text]) -> List<Text> { inside(holders, regions) + regions }
+
+fn shortened(holders: Holders, regions: [Text]) -> List<Text> {
+  regions.filter(name => not inside(holders, regions).has(name)).sorted()
+}
+
+fn in_both(holders: Holders, a: Area, b: Area) -> Area? {
+  both =
+    places.filter(it => covered(holders, a.regions).has(it) and covered(holders, b.regions).has(it))
+  regions = shortened(holders, both.map(name => Text(name)))
   (first, last) = (max(a.months.first, b.months.first), min(a.months.last, b.months.last))
   if a.subject != b.subject or regions.is_empty() or first > last { return none }
   Area { subject: a.subject, regions, months: Span { first, last } }
 }
 
-// Brings the records up to date, and returns the mail for the author who didn't edit. The newest
-// record comes first.
-fn follow(edit records: List<Record>, now: Area?) -> List<Text> {
+// Brings the records up to date, and returns the mail for an author who is told. The newest record
+// comes first.
+fn follow(
+  edit records: List<Record>,
+  holders: Holders,
+  now: Area?,
+  is_move: Bool = false,
+) -> List<Text> {
   if records.first()?.now is none {
     found = now else return []
     records.insert(0, Record { now, so_far: found })
@@ -65,11 +88,17 @@ fn follow(edit records: List<Record>, now: Area?) -> List<Text> {
   so_far.regions = (was.regions + shared.regions.filter(name => not was.regions.has(name))).sorted()
   so_far.months.first = min(was.months.first, shared.months.first)
   so_far.months.last = max(was.months.last, shared.months.last)
-  if so_far == was { [] } else { ["An overlap has grown"] }
+  known = if is_move { was.regions } else { covered(holders, was.regions) }
+  is_known = shared.regions.all(name => known.has(name)) and so_far.months == was.months
+  if is_known { [] } else { ["An overlap has grown"] }
 }
 
 fn area_of(scope: NamedScope) -> Area {
   Area { subject: scope.subject, regions: scope.regions.map(it => it.name), months: scope.months }
+}
+
+fn headlines(name: Str, since: Checkpoint) -> List<Text> {
+  mail_to(name, since).map(line => Text(line.cut('.').0))
 }
 
 fn play_against_model(steps: [Step]) {
@@ -85,26 +114,40 @@ fn play_against_model(steps: [Step]) {
       it => registered(it, "Firn", ["Alaska", "Greenland"], start.months, subjects[0])
     )
     var areas = [start, start], records: List<Record> = [Record { now: start, so_far: start }]
+    var holders: Holders = Map.of(places[..3], name => (Text(name), Text("Global")))
     wait(20s)
 
     for step in steps {
       before = authors.map(author => author.send(Server.overlaps.mine()))
       match step {
         :revise(editor, change) => {
-          (other, since, shared_before) = (1 - editor, checkpoint(), in_both(areas[0], areas[1]))
+          (other, since, shared_before) =
+            (1 - editor, checkpoint(), in_both(holders, areas[0], areas[1]))
           areas[editor].apply(change)
           Area { subject, regions, months: span } = copy areas[editor]
           title: Text = "About {regions[0]}"
           now = outline_for(authors[editor], title, regions.map(it => it[..]), span, subject)
           revise_plan(authors[editor], ids[editor], outline => outline = now)
 
-          shared = in_both(areas[0], areas[1])
-          expect mail_to(names[other], since).map(line => Text(line.cut('.').0))
-            == follow(edit records, shared)
+          shared = in_both(holders, areas[0], areas[1])
+          expect headlines(names[other], since) == follow(edit records, holders, shared)
           expect mail_to(names[editor], since).is_empty()
           if shared == shared_before {
             expect authors[other].send(Server.overlaps.mine()) == before[other]
           }
+        }
+        :move(place, into) => {
+          (name, holder, since) = (places[place], into.map(it => places[it]), checkpoint())
+          if holder is some(outer) and covered(holders, [name]).has(outer) {
+            expect move_region(name, holder) fails e and e.kind is :invalid
+          } else {
+            move_region(name, holder)
+            _ = holders.swap_remove(name)
+            if holder is some(outer) { holders[name] = outer }
+          }
+
+          mail = follow(edit records, holders, in_both(holders, areas[0], areas[1]), is_move: true)
+          expect names.all(it => headlines(it, since) == mail)
         }
         _ if records.first()?.now is none or records[0].is_introduced => continue
         :meet => {
@@ -125,15 +168,17 @@ fn play_against_model(steps: [Step]) {
         shown = author.send(Server.overlaps.mine())
         expect shown.map(it => it.shared.map(area_of)) == records.map(it => it.now)
         expect shown.map(it => it.other is not none) == records.map(it => it.is_introduced)
-        expect shown.map(it => it.shared_so_far.map(area_of))
-          == records.map(it => if it.now == it.so_far { none } else { some(it.so_far) })
+        expect shown.map(it => it.shared_so_far.map(area_of)) == records.map(it => {
+          so_far = Area { ..it.so_far, regions: shortened(holders, it.so_far.regions) }
+          if it.now == so_far { none } else { some(so_far) }
+        })
       }
     }
   })
 }
 
 // Eight steps can't use up an author's 20 mails.
-test "any edits and answers show and mail just what the model does" (steps: [Step; 8]) {
+test "any edits, moves and answers show and mail just what the model does" (steps: [Step; 8]) {
   set_time_limit(5m)
   play_against_model(steps)
 }
@@ -152,5 +197,22 @@ test "each introduction leaves its own record, and months that are jumped over c
     :meet,
     away,
     away,
+  ])
+}
+
+test "a closed record's regions are shortened by later moves, at any depth" {
+  play_against_model([
+    :revise(0, :toggle(2)),
+    :revise(0, :toggle(0)),
+    :revise(0, :toggle(1)),
+    :move(2, 1),
+    :move(1, 0),
+    :meet,
+    :revise(0, :toggle(3)),
+    :move(3, 2),
+    :move(0, none),
+    :move(2, none),
+    :move(2, 3),
+    :move(3, 1),
   ])
 }
