@@ -1,4 +1,5 @@
 // The overlaps of plans whose regions nest, and what a move does to them.
+import tasks
 import test_tabs { BrowserTab, css }
 import server/scenarios { Checkpoint, TestClient, checkpoint, kill, start, wait }
 import ../share/months { years }
@@ -8,10 +9,10 @@ import ./lists { id_named, retire }
 import ./main { play_with_lists }
 import ./meetings { say, stage }
 import ./named_scope { NamedScope }
-import ./nesting { held_by, list_region, move_region }
+import ./nesting { held_by, list_region, move_region, moving }
 import ./notices { mail_to }
 import ./overlaps
-import ./plans { registered, revise_plan }
+import ./plans { outline_for, registered, revise_plan }
 
 with scenarios
 
@@ -187,6 +188,24 @@ test "the page allows that a move may be why an overlap has ended" with test_tab
 
     move_region(thwaites, none)
     expect ann.open_tab("/overlaps/{id}").screen().contains("moved on the team's lists")
+  })
+}
+
+test "a move that races a new plan leaves just one overlap" {
+  play_with_lists(() => {
+    (ann, bo) = (joined("ann"), joined("bo"))
+    _ = plan_for(bo, ["Greenland"])
+    racing = [
+      signed_in("lead").new_call(moving("Alaska", "Greenland")),
+      ann.new_call(
+        Server.plans.register(outline_for(ann, "Surges", ["Alaska"], years(2010, 2015)))
+      ),
+    ]
+
+    simulate(only: [], () => {
+      expect tasks.map_index(2, i => racing[i].send().status()) == [200, 200]
+      expect shared_with(ann) == ["Alaska"] and shared_with(bo) == ["Alaska"]
+    })
   })
 }
 

@@ -9,6 +9,7 @@ import ./decisions { confirm_as, propose_as, take_back_as }
 import ./lists { Details, id_named, retire }
 import ./main { play }
 import ./meetings { introduced_pair, say }
+import ./nesting { list_region, move_region, moving }
 import ./overlaps { Pair }
 import ./plan { Title }
 import ./plans { Outline, ice, outline_for, registered, revise_plan, withdraw_plan }
@@ -69,6 +70,40 @@ test "an author can't tell the other's title or remaining plan, even after askin
   })
 }
 
+// Ann is meant to find more of a larger plan by widening her own, so she makes up no plans here.
+test "an author can't tell whether the other chose just the shared region or a larger one" {
+  set_time_limit(5m)
+  finding: [Str] = ["POST /_calls/plans/register", "POST /_calls/plans/revise"]
+  two_worlds.run(play_with_short_lists, except: finding, worlds => {
+    (ann, bo, span) = (joined("ann"), joined("bo"), years(2010, 2015))
+    list_region("Global")
+    for name in ["Alaska", "Greenland"] { move_region(name, "Global") }
+    _ = registered(ann, "Melt seasons", ["Greenland", "Alaska"], span)
+    _ = worlds.secretly_either(
+      owner: bo,
+      outsiders: [ann],
+      () => post_plan(bo, "Firn", ["Alaska", "Greenland"], span),
+      () => post_plan(bo, "Firn", ["Global"], span),
+    )
+
+    _ = registered(ann, "Surges", ["Alaska"], span)
+    say(ann, only_overlap(ann), :yes)
+    say(bo, only_overlap(bo), :no)
+  })
+}
+
+// The lead is meant to find a plan by registering one that overlaps it.
+test "a lead can't tell whether a move starts or ends other people's overlaps" {
+  set_time_limit(5m)
+  two_worlds.run(play_with_short_lists, except: ["POST /_calls/plans/register"], worlds => {
+    (lead, bo, span) = (signed_in("lead"), joined("bo"), years(2010, 2015))
+    _ = registered(joined("ann"), "Melt seasons", ["Greenland"], span)
+    _ = worlds.secretly(owner: bo, outsiders: [lead], () => post_plan(bo, "Firn", ["Alaska"], span))
+    _ = lead.send(moving("Alaska", "Greenland"))
+    _ = lead.send(moving("Alaska", none))
+  })
+}
+
 test "an author can't tell who is asking to meet, even if they're the lead" {
   set_time_limit(5m)
   two_worlds.run(play_with_short_lists, worlds => {
@@ -107,8 +142,8 @@ test "an author who has been introduced can't tell a later title or summary, eve
 // The two worlds have different plans, which Ann is meant to find by moving her own onto them.
 test "an author can't tell that a new overlap is with the plan in their closed record" {
   set_time_limit(5m)
-  moving: [Str] = ["POST /_calls/plans/register", "POST /_calls/plans/revise"]
-  two_worlds.run(play_with_short_lists, except: moving, worlds => {
+  finding: [Str] = ["POST /_calls/plans/register", "POST /_calls/plans/revise"]
+  two_worlds.run(play_with_short_lists, except: finding, worlds => {
     Pair { ann, bo, anns_plan, bos_plan, id } = introduced_pair()
     cy = joined("cy")
     cys_plan = registered(cy, "Ice fields", ["Patagonia"], years(2003, 2004))
