@@ -23,38 +23,102 @@ pub spec fn State.is_in_step_but_for(self, plan_id: Str) -> Bool {
     }
 }
 
-pub proof fn new_state_is_in_step() { claim State {}.is_in_step() }
+// The nesting is sound, each plan's regions are on the lists, and the overlaps are in step.
+pub spec fn State.is_valid(self) -> Bool {
+  nesting_rules.is_sound(@terms) and has_listed_regions(@terms, @plans) and @is_in_step()
+}
+
+// Only two who have been introduced have a closed record.
+spec fn State.closes_only_introductions(self) -> Bool {
+  every id: Text {
+    if @overlaps.row(id) is some(row) { row.shared is not none or row.introduction is not none }
+  }
+}
+
+spec fn has_listed_regions(terms: Terms, plans: Plans) -> Bool {
+  every id: Text {
+    if plans.row(id) is some(stored) { sharing_rules.is_on_lists(terms, scope_in(stored)) }
+  }
+}
+
+pub proof fn new_state_is_valid() {
+  claim State {}.is_valid()
+
+  nesting_rules.empty_lists_are_sound(State {}.terms)
+}
+
+// A change to the lists that isn't a move has no overlap to bring up to date.
+pub proof fn stays_in_step(before: State, after: State) {
+  require before.is_valid() and nesting_rules.has_no_move(before.terms, after.terms)
+  require identical(before.plans, after.plans) and identical(before.overlaps, after.overlaps)
+  claim after.is_in_step()
+
+  prove every a: Text {
+    every b: Text { compare_alike(before.terms, after.terms, before.plans, a, b) }
+  } by {
+    compares_the_same(before.terms, after.terms, before.plans, a, b)
+  }
+}
+
+spec fn compare_alike(before: Terms, after: Terms, plans: Plans, a: Text, b: Text) -> Bool {
+  do_overlap(before, plans, a, b) == do_overlap(after, plans, a, b) and every part: Scope {
+    is_common_part(before, plans, a, b, part) == is_common_part(after, plans, a, b, part)
+  }
+}
+
+proof fn compares_the_same(before: Terms, after: Terms, plans: Plans, a: Text, b: Text) {
+  require nesting_rules.is_sound(before) and nesting_rules.has_no_move(before, after)
+  require has_listed_regions(before, plans)
+  claim compare_alike(before, after, plans, a, b)
+
+  if plans.row(a) is some(x) and plans.row(b) is some(y) {
+    sharing_rules.lists_the_same(before, after, scope_in(x), scope_in(y))
+  }
+}
 
 // A row has what its plans share, unless it's the closed record of an introduction.
 spec fn is_current(terms: Terms, plans: Plans, row: Overlap) -> Bool {
-  if row.shared is none { return row.introduction is not none }
-  identical(row.shared, common_part(terms, plans, row.first.plan_id, row.second.plan_id))
+  shared = row.shared else return row.introduction is not none
+  is_common_part(terms, plans, row.first.plan_id, row.second.plan_id, shared)
 }
 
 // If these two plans overlap, there's a row for them that isn't closed.
 spec fn State.covers(self, a: Text, b: Text) -> Bool {
-  common_part(@terms, @plans, a, b) is none or any id: Text {
+  not do_overlap(@terms, @plans, a, b) or any id: Text {
     @overlaps.row(id) is some(row) and row.shared is not none and joins(row, a, b)
   }
 }
 
-spec fn common_part(terms: Terms, plans: Plans, a: Text, b: Text) -> Scope? {
+spec fn do_overlap(terms: Terms, plans: Plans, a: Text, b: Text) -> Bool {
+  plans.row(a) is some(x) and plans.row(b) is some(y) and do_sealed_overlap(terms, x, y)
+}
+
+spec fn is_common_part(terms: Terms, plans: Plans, a: Text, b: Text, part: Scope) -> Bool {
+  plans.row(a) is some(x) and plans.row(b) is some(y) and is_sealed_part(terms, x, y, part)
+}
+
+spec fn do_sealed_overlap(terms: Terms, a: Private<Plan>, b: Private<Plan>) -> Bool {
   opaque
 
-  claim identical(
-    result,
-    if plans.row(a) is some(x) and plans.row(b) is some(y) {
-      compare_sealed(terms, x, y)
-    } else {
-      none
-    },
-  )
+  a.owner != b.owner and sharing_rules.do_overlap(terms, scope_in(a), scope_in(b))
+}
 
-  compare_sealed(terms, try plans.row(a), try plans.row(b))
+spec fn is_sealed_part(terms: Terms, a: Private<Plan>, b: Private<Plan>, part: Scope) -> Bool {
+  opaque
+
+  claim if result { do_sealed_overlap(terms, a, b) }
+
+  a.owner != b.owner and sharing_rules.is_shared_part(terms, scope_in(a), scope_in(b), part)
+}
+
+// `shared` is what these two plans have in common, or none if they don't overlap.
+spec fn is_comparison(terms: Terms, plans: Plans, a: Text, b: Text, shared: Scope?) -> Bool {
+  part = shared else return not do_overlap(terms, plans, a, b)
+  is_common_part(terms, plans, a, b, part)
 }
 
 proof fn overlapping_is_mutual(terms: Terms, plans: Plans, a: Text, b: Text) {
-  claim (common_part(terms, plans, a, b) is none) == (common_part(terms, plans, b, a) is none)
+  claim do_overlap(terms, plans, a, b) == do_overlap(terms, plans, b, a)
 }
 
 spec fn follows_plan(row: Overlap, plan_id: Str) -> Bool {
@@ -82,7 +146,11 @@ spec fn is_refreshed(terms: Terms, plans: Plans, was: Overlap?, now: Overlap?) -
   earlier = was else return now is none
   if earlier.shared is none { return identical(now, was) }
 
-  shared = common_part(terms, plans, earlier.first.plan_id, earlier.second.plan_id)
+  shared = now?.shared
+  if not is_comparison(terms, plans, earlier.first.plan_id, earlier.second.plan_id, shared) {
+    return false
+  }
+
   if shared is none and earlier.introduction is none { return now is none }
   if shared == earlier.shared { return identical(now, was) }
   identical(now, some(Overlap { ..earlier, shared, shared_earlier: earlier.shared_so_far() }))

@@ -5,6 +5,7 @@ import unicode
 import server/backend { Staff, Tx, User }
 import ../share/months { Span }
 import ./nesting
+import ./nesting_rules
 import ./state { State, Terms }
 import ./suggestions
 import ./term { Kind, Pin, Term, TermName }
@@ -29,7 +30,7 @@ export query all(_: User, db: State) -> Lists {
 
 export mutation add(_: Staff, edit db: State, edit tx: Tx, kind: Kind, details: Details) {
   id = tx.new_id()
-  db.terms.insert(id, checked_term(db, id, kind, details))
+  add_term(edit db, id, checked_term(db, id, kind, details))
 }
 
 export mutation update(
@@ -41,8 +42,7 @@ export mutation update(
 ) -> Details {
   saved = db.terms.get(id) else fail calls.not_found("That isn't on the team's lists.")
   edited = checked_term(db, id, saved.kind, change.over(details_of(saved)))
-  db.terms.put(id, edited)
-  if edited.inside != saved.inside { db.match_move(edit tx) }
+  replace_term(edit db, edit tx, id, edited)
   details_of(edited)
 }
 
@@ -50,7 +50,7 @@ export mutation add_suggestions(_: Staff, edit db: State, edit tx: Tx) {
   for suggested in suggestions.all {
     if id_of(db.terms, suggested.term) is not none { continue }
     inside = suggested.holder.map(it => id_of(db.terms, it) else panic("a holder comes first"))
-    db.terms.insert(tx.new_id(), Term { ..suggested.term, inside })
+    add_term(edit db, tx.new_id(), Term { ..suggested.term, inside })
   }
 }
 
@@ -58,6 +58,38 @@ export mutation add_suggestions(_: Staff, edit db: State, edit tx: Tx) {
 export mutation set_data_months(_: Staff, edit db: State, change: Edit<Span>) -> Span {
   db.data_months = change.over(db.data_months)
   db.data_months
+}
+
+fn add_term(edit db: State, id: Str, added: Term) {
+  proved require added.inside is none
+    or (added.inside is some(outer) and db.terms.row(outer) is not none)
+  claim if (old db).is_valid() { db.is_valid() }
+
+  spec before = db
+  db.terms.insert(id, added)
+  prove if before.is_valid() { db.is_valid() } by {
+    nesting_rules.stays_sound(before.terms, db.terms, id)
+    state.stays_in_step(before, db)
+  }
+}
+
+fn replace_term(edit db: State, edit tx: Tx, id: Str, edited: Term) {
+  proved require db.terms.row(id) is not none
+    and nesting_rules.may_hold(db.terms, edited.inside, id)
+  claim if (old db).is_valid() { db.is_valid() }
+
+  spec before = db
+  is_move = edited.inside != nesting.holder_of(db.terms, id)
+  db.terms.put(id, edited)
+  prove if before.is_valid() { nesting_rules.is_sound(db.terms) } by {
+    nesting_rules.stays_sound(before.terms, db.terms, id)
+  }
+
+  prove if before.is_valid() and not is_move { db.is_in_step() } by {
+    state.stays_in_step(before, db)
+  }
+
+  if is_move { db.match_move(edit tx) }
 }
 
 // The index puts them in the order of their names.
@@ -96,6 +128,12 @@ fn checked_term(db: State, id: Str, kind: Kind, details: Details) -> Term {
 }
 
 fn check_holder(terms: Terms, id: Str, kind: Kind, holder_id: Str) {
+  // The rules would hold if every move were refused, so this also says that no good one is.
+  claim succeeds
+    == (kind is :region
+      and terms.row(holder_id)?.kind == Kind.region
+      and not nesting_rules.is_covered(terms, [id], holder_id))
+
   if kind is not :region { fail calls.invalid("Only a region can lie inside another.") }
   if terms.get(holder_id)?.kind != Kind.region {
     fail calls.invalid("Choose a region from the team's list.", field: "inside")

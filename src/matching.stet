@@ -15,6 +15,7 @@ pub fn State.match_plan(edit self, edit tx: saved_state.Tx, plan_id: Str) {
 
   claim if (old self).is_in_step_but_for(plan_id) { @is_in_step() }
 
+  recorded = @overlaps.all_with_key(it => it.plan, plan_id).keys()
   @announce(edit tx, @add_overlaps(tx.now, plan_id), :plan_changed)
   spec added = self
   prove if (old self).is_in_step_but_for(plan_id) { @is_in_step_but_for(plan_id) }
@@ -22,7 +23,7 @@ pub fn State.match_plan(edit self, edit tx: saved_state.Tx, plan_id: Str) {
     overlapping_is_mutual(@terms, @plans, a, plan_id)
   }
 
-  @refresh_overlaps(edit tx, plan_id)
+  @refresh_overlaps(edit tx, recorded, :plan_changed)
   prove every a: Text {
     every b: Text {
       if added.covers(a, b) { @covers(a, b) }
@@ -32,13 +33,42 @@ pub fn State.match_plan(edit self, edit tx: saved_state.Tx, plan_id: Str) {
 
 // Call this in the change that moves a region.
 pub fn State.match_move(edit self, edit tx: saved_state.Tx) {
-  var added = List<Text>()
-  for plan_id in @plans.all().keys() { added.append(@add_overlaps(tx.now, plan_id)) }
+  claim identical(self, State { ..old self, overlaps: @overlaps })
+  claim every id: Text {
+    (was, now) = ((old @overlaps).row(id), @overlaps.row(id))
+    is_kept_or_fresh(@terms, @plans, was, now) or is_refreshed(@terms, @plans, was, now)
+  }
 
-  // In the order that they were found, an author's mails would tell whose plan was registered
-  // first.
+  claim if (old self).closes_only_introductions() { @is_in_step() }
+
+  var added = List<Text>()
+  (plan_ids, recorded) = (@plans.all().keys(), @overlaps.all().keys())
+  for done, plan_id in plan_ids {
+    invariant identical(self, State { ..old self, overlaps: @overlaps })
+    invariant every id: Text {
+      is_kept_or_fresh(@terms, @plans, (old @overlaps).row(id), @overlaps.row(id))
+    }
+
+    invariant every a in plan_ids[..done] {
+      every b: Text { @covers(a, b) }
+    }
+
+    added.append(@add_overlaps(tx.now, plan_id))
+  }
+
+  spec complete = self
+  prove every a: Text {
+    every b: Text { @covers(a, b) }
+  }
+
+  // Mail in the order that they were found would tell an author which plan was registered first.
   @announce(edit tx, added.sorted(), :region_moved)
-  for id in @overlaps.all().keys() { @refresh_overlap(edit tx, id, :region_moved) }
+  @refresh_overlaps(edit tx, recorded, :region_moved)
+  prove every a: Text {
+    every b: Text {
+      if complete.covers(a, b) { @covers(a, b) }
+    }
+  }
 }
 
 // Returns the new overlaps' ids.
@@ -115,18 +145,18 @@ fn State.unrecorded_overlaps(self, plan_id: Str) -> List<Overlap> {
   found
 }
 
-fn State.refresh_overlaps(edit self, edit tx: saved_state.Tx, plan_id: Str) {
+fn State.refresh_overlaps(edit self, edit tx: saved_state.Tx, recorded: [Text], cause: Cause) {
+  proved require recorded.strictly_sorted((a, b) => a < b)
   claim identical(self, State { ..old self, overlaps: @overlaps })
   claim every id: Text {
     was = (old @overlaps).row(id)
-    if was is some(row) and follows_plan(row, plan_id) {
+    if recorded.has(id) {
       is_refreshed(@terms, @plans, was, @overlaps.row(id))
     } else {
       identical(@overlaps.row(id), was)
     }
   }
 
-  recorded = @overlaps.all_with_key(it => it.plan, plan_id).keys()
   for done, id in recorded {
     invariant identical(self, State { ..old self, overlaps: @overlaps })
     invariant every key: Text {
@@ -138,7 +168,7 @@ fn State.refresh_overlaps(edit self, edit tx: saved_state.Tx, plan_id: Str) {
       }
     }
 
-    @refresh_overlap(edit tx, id, :plan_changed)
+    @refresh_overlap(edit tx, id, cause)
   }
 }
 
@@ -147,7 +177,7 @@ fn State.refresh_overlap(edit self, edit tx: saved_state.Tx, id: Str, cause: Cau
   // shared so far, and a move when it lists a region for the first time.
   spec was = (old @overlaps).row(id)
   claim notices.send called == match cause {
-    :plan_changed => not plan.is_covered_by(@terms, @overlaps.row(id)?.shared, was?.shared_so_far())
+    :plan_changed => not plan.adds_nothing(@terms, @overlaps.row(id)?.shared, was?.shared_so_far())
     :region_moved => not plan.is_within(@overlaps.row(id)?.shared, was?.shared_so_far())
   }
 
@@ -157,6 +187,11 @@ fn State.refresh_overlap(edit self, edit tx: saved_state.Tx, id: Str, cause: Cau
       and was is some(row)
       and (recipient_id == own_then_other(row, (old tx).user_id).1.author_id
         or (cause is :region_moved and is_author(was, recipient_id)))
+  }
+
+  claim if cause is :region_moved and notices.send called and was is some(row) {
+    notices.send(recipient_id: row.first.author_id) called
+      and notices.send(recipient_id: row.second.author_id) called
   }
 
   saved = @overlaps.get(id) else return
@@ -177,13 +212,18 @@ fn State.refresh_overlap(edit self, edit tx: saved_state.Tx, id: Str, cause: Cau
 }
 
 fn State.shared_now(self, saved: Overlap) -> Scope? {
+  claim is_comparison(@terms, @plans, saved.first.plan_id, saved.second.plan_id, result)
+
   compare_sealed(@terms, try @plans.get(saved.first.plan_id), try @plans.get(saved.second.plan_id))
 }
 
 // Looks inside two people's plans, and lets out only what's in both.
 pub fn compare_sealed(terms: Terms, a: Private<Plan>, b: Private<Plan>) -> Scope? {
   claim if a.owner == b.owner { result is none }
-  claim if a.owner != b.owner { result == plan.shared_part(terms, scope_in(a), scope_in(b)) }
+  claim match result {
+    some(shared) => is_sealed_part(terms, a, b, shared)
+    none => not do_sealed_overlap(terms, a, b)
+  }
 
   if a.owner == b.owner { return none }
   first = try a.read(private_rows.read_as(a.owner))

@@ -51,15 +51,14 @@ export query one(user: User, db: State, id: Text) -> ShownOverlap {
 fn shown(terms: Terms, known: KnownOverlap) -> ShownOverlap {
   KnownOverlap { id, seen, own_plan } = known
   own = if seen.shared is none { seen.own_card?.plan } else { own_plan }
-  so_far = plan.spanning(seen.shared_earlier, seen.shared)
-  more = if plan.is_covered_by(terms, so_far, seen.shared) { none } else { so_far }
+  more = more_so_far(terms, seen.shared_earlier, seen.shared)
   ShownOverlap {
     id,
     plan_id: seen.own_plan_id,
     own: paper(terms, own else panic("an overlap has both its plans, or else their cards")),
     is_withdrawn: own_plan is none,
     shared: seen.shared.map(scope => NamedScope(terms, scope)),
-    shared_so_far: more.map(scope => NamedScope(terms, plan.shortened(terms, scope))),
+    shared_so_far: more.map(scope => NamedScope(terms, scope)),
     own_answer: seen.own_answer,
     stage: seen.stage,
     other: seen.other.map(card => Colleague {
@@ -71,6 +70,17 @@ fn shown(terms: Terms, known: KnownOverlap) -> ShownOverlap {
     proposal: decisions.proposal_in(seen),
     decision: decisions.decision_in(seen),
   }
+}
+
+// What has been shared so far, shortened, or none if that's no more than is shared `now`.
+fn more_so_far(terms: Terms, earlier: Scope?, now: Scope?) -> Scope? {
+  claim (result is none) == plan.adds_nothing(terms, earlier, now)
+  claim if result is some(short) {
+    plan.spanning(earlier, now) is some(full) and plan.is_shortened(terms, short, full)
+  }
+
+  if plan.is_covered_by(terms, earlier, now) { return none }
+  plan.shortened(terms, try plan.spanning(earlier, now))
 }
 
 fn paper(terms: Terms, planned: Plan) -> Paper {
@@ -90,11 +100,7 @@ spec fn shows_card(terms: Terms, other: Colleague?, saved: Card?) -> Bool {
 // It has what's shared now, and leaves out what has been shared so far only if that's no more.
 spec fn shows_shared(terms: Terms, given: ShownOverlap, row: Overlap) -> Bool {
   is_named(terms, given.shared, row.shared)
-    and if plan.is_covered_by(terms, row.shared_earlier, row.shared) {
-      given.shared_so_far is none
-    } else {
-      is_named(terms, given.shared_so_far, row.shared_so_far().map(it => plan.shortened(terms, it)))
-    }
+    and is_named(terms, given.shared_so_far, more_so_far(terms, row.shared_earlier, row.shared))
 }
 
 spec fn is_named(terms: Terms, given: NamedScope?, saved: Scope?) -> Bool {

@@ -1,6 +1,8 @@
 // A planned paper.
 import ../share/months { Span }
 import ./nesting
+import ./nesting_rules { is_covered, lies_inside }
+import ./sharing_rules { is_shared }
 import ./state { Terms }
 
 pub type Title = Text
@@ -17,16 +19,17 @@ pub data Plan { title: Title, summary: Summary, scope: Scope }
 pub fn shared_part(terms: Terms, a: Scope, b: Scope) -> Scope? {
   // They overlap exactly when they share a subject, at least one month and a region that both
   // cover.
-  claim (result is not none)
-    == (a.subject == b.subject
-      and any region: Text { both_cover(terms, a, b, region) }
-      and any at in a.months.first..=a.months.last { b.months.first <= at <= b.months.last })
+  claim if nesting_rules.is_sound(terms) {
+    (result is not none)
+      == (a.subject == b.subject
+        and any region: Text { is_shared(terms, a, b, region) }
+        and any at in a.months.first..=a.months.last { b.months.first <= at <= b.months.last })
+  }
 
-  // It lists the regions that both cover, leaving out any that lies inside another of those.
-  claim if result is some(shared) {
-    shared.subject == a.subject and every region: Text {
-      shared.regions.has(region) == is_outermost_in_both(terms, a, b, region)
-    }
+  // The result has the outermost regions that both cover, and so nothing of the rest of either.
+  claim match result {
+    some(shared) => sharing_rules.is_shared_part(terms, a, b, shared)
+    none => not sharing_rules.do_overlap(terms, a, b)
   }
 
   claim if result is some(shared) {
@@ -35,6 +38,8 @@ pub fn shared_part(terms: Terms, a: Scope, b: Scope) -> Scope? {
     }
   }
 
+  proof sharing_rules.lists_only_chosen(terms, a, b)
+  proof sharing_rules.lists_some(terms, a, b)
   (first, last) = (max(a.months.first, b.months.first), min(a.months.last, b.months.last))
   if a.subject != b.subject or first > last { return none }
 
@@ -50,6 +55,8 @@ fn both_cover(terms: Terms, a: Scope, b: Scope, region: Str) -> Bool {
 }
 
 fn is_outermost_in_both(terms: Terms, a: Scope, b: Scope, region: Str) -> Bool {
+  claim result == sharing_rules.is_listed(terms, a, b, region)
+
   both_cover(terms, a, b, region)
     and not (nesting.holder_of(terms, region) is some(holder) and both_cover(terms, a, b, holder))
 }
@@ -69,6 +76,8 @@ pub fn is_within(part: Scope?, whole: Scope?) -> Bool {
 
 // The same, but a region of `part` may also lie inside one of `whole`.
 pub fn is_covered_by(terms: Terms, part: Scope?, whole: Scope?) -> Bool {
+  claim result == adds_nothing(terms, part, whole)
+
   inner = part else return true
   outer = whole else return false
   inner.regions.all(region => nesting.covers(terms, outer.regions, region))
@@ -78,6 +87,9 @@ pub fn is_covered_by(terms: Terms, part: Scope?, whole: Scope?) -> Bool {
 
 // Leaves out each region that lies inside another of them.
 pub fn shortened(terms: Terms, scope: Scope) -> Scope {
+  claim is_shortened(terms, result, scope)
+
+  proof nesting_rules.covered_by_holders(terms, scope.regions)
   shared_part(terms, scope, scope) else panic("no region lies inside itself")
 }
 
@@ -96,6 +108,20 @@ pub fn spanning(a: Scope?, b: Scope?) -> Scope? {
   other = b else return a
   regions = one.regions + other.regions.filter(region => not one.regions.has(region))
   Scope { subject: one.subject, regions, months: one.months.stretched_over(other.months) }
+}
+
+// `whole` covers every region of `part`, and has every month.
+pub spec fn adds_nothing(terms: Terms, part: Scope?, whole: Scope?) -> Bool {
+  (every region: Text {
+    not has_region(part, region) or (whole is some(all) and is_covered(terms, all.regions, region))
+  }) and every at: Int { not has_month(part, at) or has_month(whole, at) }
+}
+
+pub spec fn is_shortened(terms: Terms, short: Scope, full: Scope) -> Bool {
+  short.subject == full.subject and short.months == full.months and every region: Text {
+    short.regions.has(region)
+      == (full.regions.has(region) and not lies_inside(terms, region, full.regions))
+  }
 }
 
 spec fn has_region(scope: Scope?, region: Str) -> Bool { scope?.regions.has(region) == true }

@@ -36,6 +36,9 @@ export query one(user: User, db: State, id: Text) -> OwnPlan {
 export mutation register(user: User, edit db: State, edit tx: Tx, outline: Outline) -> Text {
   check_room(db.own_plan_ids(user).size)
   check_choices(db.terms, db.data_months, outline, none)
+
+  // The proof that a new region changes no overlap needs this.
+  prove every region in outline.regions { db.terms.row(region) is not none }
   id = ids.Maker(tx.now).id_for("plan")
   db.plans.insert(id, Private(tx.user_id, plan_from(outline)))
   db.match_plan(edit tx, id)

@@ -1,11 +1,11 @@
 // Proofs that secrets are kept. Each changes a secret, and shows that an answer stays the same.
 // Nothing calls them.
 import calls { Edit, Seen }
-import server/backend { Tx, User }
+import server/backend { Staff, Tx, User }
 import server/private_rows { Private }
 import ./account
 import ./decisions { ShownProposal }
-import ./lists
+import ./lists { Details }
 import ./meetings { Question }
 import ./overlap { Answer, Overlap, Side, Verdict }
 import ./overlaps
@@ -124,6 +124,23 @@ fn make(edit db: State, edit tx: Tx, user: User, write: Write) {
     :confirm(id, seen) => decisions.confirm(user, edit db, edit tx, id, seen)
     :take_back(id, seen) => decisions.take_back(user, edit db, edit tx, id, seen)
   }
+}
+
+// A lead gets the same reply to a move, or any other edit of the lists, whatever plans there are.
+pub fn hides_from_moves(
+  edit a: State,
+  edit b: State,
+  edit tx: Tx,
+  lead: Staff,
+  id: Text,
+  change: Edit<Details>,
+) -> ProofOnly<Bool> fails nothing {
+  proved require identical(a.terms, b.terms)
+  claim result
+
+  in_a = reply(() => lists.update(lead, edit a, edit tx, id, change))
+  in_b = reply(() => lists.update(lead, edit b, edit tx, id, change))
+  proof_only(identical(in_a, in_b))
 }
 
 // Until an introduction, an author sees the same whoever is on the other side, and whichever of

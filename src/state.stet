@@ -15,10 +15,12 @@ import server/store
 import ../share/months { Span, month }
 import ./ids
 import ./nesting
+import ./nesting_rules
 import ./notices { News }
 import ./overlap { Answer, Card, Decision, Introduction, Overlap, Proposal, Side, Stage, Verdict }
 import ./plan { Plan, Scope }
 import ./roles { Role }
+import ./sharing_rules
 import ./term { Kind, Term }
 
 pub type UserName = Text
@@ -205,7 +207,7 @@ pub State is saved_state.Stored {
 
     // `invariants` checks this as the server runs.
     if not tx.skips_proof {
-      proved require if before.is_in_step() { after.is_in_step() }
+      proved require if before.is_valid() { after.is_valid() }
     }
   }
 

@@ -1,0 +1,122 @@
+// What two plans share, when regions lie inside one another. Only proofs use this.
+import ./nesting_rules {
+  by_induction, covered_by_holder, holder, is_covered, is_sound, lies_inside,
+}
+import ./plan { Scope }
+import ./state { Terms }
+
+pub spec fn is_shared(terms: Terms, a: Scope, b: Scope, region: Text) -> Bool {
+  is_covered(terms, a.regions, region) and is_covered(terms, b.regions, region)
+}
+
+// `lists_the_outermost` says this in the owner's words.
+pub spec fn is_listed(terms: Terms, a: Scope, b: Scope, region: Text) -> Bool {
+  is_shared(terms, a, b, region)
+    and not (holder(terms, region) is some(outer) and is_shared(terms, a, b, outer))
+}
+
+pub spec fn do_overlap(terms: Terms, a: Scope, b: Scope) -> Bool {
+  a.subject == b.subject
+    and max(a.months.first, b.months.first) <= min(a.months.last, b.months.last)
+    and any region: Text { is_listed(terms, a, b, region) }
+}
+
+pub spec fn is_shared_part(terms: Terms, a: Scope, b: Scope, part: Scope) -> Bool {
+  do_overlap(terms, a, b)
+    and part.subject == a.subject
+    and part.months.first == max(a.months.first, b.months.first)
+    and part.months.last == min(a.months.last, b.months.last)
+    and every region: Text { part.regions.has(region) == is_listed(terms, a, b, region) }
+}
+
+pub proof fn lists_only_chosen(terms: Terms, a: Scope, b: Scope) {
+  claim every region: Text {
+    if is_listed(terms, a, b, region) { a.regions.has(region) or b.regions.has(region) }
+  } by {
+    covered_by_holder(terms, a.regions, region)
+    covered_by_holder(terms, b.regions, region)
+  }
+}
+
+// All that's inside a shared region is shared too.
+proof fn shares_inward(terms: Terms, a: Scope, b: Scope) {
+  claim every region: Text {
+    if holder(terms, region) is some(outer) and is_shared(terms, a, b, outer) {
+      is_shared(terms, a, b, region)
+    }
+  } by {
+    covered_by_holder(terms, a.regions, region)
+    covered_by_holder(terms, b.regions, region)
+  }
+}
+
+// If any region is shared, then some region is listed.
+pub proof fn lists_some(terms: Terms, a: Scope, b: Scope) {
+  claim if is_sound(terms) and every region: Text { not is_listed(terms, a, b, region) } {
+    every region: Text { not is_shared(terms, a, b, region) }
+  }
+
+  if is_sound(terms) and every region: Text { not is_listed(terms, a, b, region) } {
+    by_induction(terms, region => not is_shared(terms, a, b, region))
+  }
+}
+
+// The shared part covers just what both plans do, and none of its regions lies inside another.
+pub proof fn lists_the_outermost(terms: Terms, a: Scope, b: Scope, part: Scope) {
+  require is_sound(terms) and is_shared_part(terms, a, b, part)
+  claim every region: Text {
+    is_covered(terms, part.regions, region) == is_shared(terms, a, b, region)
+  }
+
+  claim every region in part.regions { not lies_inside(terms, region, part.regions) }
+
+  shares_inward(terms, a, b)
+  nesting_rules.covered_by_holders(terms, part.regions)
+  by_induction(
+    terms,
+    region => is_covered(terms, part.regions, region) == is_shared(terms, a, b, region),
+  )
+}
+
+// Had the other author chosen just the shared regions, the shared part would be the same.
+pub proof fn hides_larger_regions(
+  terms: Terms,
+  own: Scope,
+  other: Scope,
+  part: Scope,
+  just: Scope,
+) {
+  require is_sound(terms) and is_shared_part(terms, own, other, part)
+  require just.subject == other.subject and just.months == other.months
+  require every region: Text { just.regions.has(region) == part.regions.has(region) }
+  claim is_shared_part(terms, own, just, part) and is_shared_part(terms, just, own, part)
+
+  prove is_shared_part(terms, own, other, Scope { ..part, regions: just.regions })
+
+  lists_the_outermost(terms, own, other, Scope { ..part, regions: just.regions })
+  prove every region: Text {
+    is_listed(terms, own, just, region) == is_listed(terms, own, other, region)
+  }
+
+  prove every region: Text {
+    is_listed(terms, just, own, region) == is_listed(terms, own, other, region)
+  }
+}
+
+// Adding, renaming or retiring a region changes nothing that two plans share.
+pub proof fn lists_the_same(before: Terms, after: Terms, a: Scope, b: Scope) {
+  require is_sound(before) and nesting_rules.has_no_move(before, after)
+  require is_on_lists(before, a) and is_on_lists(before, b)
+  claim every region: Text {
+    is_listed(before, a, b, region) == is_listed(after, a, b, region)
+  }
+
+  lists_only_chosen(before, a, b)
+  lists_only_chosen(after, a, b)
+  nesting_rules.covers_the_same(before, after, a.regions)
+  nesting_rules.covers_the_same(before, after, b.regions)
+}
+
+pub spec fn is_on_lists(terms: Terms, scope: Scope) -> Bool {
+  every region in scope.regions { terms.row(region) is not none }
+}
