@@ -54,7 +54,7 @@ None.
 - The page asks a lead before a move, and warns that it can start or end other people's overlaps. Adding a region inside another isn't a move, and changes no overlap.
 - A move brings every overlap up to date at once. One that goes on keeps its answers and its decision.
 - A move mails both authors, even if one of them made it: "Another plan overlaps one of yours" for a new overlap, and "An overlap has grown" when one lists a region as shared for the first time. Unlike with an edit, that's so even if the region lies inside one that was already there.
-- "Where and when" gives a shared region its own lane under the author's larger one, which isn't marked as overlapping. The map marks the shared region. A region of the author's that lies inside a shared one is marked too.
+- "Where and when" gives a shared region its own lane under the author's larger one, which isn't marked as overlapping. The map marks the shared region. A region of the author's that lies inside a shared one is marked too. A region with no pin, such as Global, isn't on the map.
 - An overlap shows at once, with no delay.
 - The plans of someone who has left stay, and go on overlapping, so a request to meet can go unanswered. If they vanished, a lead could learn whose an overlap is by disabling accounts one at a time.
 - Plans and overlaps are listed newest first. Overlaps that were found by the same save are in a random order.
