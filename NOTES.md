@@ -1,7 +1,7 @@
 # Notes
 
 ## Open questions
-None.
+- **Is it all right that the question before an edit can list an overlap that then goes on?** That happens when the edit drops all that's shared now, and takes up another part of the other's plan, as by swapping Greenland for Patagonia when they have both. Leaving it out would tell the author that the other has Patagonia. They could then choose "Keep editing", and so read a whole plan with no mail and no trace. So it's listed, under "It can end these overlaps:".
 
 ## Rules that always hold
 ### Who may see and do what
@@ -31,6 +31,9 @@ None.
 - Until both agree to meet, each sees only the subject, regions and months that are or have been shared, and never the other's name, title or remaining plan.
 - While an overlap lasts, each author can see every region and month of theirs that it has shown to the other. What it has **shared so far** is every region that has been listed as shared, and the earliest and the latest month. Nothing shrinks that, and a closed record keeps it. It's shown without any region that lies inside another of them, by the lists as they stand.
 - An edit that leaves all that two authors share as it was changes nothing that the other sees or is mailed.
+- When an author presses "Save plan", every overlap that their edit would end is listed before anything is saved.
+- Choosing "Keep editing" changes nothing for anyone, and mails nobody.
+- Whether an author is asked before an edit, and what's listed, depend only on what they can already see.
 - A new plan's or overlap's id tells when it was made, and nothing else. No list's order depends on a secret.
 
 ### Meeting and deciding
@@ -51,6 +54,9 @@ None.
 - A plan may be as wide as the lists, since a global study is a real paper. The plan form warns that a wide enough plan on the same subject sees all of one's regions and months.
 - An overlap's screen shows both authors what it has shared so far, whenever that's more than it shares now.
 - An edit that adds to what has been shared so far mails the other author "An overlap has grown", before or after an introduction, and even if they've declined, whose answer stands. A region inside one that's already there doesn't count. It's sent even if the overlap has since shrunk or ended.
+- The page asks "Save this change?" if an edit keeps nothing of what one of that plan's overlaps shares now. It lists those overlaps, newest first, each with its shared regions and months, its status, and the other author's name if they've been introduced. If any has an introduction, it adds that the record closes for good. It never lists a closed record, or an overlap that only shrinks or grows. With nothing to list, the edit is saved at once.
+- The question goes by the overlaps as they stand when the press of "Save plan" reaches the server, and its list doesn't change while it's open. "Save anyway" saves even if they've changed since. "Keep editing", Escape or a click outside goes back to the form with all that was typed.
+- A stale or invalid edit is refused without the question. One that goes stale while the question is open isn't saved, and the next "Save plan" asks afresh.
 - The page asks a lead before a move, and warns that it can start or end other people's overlaps. Adding a region inside another isn't a move, and changes no overlap.
 - A move brings every overlap up to date at once. One that goes on keeps its answers and its decision.
 - A move mails both authors, even if one of them made it: "Another plan overlaps one of yours" for a new overlap, and "An overlap has grown" when one lists a region as shared for the first time. Unlike with an edit, that's so even if the region lies inside one that was already there.
