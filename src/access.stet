@@ -117,6 +117,21 @@ pub fn State.own_overlap_ids(self, user: User) -> List<Text> {
   @overlaps.all_with_key(it => it.author, user.id).keys()
 }
 
+// The overlaps that could end if this plan of theirs were given `scope`. The newest comes first.
+pub fn State.ids_at_risk(self, user: User, plan_id: Str, scope: Scope) -> List<Text> {
+  @own_overlap_ids(user)
+    .reversed()
+    .filter(id => @sighting(user, id).is_at_risk(@terms, plan_id, scope))
+}
+
+// This goes by what's shared now, and not by the other's plan. If it told that an overlap would go
+// on elsewhere, an author could read that plan by trying edits, and never save one.
+fn Sighting.is_at_risk(self, terms: Terms, plan_id: Str, scope: Scope) -> Bool {
+  @own_plan_id == plan_id
+    and @shared is some(shared)
+    and plan.shared_part(terms, scope, shared) is none
+}
+
 // Whether this author has a request to meet that they haven't answered.
 pub fn State.is_asked(self, user_id: Str, id: Str) -> Bool {
   saved = @overlaps.get(id) else return false

@@ -1,3 +1,4 @@
+import calls { Edit }
 import server/access_test { Customer }
 import server/scenarios { TestClient, anonymous }
 import server/two_worlds
@@ -9,7 +10,7 @@ import ./main { play_with_lists }
 import ./meetings { say }
 import ./overlaps
 import ./people { invited }
-import ./plans { registered }
+import ./plans { Outline, registered }
 
 // This finds each export by itself, and fails if one lets a researcher see or change what's
 // another's, or use what's only for leads. What's meant for the whole team is listed.
@@ -67,7 +68,7 @@ fn meet_a_colleague(user: TestClient, name: Str) {
 
   colleague = joined("with-{name}")
   _ = registered(colleague, "A plan like {name}'s", regions, years(2005, 2015))
-  _ = registered(user, "A plan of {name}'s", regions, years(2005, 2015))
+  plan_id = registered(user, "A plan of {name}'s", regions, years(2005, 2015))
   id = copy user.send(Server.overlaps.mine())[0].id
   say(colleague, id, :yes)
   say(user, id, :no)
@@ -76,4 +77,7 @@ fn meet_a_colleague(user: TestClient, name: Str) {
   take_back_as(user, id)
   propose_as(colleague, id, :continue_separately, "A note to {name}")
   confirm_as(user, id)
+  was = user.send(Server.plans.one(plan_id)).outline
+  leaving = Edit.of(was, Outline { ..was, months: years(2020, 2021) })
+  expect user.send(Server.plans.at_risk(plan_id, leaving)).size == 1
 }

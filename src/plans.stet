@@ -5,6 +5,7 @@ import server/private_rows { Private }
 import ../share/months { Span }
 import ./ids
 import ./named_scope { NamedScope }
+import ./overlap { Stage }
 import ./plan { Plan, Scope, Summary, Title }
 import ./state { State, Terms }
 import ./term { Kind }
@@ -22,6 +23,9 @@ pub data Outline {
 }
 
 pub data OwnPlan { key id: Text, outline: Outline, scope: NamedScope }
+
+// An overlap that an edit can end. It has `other_name` once the two have been introduced.
+pub data AtRisk { key id: Text, shared: NamedScope, stage: Stage, other_name: Text? }
 
 // The newest comes first.
 export query mine(user: User, db: State) -> List<OwnPlan> {
@@ -53,12 +57,38 @@ export mutation revise(
   id: Text,
   change: Edit<Outline>,
 ) -> Outline {
-  saved = db.own_plan(user, id)
-  outline = change.over(outline_of(saved))
-  check_choices(db.terms, db.data_months, outline, saved.scope)
+  outline = checked_edit(db, user, id, change)
   db.plans.put(id, Private(user.id, plan_from(outline)))
   db.match_plan(edit tx, id)
   outline
+}
+
+// The same, but it's refused if it can end an overlap, so that the page can ask first. Looking and
+// saving are one change, so no overlap can come between them.
+// allow(mass-assignment): The author chooses both ends of the span.
+export mutation revise_if_safe(
+  user: User,
+  edit db: State,
+  edit tx: Tx,
+  id: Text,
+  change: Edit<Outline>,
+) -> Outline {
+  if not at_risk(user, db, id, change).is_empty() {
+    fail calls.invalid("This change can end an overlap.").with_code("at_risk")
+  }
+
+  revise(user, edit db, edit tx, id, change)
+}
+
+// The overlaps that this edit can end. The newest comes first.
+// allow(mass-assignment): The span is only compared.
+export query at_risk(user: User, db: State, id: Text, change: Edit<Outline>) -> List<AtRisk> {
+  scope = plan_from(checked_edit(db, user, id, change)).scope
+  db.ids_at_risk(user, id, scope).map(overlap_id => {
+    seen = db.sighting(user, overlap_id)
+    shared = NamedScope(db.terms, seen.shared else panic("a closed record isn't at risk"))
+    AtRisk { id: overlap_id, shared, stage: seen.stage, other_name: seen.other?.name }
+  })
 }
 
 // allow(mass-assignment): The span is only compared.
@@ -80,6 +110,14 @@ fn outline_of(saved: Plan) -> Outline {
 fn plan_from(outline: Outline) -> Plan {
   Outline { title, summary, subject, regions, months: span } = outline
   Plan { title, summary, scope: Scope { subject, regions, months: span } }
+}
+
+// What the author made of their plan. It's refused if it's stale, or doesn't keep to the lists.
+fn checked_edit(db: State, user: User, id: Str, change: Edit<Outline>) -> Outline {
+  saved = db.own_plan(user, id)
+  outline = change.over(outline_of(saved))
+  check_choices(db.terms, db.data_months, outline, saved.scope)
+  outline
 }
 
 fn check_room(plan_count: Int) {

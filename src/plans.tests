@@ -52,8 +52,10 @@ test "nobody else can open, change or withdraw a plan, not even the lead" {
     for other in [joined("bo"), signed_in("lead")] {
       expect other.send(Server.plans.mine()).is_empty()
       expect other.send(Server.plans.one(id)) fails e and e.kind is :not_found
-      expect other.send(Server.plans.revise(id, Edit.of(outline, outline))) fails e
-        and e.kind is :not_found
+      change = Edit.of(outline, outline)
+      expect other.send(Server.plans.revise(id, change)) fails e and e.kind is :not_found
+      expect other.send(Server.plans.revise_if_safe(id, change)) fails e and e.kind is :not_found
+      expect other.send(Server.plans.at_risk(id, change)) fails e and e.kind is :not_found
       expect other.send(Server.plans.withdraw(id, Seen.of(outline))) fails e
         and e.kind is :not_found
     }

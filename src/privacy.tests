@@ -16,6 +16,13 @@ import ./plans { Outline, ice, outline_for, registered, revise_plan, withdraw_pl
 
 with scenarios
 
+// An author is meant to find more by saving a plan, so some scenes leave these out.
+const plan_saves: [Str] = [
+  "POST /_calls/plans/register",
+  "POST /_calls/plans/revise",
+  "POST /_calls/plans/revise_if_safe",
+]
+
 // The outsiders try every id and word that they've seen, so long lists would make these slow.
 fn play_with_short_lists(scene: fn()) {
   play(() => {
@@ -73,8 +80,7 @@ test "an author can't tell the other's title or remaining plan, even after askin
 // Ann is meant to find more of a larger plan by widening her own, so she makes up no plans here.
 test "an author can't tell whether the other chose just the shared region or a larger one" {
   set_time_limit(5m)
-  finding: [Str] = ["POST /_calls/plans/register", "POST /_calls/plans/revise"]
-  two_worlds.run(play_with_short_lists, except: finding, worlds => {
+  two_worlds.run(play_with_short_lists, except: plan_saves, worlds => {
     (ann, bo, span) = (joined("ann"), joined("bo"), years(2010, 2015))
     list_region("Global")
     for name in ["Alaska", "Greenland"] { move_region(name, "Global") }
@@ -89,6 +95,28 @@ test "an author can't tell whether the other chose just the shared region or a l
     _ = registered(ann, "Surges", ["Alaska"], span)
     say(ann, only_overlap(ann), :yes)
     say(bo, only_overlap(bo), :no)
+  })
+}
+
+// Each edit would end the overlap in one world, and in the other move it to the rest of Bo's plan.
+test "an author can't find the other's remaining plan by trying edits that they don't save" {
+  set_time_limit(5m)
+  two_worlds.run(play_with_short_lists, except: plan_saves, worlds => {
+    (ann, bo, span) = (joined("ann"), joined("bo"), years(2010, 2015))
+    melt = registered(ann, "Melt seasons", ["Greenland"], span)
+    _ = worlds.secretly_either(
+      owner: bo,
+      outsiders: [ann],
+      () => post_plan(bo, "Firn", ["Greenland"], span),
+      () => post_plan(bo, "Firn", ["Greenland", "Patagonia"], years(2010, 2020)),
+    )
+
+    was = ann.send(Server.plans.one(melt)).outline
+    for (region, tried) in [("Patagonia", span), ("Greenland", years(2016, 2020))] {
+      change = Edit.of(was, outline_for(ann, "Melt seasons", [region], tried))
+      expect ann.send(Server.plans.revise_if_safe(melt, change)) fails e and e.code == "at_risk"
+      expect ann.send(Server.plans.at_risk(melt, change)).size == 1
+    }
   })
 }
 
@@ -142,8 +170,7 @@ test "an author who has been introduced can't tell a later title or summary, eve
 // The two worlds have different plans, which Ann is meant to find by moving her own onto them.
 test "an author can't tell that a new overlap is with the plan in their closed record" {
   set_time_limit(5m)
-  finding: [Str] = ["POST /_calls/plans/register", "POST /_calls/plans/revise"]
-  two_worlds.run(play_with_short_lists, except: finding, worlds => {
+  two_worlds.run(play_with_short_lists, except: plan_saves, worlds => {
     Pair { ann, bo, anns_plan, bos_plan, id } = introduced_pair()
     cy = joined("cy")
     cys_plan = registered(cy, "Ice fields", ["Patagonia"], years(2003, 2004))
