@@ -70,6 +70,18 @@ h1, h2, h3, dd { overflow-wrap: anywhere }
 .overlap-list li > div { display: grid; flex: 1 1 14rem }
 .overlap-list a { font-weight: 600 }
 
+/* Only the list scrolls, so the buttons stay in view. A shadow at its foot says that there's more,
+   and is covered once the end is reached. */
+.save-question[open] { display: flex; flex-direction: column; background: var(--card) }
+.save-question .list {
+  min-height: 0;
+  overflow-y: auto;
+  overflow-wrap: anywhere;
+  background:
+    linear-gradient(var(--card) 0 0) bottom / 100% 1rem no-repeat local,
+    radial-gradient(farthest-side at bottom, #8888, transparent) bottom / 100% .8rem no-repeat;
+}
+
 .pair { grid-template-columns: repeat(auto-fit, minmax(min(20rem, 100%), 1fr)) }
 .pair > * { align-content: start }
 .eyebrow { color: var(--muted-foreground); font: 600 .72rem var(--font-sans); letter-spacing: .07em; text-transform: uppercase }

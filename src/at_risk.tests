@@ -1,13 +1,18 @@
 // The question before an edit that can end an overlap.
 import calls { Edit }
 import tasks
-import server/scenarios { TestClient, checkpoint }
+import test_tabs { BrowserTab, css }
+import server/scenarios { TestClient, checkpoint, wait }
 import ../share/months { years }
 import ./account { joined }
+import ./decisions { confirm_as, propose_as }
 import ./lists { id_named }
 import ./main { play_with_lists }
-import ./moves { mailed, places, plan_for, shared_with }
-import ./plans { Outline, outline_for, revise_plan }
+import ./meetings { say }
+import ./moves { grown, mailed, places, plan_for, shared_with }
+import ./notices { mail_to }
+import ./overlaps
+import ./plans { Outline, add_region, outline_for, registered, revise_plan, withdraw_plan }
 
 with scenarios
 
@@ -74,5 +79,191 @@ test "an overlap that begins just as an edit is sent is never ended unasked" {
       outcome = (statuses, shared_with(ann), mailed(since)[0].size)
       expect outcome == ([200, 200], [], 0) or outcome == ([400, 200], ["Greenland"], 1)
     })
+  })
+}
+
+// ## Through the page
+
+const closes = "The record of an introduction closes for good when its overlap ends."
+const usual = "Jan 2010 – Dec 2015"
+
+fn editing(author: TestClient, plan_id: Str) -> BrowserTab {
+  author.open_tab("/plans/{plan_id}/edit")
+}
+
+fn remove_region(tab: BrowserTab, name: Str) { tab.click("Remove: {name}") }
+
+// Presses "Save plan", and returns the question's entries. There are none if it isn't asked.
+fn press_save(tab: BrowserTab) -> List<Text> {
+  tab.click("Save plan")
+  listed = tab.texts(css("dialog li"))
+  expect tab.is_visible("Save this change?") == not listed.is_empty()
+  expect tab.is_visible("It can end these overlaps:") == not listed.is_empty()
+  listed
+}
+
+// The regions and months on the plan's screen, which is where a save leads.
+fn saved_as(tab: BrowserTab) -> List<Text> { tab.texts(css(".facts dd"))[1..] }
+
+// They share Greenland from 2012 to 2019. This returns Ann, Bo and Ann's plan.
+fn greenland_pair() -> (TestClient, TestClient, Text) {
+  (ann, bo) = (joined("ann"), joined("bo"))
+  id = registered(ann, "Melt seasons", ["Alaska", "Greenland"], years(2005, 2019))
+  _ = registered(bo, "Firn", ["Greenland", "Patagonia"], years(2012, 2024))
+  wait(20s)
+  (ann, bo, id)
+}
+
+const in_greenland = "Greenland Jan 2012 – Dec 2019 Nobody has asked"
+
+test "an author is asked before an edit ends an overlap, and can keep editing or save anyway"
+    with test_tabs {
+  play_with_lists(() => {
+    (ann, bo, id) = greenland_pair()
+    (tab, since) = (editing(ann, id), checkpoint())
+    (anns, bos) = (ann.send(Server.plans.one(id)), bo.send(Server.overlaps.mine()))
+    remove_region(tab, "Greenland")
+    tab.type("Working title", "Surges")
+    expect press_save(tab) == [in_greenland] and not tab.is_visible(closes)
+
+    match each("button", "escape", "enter", "reload") {
+      "button" => tab.click("Keep editing")
+      "reload" => tab.reload()
+      key => tab.press(key)
+    }
+
+    expect not tab.is_visible("Save this change?") and tab.value("Working title") == "Surges"
+    expect tab.is_visible("Remove: Alaska") and not tab.is_visible("Remove: Greenland")
+    expect ann.send(Server.plans.one(id)) == anns and bo.send(Server.overlaps.mine()) == bos
+    expect mailed(since) == [[], [], []]
+
+    expect press_save(tab) == [in_greenland]
+    tab.click("Save anyway")
+    expect tab.texts(css("h1")) == ["Surges"] and saved_as(tab)[0] == "Alaska"
+    expect shared_with(ann).is_empty() and shared_with(bo).is_empty()
+    expect mailed(since) == [[], [], []]
+  })
+}
+
+test "an edit that leaves an overlap alone, shrinks it or grows it is saved at once"
+    with test_tabs {
+  play_with_lists(() => {
+    (ann, _, id) = greenland_pair()
+    (tab, since) = (editing(ann, id), checkpoint())
+    tab.type("Working title", "Surges")
+    expect press_save(tab).is_empty() and tab.texts(css("h1")) == ["Surges"]
+
+    tab.click("Edit")
+    remove_region(tab, "Alaska")
+    expect press_save(tab).is_empty() and saved_as(tab)[0] == "Greenland"
+
+    end_in(tab, "Jan", "2012")
+    expect press_save(tab).is_empty() and saved_as(tab)[1] == "Jan 2005 – Jan 2012 (85 months)"
+    expect mailed(since) == [[], [], []]
+
+    end_in(tab, "Dec", "2022")
+    expect press_save(tab).is_empty() and mailed(since) == [[], [grown], []]
+
+    end_in(tab, "Dec", "2011")
+    expect press_save(tab) == ["Greenland Jan 2012 – Dec 2022 Nobody has asked"]
+  })
+}
+
+fn end_in(tab: BrowserTab, month: Str, year: Str) {
+  tab.click("Edit")
+  tab.type("Last month", month)
+  tab.type("Last year", year)
+}
+
+test "the question has each overlap's status, names only those who have met, and skips closed records"
+    with test_tabs {
+  play_with_lists(() => {
+    (ann, bo, cy, di) = (joined("ann"), joined("bo"), joined("cy"), joined("di"))
+    id = plan_for(ann, ["Alaska", "Greenland", "Patagonia"])
+    for (author, region) in [(bo, "Greenland"), (cy, "Alaska"), (di, "Patagonia")] {
+      _ = plan_for(author, [region])
+    }
+
+    [with_di, with_cy, with_bo] =
+      ann.send(Server.overlaps.mine()) else panic("Ann should have three")
+    for author in [ann, bo] { say(author, with_bo.id, :yes) }
+    propose_as(ann, with_bo.id, :join_forces)
+    confirm_as(bo, with_bo.id)
+    say(cy, with_cy.id, :yes)
+    (tab, dis) = (editing(ann, id), di.send(Server.overlaps.mine()))
+    for region in ["Alaska", "Greenland"] { remove_region(tab, region) }
+    expect press_save(tab)
+      == ["Alaska {usual} They asked to meet", "Greenland, with bo {usual} Joining forces"]
+    expect tab.is_visible(closes)
+
+    tab.click("Save anyway")
+    expect ann.send(Server.overlaps.mine()).map(it => (it.id, places(it.shared), it.stage))
+      == [(with_di.id, "Patagonia", :open), (with_bo.id, "", :joined)]
+    expect shared_with(cy).is_empty() and di.send(Server.overlaps.mine()) == dis
+
+    tab.click("Edit")
+    tab.type("Subject", "Glacier mass loss")
+    expect press_save(tab) == ["Patagonia {usual} Nobody has asked"] and not tab.is_visible(closes)
+  })
+}
+
+test "narrowing a plan to a region's part lists only the overlaps outside that part"
+    with test_tabs {
+  play_with_lists(() => {
+    ann = joined("ann")
+    id = plan_for(ann, ["Antarctica"])
+    for (name, region) in [("bo", "West Antarctica"), ("cy", "Global"), ("di", "East Antarctica")] {
+      _ = plan_for(joined(name), [region])
+    }
+
+    (tab, since) = (editing(ann, id), checkpoint())
+    remove_region(tab, "Antarctica")
+    add_region(tab, "west ant")
+    expect press_save(tab) == ["East Antarctica {usual} Nobody has asked"]
+    tab.click("Save anyway")
+    expect shared_with(ann) == ["West Antarctica", "West Antarctica"]
+    expect mailed(since) == [[], [], []] and mail_to("di", since).is_empty()
+  })
+}
+
+test "the question goes by this plan's overlaps at the press, and saves even if they then change"
+    with test_tabs {
+  play_with_lists(() => {
+    (ann, bo) = (joined("ann"), joined("bo"))
+    id = plan_for(ann, ["Alaska", "Greenland"])
+    _ = registered(ann, "Surges", ["Greenland"], years(2010, 2015))
+    tab = editing(ann, id)
+    remove_region(tab, "Greenland")
+    bos_plan = plan_for(bo, ["Greenland"])
+    listed = press_save(tab)
+    expect listed == ["Greenland {usual} Nobody has asked"]
+    first_plans = ann.send(Server.overlaps.mine()).filter(it => it.plan_id == id).map(it => it.id)
+    expect ann.send(Server.plans.at_risk(id, only_in(ann, id, "Alaska"))).map(it => it.id)
+      == first_plans
+
+    if each(true, false) { withdraw_plan(bo, bos_plan) } else { _ = plan_for(bo, ["Global"]) }
+    wait(2s)
+    expect tab.texts(css("dialog li")) == listed
+    tab.click("Save anyway")
+    expect saved_as(tab)[0] == "Alaska"
+  })
+}
+
+test "a long list scrolls, and the buttons stay in view on a phone" with test_tabs {
+  play_with_lists(() => {
+    (ann, bo) = (joined("ann"), joined("bo"))
+    id = plan_for(ann, ["Alaska", "Greenland"])
+    for _ in 0..30 { _ = registered(bo, "Firn", ["Greenland"], years(2010, 2015)) }
+    (tab, (width, height)) = (editing(ann, id), each((320, 568), (667, 375)))
+    tab.resize(width, height)
+    remove_region(tab, "Greenland")
+    expect press_save(tab).size == 30
+
+    tab.scroll_by(css("dialog ul"), 0.0, 10_000.0)
+    for target in ["Keep editing", "Save anyway", css("dialog h2"), css("dialog li:last-child")] {
+      box = tab.bounding_box(target)
+      expect 0.0 <= box.x and box.x + box.width <= F64(width)
+      expect 0.0 <= box.y and box.y + box.height <= F64(height)
+    }
   })
 }

@@ -74,7 +74,7 @@ export mutation revise_if_safe(
   change: Edit<Outline>,
 ) -> Outline {
   if not at_risk(user, db, id, change).is_empty() {
-    fail calls.invalid("This change can end an overlap.").with_code("at_risk")
+    fail calls.invalid("Your edit wasn't saved, since it can end an overlap.").with_code("at_risk")
   }
 
   revise(user, edit db, edit tx, id, change)

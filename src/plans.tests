@@ -155,7 +155,7 @@ test "a plan is registered once, even if it's sent again after the server is kil
 
 // ## Through the page
 
-fn add_region(tab: BrowserTab, search: Str) {
+pub fn add_region(tab: BrowserTab, search: Str) {
   tab.type("Regions", search)
   tab.press("enter")
 }

@@ -1,4 +1,5 @@
 // The screens that register a plan and edit one.
+import calls { Edit }
 import drafts
 import editing { Draft }
 import router
@@ -7,9 +8,10 @@ import widgets/combobox { MultiSelect, Option }
 import ../../share/months { Span }
 import ../../src/lists { Entry, Lists }
 import ../../src/named_scope { Region }
-import ../../src/plans { Outline, RegionIds }
+import ../../src/plans { AtRisk, Outline, RegionIds }
 import ./layout { Field, Shell }
 import ./region_tree
+import ./save_question { SaveQuestion }
 import ./span_fields { SpanFields }
 import ./timeline { Axis, Track }
 import ./world_map { WorldMap }
@@ -59,6 +61,7 @@ view EditPlanScreen(id: Text) at "/plans/{id}/edit" in Shell {
   live team = await Server.lists.all()
   live own = await Server.plans.one(id)
   var draft = Draft.of(@own.outline)
+  var at_risk = List<AtRisk>()  // The question is open while this has any.
 
   <title>"Edit your plan"</title>
   <hgroup>
@@ -69,7 +72,15 @@ view EditPlanScreen(id: Text) at "/plans/{id}/edit" in Shell {
     edits={edit @draft}
     key={id}
     on.submit={
-      await Server.plans.revise(id, form)
+      // The question is modal, so while it's open only "Save anyway" can send the form.
+      if @at_risk.is_empty() {
+        @at_risk = await save_or_list(id, form)
+        if not @at_risk.is_empty() { return }
+      } else {
+        @at_risk.clear()
+        await Server.plans.revise(id, form)
+      }
+
       router.push("/plans/{id}")
     }
   >
@@ -87,7 +98,24 @@ view EditPlanScreen(id: Text) at "/plans/{id}/edit" in Shell {
       </button>
       <button class="primary">"Save plan"</button>
     </footer>
+    if not @at_risk.is_empty() {
+      <SaveQuestion listed={@at_risk} on.close={@at_risk.clear()}/>
+    }
   </form>
+}
+
+// Returns the overlaps that the edit can end. It has been saved only if there are none.
+fn save_or_list(id: Text, change: Edit<Outline>) -> List<AtRisk> {
+  loop {
+    await Server.plans.revise_if_safe(id, change) catch refusal {
+      if refusal.code != "at_risk" { fail refusal }
+      listed = await Server.plans.at_risk(id, change)
+      if listed.is_empty() { continue }  // They've gone since the refusal.
+      return listed
+    }
+
+    return []
+  }
 }
 
 // What's `saved` stays on offer, even if the lead has taken it off the lists.
