@@ -267,3 +267,89 @@ test "a long list scrolls, and the buttons stay in view on a phone" with test_ta
     }
   })
 }
+
+test "an edit that swaps the shared part for more of the other's plan is listed, and goes on if saved"
+    with test_tabs {
+  play_with_lists(() => {
+    (ann, _, id) = greenland_pair()
+    (tab, since) = (editing(ann, id), checkpoint())
+    overlap_id = copy ann.send(Server.overlaps.mine())[0].id
+    remove_region(tab, "Greenland")
+    add_region(tab, "patag")
+    expect press_save(tab) == [in_greenland]
+    tab.click("Save anyway")
+    expect places(ann.send(Server.overlaps.one(overlap_id)).shared) == "Patagonia"
+    expect mailed(since) == [[], [grown], []]
+  })
+}
+
+test "an invalid edit gets its usual words in place of the question" with test_tabs {
+  play_with_lists(() => {
+    (ann, _, id) = greenland_pair()
+    tab = editing(ann, id)
+    for region in ["Alaska", "Greenland"] { remove_region(tab, region) }
+    expect press_save(tab).is_empty() and tab.is_visible("Choose at least one region.")
+    add_region(tab, "alas")
+    tab.type("First year", "2002")
+    expect press_save(tab).is_empty()
+    expect tab.is_visible("Choose from the team's data months, Apr 2002 – Dec 2026.")
+  })
+}
+
+test "an edit that goes stale isn't saved, even anyway, and the next press asks afresh"
+    with test_tabs {
+  play_with_lists(() => {
+    (ann, bo, id) = greenland_pair()
+    tab = editing(ann, id)
+    remove_region(tab, "Greenland")
+    is_asked_first = each(true, false)
+    if is_asked_first { tab.click("Save plan") }
+    revise_plan(ann, id, outline => outline.title = "Extreme melt seasons")
+    if each(true, false) { wait(2s) }
+    tab.click(if is_asked_first { "Save anyway" } else { "Save plan" })
+    expect tab.has_text(css("main form"), "because this has changed since")
+    expect not tab.is_visible("Save this change?") and shared_with(bo) == ["Greenland"]
+    expect press_save(tab) == [in_greenland]
+  })
+}
+
+test "a double press doesn't answer the question" with test_tabs {
+  play_with_lists(() => {
+    (ann, bo, id) = greenland_pair()
+    tab = editing(ann, id)
+    remove_region(tab, "Greenland")
+    tab.double_click("Save plan")
+    expect tab.is_visible("Save this change?") and shared_with(bo) == ["Greenland"]
+  })
+}
+
+// Once Bo has withdrawn, the same request would have nothing to hold it back.
+test "a late copy of the request doesn't save an edit after “Keep editing”" with test_tabs {
+  play_with_lists(() => {
+    (ann, bo, id) = greenland_pair()
+    (tab, was) = (editing(ann, id), ann.send(Server.plans.one(id)))
+    remove_region(tab, "Greenland")
+    tab.set_network(each(:late_request(10s), :repeat(10s), :lost_reply(1)))
+    tab.click("Save plan")
+    wait(5s)
+    tab.click("Keep editing")
+    withdraw_plan(bo, bo.send(Server.plans.mine())[0].id)
+    wait(45s)
+    expect ann.send(Server.plans.one(id)) == was
+  })
+}
+
+test "an edit is saved with no question if its overlap goes before it can be listed"
+    with test_tabs {
+  play_with_lists(() => {
+    (ann, bo, id) = greenland_pair()
+    tab = editing(ann, id)
+    remove_region(tab, "Greenland")
+    tab.set_network(:late_reply(1s), only: "revise_if_safe")
+    tab.click("Save plan")
+    expect shared_with(bo) == ["Greenland"]
+    withdraw_plan(bo, bo.send(Server.plans.mine())[0].id)
+    wait(5s)
+    expect saved_as(tab)[0] == "Alaska"
+  })
+}

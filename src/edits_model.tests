@@ -1,6 +1,7 @@
-// Plays drawn edits, moves and answers, and compares what two authors are shown and mailed with a
-// plain model of the rules in NOTES.md. The model calls none of the server's code.
-import server/scenarios { Checkpoint, checkpoint, wait }
+// Plays drawn edits, moves and answers, and compares what two authors are asked, shown and mailed
+// with a plain model of the rules in NOTES.md. The model calls none of the server's code.
+import calls { Edit }
+import server/scenarios { Checkpoint, TestClient, checkpoint, wait }
 import ../share/months { Span, years }
 import ./account { joined }
 import ./main { play_with_lists }
@@ -8,7 +9,7 @@ import ./meetings { say }
 import ./named_scope { NamedScope }
 import ./nesting { move_region }
 import ./notices { mail_to }
-import ./plans { outline_for, registered, revise_plan }
+import ./plans { Outline, outline_for, registered }
 import ./overlaps
 
 with scenarios
@@ -101,6 +102,21 @@ fn headlines(name: Str, since: Checkpoint) -> List<Text> {
   mail_to(name, since).map(line => Text(line.cut('.').0))
 }
 
+// Saves an edit as the page does, and returns what the question listed, if it was asked.
+fn save_anyway(author: TestClient, id: Str, now: Outline) -> Area? {
+  change = Edit.of(author.send(Server.plans.one(id)).outline, now)
+  listed = author.send(Server.plans.at_risk(id, change))
+  if listed.is_empty() {
+    _ = author.send(Server.plans.revise_if_safe(id, change))
+    return none
+  }
+
+  expect listed.size == 1
+  expect author.send(Server.plans.revise_if_safe(id, change)) fails e and e.code == "at_risk"
+  _ = author.send(Server.plans.revise(id, change))
+  area_of(listed[0].shared)
+}
+
 fn play_against_model(steps: [Step]) {
   play_with_lists(() => {
     authors = names.map(name => joined(name))
@@ -127,9 +143,14 @@ fn play_against_model(steps: [Step]) {
           Area { subject, regions, months: span } = copy areas[editor]
           title: Text = "About {regions[0]}"
           now = outline_for(authors[editor], title, regions.map(it => it[..]), span, subject)
-          revise_plan(authors[editor], ids[editor], outline => outline = now)
+          listed = save_anyway(authors[editor], ids[editor], now)
 
+          // The question is asked unless some of what was shared still is.
           shared = in_both(holders, areas[0], areas[1])
+          goes_on = shared_before is some(was)
+            and shared is some(still)
+            and in_both(holders, was, still) is not none
+          expect listed == if goes_on { none } else { shared_before }
           expect headlines(names[other], since) == follow(edit records, holders, shared)
           expect mail_to(names[editor], since).is_empty()
           if shared == shared_before {
