@@ -117,19 +117,32 @@ pub fn State.own_overlap_ids(self, user: User) -> List<Text> {
   @overlaps.all_with_key(it => it.author, user.id).keys()
 }
 
-// The overlaps that could end if this plan of theirs were given `scope`. The newest comes first.
-pub fn State.ids_at_risk(self, user: User, plan_id: Str, scope: Scope) -> List<Text> {
-  @own_overlap_ids(user)
-    .reversed()
-    .filter(id => @sighting(user, id).is_at_risk(@terms, plan_id, scope))
+// The overlaps and closed records of one of their plans, each with its id. The newest comes first.
+pub fn State.plan_sightings(self, user: User, plan_id: Str) -> List<(Text, Sighting)> {
+  claim succeeds and every pair in result {
+    @sighting(user, pair.0) returns seen and identical(seen, pair.1) and seen.own_plan_id == plan_id
+  }
+
+  claim succeeds and every id: Text {
+    if @sighting(user, id) returns seen and seen.own_plan_id == plan_id {
+      any pair in result { pair.0 == id }
+    }
+  }
+
+  @plan_overlap_ids(user, plan_id).reversed().map(id => (id, @sighting(user, id)))
 }
 
-// This goes by what's shared now, and not by the other's plan. If it told that an overlap would go
-// on elsewhere, an author could read that plan by trying edits, and never save one.
-fn Sighting.is_at_risk(self, terms: Terms, plan_id: Str, scope: Scope) -> Bool {
-  @own_plan_id == plan_id
-    and @shared is some(shared)
-    and plan.shared_part(terms, scope, shared) is none
+pub fn State.plan_overlap_ids(self, user: User, plan_id: Str) -> List<Text> {
+  claim every id: Text {
+    result.has(id)
+      == (is_author(@overlaps.row(id), user.id)
+        and @overlaps.row(id) is some(row)
+        and own_then_other(row, user.id).0.plan_id == plan_id)
+  }
+
+  claim result.strictly_sorted((a, b) => a < b)
+
+  @own_overlap_ids(user).filter(id => @overlaps.get(id)?.own_side(user.id).plan_id == plan_id)
 }
 
 // Whether this author has a request to meet that they haven't answered.

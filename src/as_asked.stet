@@ -7,6 +7,7 @@ import ./meetings { Question }
 import ./overlap { Answer, Verdict }
 import ./plan { Plan, Scope }
 import ./plans { Outline }
+import ./sharing_rules
 import ./state { State }
 
 // A plan that keeps to the lists is accepted and saved as it was sent, if its author has under 50.
@@ -32,6 +33,75 @@ pub fn revises(edit db: State, edit tx: Tx, user: User, id: Text, change: Edit<O
   is_allowed = state.keeps_to_lists(db.terms, db.data_months, sent.scope, as_plan(was).scope)
   reply = plans.revise(user, edit db, edit tx, id, change) catch _ { return not is_allowed }
   db.find_own_plan(user, id) == sent and as_plan(reply) == sent
+}
+
+// Each overlap that an edit ends was listed first. One that still shares some of what it did
+// wasn't, so nor is one that only shrinks or grows.
+pub fn lists_first(
+  edit db: State,
+  edit tx: Tx,
+  user: User,
+  id: Text,
+  change: Edit<Outline>,
+  overlap_id: Text,
+) -> Bool fails nothing {
+  proved require db.is_valid()
+  claim result
+
+  was = db.sighting(user, overlap_id) catch _ { return true }
+  listed = plans.at_risk(user, db, id, change) catch _ { return true }
+  is_listed = listed.any(it => it.id == overlap_id)
+  part = was.shared else return not is_listed
+  if was.own_plan_id != id { return not is_listed }
+
+  spec before = db
+  saved = plans.revise(user, edit db, edit tx, id, change) catch _ { return false }
+  proof state.overlap_goes_on(before, db, id, as_plan(saved).scope, overlap_id)
+  prove is_listed == not sharing_rules.do_overlap(db.terms, as_plan(saved).scope, part)
+  now = db.sighting(user, overlap_id) catch _ { return is_listed }
+  still = now.shared else return is_listed
+  is_listed == (plan.shared_part(db.terms, still, part) is none)
+}
+
+// An edit is saved with no question exactly when it's valid and there's nothing to list. Otherwise
+// nothing changes.
+pub fn saves_unasked(
+  edit db: State,
+  edit tx: Tx,
+  user: User,
+  id: Text,
+  change: Edit<Outline>,
+) -> Bool fails nothing {
+  claim result
+  claim (plans.at_risk(user, old db, id, change) returns listed and listed.is_empty())
+    or (identical(db, old db) and identical(tx, old tx))
+
+  is_safe = plans.at_risk(user, db, id, change).is_empty() catch _ { false }
+  reply = plans.revise_if_safe(user, edit db, edit tx, id, change) catch _ { return not is_safe }
+  is_safe and db.find_own_plan(user, id) == as_plan(reply)
+}
+
+// Those two would hold if the question refused every edit. It refuses only a stale or invalid one,
+// and in the same words as saving it anyway.
+pub fn refuses_alike(
+  edit db: State,
+  edit tx: Tx,
+  user: User,
+  id: Text,
+  change: Edit<Outline>,
+) -> ProofOnly<Bool> fails nothing {
+  claim result
+
+  asked = refusal_of(() => plans.at_risk(user, db, id, change))
+  if asked is none { return proof_only(true) }
+  pressed = refusal_of(() => plans.revise_if_safe(user, edit db, edit tx, id, change))
+  anyway = refusal_of(() => plans.revise(user, edit db, edit tx, id, change))
+  proof_only(identical(asked, anyway) and identical(pressed, anyway))
+}
+
+fn refusal_of<T, E>(call: fn() -> T fails E) -> E? {
+  _ = call() catch refusal { return refusal }
+  none
 }
 
 // The answer that's saved is the one that was given, so nobody is introduced without saying yes.

@@ -121,6 +121,34 @@ proof fn overlapping_is_mutual(terms: Terms, plans: Plans, a: Text, b: Text) {
   claim do_overlap(terms, plans, a, b) == do_overlap(terms, plans, b, a)
 }
 
+// `sharing_rules.goes_on`, for a saved overlap of a plan that's given `scope`.
+pub proof fn overlap_goes_on(before: State, after: State, plan_id: Text, scope: Scope, id: Text) {
+  require before.is_valid() and after.plans.differs_only_at(before.plans, plan_id)
+  require after.plans.row(plan_id) is some(edited)
+    and before.plans.row(plan_id)?.owner == edited.owner
+    and identical(scope_in(edited), scope)
+
+  spec terms = before.terms
+  claim if before.overlaps.row(id) is some(row)
+      and follows_plan(row, plan_id)
+      and row.shared is some(part) {
+    every now: Scope? {
+      if is_comparison(terms, after.plans, row.first.plan_id, row.second.plan_id, now) {
+        sharing_rules.has_some(terms, now, part) == sharing_rules.do_overlap(terms, scope, part)
+      }
+    }
+  }
+
+  if before.overlaps.row(id) is some(row)
+      and follows_plan(row, plan_id)
+      and row.shared is some(part) {
+    other_id = if row.first.plan_id == plan_id { row.second.plan_id } else { row.first.plan_id }
+    if before.plans.row(plan_id) is some(own) and before.plans.row(other_id) is some(other) {
+      sharing_rules.goes_on(terms, scope_in(own), scope_in(other), part, scope)
+    }
+  }
+}
+
 spec fn follows_plan(row: Overlap, plan_id: Str) -> Bool {
   row.shared is not none and (row.first.plan_id == plan_id or row.second.plan_id == plan_id)
 }

@@ -7,7 +7,8 @@ import ./ids
 import ./named_scope { NamedScope }
 import ./overlap { Stage }
 import ./plan { Plan, Scope, Summary, Title }
-import ./state { State, Terms }
+import ./sharing_rules
+import ./state { Sighting, State, Terms }
 import ./term { Kind }
 
 pub type SubjectId = Text where not it.is_empty(), "Choose a subject."
@@ -57,7 +58,9 @@ export mutation revise(
   id: Text,
   change: Edit<Outline>,
 ) -> Outline {
-  outline = checked_edit(db, user, id, change)
+  saved = db.own_plan(user, id)
+  outline = change.over(outline_of(saved))
+  check_choices(db.terms, db.data_months, outline, saved.scope)
   db.plans.put(id, Private(user.id, plan_from(outline)))
   db.match_plan(edit tx, id)
   outline
@@ -77,18 +80,35 @@ export mutation revise_if_safe(
     fail calls.invalid("Your edit wasn't saved, since it can end an overlap.").with_code("at_risk")
   }
 
-  revise(user, edit db, edit tx, id, change)
+  outline = revise(user, edit db, edit tx, id, change)
+
+  // As in `register`, the proof that a new region changes no overlap needs this.
+  prove if (old db).is_valid() {
+    every region in outline.regions { db.terms.row(region) is not none }
+  }
+
+  outline
 }
 
 // The overlaps that this edit can end. The newest comes first.
 // allow(mass-assignment): The span is only compared.
 export query at_risk(user: User, db: State, id: Text, change: Edit<Outline>) -> List<AtRisk> {
-  scope = plan_from(checked_edit(db, user, id, change)).scope
-  db.ids_at_risk(user, id, scope).map(overlap_id => {
-    seen = db.sighting(user, overlap_id)
-    shared = NamedScope(db.terms, seen.shared else panic("a closed record isn't at risk"))
-    AtRisk { id: overlap_id, shared, stage: seen.stage, other_name: seen.other?.name }
-  })
+  claim if succeeds {
+    db.find_own_plan(user, id) is some(saved)
+      and change.over(outline_of(saved)) returns sent
+      and every overlap_id: Text {
+        result.any(it => it.id == overlap_id)
+          == (db.sighting(user, overlap_id) returns seen
+            and seen.own_plan_id == id
+            and seen.shared is some(shared)
+            and plan.shared_part(db.terms, plan_from(sent).scope, shared) is none)
+      }
+  }
+
+  saved = db.own_plan(user, id)
+  outline = change.over(outline_of(saved))
+  check_choices(db.terms, db.data_months, outline, saved.scope)
+  risks_among(db.terms, db.plan_sightings(user, id), plan_from(outline).scope)
 }
 
 // allow(mass-assignment): The span is only compared.
@@ -102,6 +122,29 @@ fn shown(terms: Terms, id: Str, saved: Plan) -> OwnPlan {
   OwnPlan { id, outline: outline_of(saved), scope: NamedScope(terms, saved.scope) }
 }
 
+// This goes by what's shared now, and not by the other's plan. If it told that an overlap would go
+// on elsewhere, an author could read that plan by trying edits, and never save one.
+fn risks_among(terms: Terms, sightings: [(Text, Sighting)], edited: Scope) -> List<AtRisk> {
+  claim every id: Text {
+    result.any(it => it.id == id) == any pair in sightings {
+      pair.0 == id
+        and pair.1.shared is some(shared)
+        and not sharing_rules.do_overlap(terms, edited, shared)
+    }
+  }
+
+  sightings.filter_map(((id, seen)) => {
+    shared = try seen.shared
+    if plan.shared_part(terms, edited, shared) is not none { return none }
+    AtRisk {
+      id,
+      shared: NamedScope(terms, shared),
+      stage: seen.stage,
+      other_name: seen.other?.name,
+    }
+  })
+}
+
 fn outline_of(saved: Plan) -> Outline {
   Scope { subject, regions, months: span } = saved.scope
   Outline { title: saved.title, summary: saved.summary, subject, regions, months: span }
@@ -110,14 +153,6 @@ fn outline_of(saved: Plan) -> Outline {
 fn plan_from(outline: Outline) -> Plan {
   Outline { title, summary, subject, regions, months: span } = outline
   Plan { title, summary, scope: Scope { subject, regions, months: span } }
-}
-
-// What the author made of their plan. It's refused if it's stale, or doesn't keep to the lists.
-fn checked_edit(db: State, user: User, id: Str, change: Edit<Outline>) -> Outline {
-  saved = db.own_plan(user, id)
-  outline = change.over(outline_of(saved))
-  check_choices(db.terms, db.data_months, outline, saved.scope)
-  outline
 }
 
 fn check_room(plan_count: Int) {

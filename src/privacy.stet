@@ -36,7 +36,7 @@ pub fn hides_plans(
   proof_only(identical(before, after))
 }
 
-// Each of the next four takes any two states that differ only in what's secret from this
+// Each of the next six takes any two states that differ only in what's secret from this
 // researcher.
 pub fn hides_from_screens(a: State, b: State, user: User, id: Text) -> ProofOnly<Bool>
     fails nothing {
@@ -81,6 +81,53 @@ pub fn hides_from_overlap_list(a: State, b: State, user: User) -> ProofOnly<Bool
 
   prove identical(a.known_overlaps(user), b.known_overlaps(user))
   (in_a, in_b) = (reply(() => overlaps.mine(user, a)), reply(() => overlaps.mine(user, b)))
+  proof_only(identical(in_a, in_b))
+}
+
+// The question before an edit lists the same, so nothing is learned by trying one and not saving
+// it.
+pub fn hides_from_question(
+  a: State,
+  b: State,
+  user: User,
+  id: Text,
+  change: Edit<Outline>,
+) -> ProofOnly<Bool> fails nothing {
+  proved require a.differs_only_in_secrets(b, user.id)
+  claim result
+
+  (ids_a, ids_b) = (a.plan_overlap_ids(user, id), b.plan_overlap_ids(user, id))
+  proof same_members_sorted(ids_a, ids_b, (x, y) => x < y)
+  prove a.plan_sightings(user, id) returns x
+    and b.plan_sightings(user, id) returns y
+    and x.size == y.size
+  prove every i in 0..ids_a.size {
+    identical(a.plan_sightings(user, id)[i], b.plan_sightings(user, id)[i])
+  }
+
+  prove identical(a.plan_sightings(user, id), b.plan_sightings(user, id))
+  (in_a, in_b) = (
+    reply(() => plans.at_risk(user, a, id, change)),
+    reply(() => plans.at_risk(user, b, id, change)),
+  )
+  proof_only(identical(in_a, in_b))
+}
+
+// It's asked in both states or in neither.
+pub fn hides_whether_asked(
+  edit a: State,
+  edit b: State,
+  edit tx: Tx,
+  user: User,
+  id: Text,
+  change: Edit<Outline>,
+) -> ProofOnly<Bool> fails nothing {
+  proved require a.differs_only_in_secrets(b, user.id)
+  claim result
+
+  _ = hides_from_question(a, b, user, id, change)
+  in_a = reply(() => plans.revise_if_safe(user, edit a, edit tx, id, change))
+  in_b = reply(() => plans.revise_if_safe(user, edit b, edit tx, id, change))
   proof_only(identical(in_a, in_b))
 }
 

@@ -103,6 +103,34 @@ pub proof fn hides_larger_regions(
   }
 }
 
+// An edited plan that still has some of the shared part still overlaps the other, and what they
+// share then has some of the old part. If the plan has none of it, nor has anything that they
+// share.
+pub proof fn goes_on(terms: Terms, own: Scope, other: Scope, part: Scope, edited: Scope) {
+  require is_sound(terms) and is_shared_part(terms, own, other, part)
+  claim if do_overlap(terms, edited, part) { do_overlap(terms, edited, other) }
+  claim every now: Scope {
+    if is_shared_part(terms, edited, other, now) {
+      do_overlap(terms, now, part) == do_overlap(terms, edited, part)
+    }
+  } by {
+    if is_shared_part(terms, edited, other, now) {
+      lists_the_outermost(terms, own, other, part)
+      lists_the_outermost(terms, edited, other, now)
+      prove every region: Text {
+        is_listed(terms, now, part, region) == is_listed(terms, edited, part, region)
+      }
+    }
+  }
+
+  lists_the_outermost(terms, own, other, part)
+  lists_some(terms, edited, other)
+}
+
+pub spec fn has_some(terms: Terms, now: Scope?, part: Scope) -> Bool {
+  now is some(still) and do_overlap(terms, still, part)
+}
+
 // Adding, renaming or retiring a region changes nothing that two plans share.
 pub proof fn lists_the_same(before: Terms, after: Terms, a: Scope, b: Scope) {
   require is_sound(before) and nesting_rules.has_no_move(before, after)
