@@ -11,6 +11,7 @@ Start reading at src/state.stet, which has the data and its rules, and src/acces
 ## Limits
 - **The lists can't say that two regions partly cross.** A region lies wholly inside one other, or inside none. So plans for two regions that only cross aren't found to overlap.
 - **An old introduction can have stayed open.** If its plans parted and met again before the release that began to close records, the two go on seeing the shared part by name until their plans next part.
+- **The question before an edit can list an overlap that then goes on.** It goes by what's shared now. If it knew that the edit would meet the rest of the other's plan, anyone could read that plan by trying edits and saving none.
 - **A move compares every pair of plans,** and other changes wait for it. That took 0.7 s with 1,000 plans, 6 s with 3,000 and 23 s with 5,000. One that needs over 30 s, 256 MiB of memory or 64 MiB of writes is refused and changes nothing, as when a move would have started 61,000 overlaps at once. Only then does its reply depend on what plans exist.
 
 ## What it can't keep secret
@@ -44,6 +45,10 @@ The limit of 50 plans is for each account, so several together can still make a 
 - Opening an overlap gives what it shares now, and what it has shared so far whenever that's more, without any region that lies inside another. That the list gives the same, and turning ids into names, are only tested.
 - Bringing an overlap up to date asks for "An overlap has grown" to be mailed exactly when it should be. For an edit, that's when it shares a month or a region that's outside all that has been shared so far, and only the other author is told. For a move, it's when a region is listed for the first time, and both authors are told, and nobody else. Queuing and sending it are only tested.
 
+**The question before an edit** (src/as_asked.stet, src/plans.stet)
+- The server's list has each overlap of that plan which the edit would end. It has one that would go on only if nothing that it shares now would still be shared. It has no closed record, and no overlap of the author's other plans. Its order, and each entry's regions, months, status and name, are only tested.
+- The call behind "Save plan" saves a valid edit exactly when that list is empty, and otherwise changes nothing and queues no mail. It refuses a stale or invalid edit in the same words as "Save anyway". That the buttons make those calls, and that "Keep editing" makes none, are only tested.
+
 **Meeting** (src/access.stet, src/introducing.stet, src/overlaps.stet, src/as_asked.stet)
 - The function that opens an overlap lets in its two authors and nobody else.
 - An answer that's accepted is saved as it was given. It queues mail only for the other author, and none while their answer is no.
@@ -53,6 +58,7 @@ The limit of 50 plans is for each account, so several together can still make a 
 **Secrets** (src/privacy.stet, with src/secrets.stet to say what's secret)
 - A researcher gets the same plan, overlap, own name and team lists, and the same lists of plans and overlaps in the same order, whatever other people's names, plans and overlaps are and however many. Until an introduction, that's so whoever is on an overlap's other side.
 - The same goes for whether a change to a plan, an answer or a decision is refused, and in what words. An edit's reply is just what was sent.
+- Whether the question before an edit is asked, and all that it lists, don't depend on those secrets either.
 - The shared part has the same regions and months whether the other author chose just the shared regions or larger ones (src/sharing_rules.stet).
 - A lead gets the same reply to a move whatever plans exist, within the server's limits above. That the page's question is the same is only tested.
 - What has been shared so far doesn't count as a secret, and it grows with a researcher's own plan.
@@ -60,7 +66,7 @@ The limit of 50 plans is for each account, so several together can still make a 
 
 **Checked at run time, on every change:** two plans have one overlap at most, apart from closed records, no two subjects or regions share a name, only regions nest, and only a lead sets someone else's name.
 
-**Only tested,** by `stet test --thorough --scripts`: that the lists leave nothing out and put the newest first, which stage an overlap is at, that an edit which shares the same as before changes nothing for the other author, that a closed record has one's own plan as it was handed over, that older data opens, how the suggested set nests, that retiring a region changes no nesting, that a fair answer or decision is accepted, stale screens, races, crashes, accounts, who else is mailed, how often and in what words, that a full register can be listed, and everything that the page shows, including that it asks before a yes, a withdrawal or a move.
+**Only tested,** by `stet test --thorough --scripts`: that the lists leave nothing out and put the newest first, which stage an overlap is at, that an edit which shares the same as before changes nothing for the other author, that a closed record has one's own plan as it was handed over, that older data opens, how the suggested set nests, that retiring a region changes no nesting, that a fair answer or decision is accepted, stale screens, races, crashes, accounts, who else is mailed, how often and in what words, that a full register can be listed, and everything that the page shows, including that it asks before a yes, a withdrawal, a move or an edit that can end an overlap.
 
 ## Parts
 The page uses Stet's look, data table, tree view, drafts, dialogs, menus, toasts, tooltips, icons and MultiSelect. Months are chosen with selects and not the range slider, since one month out of 300 is hard to hit with a thumb. The map isn't zoomable, since it's a sketch with no detail to find. The team's lists are side by side and not in tabs, since both fit. A region is moved in its form and not by dragging it in the tree, since a move is rare, and a slip can close someone's record for good.

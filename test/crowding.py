@@ -71,10 +71,16 @@ def crowd():
     assert accepted >= FULL_REGISTER, accepted
     assert len(ann.send("overlaps/mine")) == FULL_REGISTER * accepted
 
+    # The question lists every overlap of a plan that would leave its subject.
+    leaving = {"was": largest, "now": {**largest, "subject": team["subjects"][1]["id"]}}
+    status, refusal = ann.post("plans/revise_if_safe", id=plan_ids[0], change=leaving)
+    assert (status, refusal["code"]) == (400, "at_risk"), (status, refusal)
+    assert len(ann.send("plans/at_risk", id=plan_ids[0], change=leaving)) == accepted
+
     # With a month less, each overlap also has all of its regions as shared so far.
     shorter = {**largest, "months": {**largest["months"], "last": largest["months"]["last"] - 1}}
     for plan_id in plan_ids:
-        ann.send("plans/revise", id=plan_id, change={"was": largest, "now": shorter})
+        ann.send("plans/revise_if_safe", id=plan_id, change={"was": largest, "now": shorter})
     so_far = [shown["shared_so_far"]["months"] for shown in ann.send("overlaps/mine")]
     assert so_far == [largest["months"]] * (FULL_REGISTER * accepted)
 
