@@ -26,47 +26,49 @@ Start reading at src/state.stet, which has the data and its rules, and src/acces
 The limit of 50 plans is for each account, so several together can still make a colleague's list of overlaps very long.
 
 ## What's proved, and what's only tested
-`stet prove --thorough` proves the following, for calls that don't panic. It trusts Stet's store to work as it says, and its sign-in to pass each call its real caller.
+`stet prove --thorough` proves the following, for calls that don't panic. It trusts Stet's store to work as it says, and its sign-in to pass each call its real caller. The proofs are about the server, and not the page. They start from a new server. With data from a backup or another release, the nesting and the overlaps are only checked at run time, as they change.
 
 **Regions** (src/nesting_rules.stet, src/lists.stet)
-- On a new server and after every change, no region lies inside itself, however indirectly.
-- The test of where a region may lie passes exactly when the holder is a listed region that's neither that region nor inside it. That a move is then saved as it was sent is only tested.
+- No region ever lies inside itself, however indirectly.
+- The check on a move lets a region go inside any other region on the list, except one that lies inside it. That the move is then accepted, and saved as it was sent, is only tested.
 
 **Plans and overlaps** (src/state.stet, src/in_step.stet, src/sharing_rules.stet, src/as_asked.stet)
-- No change saves a plan with a subject, a region or a month that's neither on offer nor already in it. A plan or an edit that keeps to the lists is accepted and saved as it was sent, unless the edit is stale or of someone else's plan, or the new plan's author already has 50. No change adds a plan past that limit.
+- No change saves a plan with a subject, a region or a month that's neither on offer nor already in it.
+- A new plan that keeps to the lists is saved as it was sent, unless its author already has 50. No change adds a plan past that limit.
+- An author's edit that keeps to the lists, and isn't stale, is saved as it was sent. That's proved for "Save anyway", and only tested for an edit that "Save plan" saves at once.
 - Comparing two plans finds an overlap exactly when they share a subject, a month and a region that both cover. It gives just the months that are in both, and the regions that both cover, without any that lies inside another of those.
-- On a new server and after every change, moves included, each saved overlap is just what its plans share, unless it's the closed record of an introduction. None is missed, and a closed record doesn't stand in for one. A new one belongs to those plans' authors, and starts with no answers. The data isn't proved to be so if it came from a backup or another release, but that's checked at run time.
+- After every change, moves included, each saved overlap is just what its plans share, unless it's the closed record of an introduction. None is missed, and a closed record doesn't stand in for one. A new one belongs to those plans' authors, and starts with no answers.
 - No change lets anyone touch another's plan, answer for another, undo an introduction, or record a decision that the other author didn't propose. Only a lead changes the lists, and no subject or region is deleted.
 
 **Edits and moves** (src/state.stet, src/matching.stet, src/plan.stet, src/overlaps.stet)
 - An overlap that goes on through an edit or a move keeps its answers and its decision.
 - No change makes a closed record share anything again.
 - While an overlap or its record lasts, no change takes a region or a month out of what it has shared so far, or adds anything but what it then shares and the months in between.
-- Opening an overlap gives what it shares now, and what it has shared so far whenever that's more, without any region that lies inside another. That the list gives the same, and turning ids into names, are only tested.
-- Bringing an overlap up to date asks for "An overlap has grown" to be mailed exactly when it should be. For an edit, that's when it shares a month or a region that's outside all that has been shared so far, and only the other author is told. For a move, it's when a region is listed for the first time, and both authors are told, and nobody else. Queuing and sending it are only tested.
+- Opening an overlap gives what it shares now, and what it has shared so far whenever that's more, without any region that lies inside another. That the list of overlaps gives the same is only tested.
+- "An overlap has grown" has two rules. After an edit, it's for the other author, exactly when the overlap gains a month or a region outside all that has been shared so far. After a move, it's for both authors, exactly when a region is listed as shared for the first time. Each rule is proved by itself. That an edit or a move uses the right one, and that the mail is sent, are only tested.
 
 **The question before an edit** (src/as_asked.stet, src/plans.stet)
-- The server's list has each overlap of that plan which the edit would end. It has one that would go on only if nothing that it shares now would still be shared. It has no closed record, and no overlap of the author's other plans. Its order, and each entry's regions, months, status and name, are only tested.
-- The call behind "Save plan" saves a valid edit exactly when that list is empty, and otherwise changes nothing and queues no mail. It refuses a stale or invalid edit in the same words as "Save anyway". That the buttons make those calls, and that "Keep editing" makes none, are only tested.
+- The list has every overlap that the edit would end if it were saved at that moment. It has just those of that plan's overlaps that would lose all that they share now, and no closed record. Its order, and each entry's regions, months, status and name, are only tested.
+- "Save plan" accepts a valid edit exactly when that list is empty, and otherwise changes nothing and queues no mail. It refuses a stale or invalid edit in the same words as "Save anyway".
+- What the buttons send, and that "Keep editing" sends nothing, are only tested. **"Save anyway" can end an overlap that wasn't listed,** if the form was changed while the question was on its way (REVIEWS.md).
 
 **Meeting** (src/access.stet, src/introducing.stet, src/overlaps.stet, src/as_asked.stet)
-- The function that opens an overlap lets in its two authors and nobody else.
+- Nobody but its two authors can open an overlap.
 - An answer that's accepted is saved as it was given. It queues mail only for the other author, and none while their answer is no.
 - Making a proposal or taking one back, if it's accepted, does just what was asked and leaves the decision as it was.
-- Opening or listing an overlap gives a name, an address and a whole plan exactly when both have said yes. They're the other author's own, as they stood at that moment. Turning that plan's subject and regions into their names is only tested.
+- Opening or listing an overlap gives a name, an address and a whole plan exactly when both have said yes. They're the other author's own, as they stood at that moment.
 
 **Secrets** (src/privacy.stet, with src/secrets.stet to say what's secret)
-- A researcher gets the same plan, overlap, own name and team lists, and the same lists of plans and overlaps in the same order, whatever other people's names, plans and overlaps are and however many. Until an introduction, that's so whoever is on an overlap's other side.
-- The same goes for whether a change to a plan, an answer or a decision is refused, and in what words. An edit's reply is just what was sent.
-- Whether the question before an edit is asked, and all that it lists, don't depend on those secrets either.
+- Beyond what their own overlaps show, a researcher learns nothing of other people's names, plans or overlaps, not even how many there are. Until an introduction, an overlap looks the same whoever is on its other side.
+- That covers opening and listing plans and overlaps, their own name, the team's lists, the reply to an edit, and the question before one. It also covers whether a change to a plan, an answer or a decision is refused, and in what words.
 - The shared part has the same regions and months whether the other author chose just the shared regions or larger ones (src/sharing_rules.stet).
-- A lead gets the same reply to a move whatever plans exist, within the server's limits above. That the page's question is the same is only tested.
-- What has been shared so far doesn't count as a secret, and it grows with a researcher's own plan.
+- A lead gets the same reply to a move whatever plans exist, within the server's limits above.
+- What an overlap has shared so far isn't a secret, so a researcher can see more of another's plan by widening their own.
 - Those proofs take a researcher's own overlaps as they were saved. So it's only tested that nothing is given away by an id, by the order of the shared regions, or by anything else that a change saves. They don't cover mail or the lead's list of accounts, and nothing checks how long a reply takes.
 
 **Checked at run time, on every change:** two plans have one overlap at most, apart from closed records, no two subjects or regions share a name, only regions nest, and only a lead sets someone else's name.
 
-**Only tested,** by `stet test --thorough --scripts`: that the lists leave nothing out and put the newest first, which stage an overlap is at, that an edit which shares the same as before changes nothing for the other author, that a closed record has one's own plan as it was handed over, that older data opens, how the suggested set nests, that retiring a region changes no nesting, that a fair answer or decision is accepted, stale screens, races, crashes, accounts, who else is mailed, how often and in what words, that a full register can be listed, and everything that the page shows, including that it asks before a yes, a withdrawal, a move or an edit that can end an overlap.
+**Only tested,** by `stet test --thorough --scripts`: that the lists leave nothing out and put the newest first, that a saved plan or overlap is shown with the right names and months, that withdrawing removes a plan, which stage an overlap is at, that an edit which shares the same as before changes nothing for the other author, that a closed record has one's own plan as it was handed over, that older data opens, how the suggested set nests, that retiring a region changes no nesting, that a fair answer or proposal is accepted, that confirming records the decision, stale screens, races, crashes, accounts, who else is mailed, how often and in what words, that a full register can be listed, and everything that the page shows, including that it asks before a yes, a withdrawal, a move or an edit that can end an overlap.
 
 ## Parts
 The page uses Stet's look, data table, tree view, drafts, dialogs, menus, toasts, tooltips, icons and MultiSelect. Months are chosen with selects and not the range slider, since one month out of 300 is hard to hit with a thumb. The map isn't zoomable, since it's a sketch with no detail to find. The team's lists are side by side and not in tabs, since both fit. A region is moved in its form and not by dragging it in the tree, since a move is rare, and a slip can close someone's record for good.
