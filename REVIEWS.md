@@ -37,3 +37,38 @@ README.md or NOTES.md allows each of these. I saw each happen, and each could hu
 - **An introduction that's made while the question is open closes with no warning of that.** The entry still says "You asked to meet", and "Save anyway" closes the new record.
 - **Someone who has left can still be unmasked.** Their request stands after they're disabled, so a later yes hands over their name and plan, and they can no longer take it back.
 - **Overlaps that one save made can be tied together by their addresses,** which begin with the same millisecond. After an introduction on one, that tells who is behind the other.
+
+## 2027-01-09, at 1525260
+
+The code is the same as in the review above, so I looked where that didn't. I used the built server, Chromium and scenes:
+- **The plan form:** its region picker, drafts, and the lists or the plan changing under an open form.
+- **Old data:** stores that the builds of c807b6e and 0953358 wrote, with decisions, ended overlaps, 60 plans for one author and an open invitation. Both opened rightly after a kill. A store that's cut short is refused.
+- **A move that's too large:** one that would start 250,000 overlaps was refused in seconds, and the region stayed where it was. One that started 62,500 was saved.
+- **The rest:** two leads moving one region, a proposal replaced on screen, odd addresses, a new ADMIN_EMAIL, a second person at the same browser, mail during a long outage, screens with 10,000 overlaps, and random clicks.
+
+I didn't try a backup or a real mail relay.
+
+### Bugs, worst first
+
+**4. Enter on a mistyped region registers the unfinished plan, and shows others more than its author meant to.**
+- **Input:** Bo has Greenland, Jan 2010 to Dec 2024. Ann means to register Greenland and Patagonia, 2005 to 2012, on his subject. She fills in the form from the top: a title, the subject, `Greenland` and Enter, and then `Patagonai` and Enter. She hasn't reached the months, which come after the regions.
+- **Right answer:** She stays on the form, and is told that no region matches. Enter is how a region is added there, and she hasn't asked to register anything.
+- **What it did:** It registered Greenland alone, for the default Apr 2002 to Dec 2026, and mailed Bo. Each was shown Jan 2010 to Dec 2024, where they really share only up to Dec 2012. Once she had corrected her months, "Shared so far" still had all of that.
+- **It also happens** with a region that isn't listed (`Svalbard`), one that's already chosen, and a right name with a space after it (`Patagonia `).
+
+**5. A region that's typed but not picked is dropped with no warning, so its overlaps are missed.**
+- **Input:** Cy has Patagonia. On the same subject and with months in common, Ann edits her plan for Greenland. She types `Patagonia` in full under Regions, and clicks "Save plan".
+- **Right answer:** The plan has Patagonia, or else the form stops and says that it hasn't been added.
+- **What it did:** It saved Greenland alone, with no message, and Ann and Cy got no overlap. "Register plan" does the same if another region has been picked. Only the list of regions on the next screen shows it.
+
+**6. A half-written plan is erased when a session ends, though its author never signed out.**
+- **Input:** 29 days after signing in, Ann types a plan and closes the tab. She comes back 36 hours later, and has to sign in again, since a session lasts 30 days however much it's used. To see it at once, close the tab and change her password on another device.
+- **Right answer:** Her typing is there, as it is if she comes back after 12 hours. NOTES.md says that it "stays on the device until it's saved or canceled, or its author signs out".
+- **What it did:** The form was blank, with nothing to restore or copy. After the change of password it said only "Your last change may not have been saved before you left." If that's wanted for shared devices, then it's NOTES.md that's wrong.
+
+### For the owner to decide
+I saw each of these happen too.
+- **A new region is outside Global unless the lead says otherwise.** "Lies inside" starts at "No other region". The lead added Svalbard that way, and a plan for it didn't overlap a plan for Global.
+- **A long list of overlaps locks its author out.** README.md says only that it can get very long. With 50 plans whose summaries are 2,000 Japanese characters, 22,500 overlaps were too many, and with ASCII 47,500 were. Even the account screen then says just "Something went wrong." That takes 9 or 19 full accounts, which one lead can invite.
+- **Mail that can't be sent for three days is dropped.** With the relay down for four, Ann registered Global, and withdrew it. Bo was never mailed, so nothing told him that his regions and months could have been read.
+- **An edit form that was opened before the question was released still saves without it.** I kept the page of 0953358 open through the upgrade. Its "Save plan" closed a record for good, unasked.
