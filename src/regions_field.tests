@@ -1,6 +1,6 @@
 // Typing under Regions, on the form for a new plan and the one for an edit.
 import test_tabs { BrowserTab, css }
-import server/scenarios { checkpoint }
+import server/scenarios { TestClient, checkpoint }
 import ../share/months { years }
 import ./account { joined }
 import ./edits { in_words }
@@ -23,12 +23,16 @@ test "Enter on a mistyped region neither registers nor saves an unfinished plan"
     tab.type("Working title", "Melt seasons")
     tab.type("Subject", ice)
     add_region(tab, "Greenland")
-    for typed in ["Patagonai", "Svalbard", "Greenland", ""] {
+    for typed in ["Patagonai", "Svalbard", "Greenland"] {
       add_region(tab, typed)
       expect tab.address() == "/plans/new" and tab.value("Regions") == typed
-      expect tab.is_visible("No matches") == not typed.is_empty()
+      expect tab.is_visible("No matches")
     }
 
+    // Emptying the field offers every region, so Escape leaves none highlighted.
+    tab.type("Regions", "")
+    for key in ["escape", "enter"] { tab.press(key) }
+    expect tab.address() == "/plans/new"
     expect ann.send(Server.plans.mine()).is_empty() and shared_with(bo).is_empty()
     expect mailed(since) == [[], [], []]
 
@@ -52,5 +56,70 @@ test "Enter on a mistyped region neither registers nor saves an unfinished plan"
     tab.type("Working title", "Surges")
     add_region(tab, "Patagonai")
     expect ann.send(Server.plans.mine()) == saved and tab.value("Working title") == "Surges"
+  })
+}
+
+// Ann's form has Greenland and all else that a plan needs, so any slip would save it.
+fn ready_to_save(is_new: Bool) -> (TestClient, BrowserTab) {
+  ann = joined("ann")
+  id = registered(ann, "Surges", ["Greenland"], years(2010, 2015))
+  tab = ann.open_tab(if is_new { "/plans/new" } else { "/plans/{id}/edit" })
+  tab.type("Working title", "Melt seasons")
+  if is_new {
+    tab.type("Subject", ice)
+    add_region(tab, "Greenland")
+  }
+
+  (ann, tab)
+}
+
+table Typing | text: Str      | offers: Str? {
+  nothing    | ""             | none
+  spaces     | " \u{a0}"      | none
+  listed     | "Patagonia"    | "Patagonia"
+  padded     | " alas\u{a0} " | "Alaska"
+  mistyped   | "Patagonai"    | none
+  chosen     | "Greenland"    | none
+}
+
+type Aside = carries_on | presses_down | presses_escape | leaves_and_returns
+
+fn do_aside(tab: BrowserTab, aside: Aside) {
+  match aside {
+    :carries_on => {}
+    :presses_down => tab.press_in("Regions", "down")
+    :presses_escape => tab.press_in("Regions", "escape")
+    :leaves_and_returns => for field in ["Working title", "Regions"] { tab.focus(field) }
+  }
+}
+
+test "Enter under Regions never saves, and either adds what's highlighted or shows what matches"
+    with test_tabs {
+  set_time_limit(5m)
+  play_with_lists(() => {
+    (ann, tab) = ready_to_save(each(true, false))
+    (saved, key) = (ann.send(Server.plans.mine()), each("enter", "shift+enter"))
+    for typing in Typing.all {
+      for aside in Aside.all {
+        tab.type("Regions", typing.text)
+        do_aside(tab, aside)
+        highlighted = tab.texts(css("[role=option][aria-selected=true]"))
+        tab.press_in("Regions", key)
+        expect ann.send(Server.plans.mine()) == saved
+
+        if key == "enter" and highlighted is [name] {
+          expect chosen_regions(tab) == ["Greenland", name] and tab.value("Regions") == ""
+          tab.press_in("Remove: {name}", "enter")
+        } else {
+          expect tab.value("Regions") == typing.text
+          match typing.offers {
+            some(name) => expect tab.texts(css("[role=option]")) == [name]
+            none => expect tab.is_visible("No matches") == (typing is :mistyped | :chosen)
+          }
+        }
+
+        expect chosen_regions(tab) == ["Greenland"]
+      }
+    }
   })
 }
