@@ -49,6 +49,7 @@
 - Team lists shows each region indented under the one that holds it, and the plan form says what a chosen region includes.
 - A plan is kept and handed over with its regions as chosen, even if one lies inside another.
 - A span includes its first and last months, and counts every calendar month between, even one with no data.
+- Enter under Regions never registers or saves a plan. It adds the highlighted region, which is the first in the open list until another is chosen, even if nothing is typed. With none highlighted, what's typed stays, and the list shows what matches it, or "No matches". Spaces around it are ignored.
 - A half-written plan or edit stays on the device until it's saved or canceled, or its author signs out.
 - Your own plans don't overlap each other.
 - A plan may be as wide as the lists, since a global study is a real paper. The plan form warns that a wide enough plan on the same subject sees all of one's regions and months.

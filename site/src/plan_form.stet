@@ -4,6 +4,7 @@ import drafts
 import editing { Draft }
 import router
 import text_search
+import unicode
 import widgets/combobox { MultiSelect, Option }
 import ../../share/months { Span }
 import ../../src/lists { Entry, Lists }
@@ -175,7 +176,7 @@ view Preview(regions: [Entry], span: Span?, within: Span) {
 }
 
 view RegionsField(edit ids: Draft<RegionIds>, listed: [Entry], offered: [Entry]) {
-  var search = ""
+  var search = ""  // what's typed, without the spaces around it
   live matches = offered.filter(it => text_search.contains(it.details.name, @search))
   live tree = region_tree.of(listed)
 
@@ -184,15 +185,23 @@ view RegionsField(edit ids: Draft<RegionIds>, listed: [Entry], offered: [Entry])
     for option in options { @ids.add().set(option.value) }
   }
 
+  // An Enter that picks nothing would send the form. A click opens the list if it has been closed,
+  // to show what matches. This isn't `on.keydown.enter`, which misses Shift and Enter.
+  fn keep_enter(key: KeyEvent) {
+    if key.key != "Enter" or not key.in_text_field { return }
+    key.prevent_default()
+    if not @search.is_empty() { Window.click_match("#regions", 0) }
+  }
+
   <div class="regions-field">
     <label for="regions">"Regions"</label>
-    <div form-part={edit @ids} tabindex="-1">
+    <div form-part={edit @ids} tabindex="-1" on.keydown={keep_enter(event)}>
       <MultiSelect
         id="regions"
         placeholder="Add a region"
         chosen={chosen_from(listed, @ids).map(as_option)}
         options={@matches.map(as_option)}
-        on.search={@search = value}
+        on.search={@search = unicode.trim(value)}
         on.change={choose(value)}
       />
     </div>
