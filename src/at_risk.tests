@@ -1,7 +1,7 @@
 // The question before an edit that can end an overlap.
 import calls { Edit }
 import tasks
-import test_tabs { BrowserTab, css }
+import test_tabs { BrowserTab, becomes_true, css }
 import server/scenarios { TestClient, checkpoint, wait }
 import ../share/months { years }
 import ./account { joined }
@@ -12,7 +12,7 @@ import ./meetings { say }
 import ./moves { grown, mailed, places, plan_for, shared_with }
 import ./notices { mail_to }
 import ./overlaps
-import ./plans { Outline, add_region, outline_for, registered, revise_plan, withdraw_plan }
+import ./plans { Outline, add_region, ice, outline_for, registered, revise_plan, withdraw_plan }
 
 with scenarios
 
@@ -351,5 +351,51 @@ test "an edit is saved with no question if its overlap goes before it can be lis
     withdraw_plan(bo, bo.send(Server.plans.mine())[0].id)
     wait(5s)
     expect saved_as(tab)[0] == "Alaska"
+  })
+}
+
+// ## While the form waits
+
+// Ann has Alaska, Greenland and Patagonia. She has met Bo over Greenland, and Cy has Alaska.
+fn met_over_greenland() -> (TestClient, TestClient, Text) {
+  (ann, bo) = (joined("ann"), joined("bo"))
+  id = registered(ann, "Melt seasons", ["Alaska", "Greenland", "Patagonia"], years(2005, 2015))
+  _ = plan_for(bo, ["Greenland"])
+  with_bo = copy ann.send(Server.overlaps.mine())[0].id
+  for author in [ann, bo] { say(author, with_bo, :yes) }
+  _ = plan_for(joined("cy"), ["Alaska"])
+  (ann, bo, id)
+}
+
+type Meddling = removes_greenland | changes_subject | ends_in_2009
+
+// Does nothing if the form won't take it.
+fn meddle(tab: BrowserTab, meddling: Meddling) {
+  match meddling {
+    :removes_greenland => if tab.is_enabled("Remove: Greenland") { remove_region(tab, "Greenland") }
+    :changes_subject => if tab.is_enabled("Subject") { tab.type("Subject", "Glacier mass loss") }
+    :ends_in_2009 => if tab.is_enabled("Last year") { tab.type("Last year", "2009") }
+  }
+}
+
+test "“Save anyway” doesn't save a change that was tried while the question was on its way"
+    with test_tabs {
+  set_time_limit(5m)
+  play_with_lists(() => {
+    (ann, bo, id) = met_over_greenland()
+    tab = editing(ann, id)
+    remove_region(tab, "Alaska")
+    tab.set_network(each(:late_reply(1500ms), :offline))
+    tab.click("Save plan")
+    meddle(tab, each(Meddling.all))
+    wait(1s)
+    tab.set_network(:ok)
+    expect becomes_true(20s, () => tab.is_visible("Save this change?"))
+    expect tab.texts(css("dialog li")) == ["Alaska {usual} Nobody has asked"]
+
+    tab.click("Save anyway")
+    expect tab.texts(css(".facts dd"))
+      == [ice, "Greenland, Patagonia", "Jan 2005 – Dec 2015 (132 months)"]
+    expect shared_with(bo) == ["Greenland"]
   })
 }
