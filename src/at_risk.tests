@@ -4,9 +4,9 @@ import tasks
 import test_tabs { BrowserTab, becomes_true, css }
 import server/scenarios { TestClient, checkpoint, wait }
 import ../share/months { years }
-import ./account { joined }
+import ./account { joined, signed_in }
 import ./decisions { confirm_as, propose_as }
-import ./lists { id_named }
+import ./lists { id_named, retire }
 import ./main { play_with_lists }
 import ./meetings { say }
 import ./moves { grown, mailed, places, plan_for, shared_with }
@@ -397,5 +397,50 @@ test "“Save anyway” doesn't save a change that was tried while the question 
     expect tab.texts(css(".facts dd"))
       == [ice, "Greenland, Patagonia", "Jan 2005 – Dec 2015 (132 months)"]
     expect shared_with(bo) == ["Greenland"]
+  })
+}
+
+// This finds each control by itself, so it also covers those that are added later.
+fn usable_controls(tab: BrowserTab) -> Int {
+  tab.count(css("main form :is(input, select, textarea, button):enabled:not(footer *)"))
+}
+
+type Ending = goes_through | is_refused | is_out_of_reach
+
+// A change that was taken meanwhile would either be saved unasked, or be shown and not saved.
+test "no control changes a plan while it's being sent, and each works again if it isn't saved"
+    with test_tabs {
+  set_time_limit(5m)
+  play_with_lists(() => {
+    (ann, _, id) = greenland_pair()
+    (button, ending) = (each("Register plan", "Save plan", "Save anyway"), each(Ending.all))
+    tab = if button == "Register plan" { ann.open_tab("/plans/new") } else { editing(ann, id) }
+    tab.type("Working title", "Surges")
+    tab.type("Subject", "Glacier mass loss")
+    add_region(tab, "patag")
+    at_rest = usable_controls(tab)
+    if button == "Save anyway" { tab.click("Save plan") }
+
+    tab.set_network(:offline)
+    tab.click(button)
+    wait(1s)
+    expect at_rest > 0 and usable_controls(tab) == 0
+    remove_region(tab, "Patagonia")  // The × isn't a control that can be disabled.
+    expect tab.is_visible("Remove: Patagonia")
+
+    if ending is :is_refused { retire(signed_in("lead"), "Patagonia") }
+    if ending is :is_out_of_reach { wait(1m) }
+    tab.set_network(:ok)
+    wait(20s)
+    if ending is :goes_through and button != "Save plan" {
+      expect tab.texts(css("h1")) == ["Surges"]
+      return
+    }
+
+    if ending is :goes_through { tab.click("Keep editing") }
+    expect tab.is_visible("The team lead has retired “Patagonia”.") == (ending is :is_refused)
+    expect usable_controls(tab) == at_rest
+    remove_region(tab, "Patagonia")
+    expect not tab.is_visible("Remove: Patagonia")
   })
 }
