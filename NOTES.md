@@ -32,6 +32,7 @@
 - While an overlap lasts, each author can see every region and month of theirs that it has shown to the other. What it has **shared so far** is every region that has been listed as shared, and the earliest and the latest month. Nothing shrinks that, and a closed record keeps it. It's shown without any region that lies inside another of them, by the lists as they stand.
 - An edit that leaves all that two authors share as it was changes nothing that the other sees or is mailed.
 - When an author presses "Save plan", every overlap that their edit would end is listed before anything is saved.
+- "Save anyway" saves only the edit that the question was about.
 - Choosing "Keep editing" changes nothing for anyone, and mails nobody.
 - Whether an author is asked before an edit, and what's listed, depend only on what they can already see.
 - A new plan's or overlap's id tells when it was made, and nothing else. No list's order depends on a secret.
@@ -50,6 +51,7 @@
 - A plan is kept and handed over with its regions as chosen, even if one lies inside another.
 - A span includes its first and last months, and counts every calendar month between, even one with no data.
 - Enter under Regions never registers or saves a plan. It adds the highlighted region, which is the first in the open list until another is chosen, even if nothing is typed. With none highlighted, what's typed stays, and the list shows what matches it, or "No matches". Spaces around it are ignored.
+- The plan form takes no changes from a press of "Register plan", "Save plan" or "Save anyway" until that's answered or has failed.
 - A half-written plan or edit stays on the device until it's saved or canceled, or its author signs out.
 - Your own plans don't overlap each other.
 - A plan may be as wide as the lists, since a global study is a real paper. The plan form warns that a wide enough plan on the same subject sees all of one's regions and months.

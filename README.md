@@ -50,7 +50,7 @@ The limit of 50 plans is for each account, so several together can still make a 
 **The question before an edit** (src/as_asked.stet, src/plans.stet)
 - The list has every overlap that the edit would end if it were saved at that moment. It has just those of that plan's overlaps that would lose all that they share now, and no closed record. Its order, and each entry's regions, months, status and name, are only tested.
 - "Save plan" accepts a valid edit exactly when that list is empty, and otherwise changes nothing and queues no mail. It refuses a stale or invalid edit in the same words as "Save anyway".
-- What the buttons send, and that "Keep editing" sends nothing, are only tested. **"Save anyway" can end an overlap that wasn't listed,** if the form was changed while the question was on its way (REVIEWS.md).
+- What the buttons send, that the form can't change between "Save plan" and "Save anyway", and that "Keep editing" sends nothing, are only tested.
 
 **Meeting** (src/access.stet, src/introducing.stet, src/overlaps.stet, src/as_asked.stet)
 - Nobody but its two authors can open an overlap.

@@ -1,4 +1,5 @@
-// The screens that register a plan and edit one.
+// The screens that register a plan and edit one. Each locks its fields while it waits for the
+// server, since a busy form holds back keys, but would still take a click, a choice or a paste.
 import calls { Edit }
 import drafts
 import editing { Draft }
@@ -20,6 +21,7 @@ import ./world_map { WorldMap }
 view NewPlanScreen() at "/plans/new" in Shell {
   live team = await Server.lists.all()
   var draft = Draft<Outline>.blank().preset((edit new) => new.months.set(@team.data_months))
+  var is_waiting = false
 
   <title>"Register a plan"</title>
   <hgroup>
@@ -37,12 +39,16 @@ view NewPlanScreen() at "/plans/new" in Shell {
     edits={edit @draft}
     key={1}
     on.submit={
+      @is_waiting = true
+      _unlock = on_exit(() => @is_waiting = false)
       id = await Server.plans.register(form)
       router.push("/plans/{id}")
     }
   >
-    <PlanFields outline={edit @draft} team={@team} saved={none}/>
-    <drafts.Autosave name="plan"/>
+    <fieldset class="lockable" disabled={@is_waiting}>
+      <PlanFields outline={edit @draft} team={@team} saved={none} is_locked={@is_waiting}/>
+      <drafts.Autosave name="plan"/>
+    </fieldset>
     <footer>
       <button
         type="button"
@@ -63,6 +69,7 @@ view EditPlanScreen(id: Text) at "/plans/{id}/edit" in Shell {
   live own = await Server.plans.one(id)
   var draft = Draft.of(@own.outline)
   var at_risk = List<AtRisk>()  // The question is open while this has any.
+  var is_waiting = false
 
   <title>"Edit your plan"</title>
   <hgroup>
@@ -73,7 +80,11 @@ view EditPlanScreen(id: Text) at "/plans/{id}/edit" in Shell {
     edits={edit @draft}
     key={id}
     on.submit={
-      // The question is modal, so while it's open only "Save anyway" can send the form.
+      @is_waiting = true
+      _unlock = on_exit(() => @is_waiting = false)
+
+      // The form is locked until the question opens, and that's modal. So only "Save anyway" can
+      // send it then, and it's the same edit that was asked about.
       if @at_risk.is_empty() {
         @at_risk = await save_or_list(id, form)
         if not @at_risk.is_empty() { return }
@@ -85,8 +96,10 @@ view EditPlanScreen(id: Text) at "/plans/{id}/edit" in Shell {
       router.push("/plans/{id}")
     }
   >
-    <PlanFields outline={edit @draft} team={@team} saved={@own.outline}/>
-    <drafts.Autosave name="plan"/>
+    <fieldset class="lockable" disabled={@is_waiting}>
+      <PlanFields outline={edit @draft} team={@team} saved={@own.outline} is_locked={@is_waiting}/>
+      <drafts.Autosave name="plan"/>
+    </fieldset>
     <footer>
       <button
         type="button"
@@ -120,7 +133,7 @@ fn save_or_list(id: Text, change: Edit<Outline>) -> List<AtRisk> {
 }
 
 // What's `saved` stays on offer, even if the lead has taken it off the lists.
-view PlanFields(edit outline: Draft<Outline>, team: Lists, saved: Outline?) {
+view PlanFields(edit outline: Draft<Outline>, team: Lists, saved: Outline?, is_locked: Bool) {
   live subjects = team.subjects.filter(it => not it.details.is_retired or saved?.subject == it.id)
   live regions =
     team.regions.filter(it => not it.details.is_retired or saved?.regions.has(it.id) == true)
@@ -152,7 +165,12 @@ view PlanFields(edit outline: Draft<Outline>, team: Lists, saved: Outline?) {
             }
           </select>
         </label>
-        <RegionsField ids={edit @outline.regions} listed={team.regions} offered={@regions}/>
+        <RegionsField
+          ids={edit @outline.regions}
+          listed={team.regions}
+          offered={@regions}
+          is_locked={is_locked}
+        />
         <SpanFields span={edit @outline.months} within={@within}/>
       </div>
       <Preview
@@ -175,12 +193,13 @@ view Preview(regions: [Entry], span: Span?, within: Span) {
   </div>
 }
 
-view RegionsField(edit ids: Draft<RegionIds>, listed: [Entry], offered: [Entry]) {
+view RegionsField(edit ids: Draft<RegionIds>, listed: [Entry], offered: [Entry], is_locked: Bool) {
   var search = ""  // what's typed, without the spaces around it
   live matches = offered.filter(it => text_search.contains(it.details.name, @search))
   live tree = region_tree.of(listed)
 
   fn choose(options: [Option]) {
+    if is_locked { return }  // A chip's × works even in a disabled fieldset.
     @ids.clear()
     for option in options { @ids.add().set(option.value) }
   }
