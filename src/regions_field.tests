@@ -5,7 +5,7 @@ import ../share/months { years }
 import ./account { joined }
 import ./edits { in_words }
 import ./main { play_with_lists }
-import ./moves { found, mailed, shared_with }
+import ./moves { found, mailed, places, plan_for, shared_with }
 import ./overlaps
 import ./plans { add_region, ice, registered }
 
@@ -121,5 +121,43 @@ test "Enter under Regions never saves, and either adds what's highlighted or sho
         expect chosen_regions(tab) == ["Greenland"]
       }
     }
+  })
+}
+
+const unpicked = "Pick this region from the list, or clear it."
+
+test "a region that's typed but not picked stops the save, until it's picked or cleared"
+    with test_tabs {
+  play_with_lists(() => {
+    (ann, cy) = (joined("ann"), joined("cy"))
+    _ = plan_for(cy, ["Patagonia"])
+    id = plan_for(ann, ["Greenland"])
+    (tab, saved) = (ann.open_tab("/plans/{id}/edit"), ann.send(Server.plans.mine()))
+    since = checkpoint()
+    tab.type("Regions", "Patagonia")
+    tab.click("Save plan")
+    expect ann.send(Server.plans.mine()) == saved and tab.address() == "/plans/{id}/edit"
+    expect tab.has_text(css(".regions-field"), unpicked) and tab.value("Regions") == "Patagonia"
+
+    tab.click("Regions")
+    tab.click(css("[role=option]", text: "Patagonia"))
+    expect not tab.is_visible(unpicked)
+    tab.click("Save plan")
+    expect places(ann.send(Server.plans.one(id)).scope) == "Greenland, Patagonia"
+    expect shared_with(cy) == ["Patagonia"] and mailed(since) == [[], [], [found]]
+
+    tab.visit("/plans/new")
+    tab.type("Working title", "Surges")
+    tab.type("Subject", ice)
+    add_region(tab, "Alaska")
+    tab.type("Regions", "Svalbard")
+    tab.click("Register plan")
+    expect tab.has_text(css(".regions-field"), unpicked) and tab.value("Regions") == "Svalbard"
+    expect ann.send(Server.plans.mine()).size == 1
+
+    tab.type("Regions", each("", "  "))
+    tab.click("Register plan")
+    expect ann.send(Server.plans.mine()).map(it => places(it.scope))
+      == ["Alaska", "Greenland, Patagonia"]
   })
 }
