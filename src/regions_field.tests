@@ -161,3 +161,43 @@ test "a region that's typed but not picked stops the save, until it's picked or 
       == ["Alaska", "Greenland, Patagonia"]
   })
 }
+
+test "however the form is sent, it's saved or asked about only if Regions has no text left in it"
+    with test_tabs {
+  set_time_limit(5m)
+  play_with_lists(() => {
+    is_new = each(true, false)
+    (ann, tab) = ready_to_save(is_new)
+    _ = plan_for(joined("bo"), ["Greenland"])
+    (saved, address) = (ann.send(Server.plans.mine()), tab.address())
+
+    // On the edit form, this would bring the question.
+    tab.type("Subject", "Glacier mass loss")
+    (button, by_enter) = (if is_new { "Register plan" } else { "Save plan" }, each(true, false))
+    for typing in Typing.all {
+      if typing is :nothing | :spaces { continue }
+      for aside in Aside.all {
+        tab.type("Regions", typing.text)
+        do_aside(tab, aside)
+        if by_enter { tab.press_in("Working title", "enter") } else { tab.click(button) }
+        expect ann.send(Server.plans.mine()) == saved and tab.address() == address
+        expect not tab.is_visible("Save this change?") and tab.value("Regions") == typing.text
+        expect tab.has_text(css(".regions-field"), unpicked)
+      }
+    }
+
+    // With no region chosen, the text is still what needs explaining.
+    tab.click("Remove: Greenland")
+    tab.type("Regions", "Alaska")
+    tab.click(button)
+    expect tab.has_text(css(".regions-field"), unpicked)
+
+    tab.click("Regions")
+    tab.press("enter")
+    tab.type("Regions", Typing.spaces.text)
+    tab.press("escape")
+    tab.click(button)
+    if not is_new { tab.click("Save anyway") }
+    expect tab.texts(css(".facts dd"))[..2] == ["Glacier mass loss", "Alaska"]
+  })
+}
