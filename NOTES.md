@@ -18,6 +18,7 @@
 
 ### Plans
 - Only its author can register, open, change or withdraw a plan.
+- A plan is saved only when its author asks, and with all that the form shows.
 - A plan has one subject, at least one region and at least one month, all chosen from the lead's lists.
 - Nobody can register a plan while they have 50, so one account can't make a colleague's list of overlaps too large to open.
 - Nothing on the lists is ever deleted, so no plan loses its subject or a region.
@@ -51,6 +52,7 @@
 - A plan is kept and handed over with its regions as chosen, even if one lies inside another.
 - A span includes its first and last months, and counts every calendar month between, even one with no data.
 - Enter under Regions never registers or saves a plan. It adds the highlighted region, which is the first in the open list until another is chosen, even if nothing is typed. With none highlighted, what's typed stays, and the list shows what matches it, or "No matches". Spaces around it are ignored.
+- While Regions holds anything but spaces, "Register plan" and "Save plan" save nothing and ask nothing, and say "Pick this region from the list, or clear it."
 - The plan form takes no changes from a press of "Register plan", "Save plan" or "Save anyway" until that's answered or has failed.
 - A half-written plan or edit stays on the device until it's saved or canceled, or its author signs out.
 - Your own plans don't overlap each other.

@@ -26,6 +26,7 @@ h1, h2, h3, dd { overflow-wrap: anywhere }
 .prose { max-width: 65ch; white-space: pre-line; overflow-wrap: anywhere }
 .two-lines { display: grid; padding-block: .3rem }
 .regions-field { display: grid; gap: .4rem }
+.regions-field .field-error { flex-basis: 100% }
 .lockable { display: contents }
 
 /* A region's row is laid out like a subject's, and its button shows without a pointer. The tree's

@@ -1,5 +1,6 @@
 // The screens that register a plan and edit one. Each locks its fields while it waits for the
 // server, since a busy form holds back keys, but would still take a click, a choice or a paste.
+import browser
 import calls { Edit }
 import drafts
 import editing { Draft }
@@ -198,6 +199,14 @@ view RegionsField(edit ids: Draft<RegionIds>, listed: [Entry], offered: [Entry],
   live matches = offered.filter(it => text_search.contains(it.details.name, @search))
   live tree = region_tree.of(listed)
 
+  // The search isn't part of the draft, so the browser's own check has to stop the form for it.
+  fn look_for(typed: Str) {
+    @search = unicode.trim(typed)
+    field = document.get_element_by_id("regions")?.as<HTMLInputElement>() else panic("it's drawn")
+    problem = if @search.is_empty() { "" } else { "Pick this region from the list, or clear it." }
+    field.set_custom_validity(problem)
+  }
+
   fn choose(options: [Option]) {
     if is_locked { return }  // A chip's × works even in a disabled fieldset.
     @ids.clear()
@@ -220,7 +229,7 @@ view RegionsField(edit ids: Draft<RegionIds>, listed: [Entry], offered: [Entry],
         placeholder="Add a region"
         chosen={chosen_from(listed, @ids).map(as_option)}
         options={@matches.map(as_option)}
-        on.search={@search = unicode.trim(value)}
+        on.search={look_for(value)}
         on.change={choose(value)}
       />
     </div>
