@@ -108,7 +108,7 @@ test "an edit that shares nothing new, a refusal or taking back a request sends 
   })
 }
 
-fn set_disabled(name: Str, is_disabled: Bool) {
+pub fn set_disabled(name: Str, is_disabled: Bool) {
   lead = signed_in("lead")
   lead.send(Server.people.set_disabled(id_of(lead, name), is_disabled))
 }
