@@ -2,7 +2,7 @@
 import server/scenarios { checkpoint, kill, set_peer, start, wait }
 import ./account { joined, signed_in }
 import ./main { play_with_lists }
-import ./moves { plan_for }
+import ./moves { found, mailed, plan_for }
 import ./notices { mail_to, set_disabled }
 import ./people { id_of }
 import ./plans { registered, withdraw_plan }
@@ -53,5 +53,59 @@ test "mail that was waiting for the relay counts as missed" {
     set_disabled("ann", false)
     wait(1h)
     expect mail_to("ann", since) == [missed]
+  })
+}
+
+type Step = news | disable | enable | relay_down | relay_up | restart
+
+// A plain model of Ann's mail, from the rules in NOTES.md.
+data Post {
+  is_disabled: Bool = false,
+  is_relay_down: Bool = false,
+  waiting: List<Text> = [],
+  received: List<Text> = [],
+}
+
+fn Post.follow(edit self, step: Step) {
+  match step {
+    :news => @waiting.push(found)
+    :disable => @is_disabled = true
+    :enable => {
+      if @is_disabled and not @waiting.is_empty() { @waiting = [missed.cut('.').0] }
+      @is_disabled = false
+    }
+    :relay_down => @is_relay_down = true
+    :relay_up => @is_relay_down = false
+    :restart => {}
+  }
+
+  if not @is_disabled and not @is_relay_down { @received.append(replace(edit @waiting, [])) }
+}
+
+test "whatever a lead and the relay do, each piece of news is mailed or is stood for by one mail" (
+  steps: [Step; 10],
+) {
+  set_time_limit(5m)
+  play_with_lists(() => {
+    _ = plan_for(joined("ann"), ["Greenland"])
+    (lead, since) = (signed_in("lead"), checkpoint())
+    var post = Post {}
+    for step in steps[..] + [Step.enable, Step.relay_up] {
+      match step {
+        :news => withdraw_plan(lead, plan_for(lead, ["Global"]))
+        :disable => set_disabled("ann", true)
+        :enable => set_disabled("ann", false)
+        :relay_down => set_peer("smtp", :down, optional: true)
+        :relay_up => set_peer("smtp", :ok, optional: true)
+        :restart => {
+          kill()
+          start([])
+        }
+      }
+
+      post.follow(step)
+      wait(15m)
+      expect mailed(since)[0].sorted() == post.received.sorted()
+    }
   })
 }
