@@ -8,6 +8,7 @@
 - A **visitor** can sign in or reset a password, and nothing else. Nobody joins without an invitation.
 - A **researcher** reads the team's lists, keeps their own plans, and sees and answers those plans' overlaps.
 - A **team lead** is a researcher who also keeps the lists and the accounts. Nobody else can change those. A lead sees no more of other people's plans than anyone else, not even how many there are.
+- Disabling and enabling an account can't hide from it that there was news of its overlaps. Nothing that a lead sees shows whether there was.
 - The server's log and the app's mailbox are kept from the team, leads included, since either can unmask an author.
 
 ### Regions
@@ -84,5 +85,6 @@
 - A retired subject or region, or a month that the lead has taken off the list, stays in the plans that have it and still overlaps. It can't be added to a plan. A renamed one changes its name everywhere.
 - Retiring a region changes no nesting and no overlap. A retired region can still be moved, or be given regions to hold.
 - No two subjects, or two regions, have the same name, whatever its capitals.
-- An author is mailed about a new overlap, one that has grown, a request, an introduction, a proposal and a decision, when the other author or a move caused it. The mail has a link, and nothing about either plan or person. A request that's taken back and made again is mailed again, but not if it has been answered or has ended by the time that its mail can be sent. A disabled account gets none, not even mail that was already waiting, and isn't sent what it missed once it's enabled.
+- An author is mailed about a new overlap, one that has grown, a request, an introduction, a proposal and a decision, when the other author or a move caused it. The mail has a link, and nothing about either plan or person. A request that's taken back and made again is mailed again, but not if it has been answered or has ended by the time that its mail can be sent.
+- A disabled account gets no mail, not even what was already waiting. Once it's enabled, if it missed any, it gets one in their place: "There was news about your overlaps while your account was disabled", with a link to its overlaps. That waits its turn like any other, and is sent even if the news is out of date.
 - One person is sent up to 20 of those mails at once, and then one an hour, though a restart starts that count again. Up to 20 more wait their turn, and one mail, "There's more news about your overlaps", stands for any beyond those.

@@ -10,6 +10,7 @@ import server/compression
 import server/config
 import server/earlier_pages
 import server/http
+import server/members
 import server/private_rows
 import server/saved_state
 import ./as_asked  // so that it's proved
@@ -34,6 +35,9 @@ claim never uses state.compare_sealed except [
 ]
 
 claim never uses state.State.introduce_if_agreed except [state.State.answer_overlap]
+
+// That mails an account about the news that it missed, which any other way back in would hide.
+claim never uses members.enable except [people.set_disabled]
 
 fn main() {
   system.private_file_modes()  // so that this machine's other users can't read what it saves

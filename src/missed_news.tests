@@ -1,11 +1,13 @@
 // What someone is mailed once they're enabled, if there was news while they were disabled.
+import tasks
 import server/scenarios { checkpoint, kill, set_peer, start, wait }
+import ../share/months { years }
 import ./account { joined, signed_in }
 import ./main { play_with_lists }
 import ./moves { found, mailed, plan_for }
 import ./notices { mail_to, set_disabled }
 import ./people { id_of }
-import ./plans { registered, withdraw_plan }
+import ./plans { outline_for, registered, withdraw_plan }
 import ./lists
 
 with scenarios
@@ -107,5 +109,28 @@ test "whatever a lead and the relay do, each piece of news is mailed or is stood
       wait(15m)
       expect mailed(since)[0].sorted() == post.received.sorted()
     }
+  })
+}
+
+test "news that comes just as an author is enabled is mailed once, one way or the other" {
+  play_with_lists(() => {
+    (ann, bo, lead) = (joined("ann"), joined("bo"), signed_in("lead"))
+    _ = plan_for(ann, ["Greenland"])
+    set_disabled("ann", true)
+    racing = [
+      bo.new_call(Server.plans.register(outline_for(bo, "Firn", ["Greenland"], years(2010, 2015)))),
+      lead.new_call(Server.people.set_disabled(id_of(lead, "ann"), false)),
+    ]
+
+    simulate(only: [], () => {
+      since = checkpoint()
+      expect tasks.map_index(2, i => racing[i].send().status()) == [200, 200]
+      [mail] = mail_to("ann", since) else panic("Ann should have one mail")
+      expect mail == missed or mail.starts_with(found)
+
+      // Nothing is left over for the next time.
+      for is_disabled in [true, false] { set_disabled("ann", is_disabled) }
+      expect mail_to("ann", since) == [mail]
+    })
   })
 }

@@ -8,7 +8,7 @@ import server/mail
 import server/rate
 import server/saved_state { Tx }
 import ./mail_settings
-import ./state { database }
+import ./state { State, database }
 
 pub table News | headline: Str {
   found        | "Another plan overlaps one of yours"
@@ -50,20 +50,40 @@ pub fn send(edit tx: Tx, recipient_id: Str, overlap_id: Str, news: News) {
   Notices {}.add(edit tx, recipient_id, notice)
 }
 
+pub fn has_waiting(tx: Tx, recipient_id: Str) -> Bool { Notices {}.count_for(tx, recipient_id) > 0 }
+
+// Call this in the change that enables a disabled account. One mail stands for all that it missed,
+// and for any that's still waiting. Removing those also keeps one that's being tried just now from
+// being recorded as missed afterwards.
+pub fn catch_up(edit db: State, edit tx: Tx, recipient_id: Str) {
+  if not db.missed_news.has(recipient_id) and not has_waiting(tx, recipient_id) { return }
+
+  db.missed_news.remove(recipient_id)
+  Notices {}.remove_for(edit tx, recipient_id)
+  headline = "There was news about your overlaps while your account was disabled"
+  Notices {}.add(edit tx, recipient_id, Notice { recipient_id, overlap_id: "", headline })
+}
+
 // Runs until the server stops.
-pub fn deliver_all() { Notices {}.run_calls(database, :one_peer, deliver) }
+pub fn deliver_all() { Notices {}.run(database, :one_peer, deliver, record) }
+
+type Delivery = sent | out_of_date | missed
+
+fn record(edit db: State, edit _tx: Tx, notice: Notice, delivery: Delivery) {
+  if delivery is :missed { db.missed_news.put(notice.recipient_id, ()) }
+}
 
 // If this fails, it's called again later.
-fn deliver(job: jobs.Job<Notice>) {
+fn deliver(job: jobs.Job<Notice>) -> Delivery {
   Notice { recipient_id, overlap_id, headline } = job.value
   recipient =
     database.members().get(recipient_id) else panic("an author's account is never removed")
-  if recipient.disabled { return }
+  if recipient.disabled { return :missed }
 
   // A request may have been answered or taken back while its mail was waiting. Other news is sent
   // even if it's out of date, so that nobody can make or widen an overlap unnoticed.
   if headline == News.asked.headline and not database.state().is_asked(recipient_id, overlap_id) {
-    return
+    return :out_of_date
   }
 
   address = smtp.Address.parse_international(recipient.name)
@@ -90,4 +110,5 @@ fn deliver(job: jobs.Job<Notice>) {
   }
 
   rate.commit(take turn)
+  :sent
 }

@@ -113,7 +113,7 @@ pub fn set_disabled(name: Str, is_disabled: Bool) {
   lead.send(Server.people.set_disabled(id_of(lead, name), is_disabled))
 }
 
-test "a disabled account gets no mail, and only later news once it's enabled" {
+test "a disabled account gets no mail, and once it's enabled, one for what it missed" {
   play_with_lists(() => {
     (ann, bo) = (joined("ann"), joined("bo"))
     _ = registered(bo, "Firn", ["Greenland"], years(2010, 2020))
@@ -129,8 +129,10 @@ test "a disabled account gets no mail, and only later news once it's enabled" {
     say(ann, id, :unanswered)
     say(ann, id, :yes)
     wait(1h)
-    expect mail_to("bo", since)
-      == ["Another author would like to meet. https://app.example/overlaps/{id}"]
+    expect mail_to("bo", since) == [
+      "There was news about your overlaps while your account was disabled. https://app.example/overlaps",
+      "Another author would like to meet. https://app.example/overlaps/{id}",
+    ]
   })
 }
 

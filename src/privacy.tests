@@ -1,7 +1,7 @@
 // `two_worlds` plays a scene twice, changing only a secret, and fails if any query or mutation then
 // sends an outsider something different.
 import calls { Edit, Seen }
-import server/scenarios { Reply, TestClient, anonymous, move_clock }
+import server/scenarios { Reply, TestClient, anonymous, move_clock, wait }
 import server/two_worlds
 import ../share/months { Span, years }
 import ./account { joined, signed_in }
@@ -10,7 +10,9 @@ import ./lists { Details, id_named, retire }
 import ./main { play }
 import ./meetings { introduced_pair, say }
 import ./nesting { list_region, move_region, moving }
+import ./notices { set_disabled }
 import ./overlaps { Pair }
+import ./people { id_of }
 import ./plan { Title }
 import ./plans { Outline, ice, outline_for, registered, revise_plan, withdraw_plan }
 
@@ -129,6 +131,26 @@ test "a lead can't tell whether a move starts or ends other people's overlaps" {
     _ = worlds.secretly(owner: bo, outsiders: [lead], () => post_plan(bo, "Firn", ["Alaska"], span))
     _ = lead.send(moving("Alaska", "Greenland"))
     _ = lead.send(moving("Alaska", none))
+  })
+}
+
+test "a lead can't tell whether an account that they've disabled has missed any mail" {
+  set_time_limit(5m)
+  two_worlds.run(play_with_short_lists, except: ["POST /_calls/plans/register"], worlds => {
+    (lead, bo, span) = (signed_in("lead"), joined("bo"), years(2010, 2015))
+    for (name, region) in [("ann", "Greenland"), ("cy", "Alaska")] {
+      _ = registered(joined(name), "Melt seasons", [region], span)
+      set_disabled(name, true)
+    }
+
+    both: [Str] = ["Alaska", "Greenland"]
+    _ = worlds.secretly(owner: bo, outsiders: [lead], () => post_plan(bo, "Firn", both, span))
+    wait(20s)
+    lead.send(Server.people.set_disabled(id_of(lead, "ann"), false))
+
+    // two_worlds can't make up this call, which only works for someone who is invited.
+    lead.send(Server.people.invite("Di", "di@example.com", :researcher))
+    lead.send(Server.people.withdraw(id_of(lead, "di")))
   })
 }
 

@@ -34,6 +34,10 @@ pub type State {
   // This isn't `pub`, so a query can learn only what access.stet tells it.
   overlaps: store.Table<Text, Overlap, store.InMemory, OverlapIndexes> = store.Table(),
 
+  // The disabled accounts that have missed mail, by id. That can unmask an author, so no query may
+  // read it.
+  pub missed_news: store.Table<Text, ()> = store.Table(),
+
   // The months that a plan may use. GRACE's first monthly solution is for April 2002.
   pub data_months: Span = Span { first: month(2002, 4), last: month(2026, 12) },
 }
@@ -98,7 +102,7 @@ pub State is saved_state.Stored {
 
   // This runs after every change. If a rule is broken, nothing is saved.
   fn rules(before: State, after: State, edit tx: saved_state.Tx) {
-    State { names, terms, plans, overlaps, data_months } = after
+    State { names, terms, plans, overlaps, missed_news, data_months } = after
     is_lead = tx.role >= Role.lead.rank()
 
     only_own_name = names.all_changes(before.names, (member_id, _, _) => member_id == tx.user_id)
@@ -204,6 +208,12 @@ pub State is saved_state.Stored {
 
     kept_decisions = tx.keeps_rule("a decision takes both authors", decided_together)
     proved require kept_decisions
+
+    is_told = missed_news.all_changes(before.missed_news, (id, _, now) => {
+      now is not none or notices.has_waiting(tx, id)
+    })
+
+    tx.guard_rule("missed news is remembered until its mail is queued", is_told)
 
     // `invariants` checks this as the server runs.
     if not tx.skips_proof {

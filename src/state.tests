@@ -28,7 +28,7 @@ const introduced = Overlap {
 
 const closed = Overlap { ..introduced, shared: none, shared_earlier: melt.scope }
 
-// Ann and Bo have the same plan.
+// Ann and Bo have the same plan, and Cy has missed some mail.
 fn sample_state(ours: Overlap) -> State {
   var sample = State {}
   sample.terms.insert("ice", Term { kind: :subject, name: "Ice sheets" })
@@ -36,6 +36,7 @@ fn sample_state(ours: Overlap) -> State {
   sample.plans.insert("anns", Private("ann", melt))
   sample.plans.insert("bos", Private("bo", melt))
   sample.overlaps.insert("ours", ours)
+  sample.missed_news.insert("cy", ())
   sample
 }
 
@@ -312,4 +313,10 @@ test "a decision takes both authors" {
     ..introduced,
     decision: altered,
   })) == rule
+}
+
+test "missed news is remembered until its mail is queued" {
+  expect broken_by("", db => db.missed_news.put("ann", ())) is none
+  expect broken_by("lee", db => db.missed_news.remove("cy"))
+    == "missed news is remembered until its mail is queued"
 }
