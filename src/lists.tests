@@ -1,7 +1,7 @@
 import test_tabs { css }
 import server/scenarios { TestClient, anonymous, becomes_true }
 import ./account { joined, signed_in }
-import ./main { play }
+import ./main { play, play_with_lists }
 
 with scenarios
 
@@ -14,6 +14,11 @@ pub fn id_named(team: Lists, name: Str) -> Text { entry_named(team, name).id }
 pub fn retire(lead: TestClient, name: Str) {
   Entry { id, details } = entry_named(lead.send(Server.lists.all()), name)
   _ = lead.send(Server.lists.update(id, Edit.of(details, Details { ..details, is_retired: true })))
+}
+
+pub fn rename(lead: TestClient, name: Str, new_name: TermName) {
+  Entry { id, details } = entry_named(lead.send(Server.lists.all()), name)
+  _ = lead.send(Server.lists.update(id, Edit.of(details, Details { ..details, name: new_name })))
 }
 
 test "a new team's lists are empty, and a visitor can't read them" with test_tabs {
@@ -59,6 +64,39 @@ test "a name is on a list only once, however it's typed" {
     alaska = copy lead.send(Server.lists.all()).regions[0]
     expect lead.send(Server.lists.update(alaska.id, Edit.of(alaska.details, again))) fails e
       and e.message == refusal
+  })
+}
+
+test "other spaces or dashes don't make another name, but other differences do" {
+  play_with_lists(() => {
+    lead = signed_in("lead")
+    copies: List<(Kind, TermName, Text)> = [
+      (:region, "West  Antarctica", "West Antarctica"),
+      (:region, "West\u{a0}Antarctica", "West Antarctica"),
+      (:region, "West Ant\u{200b}arctica", "West Antarctica"),
+      (:region, "Murray-Darling Basin", "Murray–Darling Basin"),
+      (:region, "Murray – Darling Basin", "Murray–Darling Basin"),
+      (:region, "murray darling basin", "Murray–Darling Basin"),
+      (:subject, "Ice-sheet mass balance", "Ice sheet mass balance"),
+    ]
+
+    for (kind, name, listed) in copies {
+      expect lead.send(Server.lists.add(kind, Details { name })) fails e
+        and e.message == "“{listed}” is already on the list."
+    }
+
+    expect rename(lead, "Alaska", "North  Atlantic") fails e
+      and e.message == "“North Atlantic” is already on the list."
+
+    rename(lead, "Murray–Darling Basin", "Murray-Darling Basin")
+    team = lead.send(Server.lists.all())
+    lead.send(Server.lists.add_suggestions())
+    expect lead.send(Server.lists.all()) == team
+
+    others: List<TermName> = [
+      "Niño 3.4", "Niño 34", "Niño 3 4", "Río de la Plata", "Rio de la Plata",
+    ]
+    for name in others { lead.send(Server.lists.add(:region, Details { name })) }
   })
 }
 

@@ -3,8 +3,9 @@ import server/scenarios { TestClient, anonymous, checkpoint }
 import ../share/months { years }
 import ./account { joined, mailed_code, signed_in }
 import ./edits { in_words }
+import ./lists { entry_named, rename, retire }
 import ./main { play_on_files }
-import ./moves { found, mailed, plan_for, shared_with }
+import ./moves { found, mailed, places, plan_for, shared_with }
 import ./nesting { held_by, list_region, move_region }
 import ./notices { mail_to }
 import ./overlap { Stage }
@@ -23,6 +24,10 @@ const old_store: [u8] = embed "../test/data/before_shared_so_far.state"
 // This was saved before regions could nest. It has that release's suggested set, and Antarctica,
 // which the lead added. Ann's plan is for Antarctica, and Bo's for West Antarctica.
 const flat_store: [u8] = embed "../test/data/before_nesting.state"
+
+// This was saved before spaces and dashes were ignored in comparing names. It has the suggested
+// set, with Ann's plan for West Antarctica, and Bo's for a copy of that which has two spaces.
+const doubled_store: [u8] = embed "../test/data/before_alike_names.state"
 
 // A test's fast hashes can't match a saved password, so this sets it again.
 fn returning(name: Str) -> TestClient {
@@ -93,5 +98,31 @@ test "old lists open with nothing nested, and their plans overlap as the lead ne
     ]
 
     expect mailed(since) == [[found, found], [found, found], [found, found]]
+  })
+}
+
+test "old lists keep both copies of a name, and either can be moved, retired or renamed" {
+  since = checkpoint()
+  play_on_files([("data/state.1", doubled_store)], () => {
+    (lead, ann, bo) = (returning("lead"), returning("ann"), returning("bo"))
+    (single, double) = ("West Antarctica", "West  Antarctica")
+    expect [ann, bo].map(it => places(it.send(Server.plans.mine())[0].scope)) == [single, double]
+    expect [ann, bo].all(it => shared_with(it).is_empty()) and mailed(since) == [[], [], []]
+
+    (moved, kept) = each((double, single), (single, double))
+    taken = "” is already on the list."
+    expect list_region("West-Antarctica") fails e and e.message.ends_with(taken)
+    expect rename(lead, moved, "West-Antarctica") fails e and e.message == "“{kept}{taken}"
+    lead.send(Server.lists.add_suggestions())
+    expect lead.send(Server.lists.all()).regions.size == 20
+
+    move_region(moved, kept)
+    expect [ann, bo].all(it => shared_with(it) == [moved])
+    expect mailed(since) == [[found], [found], []]
+
+    retire(lead, moved)
+    rename(lead, moved, "Amundsen Sea")
+    expect entry_named(lead.send(Server.lists.all()), "Amundsen Sea").details.is_retired
+    expect shared_with(ann) == ["Amundsen Sea"]
   })
 }
