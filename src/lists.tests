@@ -100,6 +100,62 @@ test "other spaces or dashes don't make another name, but other differences do" 
   })
 }
 
+// These are written out by hand, and not taken from the tables that the server uses.
+const gaps = " \t\n\u{a0}\u{2003}\u{202f}\u{2800}\u{3000}-\u{2010}\u{2011}‒–—―−\u{fe58}\u{ff0d}"
+const unseen = "\u{1}\u{7f}\u{ad}\u{34f}\u{200b}\u{200d}\u{200e}\u{2060}\u{fe0f}\u{feff}\u{fff9}"
+
+type Respelling =
+  | capital(at: u8)
+  | hidden(at: u8, pick: u8)
+  | other_gap(at: u8, pick: u8, adds: Bool)
+
+fn respelled(name: Str, changes: [Respelling]) -> TermName {
+  var letters = " {name} ".chars.list()
+  for change in changes {
+    match change {
+      :capital(at) => {
+        edit letter = letters[at % letters.size]
+        letter = unicode.upper_char(letter)
+      }
+      :hidden(at, pick) => letters.insert(at % letters.size, one_of(unseen, pick))
+      :other_gap(at, pick, adds) => {
+        places = List.filled_by(letters.size, i => i).filter(i => gaps.chars.list().has(letters[i]))
+        place = places[at % places.size]
+        if not adds { _ = letters.remove(place) }
+        letters.insert(place, one_of(gaps, pick))
+      }
+    }
+  }
+
+  letters.map(letter => "{letter}").join("")
+}
+
+fn one_of(choices: Str, pick: u8) -> Char { choices.chars.list()[pick % choices.char_count()] }
+
+test "no respelling of a name is listed beside it, by adding, renaming or the suggested set" (
+  pick: u8,
+  changes: [Respelling; 6],
+) {
+  set_time_limit(5m)
+  play(() => {
+    lead = signed_in("lead")
+    Term { kind, name, .. } = copy suggestions.all[pick % suggestions.all.size].term
+    other = respelled(name, changes)
+    lead.send(Server.lists.add(kind, Details { name: other }))
+    lead.send(Server.lists.add_suggestions())
+    team = lead.send(Server.lists.all())
+    expect team.subjects.size + team.regions.size == suggestions.all.size
+
+    lead.send(Server.lists.add(kind, Details { name: "Spare" }))
+    refusal = "“{unicode.trim(other)}” is already on the list."
+    for again in [name, respelled(name, changes[..3])] {
+      expect lead.send(Server.lists.add(kind, Details { name: again })) fails e
+        and e.message == refusal
+      expect rename(lead, "Spare", again) fails e and e.message == refusal
+    }
+  })
+}
+
 test "the suggested lists leave alone what's already there" with test_tabs {
   play(() => {
     lead = signed_in("lead")

@@ -46,10 +46,13 @@ pub State is store.Tables
 
 pub type Terms = store.Table<Text, Term, store.InMemory, TermIndexes>
 
-pub data TermIndexes { name: store.Index<(Text, Text)> }
+pub data TermIndexes { name: store.Index<(Text, Text)>, loose_name: store.Index<(Text, Text)> }
 
 pub TermIndexes is store.Indexes<Text, Term> {
-  fn add_keys(edit self, _id: Text, term: Term) { @name.add_unique(term.name_key()) }
+  fn add_keys(edit self, _id: Text, term: Term) {
+    @name.add_unique(term.name_key())
+    @loose_name.add(term.loose_key())
+  }
 }
 
 // Each plan can add to a colleague's list of overlaps, which every screen of theirs waits for.
@@ -117,6 +120,14 @@ pub State is saved_state.Stored {
       terms.all_changes(before.terms, (_, was, now) => { was is none or now?.kind == was?.kind })
     kept_terms = tx.keeps_rule("a subject or a region stays on its list", terms_stay)
     proved require kept_terms
+
+    // This only looks at new names, so both of an older pair can still be changed in other ways.
+    names_are_free = terms.all_changes(before.terms, (_, was, now) => {
+      changed = now else return true
+      was?.name == changed.name or terms.count_by(it => it.loose_name, changed.loose_key()) == 1
+    })
+
+    tx.guard_rule("a new name isn't another's with other spaces or dashes", names_are_free)
 
     only_own_plans = plans.all_old_rows(before.plans, stored => stored.owner == tx.user_id)
       and plans.all_new_values(before.plans, stored => stored.owner, id => id == tx.user_id)

@@ -73,6 +73,14 @@ test "a subject or a region stays on its list" {
     == rule
 }
 
+test "a new name isn't another's with other spaces or dashes" {
+  twin = Term { ..greenland, name: "Greenland –" }
+  expect broken_by("lee", db => db.terms.put("greenland", twin)) is none
+  expect broken_by("lee", db => db.terms.put("new", Term { ..twin, kind: :subject })) is none
+  expect broken_by("lee", db => db.terms.put("new", twin))
+    == "a new name isn't another's with other spaces or dashes"
+}
+
 test "only a region lies inside another, or holds one" {
   rule = "only a region lies inside another, or holds one"
   glacier = Term { kind: :region, name: "Jakobshavn Glacier", inside: "greenland" }
