@@ -17,6 +17,9 @@
 - Only a lead makes a **move**, which changes what a region lies inside. All that's inside the region goes with it.
 - The question before a move, and the reply to it, are the same whatever plans exist.
 
+### Names
+- A lead can't list a second copy of a subject or a region by changing its capitals, spaces, dashes or invisible characters.
+
 ### Plans
 - Only its author can register, open, change or withdraw a plan.
 - A plan is saved only when its author asks, and with all that the form shows.
@@ -84,7 +87,8 @@
 - Joining forces doesn't merge the two plans.
 - A retired subject or region, or a month that the lead has taken off the list, stays in the plans that have it and still overlaps. It can't be added to a plan. A renamed one changes its name everywhere.
 - Retiring a region changes no nesting and no overlap. A retired region can still be moved, or be given regions to hold.
-- No two subjects, or two regions, have the same name, whatever its capitals.
+- In comparing two subjects' or two regions' names, capitals and invisible characters are ignored, and any run of spaces and dashes is one space, or nothing at either end. That goes for adding, renaming and the suggested set. A name can be changed to another spelling of itself.
+- Older data that has two copies of a name keeps both, and they overlap only if one is moved inside the other. Either can be retired, moved or renamed to a free name, but not to a third spelling.
 - An author is mailed about a new overlap, one that has grown, a request, an introduction, a proposal and a decision, when the other author or a move caused it. The mail has a link, and nothing about either plan or person. A request that's taken back and made again is mailed again, but not if it has been answered or has ended by the time that its mail can be sent.
 - A disabled account gets no mail, not even what was already waiting. Once it's enabled, if it missed any, it gets one in their place: "There was news about your overlaps while your account was disabled", with a link to its overlaps. That waits its turn like any other, and is sent even if the news is out of date.
 - One person is sent up to 20 of those mails at once, and then one an hour, though a restart starts that count again. Up to 20 more wait their turn, and one mail, "There's more news about your overlaps", stands for any beyond those.

@@ -10,6 +10,7 @@ Start reading at src/state.stet, which has the data and its rules, and src/acces
 
 ## Limits
 - **The lists can't say that two regions partly cross.** A region lies wholly inside one other, or inside none. So plans for two regions that only cross aren't found to overlap.
+- **Names that differ in more than capitals, spaces, dashes and invisible characters are different names.** So "Río de la Plata" and "Rio de la Plata" can both be listed, as can "Niño 3.4" and "Niño 34", or two that use look-alike letters. Plans for one don't overlap plans for the other, unless a lead moves one region inside the other. Two copies that an earlier release accepted both stay.
 - **An old introduction can have stayed open.** If its plans parted and met again before the release that began to close records, the two go on seeing the shared part by name until their plans next part.
 - **Mail that a disabled account missed under an earlier release isn't made up for,** since nothing recorded it.
 - **The question before an edit can list an overlap that then goes on.** It goes by what's shared now. If it knew that the edit would meet the rest of the other's plan, anyone could read that plan by trying edits and saving none.
@@ -67,7 +68,7 @@ The limit of 50 plans is for each account, so several together can still make a 
 - What an overlap has shared so far isn't a secret, so a researcher can see more of another's plan by widening their own.
 - Those proofs take a researcher's own overlaps as they were saved. So it's only tested that nothing is given away by an id, by the order of the shared regions, or by anything else that a change saves. They don't cover mail or the lead's list of accounts, and nothing checks how long a reply takes.
 
-**Checked at run time, on every change:** two plans have one overlap at most, apart from closed records, no two subjects or regions share a name, only regions nest, only a lead sets someone else's name, and an account's missed news isn't forgotten until a mail to it is queued.
+**Checked at run time, on every change:** two plans have one overlap at most, apart from closed records, no subject or region is given a name that another has in any spelling, only regions nest, only a lead sets someone else's name, and an account's missed news isn't forgotten until a mail to it is queued.
 
 **Only tested,** by `stet test --thorough --scripts`: that the lists leave nothing out and put the newest first, that a saved plan or overlap is shown with the right names and months, that withdrawing removes a plan, which stage an overlap is at, that an edit which shares the same as before changes nothing for the other author, that a closed record has one's own plan as it was handed over, that older data opens, how the suggested set nests, that retiring a region changes no nesting, that a fair answer or proposal is accepted, that confirming records the decision, stale screens, races, crashes, accounts, who else is mailed, how often and in what words, that an account which missed mail is told once it's enabled and that a lead can't tell, that a full register can be listed, and everything that the page shows, including that it asks before a yes, a withdrawal, a move or an edit that can end an overlap.
 

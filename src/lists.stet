@@ -48,8 +48,9 @@ export mutation update(
 
 export mutation add_suggestions(_: Staff, edit db: State, edit tx: Tx) {
   for suggested in suggestions.all {
-    if id_of(db.terms, suggested.term) is not none { continue }
-    inside = suggested.holder.map(it => id_of(db.terms, it) else panic("a holder comes first"))
+    if not namesakes(db.terms, suggested.term).is_empty() { continue }
+    inside =
+      suggested.holder.map(it => namesakes(db.terms, it).first() else panic("a holder comes first"))
     add_term(edit db, tx.new_id(), Term { ..suggested.term, inside })
   }
 }
@@ -105,9 +106,9 @@ fn entries(terms: Terms, kind: Kind) -> List<Entry> {
   found
 }
 
-// The id of whatever is listed under this term's name.
-fn id_of(terms: Terms, wanted: Term) -> Text? {
-  (try terms.find(it => it.name, wanted.name_key())).0
+// The ids of what's listed under any spelling of this term's name. Only older data has several.
+fn namesakes(terms: Terms, wanted: Term) -> List<Text> {
+  terms.all_with_key(it => it.loose_name, wanted.loose_key()).keys()
 }
 
 fn details_of(saved: Term) -> Details {
@@ -119,12 +120,15 @@ fn checked_term(db: State, id: Str, kind: Kind, details: Details) -> Term {
     TermName.of(unicode.trim(details.name)) else fail calls.invalid("Enter a name.", field: "name")
   pin = if kind is :region { details.pin } else { none }
   wanted = Term { kind, name, pin, is_retired: details.is_retired, inside: details.inside }
-  if db.terms.find(it => it.name, wanted.name_key()) is some((other_id, other)) and other_id != id {
-    fail calls.invalid("“{other.name}” is already on the list.", field: "name")
-  }
-
+  if db.terms.get(id)?.name != name { check_name_is_free(db.terms, id, wanted) }
   if wanted.inside is some(holder_id) { check_holder(db.terms, id, kind, holder_id) }
   wanted
+}
+
+fn check_name_is_free(terms: Terms, id: Str, wanted: Term) {
+  others = namesakes(terms, wanted).filter(it => it != id)
+  other = terms.get(others.first() else return) else panic("an index has only listed terms")
+  fail calls.invalid("“{other.name}” is already on the list.", field: "name")
 }
 
 fn check_holder(terms: Terms, id: Str, kind: Kind, holder_id: Str) {
