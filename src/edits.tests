@@ -167,6 +167,20 @@ test "a closed record's screen has both plans as they were handed over" with tes
   })
 }
 
+test "a closed record doesn't say that its plans no longer overlap, since they may again"
+    with test_tabs {
+  play_with_lists(() => {
+    Pair { ann, bo, anns_plan, id, .. } = separate_pair()
+    for span in [years(2021, 2022), years(2010, 2012)] {
+      revise_plan(ann, anns_plan, outline => outline.months = span)
+    }
+
+    expect bo.open_tab("/overlaps/{id}").texts(css("h1")) == ["This record is closed"]
+    expect ann.open_tab("/plans/{anns_plan}").texts(css(".overlap-list a"))
+      == ["Greenland", "Closed record, with bo"]
+  })
+}
+
 test "an agreement that races the edit that ends its overlap never names a later one" {
   play_with_lists(() => {
     Pair { ann, bo, anns_plan, id, .. } = glacier_pair()
