@@ -27,7 +27,7 @@ pub fn plan_for(author: TestClient, regions: [Str]) -> Text {
   id
 }
 
-fn change_to(author: TestClient, plan_id: Str, region: Str) {
+pub fn change_to(author: TestClient, plan_id: Str, region: Str) {
   id = id_named(author.send(Server.lists.all()), region)
   revise_plan(author, plan_id, outline => outline.regions = [id])
 }
