@@ -81,6 +81,7 @@
 - An introduction covers one pair of plans. Another overlap with the same person is anonymous again.
 - An introduction hands over a name, an email address and the whole plan. Later edits aren't passed on, but the shared part is kept up to date for as long as the plans go on overlapping.
 - If an edit, a move or a withdrawal ends an overlap, it disappears with its answers, unless the authors have been introduced. Then both keep its closed record, and can still decide. It shows both plans as they were handed over, even if one has been withdrawn.
+- A closed record is headed "This record is closed", and is listed as "Closed record". Its words are the same, and true, whether or not the plans overlap again.
 - An overlap that was saved before shared so far was kept starts from what it shared at the upgrade. A record that shared nothing then is closed, and has nothing as shared so far. An introduction whose plans had parted and met again before that upgrade stays open.
 - Data that was saved before regions could nest opens with nothing nested, and mails nobody.
 - Either author can propose a new decision. The old one stands until the other confirms the new.

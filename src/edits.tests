@@ -153,7 +153,7 @@ test "a closed record's screen has both plans as they were handed over" with tes
 
     tab = pair.ann.open_tab("/overlaps/{pair.id}")
     expect tab.texts(css("h1, .decided h2"))
-      == ["These plans no longer overlap", "You and bo decided to continue separately"]
+      == ["This record is closed", "You and bo decided to continue separately"]
     expect tab.texts(css(".own-side :is(h3, dd)"))
       == ["Melt seasons", glaciers, "Greenland", "Jan 2010 – Dec 2012 (36 months)"]
     expect tab.texts(css(".their-side :is(h3, dd)"))

@@ -218,11 +218,11 @@ test "an introduction that has outlived its overlap is still shown, but isn't co
     _ = registered(bo, "Surges", ["Alaska"], years(2005, 2006))
     expect becomes_true(2s, () => tab.texts(css(".plan-card .badge")) == ["1 overlap"])
     tab.visit("/plans/{anns_plan}")
-    expect tab.texts(css(".overlap-list a")) == ["Alaska", "No longer overlapping, with bo"]
+    expect tab.texts(css(".overlap-list a")) == ["Alaska", "Closed record, with bo"]
     expect tab.count(css(".empty")) == 0
 
     bos_tab = bo.open_tab("/overlaps/{id}")
-    expect bos_tab.texts(css("h1")) == ["These plans no longer overlap"]
+    expect bos_tab.texts(css("h1")) == ["This record is closed"]
     expect bos_tab.is_visible("You've withdrawn this plan.")
       and bos_tab.is_visible("Decide with ann")
   })

@@ -21,9 +21,9 @@ view OverlapScreen(id: Text) at "/overlaps/{id}" in Shell {
       <h1>"An overlap in {place_of(@shown)}"</h1>
       <p>"{shared.subject} · {shared.months.label()} · {shared.months.length_label()}"</p>
     } else {
-      <h1>"These plans no longer overlap"</h1>
+      <h1>"This record is closed"</h1>
       <p>
-        "One of them was changed or withdrawn, or a region was moved on the team's lists, so this record is closed for good."
+        "Its overlap ended when a plan was changed or withdrawn, or a region was moved on the team's lists. A record stays closed for good, and any later overlap is a new one."
       </p>
     }
   </hgroup>

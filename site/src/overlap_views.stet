@@ -63,7 +63,7 @@ pub view OverlapList(listed: [ShownOverlap], names_plans: Bool = false) {
 }
 
 pub fn place_of(shown: ShownOverlap) -> Text {
-  shown.shared.map(region_names) else "No longer overlapping"
+  shown.shared.map(region_names) else "Closed record"
 }
 
 pub fn plan_title(shown: ShownOverlap) -> Text {
