@@ -1,7 +1,7 @@
 # Notes
 
 ## Open questions
-- **Is it all right that the question before an edit can list an overlap that then goes on?** That happens when the edit drops all that's shared now, and takes up another part of the other's plan, as by swapping Greenland for Patagonia when they have both. Leaving it out would tell the author that the other has Patagonia. They could then choose "Keep editing", and so read a whole plan with no mail and no trace. So it's listed, under "It can end these overlaps:".
+None.
 
 ## Rules that always hold
 ### Who may see and do what
@@ -58,12 +58,13 @@
 - Enter under Regions never registers or saves a plan. It adds the highlighted region, which is the first in the open list until another is chosen, even if nothing is typed. With none highlighted, what's typed stays, and the list shows what matches it, or "No matches". Spaces around it are ignored.
 - While Regions holds anything but spaces, "Register plan" and "Save plan" save nothing and ask nothing, and say "Pick this region from the list, or clear it."
 - The plan form takes no changes from a press of "Register plan", "Save plan" or "Save anyway" until that's answered or has failed.
-- A half-written plan or edit stays on the device until it's saved or canceled, or its author signs out.
+- A half-written plan or edit stays on the device until it's saved or canceled, or its author signs out. The owner has settled that it may also be erased if their session ends while the page is closed.
 - Your own plans don't overlap each other.
 - A plan may be as wide as the lists, since a global study is a real paper. The plan form warns that a wide enough plan on the same subject sees all of one's regions and months.
 - An overlap's screen shows both authors what it has shared so far, whenever that's more than it shares now.
 - An edit that adds to what has been shared so far mails the other author "An overlap has grown", before or after an introduction, and even if they've declined, whose answer stands. A region inside one that's already there doesn't count. It's sent even if the overlap has since shrunk or ended.
 - The page asks "Save this change?" if an edit keeps nothing of what one of that plan's overlaps shares now. It lists those overlaps, newest first, each with its shared regions and months, its status, and the other author's name if they've been introduced. If any has an introduction, it adds that the record closes for good. It never lists a closed record, or an overlap that only shrinks or grows. With nothing to list, the edit is saved at once.
+- The owner has settled that the question may list an overlap that then goes on, as when an edit swaps Greenland for Patagonia and the other has both. An exact list would uncover the other's plan.
 - The question goes by the overlaps as they stand when the press of "Save plan" reaches the server, and its list doesn't change while it's open. "Save anyway" saves even if they've changed since. "Keep editing", Escape or a click outside goes back to the form with all that was typed.
 - A stale or invalid edit is refused without the question. One that goes stale while the question is open isn't saved, and the next "Save plan" asks afresh.
 - The page asks a lead before a move, and warns that it can start or end other people's overlaps. Adding a region inside another isn't a move, and changes no overlap.

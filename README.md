@@ -17,7 +17,7 @@ Start reading at src/state.stet, which has the data and its rules, and src/acces
 - **A move compares every pair of plans,** and other changes wait for it. That took 0.7 s with 1,000 plans, 6 s with 3,000 and 23 s with 5,000. One that needs over 30 s, 256 MiB of memory or 64 MiB of writes is refused and changes nothing, as when a move would have started 61,000 overlaps at once. Only then does its reply depend on what plans exist.
 
 ## What it can't keep secret
-- **A wide plan sees a lot.** One that's wide enough, on the same subject, sees all of another's regions and months. Nothing stops that, but the other author is mailed, or once they're enabled if they were disabled, and the overlap shows them all that it has shared so far.
+- **A wide plan sees a lot.** One that's wide enough, on the same subject, sees all of another's regions and months. Nothing stops that, but the other author is mailed, and the overlap shows them all that it has shared so far. If their account is disabled, they're mailed once it's enabled, and only that there was news.
 - **An overlap that changes with a move can hint that the other plan has the larger region,** and a lead could bring that about on purpose.
 - **An overlap that ends with no introduction disappears,** along with what it had shared. Mail is then the only trace, and doesn't say what was seen.
 - **A decoy works.** Someone can agree to meet with a made-up title and summary, and get the other's real ones. A decoy could be registered from the start, so no rule can stop one.
@@ -70,7 +70,7 @@ The limit of 50 plans is for each account, so several together can still make a 
 
 **Checked at run time, on every change:** two plans have one overlap at most, apart from closed records, no subject or region is given a name that another has in any spelling, only regions nest, only a lead sets someone else's name, and an account's missed news isn't forgotten until a mail to it is queued.
 
-**Only tested,** by `stet test --thorough --scripts`: that the lists leave nothing out and put the newest first, that a saved plan or overlap is shown with the right names and months, that withdrawing removes a plan, which stage an overlap is at, that an edit which shares the same as before changes nothing for the other author, that a closed record has one's own plan as it was handed over, that older data opens, how the suggested set nests, that retiring a region changes no nesting, that a fair answer or proposal is accepted, that confirming records the decision, stale screens, races, crashes, accounts, who else is mailed, how often and in what words, that an account which missed mail is told once it's enabled and that a lead can't tell, that a full register can be listed, and everything that the page shows, including that it asks before a yes, a withdrawal, a move or an edit that can end an overlap.
+**Only tested,** by `stet test --thorough --scripts`: that the lists leave nothing out and put the newest first, that a saved plan or overlap is shown with the right names and months, that withdrawing removes a plan, which stage an overlap is at, that an edit which shares the same as before changes nothing for the other author, that a closed record has one's own plan as it was handed over, that older data opens, which spellings count as one name, how the suggested set nests, that retiring a region changes no nesting, that a fair answer or proposal is accepted, that confirming records the decision, stale screens, races, crashes, accounts, who else is mailed, how often and in what words, that an account which missed mail is told once it's enabled and that a lead can't tell, that a full register can be listed, and everything that the page shows, including that it asks before a yes, a withdrawal, a move or an edit that can end an overlap, and that the plan form saves only when it's asked to, with all that it shows.
 
 ## Parts
 The page uses Stet's look, data table, tree view, drafts, dialogs, menus, toasts, tooltips, icons and MultiSelect. Months are chosen with selects and not the range slider, since one month out of 300 is hard to hit with a thumb. The map isn't zoomable, since it's a sketch with no detail to find. The team's lists are side by side and not in tabs, since both fit. A region is moved in its form and not by dragging it in the tree, since a move is rare, and a slip can close someone's record for good.
