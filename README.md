@@ -68,7 +68,7 @@ The limit of 50 plans is for each account, so several together can still make a 
 - What an overlap has shared so far isn't a secret, so a researcher can see more of another's plan by widening their own.
 - Those proofs take a researcher's own overlaps as they were saved. So it's only tested that nothing is given away by an id, by the order of the shared regions, or by anything else that a change saves. They don't cover mail or the lead's list of accounts, and nothing checks how long a reply takes.
 
-**Checked at run time, on every change:** two plans have one overlap at most, apart from closed records, no subject or region is given a name that another has in any spelling, only regions nest, only a lead sets someone else's name, and an account's missed news isn't forgotten until a mail to it is queued.
+**Checked at run time, on every change:** two plans have one overlap at most, apart from closed records, no subject or region is given another's name, whatever its capitals, spaces, dashes or invisible characters, only regions nest, only a lead sets someone else's name, and an account's missed news isn't forgotten until a mail to it is queued.
 
 **Only tested,** by `stet test --thorough --scripts`: that the lists leave nothing out and put the newest first, that a saved plan or overlap is shown with the right names and months, that withdrawing removes a plan, which stage an overlap is at, that an edit which shares the same as before changes nothing for the other author, that a closed record has one's own plan as it was handed over, that older data opens, which spellings count as one name, how the suggested set nests, that retiring a region changes no nesting, that a fair answer or proposal is accepted, that confirming records the decision, stale screens, races, crashes, accounts, who else is mailed, how often and in what words, that an account which missed mail is told once it's enabled and that a lead can't tell, that a full register can be listed, and everything that the page shows, including that it asks before a yes, a withdrawal, a move or an edit that can end an overlap, and that the plan form saves only when it's asked to, with all that it shows.
 

@@ -106,7 +106,7 @@ fn entries(terms: Terms, kind: Kind) -> List<Entry> {
   found
 }
 
-// The ids of what's listed under any spelling of this term's name. Only older data has several.
+// The ids of the terms that have this one's loose key. Only older data has several.
 fn namesakes(terms: Terms, wanted: Term) -> List<Text> {
   terms.all_with_key(it => it.loose_name, wanted.loose_key()).keys()
 }

@@ -62,9 +62,7 @@ pub view OverlapList(listed: [ShownOverlap], names_plans: Bool = false) {
   </ul>
 }
 
-pub fn place_of(shown: ShownOverlap) -> Text {
-  shown.shared.map(region_names) else "Closed record"
-}
+pub fn place_of(shown: ShownOverlap) -> Text { shown.shared.map(region_names) else "Closed record" }
 
 pub fn plan_title(shown: ShownOverlap) -> Text {
   if shown.is_withdrawn { "A withdrawn plan" } else { shown.own.title }
