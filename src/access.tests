@@ -3,14 +3,14 @@ import server/access_test { Customer }
 import server/scenarios { TestClient, anonymous }
 import server/two_worlds
 import ../share/months { years }
-import ./account { joined, signed_in }
-import ./decisions { confirm_as, propose_as, take_back_as }
-import ./lists { Details, id_named }
+import ./helpers {
+  confirm_as, id_named, invited, joined, propose_as, registered, say, signed_in, take_back_as,
+}
+import ./lists { Details }
 import ./main { play_with_lists }
-import ./meetings { say }
 import ./overlaps
-import ./people { invited }
-import ./plans { Outline, registered }
+import ./people
+import ./plans { Outline }
 
 // This finds each export by itself, and fails if one lets a researcher see or change what's
 // another's, or use what's only for leads. What's meant for the whole team is listed.

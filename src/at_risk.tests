@@ -1,18 +1,17 @@
 // The question before an edit that can end an overlap.
 import calls { Edit }
 import tasks
-import test_tabs { BrowserTab, becomes_true, css }
-import server/scenarios { TestClient, checkpoint, wait }
+import test_tabs { BrowserTab, css }
+import server/scenarios { TestClient, becomes_true, checkpoint, wait }
 import ../share/months { years }
-import ./account { joined, signed_in }
-import ./decisions { confirm_as, propose_as }
-import ./lists { id_named, retire }
+import ./helpers {
+  add_region, confirm_as, grown, ice, id_named, joined, mail_to, mailed, outline_for, places,
+  plan_for, propose_as, registered, retire, revise_plan, say, shared_with, signed_in, withdraw_plan,
+}
+import ./lists
 import ./main { play_with_lists }
-import ./meetings { say }
-import ./moves { grown, mailed, places, plan_for, shared_with }
-import ./notices { mail_to }
 import ./overlaps
-import ./plans { Outline, add_region, ice, outline_for, registered, revise_plan, withdraw_plan }
+import ./plans { Outline }
 
 with scenarios
 

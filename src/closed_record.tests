@@ -2,13 +2,9 @@
 // the new overlap's author, so all its words have to be true either way.
 import test_tabs { css }
 import server/scenarios { TestClient }
-import ./account { joined }
+import ./helpers { change_to, joined, move_region, plan_for, say, withdraw_plan }
 import ./main { play_with_lists }
-import ./meetings { say }
-import ./moves { change_to, plan_for }
-import ./nesting { move_region }
 import ./overlaps
-import ./plans { withdraw_plan }
 
 with scenarios
 

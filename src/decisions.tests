@@ -1,29 +1,14 @@
 import tasks
 import test_tabs { css }
-import server/scenarios { TestClient, kill, start, wait }
-import ./account { joined, signed_in }
+import server/scenarios { kill, start, wait }
+import ./helpers {
+  Pair, confirm_as, introduced_pair, joined, overlapping_pair, propose_as, say, seen_by, signed_in,
+  stage, take_back_as, withdraw_plan,
+}
 import ./main { play_with_lists }
-import ./meetings { introduced_pair, say, stage }
-import ./overlaps { Pair, overlapping_pair }
-import ./plans { withdraw_plan }
+import ./overlaps
 
 with scenarios
-
-fn seen_by(author: TestClient, id: Str) -> Seen<ShownProposal?> {
-  Seen.of(author.send(Server.overlaps.one(id)).proposal)
-}
-
-pub fn propose_as(author: TestClient, id: Str, outcome: Outcome, note: Note = "") {
-  author.send(Server.decisions.propose(id, seen_by(author, id), outcome, note))
-}
-
-pub fn confirm_as(author: TestClient, id: Str) {
-  author.send(Server.decisions.confirm(id, seen_by(author, id)))
-}
-
-pub fn take_back_as(author: TestClient, id: Str) {
-  author.send(Server.decisions.take_back(id, seen_by(author, id)))
-}
 
 test "a decision takes both authors, and lasts through a restart" {
   play_with_lists(() => {

@@ -2,17 +2,17 @@
 import calls { Edit }
 import tasks
 import test_tabs { css }
-import server/scenarios { Checkpoint, TestClient, checkpoint, kill, set_peer, start, wait }
+import server/scenarios { TestClient, checkpoint, kill, set_peer, start, wait }
 import ../share/months { Span, month, years }
-import ./account { joined, signed_in }
-import ./decisions { ShownDecision, confirm_as, propose_as }
+import ./decisions { ShownDecision }
+import ./helpers {
+  Pair, answering, confirm_as, id_named, in_words, joined, mail_to, outline_for, propose_as,
+  registered, revise_plan, say, signed_in, stage, withdraw_plan,
+}
+import ./lists
 import ./main { play_with_lists }
-import ./meetings { answering, say, stage }
-import ./named_scope { NamedScope }
-import ./notices { mail_to }
-import ./overlaps { Pair, ShownOverlap }
-import ./plans { Outline, outline_for, registered, revise_plan, withdraw_plan }
-import ./lists { id_named }
+import ./overlaps { ShownOverlap }
+import ./plans { Outline }
 
 with scenarios
 
@@ -50,11 +50,6 @@ fn move_plan(author: TestClient, id: Str, regions: [Str], span: Span, subject: S
 fn move_both_to_earthquakes(pair: Pair) {
   move_plan(pair.bo, pair.bos_plan, ["Alaska"], years(2015, 2020), earthquakes)
   move_plan(pair.ann, pair.anns_plan, ["Alaska"], years(2010, 2018), earthquakes)
-}
-
-pub fn in_words(scope: NamedScope?) -> Text {
-  NamedScope { subject, regions, months: span } = scope else return "nothing"
-  "{subject} in {regions.map(region => region.name).join(", ")}, {span.label()}"
 }
 
 // ## Closed records

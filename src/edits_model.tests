@@ -3,14 +3,11 @@
 import calls { Edit }
 import server/scenarios { Checkpoint, TestClient, checkpoint, wait }
 import ../share/months { Span, years }
-import ./account { joined }
+import ./helpers { joined, mail_to, move_region, outline_for, registered, say }
 import ./main { play_with_lists }
-import ./meetings { say }
 import ./named_scope { NamedScope }
-import ./nesting { move_region }
-import ./notices { mail_to }
-import ./plans { Outline, outline_for, registered }
 import ./overlaps
+import ./plans { Outline }
 
 with scenarios
 

@@ -1,25 +1,9 @@
 import test_tabs { css }
-import server/scenarios { TestClient, anonymous, becomes_true }
-import ./account { joined, signed_in }
+import server/scenarios { anonymous, becomes_true }
+import ./helpers { joined, rename, signed_in }
 import ./main { play, play_with_lists }
 
 with scenarios
-
-pub fn entry_named(team: Lists, name: Str) -> Entry {
-  (team.subjects + team.regions).first_where(it => it.details.name == name) else panic("not listed")
-}
-
-pub fn id_named(team: Lists, name: Str) -> Text { entry_named(team, name).id }
-
-pub fn retire(lead: TestClient, name: Str) {
-  Entry { id, details } = entry_named(lead.send(Server.lists.all()), name)
-  _ = lead.send(Server.lists.update(id, Edit.of(details, Details { ..details, is_retired: true })))
-}
-
-pub fn rename(lead: TestClient, name: Str, new_name: TermName) {
-  Entry { id, details } = entry_named(lead.send(Server.lists.all()), name)
-  _ = lead.send(Server.lists.update(id, Edit.of(details, Details { ..details, name: new_name })))
-}
 
 test "a new team's lists are empty, and a visitor can't read them" with test_tabs {
   play(() => {

@@ -1,6 +1,6 @@
 // Scenes run the real main on a simulated network, disk and clock.
 import server/scenarios
-import ./account { signed_in }
+import ./helpers { signed_in }
 import ./lists
 
 // Starts the server and runs a scene.

@@ -1,35 +1,18 @@
-import calls { Edit, ExportCall }
+import calls { Edit }
 import tasks
 import test_tabs { css }
 import server/scenarios { TestClient, becomes_true, wait }
 import ../share/months { years }
-import ./account { joined, signed_in }
+import ./account
+import ./helpers {
+  Pair, answering, introduced_pair, joined, overlapping_pair, registered, revise_plan, say,
+  signed_in, stage, withdraw_plan,
+}
 import ./main { play_with_lists }
-import ./overlap { Stage }
-import ./overlaps { Pair, overlapping_pair }
-import ./plans { registered, revise_plan, withdraw_plan }
+import ./overlaps
+import ./plans
 
 with scenarios
-
-// The call that this author's page would make if it were opened now.
-pub fn answering(author: TestClient, id: Str, choice: Answer) -> ExportCall<()> {
-  shown = author.send(Server.overlaps.one(id))
-  question = Question { shared: shown.shared, own_answer: shown.own_answer }
-  Server.meetings.answer(id, Seen.of(question), choice)
-}
-
-pub fn say(author: TestClient, id: Str, choice: Answer) {
-  author.send(answering(author, id, choice))
-}
-
-pub fn stage(author: TestClient, id: Str) -> Stage { author.send(Server.overlaps.one(id)).stage }
-
-pub fn introduced_pair() -> Pair {
-  pair = overlapping_pair()
-  say(pair.ann, pair.id, :yes)
-  say(pair.bo, pair.id, :yes)
-  pair
-}
 
 // Who this author has been told that the other is, and what they're writing.
 fn known_to(author: TestClient, id: Str) -> Text? {

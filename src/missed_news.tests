@@ -2,13 +2,14 @@
 import tasks
 import server/scenarios { checkpoint, kill, set_peer, start, wait }
 import ../share/months { years }
-import ./account { joined, signed_in }
-import ./main { play_with_lists }
-import ./moves { found, mailed, plan_for }
-import ./notices { mail_to, set_disabled }
-import ./people { id_of }
-import ./plans { outline_for, registered, withdraw_plan }
+import ./helpers {
+  found, id_of, joined, mail_to, mailed, outline_for, plan_for, registered, set_disabled, signed_in,
+  withdraw_plan,
+}
 import ./lists
+import ./main { play_with_lists }
+import ./people
+import ./plans
 
 with scenarios
 

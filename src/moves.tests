@@ -1,48 +1,21 @@
 // The overlaps of plans whose regions nest, and what a move does to them.
 import tasks
 import test_tabs { BrowserTab, css }
-import server/scenarios { Checkpoint, TestClient, checkpoint, kill, start, wait }
+import server/scenarios { TestClient, checkpoint, kill, start, wait }
 import ../share/months { years }
-import ./account { joined, signed_in }
-import ./decisions { confirm_as, propose_as }
-import ./lists { id_named, retire }
+import ./helpers {
+  change_to, confirm_as, found, grown, held_by, id_named, joined, list_region, mail_to, mailed,
+  move_region, moving, outline_for, places, plan_for, propose_as, registered, retire, revise_plan,
+  say, shared_with, signed_in, stage,
+}
+import ./lists
 import ./main { play_with_lists }
-import ./meetings { say, stage }
-import ./named_scope { NamedScope }
-import ./nesting { held_by, list_region, move_region, moving }
-import ./notices { mail_to }
 import ./overlaps
-import ./plans { outline_for, registered, revise_plan }
+import ./plans
 
 with scenarios
 
-pub const found = "Another plan overlaps one of yours"
-pub const grown = "An overlap has grown"
 const thwaites = "Thwaites Glacier"
-
-// Every plan here has the same subject and months. The mail that it causes has been sent.
-pub fn plan_for(author: TestClient, regions: [Str]) -> Text {
-  id = registered(author, "Mass trends", regions, years(2010, 2015))
-  wait(20s)
-  id
-}
-
-pub fn change_to(author: TestClient, plan_id: Str, region: Str) {
-  id = id_named(author.send(Server.lists.all()), region)
-  revise_plan(author, plan_id, outline => outline.regions = [id])
-}
-
-pub fn places(scope: NamedScope?) -> Text { scope?.regions.map(it => it.name).join(", ") else "" }
-
-// The shared regions of each of their overlaps, newest first. A closed record has "".
-pub fn shared_with(author: TestClient) -> List<Text> {
-  author.send(Server.overlaps.mine()).map(it => places(it.shared))
-}
-
-// The headlines of what Ann, Bo and Cy have each been mailed.
-pub fn mailed(since: Checkpoint) -> List<List<Text>> {
-  ["ann", "bo", "cy"].map(name => mail_to(name, since).map(line => Text(line.cut('.').0)))
-}
 
 test "a plan overlaps one inside it, whose author can't tell how large the other's region is" {
   play_with_lists(() => {

@@ -1,37 +1,12 @@
 // How regions nest on the lists. moves.tests has what that does to overlaps.
-import calls { Edit, ExportCall }
 import tasks
 import test_tabs { BrowserTab, css }
 import server/scenarios { becomes_true, wait }
-import ./account { joined, signed_in }
-import ./lists { Details, Entry, entry_named, id_named, retire }
+import ./helpers { held_by, invited, joined, list_region, move_region, moving, retire, signed_in }
+import ./lists { Details }
 import ./main { play, play_with_lists }
-import ./people { invited }
 
 with scenarios
-
-// The call that moves a region into another, or with none, to lie inside nothing.
-pub fn moving(name: Str, holder: Str?) -> ExportCall<Details> {
-  team = signed_in("lead").send(Server.lists.all())
-  Entry { id, details } = entry_named(team, name)
-  inside = holder.map(it => id_named(team, it))
-  Server.lists.update(id, Edit.of(details, Details { ..details, inside }))
-}
-
-pub fn move_region(name: Str, holder: Str?) { _ = signed_in("lead").send(moving(name, holder)) }
-
-pub fn list_region(name: Str, holder: Str? = none) {
-  lead = signed_in("lead")
-  inside = holder.map(it => id_named(lead.send(Server.lists.all()), it))
-  lead.send(Server.lists.add(:region, Details { name, inside }))
-}
-
-// The names of the regions that lie directly inside this one, or inside nothing.
-pub fn held_by(holder: Str?) -> List<Text> {
-  team = signed_in("lead").send(Server.lists.all())
-  inside = holder.map(it => id_named(team, it))
-  team.regions.filter(it => it.details.inside == inside).map(it => it.details.name)
-}
 
 test "the suggested set has Antarctica around its parts, and Global around everything" {
   play_with_lists(() => {

@@ -1,24 +1,14 @@
-import server/scenarios { Checkpoint, checkpoint, last_as_reply, set_peer, wait }
+import server/scenarios { checkpoint, set_peer, wait }
 import ../share/months { years }
-import ./account { joined, signed_in }
-import ./decisions { confirm_as, propose_as }
+import ./helpers {
+  Pair, confirm_as, introduced_pair, joined, mail_to, overlapping_pair, propose_as, registered,
+  revise_plan, say, set_disabled, stage, withdraw_plan,
+}
 import ./main { play_with_lists }
-import ./meetings { introduced_pair, say, stage }
 import ./overlap { Answer }
-import ./overlaps { Pair, overlapping_pair }
-import ./people { id_of }
-import ./plans { registered, revise_plan, withdraw_plan }
+import ./overlaps
 
 with scenarios
-
-// Each mail to them about an overlap, as one line.
-pub fn mail_to(name: Str, since: Checkpoint) -> List<Text> {
-  wait(20s)
-  bodies = since.outgoing_calls("MAIL {name}@example.com").map(call => last_as_reply([call]).body)
-  bodies
-    .filter(body => body.contains("/overlaps"))
-    .map(body => body.lines().filter(line => not line.is_blank()).join(" "))
-}
 
 test "each step is mailed to the other author, with a link and nothing else" {
   play_with_lists(() => {
@@ -106,11 +96,6 @@ test "an edit that shares nothing new, a refusal or taking back a request sends 
     say(bo, id, :no)
     expect mail_to("ann", since).is_empty()
   })
-}
-
-pub fn set_disabled(name: Str, is_disabled: Bool) {
-  lead = signed_in("lead")
-  lead.send(Server.people.set_disabled(id_of(lead, name), is_disabled))
 }
 
 test "a disabled account gets no mail, and once it's enabled, one for what it missed" {

@@ -1,16 +1,15 @@
 // Starts on stores that earlier releases saved.
 import server/scenarios { TestClient, anonymous, checkpoint }
 import ../share/months { years }
-import ./account { joined, mailed_code, signed_in }
-import ./edits { in_words }
-import ./lists { entry_named, rename, retire }
+import ./helpers {
+  entry_named, found, held_by, in_words, joined, list_region, mail_to, mailed, mailed_code,
+  move_region, places, plan_for, rename, retire, revise_plan, shared_with, signed_in,
+}
+import ./lists
 import ./main { play_on_files }
-import ./moves { found, mailed, places, plan_for, shared_with }
-import ./nesting { held_by, list_region, move_region }
-import ./notices { mail_to }
 import ./overlap { Stage }
 import ./overlaps
-import ./plans { revise_plan }
+import ./plans
 import ./reset
 
 with scenarios

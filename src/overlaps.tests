@@ -3,25 +3,16 @@ import tasks
 import test_tabs { css }
 import server/scenarios { TestClient, becomes_true, wait }
 import ../share/months { years }
-import ./account { joined, signed_in }
-import ./decisions { confirm_as, propose_as }
-import ./main { play_with_lists }
-import ./meetings { introduced_pair, say }
-import ./plans { outline_for, registered, revise_plan, withdraw_plan }
+import ./account
+import ./helpers {
+  Pair, confirm_as, introduced_pair, joined, outline_for, overlapping_pair, propose_as, registered,
+  revise_plan, say, signed_in, withdraw_plan,
+}
 import ./lists
+import ./main { play_with_lists }
+import ./plans
 
 with scenarios
-
-pub data Pair { ann: TestClient, bo: TestClient, anns_plan: Text, bos_plan: Text, id: Text }
-
-// Ann and Bo have plans that share Greenland from 2010 to 2015, and `id` is their overlap's.
-pub fn overlapping_pair() -> Pair {
-  (ann, bo) = (joined("ann"), joined("bo"))
-  anns_plan = registered(ann, "Melt seasons", ["Alaska", "Greenland"], years(2005, 2015))
-  bos_plan = registered(bo, "Firn and runoff", ["Patagonia", "Greenland"], years(2010, 2020))
-  id = copy ann.send(Server.overlaps.mine())[0].id
-  Pair { ann, bo, anns_plan, bos_plan, id }
-}
 
 fn shared_parts(author: TestClient) -> List<Text> {
   author.send(Server.overlaps.mine()).filter_map(it => it.shared).map(shared => {

@@ -1,24 +1,9 @@
 import tasks
-import test_tabs { css, open_tab }
-import server/scenarios { TestClient, anonymous, checkpoint, wait }
-import ./account { mailed_code, signed_in }
+import test_tabs { css }
+import server/scenarios { anonymous, checkpoint, wait }
+import ./helpers { id_of, invited, mailed_code, signed_in }
 import ./main { play }
-import ./people
 import ./reset
-import ./roles { Role }
-
-// Returns someone whom the lead has invited, and their account's id.
-pub fn invited(name: Str, role: Role = :researcher) -> (TestClient, Text) {
-  (lead, since) = (signed_in("lead"), checkpoint())
-  lead.send(Server.people.invite(name, "{name}@example.com", role))
-  anonymous().send(Server.reset.set_password(mailed_code(name, since), "a-password"))
-  (signed_in(name), id_of(lead, name))
-}
-
-pub fn id_of(staff: TestClient, name: Str) -> Text {
-  everyone = staff.send(Server.people.list())
-  copy (everyone.first_where(it => it.email == "{name}@example.com") else panic("not listed")).id
-}
 
 test "a lead invites another, makes them a researcher, and disables them"
     with scenarios, test_tabs {

@@ -1,48 +1,14 @@
-import test_tabs { BrowserTab, css }
+import test_tabs { css }
 import server/scenarios { TestClient, anonymous, kill, start, wait }
 import ../share/months { years }
-import ./account { joined, sign_in_by_form, signed_in }
-import ./lists { Details, entry_named, id_named, retire }
+import ./helpers {
+  add_region, entry_named, ice, joined, list_region, outline_for, registered, retire, revise_plan,
+  sign_in_by_form, signed_in, withdraw_plan,
+}
+import ./lists { Details }
 import ./main { play, play_with_lists }
-import ./nesting { list_region }
 
 with scenarios
-
-pub const ice = "Ice sheet mass balance"
-
-// An outline whose subject and regions are given by their names on the suggested lists.
-pub fn outline_for(
-  author: TestClient,
-  title: Title,
-  regions: [Str],
-  span: Span,
-  subject: Str = ice,
-) -> Outline {
-  team = author.send(Server.lists.all())
-  ids = regions.map(name => id_named(team, name))
-  Outline { title, subject: id_named(team, subject), regions: ids, months: span }
-}
-
-pub fn registered(
-  author: TestClient,
-  title: Title,
-  regions: [Str],
-  span: Span,
-  subject: Str = ice,
-) -> Text {
-  author.send(Server.plans.register(outline_for(author, title, regions, span, subject)))
-}
-
-pub fn revise_plan(author: TestClient, id: Str, change: fn(edit Outline)) {
-  was = author.send(Server.plans.one(id)).outline
-  var now = copy was
-  change(edit now)
-  _ = author.send(Server.plans.revise(id, Edit.of(was, now)))
-}
-
-pub fn withdraw_plan(author: TestClient, id: Str) {
-  author.send(Server.plans.withdraw(id, Seen.of(author.send(Server.plans.one(id)).outline)))
-}
 
 test "nobody else can open, change or withdraw a plan, not even the lead" {
   play_with_lists(() => {
@@ -154,11 +120,6 @@ test "a plan is registered once, even if it's sent again after the server is kil
 }
 
 // ## Through the page
-
-pub fn add_region(tab: BrowserTab, search: Str) {
-  tab.type("Regions", search)
-  tab.press("enter")
-}
 
 test "a researcher registers a plan, edits it and withdraws it" with test_tabs {
   play_with_lists(() => {

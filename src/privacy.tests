@@ -1,20 +1,16 @@
 // `two_worlds` plays a scene twice, changing only a secret, and fails if any query or mutation then
 // sends an outsider something different.
-import calls { Edit, Seen }
 import server/scenarios { Reply, TestClient, anonymous, move_clock, wait }
 import server/two_worlds
 import ../share/months { Span, years }
-import ./account { joined, signed_in }
-import ./decisions { confirm_as, propose_as, take_back_as }
-import ./lists { Details, id_named, retire }
+import ./helpers {
+  Pair, confirm_as, ice, id_named, id_of, introduced_pair, joined, list_region, move_region, moving,
+  outline_for, propose_as, registered, retire, revise_plan, say, set_disabled, signed_in,
+  take_back_as, withdraw_plan,
+}
 import ./main { play }
-import ./meetings { introduced_pair, say }
-import ./nesting { list_region, move_region, moving }
-import ./notices { set_disabled }
-import ./overlaps { Pair }
-import ./people { id_of }
+import ./people
 import ./plan { Title }
-import ./plans { Outline, ice, outline_for, registered, revise_plan, withdraw_plan }
 
 with scenarios
 

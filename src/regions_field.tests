@@ -2,12 +2,12 @@
 import test_tabs { BrowserTab, css }
 import server/scenarios { TestClient, checkpoint }
 import ../share/months { years }
-import ./account { joined }
-import ./edits { in_words }
+import ./helpers {
+  add_region, found, ice, in_words, joined, mailed, places, plan_for, registered, shared_with,
+}
 import ./main { play_with_lists }
-import ./moves { found, mailed, places, plan_for, shared_with }
 import ./overlaps
-import ./plans { add_region, ice, registered }
+import ./plans
 
 with scenarios
 
