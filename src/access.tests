@@ -4,11 +4,11 @@ import server/scenarios { TestClient, anonymous }
 import server/two_worlds
 import ../share/months { years }
 import ./helpers {
-  confirm_as, id_named, invited, joined, propose_as, registered, say, signed_in, take_back_as,
+  confirm_as, id_named, invited, joined, newest_overlap_id, propose_as, registered, say, signed_in,
+  take_back_as,
 }
 import ./lists { Details }
 import ./main { play_with_lists }
-import ./overlaps
 import ./people
 import ./plans { Outline }
 
@@ -69,7 +69,7 @@ fn meet_a_colleague(user: TestClient, name: Str) {
   colleague = joined("with-{name}")
   _ = registered(colleague, "A plan like {name}'s", regions, years(2005, 2015))
   plan_id = registered(user, "A plan of {name}'s", regions, years(2005, 2015))
-  id = copy user.send(Server.overlaps.mine())[0].id
+  id = newest_overlap_id(user)
   say(colleague, id, :yes)
   say(user, id, :no)
   say(user, id, :yes)

@@ -5,8 +5,9 @@ import test_tabs { BrowserTab, css }
 import server/scenarios { TestClient, becomes_true, checkpoint, wait }
 import ../share/months { years }
 import ./helpers {
-  add_region, confirm_as, grown, ice, id_named, joined, mail_to, mailed, outline_for, places,
-  plan_for, propose_as, registered, retire, revise_plan, say, shared_with, signed_in, withdraw_plan,
+  add_region, confirm_as, grown, ice, id_named, in_words, introduce, joined, mail_to, mailed,
+  newest_overlap_id, outline_for, plan_for, propose_as, registered, retire, revise_plan, say,
+  shared_with, signed_in, withdraw_plan,
 }
 import ./lists
 import ./main { play_with_lists }
@@ -30,14 +31,15 @@ test "an edit that can end an overlap is held back, and one that can't is saved"
 
     ending = only_in(ann, id, "Alaska")
     expect ann.send(Server.plans.revise_if_safe(id, ending)) fails e and e.code == "at_risk"
-    expect ann.send(Server.plans.at_risk(id, ending)).map(it => places(it.shared)) == ["Greenland"]
+    expect ann.send(Server.plans.at_risk(id, ending)).map(it => in_words(it.shared))
+      == ["Greenland"]
     expect ann.send(Server.plans.one(id)) == was and shared_with(bo) == ["Greenland"]
     expect mailed(since) == [[], [], []]
 
     harmless = only_in(ann, id, "Greenland")
     expect ann.send(Server.plans.at_risk(id, harmless)).is_empty()
     _ = ann.send(Server.plans.revise_if_safe(id, harmless))
-    expect places(ann.send(Server.plans.one(id)).scope) == "Greenland"
+    expect in_words(ann.send(Server.plans.one(id)).scope) == "Greenland"
   })
 }
 
@@ -113,6 +115,7 @@ fn greenland_pair() -> (TestClient, TestClient, Text) {
   (ann, bo, id)
 }
 
+const in_common = "Greenland, Jan 2012 – Dec 2019"
 const in_greenland = "Greenland Jan 2012 – Dec 2019 Nobody has asked"
 
 test "an author is asked before an edit ends an overlap, and can keep editing or save anyway"
@@ -185,7 +188,7 @@ test "the question has each overlap's status, names only those who have met, and
 
     [with_di, with_cy, with_bo] =
       ann.send(Server.overlaps.mine()) else panic("Ann should have three")
-    for author in [ann, bo] { say(author, with_bo.id, :yes) }
+    introduce(ann, bo, with_bo.id)
     propose_as(ann, with_bo.id, :join_forces)
     confirm_as(bo, with_bo.id)
     say(cy, with_cy.id, :yes)
@@ -196,8 +199,8 @@ test "the question has each overlap's status, names only those who have met, and
     expect tab.is_visible(closes)
 
     tab.click("Save anyway")
-    expect ann.send(Server.overlaps.mine()).map(it => (it.id, places(it.shared), it.stage))
-      == [(with_di.id, "Patagonia", :open), (with_bo.id, "", :joined)]
+    expect ann.send(Server.overlaps.mine()).map(it => (it.id, in_words(it.shared), it.stage))
+      == [(with_di.id, "Patagonia", :open), (with_bo.id, "nothing", :joined)]
     expect shared_with(cy).is_empty() and di.send(Server.overlaps.mine()) == dis
 
     tab.click("Edit")
@@ -272,12 +275,13 @@ test "an edit that swaps the shared part for more of the other's plan is listed,
   play_with_lists(() => {
     (ann, _, id) = greenland_pair()
     (tab, since) = (editing(ann, id), checkpoint())
-    overlap_id = copy ann.send(Server.overlaps.mine())[0].id
+    overlap_id = newest_overlap_id(ann)
     remove_region(tab, "Greenland")
     add_region(tab, "patag")
     expect press_save(tab) == [in_greenland]
     tab.click("Save anyway")
-    expect places(ann.send(Server.overlaps.one(overlap_id)).shared) == "Patagonia"
+    expect in_words(ann.send(Server.overlaps.one(overlap_id)).shared)
+      == "Patagonia, Jan 2012 – Dec 2019"
     expect mailed(since) == [[], [grown], []]
   })
 }
@@ -307,7 +311,7 @@ test "an edit that goes stale isn't saved, even anyway, and the next press asks 
     if each(true, false) { wait(2s) }
     tab.click(if is_asked_first { "Save anyway" } else { "Save plan" })
     expect tab.has_text(css("main form"), "because this has changed since")
-    expect not tab.is_visible("Save this change?") and shared_with(bo) == ["Greenland"]
+    expect not tab.is_visible("Save this change?") and shared_with(bo) == [in_common]
     expect press_save(tab) == [in_greenland]
   })
 }
@@ -318,7 +322,7 @@ test "a double press doesn't answer the question" with test_tabs {
     tab = editing(ann, id)
     remove_region(tab, "Greenland")
     tab.double_click("Save plan")
-    expect tab.is_visible("Save this change?") and shared_with(bo) == ["Greenland"]
+    expect tab.is_visible("Save this change?") and shared_with(bo) == [in_common]
   })
 }
 
@@ -346,7 +350,7 @@ test "an edit is saved with no question if its overlap goes before it can be lis
     remove_region(tab, "Greenland")
     tab.set_network(:late_reply(1s), only: "revise_if_safe")
     tab.click("Save plan")
-    expect shared_with(bo) == ["Greenland"]
+    expect shared_with(bo) == [in_common]
     withdraw_plan(bo, bo.send(Server.plans.mine())[0].id)
     wait(5s)
     expect saved_as(tab)[0] == "Alaska"
@@ -360,8 +364,8 @@ fn met_over_greenland() -> (TestClient, TestClient, Text) {
   (ann, bo) = (joined("ann"), joined("bo"))
   id = registered(ann, "Melt seasons", ["Alaska", "Greenland", "Patagonia"], years(2005, 2015))
   _ = plan_for(bo, ["Greenland"])
-  with_bo = copy ann.send(Server.overlaps.mine())[0].id
-  for author in [ann, bo] { say(author, with_bo, :yes) }
+  with_bo = newest_overlap_id(ann)
+  introduce(ann, bo, with_bo)
   _ = plan_for(joined("cy"), ["Alaska"])
   (ann, bo, id)
 }

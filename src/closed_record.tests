@@ -2,7 +2,9 @@
 // the new overlap's author, so all its words have to be true either way.
 import test_tabs { css }
 import server/scenarios { TestClient }
-import ./helpers { change_to, joined, move_region, plan_for, say, withdraw_plan }
+import ./helpers {
+  change_to, introduce, joined, move_region, newest_overlap_id, plan_for, withdraw_plan,
+}
 import ./main { play_with_lists }
 import ./overlaps
 
@@ -30,8 +32,8 @@ test "however a record closes, it reads the same for both once the plans overlap
     (ann, bo, parting) = (joined("ann"), joined("bo"), each(Parting.all))
     anns_plan = plan_for(ann, ["Greenland"])
     _ = plan_for(bo, [if parting is :by_move { "Global" } else { "Greenland" }])
-    id = copy ann.send(Server.overlaps.mine())[0].id
-    for author in [ann, bo] { say(author, id, :yes) }
+    id = newest_overlap_id(ann)
+    introduce(ann, bo, id)
 
     match parting {
       :by_edit => change_to(ann, anns_plan, "Alaska")

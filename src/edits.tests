@@ -6,8 +6,9 @@ import server/scenarios { TestClient, checkpoint, kill, set_peer, start, wait }
 import ../share/months { Span, month, years }
 import ./decisions { ShownDecision }
 import ./helpers {
-  Pair, answering, confirm_as, id_named, in_words, joined, mail_to, outline_for, propose_as,
-  registered, revise_plan, say, signed_in, stage, withdraw_plan,
+  Pair, answering, confirm_as, found, grown, id_named, in_words, introduce, joined, mail_about,
+  mail_to, newest_overlap_id, outline_for, propose_as, registered, revise_plan, say, shown_to_both,
+  signed_in, stage, withdraw_plan,
 }
 import ./lists
 import ./main { play_with_lists }
@@ -27,7 +28,7 @@ fn glacier_pair() -> Pair {
   (ann, bo) = (joined("ann"), joined("bo"))
   bos_plan = registered(bo, "Firn", ["Greenland", "Alaska"], years(2005, 2020), glaciers)
   anns_plan = registered(ann, "Melt seasons", ["Greenland"], years(2010, 2012), glaciers)
-  id = copy ann.send(Server.overlaps.mine())[0].id
+  id = newest_overlap_id(ann)
   wait(20s)
   Pair { ann, bo, anns_plan, bos_plan, id }
 }
@@ -35,7 +36,7 @@ fn glacier_pair() -> Pair {
 // The same, once they've met and decided to continue separately.
 fn separate_pair() -> Pair {
   pair = glacier_pair()
-  for author in [pair.ann, pair.bo] { say(author, pair.id, :yes) }
+  introduce(pair.ann, pair.bo, pair.id)
   propose_as(pair.ann, pair.id, :continue_separately)
   confirm_as(pair.bo, pair.id)
   wait(20s)
@@ -71,9 +72,8 @@ test "two who have met and moved on get a new, anonymous overlap if their plans 
       expect listed.map(it => in_words(it.shared_so_far)) == ["nothing", at_first]
     }
 
-    new_id = copy pair.bo.send(Server.overlaps.mine())[0].id
-    expect mail_to("bo", since)
-      == ["Another plan overlaps one of yours. https://app.example/overlaps/{new_id}"]
+    new_id = newest_overlap_id(pair.bo)
+    expect mail_to("bo", since) == [mail_about(new_id, found)]
     expect mail_to("ann", since).is_empty()
   })
 }
@@ -123,8 +123,8 @@ test "a second introduction hands over the new plans, and each record has its ow
     pair = separate_pair()
     Pair { ann, bo, id, .. } = pair
     move_both_to_earthquakes(pair)
-    new_id = copy ann.send(Server.overlaps.mine())[0].id
-    for author in [ann, bo] { say(author, new_id, :yes) }
+    new_id = newest_overlap_id(ann)
+    introduce(ann, bo, new_id)
     propose_as(ann, id, :join_forces)
     confirm_as(bo, id)
 
@@ -208,15 +208,13 @@ fn widen_and_narrow(pair: Pair) {
   }
 }
 
-fn grown(id: Str) -> Text { "An overlap has grown. https://app.example/overlaps/{id}" }
-
 test "an author whose plan is read by widening another is mailed, and can see what was read"
     with test_tabs {
   play_with_lists(() => {
     pair = glacier_pair()
     since = checkpoint()
     widen_and_narrow(pair)
-    expect mail_to("bo", since) == [grown(pair.id)] and mail_to("ann", since).is_empty()
+    expect mail_to("bo", since) == [mail_about(pair.id, grown)] and mail_to("ann", since).is_empty()
 
     if each(false, true) {
       kill()
@@ -239,14 +237,6 @@ fn add_region(author: TestClient, plan_id: Str, name: Str) {
   revise_plan(author, plan_id, outline => outline.regions.insert(0, region))
 }
 
-// What's shared now and, if it's more, so far. Both authors have to be shown the same.
-fn shown_to_both(pair: Pair) -> (Text, Text) {
-  [anns] = pair.ann.send(Server.overlaps.mine()) else panic("Ann should have one")
-  [bos] = pair.bo.send(Server.overlaps.mine()) else panic("Bo should have one")
-  expect anns.shared == bos.shared and anns.shared_so_far == bos.shared_so_far
-  (in_words(anns.shared), in_words(anns.shared_so_far))
-}
-
 test "only an edit that adds to what has been shared so far is mailed" {
   play_with_lists(() => {
     pair = glacier_pair()
@@ -263,8 +253,8 @@ test "only an edit that adds to what has been shared so far is mailed" {
     expect mail_to("bo", since).is_empty()
 
     add_region(ann, anns_plan, "Patagonia")
-    expect mail_to("bo", since) == [grown(id)] and mail_to("ann", since).is_empty()
-    expect shown_to_both(pair)
+    expect mail_to("bo", since) == [mail_about(id, grown)] and mail_to("ann", since).is_empty()
+    expect shown_to_both(pair.ann, pair.bo)
       == (
         "Glacier mass loss in Greenland, Patagonia, Jan 2010 – Dec 2012",
         "Glacier mass loss in Alaska, Greenland, Patagonia, Jan 2005 – Dec 2020",
@@ -282,8 +272,9 @@ test "an author who has declined is told of one more month, and isn't asked agai
 
     since = checkpoint()
     revise_plan(ann, anns_plan, outline => outline.months.last = month(2013, 1))
-    expect mail_to("bo", since) == [grown(id)] and stage(bo, id) is :you_declined
-    expect shown_to_both(pair) == ("Glacier mass loss in Greenland, Jan 2010 – Jan 2013", "nothing")
+    expect mail_to("bo", since) == [mail_about(id, grown)] and stage(bo, id) is :you_declined
+    expect shown_to_both(pair.ann, pair.bo)
+      == ("Glacier mass loss in Greenland, Jan 2010 – Jan 2013", "nothing")
 
     tab = bo.open_tab("/overlaps/{id}")
     expect tab.is_visible("You declined to meet") and not tab.is_visible("Shared so far")
@@ -295,8 +286,8 @@ test "an introduction and its decision stand while the overlap grows" {
     pair = separate_pair()
     since = checkpoint()
     add_region(pair.ann, pair.anns_plan, "Alaska")
-    expect mail_to("bo", since) == [grown(pair.id)]
-    expect shown_to_both(pair)
+    expect mail_to("bo", since) == [mail_about(pair.id, grown)]
+    expect shown_to_both(pair.ann, pair.bo)
       == ("Glacier mass loss in Alaska, Greenland, Jan 2010 – Dec 2012", "nothing")
 
     for (author, other_name) in [(pair.ann, "bo"), (pair.bo, "ann")] {
@@ -317,7 +308,7 @@ test "an overlap that grows and then ends while the relay is down is still maile
     since = checkpoint()
     set_peer("smtp", :ok)
     wait(15m)
-    expect mail_to("bo", since) == [grown(pair.id)]
+    expect mail_to("bo", since) == [mail_about(pair.id, grown)]
     expect pair.bo.send(Server.overlaps.mine()).is_empty()
   })
 }

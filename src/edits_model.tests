@@ -1,9 +1,11 @@
 // Plays drawn edits, moves and answers, and compares what two authors are asked, shown and mailed
 // with a plain model of the rules in NOTES.md. The model calls none of the server's code.
 import calls { Edit }
-import server/scenarios { Checkpoint, TestClient, checkpoint, wait }
+import server/scenarios { TestClient, checkpoint, wait }
 import ../share/months { Span, years }
-import ./helpers { joined, mail_to, move_region, outline_for, registered, say }
+import ./helpers {
+  headlines_to, introduce, joined, mail_to, move_region, outline_for, registered, say,
+}
 import ./main { play_with_lists }
 import ./named_scope { NamedScope }
 import ./overlaps
@@ -70,8 +72,8 @@ fn follow(
   is_move: Bool = false,
 ) -> List<Text> {
   if records.first()?.now is none {
-    found = now else return []
-    records.insert(0, Record { now, so_far: found })
+    first = now else return []
+    records.insert(0, Record { now, so_far: first })
     return ["Another plan overlaps one of yours"]
   }
 
@@ -93,10 +95,6 @@ fn follow(
 
 fn area_of(scope: NamedScope) -> Area {
   Area { subject: scope.subject, regions: scope.regions.map(it => it.name), months: scope.months }
-}
-
-fn headlines(name: Str, since: Checkpoint) -> List<Text> {
-  mail_to(name, since).map(line => Text(line.cut('.').0))
 }
 
 // Saves an edit as the page does, and returns what the question listed, if it was asked.
@@ -148,7 +146,7 @@ fn play_against_model(steps: [Step]) {
             and shared is some(still)
             and in_both(holders, was, still) is not none
           expect listed == if goes_on { none } else { shared_before }
-          expect headlines(names[other], since) == follow(edit records, holders, shared)
+          expect headlines_to(names[other], since) == follow(edit records, holders, shared)
           expect mail_to(names[editor], since).is_empty()
           if shared == shared_before {
             expect authors[other].send(Server.overlaps.mine()) == before[other]
@@ -165,12 +163,12 @@ fn play_against_model(steps: [Step]) {
           }
 
           mail = follow(edit records, holders, in_both(holders, areas[0], areas[1]), is_move: true)
-          expect names.all(it => headlines(it, since) == mail)
+          expect names.all(it => headlines_to(it, since) == mail)
         }
         _ if records.first()?.now is none or records[0].is_introduced => continue
         :meet => {
           say(authors[1], before[0][0].id, :unanswered)
-          for author in authors { say(author, before[0][0].id, :yes) }
+          introduce(authors[0], authors[1], before[0][0].id)
           records[0].is_introduced = true
           wait(20s)
         }

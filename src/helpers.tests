@@ -101,7 +101,9 @@ pub fn move_region(name: Str, holder: Str?) { _ = signed_in("lead").send(moving(
 
 // ## Plans
 
+// The subject and the months that a test's plans have, unless it needs others.
 pub const ice = "Ice sheet mass balance"
+pub const usual_months = years(2010, 2015)
 
 // An outline whose subject and regions are given by their names on the suggested lists.
 pub fn outline_for(
@@ -126,9 +128,9 @@ pub fn registered(
   author.send(Server.plans.register(outline_for(author, title, regions, span, subject)))
 }
 
-// Every plan here has the same subject and months. The mail that it causes has been sent.
+// For a test in which only the regions matter. The mail that the plan causes has been sent.
 pub fn plan_for(author: TestClient, regions: [Str]) -> Text {
-  id = registered(author, "Mass trends", regions, years(2010, 2015))
+  id = registered(author, "Mass trends", regions, usual_months)
   wait(20s)
   id
 }
@@ -151,16 +153,29 @@ pub fn withdraw_plan(author: TestClient, id: Str) {
 
 // ## Overlaps
 
+// The regions, with the subject and the months only if those aren't the usual ones.
 pub fn in_words(scope: NamedScope?) -> Text {
   NamedScope { subject, regions, months: span } = scope else return "nothing"
-  "{subject} in {regions.map(region => region.name).join(", ")}, {span.label()}"
+  about: Text = if subject == ice { "" } else { "{subject} in " }
+  during: Text = if span == usual_months { "" } else { ", {span.label()}" }
+  "{about}{regions.map(region => region.name).join(", ")}{during}"
 }
 
-pub fn places(scope: NamedScope?) -> Text { scope?.regions.map(it => it.name).join(", ") else "" }
-
-// The shared regions of each of their overlaps, newest first. A closed record has "".
+// What each of their overlaps shares, newest first. A closed record has "nothing".
 pub fn shared_with(author: TestClient) -> List<Text> {
-  author.send(Server.overlaps.mine()).map(it => places(it.shared))
+  author.send(Server.overlaps.mine()).map(it => in_words(it.shared))
+}
+
+// What their one overlap shares now and, if that's more, so far. Both have to be shown the same.
+pub fn shown_to_both(ann: TestClient, bo: TestClient) -> (Text, Text) {
+  [anns] = ann.send(Server.overlaps.mine()) else panic("Ann should have one")
+  [bos] = bo.send(Server.overlaps.mine()) else panic("Bo should have one")
+  expect anns.shared == bos.shared and anns.shared_so_far == bos.shared_so_far
+  (in_words(anns.shared), in_words(anns.shared_so_far))
+}
+
+pub fn newest_overlap_id(author: TestClient) -> Text {
+  copy author.send(Server.overlaps.mine())[0].id
 }
 
 pub fn stage(author: TestClient, id: Str) -> Stage { author.send(Server.overlaps.one(id)).stage }
@@ -176,6 +191,10 @@ pub fn answering(author: TestClient, id: Str, choice: Answer) -> ExportCall<()> 
 
 pub fn say(author: TestClient, id: Str, choice: Answer) {
   author.send(answering(author, id, choice))
+}
+
+pub fn introduce(asker: TestClient, asked: TestClient, id: Str) {
+  for author in [asker, asked] { say(author, id, :yes) }
 }
 
 pub fn seen_by(author: TestClient, id: Str) -> Seen<ShownProposal?> {
@@ -203,14 +222,13 @@ pub fn overlapping_pair() -> Pair {
   (ann, bo) = (joined("ann"), joined("bo"))
   anns_plan = registered(ann, "Melt seasons", ["Alaska", "Greenland"], years(2005, 2015))
   bos_plan = registered(bo, "Firn and runoff", ["Patagonia", "Greenland"], years(2010, 2020))
-  id = copy ann.send(Server.overlaps.mine())[0].id
+  id = newest_overlap_id(ann)
   Pair { ann, bo, anns_plan, bos_plan, id }
 }
 
 pub fn introduced_pair() -> Pair {
   pair = overlapping_pair()
-  say(pair.ann, pair.id, :yes)
-  say(pair.bo, pair.id, :yes)
+  introduce(pair.ann, pair.bo, pair.id)
   pair
 }
 
@@ -218,6 +236,12 @@ pub fn introduced_pair() -> Pair {
 
 pub const found = "Another plan overlaps one of yours"
 pub const grown = "An overlap has grown"
+pub const requested = "Another author would like to meet"
+
+// A mail about one overlap, as `mail_to` gives it.
+pub fn mail_about(id: Str, headline: Str) -> Text {
+  "{headline}. https://app.example/overlaps/{id}"
+}
 
 // Each mail to them about an overlap, as one line.
 pub fn mail_to(name: Str, since: Checkpoint) -> List<Text> {
@@ -228,9 +252,13 @@ pub fn mail_to(name: Str, since: Checkpoint) -> List<Text> {
     .map(body => body.lines().filter(line => not line.is_blank()).join(" "))
 }
 
+pub fn headlines_to(name: Str, since: Checkpoint) -> List<Text> {
+  mail_to(name, since).map(line => Text(line.cut('.').0))
+}
+
 // The headlines of what Ann, Bo and Cy have each been mailed.
 pub fn mailed(since: Checkpoint) -> List<List<Text>> {
-  ["ann", "bo", "cy"].map(name => mail_to(name, since).map(line => Text(line.cut('.').0)))
+  ["ann", "bo", "cy"].map(name => headlines_to(name, since))
 }
 
 // ## The page

@@ -4,9 +4,9 @@ import test_tabs { BrowserTab, css }
 import server/scenarios { TestClient, checkpoint, kill, start, wait }
 import ../share/months { years }
 import ./helpers {
-  change_to, confirm_as, found, grown, held_by, id_named, joined, list_region, mail_to, mailed,
-  move_region, moving, outline_for, places, plan_for, propose_as, registered, retire, revise_plan,
-  say, shared_with, signed_in, stage,
+  change_to, confirm_as, found, grown, held_by, id_named, in_words, introduce, joined, list_region,
+  mail_about, mail_to, mailed, move_region, moving, newest_overlap_id, outline_for, plan_for,
+  propose_as, registered, retire, revise_plan, say, shared_with, shown_to_both, signed_in, stage,
 }
 import ./lists
 import ./main { play_with_lists }
@@ -45,8 +45,8 @@ test "the shared part has just the outermost regions, and all of a region's part
       == [["Greenland", parts, "Antarctica"], [parts, "Antarctica"], [parts, parts], ["Greenland"]]
 
     id = copy bo.send(Server.overlaps.mine())[1].id
-    for author in [ann, bo] { say(author, id, :yes) }
-    expect places(ann.send(Server.overlaps.one(id)).other?.paper.scope)
+    introduce(ann, bo, id)
+    expect in_words(ann.send(Server.overlaps.one(id)).other?.paper.scope)
       == "Antarctica, West Antarctica"
   })
 }
@@ -94,8 +94,8 @@ test "an introduction stands through a move, and is closed for good by one that 
     (ann, bo, cy) = with_loose_glacier()
     move_region(thwaites, "West Antarctica")
     retire(signed_in("lead"), "West Antarctica")
-    id = copy ann.send(Server.overlaps.mine())[0].id
-    for author in [ann, bo] { say(author, id, :yes) }
+    id = newest_overlap_id(ann)
+    introduce(ann, bo, id)
     propose_as(ann, id, :join_forces)
     confirm_as(bo, id)
     wait(20s)
@@ -110,15 +110,15 @@ test "an introduction stands through a move, and is closed for good by one that 
     since_out = checkpoint()
     move_region(thwaites, none)
     expect shared_with(cy) == ["East Antarctica"] and mailed(since_out) == [[], [], []]
-    expect ann.send(Server.overlaps.mine()).map(it => (places(it.shared), it.stage))
-      == [("", :joined)]
+    expect ann.send(Server.overlaps.mine()).map(it => (in_words(it.shared), it.stage))
+      == [("nothing", :joined)]
 
     move_region(thwaites, "Antarctica")
     expect mailed(since_out) == [[found], [found], []]
     for author in [ann, bo] {
       listed = author.send(Server.overlaps.mine())[..2]
-      expect listed.map(it => (places(it.shared), it.stage, it.other is none))
-        == [(thwaites, :open, true), ("", :joined, false)]
+      expect listed.map(it => (in_words(it.shared), it.stage, it.other is none))
+        == [(thwaites, :open, true), ("nothing", :joined, false)]
     }
   })
 }
@@ -154,10 +154,8 @@ test "the page allows that a move may be why an overlap has ended" with test_tab
   play_with_lists(() => {
     (ann, bo, _) = with_loose_glacier()
     move_region(thwaites, "West Antarctica")
-    id = copy ann.send(Server.overlaps.mine())[0].id
-    if each(true, false) {
-      for author in [ann, bo] { say(author, id, :yes) }
-    }
+    id = newest_overlap_id(ann)
+    if each(true, false) { introduce(ann, bo, id) }
 
     move_region(thwaites, none)
     expect ann.open_tab("/overlaps/{id}").screen().contains("moved on the team's lists")
@@ -190,7 +188,7 @@ test "a lead whose own move starts an overlap is mailed too" {
     _ = plan_for(second, ["Greenland"])
     since = checkpoint()
     move_region("Alaska", "Greenland")
-    mail: Text = "{found}. https://app.example/overlaps/{ann.send(Server.overlaps.mine())[0].id}"
+    mail = mail_about(newest_overlap_id(ann), found)
     expect mail_to("lead", since) == [mail] and mail_to("ann", since) == [mail]
   })
 }
@@ -208,8 +206,7 @@ test "a move's mail keeps to the pace, and isn't in the order that the others re
     expect mail_to("ann", since).size == 20
 
     wait(2h)
-    first_twenty: List<Text> =
-      listed[3..].map(it => "{found}. https://app.example/overlaps/{it.id}")
+    first_twenty = listed[3..].map(it => mail_about(it.id, found))
     expect mail_to("ann", since).sorted()
       == first_twenty.sorted()
         + ["There's more news about your overlaps. https://app.example/overlaps"]
@@ -218,14 +215,6 @@ test "a move's mail keeps to the pace, and isn't in the order that the others re
 
 // ## Shared so far
 
-// The regions that are shared now and, if that's more, so far. Both have to be shown the same.
-fn shown_to_both(ann: TestClient, bo: TestClient) -> (Text, Text) {
-  [anns] = ann.send(Server.overlaps.mine()) else panic("Ann should have one")
-  [bos] = bo.send(Server.overlaps.mine()) else panic("Bo should have one")
-  expect anns.shared == bos.shared and anns.shared_so_far == bos.shared_so_far
-  (places(anns.shared), places(anns.shared_so_far))
-}
-
 test "shared so far is shortened by the lists as they stand, and an edit inside it isn't mailed" {
   play_with_lists(() => {
     (ann, bo, restarts) = (joined("ann"), joined("bo"), each(false, true))
@@ -233,7 +222,7 @@ test "shared so far is shortened by the lists as they stand, and an edit inside 
     anns_plan = plan_for(ann, ["West Antarctica"])
     since = checkpoint()
     for step, shown in [
-      ("Antarctica", ""),
+      ("Antarctica", "nothing"),
       ("East Antarctica", "Antarctica"),
       ("East Antarctica", "Antarctica, West Antarctica"),
     ] {
@@ -260,7 +249,7 @@ test "a move that adds to an overlap is mailed to both, only once, and a refusal
     list_region(glacier)
     _ = plan_for(ann, ["Alaska", glacier])
     _ = plan_for(bo, ["Alaska", "Greenland"])
-    id = copy ann.send(Server.overlaps.mine())[0].id
+    id = newest_overlap_id(ann)
     say(ann, id, :yes)
     say(bo, id, :no)
     wait(20s)
@@ -268,7 +257,7 @@ test "a move that adds to an overlap is mailed to both, only once, and a refusal
     (since, both) = (checkpoint(), "Alaska, Jakobshavn Glacier")
     for is_inside in [true, false, true] {
       move_region(glacier, if is_inside { "Greenland" } else { none })
-      expect shown_to_both(ann, bo) == if is_inside { (both, "") } else { ("Alaska", both) }
+      expect shown_to_both(ann, bo) == if is_inside { (both, "nothing") } else { ("Alaska", both) }
       expect mailed(since) == [[grown], [grown], []] and stage(bo, id) is :you_declined
     }
   })
@@ -308,7 +297,7 @@ test "a shared region has its own lane and pin, and the larger one isn't marked"
     (ann, bo) = (joined("ann"), joined("bo"))
     bos_plan = plan_for(bo, ["Antarctica"])
     _ = plan_for(ann, ["West Antarctica"])
-    id = copy ann.send(Server.overlaps.mine())[0].id
+    id = newest_overlap_id(ann)
     tab = bo.open_tab(if each(true, false) { "/plans/{bos_plan}" } else { "/overlaps/{id}" })
     expect lanes(tab) == ["Antarctica", ".West Antarctica*"]
     expect tab.attribute(css(".pin.shared"), "data-tip") == "West Antarctica"

@@ -1,8 +1,9 @@
 import server/scenarios { checkpoint, set_peer, wait }
 import ../share/months { years }
 import ./helpers {
-  Pair, confirm_as, introduced_pair, joined, mail_to, overlapping_pair, propose_as, registered,
-  revise_plan, say, set_disabled, stage, withdraw_plan,
+  Pair, confirm_as, found, grown, introduced_pair, joined, mail_about, mail_to, newest_overlap_id,
+  overlapping_pair, propose_as, registered, requested, revise_plan, say, set_disabled, stage,
+  withdraw_plan,
 }
 import ./main { play_with_lists }
 import ./overlap { Answer }
@@ -57,7 +58,7 @@ test "a refusal stands through edits, for as long as the plans overlap" {
     revise_plan(bo, bos_plan, outline => outline.regions = [outline.regions[1]])
     say(ann, id, :yes)
     expect stage(ann, id) is :they_declined and stage(bo, id) is :you_declined
-    expect mail_to("bo", since) == ["An overlap has grown. https://app.example/overlaps/{id}"]
+    expect mail_to("bo", since) == [mail_about(id, grown)]
   })
 }
 
@@ -76,9 +77,7 @@ test "a refusal ends with its overlap, and one that comes back is new to both" {
     expect again.id != id and again.stage is :open and stage(ann, again.id) is :open
 
     say(ann, again.id, :yes)
-    link: Text = "https://app.example/overlaps/{again.id}"
-    expect mail_to("bo", since).sorted()
-      == ["Another author would like to meet. {link}", "Another plan overlaps one of yours. {link}"]
+    expect mail_to("bo", since).sorted() == [requested, found].map(it => mail_about(again.id, it))
   })
 }
 
@@ -106,7 +105,7 @@ test "a disabled account gets no mail, and once it's enabled, one for what it mi
 
     since = checkpoint()
     _ = registered(ann, "Melt seasons", ["Greenland"], years(2005, 2015))
-    id = copy ann.send(Server.overlaps.mine())[0].id
+    id = newest_overlap_id(ann)
     say(ann, id, :yes)
     expect mail_to("bo", since).is_empty()
 
@@ -116,7 +115,7 @@ test "a disabled account gets no mail, and once it's enabled, one for what it mi
     wait(1h)
     expect mail_to("bo", since) == [
       "There was news about your overlaps while your account was disabled. https://app.example/overlaps",
-      "Another author would like to meet. https://app.example/overlaps/{id}",
+      mail_about(id, requested),
     ]
   })
 }
@@ -250,9 +249,9 @@ test "however news is made, it's mailed 20 at once and then hourly, and holds up
 
     // Twenty more have waited their turn, and one mail stands for all the rest.
     wait(24h)
-    mailed = mail_to("bo", since)
-    expect mailed.size == 41
-      and mailed.has("There's more news about your overlaps. https://app.example/overlaps")
+    received = mail_to("bo", since)
+    expect received.size == 41
+      and received.has("There's more news about your overlaps. https://app.example/overlaps")
   })
 }
 

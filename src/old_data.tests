@@ -2,8 +2,8 @@
 import server/scenarios { TestClient, anonymous, checkpoint }
 import ../share/months { years }
 import ./helpers {
-  entry_named, found, held_by, in_words, joined, list_region, mail_to, mailed, mailed_code,
-  move_region, places, plan_for, rename, retire, revise_plan, shared_with, signed_in,
+  entry_named, found, headlines_to, held_by, in_words, joined, list_region, mail_to, mailed,
+  mailed_code, move_region, plan_for, rename, retire, revise_plan, shared_with, signed_in,
 }
 import ./lists
 import ./main { play_on_files }
@@ -69,8 +69,7 @@ test "old overlaps start from what they share now, and one that shares nothing i
       ]
     }
 
-    expect mail_to("bo", since).map(line => Text(line.cut('.').0))
-      == ["Another plan overlaps one of yours"]
+    expect headlines_to("bo", since) == [found]
   })
 }
 
@@ -105,7 +104,7 @@ test "old lists keep both copies of a name, and either can be moved, retired or 
   play_on_files([("data/state.1", doubled_store)], () => {
     (lead, ann, bo) = (returning("lead"), returning("ann"), returning("bo"))
     (single, double) = ("West Antarctica", "West  Antarctica")
-    expect [ann, bo].map(it => places(it.send(Server.plans.mine())[0].scope)) == [single, double]
+    expect [ann, bo].map(it => in_words(it.send(Server.plans.mine())[0].scope)) == [single, double]
     expect [ann, bo].all(it => shared_with(it).is_empty()) and mailed(since) == [[], [], []]
 
     (moved, kept) = each((double, single), (single, double))

@@ -6,7 +6,7 @@ import ../share/months { years }
 import ./account
 import ./helpers {
   Pair, confirm_as, introduced_pair, joined, outline_for, overlapping_pair, propose_as, registered,
-  revise_plan, say, signed_in, withdraw_plan,
+  revise_plan, say, shared_with, signed_in, withdraw_plan,
 }
 import ./lists
 import ./main { play_with_lists }
@@ -14,23 +14,17 @@ import ./plans
 
 with scenarios
 
-fn shared_parts(author: TestClient) -> List<Text> {
-  author.send(Server.overlaps.mine()).filter_map(it => it.shared).map(shared => {
-    "{shared.regions.map(region => region.name).join(", ")}: {shared.months.label()}"
-  })
-}
-
 test "an overlap follows each edit, for both authors" {
   play_with_lists(() => {
     Pair { ann, bo, anns_plan, bos_plan, .. } = overlapping_pair()
     author = if each(true, false) { copy ann } else { copy bo }
-    expect shared_parts(author) == ["Greenland: Jan 2010 – Dec 2015"]
+    expect shared_with(author) == ["Greenland"]
     revise_plan(ann, anns_plan, outline => outline.months = years(2005, 2012))
-    expect shared_parts(author) == ["Greenland: Jan 2010 – Dec 2012"]
+    expect shared_with(author) == ["Greenland, Jan 2010 – Dec 2012"]
     revise_plan(bo, bos_plan, outline => outline.months = years(2013, 2020))
     expect author.send(Server.overlaps.mine()).is_empty()
     revise_plan(ann, anns_plan, outline => outline.months = years(2005, 2025))
-    expect shared_parts(author) == ["Greenland: Jan 2013 – Dec 2020"]
+    expect shared_with(author) == ["Greenland, Jan 2013 – Dec 2020"]
     withdraw_plan(bo, bos_plan)
     expect author.send(Server.overlaps.mine()).is_empty()
   })
@@ -67,7 +61,7 @@ test "three people register the same idea at once, and each gets two overlaps" {
     outline = outline_for(authors[0], "Melt seasons", ["Greenland"], years(2005, 2015))
     simulate(only: [], () => {
       _ = tasks.map_index(3, i => authors[i].post_call(Server.plans.register(outline)))
-      expect authors.map(author => shared_parts(author).size) == [2, 2, 2]
+      expect authors.map(author => shared_with(author).size) == [2, 2, 2]
     })
   })
 }

@@ -5,8 +5,8 @@ import server/two_worlds
 import ../share/months { Span, years }
 import ./helpers {
   Pair, confirm_as, ice, id_named, id_of, introduced_pair, joined, list_region, move_region, moving,
-  outline_for, propose_as, registered, retire, revise_plan, say, set_disabled, signed_in,
-  take_back_as, withdraw_plan,
+  newest_overlap_id, outline_for, propose_as, registered, retire, revise_plan, say, set_disabled,
+  signed_in, take_back_as, withdraw_plan,
 }
 import ./main { play }
 import ./people
@@ -45,8 +45,6 @@ fn post_edit(author: TestClient, id: Str, now: Outline) -> Reply {
   author.post_call(Server.plans.revise(id, Edit.of(was, now)))
 }
 
-fn only_overlap(author: TestClient) -> Text { copy author.send(Server.overlaps.mine())[0].id }
-
 // two_worlds can't make up these calls, since none works before an introduction.
 fn try_to_decide(author: TestClient) {
   for id in author.send(Server.overlaps.mine()).map(it => it.id) {
@@ -69,8 +67,8 @@ test "an author can't tell the other's title or remaining plan, even after askin
     )
 
     revise_plan(ann, melt, outline => outline.title = "Extreme melt seasons")
-    say(ann, only_overlap(ann), :yes)
-    say(bo, only_overlap(bo), :no)
+    say(ann, newest_overlap_id(ann), :yes)
+    say(bo, newest_overlap_id(bo), :no)
     try_to_decide(ann)
   })
 }
@@ -91,8 +89,8 @@ test "an author can't tell whether the other chose just the shared region or a l
     )
 
     _ = registered(ann, "Surges", ["Alaska"], span)
-    say(ann, only_overlap(ann), :yes)
-    say(bo, only_overlap(bo), :no)
+    say(ann, newest_overlap_id(ann), :yes)
+    say(bo, newest_overlap_id(bo), :no)
   })
 }
 
@@ -163,10 +161,10 @@ test "an author can't tell who is asking to meet, even if they're the lead" {
 
     _ = registered(lead, "Melt seasons", ["Greenland"], years(2005, 2015))
     asker = if bo.send(Server.plans.mine()).is_empty() { copy cy } else { copy bo }
-    say(asker, only_overlap(asker), :yes)
+    say(asker, newest_overlap_id(asker), :yes)
     try_to_decide(lead)
-    say(lead, only_overlap(lead), :no)
-    say(asker, only_overlap(asker), :unanswered)
+    say(lead, newest_overlap_id(lead), :no)
+    say(asker, newest_overlap_id(asker), :unanswered)
   })
 }
 

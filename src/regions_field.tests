@@ -3,7 +3,7 @@ import test_tabs { BrowserTab, css }
 import server/scenarios { TestClient, checkpoint }
 import ../share/months { years }
 import ./helpers {
-  add_region, found, ice, in_words, joined, mailed, places, plan_for, registered, shared_with,
+  add_region, found, ice, in_words, joined, mailed, plan_for, registered, shared_with,
 }
 import ./main { play_with_lists }
 import ./overlaps
@@ -46,7 +46,7 @@ test "Enter on a mistyped region neither registers nor saves an unfinished plan"
     for author in [ann, bo] {
       listed = author.send(Server.overlaps.mine())
       expect listed.map(it => (in_words(it.shared), in_words(it.shared_so_far)))
-        == [("{ice} in Greenland, Jan 2010 – Dec 2012", "nothing")]
+        == [("Greenland, Jan 2010 – Dec 2012", "nothing")]
     }
 
     expect mailed(since) == [[], [found], []]
@@ -143,7 +143,7 @@ test "a region that's typed but not picked stops the save, until it's picked or 
     tab.click(css("[role=option]", text: "Patagonia"))
     expect not tab.is_visible(unpicked)
     tab.click("Save plan")
-    expect places(ann.send(Server.plans.one(id)).scope) == "Greenland, Patagonia"
+    expect in_words(ann.send(Server.plans.one(id)).scope) == "Greenland, Patagonia"
     expect shared_with(cy) == ["Patagonia"] and mailed(since) == [[], [], [found]]
 
     tab.visit("/plans/new")
@@ -157,8 +157,8 @@ test "a region that's typed but not picked stops the save, until it's picked or 
 
     tab.type("Regions", each("", "  "))
     tab.click("Register plan")
-    expect ann.send(Server.plans.mine()).map(it => places(it.scope))
-      == ["Alaska", "Greenland, Patagonia"]
+    expect ann.send(Server.plans.mine()).map(it => in_words(it.scope))
+      == ["Alaska, Apr 2002 – Dec 2026", "Greenland, Patagonia"]
   })
 }
 
