@@ -1,16 +1,15 @@
-import calls { Edit }
 import server/access_test { Customer }
 import server/scenarios { TestClient, anonymous }
 import server/two_worlds
 import ../share/months { years }
 import ./helpers {
-  confirm_as, id_named, invited, joined, newest_overlap_id, propose_as, registered, say, signed_in,
-  take_back_as,
+  confirm_as, id_named, invited, joined, newest_overlap_id, plan_edit, propose_as, registered, say,
+  signed_in, take_back_as,
 }
 import ./lists { Details }
 import ./main { play_with_lists }
 import ./people
-import ./plans { Outline }
+import ./plans
 
 // This finds each export by itself, and fails if one lets a researcher see or change what's
 // another's, or use what's only for leads. What's meant for the whole team is listed.
@@ -77,7 +76,6 @@ fn meet_a_colleague(user: TestClient, name: Str) {
   take_back_as(user, id)
   propose_as(colleague, id, :continue_separately, "A note to {name}")
   confirm_as(user, id)
-  was = user.send(Server.plans.one(plan_id)).outline
-  leaving = Edit.of(was, Outline { ..was, months: years(2020, 2021) })
+  leaving = plan_edit(user, plan_id, outline => outline.months = years(2020, 2021))
   expect user.send(Server.plans.at_risk(plan_id, leaving)).size == 1
 }

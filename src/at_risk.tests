@@ -1,26 +1,18 @@
 // The question before an edit that can end an overlap.
-import calls { Edit }
 import tasks
 import test_tabs { BrowserTab, css }
 import server/scenarios { TestClient, becomes_true, checkpoint, wait }
 import ../share/months { years }
 import ./helpers {
-  add_region, confirm_as, grown, ice, id_named, in_words, introduce, joined, mail_to, mailed,
-  newest_overlap_id, outline_for, plan_for, propose_as, registered, retire, revise_plan, say,
-  shared_with, signed_in, withdraw_plan,
+  Pair, add_region, confirm_as, grown, ice, in_words, introduce, joined, mail_to, mailed,
+  newest_overlap_id, outline_for, overlapping_pair, plan_edit, plan_for, propose_as, regions_edit,
+  registered, revise_plan, say, shared_with, signed_in, update_term, withdraw_plan,
 }
-import ./lists
 import ./main { play_with_lists }
 import ./overlaps
-import ./plans { Outline }
+import ./plans
 
 with scenarios
-
-// An edit that leaves the plan with just this region.
-fn only_in(author: TestClient, plan_id: Str, region: Str) -> Edit<Outline> {
-  was = author.send(Server.plans.one(plan_id)).outline
-  Edit.of(was, Outline { ..was, regions: [id_named(author.send(Server.lists.all()), region)] })
-}
 
 test "an edit that can end an overlap is held back, and one that can't is saved" {
   play_with_lists(() => {
@@ -29,14 +21,14 @@ test "an edit that can end an overlap is held back, and one that can't is saved"
     _ = plan_for(bo, ["Greenland"])
     (was, since) = (ann.send(Server.plans.one(id)), checkpoint())
 
-    ending = only_in(ann, id, "Alaska")
+    ending = regions_edit(ann, id, ["Alaska"])
     expect ann.send(Server.plans.revise_if_safe(id, ending)) fails e and e.code == "at_risk"
     expect ann.send(Server.plans.at_risk(id, ending)).map(it => in_words(it.shared))
       == ["Greenland"]
     expect ann.send(Server.plans.one(id)) == was and shared_with(bo) == ["Greenland"]
     expect mailed(since) == [[], [], []]
 
-    harmless = only_in(ann, id, "Greenland")
+    harmless = regions_edit(ann, id, ["Greenland"])
     expect ann.send(Server.plans.at_risk(id, harmless)).is_empty()
     _ = ann.send(Server.plans.revise_if_safe(id, harmless))
     expect in_words(ann.send(Server.plans.one(id)).scope) == "Greenland"
@@ -48,11 +40,10 @@ test "a stale or invalid edit is refused as that, even if it would end an overla
     ann = joined("ann")
     id = plan_for(ann, ["Alaska", "Greenland"])
     _ = plan_for(joined("bo"), ["Greenland"])
-    stale = only_in(ann, id, "Alaska")
+    stale = regions_edit(ann, id, ["Alaska"])
     revise_plan(ann, id, outline => outline.title = "Melt seasons")
-    was = ann.send(Server.plans.one(id)).outline
-    too_late = Edit.of(was, Outline { ..was, months: years(2020, 2027) })
-    made_up = Edit.of(was, Outline { ..was, regions: ["made-up"] })
+    too_late = plan_edit(ann, id, outline => outline.months = years(2020, 2027))
+    made_up = plan_edit(ann, id, outline => outline.regions = ["made-up"])
 
     for change in [stale, too_late, made_up] {
       refusal = ann.post_call(Server.plans.revise(id, change))
@@ -68,7 +59,7 @@ test "an overlap that begins just as an edit is sent is never ended unasked" {
     (ann, bo) = (joined("ann"), joined("bo"))
     id = plan_for(ann, ["Alaska", "Greenland"])
     racing = [
-      ann.new_call(Server.plans.revise_if_safe(id, only_in(ann, id, "Alaska"))),
+      ann.new_call(Server.plans.revise_if_safe(id, regions_edit(ann, id, ["Alaska"]))),
       bo.new_call(Server.plans.register(outline_for(bo, "Firn", ["Greenland"], years(2010, 2015)))),
     ]
 
@@ -106,24 +97,14 @@ fn press_save(tab: BrowserTab) -> List<Text> {
 // The regions and months on the plan's screen, which is where a save leads.
 fn saved_as(tab: BrowserTab) -> List<Text> { tab.texts(css(".facts dd"))[1..] }
 
-// They share Greenland from 2012 to 2019. This returns Ann, Bo and Ann's plan.
-fn greenland_pair() -> (TestClient, TestClient, Text) {
-  (ann, bo) = (joined("ann"), joined("bo"))
-  id = registered(ann, "Melt seasons", ["Alaska", "Greenland"], years(2005, 2019))
-  _ = registered(bo, "Firn", ["Greenland", "Patagonia"], years(2012, 2024))
-  wait(20s)
-  (ann, bo, id)
-}
-
-const in_common = "Greenland, Jan 2012 – Dec 2019"
-const in_greenland = "Greenland Jan 2012 – Dec 2019 Nobody has asked"
+const in_greenland = "Greenland {usual} Nobody has asked"
 
 test "an author is asked before an edit ends an overlap, and can keep editing or save anyway"
     with test_tabs {
   play_with_lists(() => {
-    (ann, bo, id) = greenland_pair()
-    (tab, since) = (editing(ann, id), checkpoint())
-    (anns, bos) = (ann.send(Server.plans.one(id)), bo.send(Server.overlaps.mine()))
+    Pair { ann, bo, anns_plan, .. } = overlapping_pair()
+    (tab, since) = (editing(ann, anns_plan), checkpoint())
+    (anns, bos) = (ann.send(Server.plans.one(anns_plan)), bo.send(Server.overlaps.mine()))
     remove_region(tab, "Greenland")
     tab.type("Working title", "Surges")
     expect press_save(tab) == [in_greenland] and not tab.is_visible(closes)
@@ -136,7 +117,7 @@ test "an author is asked before an edit ends an overlap, and can keep editing or
 
     expect not tab.is_visible("Save this change?") and tab.value("Working title") == "Surges"
     expect tab.is_visible("Remove: Alaska") and not tab.is_visible("Remove: Greenland")
-    expect ann.send(Server.plans.one(id)) == anns and bo.send(Server.overlaps.mine()) == bos
+    expect ann.send(Server.plans.one(anns_plan)) == anns and bo.send(Server.overlaps.mine()) == bos
     expect mailed(since) == [[], [], []]
 
     expect press_save(tab) == [in_greenland]
@@ -150,8 +131,8 @@ test "an author is asked before an edit ends an overlap, and can keep editing or
 test "an edit that leaves an overlap alone, shrinks it or grows it is saved at once"
     with test_tabs {
   play_with_lists(() => {
-    (ann, _, id) = greenland_pair()
-    (tab, since) = (editing(ann, id), checkpoint())
+    Pair { ann, anns_plan, .. } = overlapping_pair()
+    (tab, since) = (editing(ann, anns_plan), checkpoint())
     tab.type("Working title", "Surges")
     expect press_save(tab).is_empty() and tab.texts(css("h1")) == ["Surges"]
 
@@ -159,15 +140,15 @@ test "an edit that leaves an overlap alone, shrinks it or grows it is saved at o
     remove_region(tab, "Alaska")
     expect press_save(tab).is_empty() and saved_as(tab)[0] == "Greenland"
 
-    end_in(tab, "Jan", "2012")
-    expect press_save(tab).is_empty() and saved_as(tab)[1] == "Jan 2005 – Jan 2012 (85 months)"
+    end_in(tab, "Jan", "2010")
+    expect press_save(tab).is_empty() and saved_as(tab)[1] == "Jan 2005 – Jan 2010 (61 months)"
     expect mailed(since) == [[], [], []]
 
-    end_in(tab, "Dec", "2022")
+    end_in(tab, "Dec", "2018")
     expect press_save(tab).is_empty() and mailed(since) == [[], [grown], []]
 
-    end_in(tab, "Dec", "2011")
-    expect press_save(tab) == ["Greenland Jan 2012 – Dec 2022 Nobody has asked"]
+    end_in(tab, "Dec", "2009")
+    expect press_save(tab) == ["Greenland Jan 2010 – Dec 2018 Nobody has asked"]
   })
 }
 
@@ -238,9 +219,9 @@ test "the question goes by this plan's overlaps at the press, and saves even if 
     remove_region(tab, "Greenland")
     bos_plan = plan_for(bo, ["Greenland"])
     listed = press_save(tab)
-    expect listed == ["Greenland {usual} Nobody has asked"]
+    expect listed == [in_greenland]
     first_plans = ann.send(Server.overlaps.mine()).filter(it => it.plan_id == id).map(it => it.id)
-    expect ann.send(Server.plans.at_risk(id, only_in(ann, id, "Alaska"))).map(it => it.id)
+    expect ann.send(Server.plans.at_risk(id, regions_edit(ann, id, ["Alaska"]))).map(it => it.id)
       == first_plans
 
     if each(true, false) { withdraw_plan(bo, bos_plan) } else { _ = plan_for(bo, ["Global"]) }
@@ -273,23 +254,21 @@ test "a long list scrolls, and the buttons stay in view on a phone" with test_ta
 test "an edit that swaps the shared part for more of the other's plan is listed, and goes on if saved"
     with test_tabs {
   play_with_lists(() => {
-    (ann, _, id) = greenland_pair()
-    (tab, since) = (editing(ann, id), checkpoint())
-    overlap_id = newest_overlap_id(ann)
+    Pair { ann, anns_plan, id, .. } = overlapping_pair()
+    (tab, since) = (editing(ann, anns_plan), checkpoint())
     remove_region(tab, "Greenland")
     add_region(tab, "patag")
     expect press_save(tab) == [in_greenland]
     tab.click("Save anyway")
-    expect in_words(ann.send(Server.overlaps.one(overlap_id)).shared)
-      == "Patagonia, Jan 2012 – Dec 2019"
+    expect in_words(ann.send(Server.overlaps.one(id)).shared) == "Patagonia"
     expect mailed(since) == [[], [grown], []]
   })
 }
 
 test "an invalid edit gets its usual words in place of the question" with test_tabs {
   play_with_lists(() => {
-    (ann, _, id) = greenland_pair()
-    tab = editing(ann, id)
+    Pair { ann, anns_plan, .. } = overlapping_pair()
+    tab = editing(ann, anns_plan)
     for region in ["Alaska", "Greenland"] { remove_region(tab, region) }
     expect press_save(tab).is_empty() and tab.is_visible("Choose at least one region.")
     add_region(tab, "alas")
@@ -302,56 +281,56 @@ test "an invalid edit gets its usual words in place of the question" with test_t
 test "an edit that goes stale isn't saved, even anyway, and the next press asks afresh"
     with test_tabs {
   play_with_lists(() => {
-    (ann, bo, id) = greenland_pair()
-    tab = editing(ann, id)
+    Pair { ann, bo, anns_plan, .. } = overlapping_pair()
+    tab = editing(ann, anns_plan)
     remove_region(tab, "Greenland")
     is_asked_first = each(true, false)
     if is_asked_first { tab.click("Save plan") }
-    revise_plan(ann, id, outline => outline.title = "Extreme melt seasons")
+    revise_plan(ann, anns_plan, outline => outline.title = "Extreme melt seasons")
     if each(true, false) { wait(2s) }
     tab.click(if is_asked_first { "Save anyway" } else { "Save plan" })
     expect tab.has_text(css("main form"), "because this has changed since")
-    expect not tab.is_visible("Save this change?") and shared_with(bo) == [in_common]
+    expect not tab.is_visible("Save this change?") and shared_with(bo) == ["Greenland"]
     expect press_save(tab) == [in_greenland]
   })
 }
 
 test "a double press doesn't answer the question" with test_tabs {
   play_with_lists(() => {
-    (ann, bo, id) = greenland_pair()
-    tab = editing(ann, id)
+    Pair { ann, bo, anns_plan, .. } = overlapping_pair()
+    tab = editing(ann, anns_plan)
     remove_region(tab, "Greenland")
     tab.double_click("Save plan")
-    expect tab.is_visible("Save this change?") and shared_with(bo) == [in_common]
+    expect tab.is_visible("Save this change?") and shared_with(bo) == ["Greenland"]
   })
 }
 
 // Once Bo has withdrawn, the same request would have nothing to hold it back.
 test "a late copy of the request doesn't save an edit after “Keep editing”" with test_tabs {
   play_with_lists(() => {
-    (ann, bo, id) = greenland_pair()
-    (tab, was) = (editing(ann, id), ann.send(Server.plans.one(id)))
+    Pair { ann, bo, anns_plan, bos_plan, .. } = overlapping_pair()
+    (tab, was) = (editing(ann, anns_plan), ann.send(Server.plans.one(anns_plan)))
     remove_region(tab, "Greenland")
     tab.set_network(each(:late_request(10s), :repeat(10s), :lost_reply(1)))
     tab.click("Save plan")
     wait(5s)
     tab.click("Keep editing")
-    withdraw_plan(bo, bo.send(Server.plans.mine())[0].id)
+    withdraw_plan(bo, bos_plan)
     wait(45s)
-    expect ann.send(Server.plans.one(id)) == was
+    expect ann.send(Server.plans.one(anns_plan)) == was
   })
 }
 
 test "an edit is saved with no question if its overlap goes before it can be listed"
     with test_tabs {
   play_with_lists(() => {
-    (ann, bo, id) = greenland_pair()
-    tab = editing(ann, id)
+    Pair { ann, bo, anns_plan, bos_plan, .. } = overlapping_pair()
+    tab = editing(ann, anns_plan)
     remove_region(tab, "Greenland")
     tab.set_network(:late_reply(1s), only: "revise_if_safe")
     tab.click("Save plan")
-    expect shared_with(bo) == [in_common]
-    withdraw_plan(bo, bo.send(Server.plans.mine())[0].id)
+    expect shared_with(bo) == ["Greenland"]
+    withdraw_plan(bo, bos_plan)
     wait(5s)
     expect saved_as(tab)[0] == "Alaska"
   })
@@ -362,12 +341,13 @@ test "an edit is saved with no question if its overlap goes before it can be lis
 // Ann has Alaska, Greenland and Patagonia. She has met Bo over Greenland, and Cy has Alaska.
 fn met_over_greenland() -> (TestClient, TestClient, Text) {
   (ann, bo) = (joined("ann"), joined("bo"))
-  id = registered(ann, "Melt seasons", ["Alaska", "Greenland", "Patagonia"], years(2005, 2015))
+  anns_plan =
+    registered(ann, "Melt seasons", ["Alaska", "Greenland", "Patagonia"], years(2005, 2015))
   _ = plan_for(bo, ["Greenland"])
   with_bo = newest_overlap_id(ann)
   introduce(ann, bo, with_bo)
   _ = plan_for(joined("cy"), ["Alaska"])
-  (ann, bo, id)
+  (ann, bo, anns_plan)
 }
 
 type Meddling = removes_greenland | changes_subject | ends_in_2009
@@ -415,9 +395,14 @@ test "no control changes a plan while it's being sent, and each works again if i
     with test_tabs {
   set_time_limit(5m)
   play_with_lists(() => {
-    (ann, _, id) = greenland_pair()
+    Pair { ann, anns_plan, .. } = overlapping_pair()
     (button, ending) = (each("Register plan", "Save plan", "Save anyway"), each(Ending.all))
-    tab = if button == "Register plan" { ann.open_tab("/plans/new") } else { editing(ann, id) }
+    tab = if button == "Register plan" {
+      ann.open_tab("/plans/new")
+    } else {
+      editing(ann, anns_plan)
+    }
+
     tab.type("Working title", "Surges")
     tab.type("Subject", "Glacier mass loss")
     add_region(tab, "patag")
@@ -431,7 +416,10 @@ test "no control changes a plan while it's being sent, and each works again if i
     remove_region(tab, "Patagonia")  // The × isn't a control that can be disabled.
     expect tab.is_visible("Remove: Patagonia")
 
-    if ending is :is_refused { retire(signed_in("lead"), "Patagonia") }
+    if ending is :is_refused {
+      update_term(signed_in("lead"), "Patagonia", it => it.is_retired = true)
+    }
+
     if ending is :is_out_of_reach { wait(1m) }
     tab.set_network(:ok)
     wait(20s)

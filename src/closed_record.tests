@@ -3,7 +3,7 @@
 import test_tabs { css }
 import server/scenarios { TestClient }
 import ./helpers {
-  change_to, introduce, joined, move_region, newest_overlap_id, plan_for, withdraw_plan,
+  introduce, joined, move_region, newest_overlap_id, plan_for, set_regions, withdraw_plan,
 }
 import ./main { play_with_lists }
 import ./overlaps
@@ -36,7 +36,7 @@ test "however a record closes, it reads the same for both once the plans overlap
     introduce(ann, bo, id)
 
     match parting {
-      :by_edit => change_to(ann, anns_plan, "Alaska")
+      :by_edit => set_regions(ann, anns_plan, ["Alaska"])
       :by_withdrawal => withdraw_plan(ann, anns_plan)
       :by_move => move_region("Greenland", none)
     }
@@ -46,7 +46,7 @@ test "however a record closes, it reads the same for both once the plans overlap
       == [("Closed record", "bo"), ("Closed record", "ann")]
 
     match parting {
-      :by_edit => change_to(ann, anns_plan, "Greenland")
+      :by_edit => set_regions(ann, anns_plan, ["Greenland"])
       :by_withdrawal => _ = plan_for(ann, ["Greenland"])
       :by_move => move_region("Greenland", "Global")
     }

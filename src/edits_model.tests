@@ -1,10 +1,9 @@
 // Plays drawn edits, moves and answers, and compares what two authors are asked, shown and mailed
 // with a plain model of the rules in NOTES.md. The model calls none of the server's code.
-import calls { Edit }
 import server/scenarios { TestClient, checkpoint, wait }
 import ../share/months { Span, years }
 import ./helpers {
-  headlines_to, introduce, joined, mail_to, move_region, outline_for, registered, say,
+  headlines_to, introduce, joined, mail_to, move_region, outline_for, plan_edit, registered, say,
 }
 import ./main { play_with_lists }
 import ./named_scope { NamedScope }
@@ -99,7 +98,7 @@ fn area_of(scope: NamedScope) -> Area {
 
 // Saves an edit as the page does, and returns what the question listed, if it was asked.
 fn save_anyway(author: TestClient, id: Str, now: Outline) -> Area? {
-  change = Edit.of(author.send(Server.plans.one(id)).outline, now)
+  change = plan_edit(author, id, outline => outline = now)
   listed = author.send(Server.plans.at_risk(id, change))
   if listed.is_empty() {
     _ = author.send(Server.plans.revise_if_safe(id, change))

@@ -20,7 +20,6 @@ import ./plan { Title }
 import ./plans { Outline }
 import ./reset
 import ./roles { Role }
-import ./term { TermName }
 
 // ## People
 
@@ -79,22 +78,23 @@ pub fn list_region(name: Str, holder: Str? = none) {
   lead.send(Server.lists.add(:region, Details { name, inside }))
 }
 
-pub fn retire(lead: TestClient, name: Str) {
+// The call that makes this change to a subject or a region, as it's listed now.
+fn updating(lead: TestClient, name: Str, change: fn(edit Details)) -> ExportCall<Details> {
   Entry { id, details } = entry_named(lead.send(Server.lists.all()), name)
-  _ = lead.send(Server.lists.update(id, Edit.of(details, Details { ..details, is_retired: true })))
+  var now = copy details
+  change(edit now)
+  Server.lists.update(id, Edit.of(details, now))
 }
 
-pub fn rename(lead: TestClient, name: Str, new_name: TermName) {
-  Entry { id, details } = entry_named(lead.send(Server.lists.all()), name)
-  _ = lead.send(Server.lists.update(id, Edit.of(details, Details { ..details, name: new_name })))
+pub fn update_term(lead: TestClient, name: Str, change: fn(edit Details)) {
+  _ = lead.send(updating(lead, name, change))
 }
 
 // The call that moves a region into another, or with none, to lie inside nothing.
 pub fn moving(name: Str, holder: Str?) -> ExportCall<Details> {
-  team = signed_in("lead").send(Server.lists.all())
-  Entry { id, details } = entry_named(team, name)
-  inside = holder.map(it => id_named(team, it))
-  Server.lists.update(id, Edit.of(details, Details { ..details, inside }))
+  lead = signed_in("lead")
+  inside = holder.map(it => id_named(lead.send(Server.lists.all()), it))
+  updating(lead, name, it => it.inside = inside)
 }
 
 pub fn move_region(name: Str, holder: Str?) { _ = signed_in("lead").send(moving(name, holder)) }
@@ -135,16 +135,27 @@ pub fn plan_for(author: TestClient, regions: [Str]) -> Text {
   id
 }
 
-pub fn revise_plan(author: TestClient, id: Str, change: fn(edit Outline)) {
+// What the form would send for this change to a plan, as it's saved now.
+pub fn plan_edit(author: TestClient, id: Str, change: fn(edit Outline)) -> Edit<Outline> {
   was = author.send(Server.plans.one(id)).outline
   var now = copy was
   change(edit now)
-  _ = author.send(Server.plans.revise(id, Edit.of(was, now)))
+  Edit.of(was, now)
 }
 
-pub fn change_to(author: TestClient, plan_id: Str, region: Str) {
-  id = id_named(author.send(Server.lists.all()), region)
-  revise_plan(author, plan_id, outline => outline.regions = [id])
+// Saves the change as "Save anyway" does, whatever overlaps it ends.
+pub fn revise_plan(author: TestClient, id: Str, change: fn(edit Outline)) {
+  _ = author.send(Server.plans.revise(id, plan_edit(author, id, change)))
+}
+
+// The edit that leaves a plan with just these regions.
+pub fn regions_edit(author: TestClient, id: Str, regions: [Str]) -> Edit<Outline> {
+  team = author.send(Server.lists.all())
+  plan_edit(author, id, outline => outline.regions = regions.map(name => id_named(team, name)))
+}
+
+pub fn set_regions(author: TestClient, id: Str, regions: [Str]) {
+  _ = author.send(Server.plans.revise(id, regions_edit(author, id, regions)))
 }
 
 pub fn withdraw_plan(author: TestClient, id: Str) {
@@ -217,18 +228,29 @@ pub fn take_back_as(author: TestClient, id: Str) {
 
 pub data Pair { ann: TestClient, bo: TestClient, anns_plan: Text, bos_plan: Text, id: Text }
 
-// Ann and Bo have plans that share Greenland from 2010 to 2015, and `id` is their overlap's.
-pub fn overlapping_pair() -> Pair {
+// Ann and Bo share Greenland, by default for the usual months, and each has a region and some
+// months besides. `id` is their overlap's, and the mail about it has been sent.
+pub fn overlapping_pair(anns_months: Span = years(2005, 2015)) -> Pair {
   (ann, bo) = (joined("ann"), joined("bo"))
-  anns_plan = registered(ann, "Melt seasons", ["Alaska", "Greenland"], years(2005, 2015))
+  anns_plan = registered(ann, "Melt seasons", ["Alaska", "Greenland"], anns_months)
   bos_plan = registered(bo, "Firn and runoff", ["Patagonia", "Greenland"], years(2010, 2020))
-  id = newest_overlap_id(ann)
-  Pair { ann, bo, anns_plan, bos_plan, id }
+  wait(20s)
+  Pair { ann, bo, anns_plan, bos_plan, id: newest_overlap_id(ann) }
 }
 
+// The same, once they've met.
 pub fn introduced_pair() -> Pair {
   pair = overlapping_pair()
   introduce(pair.ann, pair.bo, pair.id)
+  pair
+}
+
+// The same, once they've also decided to continue separately, and been mailed of that.
+pub fn decided_pair() -> Pair {
+  pair = introduced_pair()
+  propose_as(pair.ann, pair.id, :continue_separately)
+  confirm_as(pair.bo, pair.id)
+  wait(20s)
   pair
 }
 

@@ -1,6 +1,6 @@
 import test_tabs { css }
 import server/scenarios { anonymous, becomes_true }
-import ./helpers { joined, rename, signed_in }
+import ./helpers { joined, signed_in, update_term }
 import ./main { play, play_with_lists }
 
 with scenarios
@@ -69,10 +69,10 @@ test "other spaces or dashes don't make another name, but other differences do" 
         and e.message == "“{listed}” is already on the list."
     }
 
-    expect rename(lead, "Alaska", "North  Atlantic") fails e
+    expect update_term(lead, "Alaska", it => it.name = "North  Atlantic") fails e
       and e.message == "“North Atlantic” is already on the list."
 
-    rename(lead, "Murray–Darling Basin", "Murray-Darling Basin")
+    update_term(lead, "Murray–Darling Basin", it => it.name = "Murray-Darling Basin")
     team = lead.send(Server.lists.all())
     lead.send(Server.lists.add_suggestions())
     expect lead.send(Server.lists.all()) == team
@@ -135,7 +135,7 @@ test "no respelling of a name is listed beside it, by adding, renaming or the su
     for again in [name, respelled(name, changes[..3])] {
       expect lead.send(Server.lists.add(kind, Details { name: again })) fails e
         and e.message == refusal
-      expect rename(lead, "Spare", again) fails e and e.message == refusal
+      expect update_term(lead, "Spare", it => it.name = again) fails e and e.message == refusal
     }
   })
 }

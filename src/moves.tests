@@ -4,11 +4,10 @@ import test_tabs { BrowserTab, css }
 import server/scenarios { TestClient, checkpoint, kill, start, wait }
 import ../share/months { years }
 import ./helpers {
-  change_to, confirm_as, found, grown, held_by, id_named, in_words, introduce, joined, list_region,
-  mail_about, mail_to, mailed, move_region, moving, newest_overlap_id, outline_for, plan_for,
-  propose_as, registered, retire, revise_plan, say, shared_with, shown_to_both, signed_in, stage,
+  confirm_as, found, grown, held_by, in_words, introduce, joined, list_region, mail_about, mail_to,
+  mailed, move_region, moving, newest_overlap_id, outline_for, plan_for, propose_as, registered,
+  say, set_regions, shared_with, shown_to_both, signed_in, stage, update_term,
 }
-import ./lists
 import ./main { play_with_lists }
 import ./overlaps
 import ./plans
@@ -27,7 +26,7 @@ test "a plan overlaps one inside it, whose author can't tell how large the other
 
     (shown, since) = (ann.send(Server.overlaps.mine()), checkpoint())
     for region in ["Global", "West Antarctica"] {
-      change_to(bo, bos_plan, region)
+      set_regions(bo, bos_plan, [region])
       expect ann.send(Server.overlaps.mine()) == shown and mailed(since) == [[], [], []]
     }
   })
@@ -83,7 +82,7 @@ test "a move starts an overlap and mails both authors, and retiring a region cha
 
     shown = [ann, bo, cy].map(it => it.send(Server.overlaps.mine()))
     expect shown.all(listed => listed.all(it => it.other is none))
-    retire(signed_in("lead"), "West Antarctica")
+    update_term(signed_in("lead"), "West Antarctica", it => it.is_retired = true)
     expect [ann, bo, cy].map(it => it.send(Server.overlaps.mine())) == shown
     expect mailed(since) == [[found], [found], []]
   })
@@ -93,7 +92,7 @@ test "an introduction stands through a move, and is closed for good by one that 
   play_with_lists(() => {
     (ann, bo, cy) = with_loose_glacier()
     move_region(thwaites, "West Antarctica")
-    retire(signed_in("lead"), "West Antarctica")
+    update_term(signed_in("lead"), "West Antarctica", it => it.is_retired = true)
     id = newest_overlap_id(ann)
     introduce(ann, bo, id)
     propose_as(ann, id, :join_forces)
@@ -227,7 +226,7 @@ test "shared so far is shortened by the lists as they stand, and an edit inside 
       ("East Antarctica", "Antarctica, West Antarctica"),
     ] {
       if step < 2 {
-        change_to(ann, anns_plan, shown.0)
+        set_regions(ann, anns_plan, [shown.0])
       } else {
         move_region("West Antarctica", none)
       }
@@ -269,8 +268,7 @@ test "a move is mailed for a region that's newly listed, even inside one that ha
     list_region(thwaites)
     _ = plan_for(bo, ["Antarctica"])
     anns_plan = plan_for(ann, ["Antarctica"])
-    now = ["East Antarctica", thwaites].map(it => id_named(ann.send(Server.lists.all()), it))
-    revise_plan(ann, anns_plan, outline => outline.regions = now)
+    set_regions(ann, anns_plan, ["East Antarctica", thwaites])
 
     since = checkpoint()
     move_region(thwaites, "West Antarctica")

@@ -2,7 +2,9 @@
 import tasks
 import test_tabs { BrowserTab, css }
 import server/scenarios { becomes_true, wait }
-import ./helpers { held_by, invited, joined, list_region, move_region, moving, retire, signed_in }
+import ./helpers {
+  held_by, invited, joined, list_region, move_region, moving, signed_in, update_term,
+}
 import ./lists { Details }
 import ./main { play, play_with_lists }
 
@@ -31,7 +33,7 @@ test "adding the suggested set moves nothing that's already listed" {
 test "a region takes what's inside it along, and retiring one changes no nesting" {
   play_with_lists(() => {
     list_region("Thwaites Glacier", holder: "West Antarctica")
-    retire(signed_in("lead"), "West Antarctica")
+    update_term(signed_in("lead"), "West Antarctica", it => it.is_retired = true)
     expect held_by("Antarctica").has("West Antarctica")
     move_region("West Antarctica", none)
     expect held_by(none) == ["Global", "West Antarctica"]

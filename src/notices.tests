@@ -123,7 +123,6 @@ test "a disabled account gets no mail, and once it's enabled, one for what it mi
 test "mail that's waiting for the relay is sent later, unless its account is disabled by then" {
   play_with_lists(() => {
     Pair { ann, id, .. } = overlapping_pair()
-    wait(20s)
     set_peer("smtp", :down)
     say(ann, id, :yes)
     wait(20s)
@@ -139,7 +138,6 @@ test "mail that's waiting for the relay is sent later, unless its account is dis
 test "a request that's waiting for the relay isn't mailed to someone who has since declined" {
   play_with_lists(() => {
     Pair { ann, bo, id, .. } = overlapping_pair()
-    wait(20s)
     set_peer("smtp", :down)
     say(ann, id, :yes)
     wait(20s)
@@ -160,7 +158,6 @@ test "when the relay comes back, a request is mailed just to those who have one 
   set_time_limit(5m)
   play_with_lists(() => {
     Pair { ann, bo, anns_plan, id, .. } = overlapping_pair()
-    wait(20s)
     set_peer("smtp", :down)
     say(ann, id, :yes)
 

@@ -3,7 +3,7 @@ import server/scenarios { TestClient, anonymous, checkpoint }
 import ../share/months { years }
 import ./helpers {
   entry_named, found, headlines_to, held_by, in_words, joined, list_region, mail_to, mailed,
-  mailed_code, move_region, plan_for, rename, retire, revise_plan, shared_with, signed_in,
+  mailed_code, move_region, plan_for, revise_plan, shared_with, signed_in, update_term,
 }
 import ./lists
 import ./main { play_on_files }
@@ -110,7 +110,8 @@ test "old lists keep both copies of a name, and either can be moved, retired or 
     (moved, kept) = each((double, single), (single, double))
     taken = "” is already on the list."
     expect list_region("West-Antarctica") fails e and e.message.ends_with(taken)
-    expect rename(lead, moved, "West-Antarctica") fails e and e.message == "“{kept}{taken}"
+    expect update_term(lead, moved, it => it.name = "West-Antarctica") fails e
+      and e.message == "“{kept}{taken}"
     lead.send(Server.lists.add_suggestions())
     expect lead.send(Server.lists.all()).regions.size == 20
 
@@ -118,8 +119,8 @@ test "old lists keep both copies of a name, and either can be moved, retired or 
     expect [ann, bo].all(it => shared_with(it) == [moved])
     expect mailed(since) == [[found], [found], []]
 
-    retire(lead, moved)
-    rename(lead, moved, "Amundsen Sea")
+    update_term(lead, moved, it => it.is_retired = true)
+    update_term(lead, moved, it => it.name = "Amundsen Sea")
     expect entry_named(lead.send(Server.lists.all()), "Amundsen Sea").details.is_retired
     expect shared_with(ann) == ["Amundsen Sea"]
   })

@@ -2,8 +2,8 @@ import test_tabs { css }
 import server/scenarios { TestClient, anonymous, kill, start, wait }
 import ../share/months { years }
 import ./helpers {
-  add_region, entry_named, ice, joined, list_region, outline_for, registered, retire, revise_plan,
-  sign_in_by_form, signed_in, withdraw_plan,
+  add_region, ice, joined, list_region, outline_for, registered, revise_plan, set_regions,
+  sign_in_by_form, signed_in, update_term, withdraw_plan,
 }
 import ./lists { Details }
 import ./main { play, play_with_lists }
@@ -58,15 +58,13 @@ test "a plan keeps what the lead takes off the lists, but can't add it" {
     melt = registered(ann, "Melt seasons", ["Greenland"], years(2005, 2015))
     surges = registered(ann, "Surges", ["Alaska"], years(2012, 2015))
     team = lead.send(Server.lists.all())
-    greenland = entry_named(team, "Greenland")
-    retiring = Edit.of(greenland.details, Details { ..greenland.details, is_retired: true })
-    _ = lead.send(Server.lists.update(greenland.id, retiring))
+    update_term(lead, "Greenland", it => it.is_retired = true)
     _ = lead.send(Server.lists.set_data_months(Edit.of(team.data_months, years(2010, 2020))))
 
     revise_plan(ann, melt, outline => outline.months = years(2005, 2020))
     expect revise_plan(ann, melt, outline => outline.months = years(2004, 2020)) fails e
       and e.message == "Choose from the team's data months, Jan 2010 – Dec 2020."
-    expect revise_plan(ann, surges, outline => outline.regions = [greenland.id]) fails e
+    expect set_regions(ann, surges, ["Greenland"]) fails e
       and e.message == "The team lead has retired “Greenland”."
 
     // The months between the plan's own and the list's are on neither.
@@ -233,7 +231,7 @@ test "the map and the timeline put a plan where it is" with test_tabs {
 fn plan_that_left_the_lists() -> (TestClient, Text) {
   (ann, lead) = (joined("ann"), signed_in("lead"))
   id = registered(ann, "Melt seasons", ["Greenland"], years(2005, 2015))
-  for name in [ice, "Greenland"] { retire(lead, name) }
+  for name in [ice, "Greenland"] { update_term(lead, name, it => it.is_retired = true) }
   was = lead.send(Server.lists.all()).data_months
   _ = lead.send(Server.lists.set_data_months(Edit.of(was, years(2010, 2014))))
   (ann, id)

@@ -4,9 +4,9 @@ import server/scenarios { Reply, TestClient, anonymous, move_clock, wait }
 import server/two_worlds
 import ../share/months { Span, years }
 import ./helpers {
-  Pair, confirm_as, ice, id_named, id_of, introduced_pair, joined, list_region, move_region, moving,
-  newest_overlap_id, outline_for, propose_as, registered, retire, revise_plan, say, set_disabled,
-  signed_in, take_back_as, withdraw_plan,
+  Pair, confirm_as, ice, id_of, introduced_pair, joined, list_region, move_region, moving,
+  newest_overlap_id, outline_for, plan_edit, propose_as, registered, revise_plan, say, set_disabled,
+  set_regions, signed_in, take_back_as, update_term, withdraw_plan,
 }
 import ./main { play }
 import ./people
@@ -41,8 +41,7 @@ fn post_plan(author: TestClient, title: Title, regions: [Str], span: Span) -> Re
 }
 
 fn post_edit(author: TestClient, id: Str, now: Outline) -> Reply {
-  was = author.send(Server.plans.one(id)).outline
-  author.post_call(Server.plans.revise(id, Edit.of(was, now)))
+  author.post_call(Server.plans.revise(id, plan_edit(author, id, outline => outline = now)))
 }
 
 // two_worlds can't make up these calls, since none works before an introduction.
@@ -272,8 +271,7 @@ test "a plan that overlaps none of theirs can't be noticed by anyone, nor can it
 
     // A plan that did overlap it is meant to tell. With Greenland retired and out of their plans,
     // the outsiders can't make one, whatever they go on to register or revise.
-    team = lead.send(Server.lists.all())
-    revise_plan(ann, melt, outline => outline.regions = [id_named(team, "Alaska")])
-    retire(lead, "Greenland")
+    set_regions(ann, melt, ["Alaska"])
+    update_term(lead, "Greenland", it => it.is_retired = true)
   })
 }
