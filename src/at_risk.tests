@@ -3,11 +3,7 @@ import tasks
 import test_tabs { BrowserTab, css }
 import server/scenarios { TestClient, becomes_true, checkpoint, wait }
 import ../share/months { years }
-import ./helpers {
-  Pair, add_region, confirm_as, grown, ice, in_words, introduce, joined, mail_to, mailed,
-  newest_overlap_id, outline_for, overlapping_pair, plan_edit, plan_for, propose_as, regions_edit,
-  registered, revise_plan, say, shared_with, signed_in, update_term, withdraw_plan,
-}
+import ./helpers { Pair, add_region, confirm_as, grown, ice, in_words, introduce, joined, mail_to, mailed, newest_overlap_id, outline_for, overlapping_pair, plan_edit, plan_for, propose_as, regions_edit, registered, revise_plan, say, shared_with, signed_in, update_term, withdraw_plan }
 import ./main { play_with_lists }
 import ./overlaps
 import ./plans

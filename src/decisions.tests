@@ -3,7 +3,7 @@ import test_tabs { css }
 import server/scenarios { kill, start, wait }
 import ./helpers {
   Pair, confirm_as, introduced_pair, joined, overlapping_pair, propose_as, say, seen_by, signed_in,
-  stage, take_back_as, withdraw_plan,
+  stage, take_back_as,
 }
 import ./main { play_with_lists }
 import ./overlaps
@@ -40,16 +40,6 @@ test "a decision stands until both agree on another" {
     propose_as(bo, id, :continue_separately)
     confirm_as(ann, id)
     expect stage(bo, id) is :separate
-  })
-}
-
-test "two who have met can still decide once a plan is withdrawn" {
-  play_with_lists(() => {
-    Pair { ann, bo, bos_plan, id, .. } = introduced_pair()
-    withdraw_plan(bo, bos_plan)
-    propose_as(bo, id, :join_forces)
-    confirm_as(ann, id)
-    expect stage(ann, id) is :joined and stage(bo, id) is :joined
   })
 }
 

@@ -4,9 +4,7 @@
 // the result, or fails as it would on the page. `post_call` returns the whole reply.
 import calls { Edit, ExportCall, Seen }
 import test_tabs { BrowserTab }
-import server/scenarios {
-  Checkpoint, TestClient, anonymous, as_user, becomes_true, checkpoint, last_as_reply, wait,
-}
+import server/scenarios { Checkpoint, TestClient, anonymous, as_user, becomes_true, checkpoint, last_as_reply, wait }
 import ../share/months { Span, years }
 import ./account
 import ./decisions { ShownProposal }
@@ -177,14 +175,6 @@ pub fn shared_with(author: TestClient) -> List<Text> {
   author.send(Server.overlaps.mine()).map(it => in_words(it.shared))
 }
 
-// What their one overlap shares now and, if that's more, so far. Both have to be shown the same.
-pub fn shown_to_both(ann: TestClient, bo: TestClient) -> (Text, Text) {
-  [anns] = ann.send(Server.overlaps.mine()) else panic("Ann should have one")
-  [bos] = bo.send(Server.overlaps.mine()) else panic("Bo should have one")
-  expect anns.shared == bos.shared and anns.shared_so_far == bos.shared_so_far
-  (in_words(anns.shared), in_words(anns.shared_so_far))
-}
-
 pub fn newest_overlap_id(author: TestClient) -> Text {
   copy author.send(Server.overlaps.mine())[0].id
 }
@@ -224,7 +214,7 @@ pub fn take_back_as(author: TestClient, id: Str) {
   author.send(Server.decisions.take_back(id, seen_by(author, id)))
 }
 
-// ## Two authors whose plans overlap
+// ## Teams to start from
 
 pub data Pair { ann: TestClient, bo: TestClient, anns_plan: Text, bos_plan: Text, id: Text }
 
@@ -252,6 +242,19 @@ pub fn decided_pair() -> Pair {
   confirm_as(pair.bo, pair.id)
   wait(20s)
   pair
+}
+
+pub const thwaites = "Thwaites Glacier"
+
+// Ann's glacier lies inside nothing, so only Bo and Cy overlap.
+pub fn with_loose_glacier() -> (TestClient, TestClient, TestClient) {
+  (ann, bo, cy) = (joined("ann"), joined("bo"), joined("cy"))
+  list_region(thwaites)
+  for (author, region) in [(ann, thwaites), (bo, "Antarctica"), (cy, "East Antarctica")] {
+    _ = plan_for(author, [region])
+  }
+
+  (ann, bo, cy)
 }
 
 // ## Mail

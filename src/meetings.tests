@@ -4,10 +4,7 @@ import test_tabs { css }
 import server/scenarios { TestClient, becomes_true, wait }
 import ../share/months { years }
 import ./account
-import ./helpers {
-  Pair, answering, introduced_pair, joined, overlapping_pair, registered, revise_plan, say,
-  signed_in, stage, withdraw_plan,
-}
+import ./helpers { Pair, answering, introduced_pair, joined, overlapping_pair, registered, revise_plan, say, signed_in, stage, withdraw_plan }
 import ./main { play_with_lists }
 import ./overlaps
 import ./plans

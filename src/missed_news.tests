@@ -2,10 +2,7 @@
 import tasks
 import server/scenarios { checkpoint, kill, set_peer, start, wait }
 import ../share/months { years }
-import ./helpers {
-  found, id_of, joined, mail_to, mailed, outline_for, plan_for, registered, set_disabled, signed_in,
-  withdraw_plan,
-}
+import ./helpers { found, id_of, joined, mail_to, mailed, outline_for, plan_for, registered, set_disabled, signed_in, withdraw_plan }
 import ./lists
 import ./main { play_with_lists }
 import ./people

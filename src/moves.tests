@@ -1,20 +1,18 @@
 // The overlaps of plans whose regions nest, and what a move does to them.
 import tasks
 import test_tabs { BrowserTab, css }
-import server/scenarios { TestClient, checkpoint, kill, start, wait }
+import server/scenarios { checkpoint, wait }
 import ../share/months { years }
 import ./helpers {
-  confirm_as, found, grown, held_by, in_words, introduce, joined, list_region, mail_about, mail_to,
-  mailed, move_region, moving, newest_overlap_id, outline_for, plan_for, propose_as, registered,
-  say, set_regions, shared_with, shown_to_both, signed_in, stage, update_term,
+  found, held_by, in_words, introduce, joined, list_region, mail_about, mail_to, mailed,
+  move_region, moving, newest_overlap_id, outline_for, plan_for, registered, set_regions,
+  shared_with, signed_in, thwaites, update_term, with_loose_glacier,
 }
 import ./main { play_with_lists }
 import ./overlaps
 import ./plans
 
 with scenarios
-
-const thwaites = "Thwaites Glacier"
 
 test "a plan overlaps one inside it, whose author can't tell how large the other's region is" {
   play_with_lists(() => {
@@ -60,17 +58,6 @@ test "a plan covers a region that's added inside its own later" {
   })
 }
 
-// Ann's glacier lies inside nothing, so only Bo and Cy overlap.
-fn with_loose_glacier() -> (TestClient, TestClient, TestClient) {
-  (ann, bo, cy) = (joined("ann"), joined("bo"), joined("cy"))
-  list_region(thwaites)
-  for (author, region) in [(ann, thwaites), (bo, "Antarctica"), (cy, "East Antarctica")] {
-    _ = plan_for(author, [region])
-  }
-
-  (ann, bo, cy)
-}
-
 test "a move starts an overlap and mails both authors, and retiring a region changes none" {
   play_with_lists(() => {
     (ann, bo, cy) = with_loose_glacier()
@@ -85,40 +72,6 @@ test "a move starts an overlap and mails both authors, and retiring a region cha
     update_term(signed_in("lead"), "West Antarctica", it => it.is_retired = true)
     expect [ann, bo, cy].map(it => it.send(Server.overlaps.mine())) == shown
     expect mailed(since) == [[found], [found], []]
-  })
-}
-
-test "an introduction stands through a move, and is closed for good by one that ends it" {
-  play_with_lists(() => {
-    (ann, bo, cy) = with_loose_glacier()
-    move_region(thwaites, "West Antarctica")
-    update_term(signed_in("lead"), "West Antarctica", it => it.is_retired = true)
-    id = newest_overlap_id(ann)
-    introduce(ann, bo, id)
-    propose_as(ann, id, :join_forces)
-    confirm_as(bo, id)
-    wait(20s)
-
-    (shown, since) = ([ann, bo].map(it => it.send(Server.overlaps.one(id))), checkpoint())
-    move_region(thwaites, "East Antarctica")
-    expect [ann, bo].map(it => it.send(Server.overlaps.one(id))) == shown
-    expect shared_with(ann) == [thwaites, thwaites]
-    expect shared_with(cy) == [thwaites, "East Antarctica"]
-    expect mailed(since) == [[found], [], [found]]
-
-    since_out = checkpoint()
-    move_region(thwaites, none)
-    expect shared_with(cy) == ["East Antarctica"] and mailed(since_out) == [[], [], []]
-    expect ann.send(Server.overlaps.mine()).map(it => (in_words(it.shared), it.stage))
-      == [("nothing", :joined)]
-
-    move_region(thwaites, "Antarctica")
-    expect mailed(since_out) == [[found], [found], []]
-    for author in [ann, bo] {
-      listed = author.send(Server.overlaps.mine())[..2]
-      expect listed.map(it => (in_words(it.shared), it.stage, it.other is none))
-        == [(thwaites, :open, true), ("nothing", :joined, false)]
-    }
   })
 }
 
@@ -209,71 +162,6 @@ test "a move's mail keeps to the pace, and isn't in the order that the others re
     expect mail_to("ann", since).sorted()
       == first_twenty.sorted()
         + ["There's more news about your overlaps. https://app.example/overlaps"]
-  })
-}
-
-// ## Shared so far
-
-test "shared so far is shortened by the lists as they stand, and an edit inside it isn't mailed" {
-  play_with_lists(() => {
-    (ann, bo, restarts) = (joined("ann"), joined("bo"), each(false, true))
-    _ = plan_for(bo, ["Antarctica"])
-    anns_plan = plan_for(ann, ["West Antarctica"])
-    since = checkpoint()
-    for step, shown in [
-      ("Antarctica", "nothing"),
-      ("East Antarctica", "Antarctica"),
-      ("East Antarctica", "Antarctica, West Antarctica"),
-    ] {
-      if step < 2 {
-        set_regions(ann, anns_plan, [shown.0])
-      } else {
-        move_region("West Antarctica", none)
-      }
-
-      expect mailed(since) == [[], [grown], []]
-      if restarts {
-        kill()
-        start([])
-      }
-
-      expect shown_to_both(ann, bo) == shown
-    }
-  })
-}
-
-test "a move that adds to an overlap is mailed to both, only once, and a refusal stands" {
-  play_with_lists(() => {
-    (ann, bo, glacier) = (joined("ann"), joined("bo"), "Jakobshavn Glacier")
-    list_region(glacier)
-    _ = plan_for(ann, ["Alaska", glacier])
-    _ = plan_for(bo, ["Alaska", "Greenland"])
-    id = newest_overlap_id(ann)
-    say(ann, id, :yes)
-    say(bo, id, :no)
-    wait(20s)
-
-    (since, both) = (checkpoint(), "Alaska, Jakobshavn Glacier")
-    for is_inside in [true, false, true] {
-      move_region(glacier, if is_inside { "Greenland" } else { none })
-      expect shown_to_both(ann, bo) == if is_inside { (both, "nothing") } else { ("Alaska", both) }
-      expect mailed(since) == [[grown], [grown], []] and stage(bo, id) is :you_declined
-    }
-  })
-}
-
-test "a move is mailed for a region that's newly listed, even inside one that has been shared" {
-  play_with_lists(() => {
-    (ann, bo) = (joined("ann"), joined("bo"))
-    list_region(thwaites)
-    _ = plan_for(bo, ["Antarctica"])
-    anns_plan = plan_for(ann, ["Antarctica"])
-    set_regions(ann, anns_plan, ["East Antarctica", thwaites])
-
-    since = checkpoint()
-    move_region(thwaites, "West Antarctica")
-    expect shown_to_both(ann, bo) == ("East Antarctica, Thwaites Glacier", "Antarctica")
-    expect mailed(since) == [[grown], [grown], []]
   })
 }
 

@@ -1,10 +1,6 @@
 import server/scenarios { checkpoint, set_peer, wait }
 import ../share/months { years }
-import ./helpers {
-  Pair, confirm_as, found, grown, introduced_pair, joined, mail_about, mail_to, newest_overlap_id,
-  overlapping_pair, propose_as, registered, requested, revise_plan, say, set_disabled, stage,
-  withdraw_plan,
-}
+import ./helpers { Pair, confirm_as, found, grown, introduced_pair, joined, mail_about, mail_to, newest_overlap_id, overlapping_pair, propose_as, registered, requested, revise_plan, say, set_disabled, stage, withdraw_plan }
 import ./main { play_with_lists }
 import ./overlap { Answer }
 import ./overlaps

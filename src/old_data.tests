@@ -1,10 +1,7 @@
 // Starts on stores that earlier releases saved.
 import server/scenarios { TestClient, anonymous, checkpoint }
 import ../share/months { years }
-import ./helpers {
-  entry_named, found, headlines_to, held_by, in_words, joined, list_region, mail_to, mailed,
-  mailed_code, move_region, plan_for, revise_plan, shared_with, signed_in, update_term,
-}
+import ./helpers { entry_named, found, headlines_to, held_by, in_words, joined, list_region, mail_to, mailed, mailed_code, move_region, plan_for, revise_plan, shared_with, signed_in, update_term }
 import ./lists
 import ./main { play_on_files }
 import ./overlap { Stage }

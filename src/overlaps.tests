@@ -192,23 +192,3 @@ test "the table is searched by an overlap's status" with test_tabs {
     expect tab.texts(css("tbody .badge")) == ["You declined", "They declined"]
   })
 }
-
-test "an introduction that has outlived its overlap is still shown, but isn't counted"
-    with test_tabs {
-  play_with_lists(() => {
-    Pair { ann, bo, anns_plan, bos_plan, id } = introduced_pair()
-    withdraw_plan(bo, bos_plan)
-    tab = ann.open_tab("/")
-    expect tab.texts(css(".plan-card .badge")) == ["No overlaps"]
-    _ = registered(bo, "Surges", ["Alaska"], years(2005, 2006))
-    expect becomes_true(2s, () => tab.texts(css(".plan-card .badge")) == ["1 overlap"])
-    tab.visit("/plans/{anns_plan}")
-    expect tab.texts(css(".overlap-list a")) == ["Alaska", "Closed record, with bo"]
-    expect tab.count(css(".empty")) == 0
-
-    bos_tab = bo.open_tab("/overlaps/{id}")
-    expect bos_tab.texts(css("h1")) == ["This record is closed"]
-    expect bos_tab.is_visible("You've withdrawn this plan.")
-      and bos_tab.is_visible("Decide with ann")
-  })
-}

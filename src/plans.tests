@@ -1,10 +1,7 @@
 import test_tabs { css }
 import server/scenarios { TestClient, anonymous, kill, start, wait }
 import ../share/months { years }
-import ./helpers {
-  add_region, ice, joined, list_region, outline_for, registered, revise_plan, set_regions,
-  sign_in_by_form, signed_in, update_term, withdraw_plan,
-}
+import ./helpers { add_region, ice, joined, list_region, outline_for, registered, revise_plan, set_regions, sign_in_by_form, signed_in, update_term, withdraw_plan }
 import ./lists { Details }
 import ./main { play, play_with_lists }
 

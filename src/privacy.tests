@@ -3,11 +3,7 @@
 import server/scenarios { Reply, TestClient, anonymous, move_clock, wait }
 import server/two_worlds
 import ../share/months { Span, years }
-import ./helpers {
-  Pair, confirm_as, ice, id_of, introduced_pair, joined, list_region, move_region, moving,
-  newest_overlap_id, outline_for, plan_edit, propose_as, registered, revise_plan, say, set_disabled,
-  set_regions, signed_in, take_back_as, update_term, withdraw_plan,
-}
+import ./helpers { Pair, confirm_as, ice, id_of, introduced_pair, joined, list_region, move_region, moving, newest_overlap_id, outline_for, plan_edit, propose_as, registered, revise_plan, say, set_disabled, set_regions, signed_in, take_back_as, update_term, withdraw_plan }
 import ./main { play }
 import ./people
 import ./plan { Title }

@@ -2,9 +2,7 @@
 import test_tabs { BrowserTab, css }
 import server/scenarios { TestClient, checkpoint }
 import ../share/months { years }
-import ./helpers {
-  add_region, found, ice, in_words, joined, mailed, plan_for, registered, shared_with,
-}
+import ./helpers { add_region, found, ice, in_words, joined, mailed, plan_for, registered, shared_with }
 import ./main { play_with_lists }
 import ./overlaps
 import ./plans
