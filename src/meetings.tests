@@ -1,10 +1,13 @@
 import calls { Edit }
 import tasks
 import test_tabs { css }
-import server/scenarios { TestClient, becomes_true, wait }
+import server/scenarios { TestClient, becomes_true, checkpoint, wait }
 import ../share/months { years }
 import ./account
-import ./helpers { Pair, answering, introduced_pair, joined, overlapping_pair, registered, revise_plan, say, signed_in, stage, withdraw_plan }
+import ./helpers {
+  Pair, answering, found, grown, introduced_pair, joined, mail_about, mail_to, overlapping_pair,
+  registered, requested, revise_plan, say, signed_in, stage, withdraw_plan,
+}
 import ./main { play_with_lists }
 import ./overlaps
 import ./plans
@@ -29,6 +32,54 @@ test "either can ask, and neither is named until the other agrees" {
     say(asked, id, :yes)
     expect known_to(ann, id) == "bo, bo@example.com: Firn and runoff"
     expect known_to(bo, id) == "ann, ann@example.com: Melt seasons"
+  })
+}
+
+test "someone who has declined isn't asked again" {
+  play_with_lists(() => {
+    since = checkpoint()
+    Pair { ann, bo, id, .. } = overlapping_pair()
+    for _ in 0..2 { say(ann, id, :yes) }
+    say(bo, id, :no)
+    say(ann, id, :unanswered)
+    say(ann, id, :yes)
+    expect mail_to("bo", since).size == 1
+  })
+}
+
+test "a refusal stands through edits, for as long as the plans overlap" {
+  play_with_lists(() => {
+    Pair { ann, bo, anns_plan, bos_plan, id } = overlapping_pair()
+    say(ann, id, :yes)
+    say(bo, id, :no)
+    wait(20s)
+
+    since = checkpoint()
+    say(ann, id, :unanswered)
+    revise_plan(ann, anns_plan, outline => outline.months = years(2018, 2022))
+    revise_plan(bo, bos_plan, outline => outline.regions = [outline.regions[1]])
+    say(ann, id, :yes)
+    expect stage(ann, id) is :they_declined and stage(bo, id) is :you_declined
+    expect mail_to("bo", since) == [mail_about(id, grown)]
+  })
+}
+
+// NOTES.md says why a refusal isn't carried over.
+test "a refusal ends with its overlap, and one that comes back is new to both" {
+  play_with_lists(() => {
+    Pair { ann, bo, anns_plan, id, .. } = overlapping_pair()
+    say(ann, id, :yes)
+    say(bo, id, :no)
+    wait(20s)
+
+    since = checkpoint()
+    revise_plan(ann, anns_plan, outline => outline.months = years(2005, 2009))
+    revise_plan(ann, anns_plan, outline => outline.months = years(2005, 2015))
+    [again] = bo.send(Server.overlaps.mine()) else panic("Bo should have one")
+    expect again.id != id and again.stage is :open and stage(ann, again.id) is :open
+
+    say(ann, again.id, :yes)
+    expect mail_to("bo", since).sorted() == [requested, found].map(it => mail_about(again.id, it))
   })
 }
 

@@ -1,8 +1,11 @@
-// What someone is mailed once they're enabled, if there was news while they were disabled.
+// A disabled account's mail. It gets none, and once it's enabled, one for all that it missed.
 import tasks
 import server/scenarios { checkpoint, kill, set_peer, start, wait }
 import ../share/months { years }
-import ./helpers { found, id_of, joined, mail_to, mailed, outline_for, plan_for, registered, set_disabled, signed_in, withdraw_plan }
+import ./helpers {
+  Pair, found, id_of, joined, mail_about, mail_to, mailed, newest_overlap_id, outline_for,
+  overlapping_pair, plan_for, registered, requested, say, set_disabled, signed_in, withdraw_plan,
+}
 import ./lists
 import ./main { play_with_lists }
 import ./people
@@ -12,6 +15,26 @@ with scenarios
 
 const missed =
   "There was news about your overlaps while your account was disabled. https://app.example/overlaps"
+
+test "a disabled account gets no mail, and once it's enabled, one for what it missed" {
+  play_with_lists(() => {
+    (ann, bo) = (joined("ann"), joined("bo"))
+    _ = registered(bo, "Firn", ["Greenland"], years(2010, 2020))
+    set_disabled("bo", true)
+
+    since = checkpoint()
+    _ = registered(ann, "Melt seasons", ["Greenland"], years(2005, 2015))
+    id = newest_overlap_id(ann)
+    say(ann, id, :yes)
+    expect mail_to("bo", since).is_empty()
+
+    set_disabled("bo", false)
+    say(ann, id, :unanswered)
+    say(ann, id, :yes)
+    wait(1h)
+    expect mail_to("bo", since) == [missed, mail_about(id, requested)]
+  })
+}
 
 test "a lead who reads a plan while its author is disabled can't keep that from them" {
   play_with_lists(() => {
@@ -36,6 +59,21 @@ test "a lead who reads a plan while its author is disabled can't keep that from 
     for is_disabled in [true, false] { set_disabled("ann", is_disabled) }
     wait(1h)
     expect mail_to("ann", since) == [missed]
+  })
+}
+
+test "mail that's waiting for the relay is sent later, unless its account is disabled by then" {
+  play_with_lists(() => {
+    Pair { ann, id, .. } = overlapping_pair()
+    set_peer("smtp", :down)
+    say(ann, id, :yes)
+    wait(20s)
+
+    (is_disabled, since) = (each(true, false), checkpoint())
+    if is_disabled { set_disabled("bo", true) }
+    set_peer("smtp", :ok)
+    wait(1h)
+    expect mail_to("bo", since).size == if is_disabled { 0 } else { 1 }
   })
 }
 

@@ -1,6 +1,12 @@
+// Who is mailed about an overlap, in what words, and how often. The mail that an overlap has grown
+// is in shared_so_far.tests, and a disabled account's is in missed_news.tests.
 import server/scenarios { checkpoint, set_peer, wait }
 import ../share/months { years }
-import ./helpers { Pair, confirm_as, found, grown, introduced_pair, joined, mail_about, mail_to, newest_overlap_id, overlapping_pair, propose_as, registered, requested, revise_plan, say, set_disabled, stage, withdraw_plan }
+import ./helpers {
+  Pair, confirm_as, found, introduced_pair, joined, mail_about, mail_to, move_region,
+  newest_overlap_id, overlapping_pair, plan_for, propose_as, registered, revise_plan, say,
+  signed_in, withdraw_plan,
+}
 import ./main { play_with_lists }
 import ./overlap { Answer }
 import ./overlaps
@@ -29,54 +35,6 @@ test "each step is mailed to the other author, with a link and nothing else" {
   })
 }
 
-test "someone who has declined isn't asked again" {
-  play_with_lists(() => {
-    since = checkpoint()
-    Pair { ann, bo, id, .. } = overlapping_pair()
-    for _ in 0..2 { say(ann, id, :yes) }
-    say(bo, id, :no)
-    say(ann, id, :unanswered)
-    say(ann, id, :yes)
-    expect mail_to("bo", since).size == 1
-  })
-}
-
-test "a refusal stands through edits, for as long as the plans overlap" {
-  play_with_lists(() => {
-    Pair { ann, bo, anns_plan, bos_plan, id } = overlapping_pair()
-    say(ann, id, :yes)
-    say(bo, id, :no)
-    wait(20s)
-
-    since = checkpoint()
-    say(ann, id, :unanswered)
-    revise_plan(ann, anns_plan, outline => outline.months = years(2018, 2022))
-    revise_plan(bo, bos_plan, outline => outline.regions = [outline.regions[1]])
-    say(ann, id, :yes)
-    expect stage(ann, id) is :they_declined and stage(bo, id) is :you_declined
-    expect mail_to("bo", since) == [mail_about(id, grown)]
-  })
-}
-
-// NOTES.md says why a refusal isn't carried over.
-test "a refusal ends with its overlap, and one that comes back is new to both" {
-  play_with_lists(() => {
-    Pair { ann, bo, anns_plan, id, .. } = overlapping_pair()
-    say(ann, id, :yes)
-    say(bo, id, :no)
-    wait(20s)
-
-    since = checkpoint()
-    revise_plan(ann, anns_plan, outline => outline.months = years(2005, 2009))
-    revise_plan(ann, anns_plan, outline => outline.months = years(2005, 2015))
-    [again] = bo.send(Server.overlaps.mine()) else panic("Bo should have one")
-    expect again.id != id and again.stage is :open and stage(ann, again.id) is :open
-
-    say(ann, again.id, :yes)
-    expect mail_to("bo", since).sorted() == [requested, found].map(it => mail_about(again.id, it))
-  })
-}
-
 test "an edit that shares nothing new, a refusal or taking back a request sends no mail" {
   play_with_lists(() => {
     Pair { ann, bo, anns_plan, id, .. } = overlapping_pair()
@@ -93,43 +51,20 @@ test "an edit that shares nothing new, a refusal or taking back a request sends 
   })
 }
 
-test "a disabled account gets no mail, and once it's enabled, one for what it missed" {
+test "a lead whose own move starts an overlap is mailed too" {
   play_with_lists(() => {
-    (ann, bo) = (joined("ann"), joined("bo"))
-    _ = registered(bo, "Firn", ["Greenland"], years(2010, 2020))
-    set_disabled("bo", true)
-
+    (lead, ann) = (signed_in("lead"), joined("ann"))
+    (first, second) = if each(true, false) { (lead, ann) } else { (ann, lead) }
+    _ = plan_for(first, ["Alaska"])
+    _ = plan_for(second, ["Greenland"])
     since = checkpoint()
-    _ = registered(ann, "Melt seasons", ["Greenland"], years(2005, 2015))
-    id = newest_overlap_id(ann)
-    say(ann, id, :yes)
-    expect mail_to("bo", since).is_empty()
-
-    set_disabled("bo", false)
-    say(ann, id, :unanswered)
-    say(ann, id, :yes)
-    wait(1h)
-    expect mail_to("bo", since) == [
-      "There was news about your overlaps while your account was disabled. https://app.example/overlaps",
-      mail_about(id, requested),
-    ]
+    move_region("Alaska", "Greenland")
+    mail = mail_about(newest_overlap_id(ann), found)
+    expect mail_to("lead", since) == [mail] and mail_to("ann", since) == [mail]
   })
 }
 
-test "mail that's waiting for the relay is sent later, unless its account is disabled by then" {
-  play_with_lists(() => {
-    Pair { ann, id, .. } = overlapping_pair()
-    set_peer("smtp", :down)
-    say(ann, id, :yes)
-    wait(20s)
-
-    (is_disabled, since) = (each(true, false), checkpoint())
-    if is_disabled { set_disabled("bo", true) }
-    set_peer("smtp", :ok)
-    wait(1h)
-    expect mail_to("bo", since).size == if is_disabled { 0 } else { 1 }
-  })
-}
+// ## While the relay is down
 
 test "a request that's waiting for the relay isn't mailed to someone who has since declined" {
   play_with_lists(() => {
@@ -192,6 +127,8 @@ test "an overlap that ends while the relay is down is still mailed" {
   })
 }
 
+// ## The pace
+
 test "asking and taking it back can't flood an author with mail" {
   play_with_lists(() => {
     since = checkpoint()
@@ -245,6 +182,26 @@ test "however news is made, it's mailed 20 at once and then hourly, and holds up
     received = mail_to("bo", since)
     expect received.size == 41
       and received.has("There's more news about your overlaps. https://app.example/overlaps")
+  })
+}
+
+test "a move's mail keeps to the pace, and isn't in the order that the others registered" {
+  play_with_lists(() => {
+    (ann, bo) = (joined("ann"), joined("bo"))
+    for year in 2003..=2025 { _ = registered(bo, "Firn", ["Alaska"], years(year, year)) }
+    _ = registered(ann, "Surges", ["Greenland"], years(2003, 2025))
+    since = checkpoint()
+    move_region("Alaska", "Greenland")
+    listed = ann.send(Server.overlaps.mine())
+    starts = listed.filter_map(it => it.shared?.months.first)
+    expect starts.size == 23 and starts != starts.sorted() and starts != starts.sorted().reversed()
+    expect mail_to("ann", since).size == 20
+
+    wait(2h)
+    first_twenty = listed[3..].map(it => mail_about(it.id, found))
+    expect mail_to("ann", since).sorted()
+      == first_twenty.sorted()
+        + ["There's more news about your overlaps. https://app.example/overlaps"]
   })
 }
 

@@ -1,12 +1,14 @@
+// Which plans overlap, what they share, and how the page shows it.
 import calls { Edit }
 import tasks
-import test_tabs { css }
-import server/scenarios { TestClient, becomes_true, wait }
+import test_tabs { BrowserTab, css }
+import server/scenarios { TestClient, becomes_true, checkpoint, wait }
 import ../share/months { years }
 import ./account
 import ./helpers {
-  Pair, confirm_as, introduced_pair, joined, outline_for, overlapping_pair, propose_as, registered,
-  revise_plan, say, shared_with, signed_in, withdraw_plan,
+  Pair, confirm_as, found, in_words, introduce, introduced_pair, joined, list_region, mailed,
+  newest_overlap_id, outline_for, overlapping_pair, plan_for, propose_as, registered, revise_plan,
+  say, set_regions, shared_with, signed_in, thwaites, withdraw_plan,
 }
 import ./lists
 import ./main { play_with_lists }
@@ -27,6 +29,50 @@ test "an overlap follows each edit, for both authors" {
     expect shared_with(author) == ["Greenland, Jan 2013 – Dec 2020"]
     withdraw_plan(bo, bos_plan)
     expect author.send(Server.overlaps.mine()).is_empty()
+  })
+}
+
+test "a plan overlaps one inside it, whose author can't tell how large the other's region is" {
+  play_with_lists(() => {
+    (ann, bo, at_start) = (joined("ann"), joined("bo"), checkpoint())
+    bos_plan = plan_for(bo, ["Antarctica"])
+    _ = plan_for(ann, ["West Antarctica"])
+    expect shared_with(ann) == ["West Antarctica"] and shared_with(bo) == ["West Antarctica"]
+    expect mailed(at_start) == [[], [found], []]
+
+    (shown, since) = (ann.send(Server.overlaps.mine()), checkpoint())
+    for region in ["Global", "West Antarctica"] {
+      set_regions(bo, bos_plan, [region])
+      expect ann.send(Server.overlaps.mine()) == shown and mailed(since) == [[], [], []]
+    }
+  })
+}
+
+test "the shared part has just the outermost regions, and all of a region's parts aren't it" {
+  play_with_lists(() => {
+    (ann, bo, cy, di) = (joined("ann"), joined("bo"), joined("cy"), joined("di"))
+    _ = plan_for(ann, ["Global"])
+    _ = plan_for(bo, ["Antarctica", "West Antarctica"])
+    _ = plan_for(cy, ["Antarctic Peninsula", "East Antarctica", "West Antarctica"])
+    _ = plan_for(di, ["Greenland"])
+    parts = "Antarctic Peninsula, East Antarctica, West Antarctica"
+    expect [ann, bo, cy, di].map(it => shared_with(it))
+      == [["Greenland", parts, "Antarctica"], [parts, "Antarctica"], [parts, parts], ["Greenland"]]
+
+    id = copy bo.send(Server.overlaps.mine())[1].id
+    introduce(ann, bo, id)
+    expect in_words(ann.send(Server.overlaps.one(id)).other?.paper.scope)
+      == "Antarctica, West Antarctica"
+  })
+}
+
+test "a plan covers a region that's added inside its own later" {
+  play_with_lists(() => {
+    (ann, bo) = (joined("ann"), joined("bo"))
+    _ = plan_for(bo, ["Global"])
+    list_region(thwaites, holder: "West Antarctica")
+    _ = plan_for(ann, [thwaites])
+    expect shared_with(bo) == [thwaites]
   })
 }
 
@@ -104,6 +150,43 @@ test "a plan's screen draws each overlap in its own region and months" with test
     expect tab.count(css(".lane:nth-child(3) .shared")) == 0
     expect tab.count(css(".pin.shared")) == 2
       and tab.attribute(css(".pin:not(.shared)"), "data-tip") == "Patagonia"
+  })
+}
+
+// Each lane's region, with a dot for each step that it's indented, and a star for each overlap.
+fn lanes(tab: BrowserTab) -> List<Text> {
+  names = tab.texts(css(".lane:has(.track)"))
+  List.filled_by(names.size, i => {
+    indent = tab.attribute(css(".lane:nth-child({i + 1}) > span"), "style")
+    depth =
+      [0, 1, 2].first_where(it => indent == "padding-inline-start: {it}em;") else panic("deep")
+    "{".".repeat(depth)}{names[i]}{"*".repeat(tab.count(css(".lane:nth-child({i + 1}) .shared")))}"
+  })
+}
+
+test "a shared region has its own lane and pin, and the larger one isn't marked" with test_tabs {
+  play_with_lists(() => {
+    (ann, bo) = (joined("ann"), joined("bo"))
+    bos_plan = plan_for(bo, ["Antarctica"])
+    _ = plan_for(ann, ["West Antarctica"])
+    id = newest_overlap_id(ann)
+    tab = bo.open_tab(if each(true, false) { "/plans/{bos_plan}" } else { "/overlaps/{id}" })
+    expect lanes(tab) == ["Antarctica", ".West Antarctica*"]
+    expect tab.attribute(css(".pin.shared"), "data-tip") == "West Antarctica"
+    expect tab.attribute(css(".pin:not(.shared)"), "data-tip") == "Antarctica"
+    expect lanes(ann.open_tab("/overlaps/{id}")) == ["West Antarctica*"]
+  })
+}
+
+test "a lane has every overlap that takes in its region, and none that has only a part"
+    with test_tabs {
+  play_with_lists(() => {
+    ann = joined("ann")
+    id = plan_for(ann, ["Global", "East Antarctica"])
+    _ = plan_for(joined("bo"), ["Antarctica"])
+    _ = plan_for(joined("cy"), ["West Antarctica", "Alaska"])
+    expect lanes(ann.open_tab("/plans/{id}"))
+      == ["Global", ".Alaska*", ".Antarctica*", "..East Antarctica*", "..West Antarctica**"]
   })
 }
 
