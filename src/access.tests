@@ -2,7 +2,10 @@ import server/access_test { Customer }
 import server/scenarios { TestClient, anonymous }
 import server/two_worlds
 import ../share/months { years }
-import ./helpers { confirm_as, id_named, invited, joined, newest_overlap_id, plan_edit, propose_as, registered, say, signed_in, take_back_as }
+import ./helpers {
+  confirm_as, id_named, invited, joined, newest_overlap_id, plan_edit, propose_as, registered, say,
+  signed_in, take_back_as,
+}
 import ./lists { Details }
 import ./main { play_with_lists }
 import ./people

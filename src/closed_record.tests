@@ -4,7 +4,12 @@ import test_tabs { css }
 import server/scenarios { TestClient, becomes_true, checkpoint, kill, start, wait }
 import ../share/months { Span, years }
 import ./decisions { ShownDecision }
-import ./helpers { Pair, answering, confirm_as, decided_pair, found, ice, in_words, introduce, introduced_pair, joined, mail_about, mail_to, mailed, move_region, newest_overlap_id, outline_for, overlapping_pair, plan_edit, plan_for, propose_as, registered, revise_plan, say, set_regions, shared_with, signed_in, stage, thwaites, update_term, with_loose_glacier, withdraw_plan }
+import ./helpers {
+  Pair, answering, confirm_as, decided_pair, found, ice, in_words, introduce, introduced_pair,
+  joined, mail_about, mail_to, mailed, move_region, newest_overlap_id, outline_for,
+  overlapping_pair, plan_edit, plan_for, propose_as, registered, revise_plan, say, set_regions,
+  shared_with, signed_in, stage, thwaites, update_term, with_loose_glacier, withdraw_plan,
+}
 import ./lists
 import ./main { play_with_lists }
 import ./overlaps { ShownOverlap }

@@ -1,7 +1,10 @@
 import tasks
 import test_tabs { css }
 import server/scenarios { kill, start, wait }
-import ./helpers { Pair, confirm_as, introduced_pair, joined, overlapping_pair, propose_as, say, seen_by, signed_in, stage, take_back_as }
+import ./helpers {
+  Pair, confirm_as, introduced_pair, joined, overlapping_pair, propose_as, say, seen_by, signed_in,
+  stage, take_back_as,
+}
 import ./main { play_with_lists }
 import ./overlaps
 

@@ -2,7 +2,9 @@
 // with a plain model of the rules in NOTES.md. The model calls none of the server's code.
 import server/scenarios { TestClient, checkpoint, wait }
 import ../share/months { Span, years }
-import ./helpers { headlines_to, introduce, joined, mail_to, move_region, outline_for, plan_edit, registered, say }
+import ./helpers {
+  headlines_to, introduce, joined, mail_to, move_region, outline_for, plan_edit, registered, say,
+}
 import ./main { play_with_lists }
 import ./named_scope { NamedScope }
 import ./overlaps

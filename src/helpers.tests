@@ -4,7 +4,9 @@
 // the result, or fails as it would on the page. `post_call` returns the whole reply.
 import calls { Edit, ExportCall, Seen }
 import test_tabs { BrowserTab }
-import server/scenarios { Checkpoint, TestClient, anonymous, as_user, becomes_true, checkpoint, last_as_reply, wait }
+import server/scenarios {
+  Checkpoint, TestClient, anonymous, as_user, becomes_true, checkpoint, last_as_reply, wait,
+}
 import ../share/months { Span, years }
 import ./account
 import ./decisions { ShownProposal }
@@ -294,7 +296,13 @@ pub fn sign_in_by_form(tab: BrowserTab, name: Str, password: Str) {
   tab.click("Sign in")
 }
 
+pub fn open_edit_form(author: TestClient, plan_id: Str) -> BrowserTab {
+  author.open_tab("/plans/{plan_id}/edit")
+}
+
 pub fn add_region(tab: BrowserTab, search: Str) {
   tab.type("Regions", search)
   tab.press("enter")
 }
+
+pub fn remove_region(tab: BrowserTab, name: Str) { tab.click("Remove: {name}") }

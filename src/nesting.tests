@@ -2,7 +2,9 @@
 import tasks
 import test_tabs { BrowserTab, css }
 import server/scenarios { becomes_true, wait }
-import ./helpers { held_by, invited, joined, list_region, move_region, moving, signed_in, update_term }
+import ./helpers {
+  held_by, invited, joined, list_region, move_region, moving, signed_in, update_term,
+}
 import ./lists { Details }
 import ./main { play, play_with_lists }
 

@@ -81,10 +81,10 @@ test "a request that's waiting for the relay isn't mailed to someone who has sin
   })
 }
 
-type Move = ann_says(Answer) | bo_says(Answer) | ann_withdraws
+type Step = ann_says(Answer) | bo_says(Answer) | ann_withdraws
 
 test "when the relay comes back, a request is mailed just to those who have one to answer" (
-  moves: [Move; 3],
+  steps: [Step; 3],
 ) {
   set_time_limit(5m)
   play_with_lists(() => {
@@ -92,9 +92,9 @@ test "when the relay comes back, a request is mailed just to those who have one 
     set_peer("smtp", :down)
     say(ann, id, :yes)
 
-    // A move that isn't open to them is refused, and changes nothing.
-    for move in moves {
-      match move {
+    // A step that isn't open to them is refused, and changes nothing.
+    for step in steps {
+      match step {
         :ann_says(answer) => say(ann, id, answer)
         :bo_says(answer) => say(bo, id, answer)
         :ann_withdraws => withdraw_plan(ann, anns_plan)

@@ -1,7 +1,10 @@
 // Starts on stores that earlier releases saved.
 import server/scenarios { TestClient, anonymous, checkpoint }
 import ../share/months { years }
-import ./helpers { entry_named, found, headlines_to, held_by, in_words, joined, list_region, mail_to, mailed, mailed_code, move_region, plan_for, revise_plan, shared_with, signed_in, update_term }
+import ./helpers {
+  entry_named, found, headlines_to, held_by, in_words, joined, list_region, mail_to, mailed,
+  mailed_code, move_region, plan_for, revise_plan, shared_with, signed_in, update_term,
+}
 import ./lists
 import ./main { play_on_files }
 import ./overlap { Stage }
@@ -13,7 +16,7 @@ with scenarios
 
 // This was saved before overlaps remembered what they had shared, or were closed. In each of three
 // regions, Bo has a plan for 2005 to 2020, and Ann had one for 2010 to 2012. Their overlap in
-// Alaska is anonymous. They met over the other two, and Ann then moved her Patagonia plan to 2021
+// Alaska is anonymous. They met over the other two, and Ann then changed her Patagonia plan to 2021
 // and 2022.
 const old_store: [u8] = embed "../test/data/before_shared_so_far.state"
 

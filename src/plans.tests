@@ -1,9 +1,13 @@
+// Registering, editing and withdrawing a plan. plan_form.tests has the form.
 import test_tabs { css }
-import server/scenarios { TestClient, anonymous, kill, start, wait }
+import server/scenarios { anonymous, kill, start, wait }
 import ../share/months { years }
-import ./helpers { add_region, ice, joined, list_region, outline_for, registered, revise_plan, set_regions, sign_in_by_form, signed_in, update_term, withdraw_plan }
-import ./lists { Details }
-import ./main { play, play_with_lists }
+import ./helpers {
+  add_region, ice, joined, open_edit_form, outline_for, registered, revise_plan, set_regions,
+  signed_in, update_term, withdraw_plan,
+}
+import ./lists
+import ./main { play_with_lists }
 
 with scenarios
 
@@ -143,70 +147,6 @@ test "a researcher registers a plan, edits it and withdraws it" with test_tabs {
   })
 }
 
-test "the form warns of what a wide plan can see, for a new plan and for an edit" with test_tabs {
-  play_with_lists(() => {
-    ann = joined("ann")
-    id = registered(ann, "Melt seasons", ["Greenland"], years(2005, 2015))
-    tab = ann.open_tab(if each(true, false) { "/plans/new" } else { "/plans/{id}/edit" })
-    warning = "a wide enough plan on the same subject sees all of your regions and months."
-    expect tab.has_text(css("main form"), warning)
-  })
-}
-
-test "the form says what each chosen region includes, at any depth" with test_tabs {
-  play_with_lists(() => {
-    list_region("Thwaites Glacier", holder: "West Antarctica")
-    tab = joined("ann").open_tab("/plans/new")
-    add_region(tab, "green")
-    expect tab.count(css(".includes")) == 0
-    for search in ["antarctica", "west ant"] { add_region(tab, search) }
-    expect tab.texts(css(".includes")) == [
-      "Antarctica includes Antarctic Peninsula, East Antarctica, West Antarctica, Thwaites Glacier.",
-      "West Antarctica includes Thwaites Glacier.",
-    ]
-  })
-}
-
-test "each mistake in a plan is explained, and what was typed stays" with test_tabs {
-  play_with_lists(() => {
-    tab = joined("ann").open_tab("/plans/new")
-    tab.type("Working title", "Melt seasons")
-    tab.click("Register plan")
-    expect tab.is_visible("Choose a subject.") and tab.is_visible("Choose at least one region.")
-    tab.type("Subject", ice)
-    add_region(tab, "green")
-    tab.type("First month", "Mar")
-    tab.click("Register plan")
-    expect tab.is_visible("Choose from the team's data months, Apr 2002 – Dec 2026.")
-    expect tab.value("Working title") == "Melt seasons"
-  })
-}
-
-test "a plan is registered once, whatever the network does" with test_tabs {
-  play_with_lists(() => {
-    ann = joined("ann")
-    tab = ann.open_tab("/plans/new")
-    tab.type("Working title", "Melt seasons")
-    tab.type("Subject", ice)
-    add_region(tab, "green")
-    tab.set_network(each(:lost_request(1), :lost_reply(1), :repeat(5s)))
-    tab.click("Register plan")
-    wait(45s)
-    expect ann.send(Server.plans.mine()).size == 1 and tab.texts(css("h1")) == ["Melt seasons"]
-  })
-}
-
-test "before there are lists, a researcher is told why they can't register" with test_tabs {
-  play(() => {
-    if each(false, true) {
-      signed_in("lead").send(Server.lists.add(:subject, Details { name: ice }))
-    }
-
-    tab = joined("ann").open_tab("/plans/new")
-    expect tab.has_text(css(".empty"), "The team lead hasn't listed the subjects and regions yet.")
-  })
-}
-
 test "the map and the timeline put a plan where it is" with test_tabs {
   play_with_lists(() => {
     ann = joined("ann")
@@ -223,53 +163,12 @@ test "the map and the timeline put a plan where it is" with test_tabs {
   })
 }
 
-// Ann's plan is for ice in Greenland from 2005 to 2015, and the lead then takes those off the
-// lists.
-fn plan_that_left_the_lists() -> (TestClient, Text) {
-  (ann, lead) = (joined("ann"), signed_in("lead"))
-  id = registered(ann, "Melt seasons", ["Greenland"], years(2005, 2015))
-  for name in [ice, "Greenland"] { update_term(lead, name, it => it.is_retired = true) }
-  was = lead.send(Server.lists.all()).data_months
-  _ = lead.send(Server.lists.set_data_months(Edit.of(was, years(2010, 2014))))
-  (ann, id)
-}
-
-test "the form for a new plan offers only what's on the lists" with test_tabs {
-  play_with_lists(() => {
-    tab = plan_that_left_the_lists().0.open_tab("/plans/new")
-    expect not tab.texts(css("option")).has(ice)
-    expect tab.texts(css("[aria-label='Last year'] option"))
-      == ["2010", "2011", "2012", "2013", "2014"]
-    add_region(tab, "gr")  // Greenland would come first.
-    expect tab.attribute(css(".pin"), "data-tip") == "Tigris–Euphrates Basin"
-  })
-}
-
-test "a plan is still drawn and edited with what has left the lists" with test_tabs {
-  play_with_lists(() => {
-    (ann, id) = plan_that_left_the_lists()
-    tab = ann.open_tab("/")
-    expect tab.attribute(css(".bar"), "style") == "left: 0%; width: 100%;"
-
-    tab.visit("/plans/{id}/edit")
-    expect tab.texts(css("option")).has(ice)
-    tab.press_in("Regions", "backspace")
-    add_region(tab, "green")
-    add_region(tab, "alas")
-    tab.type("First year", "2012")
-    tab.type("First year", "2006")
-    tab.click("Save plan")
-    expect tab.texts(css(".facts dd"))
-      == [ice, "Alaska, Greenland", "Jan 2006 – Dec 2015 (120 months)"]
-  })
-}
-
 test "Cancel saves no edit and withdraws nothing, and Withdraw stops once if the plan has changed"
     with test_tabs {
   play_with_lists(() => {
     ann = joined("ann")
     id = registered(ann, "Melt seasons", ["Greenland"], years(2005, 2015))
-    tab = ann.open_tab("/plans/{id}/edit")
+    tab = open_edit_form(ann, id)
     tab.type("Working title", "A slip")
     tab.click("Cancel")
     tab.click("Withdraw")
@@ -284,74 +183,5 @@ test "Cancel saves no edit and withdraws nothing, and Withdraw stops once if the
     tab.click("Withdraw plan")
     expect tab.has_text(css("body"), "has changed since")
       and ann.send(Server.plans.mine()).size == 1
-  })
-}
-
-test "a half-written plan is all still there after a reload, or a look at another screen"
-    with test_tabs {
-  play_with_lists(() => {
-    ann = joined("ann")
-    id = registered(ann, "Surges", ["Patagonia"], years(2005, 2015))
-    is_new = each(true, false)
-    tab = ann.open_tab(if is_new { "/plans/new" } else { "/plans/{id}/edit" })
-    tab.type("Working title", "Melt seasons")
-    tab.type("Summary (optional)", "The summer of 2010.")
-    tab.type("Subject", "Glacier mass loss")
-    tab.press_in("Regions", "backspace")
-    add_region(tab, "green")
-    for (field, choice) in [("First month", "Jun"), ("First year", "2010"), ("Last year", "2012")] {
-      tab.type(field, choice)
-    }
-
-    if each(true, false) {
-      tab.reload()
-    } else {
-      tab.click("Team lists")
-      tab.back()
-    }
-
-    expect tab.value("Working title") == "Melt seasons"
-    tab.click(if is_new { "Register plan" } else { "Save plan" })
-    expect tab.texts(css("h1, .facts dd, .prose")) == [
-      "Melt seasons",
-      "Glacier mass loss",
-      "Greenland",
-      "Jun 2010 – Dec 2012 (31 months)",
-      "The summer of 2010.",
-    ]
-  })
-}
-
-test "a half-written plan is gone after Cancel, saving or signing out" with test_tabs {
-  play_with_lists(() => {
-    tab = joined("ann").open_tab("/plans/new")
-    tab.type("Working title", "Melt seasons")
-    tab.type("Subject", ice)
-    add_region(tab, "green")
-    wait(2s)
-    button = each("Cancel", "Register plan", "Sign out")
-    tab.click(button)
-    if button == "Sign out" { sign_in_by_form(tab, "ann", "a-password") }
-    tab.visit("/plans/new")
-    expect tab.value("Working title") == "" and not tab.screen().contains("Melt seasons")
-  })
-}
-
-test "a canceled edit doesn't come back, and one whose plan is withdrawn can still be read"
-    with test_tabs {
-  play_with_lists(() => {
-    ann = joined("ann")
-    id = registered(ann, "Melt seasons", ["Greenland"], years(2005, 2015))
-    tab = ann.open_tab("/plans/{id}/edit")
-    tab.type("Working title", "A slip")
-    tab.click("Cancel")
-    tab.click("Edit")
-    expect tab.value("Working title") == "Melt seasons"
-
-    tab.type("Summary (optional)", "The summer of 2010.")
-    withdraw_plan(ann, id)
-    wait(2s)
-    tab.reload()
-    expect tab.screen().contains("The summer of 2010.")
   })
 }

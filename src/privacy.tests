@@ -3,7 +3,11 @@
 import server/scenarios { Reply, TestClient, anonymous, move_clock, wait }
 import server/two_worlds
 import ../share/months { Span, years }
-import ./helpers { Pair, confirm_as, ice, id_of, introduced_pair, joined, list_region, move_region, moving, newest_overlap_id, outline_for, plan_edit, propose_as, registered, revise_plan, say, set_disabled, set_regions, signed_in, take_back_as, update_term, withdraw_plan }
+import ./helpers {
+  Pair, confirm_as, ice, id_of, introduced_pair, joined, list_region, move_region, moving,
+  newest_overlap_id, outline_for, plan_edit, propose_as, registered, revise_plan, say, set_disabled,
+  set_regions, signed_in, take_back_as, update_term, withdraw_plan,
+}
 import ./main { play }
 import ./people
 import ./plan { Title }
@@ -89,7 +93,7 @@ test "an author can't tell whether the other chose just the shared region or a l
   })
 }
 
-// Each edit would end the overlap in one world, and in the other move it to the rest of Bo's plan.
+// Each edit would end the overlap in one world, and in the other meet the rest of Bo's plan.
 test "an author can't find the other's remaining plan by trying edits that they don't save" {
   set_time_limit(5m)
   two_worlds.run(play_with_short_lists, except: plan_saves, worlds => {
@@ -178,7 +182,7 @@ test "an author who has been introduced can't tell a later title or summary, eve
   })
 }
 
-// The two worlds have different plans, which Ann is meant to find by moving her own onto them.
+// The two worlds have different plans, which Ann is meant to find by editing her own.
 test "an author can't tell that a new overlap is with the plan in their closed record" {
   set_time_limit(5m)
   two_worlds.run(play_with_short_lists, except: plan_saves, worlds => {
@@ -186,12 +190,12 @@ test "an author can't tell that a new overlap is with the plan in their closed r
     cy = joined("cy")
     cys_plan = registered(cy, "Ice fields", ["Patagonia"], years(2003, 2004))
     revise_plan(ann, anns_plan, outline => outline.months = years(2021, 2024))
-    moved = outline_for(bo, "Surges", ["Alaska"], years(2016, 2022))
+    edited = outline_for(bo, "Surges", ["Alaska"], years(2016, 2022))
     _ = worlds.secretly_either(
       owner: bo,
       outsiders: [ann],
-      () => post_edit(bo, bos_plan, moved),
-      () => post_edit(cy, cys_plan, moved),
+      () => post_edit(bo, bos_plan, edited),
+      () => post_edit(cy, cys_plan, edited),
     )
 
     expect ann.send(Server.overlaps.mine()).map(it => it.stage) == [:open, :introduced]

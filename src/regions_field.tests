@@ -1,16 +1,33 @@
-// Typing under Regions, on the form for a new plan and the one for an edit.
+// The region picker, on the form for a new plan and the one for an edit.
 import test_tabs { BrowserTab, css }
 import server/scenarios { TestClient, checkpoint }
 import ../share/months { years }
-import ./helpers { add_region, found, ice, in_words, joined, mailed, plan_for, registered, shared_with }
+import ./helpers {
+  add_region, found, ice, in_words, joined, list_region, mailed, open_edit_form, plan_for,
+  registered, remove_region, shared_with,
+}
 import ./main { play_with_lists }
 import ./overlaps
 import ./plans
 
 with scenarios
 
-pub fn chosen_regions(tab: BrowserTab) -> List<Text> {
+fn chosen_regions(tab: BrowserTab) -> List<Text> {
   tab.texts(css(".regions-field .chip")).map(chip => chip.replace(" ×", ""))
+}
+
+test "the form says what each chosen region includes, at any depth" with test_tabs {
+  play_with_lists(() => {
+    list_region("Thwaites Glacier", holder: "West Antarctica")
+    tab = joined("ann").open_tab("/plans/new")
+    add_region(tab, "green")
+    expect tab.count(css(".includes")) == 0
+    for search in ["antarctica", "west ant"] { add_region(tab, search) }
+    expect tab.texts(css(".includes")) == [
+      "Antarctica includes Antarctic Peninsula, East Antarctica, West Antarctica, Thwaites Glacier.",
+      "West Antarctica includes Thwaites Glacier.",
+    ]
+  })
 }
 
 test "Enter on a mistyped region neither registers nor saves an unfinished plan" with test_tabs {
@@ -130,7 +147,7 @@ test "a region that's typed but not picked stops the save, until it's picked or 
     (ann, cy) = (joined("ann"), joined("cy"))
     _ = plan_for(cy, ["Patagonia"])
     id = plan_for(ann, ["Greenland"])
-    (tab, saved) = (ann.open_tab("/plans/{id}/edit"), ann.send(Server.plans.mine()))
+    (tab, saved) = (open_edit_form(ann, id), ann.send(Server.plans.mine()))
     since = checkpoint()
     tab.type("Regions", "Patagonia")
     tab.click("Save plan")
@@ -185,7 +202,7 @@ test "however the form is sent, it's saved or asked about only if Regions has no
     }
 
     // With no region chosen, the text is still what needs explaining.
-    tab.click("Remove: Greenland")
+    remove_region(tab, "Greenland")
     tab.type("Regions", "Alaska")
     tab.click(button)
     expect tab.has_text(css(".regions-field"), unpicked)

@@ -2,7 +2,11 @@
 import test_tabs { css }
 import server/scenarios { TestClient, checkpoint, kill, set_peer, start, wait }
 import ../share/months { month, years }
-import ./helpers { Pair, decided_pair, grown, ice, in_words, joined, list_region, mail_about, mail_to, mailed, move_region, newest_overlap_id, overlapping_pair, plan_for, revise_plan, say, set_regions, stage, thwaites, withdraw_plan }
+import ./helpers {
+  Pair, decided_pair, grown, ice, in_words, joined, list_region, mail_about, mail_to, mailed,
+  move_region, newest_overlap_id, overlapping_pair, plan_for, revise_plan, say, set_regions, stage,
+  thwaites, withdraw_plan,
+}
 import ./lists
 import ./main { play_with_lists }
 import ./overlaps

@@ -1,9 +1,13 @@
 // The question before an edit that can end an overlap.
 import tasks
 import test_tabs { BrowserTab, css }
-import server/scenarios { TestClient, becomes_true, checkpoint, wait }
+import server/scenarios { checkpoint, wait }
 import ../share/months { years }
-import ./helpers { Pair, add_region, confirm_as, grown, ice, in_words, introduce, joined, mail_to, mailed, newest_overlap_id, outline_for, overlapping_pair, plan_edit, plan_for, propose_as, regions_edit, registered, revise_plan, say, shared_with, signed_in, update_term, withdraw_plan }
+import ./helpers {
+  Pair, add_region, confirm_as, grown, in_words, introduce, joined, mail_to, mailed, open_edit_form,
+  outline_for, overlapping_pair, plan_edit, plan_for, propose_as, regions_edit, registered,
+  remove_region, revise_plan, say, shared_with, withdraw_plan,
+}
 import ./main { play_with_lists }
 import ./overlaps
 import ./plans
@@ -75,12 +79,6 @@ test "an overlap that begins just as an edit is sent is never ended unasked" {
 const closes = "The record of an introduction closes for good when its overlap ends."
 const usual = "Jan 2010 – Dec 2015"
 
-fn editing(author: TestClient, plan_id: Str) -> BrowserTab {
-  author.open_tab("/plans/{plan_id}/edit")
-}
-
-fn remove_region(tab: BrowserTab, name: Str) { tab.click("Remove: {name}") }
-
 // Presses "Save plan", and returns the question's entries. There are none if it isn't asked.
 fn press_save(tab: BrowserTab) -> List<Text> {
   tab.click("Save plan")
@@ -99,7 +97,7 @@ test "an author is asked before an edit ends an overlap, and can keep editing or
     with test_tabs {
   play_with_lists(() => {
     Pair { ann, bo, anns_plan, .. } = overlapping_pair()
-    (tab, since) = (editing(ann, anns_plan), checkpoint())
+    (tab, since) = (open_edit_form(ann, anns_plan), checkpoint())
     (anns, bos) = (ann.send(Server.plans.one(anns_plan)), bo.send(Server.overlaps.mine()))
     remove_region(tab, "Greenland")
     tab.type("Working title", "Surges")
@@ -128,7 +126,7 @@ test "an edit that leaves an overlap alone, shrinks it or grows it is saved at o
     with test_tabs {
   play_with_lists(() => {
     Pair { ann, anns_plan, .. } = overlapping_pair()
-    (tab, since) = (editing(ann, anns_plan), checkpoint())
+    (tab, since) = (open_edit_form(ann, anns_plan), checkpoint())
     tab.type("Working title", "Surges")
     expect press_save(tab).is_empty() and tab.texts(css("h1")) == ["Surges"]
 
@@ -169,7 +167,7 @@ test "the question has each overlap's status, names only those who have met, and
     propose_as(ann, with_bo.id, :join_forces)
     confirm_as(bo, with_bo.id)
     say(cy, with_cy.id, :yes)
-    (tab, dis) = (editing(ann, id), di.send(Server.overlaps.mine()))
+    (tab, dis) = (open_edit_form(ann, id), di.send(Server.overlaps.mine()))
     for region in ["Alaska", "Greenland"] { remove_region(tab, region) }
     expect press_save(tab)
       == ["Alaska {usual} They asked to meet", "Greenland, with bo {usual} Joining forces"]
@@ -195,7 +193,7 @@ test "narrowing a plan to a region's part lists only the overlaps outside that p
       _ = plan_for(joined(name), [region])
     }
 
-    (tab, since) = (editing(ann, id), checkpoint())
+    (tab, since) = (open_edit_form(ann, id), checkpoint())
     remove_region(tab, "Antarctica")
     add_region(tab, "west ant")
     expect press_save(tab) == ["East Antarctica {usual} Nobody has asked"]
@@ -211,7 +209,7 @@ test "the question goes by this plan's overlaps at the press, and saves even if 
     (ann, bo) = (joined("ann"), joined("bo"))
     id = plan_for(ann, ["Alaska", "Greenland"])
     _ = registered(ann, "Surges", ["Greenland"], years(2010, 2015))
-    tab = editing(ann, id)
+    tab = open_edit_form(ann, id)
     remove_region(tab, "Greenland")
     bos_plan = plan_for(bo, ["Greenland"])
     listed = press_save(tab)
@@ -233,7 +231,7 @@ test "a long list scrolls, and the buttons stay in view on a phone" with test_ta
     (ann, bo) = (joined("ann"), joined("bo"))
     id = plan_for(ann, ["Alaska", "Greenland"])
     for _ in 0..30 { _ = registered(bo, "Firn", ["Greenland"], years(2010, 2015)) }
-    (tab, (width, height)) = (editing(ann, id), each((320, 568), (667, 375)))
+    (tab, (width, height)) = (open_edit_form(ann, id), each((320, 568), (667, 375)))
     tab.resize(width, height)
     remove_region(tab, "Greenland")
     expect press_save(tab).size == 30
@@ -251,7 +249,7 @@ test "an edit that swaps the shared part for more of the other's plan is listed,
     with test_tabs {
   play_with_lists(() => {
     Pair { ann, anns_plan, id, .. } = overlapping_pair()
-    (tab, since) = (editing(ann, anns_plan), checkpoint())
+    (tab, since) = (open_edit_form(ann, anns_plan), checkpoint())
     remove_region(tab, "Greenland")
     add_region(tab, "patag")
     expect press_save(tab) == [in_greenland]
@@ -264,7 +262,7 @@ test "an edit that swaps the shared part for more of the other's plan is listed,
 test "an invalid edit gets its usual words in place of the question" with test_tabs {
   play_with_lists(() => {
     Pair { ann, anns_plan, .. } = overlapping_pair()
-    tab = editing(ann, anns_plan)
+    tab = open_edit_form(ann, anns_plan)
     for region in ["Alaska", "Greenland"] { remove_region(tab, region) }
     expect press_save(tab).is_empty() and tab.is_visible("Choose at least one region.")
     add_region(tab, "alas")
@@ -278,7 +276,7 @@ test "an edit that goes stale isn't saved, even anyway, and the next press asks 
     with test_tabs {
   play_with_lists(() => {
     Pair { ann, bo, anns_plan, .. } = overlapping_pair()
-    tab = editing(ann, anns_plan)
+    tab = open_edit_form(ann, anns_plan)
     remove_region(tab, "Greenland")
     is_asked_first = each(true, false)
     if is_asked_first { tab.click("Save plan") }
@@ -294,7 +292,7 @@ test "an edit that goes stale isn't saved, even anyway, and the next press asks 
 test "a double press doesn't answer the question" with test_tabs {
   play_with_lists(() => {
     Pair { ann, bo, anns_plan, .. } = overlapping_pair()
-    tab = editing(ann, anns_plan)
+    tab = open_edit_form(ann, anns_plan)
     remove_region(tab, "Greenland")
     tab.double_click("Save plan")
     expect tab.is_visible("Save this change?") and shared_with(bo) == ["Greenland"]
@@ -305,7 +303,7 @@ test "a double press doesn't answer the question" with test_tabs {
 test "a late copy of the request doesn't save an edit after “Keep editing”" with test_tabs {
   play_with_lists(() => {
     Pair { ann, bo, anns_plan, bos_plan, .. } = overlapping_pair()
-    (tab, was) = (editing(ann, anns_plan), ann.send(Server.plans.one(anns_plan)))
+    (tab, was) = (open_edit_form(ann, anns_plan), ann.send(Server.plans.one(anns_plan)))
     remove_region(tab, "Greenland")
     tab.set_network(each(:late_request(10s), :repeat(10s), :lost_reply(1)))
     tab.click("Save plan")
@@ -321,7 +319,7 @@ test "an edit is saved with no question if its overlap goes before it can be lis
     with test_tabs {
   play_with_lists(() => {
     Pair { ann, bo, anns_plan, bos_plan, .. } = overlapping_pair()
-    tab = editing(ann, anns_plan)
+    tab = open_edit_form(ann, anns_plan)
     remove_region(tab, "Greenland")
     tab.set_network(:late_reply(1s), only: "revise_if_safe")
     tab.click("Save plan")
@@ -329,105 +327,5 @@ test "an edit is saved with no question if its overlap goes before it can be lis
     withdraw_plan(bo, bos_plan)
     wait(5s)
     expect saved_as(tab)[0] == "Alaska"
-  })
-}
-
-// ## While the form waits
-
-// Ann has Alaska, Greenland and Patagonia. She has met Bo over Greenland, and Cy has Alaska.
-fn met_over_greenland() -> (TestClient, TestClient, Text) {
-  (ann, bo) = (joined("ann"), joined("bo"))
-  anns_plan =
-    registered(ann, "Melt seasons", ["Alaska", "Greenland", "Patagonia"], years(2005, 2015))
-  _ = plan_for(bo, ["Greenland"])
-  with_bo = newest_overlap_id(ann)
-  introduce(ann, bo, with_bo)
-  _ = plan_for(joined("cy"), ["Alaska"])
-  (ann, bo, anns_plan)
-}
-
-type Meddling = removes_greenland | changes_subject | ends_in_2009
-
-// Does nothing if the form won't take it.
-fn meddle(tab: BrowserTab, meddling: Meddling) {
-  match meddling {
-    :removes_greenland => if tab.is_enabled("Remove: Greenland") { remove_region(tab, "Greenland") }
-    :changes_subject => if tab.is_enabled("Subject") { tab.type("Subject", "Glacier mass loss") }
-    :ends_in_2009 => if tab.is_enabled("Last year") { tab.type("Last year", "2009") }
-  }
-}
-
-test "“Save anyway” doesn't save a change that was tried while the question was on its way"
-    with test_tabs {
-  set_time_limit(5m)
-  play_with_lists(() => {
-    (ann, bo, id) = met_over_greenland()
-    tab = editing(ann, id)
-    remove_region(tab, "Alaska")
-    tab.set_network(each(:late_reply(1500ms), :offline))
-    tab.click("Save plan")
-    meddle(tab, each(Meddling.all))
-    wait(1s)
-    tab.set_network(:ok)
-    expect becomes_true(20s, () => tab.is_visible("Save this change?"))
-    expect tab.texts(css("dialog li")) == ["Alaska {usual} Nobody has asked"]
-
-    tab.click("Save anyway")
-    expect tab.texts(css(".facts dd"))
-      == [ice, "Greenland, Patagonia", "Jan 2005 – Dec 2015 (132 months)"]
-    expect shared_with(bo) == ["Greenland"]
-  })
-}
-
-// This finds each control by itself, so it also covers those that are added later.
-fn usable_controls(tab: BrowserTab) -> Int {
-  tab.count(css("main form :is(input, select, textarea, button):enabled:not(footer *)"))
-}
-
-type Ending = goes_through | is_refused | is_out_of_reach
-
-// A change that was taken meanwhile would either be saved unasked, or be shown and not saved.
-test "no control changes a plan while it's being sent, and each works again if it isn't saved"
-    with test_tabs {
-  set_time_limit(5m)
-  play_with_lists(() => {
-    Pair { ann, anns_plan, .. } = overlapping_pair()
-    (button, ending) = (each("Register plan", "Save plan", "Save anyway"), each(Ending.all))
-    tab = if button == "Register plan" {
-      ann.open_tab("/plans/new")
-    } else {
-      editing(ann, anns_plan)
-    }
-
-    tab.type("Working title", "Surges")
-    tab.type("Subject", "Glacier mass loss")
-    add_region(tab, "patag")
-    at_rest = usable_controls(tab)
-    if button == "Save anyway" { tab.click("Save plan") }
-
-    tab.set_network(:offline)
-    tab.click(button)
-    wait(1s)
-    expect at_rest > 0 and usable_controls(tab) == 0
-    remove_region(tab, "Patagonia")  // The × isn't a control that can be disabled.
-    expect tab.is_visible("Remove: Patagonia")
-
-    if ending is :is_refused {
-      update_term(signed_in("lead"), "Patagonia", it => it.is_retired = true)
-    }
-
-    if ending is :is_out_of_reach { wait(1m) }
-    tab.set_network(:ok)
-    wait(20s)
-    if ending is :goes_through and button != "Save plan" {
-      expect tab.texts(css("h1")) == ["Surges"]
-      return
-    }
-
-    if ending is :goes_through { tab.click("Keep editing") }
-    expect tab.is_visible("The team lead has retired “Patagonia”.") == (ending is :is_refused)
-    expect usable_controls(tab) == at_rest
-    remove_region(tab, "Patagonia")
-    expect not tab.is_visible("Remove: Patagonia")
   })
 }
