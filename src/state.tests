@@ -29,7 +29,7 @@ const introduced = Overlap {
 const closed = Overlap { ..introduced, shared: none, shared_earlier: melt.scope }
 
 // Ann and Bo have the same plan, and Cy has missed some mail.
-fn sample_state(ours: Overlap) -> State {
+fn sample_state(ours: Overlap = unanswered) -> State {
   var sample = State {}
   sample.terms.insert("ice", Term { kind: :subject, name: "Ice sheets" })
   sample.terms.insert("greenland", greenland)
@@ -40,14 +40,19 @@ fn sample_state(ours: Overlap) -> State {
   sample
 }
 
-// Returns the name of the rule that stops this person's edit, if any does. Lee is the team lead.
-fn broken_by(user_id: Str, ours: Overlap = unanswered, make_edit: fn(edit State)) -> Text? {
-  before = sample_state(ours)
-  role = if user_id == "lee" { Role.lead } else { Role.researcher }
-  var after = copy before, tx = saved_state.fake_tx(user_id, Moment.epoch(), role.rank())
-  make_edit(edit after)
+// Returns the name of the rule that stops the change, if any does.
+fn broken_in(edit tx: saved_state.Tx, before: State, change: fn(edit State)) -> Text? {
+  var after = copy before
+  change(edit after)
   saved_state.run_rules(before, after, edit tx)
   tx.broken_rule.map(rule => "{rule.text()}")
+}
+
+// The same, for a change that this person makes. Lee is the team lead.
+fn broken_by(user_id: Str, before: State = sample_state(), change: fn(edit State)) -> Text? {
+  role = if user_id == "lee" { Role.lead } else { Role.researcher }
+  var tx = saved_state.fake_tx(user_id, Moment.epoch(), role.rank())
+  broken_in(edit tx, before, change)
 }
 
 test "only a lead can set someone else's name" {
@@ -120,10 +125,7 @@ fn broken_by_scope(scope: Scope, had: Scope? = none) -> Text? {
     before.plans.put("cys", Private("cy", Plan { ..melt, scope: earlier }))
   }
 
-  var after = copy before, tx = saved_state.fake_tx("cy", Moment.epoch())
-  after.plans.put("cys", Private("cy", Plan { ..melt, scope }))
-  saved_state.run_rules(before, after, edit tx)
-  tx.broken_rule.map(rule => "{rule.text()}")
+  broken_by("cy", before, db => db.plans.put("cys", Private("cy", Plan { ..melt, scope })))
 }
 
 test "a plan keeps to the team's lists" {
@@ -156,14 +158,11 @@ test "a plan may keep what has left the lists, but not the months between" {
 
 // Returns the rule that stops Cy saving a plan under this id, when he has plans 0 up to `count`.
 fn broken_with_plans(count: Int, id: Str) -> Text? {
-  var before = sample_state(unanswered)
+  var before = sample_state()
   alone = Plan { ..melt, scope: Scope { ..melt.scope, months: years(2020, 2021) } }
   for i in 0..count { before.plans.put("{i}", Private("cy", alone)) }
 
-  var after = copy before, tx = saved_state.fake_tx("cy", Moment.epoch())
-  after.plans.put(id, Private("cy", Plan { ..alone, title: "Firn" }))
-  saved_state.run_rules(before, after, edit tx)
-  tx.broken_rule.map(rule => "{rule.text()}")
+  broken_by("cy", before, db => db.plans.put(id, Private("cy", Plan { ..alone, title: "Firn" })))
 }
 
 test "nobody registers more plans than the limit" {
@@ -191,8 +190,9 @@ test "no overlap is missed" {
 
   // A closed record doesn't stand in for one.
   renamed = Private("ann", Plan { ..melt, title: "Melt" })
-  expect broken_by("ann", closed, db => db.plans.put("anns", renamed)) == "no overlap is missed"
-  expect broken_by("ann", introduced, db => db.overlaps.put("ours", closed))
+  expect broken_by("ann", sample_state(closed), db => db.plans.put("anns", renamed))
+    == "no overlap is missed"
+  expect broken_by("ann", sample_state(introduced), db => db.overlaps.put("ours", closed))
     == "no overlap is missed"
 }
 
@@ -205,10 +205,7 @@ fn broken_by_move(from: Text?, to: Text?) -> Text? {
   before.plans.put("anns", Private("ann", Plan { ..melt, scope }))
   if from is none { before.overlaps.remove("ours") }
 
-  var after = copy before, tx = saved_state.fake_tx("lee", Moment.epoch(), Role.lead.rank())
-  after.terms.put("glacier", Term { ..glacier, inside: to })
-  saved_state.run_rules(before, after, edit tx)
-  tx.broken_rule.map(rule => "{rule.text()}")
+  broken_by("lee", before, db => db.terms.put("glacier", Term { ..glacier, inside: to }))
 }
 
 test "a move has to bring the overlaps up to date" {
@@ -232,7 +229,7 @@ test "nobody answers for someone else" {
   ann_asks = Overlap { ..unanswered, first: introduced.first }
   expect broken_by("ann", db => db.overlaps.put("ours", ann_asks)) is none
   expect broken_by(each("bo", "lee"), db => db.overlaps.put("ours", ann_asks)) == rule
-  expect broken_by("ann", ann_asks, db => db.overlaps.put("ours", introduced)) == rule
+  expect broken_by("ann", sample_state(ann_asks), db => db.overlaps.put("ours", introduced)) == rule
 
   taken_over = Overlap { ..unanswered, second: Side { author_id: "lee", plan_id: "bos" } }
   expect broken_by("lee", db => db.overlaps.put("ours", taken_over)) == rule
@@ -241,16 +238,20 @@ test "nobody answers for someone else" {
 test "an introduction is never undone or rewritten" {
   rule = "an introduction is never undone or rewritten"
   undone = Overlap { ..unanswered, second: introduced.second }
-  expect broken_by("ann", introduced, db => db.overlaps.put("ours", undone)) == rule
+  expect broken_by("ann", sample_state(introduced), db => db.overlaps.put("ours", undone)) == rule
 
   forged = Introduction { at: Moment.epoch(), first: Card { ..card, name: "Cy" }, second: card }
   rewritten = Overlap { ..introduced, introduction: forged }
-  expect broken_by("ann", introduced, db => db.overlaps.put("ours", rewritten)) == rule
+  expect broken_by("ann", sample_state(introduced), db => db.overlaps.put("ours", rewritten))
+    == rule
 }
 
 test "a closed record never shares anything again" {
-  expect broken_by(each("ann", "bo"), closed, db => db.overlaps.put("ours", introduced))
-    == "a closed record never shares anything again"
+  expect broken_by(
+    each("ann", "bo"),
+    sample_state(closed),
+    db => db.overlaps.put("ours", introduced),
+  ) == "a closed record never shares anything again"
 }
 
 test "an overlap remembers just what it has shared" {
@@ -262,11 +263,11 @@ test "an overlap remembers just what it has shared" {
   )
 
   narrowed = Overlap { ..unanswered, shared_earlier: more }
-  expect broken_by("ann", narrowed, db => db.overlaps.put("ours", unanswered)) == rule
+  expect broken_by("ann", sample_state(narrowed), db => db.overlaps.put("ours", unanswered)) == rule
   expect broken_by("ann", db => db.overlaps.put("ours", narrowed)) == rule
 
   blank = Overlap { ..closed, shared_earlier: none }
-  expect broken_by("ann", closed, db => db.overlaps.put("ours", blank)) == rule
+  expect broken_by("ann", sample_state(closed), db => db.overlaps.put("ours", blank)) == rule
 }
 
 // Adds an account and its plan, and returns their side of an overlap and their card.
@@ -286,12 +287,11 @@ fn broken_by_cards(tamper: fn(edit Introduction)) -> Text? {
   asked = Overlap { first, second: Side { ..second, answer: :unanswered }, shared: melt.scope }
   before.overlaps.put("ours", asked)
 
-  var after = copy before, introduction = Introduction { at: tx.now, first: anns, second: bos }
+  var introduction = Introduction { at: tx.now, first: anns, second: bos }
   tamper(edit introduction)
-  after.overlaps.put("ours", Overlap { ..asked, second, introduction })
+  accepted = Overlap { ..asked, second, introduction }
   saved_state.act_as(edit tx, second.author_id)
-  saved_state.run_rules(before, after, edit tx)
-  tx.broken_rule.map(rule => "{rule.text()}")
+  broken_in(edit tx, before, db => db.overlaps.put("ours", accepted))
 }
 
 test "an introduction has each author's own details" {
@@ -307,17 +307,21 @@ test "a decision takes both authors" {
   rule = "a decision takes both authors"
   verdict = Verdict { outcome: :join_forces, note: "Ann leads." }
   proposed = Overlap { ..introduced, proposal: Proposal { author_id: "ann", verdict } }
-  expect broken_by("ann", introduced, db => db.overlaps.put("ours", proposed)) is none
-  expect broken_by("bo", introduced, db => db.overlaps.put("ours", proposed)) == rule
+  expect broken_by("ann", sample_state(introduced), db => db.overlaps.put("ours", proposed)) is none
+  expect broken_by("bo", sample_state(introduced), db => db.overlaps.put("ours", proposed)) == rule
 
   decided = Overlap { ..introduced, decision: Decision { verdict, at: Moment.epoch() } }
-  expect broken_by("bo", proposed, db => db.overlaps.put("ours", decided)) is none
-  expect broken_by(each("ann", "lee"), proposed, db => db.overlaps.put("ours", decided)) == rule
-  expect broken_by("bo", introduced, db => db.overlaps.put("ours", decided)) == rule
-  expect broken_by("bo", decided, db => db.overlaps.put("ours", introduced)) == rule
+  expect broken_by("bo", sample_state(proposed), db => db.overlaps.put("ours", decided)) is none
+  expect broken_by(
+    each("ann", "lee"),
+    sample_state(proposed),
+    db => db.overlaps.put("ours", decided),
+  ) == rule
+  expect broken_by("bo", sample_state(introduced), db => db.overlaps.put("ours", decided)) == rule
+  expect broken_by("bo", sample_state(decided), db => db.overlaps.put("ours", introduced)) == rule
 
   altered = Decision { verdict: Verdict { ..verdict, note: "Bo leads." }, at: Moment.epoch() }
-  expect broken_by("bo", proposed, db => db.overlaps.put("ours", Overlap {
+  expect broken_by("bo", sample_state(proposed), db => db.overlaps.put("ours", Overlap {
     ..introduced,
     decision: altered,
   })) == rule
