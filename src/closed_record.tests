@@ -1,8 +1,10 @@
 // The closed record of an introduction, which is what's left once its plans stop overlapping.
+import calls { Edit }
 import tasks
 import test_tabs { css }
 import server/scenarios { TestClient, becomes_true, checkpoint, kill, start, wait }
 import ../share/months { Span, years }
+import ./account
 import ./decisions { ShownDecision }
 import ./helpers {
   Pair, answering, confirm_as, decided_pair, found, ice, in_words, introduce, introduced_pair,
@@ -155,6 +157,26 @@ test "two who have met can still decide once a plan is withdrawn" {
     propose_as(bo, id, :join_forces)
     confirm_as(ann, id)
     expect stage(ann, id) is :joined and stage(bo, id) is :joined
+  })
+}
+
+test "a closed record keeps the name that was handed over, and follows a renamed region" {
+  play_with_lists(() => {
+    (ann, bo) = (joined("ann"), joined("bo"))
+    anns_plan = plan_for(ann, ["Greenland"])
+    _ = plan_for(bo, ["Alaska", "Greenland"])
+    id = newest_overlap_id(ann)
+    introduce(ann, bo, id)
+    withdraw_plan(ann, anns_plan)
+    wait(20s)
+
+    since = checkpoint()
+    _ = bo.send(Server.account.rename(Edit.of("bo", "Bo Lindqvist")))
+    update_term(signed_in("lead"), "Alaska", it => it.name = "Yukon")
+    record = ann.send(Server.overlaps.one(id))
+    expect record.shared is none and record.other?.name == "bo"
+    expect in_words(record.other?.paper.scope) == "Greenland, Yukon"
+    expect mailed(since) == [[], [], []]
   })
 }
 

@@ -1,8 +1,8 @@
 // How a lead keeps the lists. nesting.tests and term_names.tests have more.
 import test_tabs { css }
 import server/scenarios { anonymous, becomes_true }
-import ./helpers { joined, signed_in }
-import ./main { play }
+import ./helpers { joined, list_region, plan_for, shared_with, signed_in, update_term }
+import ./main { play, play_with_lists }
 
 with scenarios
 
@@ -34,6 +34,28 @@ test "a lead adds, renames and retires a region, and a researcher sees each chan
     lead.click("Retire it from new plans")
     lead.click("Save")
     expect becomes_true(2s, () => ann.is_visible("Amazon Basin") and ann.is_visible("Retired"))
+  })
+}
+
+test "a retired region keeps its name, can be given a part, and comes back with no question"
+    with test_tabs {
+  play_with_lists(() => {
+    (lead, ann, bo) = (signed_in("lead"), joined("ann"), joined("bo"))
+    update_term(lead, "Greenland", it => it.is_retired = true)
+    expect list_region("greenland") fails e and e.message == "“Greenland” is already on the list."
+    glacier = "Jakobshavn Glacier"
+    list_region(glacier, holder: "Greenland")
+    _ = plan_for(ann, [glacier])
+
+    tab = lead.open_tab("/lists")
+    tab.click("Edit Greenland")
+    expect tab.is_checked("Retire it from new plans")
+    tab.click("Retire it from new plans")
+    tab.click("Save")
+    expect tab.count(css("dialog")) == 0
+
+    _ = plan_for(bo, ["Greenland"])
+    expect shared_with(ann) == [glacier] and shared_with(bo) == [glacier]
   })
 }
 

@@ -1,13 +1,16 @@
 // A disabled account's mail. It gets none, and once it's enabled, one for all that it missed.
 import tasks
+import test_tabs { css }
 import server/scenarios { checkpoint, kill, set_peer, start, wait }
 import ../share/months { years }
 import ./helpers {
-  Pair, found, id_of, joined, mail_about, mail_to, mailed, newest_overlap_id, outline_for,
-  overlapping_pair, plan_for, registered, requested, say, set_disabled, signed_in, withdraw_plan,
+  Pair, found, headlines_to, id_of, joined, mail_about, mail_to, mailed, newest_overlap_id,
+  outline_for, overlapping_pair, plan_for, registered, requested, say, set_disabled, signed_in,
+  usual_months, withdraw_plan,
 }
 import ./lists
 import ./main { play_with_lists }
+import ./overlaps
 import ./people
 import ./plans
 
@@ -91,6 +94,49 @@ test "mail that was waiting for the relay counts as missed" {
     set_disabled("ann", false)
     wait(1h)
     expect mail_to("ann", since) == [missed]
+  })
+}
+
+test "the mail about missed news waits its turn like any other" {
+  play_with_lists(() => {
+    (ann, bo, since) = (joined("ann"), joined("bo"), checkpoint())
+    _ = plan_for(ann, ["Greenland"])
+    for _ in 0..20 {
+      _ = registered(bo, "Firn", ["Greenland"], usual_months)
+      wait(2s)
+    }
+
+    expect mail_to("ann", since).size == 20
+    set_disabled("ann", true)
+    _ = plan_for(bo, ["Greenland"])
+    set_disabled("ann", false)
+    wait(30m)
+    expect mail_to("ann", since).size == 20
+
+    wait(90m)
+    expect mail_to("ann", since)[20..] == [missed]
+  })
+}
+
+test "a disabled author's request can still be accepted, and they hear of it as missed news"
+    with test_tabs {
+  play_with_lists(() => {
+    (ann, bo, at_start) = (joined("ann"), joined("bo"), checkpoint())
+    for author in [ann, bo] { _ = plan_for(author, ["Greenland"]) }
+    expect headlines_to("ann", at_start) == [found]
+    (id, since) = (newest_overlap_id(ann), checkpoint())
+    say(ann, id, :yes)
+    set_disabled("ann", true)
+
+    say(bo, id, :yes)
+    other = bo.send(Server.overlaps.one(id)).other
+    expect other?.name == "ann" and other?.paper.title == "Mass trends"
+    expect mail_to("ann", since).is_empty()
+
+    set_disabled("ann", false)
+    expect mail_to("ann", since) == [missed]
+    tab = signed_in("ann").open_tab("/overlaps")
+    expect tab.texts(css("tbody .badge")) == ["Ready to decide"]
   })
 }
 

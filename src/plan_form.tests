@@ -40,6 +40,29 @@ test "each mistake in a plan is explained, and what was typed stays" with test_t
   })
 }
 
+test "a title can have 200 characters and a summary 2,000, however many bytes those take"
+    with test_tabs {
+  play_with_lists(() => {
+    ann = joined("ann")
+    tab = ann.open_tab("/plans/new")
+    tab.type("Subject", ice)
+    add_region(tab, "Greenland")
+    tab.type("Working title", "é".repeat(201))
+    tab.type("Summary (optional)", "é".repeat(2_001))
+    tab.click("Register plan")
+    expect ann.send(Server.plans.mine()).is_empty()
+    expect tab.is_visible("Enter a title of up to 200 characters.")
+    expect tab.is_visible("Keep the summary to 2,000 characters.")
+
+    (title, summary) = ("é".repeat(200), "é".repeat(2_000))
+    tab.type("Working title", title)
+    tab.type("Summary (optional)", summary)
+    tab.click("Register plan")
+    [saved] = ann.send(Server.plans.mine()) else panic("Ann should have one")
+    expect saved.outline.title == title and saved.outline.summary == summary
+  })
+}
+
 test "a plan is registered once, whatever the network does" with test_tabs {
   play_with_lists(() => {
     ann = joined("ann")

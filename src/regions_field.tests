@@ -4,7 +4,7 @@ import server/scenarios { TestClient, checkpoint }
 import ../share/months { years }
 import ./helpers {
   add_region, found, ice, in_words, joined, list_region, mailed, open_edit_form, plan_for,
-  registered, remove_region, shared_with,
+  registered, remove_region, shared_with, usual_months,
 }
 import ./main { play_with_lists }
 import ./overlaps
@@ -174,6 +174,27 @@ test "a region that's typed but not picked stops the save, until it's picked or 
     tab.click("Register plan")
     expect ann.send(Server.plans.mine()).map(it => in_words(it.scope))
       == ["Alaska, Apr 2002 – Dec 2026", "Greenland, Patagonia"]
+  })
+}
+
+test "a region that was typed but not picked is gone after Cancel, and stops no later save"
+    with test_tabs {
+  play_with_lists(() => {
+    ann = joined("ann")
+    id = registered(ann, "Melt", ["Greenland"], usual_months)
+    tab = open_edit_form(ann, id)
+    tab.type("Working title", "Surges")
+    tab.type("Regions", "Svalbard")
+    tab.click("Save plan")
+    expect tab.is_visible(unpicked)
+
+    tab.click("Cancel")
+    tab.click("Edit")
+    expect tab.value("Working title") == "Melt" and tab.value("Regions") == ""
+    expect not tab.is_visible(unpicked) and tab.count(css(".field-error, .form-error")) == 0
+    tab.type("Working title", "Firn")
+    tab.click("Save plan")
+    expect ann.send(Server.plans.one(id)).outline.title == "Firn"
   })
 }
 

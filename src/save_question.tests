@@ -2,11 +2,11 @@
 import tasks
 import test_tabs { BrowserTab, css }
 import server/scenarios { checkpoint, wait }
-import ../share/months { years }
+import ../share/months { Span, month, years }
 import ./helpers {
-  Pair, add_region, confirm_as, grown, in_words, introduce, joined, mail_to, mailed, open_edit_form,
-  outline_for, overlapping_pair, plan_edit, plan_for, propose_as, regions_edit, registered,
-  remove_region, revise_plan, say, shared_with, withdraw_plan,
+  Pair, add_region, confirm_as, grown, in_words, introduce, joined, mail_to, mailed,
+  newest_overlap_id, open_edit_form, outline_for, overlapping_pair, plan_edit, plan_for, propose_as,
+  regions_edit, registered, remove_region, revise_plan, say, shared_with, withdraw_plan,
 }
 import ./main { play_with_lists }
 import ./overlaps
@@ -150,6 +150,25 @@ fn end_in(tab: BrowserTab, month: Str, year: Str) {
   tab.click("Edit")
   tab.type("Last month", month)
   tab.type("Last year", year)
+}
+
+test "an overlap of just one month is asked about when an edit leaves that month out"
+    with test_tabs {
+  play_with_lists(() => {
+    (ann, bo) = (joined("ann"), joined("bo"))
+    _ = plan_for(ann, ["Greenland"])
+    span = Span { first: month(2015, 12), last: month(2020, 12) }
+    bos_plan = registered(bo, "Firn", ["Greenland"], span)
+    expect ann.open_tab("/overlaps/{newest_overlap_id(ann)}").texts(css(".shared-part > *"))
+      == ["An overlap in Greenland", "Ice sheet mass balance · Dec 2015 · 1 month"]
+
+    tab = open_edit_form(bo, bos_plan)
+    tab.type("First month", "Jan")
+    tab.type("First year", "2016")
+    expect press_save(tab) == ["Greenland Dec 2015 Nobody has asked"]
+    tab.click("Save anyway")
+    expect shared_with(ann).is_empty()
+  })
 }
 
 test "the question has each overlap's status, names only those who have met, and skips closed records"
