@@ -270,6 +270,12 @@ pub fn mail_about(id: Str, headline: Str) -> Text {
   "{headline}. https://app.example/overlaps/{id}"
 }
 
+// The two mails that are about no one overlap.
+pub const more_news = "There's more news about your overlaps. https://app.example/overlaps"
+
+pub const missed =
+  "There was news about your overlaps while your account was disabled. https://app.example/overlaps"
+
 // Each mail to them about an overlap, as one line.
 pub fn mail_to(name: Str, since: Checkpoint) -> List<Text> {
   wait(20s)

@@ -4,7 +4,7 @@ import test_tabs { css }
 import server/scenarios { checkpoint, kill, set_peer, start, wait }
 import ../share/months { years }
 import ./helpers {
-  Pair, found, headlines_to, id_of, joined, mail_about, mail_to, mailed, newest_overlap_id,
+  Pair, found, headlines_to, id_of, joined, mail_about, mail_to, mailed, missed, newest_overlap_id,
   outline_for, overlapping_pair, plan_for, registered, requested, say, set_disabled, signed_in,
   usual_months, withdraw_plan,
 }
@@ -15,9 +15,6 @@ import ./people
 import ./plans
 
 with scenarios
-
-const missed =
-  "There was news about your overlaps while your account was disabled. https://app.example/overlaps"
 
 test "a disabled account gets no mail, and once it's enabled, one for what it missed" {
   play_with_lists(() => {

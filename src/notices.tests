@@ -3,7 +3,7 @@
 import server/scenarios { checkpoint, set_peer, wait }
 import ../share/months { years }
 import ./helpers {
-  Pair, confirm_as, found, introduced_pair, joined, mail_about, mail_to, move_region,
+  Pair, confirm_as, found, introduced_pair, joined, mail_about, mail_to, more_news, move_region,
   newest_overlap_id, overlapping_pair, plan_for, propose_as, registered, revise_plan, say,
   signed_in, withdraw_plan,
 }
@@ -180,8 +180,7 @@ test "however news is made, it's mailed 20 at once and then hourly, and holds up
     // Twenty more have waited their turn, and one mail stands for all the rest.
     wait(24h)
     received = mail_to("bo", since)
-    expect received.size == 41
-      and received.has("There's more news about your overlaps. https://app.example/overlaps")
+    expect received.size == 41 and received.has(more_news)
   })
 }
 
@@ -199,9 +198,7 @@ test "a move's mail keeps to the pace, and isn't in the order that the others re
 
     wait(2h)
     first_twenty = listed[3..].map(it => mail_about(it.id, found))
-    expect mail_to("ann", since).sorted()
-      == first_twenty.sorted()
-        + ["There's more news about your overlaps. https://app.example/overlaps"]
+    expect mail_to("ann", since).sorted() == first_twenty.sorted() + [more_news]
   })
 }
 

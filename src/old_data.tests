@@ -2,8 +2,9 @@
 import server/scenarios { TestClient, anonymous, checkpoint }
 import ../share/months { years }
 import ./helpers {
-  entry_named, found, headlines_to, held_by, in_words, joined, list_region, mail_to, mailed,
-  mailed_code, move_region, plan_for, revise_plan, shared_with, signed_in, update_term,
+  entry_named, found, grown, headlines_to, held_by, in_words, joined, list_region, mail_about,
+  mail_to, mailed, mailed_code, missed, more_news, move_region, plan_for, requested, revise_plan,
+  shared_with, signed_in, update_term,
 }
 import ./lists
 import ./main { play_on_files }
@@ -27,6 +28,11 @@ const flat_store: [u8] = embed "../test/data/before_nesting.state"
 // This was saved before spaces and dashes were ignored in comparing names. It has the suggested
 // set, with Ann's plan for West Antarctica, and Bo's for a copy of that which has two spaces.
 const doubled_store: [u8] = embed "../test/data/before_alike_names.state"
+
+// This was saved while the relay was down, with every kind of mail waiting. Ann and Bo have met and
+// decided over Greenland, where her plan had grown, and she has asked to meet over Alaska. Cy was
+// disabled and enabled, and has since asked the lead to meet 21 times, and taken each back.
+const mail_store: [u8] = embed "../test/data/with_waiting_mail.state"
 
 // A test's fast hashes can't match a saved password, so this sets it again.
 fn returning(name: Str) -> TestClient {
@@ -123,5 +129,27 @@ test "old lists keep both copies of a name, and either can be moved, retired or 
     update_term(lead, moved, it => it.name = "Amundsen Sea")
     expect entry_named(lead.send(Server.lists.all()), "Amundsen Sea").details.is_retired
     expect shared_with(ann) == ["Amundsen Sea"]
+  })
+}
+
+test "mail that an earlier release left waiting goes out, apart from requests that have ended" {
+  since = checkpoint()
+  play_on_files([("data/state.1", mail_store)], () => {
+    ids = returning("ann").send(Server.overlaps.mine()).map(it => it.id)
+    [alaska, greenland] = ids else panic("Ann should have two")
+    expect mail_to("ann", since).sorted() == [
+      mail_about(greenland, found),
+      mail_about(alaska, found),
+      mail_about(greenland, "You have both agreed to meet"),
+      mail_about(greenland, "Your proposal has been confirmed"),
+    ]
+
+    expect mail_to("bo", since).sorted() == [
+      mail_about(greenland, grown),
+      mail_about(alaska, requested),
+      mail_about(greenland, "There's a proposal for you to confirm"),
+    ]
+
+    expect mail_to("cy", since) == [missed] and mail_to("lead", since) == [more_news]
   })
 }
