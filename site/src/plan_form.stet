@@ -1,23 +1,16 @@
 // The screens that register a plan and edit one. Each locks its fields while it waits for the
 // server, since a busy form holds back keys, but would still take a click, a choice or a paste.
-import browser
 import calls { Edit }
 import drafts
 import editing { Draft }
 import router
-import text_search
-import unicode
-import widgets/combobox { MultiSelect, Option }
-import ../../share/months { Span }
-import ../../src/lists { Entry, Lists }
-import ../../src/named_scope { Region }
-import ../../src/plans { AtRisk, Outline, RegionIds }
+import ../../src/lists { Lists }
+import ../../src/plans { AtRisk, Outline }
 import ./layout { Field, Shell }
-import ./region_tree
+import ./plan_preview { PlanPreview }
+import ./regions_field { RegionsField, chosen_from }
 import ./save_question { SaveQuestion }
 import ./span_fields { SpanFields }
-import ./timeline { Axis, Track }
-import ./world_map { WorldMap }
 
 view NewPlanScreen() at "/plans/new" in Shell {
   live team = await Server.lists.all()
@@ -174,7 +167,7 @@ view PlanFields(edit outline: Draft<Outline>, team: Lists, saved: Outline?, is_l
         />
         <SpanFields span={edit @outline.months} within={@within}/>
       </div>
-      <Preview
+      <PlanPreview
         regions={chosen_from(team.regions, @outline.regions)}
         span={@outline.months.value()}
         within={@within}
@@ -182,67 +175,3 @@ view PlanFields(edit outline: Draft<Outline>, team: Lists, saved: Outline?, is_l
     </div>
   </div>
 }
-
-view Preview(regions: [Entry], span: Span?, within: Span) {
-  <div class="drawing">
-    <WorldMap regions={regions.map(it => Region { name: it.details.name, pin: it.details.pin })}/>
-    if span is some(own) {
-      scale = timeline.scale_for(within.stretched_over(own))
-      <Track scale={scale} own={own}/>
-      <Axis scale={scale}/>
-    }
-  </div>
-}
-
-view RegionsField(edit ids: Draft<RegionIds>, listed: [Entry], offered: [Entry], is_locked: Bool) {
-  var search = ""  // what's typed, without the spaces around it
-  live matches = offered.filter(it => text_search.contains(it.details.name, @search))
-  live tree = region_tree.of(listed)
-
-  // The search isn't part of the draft, so the browser's own check has to stop the form for it.
-  fn look_for(typed: Str) {
-    @search = unicode.trim(typed)
-    field = document.get_element_by_id("regions")?.as<HTMLInputElement>() else panic("it's drawn")
-    problem = if @search.is_empty() { "" } else { "Pick this region from the list, or clear it." }
-    field.set_custom_validity(problem)
-  }
-
-  fn choose(options: [Option]) {
-    if is_locked { return }  // A chip's × works even in a disabled fieldset.
-    @ids.clear()
-    for option in options { @ids.add().set(option.value) }
-  }
-
-  // An Enter that picks nothing would send the form. A click opens the list if it has been closed,
-  // to show what matches. This isn't `on.keydown.enter`, which misses Shift and Enter.
-  fn keep_enter(key: KeyEvent) {
-    if key.key != "Enter" or not key.in_text_field { return }
-    key.prevent_default()
-    if not @search.is_empty() { Window.click_match("#regions", 0) }
-  }
-
-  <div class="regions-field">
-    <label for="regions">"Regions"</label>
-    <div form-part={edit @ids} tabindex="-1" on.keydown={keep_enter(event)}>
-      <MultiSelect
-        id="regions"
-        placeholder="Add a region"
-        chosen={chosen_from(listed, @ids).map(as_option)}
-        options={@matches.map(as_option)}
-        on.search={look_for(value)}
-        on.change={choose(value)}
-      />
-    </div>
-    for region in chosen_from(listed, @ids) {
-      names = region_tree.names_inside(@tree, region.id)
-      if names.is_empty() { continue }
-      <small class="muted includes">"{region.details.name} includes {names.join(", ")}."</small>
-    }
-  </div>
-}
-
-fn chosen_from(listed: [Entry], ids: Draft<RegionIds>) -> List<Entry> {
-  ids.filter_map(id => listed.first_where(it => it.id == id.text()))
-}
-
-fn as_option(entry: Entry) -> Option { Option { value: entry.id, label: entry.details.name } }
