@@ -318,6 +318,21 @@ test "a double press doesn't answer the question" with test_tabs {
   })
 }
 
+test "a press of “Save plan” while “Save anyway” is on its way does nothing" with test_tabs {
+  play_with_lists(() => {
+    Pair { ann, anns_plan, .. } = overlapping_pair()
+    tab = open_edit_form(ann, anns_plan)
+    remove_region(tab, "Greenland")
+    tab.click("Save plan")
+    tab.set_network(:late_request(5s))
+    tab.click("Save anyway")
+    wait(1s)
+    expect press_save(tab).is_empty()
+    wait(10s)
+    expect saved_as(tab)[0] == "Alaska" and tab.texts(css("#notices, .form-error")).is_empty()
+  })
+}
+
 // Once Bo has withdrawn, the same request would have nothing to hold it back.
 test "a late copy of the request doesn't save an edit after “Keep editing”" with test_tabs {
   play_with_lists(() => {

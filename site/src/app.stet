@@ -4,12 +4,13 @@ import calls { CallError }
 import site
 import ./layout { Layout }
 import ./account_screen
+import ./edit_plan_screen
 import ./home_screen
 import ./lists_screen
+import ./new_plan_screen
 import ./overlap_screen
 import ./overlaps_screen
 import ./people_screen
-import ./plan_form
 import ./plan_screen
 import ./reset_screens
 import ./sign_in { Welcome }

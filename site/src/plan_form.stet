@@ -1,133 +1,28 @@
-// The screens that register a plan and edit one. Each locks its fields while it waits for the
-// server, since a busy form holds back keys, but would still take a click, a choice or a paste.
-import calls { Edit }
-import drafts
+// The parts that the forms for a new plan and for an edit share. Each screen draws its own `<form>`
+// for its kind of draft, and Stet needs the Autosave, and so the fieldset that locks it, in there.
 import editing { Draft }
-import router
+import runs { OnExit }
 import ../../src/lists { Lists }
-import ../../src/plans { AtRisk, Outline }
-import ./layout { Field, Shell }
+import ../../src/plans { Outline }
+import ./layout { Field }
 import ./plan_preview { PlanPreview }
 import ./regions_field { RegionsField, chosen_from }
-import ./save_question { SaveQuestion }
 import ./span_fields { SpanFields }
 
-view NewPlanScreen() at "/plans/new" in Shell {
-  live team = await Server.lists.all()
-  var draft = Draft<Outline>.blank().preset((edit new) => new.months.set(@team.data_months))
-  var is_waiting = false
+// A form that's waiting for the server holds back keys, but would still take a click, a choice or a
+// paste. So its handler begins by taking this lock.
+pub helper form_lock() {
+  pub var is_held = false
 
-  <title>"Register a plan"</title>
-  <hgroup>
-    <h1>"Register a plan"</h1>
-    <p>"Say what you mean to write, and you'll hear if anyone has the same idea."</p>
-  </hgroup>
-  if @team.subjects.is_empty() or @team.regions.is_empty() {
-    <p class="empty">
-      "The team lead hasn't listed the subjects and regions yet."
-      <a href="/lists">"See the team lists"</a>
-    </p>
-    return
-  }
-  <form
-    edits={edit @draft}
-    key={1}
-    on.submit={
-      @is_waiting = true
-      _unlock = on_exit(() => @is_waiting = false)
-      id = await Server.plans.register(form)
-      router.push("/plans/{id}")
-    }
-  >
-    <fieldset class="lockable" disabled={@is_waiting}>
-      <PlanFields outline={edit @draft} team={@team} saved={none} is_locked={@is_waiting}/>
-      <drafts.Autosave name="plan"/>
-    </fieldset>
-    <footer>
-      <button
-        type="button"
-        on.click={
-          form.reset()
-          router.push("/")
-        }
-      >
-        "Cancel"
-      </button>
-      <button class="primary">"Register plan"</button>
-    </footer>
-  </form>
-}
-
-view EditPlanScreen(id: Text) at "/plans/{id}/edit" in Shell {
-  live team = await Server.lists.all()
-  live own = await Server.plans.one(id)
-  var draft = Draft.of(@own.outline)
-  var at_risk = List<AtRisk>()  // The question is open while this has any.
-  var is_waiting = false
-
-  <title>"Edit your plan"</title>
-  <hgroup>
-    <h1>"Edit your plan"</h1>
-    <p>"If a change ends an overlap, any request or refusal to meet about it ends too."</p>
-  </hgroup>
-  <form
-    edits={edit @draft}
-    key={id}
-    on.submit={
-      @is_waiting = true
-      _unlock = on_exit(() => @is_waiting = false)
-
-      // The form is locked until the question opens, and that's modal. So only "Save anyway" can
-      // send it then, and it's the same edit that was asked about.
-      if @at_risk.is_empty() {
-        @at_risk = await save_or_list(id, form)
-        if not @at_risk.is_empty() { return }
-      } else {
-        @at_risk.clear()
-        await Server.plans.revise(id, form)
-      }
-
-      router.push("/plans/{id}")
-    }
-  >
-    <fieldset class="lockable" disabled={@is_waiting}>
-      <PlanFields outline={edit @draft} team={@team} saved={@own.outline} is_locked={@is_waiting}/>
-      <drafts.Autosave name="plan"/>
-    </fieldset>
-    <footer>
-      <button
-        type="button"
-        on.click={
-          form.reset()
-          router.push("/plans/{id}")
-        }
-      >
-        "Cancel"
-      </button>
-      <button class="primary">"Save plan"</button>
-    </footer>
-    if not @at_risk.is_empty() {
-      <SaveQuestion listed={@at_risk} on.close={@at_risk.clear()}/>
-    }
-  </form>
-}
-
-// Returns the overlaps that the edit can end. It has been saved only if there are none.
-fn save_or_list(id: Text, change: Edit<Outline>) -> List<AtRisk> {
-  loop {
-    await Server.plans.revise_if_safe(id, change) catch refusal {
-      if refusal.code != "at_risk" { fail refusal }
-      listed = await Server.plans.at_risk(id, change)
-      if listed.is_empty() { continue }  // They've gone since the refusal.
-      return listed
-    }
-
-    return []
+  // The lock is held for as long as the result is kept, however the handler ends.
+  pub fn hold() -> OnExit {
+    @is_held = true
+    on_exit(() => @is_held = false)
   }
 }
 
 // What's `saved` stays on offer, even if the lead has taken it off the lists.
-view PlanFields(edit outline: Draft<Outline>, team: Lists, saved: Outline?, is_locked: Bool) {
+pub view PlanFields(edit outline: Draft<Outline>, team: Lists, saved: Outline?, lock: form_lock) {
   live subjects = team.subjects.filter(it => not it.details.is_retired or saved?.subject == it.id)
   live regions =
     team.regions.filter(it => not it.details.is_retired or saved?.regions.has(it.id) == true)
@@ -163,7 +58,7 @@ view PlanFields(edit outline: Draft<Outline>, team: Lists, saved: Outline?, is_l
           ids={edit @outline.regions}
           listed={team.regions}
           offered={@regions}
-          is_locked={is_locked}
+          is_locked={lock.is_held}
         />
         <SpanFields span={edit @outline.months} within={@within}/>
       </div>
@@ -174,4 +69,19 @@ view PlanFields(edit outline: Draft<Outline>, team: Lists, saved: Outline?, is_l
       />
     </div>
   </div>
+}
+
+pub view PlanButtons(label: Str, on.cancel) {
+  <footer>
+    <button
+      type="button"
+      on.click={
+        form.reset()
+        on.cancel()
+      }
+    >
+      "Cancel"
+    </button>
+    <button class="primary">{label}</button>
+  </footer>
 }

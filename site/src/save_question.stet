@@ -1,4 +1,5 @@
 // The question before an edit that can end overlaps.
+import browser
 import widgets/dialog { Dialog }
 import ../../src/plans { AtRisk }
 import ./scope_views { region_names }
@@ -26,7 +27,15 @@ pub view SaveQuestion(listed: [AtRisk], on.close) {
     }
     <footer>
       <button type="button" autofocus on.click={on.close()}>"Keep editing"</button>
-      <button class="danger">"Save anyway"</button>
+      <button id="save-anyway" class="danger">"Save anyway"</button>
     </footer>
   </Dialog>
+}
+
+pub type SaveButton = save_plan | save_anyway
+
+// Which button sent the form. If they had names, a second press during a save would get a notice.
+pub fn pressed_button(submit: BasicEvent) -> SaveButton {
+  button = browser.event_of(submit.handle)?.as<SubmitEvent>()?.submitter
+  if button?.id == "save-anyway" { :save_anyway } else { :save_plan }
 }
