@@ -35,9 +35,9 @@ pub fn revises(edit db: State, edit tx: Tx, user: User, id: Text, change: Edit<O
   db.find_own_plan(user, id) == sent and as_plan(reply) == sent
 }
 
-// Each overlap that an edit ends was listed first. One that still shares some of what it did
+// Each overlap that an edit ends was asked about first. One that still shares some of what it did
 // wasn't, so nor is one that only shrinks or grows.
-pub fn lists_first(
+pub fn asks_first(
   edit db: State,
   edit tx: Tx,
   user: User,
@@ -49,18 +49,18 @@ pub fn lists_first(
   claim result
 
   was = db.sighting(user, overlap_id) catch _ { return true }
-  listed = plans.at_risk(user, db, id, change) catch _ { return true }
-  is_listed = listed.any(it => it.id == overlap_id)
-  part = was.shared else return not is_listed
-  if was.own_plan_id != id { return not is_listed }
+  at_risk = plans.at_risk(user, db, id, change) catch _ { return true }
+  is_at_risk = at_risk.any(it => it.id == overlap_id)
+  part = was.shared else return not is_at_risk
+  if was.own_plan_id != id { return not is_at_risk }
 
   spec before = db
   saved = plans.revise(user, edit db, edit tx, id, change) catch _ { return false }
   proof state.overlap_goes_on(before, db, id, as_plan(saved).scope, overlap_id)
-  prove is_listed == not sharing_rules.do_overlap(db.terms, as_plan(saved).scope, part)
-  now = db.sighting(user, overlap_id) catch _ { return is_listed }
-  still = now.shared else return is_listed
-  is_listed == (plan.shared_part(db.terms, still, part) is none)
+  prove is_at_risk == not sharing_rules.do_overlap(db.terms, as_plan(saved).scope, part)
+  now = db.sighting(user, overlap_id) catch _ { return is_at_risk }
+  still = now.shared else return is_at_risk
+  is_at_risk == (plan.shared_part(db.terms, still, part) is none)
 }
 
 // An edit is saved with no question exactly when it's valid and there's nothing to list. Otherwise
@@ -73,7 +73,7 @@ pub fn saves_unasked(
   change: Edit<Outline>,
 ) -> Bool fails nothing {
   claim result
-  claim (plans.at_risk(user, old db, id, change) returns listed and listed.is_empty())
+  claim (plans.at_risk(user, old db, id, change) returns at_risk and at_risk.is_empty())
     or (identical(db, old db) and identical(tx, old tx))
 
   is_safe = plans.at_risk(user, db, id, change).is_empty() catch _ { false }

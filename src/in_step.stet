@@ -7,7 +7,7 @@ pub spec fn State.is_in_step(self) -> Bool {
     if @overlaps.row(id) is some(row) { is_current(@terms, @plans, row) }
   })
     and every a: Text {
-      every b: Text { @covers(a, b) }
+      every b: Text { @misses_no_overlap(a, b) }
     }
 }
 
@@ -19,13 +19,13 @@ pub spec fn State.is_in_step_but_for(self, plan_id: Str) -> Bool {
     }
   })
     and every a: Text {
-      every b: Text { a == plan_id or b == plan_id or @covers(a, b) }
+      every b: Text { a == plan_id or b == plan_id or @misses_no_overlap(a, b) }
     }
 }
 
 // The nesting is sound, each plan's regions are on the lists, and the overlaps are in step.
 pub spec fn State.is_valid(self) -> Bool {
-  nesting_rules.is_sound(@terms) and has_listed_regions(@terms, @plans) and @is_in_step()
+  nesting_rules.is_sound(@terms) and has_regions_on_lists(@terms, @plans) and @is_in_step()
 }
 
 // Only two who have been introduced have a closed record.
@@ -35,7 +35,7 @@ spec fn State.closes_only_introductions(self) -> Bool {
   }
 }
 
-spec fn has_listed_regions(terms: Terms, plans: Plans) -> Bool {
+spec fn has_regions_on_lists(terms: Terms, plans: Plans) -> Bool {
   every id: Text {
     if plans.row(id) is some(stored) { sharing_rules.is_on_lists(terms, scope_in(stored)) }
   }
@@ -68,11 +68,11 @@ spec fn compare_alike(before: Terms, after: Terms, plans: Plans, a: Text, b: Tex
 
 proof fn compares_the_same(before: Terms, after: Terms, plans: Plans, a: Text, b: Text) {
   require nesting_rules.is_sound(before) and nesting_rules.has_no_move(before, after)
-  require has_listed_regions(before, plans)
+  require has_regions_on_lists(before, plans)
   claim compare_alike(before, after, plans, a, b)
 
   if plans.row(a) is some(x) and plans.row(b) is some(y) {
-    sharing_rules.lists_the_same(before, after, scope_in(x), scope_in(y))
+    sharing_rules.shares_the_same(before, after, scope_in(x), scope_in(y))
   }
 }
 
@@ -83,7 +83,7 @@ spec fn is_current(terms: Terms, plans: Plans, row: Overlap) -> Bool {
 }
 
 // If these two plans overlap, there's a row for them that isn't closed.
-spec fn State.covers(self, a: Text, b: Text) -> Bool {
+spec fn State.misses_no_overlap(self, a: Text, b: Text) -> Bool {
   not do_overlap(@terms, @plans, a, b) or any id: Text {
     @overlaps.row(id) is some(row) and row.shared is not none and joins(row, a, b)
   }

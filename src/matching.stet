@@ -19,14 +19,14 @@ pub fn State.match_plan(edit self, edit tx: saved_state.Tx, plan_id: Str) {
   @announce(edit tx, @add_overlaps(tx.now, plan_id), :plan_changed)
   spec added = self
   prove if (old self).is_in_step_but_for(plan_id) { @is_in_step_but_for(plan_id) }
-  prove every a: Text { @covers(a, plan_id) } by {
+  prove every a: Text { @misses_no_overlap(a, plan_id) } by {
     overlapping_is_mutual(@terms, @plans, a, plan_id)
   }
 
   @refresh_overlaps(edit tx, recorded, :plan_changed)
   prove every a: Text {
     every b: Text {
-      if added.covers(a, b) { @covers(a, b) }
+      if added.misses_no_overlap(a, b) { @misses_no_overlap(a, b) }
     }
   }
 }
@@ -50,7 +50,7 @@ pub fn State.match_move(edit self, edit tx: saved_state.Tx) {
     }
 
     invariant every a in plan_ids[..done] {
-      every b: Text { @covers(a, b) }
+      every b: Text { @misses_no_overlap(a, b) }
     }
 
     added.append(@add_overlaps(tx.now, plan_id))
@@ -58,7 +58,7 @@ pub fn State.match_move(edit self, edit tx: saved_state.Tx) {
 
   spec complete = self
   prove every a: Text {
-    every b: Text { @covers(a, b) }
+    every b: Text { @misses_no_overlap(a, b) }
   }
 
   // Mail in the order that they were found would tell an author which plan was registered first.
@@ -66,7 +66,7 @@ pub fn State.match_move(edit self, edit tx: saved_state.Tx) {
   @refresh_overlaps(edit tx, recorded, :region_moved)
   prove every a: Text {
     every b: Text {
-      if complete.covers(a, b) { @covers(a, b) }
+      if complete.misses_no_overlap(a, b) { @misses_no_overlap(a, b) }
     }
   }
 }
@@ -78,7 +78,7 @@ fn State.add_overlaps(edit self, time: Moment, plan_id: Str) -> List<Text> {
     is_kept_or_fresh(@terms, @plans, (old @overlaps).row(id), @overlaps.row(id))
   }
 
-  claim every other_id: Text { @covers(plan_id, other_id) }
+  claim every other_id: Text { @misses_no_overlap(plan_id, other_id) }
 
   var added = List<Text>()
   maker = ids.Maker(time)
@@ -121,7 +121,7 @@ fn State.unrecorded_overlaps(self, plan_id: Str) -> List<Overlap> {
   }
 
   claim every other_id: Text {
-    @covers(plan_id, other_id) or any new in result { new.second.plan_id == other_id }
+    @misses_no_overlap(plan_id, other_id) or any new in result { new.second.plan_id == other_id }
   }
 
   changed = @plans.get(plan_id) else return []
@@ -129,7 +129,7 @@ fn State.unrecorded_overlaps(self, plan_id: Str) -> List<Overlap> {
   for row in @plans.all() {
     invariant every id: Text {
       _rest.rows_left().has(id)
-        or @covers(plan_id, id)
+        or @misses_no_overlap(plan_id, id)
         or any new in found { new.second.plan_id == id }
     }
 
@@ -174,11 +174,12 @@ fn State.refresh_overlaps(edit self, edit tx: saved_state.Tx, recorded: [Text], 
 
 fn State.refresh_overlap(edit self, edit tx: saved_state.Tx, id: Str, cause: Cause) {
   // An edit is mailed exactly when it shows a month or a region that's outside all that has been
-  // shared so far, and a move when it lists a region for the first time.
+  // shared so far, and a move when a region is in the shared part for the first time.
   spec was = (old @overlaps).row(id)
   claim notices.send called == match cause {
     :plan_changed => not plan.adds_nothing(@terms, @overlaps.row(id)?.shared, was?.shared_so_far())
-    :region_moved => not plan.is_within(@overlaps.row(id)?.shared, was?.shared_so_far())
+    :region_moved =>
+      not plan.is_within_ignoring_nesting(@overlaps.row(id)?.shared, was?.shared_so_far())
   }
 
   claim before notices.send(_, recipient_id, overlap_id, news) {
@@ -203,8 +204,8 @@ fn State.refresh_overlap(edit self, edit tx: saved_state.Tx, id: Str, cause: Cau
   } else if shared != saved.shared {
     @overlaps.put(id, Overlap { ..saved, shared, shared_earlier: so_far })
     is_old_news = match cause {
-      :plan_changed => plan.is_covered_by(@terms, shared, so_far)
-      :region_moved => plan.is_within(shared, so_far)
+      :plan_changed => plan.is_within_counting_nesting(@terms, shared, so_far)
+      :region_moved => plan.is_within_ignoring_nesting(shared, so_far)
     }
 
     if not is_old_news { tell_authors(edit tx, id, saved, :grown, cause) }

@@ -30,8 +30,8 @@ pub data ShownOverlap {
 // The newest comes first.
 export query mine(user: User, db: State) -> List<ShownOverlap> {
   claim if succeeds {
-    every listed in result {
-      shows_card(db.terms, listed.other, db.card_for(user.id, listed.id))
+    every given in result {
+      shows_card(db.terms, given.other, db.card_for(user.id, given.id))
     }
   }
 
@@ -79,7 +79,7 @@ fn more_so_far(terms: Terms, earlier: Scope?, now: Scope?) -> Scope? {
     plan.spanning(earlier, now) is some(full) and plan.is_shortened(terms, short, full)
   }
 
-  if plan.is_covered_by(terms, earlier, now) { return none }
+  if plan.is_within_counting_nesting(terms, earlier, now) { return none }
   plan.shortened(terms, try plan.spanning(earlier, now))
 }
 

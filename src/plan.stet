@@ -38,8 +38,8 @@ pub fn shared_part(terms: Terms, a: Scope, b: Scope) -> Scope? {
     }
   }
 
-  proof sharing_rules.lists_only_chosen(terms, a, b)
-  proof sharing_rules.lists_some(terms, a, b)
+  proof sharing_rules.outermost_are_chosen(terms, a, b)
+  proof sharing_rules.some_are_outermost(terms, a, b)
   (first, last) = (max(a.months.first, b.months.first), min(a.months.last, b.months.last))
   if a.subject != b.subject or first > last { return none }
 
@@ -55,14 +55,15 @@ fn both_cover(terms: Terms, a: Scope, b: Scope, region: Str) -> Bool {
 }
 
 fn is_outermost_in_both(terms: Terms, a: Scope, b: Scope, region: Str) -> Bool {
-  claim result == sharing_rules.is_listed(terms, a, b, region)
+  claim result == sharing_rules.is_outermost_shared(terms, a, b, region)
 
   both_cover(terms, a, b, region)
     and not (nesting.holder_of(terms, region) is some(holder) and both_cover(terms, a, b, holder))
 }
 
-// Whether `whole` has every region and month of `part`.
-pub fn is_within(part: Scope?, whole: Scope?) -> Bool {
+// Whether `whole` has every month of `part`, and each of its regions itself. So West Antarctica
+// isn't within Antarctica. A move is mailed as growth unless this holds.
+pub fn is_within_ignoring_nesting(part: Scope?, whole: Scope?) -> Bool {
   claim result
     == ((every region: Text { not has_region(part, region) or has_region(whole, region) })
       and every at: Int { not has_month(part, at) or has_month(whole, at) })
@@ -74,8 +75,9 @@ pub fn is_within(part: Scope?, whole: Scope?) -> Bool {
     and outer.months.has(inner.months.last)
 }
 
-// The same, but a region of `part` may also lie inside one of `whole`.
-pub fn is_covered_by(terms: Terms, part: Scope?, whole: Scope?) -> Bool {
+// The same, but a region of `part` may also lie inside one of `whole`. So West Antarctica is within
+// Antarctica. An edit is mailed as growth unless this holds.
+pub fn is_within_counting_nesting(terms: Terms, part: Scope?, whole: Scope?) -> Bool {
   claim result == adds_nothing(terms, part, whole)
 
   inner = part else return true
@@ -95,7 +97,7 @@ pub fn shortened(terms: Terms, scope: Scope) -> Scope {
 
 // The regions of both, from the earliest of their months to the latest.
 pub fn spanning(a: Scope?, b: Scope?) -> Scope? {
-  claim is_within(a, result) and is_within(b, result)
+  claim is_within_ignoring_nesting(a, result) and is_within_ignoring_nesting(b, result)
 
   // It has no other region, and begins and ends on a month that one of them has.
   claim if result is some(both) {

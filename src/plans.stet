@@ -50,6 +50,7 @@ export mutation register(user: User, edit db: State, edit tx: Tx, outline: Outli
   id
 }
 
+// This is "Save anyway". It saves the edit, whatever overlaps that ends.
 // allow(mass-assignment): The author chooses both ends of the span.
 export mutation revise(
   user: User,
@@ -66,8 +67,8 @@ export mutation revise(
   outline
 }
 
-// The same, but it's refused if it can end an overlap, so that the page can ask first. Looking and
-// saving are one change, so no overlap can come between them.
+// This is "Save plan". It refuses an edit that can end an overlap, so that the page can ask first.
+// Looking and saving are one change, so no overlap can come between them.
 // allow(mass-assignment): The author chooses both ends of the span.
 export mutation revise_if_safe(
   user: User,
@@ -90,7 +91,7 @@ export mutation revise_if_safe(
   outline
 }
 
-// The overlaps that this edit can end. The newest comes first.
+// What "Save this change?" shows: the overlaps that this edit can end. The newest comes first.
 // allow(mass-assignment): The span is only compared.
 export query at_risk(user: User, db: State, id: Text, change: Edit<Outline>) -> List<AtRisk> {
   claim if succeeds {

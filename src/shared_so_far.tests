@@ -178,7 +178,7 @@ test "a move that adds to an overlap is mailed to both, only once, and a refusal
   })
 }
 
-test "a move is mailed for a region that's newly listed, even inside one that has been shared" {
+test "a move is mailed for a region that's new to the shared part, even inside an old one" {
   play_with_lists(() => {
     (ann, bo) = (joined("ann"), joined("bo"))
     list_region(thwaites)

@@ -9,8 +9,8 @@ pub spec fn is_shared(terms: Terms, a: Scope, b: Scope, region: Text) -> Bool {
   is_covered(terms, a.regions, region) and is_covered(terms, b.regions, region)
 }
 
-// `lists_the_outermost` says this in the owner's words.
-pub spec fn is_listed(terms: Terms, a: Scope, b: Scope, region: Text) -> Bool {
+// The shared part has just these regions. `covers_just_the_shared` says so in the owner's words.
+pub spec fn is_outermost_shared(terms: Terms, a: Scope, b: Scope, region: Text) -> Bool {
   is_shared(terms, a, b, region)
     and not (holder(terms, region) is some(outer) and is_shared(terms, a, b, outer))
 }
@@ -18,7 +18,7 @@ pub spec fn is_listed(terms: Terms, a: Scope, b: Scope, region: Text) -> Bool {
 pub spec fn do_overlap(terms: Terms, a: Scope, b: Scope) -> Bool {
   a.subject == b.subject
     and max(a.months.first, b.months.first) <= min(a.months.last, b.months.last)
-    and any region: Text { is_listed(terms, a, b, region) }
+    and any region: Text { is_outermost_shared(terms, a, b, region) }
 }
 
 pub spec fn is_shared_part(terms: Terms, a: Scope, b: Scope, part: Scope) -> Bool {
@@ -26,12 +26,14 @@ pub spec fn is_shared_part(terms: Terms, a: Scope, b: Scope, part: Scope) -> Boo
     and part.subject == a.subject
     and part.months.first == max(a.months.first, b.months.first)
     and part.months.last == min(a.months.last, b.months.last)
-    and every region: Text { part.regions.has(region) == is_listed(terms, a, b, region) }
+    and every region: Text {
+      part.regions.has(region) == is_outermost_shared(terms, a, b, region)
+    }
 }
 
-pub proof fn lists_only_chosen(terms: Terms, a: Scope, b: Scope) {
+pub proof fn outermost_are_chosen(terms: Terms, a: Scope, b: Scope) {
   claim every region: Text {
-    if is_listed(terms, a, b, region) { a.regions.has(region) or b.regions.has(region) }
+    if is_outermost_shared(terms, a, b, region) { a.regions.has(region) or b.regions.has(region) }
   } by {
     covered_by_holder(terms, a.regions, region)
     covered_by_holder(terms, b.regions, region)
@@ -50,19 +52,19 @@ proof fn shares_inward(terms: Terms, a: Scope, b: Scope) {
   }
 }
 
-// If any region is shared, then some region is listed.
-pub proof fn lists_some(terms: Terms, a: Scope, b: Scope) {
-  claim if is_sound(terms) and every region: Text { not is_listed(terms, a, b, region) } {
+// If any region is shared, then one of them is outermost.
+pub proof fn some_are_outermost(terms: Terms, a: Scope, b: Scope) {
+  claim if is_sound(terms) and every region: Text { not is_outermost_shared(terms, a, b, region) } {
     every region: Text { not is_shared(terms, a, b, region) }
   }
 
-  if is_sound(terms) and every region: Text { not is_listed(terms, a, b, region) } {
+  if is_sound(terms) and every region: Text { not is_outermost_shared(terms, a, b, region) } {
     by_induction(terms, region => not is_shared(terms, a, b, region))
   }
 }
 
 // The shared part covers just what both plans do, and none of its regions lies inside another.
-pub proof fn lists_the_outermost(terms: Terms, a: Scope, b: Scope, part: Scope) {
+pub proof fn covers_just_the_shared(terms: Terms, a: Scope, b: Scope, part: Scope) {
   require is_sound(terms) and is_shared_part(terms, a, b, part)
   claim every region: Text {
     is_covered(terms, part.regions, region) == is_shared(terms, a, b, region)
@@ -93,13 +95,13 @@ pub proof fn hides_larger_regions(
 
   prove is_shared_part(terms, own, other, Scope { ..part, regions: just.regions })
 
-  lists_the_outermost(terms, own, other, Scope { ..part, regions: just.regions })
+  covers_just_the_shared(terms, own, other, Scope { ..part, regions: just.regions })
   prove every region: Text {
-    is_listed(terms, own, just, region) == is_listed(terms, own, other, region)
+    is_outermost_shared(terms, own, just, region) == is_outermost_shared(terms, own, other, region)
   }
 
   prove every region: Text {
-    is_listed(terms, just, own, region) == is_listed(terms, own, other, region)
+    is_outermost_shared(terms, just, own, region) == is_outermost_shared(terms, own, other, region)
   }
 }
 
@@ -115,16 +117,17 @@ pub proof fn goes_on(terms: Terms, own: Scope, other: Scope, part: Scope, edited
     }
   } by {
     if is_shared_part(terms, edited, other, now) {
-      lists_the_outermost(terms, own, other, part)
-      lists_the_outermost(terms, edited, other, now)
+      covers_just_the_shared(terms, own, other, part)
+      covers_just_the_shared(terms, edited, other, now)
       prove every region: Text {
-        is_listed(terms, now, part, region) == is_listed(terms, edited, part, region)
+        is_outermost_shared(terms, now, part, region)
+          == is_outermost_shared(terms, edited, part, region)
       }
     }
   }
 
-  lists_the_outermost(terms, own, other, part)
-  lists_some(terms, edited, other)
+  covers_just_the_shared(terms, own, other, part)
+  some_are_outermost(terms, edited, other)
 }
 
 pub spec fn has_some(terms: Terms, now: Scope?, part: Scope) -> Bool {
@@ -132,15 +135,15 @@ pub spec fn has_some(terms: Terms, now: Scope?, part: Scope) -> Bool {
 }
 
 // Adding, renaming or retiring a region changes nothing that two plans share.
-pub proof fn lists_the_same(before: Terms, after: Terms, a: Scope, b: Scope) {
+pub proof fn shares_the_same(before: Terms, after: Terms, a: Scope, b: Scope) {
   require is_sound(before) and nesting_rules.has_no_move(before, after)
   require is_on_lists(before, a) and is_on_lists(before, b)
   claim every region: Text {
-    is_listed(before, a, b, region) == is_listed(after, a, b, region)
+    is_outermost_shared(before, a, b, region) == is_outermost_shared(after, a, b, region)
   }
 
-  lists_only_chosen(before, a, b)
-  lists_only_chosen(after, a, b)
+  outermost_are_chosen(before, a, b)
+  outermost_are_chosen(after, a, b)
   nesting_rules.covers_the_same(before, after, a.regions)
   nesting_rules.covers_the_same(before, after, b.regions)
 }

@@ -194,8 +194,8 @@ pub State is saved_state.Stored {
     remembered = overlaps.all_changes(before.overlaps, (_, was, now) => {
       changed = now else return true
       so_far = was?.shared_so_far()
-      plan.is_within(so_far, changed.shared_so_far())
-        and plan.is_within(changed.shared_earlier, so_far)
+      plan.is_within_ignoring_nesting(so_far, changed.shared_so_far())
+        and plan.is_within_ignoring_nesting(changed.shared_earlier, so_far)
     })
 
     kept_memory = tx.keeps_rule("an overlap remembers just what it has shared", remembered)

@@ -46,7 +46,7 @@ view EditPlanScreen(id: Text) at "/plans/{id}/edit" in Shell {
     </fieldset>
     <PlanButtons label="Save plan" on.cancel={router.push("/plans/{id}")}/>
     if not @at_risk.is_empty() {
-      <SaveQuestion listed={@at_risk} on.close={@at_risk.clear()}/>
+      <SaveQuestion at_risk={@at_risk} on.close={@at_risk.clear()}/>
     }
   </form>
 }

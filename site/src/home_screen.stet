@@ -27,7 +27,7 @@ view HomeScreen() at "/" in Shell {
   if not @waiting.is_empty() {
     <div class="stack waiting">
       <h2 class="eyebrow">"Waiting for you"</h2>
-      <OverlapList listed={@waiting} names_plans={true}/>
+      <OverlapList rows={@waiting} names_plans={true}/>
     </div>
   }
   if @own_plans.is_empty() { <HowItWorks/> }
@@ -35,15 +35,15 @@ view HomeScreen() at "/" in Shell {
     for own in @own_plans {
       <PlanCard
         own={own}
-        listed={@all_overlaps.filter(it => it.plan_id == own.id)}
+        rows={@all_overlaps.filter(it => it.plan_id == own.id)}
         data_months={@team.data_months}
       />
     }
   </div>
 }
 
-view PlanCard(own: OwnPlan, listed: [ShownOverlap], data_months: Span) {
-  live shared = listed.filter_map(it => it.shared?.months)
+view PlanCard(own: OwnPlan, rows: [ShownOverlap], data_months: Span) {
+  live shared = rows.filter_map(it => it.shared?.months)
   live scale = timeline.scale_for(data_months.stretched_over(own.scope.months))
 
   <article class="card stack plan-card">

@@ -40,9 +40,9 @@ pub view Coverage(own: NamedScope, shared: [NamedScope], listed: [Entry]) {
   </div>
 }
 
-pub view OverlapList(listed: [ShownOverlap], names_plans: Bool = false) {
+pub view OverlapList(rows: [ShownOverlap], names_plans: Bool = false) {
   <ul class="overlap-list">
-    for shown in listed {
+    for shown in rows {
       <li class="card">
         <Icon name={icons.blend}/>
         <div>

@@ -15,7 +15,7 @@ view PlanScreen(id: Text) at "/plans/{id}" in Shell {
   live own = await Server.plans.one(id)
   live all_overlaps = await Server.overlaps.mine()
   live team = await Server.lists.all()
-  live listed = @all_overlaps.filter(it => it.plan_id == id)
+  live rows = @all_overlaps.filter(it => it.plan_id == id)
 
   <title>{@own.outline.title}</title>
   <header>
@@ -25,13 +25,13 @@ view PlanScreen(id: Text) at "/plans/{id}" in Shell {
   </header>
   <ScopeFacts scope={@own.scope}/>
   if not @own.outline.summary.is_blank() { <p class="prose">{@own.outline.summary}</p> }
-  <Coverage own={@own.scope} shared={@listed.filter_map(it => it.shared)} listed={@team.regions}/>
+  <Coverage own={@own.scope} shared={@rows.filter_map(it => it.shared)} listed={@team.regions}/>
   <div class="stack">
     <h2>"Overlaps"</h2>
-    if @listed.is_empty() {
+    if @rows.is_empty() {
       <p class="empty">"No other plan overlaps this one. If one does later, it will show here."</p>
     }
-    <OverlapList listed={@listed}/>
+    <OverlapList rows={@rows}/>
   </div>
 }
 

@@ -6,12 +6,12 @@ import ./scope_views { region_names }
 import ./stages { StageBadge }
 
 // Draw it inside the form, which "Save anyway" submits.
-pub view SaveQuestion(listed: [AtRisk], on.close) {
+pub view SaveQuestion(at_risk: [AtRisk], on.close) {
   <Dialog class="save-question" aria-label="Save this change?" on.close={on.close()}>
     <h2>"Save this change?"</h2>
     <p id="at-risk">"It can end these overlaps:"</p>
     <ul class="list" aria-labelledby="at-risk" tabindex="0">
-      for entry in listed {
+      for entry in at_risk {
         <li>
           <div>
             {region_names(entry.shared)}
@@ -22,7 +22,7 @@ pub view SaveQuestion(listed: [AtRisk], on.close) {
         </li>
       }
     </ul>
-    if listed.any(it => it.other_name is not none) {
+    if at_risk.any(it => it.other_name is not none) {
       <p>"The record of an introduction closes for good when its overlap ends."</p>
     }
     <footer>
