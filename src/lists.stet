@@ -9,6 +9,7 @@ import ./nesting_rules
 import ./state { State, Terms }
 import ./suggestions
 import ./term { Kind, Pin, Term, TermName }
+import ./term_names { namesakes }
 
 pub data Details {
   name: TermName,
@@ -93,10 +94,9 @@ fn replace_term(edit db: State, edit tx: Tx, id: Str, edited: Term) {
   if is_move { db.match_move(edit tx) }
 }
 
-// The index puts them in the order of their names.
 fn entries(terms: Terms, kind: Kind) -> List<Entry> {
   var found = List<Entry>()
-  for row in terms.all_by(it => it.name) {
+  for row in terms.all_by(it => it.sorted) {
     saved = row.value()
     if saved.kind == kind {
       found.push(Entry { id: row.key(), details: details_of(saved) })
@@ -104,11 +104,6 @@ fn entries(terms: Terms, kind: Kind) -> List<Entry> {
   }
 
   found
-}
-
-// The ids of the terms that have this one's loose key. Only older data has several.
-fn namesakes(terms: Terms, wanted: Term) -> List<Text> {
-  terms.all_with_key(it => it.loose_name, wanted.loose_key()).keys()
 }
 
 fn details_of(saved: Term) -> Details {
@@ -120,15 +115,9 @@ fn checked_term(db: State, id: Str, kind: Kind, details: Details) -> Term {
     TermName.of(unicode.trim(details.name)) else fail calls.invalid("Enter a name.", field: "name")
   pin = if kind is :region { details.pin } else { none }
   wanted = Term { kind, name, pin, is_retired: details.is_retired, inside: details.inside }
-  if db.terms.get(id)?.name != name { check_name_is_free(db.terms, id, wanted) }
+  term_names.check_is_free(db.terms, id, wanted)
   if wanted.inside is some(holder_id) { check_holder(db.terms, id, kind, holder_id) }
   wanted
-}
-
-fn check_name_is_free(terms: Terms, id: Str, wanted: Term) {
-  others = namesakes(terms, wanted).filter(it => it != id)
-  other = terms.get(others.first() else return) else panic("an index has only listed terms")
-  fail calls.invalid("“{other.name}” is already on the list.", field: "name")
 }
 
 fn check_holder(terms: Terms, id: Str, kind: Kind, holder_id: Str) {

@@ -3,6 +3,7 @@ import ../share/months { Span }
 import ./plan { Scope }
 import ./state { Terms }
 import ./term { Pin, Term }
+import ./term_names
 
 pub data Region { key name: Text, pin: Pin? }
 
@@ -10,7 +11,8 @@ pub data Region { key name: Text, pin: Pin? }
 pub data NamedScope { subject: Text, regions: List<Region>, months: Span }
 
 pub fn NamedScope.new(terms: Terms, scope: Scope) -> NamedScope {
-  regions = scope.regions.map(id => listed(terms, id)).sorted_by(region => region.name_key())
+  regions =
+    scope.regions.map(id => listed(terms, id)).sorted_by(region => term_names.sort_key(region))
   NamedScope {
     subject: listed(terms, scope.subject).name,
     regions: regions.map(region => Region { name: region.name, pin: region.pin }),

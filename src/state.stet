@@ -22,6 +22,7 @@ import ./plan { Plan, Scope }
 import ./roles { Role }
 import ./sharing_rules
 import ./term { Kind, Term }
+import ./term_names { TermIndexes }
 
 pub type UserName = Text
   where not it.is_blank() and it.char_count() <= 100, "Enter a name of up to 100 characters."
@@ -45,15 +46,6 @@ pub type State {
 pub State is store.Tables
 
 pub type Terms = store.Table<Text, Term, store.InMemory, TermIndexes>
-
-pub data TermIndexes { name: store.Index<(Text, Text)>, loose_name: store.Index<(Text, Text)> }
-
-pub TermIndexes is store.Indexes<Text, Term> {
-  fn add_keys(edit self, _id: Text, term: Term) {
-    @name.add_unique(term.name_key())
-    @loose_name.add(term.loose_key())
-  }
-}
 
 // Each plan can add to a colleague's list of overlaps, which every screen of theirs waits for.
 pub const max_plans_each = 50
@@ -121,13 +113,15 @@ pub State is saved_state.Stored {
     kept_terms = tx.keeps_rule("a subject or a region stays on its list", terms_stay)
     proved require kept_terms
 
-    // This only looks at new names, so both of an older pair can still be changed in other ways.
     names_are_free = terms.all_changes(before.terms, (_, was, now) => {
       changed = now else return true
-      was?.name == changed.name or terms.count_by(it => it.loose_name, changed.loose_key()) == 1
+      term_names.is_free(terms, was, changed)
     })
 
-    tx.guard_rule("a new name isn't another's with other spaces or dashes", names_are_free)
+    tx.guard_rule(
+      "a new name isn't another's with other capitals, spaces, dashes or invisible characters",
+      names_are_free,
+    )
 
     only_own_plans = plans.all_old_rows(before.plans, stored => stored.owner == tx.user_id)
       and plans.all_new_values(before.plans, stored => stored.owner, id => id == tx.user_id)

@@ -78,12 +78,12 @@ test "a subject or a region stays on its list" {
     == rule
 }
 
-test "a new name isn't another's with other spaces or dashes" {
-  twin = Term { ..greenland, name: "Greenland –" }
+test "a new name isn't another's with other capitals, spaces, dashes or invisible characters" {
+  twin = Term { ..greenland, name: each("Greenland –", "GREENLAND –", "Green\u{ad}land") }
   expect broken_by("lee", db => db.terms.put("greenland", twin)) is none
   expect broken_by("lee", db => db.terms.put("new", Term { ..twin, kind: :subject })) is none
   expect broken_by("lee", db => db.terms.put("new", twin))
-    == "a new name isn't another's with other spaces or dashes"
+    == "a new name isn't another's with other capitals, spaces, dashes or invisible characters"
 }
 
 test "only a region lies inside another, or holds one" {

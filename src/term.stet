@@ -1,5 +1,4 @@
 // A term is one of the subjects or regions on the team's lists.
-import unicode
 
 pub type Kind = subject | region
 
@@ -20,31 +19,4 @@ pub data Term {
   pin: Pin? = none,
   is_retired: Bool = false,
   inside: Text? = none,
-}
-
-// No two terms have the same key, so it puts them in one order, whatever order they came in.
-pub fn Term.name_key(self) -> (Text, Text) { (@kind.name, unicode.name_key(@name)) }
-
-// Two spellings of one region would hide an overlap, so a new name can't have another's loose key.
-// Older data can have a pair that share one.
-pub fn Term.loose_key(self) -> (Text, Text) {
-  var plain = ""
-  for c in @name.chars {
-    if is_gap(c) { plain.push(' ') } else if not is_invisible(c) { plain.push_char(c) }
-  }
-
-  (@kind.name, unicode.name_key(unicode.words(plain).join(" ")))
-}
-
-// This has each range's first and last code points. Unlike the category Pd, it has the minus sign.
-const dashes: List<Int> = unicode.property_ranges("Dash") else panic("Unicode has that property")
-
-const braille_blank = '\u{2800}'
-
-fn is_gap(c: Char) -> Bool {
-  c.is_space() or c == braille_blank or dashes.chunks(2).any(it => it[0] <= Int(c) <= it[1])
-}
-
-fn is_invisible(c: Char) -> Bool {
-  unicode.is_default_ignorable(c) or unicode.category(c) is :control | :format
 }

@@ -1,4 +1,3 @@
-// A subject or a region is on its list only once, however its name is spelled.
 import calls { Edit }
 import unicode
 import server/scenarios
