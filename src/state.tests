@@ -55,11 +55,21 @@ fn broken_by(user_id: Str, before: State = sample_state(), change: fn(edit State
   broken_in(edit tx, before, change)
 }
 
+// ## Accounts
+
 test "only a lead can set someone else's name" {
   expect broken_by(each("ann", "lee"), db => db.names.put("ann", "Ann")) is none
   expect broken_by("bo", db => db.names.put("ann", "Ann"))
     == "only a lead can set someone else's name"
 }
+
+test "missed news is remembered until its mail is queued" {
+  expect broken_by("", db => db.missed_news.put("ann", ())) is none
+  expect broken_by("lee", db => db.missed_news.remove("cy"))
+    == "missed news is remembered until its mail is queued"
+}
+
+// ## The lists
 
 test "only a lead can change the lists" {
   expect broken_by("ann", db => db.data_months = months.calendar)
@@ -104,6 +114,8 @@ test "no region lies inside itself" {
     db.terms.put("greenland", Term { ..greenland, inside: each("greenland", "coast", "fjord") })
   }) == "no region lies inside itself"
 }
+
+// ## Plans
 
 test "only its author can add, change or withdraw a plan" {
   rule = "only its author can add, change or withdraw a plan"
@@ -171,6 +183,8 @@ test "nobody registers more plans than the limit" {
   expect broken_with_plans(each(50, 60), "7") is none
 }
 
+// ## Overlaps
+
 test "an overlap is just what its plans share" {
   rule = "an overlap is just what its plans share"
   shorter = Scope { ..melt.scope, months: years(2005, 2006) }
@@ -224,28 +238,6 @@ test "an overlap belongs to its plans' authors" {
   }) == "an overlap belongs to its plans' authors"
 }
 
-test "nobody answers for someone else" {
-  rule = "nobody answers for someone else"
-  ann_asks = Overlap { ..unanswered, first: introduced.first }
-  expect broken_by("ann", db => db.overlaps.put("ours", ann_asks)) is none
-  expect broken_by(each("bo", "lee"), db => db.overlaps.put("ours", ann_asks)) == rule
-  expect broken_by("ann", sample_state(ann_asks), db => db.overlaps.put("ours", introduced)) == rule
-
-  taken_over = Overlap { ..unanswered, second: Side { author_id: "lee", plan_id: "bos" } }
-  expect broken_by("lee", db => db.overlaps.put("ours", taken_over)) == rule
-}
-
-test "an introduction is never undone or rewritten" {
-  rule = "an introduction is never undone or rewritten"
-  undone = Overlap { ..unanswered, second: introduced.second }
-  expect broken_by("ann", sample_state(introduced), db => db.overlaps.put("ours", undone)) == rule
-
-  forged = Introduction { at: Moment.epoch(), first: Card { ..card, name: "Cy" }, second: card }
-  rewritten = Overlap { ..introduced, introduction: forged }
-  expect broken_by("ann", sample_state(introduced), db => db.overlaps.put("ours", rewritten))
-    == rule
-}
-
 test "a closed record never shares anything again" {
   expect broken_by(
     each("ann", "bo"),
@@ -268,6 +260,30 @@ test "an overlap remembers just what it has shared" {
 
   blank = Overlap { ..closed, shared_earlier: none }
   expect broken_by("ann", sample_state(closed), db => db.overlaps.put("ours", blank)) == rule
+}
+
+// ## Meeting and deciding
+
+test "nobody answers for someone else" {
+  rule = "nobody answers for someone else"
+  ann_asks = Overlap { ..unanswered, first: introduced.first }
+  expect broken_by("ann", db => db.overlaps.put("ours", ann_asks)) is none
+  expect broken_by(each("bo", "lee"), db => db.overlaps.put("ours", ann_asks)) == rule
+  expect broken_by("ann", sample_state(ann_asks), db => db.overlaps.put("ours", introduced)) == rule
+
+  taken_over = Overlap { ..unanswered, second: Side { author_id: "lee", plan_id: "bos" } }
+  expect broken_by("lee", db => db.overlaps.put("ours", taken_over)) == rule
+}
+
+test "an introduction is never undone or rewritten" {
+  rule = "an introduction is never undone or rewritten"
+  undone = Overlap { ..unanswered, second: introduced.second }
+  expect broken_by("ann", sample_state(introduced), db => db.overlaps.put("ours", undone)) == rule
+
+  forged = Introduction { at: Moment.epoch(), first: Card { ..card, name: "Cy" }, second: card }
+  rewritten = Overlap { ..introduced, introduction: forged }
+  expect broken_by("ann", sample_state(introduced), db => db.overlaps.put("ours", rewritten))
+    == rule
 }
 
 // Adds an account and its plan, and returns their side of an overlap and their card.
@@ -325,10 +341,4 @@ test "a decision takes both authors" {
     ..introduced,
     decision: altered,
   })) == rule
-}
-
-test "missed news is remembered until its mail is queued" {
-  expect broken_by("", db => db.missed_news.put("ann", ())) is none
-  expect broken_by("lee", db => db.missed_news.remove("cy"))
-    == "missed news is remembered until its mail is queued"
 }
