@@ -2,42 +2,19 @@
 // Nothing calls them.
 import calls { Edit, Seen }
 import server/backend { Staff, Tx, User }
-import server/private_rows { Private }
 import ./account
 import ./decisions { ShownProposal }
 import ./lists { Details }
 import ./meetings { Question }
 import ./overlap { Answer, Overlap, Side, Verdict }
 import ./overlaps
-import ./plan { Plan }
 import ./plans { Outline }
-import ./state { Sighting, State, UserName }
+import ./state { Sighting, State }
 
-// Whatever someone else's plan says, and whatever they're called, a researcher who opens a plan or
-// an overlap gets the same answer.
-pub fn hides_plans(
-  edit db: State,
-  user: User,
-  asked_id: Text,
-  plan_id: Text,
-  other: Private<Plan>,
-  name: UserName,
-) -> ProofOnly<Bool> fails nothing {
-  claim result
+// ## What a researcher can't learn
+// These take any two states that differ only in what's secret from them, as secrets.stet says.
 
-  if db.plans.get(plan_id)?.owner == user.id or other.owner == user.id { return proof_only(true) }
-
-  before =
-    (reply(() => overlaps.one(user, db, asked_id)), reply(() => plans.one(user, db, asked_id)))
-  db.plans.put(plan_id, other)
-  db.names.put(other.owner, name)
-  after =
-    (reply(() => overlaps.one(user, db, asked_id)), reply(() => plans.one(user, db, asked_id)))
-  proof_only(identical(before, after))
-}
-
-// Each of the next six takes any two states that differ only in what's secret from this
-// researcher.
+// A plan or an overlap that they open is the same, and so are the team's lists and their own name.
 pub fn hides_from_screens(a: State, b: State, user: User, id: Text) -> ProofOnly<Bool>
     fails nothing {
   proved require a.differs_only_in_secrets(b, user.id)
@@ -173,6 +150,8 @@ fn make(edit db: State, edit tx: Tx, user: User, write: Write) {
   }
 }
 
+// ## What a lead can't learn
+
 // A lead gets the same reply to a move, or any other edit of the lists, whatever plans there are.
 pub fn hides_from_moves(
   edit a: State,
@@ -190,8 +169,11 @@ pub fn hides_from_moves(
   proof_only(identical(in_a, in_b))
 }
 
-// Until an introduction, an author sees the same whoever is on the other side, and whichever of
-// them comes first in the row.
+// ## Beyond today's exports
+
+// Until an introduction, a Sighting is the same whoever is on the other side, and whichever author
+// comes first in the row. The proofs above cover only what today's exports make of one. This covers
+// the whole of it, and so any field that nothing shows yet.
 pub proof fn hides_authors(a: Overlap, b: Overlap, own: Side, one: Side, another: Side) {
   require has_sides(a, own, one) and has_sides(b, own, another)
   require one.answer == another.answer
@@ -204,6 +186,8 @@ pub proof fn hides_authors(a: Overlap, b: Overlap, own: Side, one: Side, another
 spec fn has_sides(row: Overlap, own: Side, other: Side) -> Bool {
   (row.first == own and row.second == other) or (row.first == other and row.second == own)
 }
+
+// ## Comparing replies
 
 // A refusal could give a secret away too.
 type Reply<T, E> = answered(T) | refused(E)
